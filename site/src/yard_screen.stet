@@ -1,0 +1,67 @@
+// The first screen has a card for each car that's in the yard.
+import icons { Icon }
+import widgets/dialog
+import widgets/relative_time { RelativeTime }
+import ../../src/cars { ListedCar }
+import ./layout { Field, Plate, Shell }
+
+view YardScreen() at "/" in Shell {
+  live in_yard = await Server.cars.in_yard()
+  var is_booking = false
+
+  <title>"The yard"</title>
+  <header>
+    <h1>"The yard"</h1>
+    <button class="primary" on.click={@is_booking = true}>
+      <Icon name={icons.plus}/>"Book in a car"
+    </button>
+  </header>
+  if @in_yard.is_empty() {
+    <div class="empty">
+      <Icon name={icons.car_front}/>
+      <h2>"No cars in the yard"</h2>
+      <p>"Book a car in before the first bolt comes off."</p>
+    </div>
+  }
+  <ul class="cards">
+    for car in @in_yard { <CarCard car={car}/> }
+  </ul>
+  if @is_booking { <BookingDialog on.close={@is_booking = false}/> }
+}
+
+view CarCard(car: ListedCar) {
+  <li class="card car-card">
+    <Plate text={car.details.plate}/>
+    <hgroup>
+      <h2>{car.details.vehicle}</h2>
+      <p>{car.details.job}</p>
+    </hgroup>
+    <small class="muted">"Came in " <RelativeTime at={car.booked_at} is_past={true}/></small>
+  </li>
+}
+
+view BookingDialog(on.close) {
+  <dialog.Dialog aria-label="New car" on.close={on.close()}>
+    <h2>"New car"</h2>
+    <form
+      on.submit={
+        _ = await Server.cars.book_in(form)
+        on.close()
+      }
+    >
+      <Field
+        label="Number plate"
+        name="plate"
+        placeholder="GR 4521-09"
+        required
+        autocomplete="off"
+      />
+      <Field label="Make and model" name="vehicle" placeholder="Toyota Corolla" required/>
+      <Field label="Job" name="job" placeholder="Head gasket" required/>
+      <footer>
+        <button type="button" on.click={on.close()}>"Cancel"</button>
+        <button class="primary">"Book in"</button>
+      </footer>
+    </form>
+  </dialog.Dialog>
+}

@@ -1,0 +1,25 @@
+// A car that's in the yard for one job. If it comes back for another, it gets a new record.
+import unicode
+
+// A form shows the message that follows each `where`.
+pub type Plate = Text
+  where not it.is_blank() and it.char_count() <= 20,
+    "Enter the number plate, in up to 20 characters."
+
+pub type Vehicle = Text
+  where not it.is_blank() and it.char_count() <= 60,
+    "Enter the make and model, in up to 60 characters."
+
+pub type Job = Text
+  where not it.is_blank() and it.char_count() <= 120,
+    "Say what the job is, in up to 120 characters."
+
+pub data CarDetails { plate: Plate, vehicle: Vehicle, job: Job }
+
+pub data Car { details: CarDetails, booked_at: Moment }
+
+// "GR 4521-09" and "gr452109" are the same plate.
+pub fn plate_key(plate: Str) -> Text { unicode.upper(plate).replace(" ", "").replace("-", "") }
+
+expect plate_key(" gr 4521-09") == plate_key("GR452109")
+expect plate_key("GR 4521-09") != plate_key("GR 4521-19")

@@ -1,0 +1,28 @@
+// The cars in the yard, and booking one in.
+import calls
+import server/backend { Tx, User }
+import ./access
+import ./car { Car, CarDetails, plate_key }
+import ./state { State }
+
+pub data ListedCar { key id: Text, details: CarDetails, booked_at: Moment }
+
+export query in_yard(user: User, db: State) -> List<ListedCar> {
+  access.open_cars(db, user)
+    .map(((id, car)) => ListedCar { id, details: car.details, booked_at: car.booked_at })
+}
+
+// Returns the new car's id.
+export mutation book_in(_user: User, edit db: State, edit tx: Tx, details: CarDetails) -> Text {
+  id = tx.new_id()
+  check_plate_is_free(db, id, details.plate)
+  db.cars.insert(id, Car { details, booked_at: tx.now })
+  id
+}
+
+fn check_plate_is_free(db: State, car_id: Str, plate: Str) {
+  (other_id, other) = db.cars.find(it => it.open_plate, plate_key(plate)) else return
+  if other_id != car_id {
+    fail calls.invalid("{other.details.plate} already has an open job in the yard.", field: "plate")
+  }
+}

@@ -1,0 +1,40 @@
+import test_tabs { css }
+import server/scenarios { TestClient, anonymous, kill, start }
+import ./account { joined }
+import ./main { play }
+
+pub fn corolla(plate: Str = "GR 4521-09") -> CarDetails {
+  CarDetails { plate, vehicle: "Toyota Corolla", job: "Head gasket" }
+}
+
+test "a car is booked in once, even if the call is sent again after a restart" with scenarios {
+  play(() => {
+    kofi = joined("kofi")
+    same_call = kofi.with_header("idempotency-key", "k1")
+    id = same_call.send(Server.cars.book_in(corolla()))
+    kill()
+    start([])
+    expect same_call.send(Server.cars.book_in(corolla())) == id
+    expect kofi.send(Server.cars.in_yard()).size == 1
+    expect anonymous().send(Server.cars.in_yard()) fails e and e.kind is :signed_out
+  })
+}
+
+test "an apprentice books a car in, but not twice" with scenarios, test_tabs {
+  play(() => {
+    tab = joined("kofi").open_tab("/")
+    expect tab.is_visible("No cars in the yard")
+    for plate in ["GR 4521-09", "gr452109"] {
+      tab.visit("/")
+      tab.click("Book in a car")
+      tab.type("Number plate", plate)
+      tab.type("Make and model", "Toyota Corolla")
+      tab.type("Job", "Head gasket")
+      tab.click("Book in")
+    }
+
+    expect tab.is_visible("GR 4521-09 already has an open job in the yard.")
+    tab.click("Cancel")
+    expect tab.texts(css(".car-card .plate")) == ["GR 4521-09"]
+  })
+}
