@@ -33,6 +33,30 @@
   white-space: nowrap;
 }
 
+/* A link that makes the whole of its card or row pressable. */
+.stretched { color: inherit; text-decoration: none }
+.stretched::after { content: ""; position: absolute; inset: 0 }
+.card:has(.stretched:hover) { border-color: var(--primary) }
+
+/* Pieces */
+
+/* A tray's name, as if on a strip of masking tape. */
+.tray {
+  padding: 0.15em 0.6em;
+  border-radius: 2px;
+  background: #fde9a9;
+  color: #422006;
+  font-size: 0.875em;
+  font-weight: 700;
+  white-space: nowrap;
+}
+
+.piece-row { position: relative; flex-wrap: nowrap; overflow-wrap: anywhere }
+.piece-number { flex: none; min-width: 1.5rem; color: var(--muted-foreground); font-variant-numeric: tabular-nums }
+.record-form { align-self: start }
+.pair { display: grid; grid-template-columns: 1fr 1fr; gap: 1rem }
+.cover-picker { display: grid; gap: 0.375rem }
+
 /* Signing in */
 
 .sign-in { width: 100%; max-width: 24rem; margin-inline: auto }

@@ -1,5 +1,6 @@
 // A car that's in the yard for one job. If it comes back for another, it gets a new record.
 import unicode
+import ./teardown { Teardown }
 
 // A form shows the message that follows each `where`.
 pub type Plate = Text
@@ -16,7 +17,7 @@ pub type Job = Text
 
 pub data CarDetails { plate: Plate, vehicle: Vehicle, job: Job }
 
-pub data Car { details: CarDetails, booked_at: Moment }
+pub data Car { details: CarDetails, booked_at: Moment, teardown: Teardown = Teardown {} }
 
 // "GR 4521-09" and "gr452109" are the same plate.
 pub fn plate_key(plate: Str) -> Text { unicode.upper(plate).replace(" ", "").replace("-", "") }

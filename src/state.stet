@@ -18,10 +18,14 @@ pub CarIndexes is store.Indexes<Text, Car> {
   }
 }
 
+// One line of a car's history. `text` follows the author's name, as in "Kofi took off…".
+pub data Entry { author_id: Text, at: Moment, text: Text, piece: Int? = none }
+
 pub type State {
   // By user id. Show these to others, and not email addresses.
   pub names: store.Table<Text, UserName> = store.Table(),
   pub cars: store.Table<Text, Car, store.InMemory, CarIndexes> = store.Table(),  // by id
+  pub history: store.Table<(Text, Text), Entry> = store.Table(),                 // by car and id
 }
 
 pub State is store.Tables
@@ -45,10 +49,35 @@ pub State is saved_state.Stored {
   // This runs after every change, whichever mutation, job or sign-up made it. If a rule is broken,
   // nothing is saved.
   fn rules(before: State, after: State, edit tx: saved_state.Tx) {
-    State { names, cars: _ } = after
+    State { names, cars, history } = after
     is_master = tx.role >= Role.master.rank()
 
     only_own_name = names.all_changes(before.names, (member_id, _, _) => member_id == tx.user_id)
     tx.guard_rule("only the master can set someone else's name", only_own_name or is_master)
+
+    is_recorded = cars.all_changes(before.cars, (id, _, _) => {
+      history.count_under(id) > before.history.count_under(id)
+    })
+
+    kept_is_recorded = tx.keeps_rule("every change to a car is in its history", is_recorded)
+    proved require kept_is_recorded
+
+    is_honest = history.all_old_rows(before.history, _ => false)
+      and history.all_new_values(before.history, entry => entry.author_id, id => id == tx.user_id)
+    kept_is_honest = tx.keeps_rule("the history is only added to, and in one's own name", is_honest)
+    proved require kept_is_honest
   }
+}
+
+// Saves a car, and adds what was done to its history.
+pub fn State.save(
+  edit self,
+  edit tx: saved_state.Tx,
+  id: Str,
+  take car: Car,
+  text: Text,
+  piece: Int? = none,
+) {
+  @cars.put(id, car)
+  @history.insert((id, tx.new_id()), Entry { author_id: tx.user_id, at: tx.now, text, piece })
 }

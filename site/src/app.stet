@@ -4,6 +4,7 @@ import calls { CallError }
 import site
 import ./layout { Gate }
 import ./account_screen
+import ./car_screen
 import ./people_screen
 import ./reset_screens
 import ./sign_in { SignInForm }

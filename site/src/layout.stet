@@ -59,3 +59,5 @@ pub view Gate(children: view()) in Layout { <main class="flow narrow">children()
 pub view Field(label: Str, ...input) {<div><label>{label} <input .../></label></div>}
 
 pub view Plate(text: Str) { <span class="plate">{text}</span> }
+
+pub view TrayTag(name: Str) { <span class="tray">"Tray {name}"</span> }

@@ -1,5 +1,6 @@
 // The first screen has a card for each car that's in the yard.
 import icons { Icon }
+import router
 import widgets/dialog
 import widgets/relative_time { RelativeTime }
 import ../../src/cars { ListedCar }
@@ -33,7 +34,7 @@ view CarCard(car: ListedCar) {
   <li class="card car-card">
     <Plate text={car.details.plate}/>
     <hgroup>
-      <h2>{car.details.vehicle}</h2>
+      <h2><a class="stretched" href="/cars/{car.id}">{car.details.vehicle}</a></h2>
       <p>{car.details.job}</p>
     </hgroup>
     <small class="muted">"Came in " <RelativeTime at={car.booked_at} is_past={true}/></small>
@@ -45,8 +46,8 @@ view BookingDialog(on.close) {
     <h2>"New car"</h2>
     <form
       on.submit={
-        _ = await Server.cars.book_in(form)
-        on.close()
+        id = await Server.cars.book_in(form)
+        router.push("/cars/{id}")
       }
     >
       <Field

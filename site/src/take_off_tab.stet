@@ -1,0 +1,78 @@
+// The form that records a piece, beside what has come off so far.
+import widgets/toasts
+import ../../src/piece { PieceDetails }
+import ../../src/pieces
+import ../../src/worksheet { ShownPiece, Worksheet }
+import ./cover_picker { CoverPicker }
+import ./layout { Field, TrayTag }
+import ./words
+
+pub view TakeOffTab(car: Worksheet) {
+  <div class="columns">
+    <RecordForm car={car}/>
+    <section class="wide">
+      <h2>"Taken off, newest first"</h2>
+      if car.pieces.is_empty() {
+        <div class="empty">
+          <h3>"Nothing has come off yet"</h3>
+          <p>"Record each piece as it goes into its tray, while you still remember."</p>
+        </div>
+      }
+      <ul class="list">
+        for piece in car.pieces.reversed() { <RecordedRow car={car} piece={piece}/> }
+      </ul>
+    </section>
+  </div>
+}
+
+view RecordForm(car: Worksheet) {
+  var covered_by = List<Int>()
+
+  // The next piece usually goes in the same tray.
+  live last_tray = Text(car.pieces.last()?.details.tray else "")
+
+  fn record(details: PieceDetails) {
+    number = await Server.pieces.record(car.id, details)
+    toasts.show("{details.name} is piece {number}.", kind: :success)
+    @covered_by = []
+  }
+
+  <form
+    class="card record-form"
+    aria-label="Record a piece"
+    on.submit={
+      await record(form)
+      form.reset()
+      Window.focus("piece-name")
+    }
+  >
+    <h2>"What came off?"</h2>
+    <Field label="Piece" id="piece-name" name="name" required autocomplete="off"/>
+    <div class="pair">
+      <Field label="Tray" name="tray" value={@last_tray} required autocomplete="off"/>
+      <Field label="Bolts" name="bolts" inputmode="numeric" required autocomplete="off"/>
+    </div>
+    <CoverPicker id="new-covers" car={car} chosen={@covered_by} on.change={@covered_by = value}/>
+    <label>
+      "Note"
+      <textarea name="note" placeholder="Which way it faces, where the long bolt goes…"></textarea>
+    </label>
+    <button class="primary">"Record piece"</button>
+  </form>
+}
+
+view RecordedRow(car: Worksheet, piece: ShownPiece) {
+  live covers = words.piece_names(car, piece.details.covered_by)
+
+  <li class="piece-row">
+    <span class="piece-number">"{piece.number}"</span>
+    <div>
+      <strong>{piece.details.name}</strong>
+      <small>
+        {words.bolts(piece.details.bolts)}
+        if not @covers.is_empty() { " · was under {@covers}" }
+      </small>
+    </div>
+    <TrayTag name={piece.details.tray}/>
+  </li>
+}

@@ -1,0 +1,16 @@
+fn details(name: Str, bolts: Int, covered_by: List<Int> = []) -> PieceDetails {
+  PieceDetails { name, tray: "A", bolts, covered_by }
+}
+
+test "a piece can only be under pieces that have been recorded" {
+  var engine = Teardown {}
+  expect engine.record(details("Cover", 2)) == 1
+  expect engine.record(details("Head", 10, [each(0, 2, 3)])) fails _
+  expect engine.record(details("Head", 10, [1])) == 2
+}
+
+test "a car's record has a limit" {
+  var engine = Teardown {}
+  for _ in 0..400 { _ = engine.record(details("Clip", 0)) }
+  expect engine.record(details("Clip", 0)) fails e and e.message.contains("400 pieces at most")
+}
