@@ -1,6 +1,6 @@
 // Who may see and do what. Queries and mutations get their rows from these functions, and don't
 // test the user themselves.
-import calls
+import calls { Seen }
 import server/backend { User }
 import ./car { Car }
 import ./state { State }
@@ -13,6 +13,18 @@ pub fn open_cars(db: State, _user: User) -> List<(Text, Car)> {
 pub fn car(db: State, _user: User, id: Str) -> Car { find_car(db, id) }
 
 pub fn car_to_change(db: State, id: Str) -> Car { find_car(db, id) }
+
+// A piece as someone saw it. Their screen may be out of date, so the page passes this back in place
+// of a number.
+pub data PieceRef { car_id: Text, number: Int, revision: Int }
+
+// Returns the piece's car, unless the piece has changed since it was seen.
+pub fn car_with_piece(db: State, seen: Seen<PieceRef>) -> Car {
+  found = car_to_change(db, seen.value.car_id)
+  piece = found.teardown.piece(seen.value.number)
+  seen.check_unchanged(PieceRef { ..seen.value, revision: piece.revision })
+  found
+}
 
 fn find_car(db: State, id: Str) -> Car {
   db.cars.get(id) else fail calls.not_found("There's no such car in this yard.")

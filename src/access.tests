@@ -15,6 +15,7 @@ test "each route keeps users apart" with scenarios {
     :shared("/_calls/reset/*"),
     :shared("/_calls/cars/*"),
     :shared("/_calls/pieces/*"),
+    :shared("/_calls/reassembly/*"),
     :shared("/_calls/worksheet/*"),
   ])
 }

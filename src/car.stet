@@ -17,7 +17,15 @@ pub type Job = Text
 
 pub data CarDetails { plate: Plate, vehicle: Vehicle, job: Job }
 
-pub data Car { details: CarDetails, booked_at: Moment, teardown: Teardown = Teardown {} }
+// Finishing the teardown fixes the bolt counts, and lets pieces go back on.
+pub type Stage = teardown | reassembly
+
+pub data Car {
+  details: CarDetails,
+  booked_at: Moment,
+  stage: Stage = :teardown,
+  teardown: Teardown = Teardown {},
+}
 
 // "GR 4521-09" and "gr452109" are the same plate.
 pub fn plate_key(plate: Str) -> Text { unicode.upper(plate).replace(" ", "").replace("-", "") }

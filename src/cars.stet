@@ -20,6 +20,13 @@ export mutation book_in(_user: User, edit db: State, edit tx: Tx, details: CarDe
   id
 }
 
+export mutation finish_teardown(edit db: State, edit tx: Tx, id: Text) {
+  var car = access.car_to_change(db, id)
+  if car.stage is not :teardown { return }
+  car.stage = :reassembly
+  db.save(edit tx, id, car, "finished the teardown")
+}
+
 fn check_plate_is_free(db: State, car_id: Str, plate: Str) {
   (other_id, other) = db.cars.find(it => it.open_plate, plate_key(plate)) else return
   if other_id != car_id {

@@ -19,4 +19,16 @@ pub data PieceDetails {
   note: Note = "",
 }
 
-pub data Piece { details: PieceDetails }
+// `bolts_in` is none while the piece is in its tray. `revision` goes up with each change.
+pub data Piece { details: PieceDetails, bolts_in: BoltCount? = none, revision: Int = 0 }
+  where (bolts_in else 0) <= details.bolts
+
+pub fn Piece.is_on(self) -> Bool { @bolts_in is not none }
+
+// The bolts that are still in its tray.
+pub fn Piece.bolts_out(self) -> Int { @details.bolts - (@bolts_in else 0) }
+
+pub fn Piece.is_bolted(self) -> Bool { @is_on() and @bolts_out() == 0 }
+
+// Whether other pieces may go on over it.
+pub fn Piece.is_done(self) -> Bool { @is_bolted() }

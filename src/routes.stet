@@ -6,6 +6,7 @@ import ./account_mail
 import ./cars
 import ./people
 import ./pieces
+import ./reassembly
 import ./reset
 import ./state { database }
 import ./worksheet
@@ -23,6 +24,7 @@ pub fn add(edit router: backend.Router) {
   cars.add_routes(edit router)
   people.add_routes(edit router)
   pieces.add_routes(edit router)
+  reassembly.add_routes(edit router)
   reset.add_routes(edit router)
   worksheet.add_routes(edit router)
   backend.add_sign_out(edit router, database)

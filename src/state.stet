@@ -5,6 +5,7 @@ import server/saved_state
 import server/store
 import ./car { Car, plate_key }
 import ./roles { Role }
+import ./rules { Pieces }
 
 pub type UserName = Text
   where not it.is_blank() and it.char_count() <= 100, "Enter a name of up to 100 characters."
@@ -66,8 +67,31 @@ pub State is saved_state.Stored {
       and history.all_new_values(before.history, entry => entry.author_id, id => id == tx.user_id)
     kept_is_honest = tx.keeps_rule("the history is only added to, and in one's own name", is_honest)
     proved require kept_is_honest
+
+    is_in_order = cars.all_changes(before.cars, (_, was, now) => {
+      rules.covers_only_bolted(pieces_of(was), pieces_of(now))
+    })
+
+    kept_is_in_order = tx.keeps_rule(
+      "a piece goes on only after all that it covered, with all their bolts",
+      is_in_order,
+    )
+    proved require kept_is_in_order
+  }
+
+  // This runs after every change too, and a new release tests it on all the rows that it finds.
+  fn invariants(before: State, after: State, edit checks: saved_state.Checks) {
+    stays_done = after.cars.all_changes(before.cars, (_, was, now) => {
+      rules.hides_nothing_unfinished(pieces_of(now))
+        or not rules.hides_nothing_unfinished(pieces_of(was))
+    })
+
+    kept_stays_done = checks.keeps_rule("whatever is under a refitted piece is done", stays_done)
+    proved require kept_stays_done
   }
 }
+
+fn pieces_of(car: Car?) -> Pieces { car?.teardown.pieces else Map() }
 
 // Saves a car, and adds what was done to its history.
 pub fn State.save(

@@ -2,16 +2,48 @@
 // would notice if a rule were weakened or removed.
 
 import ./cars { corolla }
+import ./piece { BoltCount, Piece }
+import ./teardown { details }
 
-// Returns whether the rules let Kofi make this edit, if he had this role. The yard has one car.
-fn is_allowed(role: Role, make_edit: fn(edit State)) -> Bool {
+// A cover, which is piece 1, and the head that was under it. Both are in their trays.
+fn stripped_car() -> Car {
+  var car = Car { details: corolla(), booked_at: Moment.epoch(), stage: :reassembly }
+  car.teardown.pieces[1] = Piece { details: details("Cover", 2) }
+  car.teardown.pieces[2] = Piece { details: details("Head", 10, [1]) }
+  car
+}
+
+// Returns the name of the rule that stops Kofi's edit, if he had this role, or else "".
+fn broken_rule(role: Role, car: Car, make_edit: fn(edit State)) -> Text {
   var before = State {}
-  before.cars.insert("car", Car { details: corolla(), booked_at: Moment.epoch() })
+  before.cars.insert("car", car)
   before.history.insert(("car", "1"), entry_by("kofi"))
   var after = copy before, tx = saved_state.fake_tx("kofi", Moment.epoch(), role.rank())
   make_edit(edit after)
   saved_state.run_rules(before, after, edit tx)
-  tx.broken_rule is none
+  if tx.broken_rule is some(broken) { "{broken.text()}" } else { "" }
+}
+
+fn is_allowed(role: Role, make_edit: fn(edit State)) -> Bool {
+  broken_rule(role, stripped_car(), make_edit) == ""
+}
+
+// The same for a change from one car to another, which goes in the history as it should.
+fn rule_against(role: Role, was: Car, now: Car) -> Text {
+  broken_rule(role, was, current => {
+    current.cars.put("car", now)
+    current.history.insert(("car", "2"), entry_by("kofi"))
+  })
+}
+
+fn Car.with_piece(self, number: Int, change: fn(edit Piece)) -> Car {
+  var changed = copy self
+  change(edit changed.teardown.pieces[number])
+  changed
+}
+
+fn Car.with_bolts_in(self, number: Int, bolts_in: Int?) -> Car {
+  @with_piece(number, piece => { piece.bolts_in = bolts_in.map(count => BoltCount(count)) })
 }
 
 test "only the master can set someone else's name" {
@@ -31,4 +63,17 @@ test "the history is only added to, and in one's own name" {
   expect is_allowed(:apprentice, current => current.history.put(("car", "2"), entry_by("kofi")))
   expect not is_allowed(:master, current => current.history.put(("car", "2"), entry_by("ama")))
   expect not is_allowed(:master, current => current.history.remove(("car", "1")))
+}
+
+test "a piece goes on only after all that it covered, with all their bolts" {
+  bolted = stripped_car().with_bolts_in(2, 10)
+  expect rule_against(:apprentice, bolted, bolted.with_bolts_in(1, 0)) == ""
+  loose = stripped_car().with_bolts_in(2, each(none, some(0), some(9)))
+  expect rule_against(:master, loose, loose.with_bolts_in(1, 2)).contains("goes on only after")
+}
+
+test "whatever is under a refitted piece is done" {
+  covered = stripped_car().with_bolts_in(2, 10).with_bolts_in(1, 2)
+  loosened = covered.with_bolts_in(2, each(none, some(9)))
+  expect rule_against(:master, covered, loosened).contains("under a refitted piece")
 }

@@ -1,13 +1,29 @@
 // All the pieces that came off one car, and what can be done to them. Nothing here knows who is
 // asking, which is up to access.stet.
 import calls
-import ./piece { Piece, PieceDetails }
+import ./piece { BoltCount, Piece, PieceDetails }
 
 // A whole engine has about a third as many. The limit keeps a car's row small.
 const max_pieces = 400
 
 // Pieces are numbered from 1 as they come off, and a number is never used again.
 pub data Teardown { pieces: Map<Int, Piece> = Map(), last_number: Int = 0 }
+
+pub fn Teardown.piece(self, number: Int) -> Piece {
+  @pieces.get(number) else fail calls.not_found("That piece is no longer in this car's record.")
+}
+
+pub fn Teardown.is_on(self, number: Int) -> Bool {
+  @pieces.get(number) is some(piece) and piece.is_on()
+}
+
+// The pieces that have to be done before this one can go on.
+pub fn Teardown.unfinished_under(self, number: Int) -> List<Piece> {
+  claim result.is_empty()
+    == every _, under in @pieces { under.is_done() or not under.details.covered_by.has(number) }
+
+  @pieces.values().filter(under => under.details.covered_by.has(number) and not under.is_done())
+}
 
 // Adds a piece that has just come off, and returns its number.
 pub fn Teardown.record(edit self, details: PieceDetails) -> Int {
@@ -18,7 +34,7 @@ pub fn Teardown.record(edit self, details: PieceDetails) -> Int {
   @check_covers_exist(details)
   number = @last_number + 1
   if @pieces.has(number) { panic("a number is never used again") }
-  @pieces[number] = Piece { details }
+  @put(number, Piece { details })
   @last_number = number
   number
 }
@@ -27,4 +43,58 @@ fn Teardown.check_covers_exist(self, details: PieceDetails) {
   if not details.covered_by.all(number => @pieces.has(number)) {
     fail calls.invalid("A piece that you chose is no longer in this car's record.")
   }
+}
+
+// Puts a piece on with this many of its bolts, or brings one that's on up to that many.
+pub fn Teardown.refit(edit self, number: Int, bolts_in: BoltCount) {
+  // The harm: nothing that's loose, or still in its tray, is ever covered.
+  claim if succeeds {
+    every _, under in old @pieces {
+      if under.details.covered_by.has(number) { under.bolts_in == under.details.bolts }
+    }
+  }
+
+  var piece = @piece(number)
+  PieceDetails { name, bolts, .. } = copy piece.details
+  if @unfinished_under(number).first() is some(under) {
+    fail calls.invalid(why_not_covered(under, name))
+  }
+
+  if bolts_in > bolts { fail calls.invalid("{name} only had {bolts_text(bolts)}.") }
+  if piece.bolts_in is some(already) and bolts_in <= already {
+    fail calls.invalid("{name} already has {bolts_text(already)} in.")
+  }
+
+  piece.bolts_in = bolts_in
+  @put(number, piece)
+}
+
+fn why_not_covered(under: Piece, cover: Str) -> Text {
+  name = under.details.name
+  if not under.is_on() { return "{name} has to go back on before {cover}." }
+  "{name} needs {under.bolts_out().with_noun("more bolt", "more bolts")} before {cover} covers it."
+}
+
+fn bolts_text(count: Int) -> Text { count.with_noun("bolt", "bolts") }
+
+// Returns a piece to its tray, with all its bolts.
+pub fn Teardown.take_off(edit self, number: Int) {
+  var piece = @piece(number)
+  if not piece.is_on() {
+    fail calls.invalid("{piece.details.name} is already in its tray.")
+  }
+
+  piece.bolts_in = none
+  @put(number, piece)
+}
+
+// Every change to a piece ends here, so none can leave unfinished work out of sight.
+fn Teardown.put(edit self, number: Int, take piece: Piece) {
+  if not piece.is_done() and piece.details.covered_by.first_where(it => @is_on(it)) is some(cover) {
+    name = @piece(cover).details.name
+    fail calls.invalid("{name} is back on, and covers this piece. Take that off first.")
+  }
+
+  piece.revision += 1
+  @pieces[number] = piece
 }

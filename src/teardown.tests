@@ -1,4 +1,4 @@
-fn details(name: Str, bolts: Int, covered_by: List<Int> = []) -> PieceDetails {
+pub fn details(name: Str, bolts: Int, covered_by: List<Int> = []) -> PieceDetails {
   PieceDetails { name, tray: "A", bolts, covered_by }
 }
 

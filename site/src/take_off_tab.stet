@@ -37,6 +37,7 @@ view RecordForm(car: Worksheet) {
     @covered_by = []
   }
 
+  // allow(unchecked-edit): This only adds a piece, and the tray is a suggestion.
   <form
     class="card record-form"
     aria-label="Record a piece"

@@ -1,0 +1,53 @@
+// What the scenes share: a small engine, and short ways to work on it as the page would.
+import calls { Seen }
+import server/scenarios { TestClient }
+import ./access { PieceRef }
+import ./cars { corolla }
+import ./piece { PieceDetails }
+import ./worksheet { ShownPiece }
+import ./pieces
+import ./reassembly
+
+// Someone at work on one car.
+pub data Worker { client: TestClient, car_id: Text }
+
+// Books a car in and records these pieces, which have 31 bolts in all.
+//
+//     1 Battery   2 Rocker cover   3 Manifold
+//                        \            /
+//                       4 Cylinder head
+//                              |
+//                        5 Head gasket
+pub fn stripping(client: TestClient, plate: Str = "GR 4521-09") -> Worker {
+  worker = Worker { client, car_id: client.send(Server.cars.book_in(corolla(plate))) }
+  worker.record("Battery", "Shelf", 2, [])
+  worker.record("Rocker cover", "2", 6, [])
+  worker.record("Manifold", "2", 13, [])
+  worker.record("Cylinder head", "10", 10, [2, 3])
+  worker.record("Head gasket", "10", 0, [4])
+  worker
+}
+
+// The same car, with its teardown finished.
+pub fn rebuilding(client: TestClient, plate: Str = "GR 4521-09") -> Worker {
+  worker = stripping(client, plate)
+  client.send(Server.cars.finish_teardown(worker.car_id))
+  worker
+}
+
+pub fn Worker.record(self, name: Str, tray: Str, bolts: Int, covered_by: List<Int>) {
+  _ = @client.send(Server.pieces.record(@car_id, PieceDetails { name, tray, bolts, covered_by }))
+}
+
+pub fn Worker.piece(self, name: Str) -> ShownPiece {
+  pieces = @client.send(Server.worksheet.of_car(@car_id)).pieces
+  copy (pieces.first_where(piece => piece.details.name == name) else panic("no such piece"))
+}
+
+pub fn Worker.seen(self, name: Str) -> Seen<PieceRef> { Seen.of(@piece(name).ref) }
+
+pub fn Worker.refit(self, name: Str, bolts_in: Int) {
+  @client.send(Server.reassembly.refit(@seen(name), bolts_in))
+}
+
+pub fn Worker.take_off(self, name: Str) { @client.send(Server.reassembly.take_off(@seen(name))) }
