@@ -57,6 +57,32 @@
 .pair { display: grid; grid-template-columns: 1fr 1fr; gap: 1rem }
 .cover-picker { display: grid; gap: 0.375rem }
 
+/* A car's screen */
+
+.figures { grid-template-columns: none; grid-auto-flow: column; grid-auto-columns: 1fr }
+.figures dd small { color: var(--muted-foreground); font-size: 0.9rem; font-weight: 400 }
+.panel { gap: 1.5rem }
+.columns > .stack { gap: 1.5rem }
+.group { display: grid; gap: 0.5rem; align-content: start; margin: 0; padding: 0; border: 0 }
+.group > h2 { display: flex; align-items: center; gap: 0.5rem; margin: 0 }
+
+.fetch-list { display: flex; flex-wrap: wrap; gap: 0.5rem; margin: 0; padding: 0; list-style: none }
+.fetch-list li { display: grid; min-width: 6rem; padding: 0.5rem 0.875rem; border-radius: 3px; background: #fde9a9; color: #422006 }
+.fetch-list b { font-size: 1.75rem; line-height: 1.2 }
+.fetch-list small { color: inherit }
+
+/* A piece's dialog */
+
+.piece-dialog { width: 34rem }
+.dialog-title { display: flex; align-items: start; justify-content: space-between; gap: 0.5rem; overflow-wrap: anywhere }
+.note { padding-inline-start: 0.75rem; border-inline-start: 3px solid var(--border); white-space: pre-line; overflow-wrap: anywhere }
+.work { padding: 1rem; border-radius: var(--radius); background: var(--muted) }
+.work > button { width: 100%; min-height: 3rem }
+.facts { display: grid; grid-template-columns: auto 1fr; gap: 0.5rem 1.25rem; margin: 0 }
+.facts dt { color: var(--muted-foreground) }
+.facts dd { display: grid; gap: 0.25rem; margin: 0 }
+.actions:empty { display: none }
+
 /* Signing in */
 
 .sign-in { width: 100%; max-width: 24rem; margin-inline: auto }

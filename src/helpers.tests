@@ -1,5 +1,6 @@
 // What the scenes share: a small engine, and short ways to work on it as the page would.
 import calls { Seen }
+import test_tabs { BrowserTab }
 import server/scenarios { TestClient }
 import ./access { PieceRef }
 import ./cars { corolla }
@@ -34,6 +35,11 @@ pub fn rebuilding(client: TestClient, plate: Str = "GR 4521-09") -> Worker {
   client.send(Server.cars.finish_teardown(worker.car_id))
   worker
 }
+
+// Someone else, at the same car.
+pub fn Worker.beside(self, client: TestClient) -> Worker { Worker { client, car_id: @car_id } }
+
+pub fn Worker.open_tab(self) -> BrowserTab { @client.open_tab("/cars/{@car_id}") }
 
 pub fn Worker.record(self, name: Str, tray: Str, bolts: Int, covered_by: List<Int>) {
   _ = @client.send(Server.pieces.record(@car_id, PieceDetails { name, tray, bolts, covered_by }))

@@ -1,5 +1,6 @@
 import tasks
-import server/scenarios { anonymous, kill, start }
+import test_tabs { css, role }
+import server/scenarios { anonymous, becomes_true, kill, start }
 import ./account { joined }
 import ./helpers { Worker, rebuilding, stripping }
 import ./main { play }
@@ -83,5 +84,77 @@ test "a refit is saved once, even if the server crashes or its disk fails" with 
     kill()
     start([])
     expect kofi.piece("Battery").bolts_in == 1 and kofi.piece("Battery").ref.revision == 2
+  })
+}
+
+// ## Through the page
+
+test "the page says what can go back, from which trays, and in what order"
+    with scenarios, test_tabs {
+  play(() => {
+    tab = stripping(joined("kofi")).open_tab()
+    expect tab.texts(css(".figures dd")) == ["5", "31"]
+    tab.click("Finish the teardown")
+    tab.click("Yes, it's finished")
+    expect tab.texts(css("#ready strong")) == ["Head gasket", "Battery"]
+    expect tab.texts(css("#fetch b")) == ["10", "SHELF"]
+    expect tab.texts(css("#later strong")) == ["Cylinder head", "Manifold", "Rocker cover"]
+    expect tab.texts(css("#later small"))
+      == ["After Head gasket", "After Cylinder head", "After Cylinder head"]
+
+    tab.click("Head gasket")
+    tab.click(role(:button, "Refit"))
+    tab.click("Cylinder head")
+    tab.click("Bolt 7")
+    tab.click("Refit with 3 bolts left over")
+    expect tab.texts(css(".figures dd")) == ["2 of 5", "7 of 31", "3"]
+    expect tab.texts(css("#short small")) == ["3 of 10 bolts not in"]
+    expect tab.texts(css("#ready strong")) == ["Battery"]
+    expect tab.texts(css("#fetch small")) == ["for 3 bolts", "for 1 piece, 2 bolts"]
+
+    tab.click("Cylinder head")
+    expect tab.is_disabled("Bolt 7")
+    tab.click("All 10 are in")
+    tab.click("Save with every bolt in")
+    expect tab.texts(css(".figures dd")) == ["2 of 5", "10 of 31", "0"]
+    expect tab.texts(css("#ready strong")) == ["Manifold", "Rocker cover", "Battery"]
+    expect tab.texts(css("#fetch b")) == ["2", "SHELF"]
+    expect tab.texts(css("#fetch small")) == ["for 2 pieces, 19 bolts", "for 1 piece, 2 bolts"]
+    expect tab.texts(css("#done strong")) == ["Head gasket", "Cylinder head"]
+  })
+}
+
+test "only the topmost piece can be taken off again" with scenarios, test_tabs {
+  play(() => {
+    kofi = rebuilding(joined("kofi"))
+    kofi.refit("Head gasket", 0)
+    kofi.refit("Cylinder head", 10)
+    tab = kofi.open_tab()
+    tab.click("Head gasket")
+    expect not tab.is_visible("Take off again")
+    tab.back()
+    tab.click("Cylinder head")
+    tab.click("Take off again")
+    tab.click("Take it off")
+    tab.click("Close")
+    expect tab.texts(css(".figures dd")) == ["1 of 5", "0 of 31", "0"]
+  })
+}
+
+test "a refit from a screen that's behind is refused, with the reason" with scenarios, test_tabs {
+  play(() => {
+    kofi = rebuilding(joined("kofi"))
+    kofi.refit("Head gasket", 0)
+    tab = kofi.beside(joined("ama")).open_tab()
+    tab.click("Cylinder head")
+    tab.click("All 10 are in")
+    tab.set_network(:late_request(2s))
+    tab.click("Refit with every bolt in")
+    kofi.take_off("Head gasket")
+    expect becomes_true(
+      10s,
+      () => tab.is_visible("Head gasket has to go back on before Cylinder head."),
+    )
+    expect kofi.piece("Cylinder head").status is :blocked
   })
 }

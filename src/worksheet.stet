@@ -1,28 +1,58 @@
 // All that the page shows of one car.
 import server/backend { User }
 import ./access { PieceRef }
-import ./car { CarDetails }
+import ./car { Car, CarDetails, Stage }
+import ./order
 import ./piece { PieceDetails }
+import ./progress { Status, Tally }
 import ./state { State }
 
-pub data ShownPiece { key number: Int, ref: PieceRef, details: PieceDetails, bolts_in: Int? }
+pub data ShownPiece {
+  key number: Int,
+  ref: PieceRef,
+  details: PieceDetails,
+  bolts_in: Int?,
+  bolts_out: Int,
+  status: Status,
+  turn: Int,  // its place in the order for putting back, from 1
+}
 
 // The pieces are in the order that they came off.
-pub data Worksheet { id: Text, details: CarDetails, booked_at: Moment, pieces: List<ShownPiece> }
+pub data Worksheet {
+  id: Text,
+  details: CarDetails,
+  booked_at: Moment,
+  stage: Stage,
+  tally: Tally,
+  pieces: List<ShownPiece>,
+}
 
 export query of_car(user: User, db: State, id: Text) -> Worksheet {
   car = access.car(db, user, id)
-  pieces = car.teardown.pieces.map((number, piece) => ShownPiece {
-    number,
-    ref: PieceRef { car_id: id, number, revision: piece.revision },
-    details: piece.details,
-    bolts_in: piece.bolts_in,
-  })
-
   Worksheet {
     id,
     details: car.details,
     booked_at: car.booked_at,
-    pieces: pieces.sorted_by(piece => piece.number),
+    stage: car.stage,
+    tally: progress.tally(car.teardown),
+    pieces: shown_pieces(id, car),
   }
+}
+
+fn shown_pieces(car_id: Str, car: Car) -> List<ShownPiece> {
+  var shown = List<ShownPiece>()
+  for index, number in order.for_putting_back(car.teardown) {
+    piece = car.teardown.piece(number)
+    shown.push(ShownPiece {
+      number,
+      ref: PieceRef { car_id, number, revision: piece.revision },
+      details: piece.details,
+      bolts_in: piece.bolts_in.map(count => Int(count)),
+      bolts_out: piece.bolts_out(),
+      status: progress.status(car.teardown, number),
+      turn: index + 1,
+    })
+  }
+
+  shown.sorted_by(piece => piece.number)
 }

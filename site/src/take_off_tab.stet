@@ -4,13 +4,14 @@ import ../../src/piece { PieceDetails }
 import ../../src/pieces
 import ../../src/worksheet { ShownPiece, Worksheet }
 import ./cover_picker { CoverPicker }
-import ./layout { Field, TrayTag }
+import ./layout { Field }
+import ./piece_parts { PieceRow }
 import ./words
 
 pub view TakeOffTab(car: Worksheet) {
   <div class="columns">
     <RecordForm car={car}/>
-    <section class="wide">
+    <section class="group wide">
       <h2>"Taken off, newest first"</h2>
       if car.pieces.is_empty() {
         <div class="empty">
@@ -63,17 +64,10 @@ view RecordForm(car: Worksheet) {
 }
 
 view RecordedRow(car: Worksheet, piece: ShownPiece) {
-  live covers = words.piece_names(car, piece.details.covered_by)
+  live covers = piece_parts.over(car, piece)
 
-  <li class="piece-row">
-    <span class="piece-number">"{piece.number}"</span>
-    <div>
-      <strong>{piece.details.name}</strong>
-      <small>
-        {words.bolts(piece.details.bolts)}
-        if not @covers.is_empty() { " · was under {@covers}" }
-      </small>
-    </div>
-    <TrayTag name={piece.details.tray}/>
-  </li>
+  <PieceRow piece={piece}>
+    {words.bolts(piece.details.bolts)}
+    if not @covers.is_empty() { " · was under {words.names(@covers)}" }
+  </PieceRow>
 }

@@ -1,13 +1,28 @@
 // Phrases that several screens use.
 import locale
-import ../../src/worksheet { Worksheet }
+import ../../src/progress { Status }
+import ../../src/worksheet { ShownPiece }
 
 pub fn bolts(count: Int) -> Text {
   if count == 0 { "No bolts" } else { count.with_noun("bolt", "bolts") }
 }
 
-// Gives "Camshaft and Rocker cover" for those pieces' numbers.
-pub fn piece_names(car: Worksheet, numbers: [Int]) -> Text {
-  named = car.pieces.filter(piece => numbers.has(piece.number))
-  locale.list(named.map(piece => Text(piece.details.name)))
+// Gives "Camshaft and Rocker cover".
+pub fn names(pieces: [ShownPiece]) -> Text {
+  locale.list(pieces.map(piece => Text(piece.details.name)))
+}
+
+pub table status(of: Status) -> Str {
+  :blocked        => "In its tray"
+  :ready          => "Can go back now"
+  :short_of_bolts => "Bolts left over"
+  :done           => "Back on"
+}
+
+// The look's class for a status's color.
+pub table tone(of: Status) -> Literal {
+  :blocked        => "muted"
+  :ready          => "primary"
+  :short_of_bolts => "danger"
+  :done           => "success"
 }

@@ -1,0 +1,27 @@
+// A row of bolt heads to tap, for counting them as they go in.
+
+// `least` of them were in already, so the count can't go below that.
+pub view BoltCounter(total: Int, least: Int, count: Int, on.change: Int) {
+  <div class="stack" role="group" aria-label="Bolts that are in">
+    <div class="row">
+      <output><b>"{count}"</b> " of {total} in"</output>
+      <button type="button" class="end" disabled={count == total} on.click={on.change(total)}>
+        "All {total} are in"
+      </button>
+    </div>
+    <div class="bolts">
+      for number in 1..=total {
+        <button
+          type="button"
+          class="plain bolt"
+          aria-label="Bolt {number}"
+          aria-pressed={number <= count}
+          disabled={number <= least}
+          on.click={on.change(if number == count { number - 1 } else { number })}
+        >
+          <span>"{number}"</span>
+        </button>
+      }
+    </div>
+  </div>
+}

@@ -1,0 +1,41 @@
+// What the lists of pieces share.
+import router
+import ../../src/access { PieceRef }
+import ../../src/worksheet { ShownPiece, Worksheet }
+import ./layout { TrayTag }
+import ./words
+
+// The pieces that had to come off before this one.
+pub fn over(car: Worksheet, piece: ShownPiece) -> List<ShownPiece> {
+  car.pieces.filter(other => piece.details.covered_by.has(other.number))
+}
+
+// The pieces that this one covers.
+pub fn under(car: Worksheet, piece: ShownPiece) -> List<ShownPiece> {
+  car.pieces.filter(other => other.details.covered_by.has(piece.number))
+}
+
+// The open piece is in the address, so that Back closes it.
+pub fn open(ref: PieceRef) {
+  router.step(router.with_current_query("/cars/{ref.car_id}?piece={ref.number}"))
+}
+
+// A row that opens its piece. `children` is the line under its name, and `verb` names the work
+// that's to be done there.
+pub view PieceRow(piece: ShownPiece, verb: Str = "", children: view()) {
+  <li class="piece-row">
+    <span class="piece-number">"{piece.number}"</span>
+    <div>
+      <button class="plain stretched" on.click={open(piece.ref)}>
+        <strong>{piece.details.name}</strong>
+      </button>
+      <small>children()</small>
+    </div>
+    if piece.bolts_in is none or piece.bolts_out > 0 { <TrayTag name={piece.details.tray}/> }
+    if not verb.is_empty() { <span class="button verb" aria-hidden="true">{verb}</span> }
+  </li>
+}
+
+pub view StatusBadge(piece: ShownPiece) {
+  <span class="badge {words.tone(piece.status)}">{words.status(piece.status)}</span>
+}

@@ -1,0 +1,84 @@
+// What can go back now, which trays that needs, and the order for the rest.
+import ../../src/progress { Status }
+import ../../src/worksheet { ShownPiece, Worksheet }
+import ./piece_parts { PieceRow }
+import ./trays { TraysToFetch }
+import ./words
+
+pub view PutBackTab(car: Worksheet) {
+  live ready = with_status(car, :ready)
+  live short = with_status(car, :short_of_bolts)
+  live later = with_status(car, :blocked)
+  live done = with_status(car, :done)
+
+  if car.stage is :teardown {
+    <p class="alert">
+      "This is the order so far. Finish the teardown to start putting pieces back."
+    </p>
+  }
+  <TraysToFetch car={car}/>
+  <div class="columns">
+    <div class="stack wide">
+      <Group name="short" title="Bolts left over" pieces={@short} verb="Add bolts">
+        view detail(piece) {
+          <span class="danger">
+            "{piece.bolts_out} of {words.bolts(piece.details.bolts)} not in"
+          </span>
+        }
+      </Group>
+      <Group
+        name="ready"
+        title="Can go back now"
+        pieces={@ready}
+        verb={if car.stage is :reassembly { "Refit" } else { "" }}
+      >
+        view detail(piece) { {words.bolts(piece.details.bolts)} }
+      </Group>
+      if @done.size == car.pieces.size {
+        <div class="empty">
+          <h3>"Nothing to put back"</h3>
+          <p>"Every piece that came off is on again, with all its bolts."</p>
+        </div>
+      }
+      <Group name="later" title="Later, in this order" pieces={@later}>
+        view detail(piece) {
+          "After {words.names(piece_parts.under(car, piece).filter(it => it.status is not :done))}"
+        }
+      </Group>
+    </div>
+    <div class="stack">
+      <Group name="done" title="Back on" pieces={@done}>
+        view detail(piece) {
+          if piece.details.bolts == 0 {
+            "No bolts"
+          } else {
+            "{words.bolts(piece.details.bolts)} in"
+          }
+        }
+      </Group>
+    </div>
+  </div>
+}
+
+fn with_status(car: Worksheet, status: Status) -> List<ShownPiece> {
+  car.pieces.filter(piece => piece.status == status).sorted_by(piece => piece.turn)
+}
+
+view Group(
+  name: HtmlName,
+  title: Str,
+  pieces: List<ShownPiece>,
+  verb: Str = "",
+  detail: view(ShownPiece),
+) {
+  if not pieces.is_empty() {
+    <section class="group" id={name}>
+      <h2>{title} <span class="badge">"{pieces.size}"</span></h2>
+      <ul class="list">
+        for piece in pieces {
+          <PieceRow piece={piece} verb={verb}>detail(piece)</PieceRow>
+        }
+      </ul>
+    </section>
+  }
+}
