@@ -1,9 +1,23 @@
 // Who may see and do what. Queries and mutations get their rows from these functions, and don't
 // test the user themselves.
 import calls { Seen }
-import server/backend { User }
+import server/backend { Tx, User }
 import ./car { Car }
+import ./roles
 import ./state { State }
+
+// What only the master may do, and what an apprentice who tries is told.
+pub table MasterAction | refusal: Str {
+  mark                 | "Only the master chooses which pieces he inspects."
+  inspect              | "Only the master can pass a piece or send it back."
+}
+
+pub fn is_master(user: User) -> Bool { roles.with_rank(user.role) is :master }
+
+// This goes by the change's own caller, as `State.rules` does.
+pub fn permit(tx: Tx, action: MasterAction) {
+  if roles.with_rank(tx.role) is not :master { fail calls.forbidden(action.refusal) }
+}
 
 // Everyone who has an account works in the yard, and may see every car. The oldest comes first.
 pub fn open_cars(db: State, _user: User) -> List<(Text, Car)> {

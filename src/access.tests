@@ -45,7 +45,7 @@ fn set_up_users(name: Str) -> Customer {
   Customer {
     people: [user],
     staff: [copy master],  // They may see every user's data.
-    staff_only: ["/_calls/people/*"],
+    staff_only: ["/_calls/people/*", "/_calls/inspections/*"],
     refused: [(signed_out, "/_calls/account/me")],
     leavers: [(leaver, master.new_call(Server.people.set_disabled(leaver_id, true)))],
   }

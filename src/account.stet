@@ -2,8 +2,8 @@
 import calls
 import server/backend { Password, Session, User }
 import ../share/joining { anyone_may_join }
+import ./access
 import ./account_mail
-import ./roles
 import ./state { database, State }
 
 pub type UserName = state.UserName
@@ -13,7 +13,7 @@ pub fn name_of(db: State, user_id: Str) -> Text { db.names.get(user_id) else "" 
 pub data Me { name: Text, is_master: Bool }
 
 export query me(user: User, db: State) -> Me {
-  Me { name: name_of(db, user.id), is_master: roles.with_rank(user.role) is :master }
+  Me { name: name_of(db, user.id), is_master: access.is_master(user) }
 }
 
 // The page calls this twice: the first call mails a code, and the second brings it. Without that, a

@@ -16,7 +16,8 @@ export query in_yard(user: User, db: State) -> List<ListedCar> {
 export mutation book_in(_user: User, edit db: State, edit tx: Tx, details: CarDetails) -> Text {
   id = tx.new_id()
   check_plate_is_free(db, id, details.plate)
-  db.save(edit tx, id, Car { details, booked_at: tx.now }, "booked the car in")
+  db.cars.insert(id, Car { details, booked_at: tx.now })
+  db.add_to_history(edit tx, id, "booked the car in")
   id
 }
 

@@ -8,6 +8,7 @@ import ./piece { PieceDetails }
 import ./worksheet { ShownPiece }
 import ./pieces
 import ./reassembly
+import ./inspections
 
 // Someone at work on one car.
 pub data Worker { client: TestClient, car_id: Text }
@@ -57,3 +58,7 @@ pub fn Worker.refit(self, name: Str, bolts_in: Int) {
 }
 
 pub fn Worker.take_off(self, name: Str) { @client.send(Server.reassembly.take_off(@seen(name))) }
+
+pub fn Worker.mark(self, name: Str) { @client.send(Server.inspections.mark(@seen(name))) }
+
+pub fn Worker.pass(self, name: Str) { @client.send(Server.inspections.pass(@seen(name))) }

@@ -9,6 +9,9 @@ pub type Tray = Text
 pub type BoltCount = Int where 0 <= it <= 99, "Enter a number of bolts from 0 to 99."
 pub type Note = Text where it.char_count() <= 300, "Keep it to 300 characters."
 
+pub type Remark = Text
+  where not it.is_blank() and it.char_count() <= 200, "Say why, in up to 200 characters."
+
 // What's written down as a piece comes off. `covered_by` has the numbers of the pieces that had to
 // come off first.
 pub data PieceDetails {
@@ -19,9 +22,15 @@ pub data PieceDetails {
   note: Note = "",
 }
 
-// `bolts_in` is none while the piece is in its tray. `revision` goes up with each change.
-pub data Piece { details: PieceDetails, bolts_in: BoltCount? = none, revision: Int = 0 }
-  where (bolts_in else 0) <= details.bolts
+pub type Inspection = not_wanted | awaited | passed
+
+pub data Piece {
+  details: PieceDetails,
+  bolts_in: BoltCount? = none,  // It's none while the piece is in its tray.
+  inspection: Inspection = :not_wanted,
+  remark: Remark? = none,  // why the master sent it back
+  revision: Int = 0,       // This goes up with each change.
+} where (bolts_in else 0) <= details.bolts and (inspection != :passed or bolts_in == details.bolts)
 
 pub fn Piece.is_on(self) -> Bool { @bolts_in is not none }
 
@@ -31,4 +40,9 @@ pub fn Piece.bolts_out(self) -> Int { @details.bolts - (@bolts_in else 0) }
 pub fn Piece.is_bolted(self) -> Bool { @is_on() and @bolts_out() == 0 }
 
 // Whether other pieces may go on over it.
-pub fn Piece.is_done(self) -> Bool { @is_bolted() }
+pub fn Piece.is_done(self) -> Bool { @is_bolted() and @inspection != :awaited }
+
+// A pass is for the work that the master saw, so it doesn't outlast that.
+pub fn Piece.lose_pass(edit self) {
+  if @inspection is :passed { @inspection = :awaited }
+}

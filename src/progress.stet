@@ -5,12 +5,19 @@ pub type Status =
   | blocked         // It's in its tray, and something that it covers isn't done.
   | ready           // It's in its tray, and can go on now.
   | short_of_bolts  // It's on, and some of its bolts are left over.
+  | awaits_inspection
   | done
 
 pub fn status(teardown: Teardown, number: Int) -> Status {
   piece = teardown.piece(number)
   if piece.is_on() {
-    if piece.is_bolted() { :done } else { :short_of_bolts }
+    if piece.is_done() {
+      :done
+    } else if piece.is_bolted() {
+      :awaits_inspection
+    } else {
+      :short_of_bolts
+    }
   } else {
     if teardown.unfinished_under(number).is_empty() { :ready } else { :blocked }
   }

@@ -24,6 +24,5 @@ export mutation take_off(edit db: State, edit tx: Tx, seen: Seen<PieceRef>) {
   PieceRef { car_id, number, .. } = seen.value
   var car = access.car_with_piece(db, seen)
   car.teardown.take_off(number)
-  text = "took {car.teardown.piece(number).details.name} off again"
-  db.save(edit tx, car_id, car, text, number)
+  db.save(edit tx, car_id, car, "took {car.teardown.name_of(number)} off again", number)
 }

@@ -4,6 +4,7 @@ import server/http
 import ./account
 import ./account_mail
 import ./cars
+import ./inspections
 import ./people
 import ./pieces
 import ./reassembly
@@ -22,6 +23,7 @@ pub fn config() -> http.Config {
 pub fn add(edit router: backend.Router) {
   account.add_routes(edit router)
   cars.add_routes(edit router)
+  inspections.add_routes(edit router)
   people.add_routes(edit router)
   pieces.add_routes(edit router)
   reassembly.add_routes(edit router)

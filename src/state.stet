@@ -77,6 +77,22 @@ pub State is saved_state.Stored {
       is_in_order,
     )
     proved require kept_is_in_order
+
+    waits_for_master = cars.all_changes(before.cars, (_, was, now) => {
+      rules.covers_nothing_awaited(pieces_of(was), pieces_of(now))
+    })
+
+    kept_waits_for_master =
+      tx.keeps_rule("nobody covers a piece that awaits inspection", waits_for_master)
+    proved require kept_waits_for_master
+
+    master_inspects = is_master or cars.all_changes(before.cars, (_, was, now) => {
+      rules.leaves_inspections(pieces_of(was), pieces_of(now))
+    })
+
+    kept_master_inspects =
+      tx.keeps_rule("only the master passes, asks for or calls off an inspection", master_inspects)
+    proved require kept_master_inspects
   }
 
   // This runs after every change too, and a new release tests it on all the rows that it finds.
@@ -103,5 +119,15 @@ pub fn State.save(
   piece: Int? = none,
 ) {
   @cars.put(id, car)
-  @history.insert((id, tx.new_id()), Entry { author_id: tx.user_id, at: tx.now, text, piece })
+  @add_to_history(edit tx, id, text, piece)
+}
+
+pub fn State.add_to_history(
+  edit self,
+  edit tx: saved_state.Tx,
+  car_id: Str,
+  text: Text,
+  piece: Int? = none,
+) {
+  @history.insert((car_id, tx.new_id()), Entry { author_id: tx.user_id, at: tx.now, text, piece })
 }

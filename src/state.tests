@@ -2,7 +2,7 @@
 // would notice if a rule were weakened or removed.
 
 import ./cars { corolla }
-import ./piece { BoltCount, Piece }
+import ./piece { BoltCount, Inspection, Piece }
 import ./teardown { details }
 
 // A cover, which is piece 1, and the head that was under it. Both are in their trays.
@@ -76,4 +76,30 @@ test "whatever is under a refitted piece is done" {
   covered = stripped_car().with_bolts_in(2, 10).with_bolts_in(1, 2)
   loosened = covered.with_bolts_in(2, each(none, some(9)))
   expect rule_against(:master, covered, loosened).contains("under a refitted piece")
+}
+
+fn Car.with_inspection(self, number: Int, inspection: Inspection) -> Car {
+  @with_piece(number, piece => { piece.inspection = inspection })
+}
+
+test "nobody covers a piece that awaits inspection" {
+  marked = stripped_car().with_bolts_in(2, 10).with_inspection(2, :awaited)
+  expect rule_against(each(:apprentice, :master), marked, marked.with_bolts_in(1, 2))
+    .contains("nobody covers")
+}
+
+test "only the master passes, asks for or calls off an inspection" {
+  (was, now) = (each(Inspection.all), each(Inspection.all))
+  before = stripped_car().with_bolts_in(2, 10).with_inspection(2, was)
+  after = before.with_inspection(2, now)
+  expect rule_against(:master, before, after) == ""
+  is_fair = was == now or (was == :passed and now == :awaited)
+  expect rule_against(:apprentice, before, after).contains("only the master passes") != is_fair
+}
+
+test "an apprentice can't delete a marked piece" {
+  marked = stripped_car().with_inspection(2, :awaited)
+  var without = copy marked
+  without.teardown.pieces.swap_remove(2)
+  expect rule_against(:apprentice, marked, without).contains("only the master passes")
 }

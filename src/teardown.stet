@@ -1,7 +1,7 @@
 // All the pieces that came off one car, and what can be done to them. Nothing here knows who is
 // asking, which is up to access.stet.
 import calls
-import ./piece { BoltCount, Piece, PieceDetails }
+import ./piece { BoltCount, Piece, PieceDetails, Remark }
 
 // A whole engine has about a third as many. The limit keeps a car's row small.
 const max_pieces = 400
@@ -12,6 +12,8 @@ pub data Teardown { pieces: Map<Int, Piece> = Map(), last_number: Int = 0 }
 pub fn Teardown.piece(self, number: Int) -> Piece {
   @pieces.get(number) else fail calls.not_found("That piece is no longer in this car's record.")
 }
+
+pub fn Teardown.name_of(self, number: Int) -> Text { @piece(number).details.name }
 
 pub fn Teardown.is_on(self, number: Int) -> Bool {
   @pieces.get(number) is some(piece) and piece.is_on()
@@ -47,10 +49,12 @@ fn Teardown.check_covers_exist(self, details: PieceDetails) {
 
 // Puts a piece on with this many of its bolts, or brings one that's on up to that many.
 pub fn Teardown.refit(edit self, number: Int, bolts_in: BoltCount) {
-  // The harm: nothing that's loose, or still in its tray, is ever covered.
+  // The harm: nothing is covered while it's loose, missing or yet to be seen by the master.
   claim if succeeds {
     every _, under in old @pieces {
-      if under.details.covered_by.has(number) { under.bolts_in == under.details.bolts }
+      if under.details.covered_by.has(number) {
+        under.bolts_in == under.details.bolts and under.inspection != :awaited
+      }
     }
   }
 
@@ -72,6 +76,10 @@ pub fn Teardown.refit(edit self, number: Int, bolts_in: BoltCount) {
 fn why_not_covered(under: Piece, cover: Str) -> Text {
   name = under.details.name
   if not under.is_on() { return "{name} has to go back on before {cover}." }
+  if under.is_bolted() {
+    return "The master has to pass {name} before {cover} covers it."
+  }
+
   "{name} needs {under.bolts_out().with_noun("more bolt", "more bolts")} before {cover} covers it."
 }
 
@@ -84,15 +92,58 @@ pub fn Teardown.take_off(edit self, number: Int) {
     fail calls.invalid("{piece.details.name} is already in its tray.")
   }
 
+  piece.lose_pass()
   piece.bolts_in = none
   @put(number, piece)
+}
+
+pub fn Teardown.mark(edit self, number: Int) {
+  var piece = @piece(number)
+  if piece.inspection != :not_wanted {
+    fail calls.invalid("{piece.details.name} is marked already.")
+  }
+
+  piece.inspection = :awaited
+  @put(number, piece)
+}
+
+pub fn Teardown.call_off_inspection(edit self, number: Int) {
+  piece = @marked_piece(number)
+  @put(number, Piece { ..piece, inspection: :not_wanted, remark: none })
+}
+
+pub fn Teardown.pass(edit self, number: Int) {
+  piece = @marked_piece(number)
+  if not piece.is_bolted() {
+    fail calls.invalid("{piece.details.name} isn't back on with all its bolts yet.")
+  }
+
+  @put(number, Piece { ..piece, inspection: :passed, remark: none })
+}
+
+// The piece has to be refitted, and then inspected again.
+pub fn Teardown.send_back(edit self, number: Int, remark: Remark) {
+  piece = @marked_piece(number)
+  if not piece.is_on() {
+    fail calls.invalid("{piece.details.name} is already in its tray.")
+  }
+
+  @put(number, Piece { ..piece, bolts_in: none, remark })
+}
+
+fn Teardown.marked_piece(self, number: Int) -> Piece {
+  piece = @piece(number)
+  if piece.inspection != :awaited {
+    fail calls.invalid("{piece.details.name} isn't waiting for an inspection.")
+  }
+
+  piece
 }
 
 // Every change to a piece ends here, so none can leave unfinished work out of sight.
 fn Teardown.put(edit self, number: Int, take piece: Piece) {
   if not piece.is_done() and piece.details.covered_by.first_where(it => @is_on(it)) is some(cover) {
-    name = @piece(cover).details.name
-    fail calls.invalid("{name} is back on, and covers this piece. Take that off first.")
+    fail calls.invalid("{@name_of(cover)} is back on, and covers this piece. Take that off first.")
   }
 
   piece.revision += 1

@@ -3,7 +3,7 @@ import server/backend { User }
 import ./access { PieceRef }
 import ./car { Car, CarDetails, Stage }
 import ./order
-import ./piece { PieceDetails }
+import ./piece { Inspection, PieceDetails }
 import ./progress { Status, Tally }
 import ./state { State }
 
@@ -13,6 +13,8 @@ pub data ShownPiece {
   details: PieceDetails,
   bolts_in: Int?,
   bolts_out: Int,
+  inspection: Inspection,
+  remark: Text?,
   status: Status,
   turn: Int,  // its place in the order for putting back, from 1
 }
@@ -25,6 +27,7 @@ pub data Worksheet {
   stage: Stage,
   tally: Tally,
   pieces: List<ShownPiece>,
+  is_master: Bool,  // whether the person who is looking is one
 }
 
 export query of_car(user: User, db: State, id: Text) -> Worksheet {
@@ -36,6 +39,7 @@ export query of_car(user: User, db: State, id: Text) -> Worksheet {
     stage: car.stage,
     tally: progress.tally(car.teardown),
     pieces: shown_pieces(id, car),
+    is_master: access.is_master(user),
   }
 }
 
@@ -49,6 +53,8 @@ fn shown_pieces(car_id: Str, car: Car) -> List<ShownPiece> {
       details: piece.details,
       bolts_in: piece.bolts_in.map(count => Int(count)),
       bolts_out: piece.bolts_out(),
+      inspection: piece.inspection,
+      remark: piece.remark.map(it => Text(it)),
       status: progress.status(car.teardown, number),
       turn: index + 1,
     })

@@ -6,9 +6,11 @@ import widgets/toasts
 import ../../src/reassembly
 import ../../src/worksheet { ShownPiece, Worksheet }
 import ./bolt_counter { BoltCounter }
+import ./inspection_form { InspectionForm }
 import ./layout { TrayTag }
-import ./piece_parts { StatusBadge }
+import ./piece_parts { InspectionBadge, StatusBadge }
 import ./words
+import ../../src/inspections
 
 pub view PieceDialog(car: Worksheet, piece: ShownPiece, on.close) {
   <dialog.Dialog class="piece-dialog" aria-label={piece.details.name} on.close={on.close()}>
@@ -22,10 +24,17 @@ pub view PieceDialog(car: Worksheet, piece: ShownPiece, on.close) {
       <div class="row">
         <TrayTag name={piece.details.tray}/>
         <StatusBadge piece={piece}/>
+        <InspectionBadge piece={piece}/>
       </div>
+      if piece.remark is some(remark) {
+        <p class="alert warning">"The master sent it back: “{remark}”"</p>
+      }
       if not piece.details.note.is_blank() { <p class="note">{piece.details.note}</p> }
       if car.stage is :reassembly and piece.status is :ready | :short_of_bolts {
         <RefitForm piece={piece} on.done={on.close()}/>
+      }
+      if car.is_master and piece.status is :awaits_inspection {
+        <InspectionForm piece={piece} on.done={on.close()}/>
       }
       <Facts car={car} piece={piece}/>
       <Actions car={car} piece={piece}/>
@@ -101,6 +110,16 @@ view Actions(car: Worksheet, piece: ShownPiece) {
   live is_covered = piece_parts.over(car, piece).any(cover => cover.bolts_in is not none)
 
   <div class="row actions">
+    if car.is_master and piece.inspection is :not_wanted and not @is_covered {
+      <button on.click={await Server.inspections.mark(@decision.seen)}>
+        <Icon name={icons.eye}/>"Mark for inspection"
+      </button>
+    }
+    if car.is_master and piece.inspection is :awaited {
+      <button on.click={await Server.inspections.call_off(@decision.seen)}>
+        <Icon name={icons.eye_off}/>"Call off the inspection"
+      </button>
+    }
     if piece.bolts_in is not none and not @is_covered {
       <button
         on.click={

@@ -1,4 +1,5 @@
 // What the lists of pieces share.
+import icons { Icon }
 import router
 import ../../src/access { PieceRef }
 import ../../src/worksheet { ShownPiece, Worksheet }
@@ -29,6 +30,7 @@ pub view PieceRow(piece: ShownPiece, verb: Str = "", children: view()) {
       <button class="plain stretched" on.click={open(piece.ref)}>
         <strong>{piece.details.name}</strong>
       </button>
+      <InspectionBadge piece={piece}/>
       <small>children()</small>
     </div>
     if piece.bolts_in is none or piece.bolts_out > 0 { <TrayTag name={piece.details.tray}/> }
@@ -38,4 +40,15 @@ pub view PieceRow(piece: ShownPiece, verb: Str = "", children: view()) {
 
 pub view StatusBadge(piece: ShownPiece) {
   <span class="badge {words.tone(piece.status)}">{words.status(piece.status)}</span>
+}
+
+pub view InspectionBadge(piece: ShownPiece) {
+  if piece.inspection is :passed {
+    <span class="badge success"><Icon name={icons.check}/>"Passed"</span>
+  } else if piece.inspection is :awaited and piece.status is not :awaits_inspection {
+    <span class="badge warning">
+      <Icon name={icons.eye}/>
+      if piece.remark is none { "Master to see" } else { "Sent back" }
+    </span>
+  }
 }

@@ -8,6 +8,7 @@ import ./words
 pub view PutBackTab(car: Worksheet) {
   live ready = with_status(car, :ready)
   live short = with_status(car, :short_of_bolts)
+  live awaiting = with_status(car, :awaits_inspection)
   live later = with_status(car, :blocked)
   live done = with_status(car, :done)
 
@@ -33,6 +34,21 @@ pub view PutBackTab(car: Worksheet) {
         verb={if car.stage is :reassembly { "Refit" } else { "" }}
       >
         view detail(piece) { {words.bolts(piece.details.bolts)} }
+      </Group>
+      <Group
+        name="inspect"
+        title="Waiting for the master"
+        pieces={@awaiting}
+        verb={if car.is_master { "Inspect" } else { "" }}
+      >
+        view detail(piece) {
+          held_up = piece_parts.over(car, piece)
+          if held_up.is_empty() {
+            "Nothing goes over it"
+          } else {
+            "Holding up {words.names(held_up)}"
+          }
+        }
       </Group>
       if @done.size == car.pieces.size {
         <div class="empty">

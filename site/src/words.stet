@@ -13,16 +13,18 @@ pub fn names(pieces: [ShownPiece]) -> Text {
 }
 
 pub table status(of: Status) -> Str {
-  :blocked        => "In its tray"
-  :ready          => "Can go back now"
-  :short_of_bolts => "Bolts left over"
-  :done           => "Back on"
+  :blocked           => "In its tray"
+  :ready             => "Can go back now"
+  :short_of_bolts    => "Bolts left over"
+  :awaits_inspection => "Waiting for the master"
+  :done              => "Back on"
 }
 
 // The look's class for a status's color.
 pub table tone(of: Status) -> Literal {
-  :blocked        => "muted"
-  :ready          => "primary"
-  :short_of_bolts => "danger"
-  :done           => "success"
+  :blocked           => "muted"
+  :ready             => "primary"
+  :short_of_bolts    => "danger"
+  :awaits_inspection => "warning"
+  :done              => "success"
 }
