@@ -3,6 +3,7 @@
 import calls { Seen }
 import server/backend { Tx, User }
 import ./car { Car }
+import ./piece { PieceDetails }
 import ./roles
 import ./state { State }
 
@@ -10,6 +11,10 @@ import ./state { State }
 pub table MasterAction | refusal: Str {
   mark                 | "Only the master chooses which pieces he inspects."
   inspect              | "Only the master can pass a piece or send it back."
+  recount              | "The teardown is finished, so only the master can change a bolt count."
+  loosen               | "Only the master can take this piece out from under another now."
+  rename               | "The master has marked this piece, so only he can rename it."
+  delete               | "Only the master can delete this piece now."
 }
 
 pub fn is_master(user: User) -> Bool { roles.with_rank(user.role) is :master }
@@ -17,6 +22,34 @@ pub fn is_master(user: User) -> Bool { roles.with_rank(user.role) is :master }
 // This goes by the change's own caller, as `State.rules` does.
 pub fn permit(tx: Tx, action: MasterAction) {
   if roles.with_rank(tx.role) is not :master { fail calls.forbidden(action.refusal) }
+}
+
+// Anyone may move a piece to another tray, change its note or add to what covers it. The rest could
+// hide a leftover bolt or get round an inspection.
+pub fn permit_correction(tx: Tx, car: Car, number: Int, corrected: PieceDetails) {
+  piece = car.teardown.piece(number)
+  if corrected.bolts != piece.details.bolts and car.stage is not :teardown { permit(tx, :recount) }
+  if corrected.name != piece.details.name and piece.inspection != :not_wanted {
+    permit(tx, :rename)
+  }
+
+  keeps_covers = piece.details.covered_by.all(cover => corrected.covered_by.has(cover))
+  if not keeps_covers and not is_fresh(car, number) { permit(tx, :loosen) }
+}
+
+pub fn permit_deleting(tx: Tx, car: Car, number: Int) {
+  if not is_fresh(car, number) { permit(tx, :delete) }
+}
+
+pub fn may_delete(user: User, car: Car, number: Int) -> Bool {
+  is_master(user) or is_fresh(car, number)
+}
+
+// Whether nothing rests on a piece's record yet, so that an apprentice may take it back.
+fn is_fresh(car: Car, number: Int) -> Bool {
+  car.stage is :teardown
+    and car.teardown.piece(number).inspection is :not_wanted
+    and not car.teardown.covers_something(number)
 }
 
 // Everyone who has an account works in the yard, and may see every car. The oldest comes first.

@@ -1,5 +1,5 @@
 // What the scenes share: a small engine, and short ways to work on it as the page would.
-import calls { Seen }
+import calls { Edit, Seen }
 import test_tabs { BrowserTab }
 import server/scenarios { TestClient }
 import ./access { PieceRef }
@@ -62,3 +62,12 @@ pub fn Worker.take_off(self, name: Str) { @client.send(Server.reassembly.take_of
 pub fn Worker.mark(self, name: Str) { @client.send(Server.inspections.mark(@seen(name))) }
 
 pub fn Worker.pass(self, name: Str) { @client.send(Server.inspections.pass(@seen(name))) }
+
+pub fn Worker.correct(self, name: Str, change: fn(edit PieceDetails)) {
+  piece = @piece(name)
+  var corrected = copy piece.details
+  change(edit corrected)
+  _ = @client.send(Server.pieces.correct(@car_id, piece.number, Edit.of(piece.details, corrected)))
+}
+
+pub fn Worker.delete(self, name: Str) { @client.send(Server.pieces.delete(@seen(name))) }

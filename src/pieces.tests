@@ -1,7 +1,8 @@
 import test_tabs { BrowserTab, css }
 import server/scenarios
-import ./account { joined }
+import ./account { joined, signed_in }
 import ./cars { corolla }
+import ./helpers { rebuilding, stripping }
 import ./main { play }
 import ./worksheet
 
@@ -50,5 +51,86 @@ test "a piece is recorded once, whatever the network does" with scenarios, test_
     record_by_form(tab, "Sump", "14")
     test_tabs.wait(45s)
     expect kofi.send(Server.worksheet.of_car(id)).pieces.size == 1 and tab.value("Piece") == ""
+  })
+}
+
+// ## Corrections
+
+test "an apprentice corrects one piece and deletes another" with scenarios, test_tabs {
+  play(() => {
+    kofi = stripping(joined("kofi"))
+    tab = kofi.open_tab()
+    tab.click("Battery")
+    tab.click("Correct")
+    tab.type("Its bolts", "3")
+    tab.type("Its tray", "b")
+    tab.type("Covered by", "man")
+    tab.click(test_tabs.role(:option, "3. Manifold"))
+    tab.click("Save")
+    expect kofi.piece("Battery").details
+      == PieceDetails { name: "Battery", tray: "B", bolts: 3, covered_by: [3] }
+    tab.click("Close")
+
+    tab.click("Cylinder head")
+    expect not tab.is_visible("Delete")
+    tab.click("Close")
+    tab.click("Head gasket")
+    tab.click("Delete")
+    tab.click("Delete it")
+    expect tab.texts(css(".figures dd")) == ["4", "32"]
+  })
+}
+
+test "a correction doesn't overwrite someone else's" with scenarios {
+  play(() => {
+    kofi = stripping(joined("kofi"))
+    was = kofi.piece("Battery").details
+    kofi.correct("Battery", it => { it.bolts = 4 })
+    late = Server.pieces.correct(kofi.car_id, 1, Edit.of(was, PieceDetails { ..was, tray: "C" }))
+    expect joined("ama").send(late) fails e and e.code == "changed_elsewhere"
+  })
+}
+
+test "only the master can make a leftover bolt go by changing the count" with scenarios {
+  play(() => {
+    kofi = rebuilding(joined("kofi"))
+    master = kofi.beside(signed_in("master"))
+    kofi.refit("Battery", 1)
+    expect kofi.correct("Battery", it => { it.bolts = 1 }) fails e and e.kind is :forbidden
+    expect kofi.delete("Head gasket") fails e and e.kind is :forbidden
+    expect kofi.correct("Head gasket", it => it.covered_by.clear()) fails e and e.kind is :forbidden
+    kofi.correct("Battery", it => { it.tray = "C" })
+
+    expect master.correct("Battery", it => { it.bolts = 0 }) fails e
+      and e.message.contains("1 bolt in")
+    master.correct("Battery", it => { it.bolts = 1 })
+    expect kofi.piece("Battery").status is :done
+    expect master.delete("Battery") fails e and e.message.contains("back on the car")
+    expect master.delete("Manifold") fails e and e.message.contains("Correct those first")
+  })
+}
+
+test "an apprentice can't correct his way round an inspection" with scenarios {
+  play(() => {
+    kofi = stripping(joined("kofi"))
+    kofi.beside(signed_in("master")).mark("Head gasket")
+    expect kofi.delete("Head gasket") fails e and e.kind is :forbidden
+    expect kofi.correct("Head gasket", it => { it.name = "Clip" }) fails e and e.kind is :forbidden
+    for name in ["Head gasket", "Cylinder head"] {
+      expect kofi.correct(name, it => it.covered_by.clear()) fails e and e.kind is :forbidden
+    }
+  })
+}
+
+test "a forgotten piece can be put in its place, but not in a loop" with scenarios {
+  play(() => {
+    kofi = rebuilding(joined("kofi"))
+    kofi.record("Heat shield", "2", 3, [])
+    kofi.correct("Manifold", it => it.covered_by.push(6))
+    expect kofi.piece("Heat shield").status is :blocked
+    for cover in [5, 6] {
+      expect kofi.correct("Heat shield", it => it.covered_by.push(cover)) fails e
+        and e.message.contains("can't be under one that it covers")
+    }
   })
 }

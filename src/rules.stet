@@ -25,6 +25,37 @@ pub fn leaves_inspections(before: Pieces, after: Pieces) -> Bool {
     })
 }
 
+// Every piece is still there, with as many bolts, and under all that it was.
+pub fn keeps_record(before: Pieces, after: Pieces) -> Bool {
+  before.all((number, was) => {
+    after.get(number) is some(now)
+      and now.details.bolts == was.details.bolts
+      and keeps_covers(was, now)
+  })
+}
+
+// A marked piece keeps its name. It stays under all that it was, and so does every piece that
+// covers another, so nothing further out can go on sooner either.
+pub fn keeps_inspections_in_the_way(before: Pieces, after: Pieces) -> Bool {
+  before.all((number, was) => {
+    is_marked = was.inspection != :not_wanted
+    is_a_cover = before.any((_, under) => under.details.covered_by.has(number))
+    now = after.get(number) else return not is_marked and not is_a_cover
+    (keeps_covers(was, now) or not (is_marked or is_a_cover))
+      and (now.details.name == was.details.name or not is_marked)
+  })
+}
+
+// `order` has every piece, and has each before all that cover it.
+pub fn is_workable(pieces: Pieces, order: [Int]) -> Bool {
+  var turns = Map<Int, Int>()
+  for turn, number in order { turns[number] = turn }
+  pieces.all((number, piece) => {
+    turn = turns.get(number) else return false
+    piece.details.covered_by.all(cover => turns.get(cover) is some(later) and later > turn)
+  })
+}
+
 // Whatever is under a piece that's on the car is done.
 pub fn hides_nothing_unfinished(pieces: Pieces) -> Bool {
   pieces.all((_, under) => {
@@ -34,6 +65,10 @@ pub fn hides_nothing_unfinished(pieces: Pieces) -> Bool {
 
 fn is_newly_covered(under: Piece, before: Pieces, after: Pieces) -> Bool {
   under.details.covered_by.any(cover => is_on(after, cover) and not is_on(before, cover))
+}
+
+fn keeps_covers(was: Piece, now: Piece) -> Bool {
+  was.details.covered_by.all(cover => now.details.covered_by.has(cover))
 }
 
 fn is_on(pieces: Pieces, number: Int) -> Bool {

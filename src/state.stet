@@ -4,6 +4,7 @@ import server/members
 import server/saved_state
 import server/store
 import ./car { Car, plate_key }
+import ./order
 import ./roles { Role }
 import ./rules { Pieces }
 
@@ -93,6 +94,26 @@ pub State is saved_state.Stored {
     kept_master_inspects =
       tx.keeps_rule("only the master passes, asks for or calls off an inspection", master_inspects)
     proved require kept_master_inspects
+
+    no_way_round = is_master or cars.all_changes(before.cars, (_, was, now) => {
+      rules.keeps_inspections_in_the_way(pieces_of(was), pieces_of(now))
+    })
+
+    kept_no_way_round =
+      tx.keeps_rule("no apprentice's correction gets round an inspection", no_way_round)
+    proved require kept_no_way_round
+
+    record_is_fixed = is_master or cars.all_changes(before.cars, (_, was, now) => {
+      was is none
+        or was?.stage == :teardown
+        or (now?.stage != :teardown and rules.keeps_record(pieces_of(was), pieces_of(now)))
+    })
+
+    kept_record_is_fixed = tx.keeps_rule(
+      "after the teardown, only the master changes its counts or loosens its order",
+      record_is_fixed,
+    )
+    proved require kept_record_is_fixed
   }
 
   // This runs after every change too, and a new release tests it on all the rows that it finds.
@@ -104,6 +125,13 @@ pub State is saved_state.Stored {
 
     kept_stays_done = checks.keeps_rule("whatever is under a refitted piece is done", stays_done)
     proved require kept_stays_done
+
+    has_an_order = after.cars.all_changes(before.cars, (_, _, now) => {
+      teardown = now?.teardown else return true
+      rules.is_workable(teardown.pieces, order.for_putting_back(teardown))
+    })
+
+    checks.guard_rule("there's an order in which every piece can go back", has_an_order)
   }
 }
 

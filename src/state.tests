@@ -103,3 +103,36 @@ test "an apprentice can't delete a marked piece" {
   without.teardown.pieces.swap_remove(2)
   expect rule_against(:apprentice, marked, without).contains("only the master passes")
 }
+
+test "no apprentice's correction gets round an inspection" {
+  var marked = Car { ..stripped_car(), stage: :teardown }
+  marked.teardown.pieces[3] = Piece { details: details("Gasket", 0, [2]), inspection: :awaited }
+  for dodge in [
+    marked.with_piece(3, piece => piece.details.covered_by.clear()),
+    marked.with_piece(2, piece => piece.details.covered_by.clear()),
+    marked.with_piece(3, piece => { piece.details.name = "Clip" }),
+  ] {
+    expect rule_against(:apprentice, marked, dodge).contains("gets round")
+    expect rule_against(:master, marked, dodge) == ""
+  }
+}
+
+test "after the teardown, only the master changes its counts or loosens its order" {
+  was = stripped_car()
+  var without_head = copy was
+  without_head.teardown.pieces.swap_remove(2)
+  for now in [
+    was.with_piece(2, piece => { piece.details.bolts = 9 }),
+    was.with_piece(2, piece => piece.details.covered_by.clear()),
+    without_head,
+    Car { ..was, stage: :teardown },
+  ] {
+    expect rule_against(:apprentice, was, now).contains("after the teardown")
+    expect rule_against(:master, was, now) == ""
+  }
+}
+
+test "there's an order in which every piece can go back" {
+  looped = stripped_car().with_piece(1, piece => piece.details.covered_by.push(each(1, 2)))
+  expect rule_against(:master, stripped_car(), looped).contains("there's an order")
+}

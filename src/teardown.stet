@@ -1,6 +1,7 @@
 // All the pieces that came off one car, and what can be done to them. Nothing here knows who is
 // asking, which is up to access.stet.
 import calls
+import ./order
 import ./piece { BoltCount, Piece, PieceDetails, Remark }
 
 // A whole engine has about a third as many. The limit keeps a car's row small.
@@ -27,6 +28,10 @@ pub fn Teardown.unfinished_under(self, number: Int) -> List<Piece> {
   @pieces.values().filter(under => under.details.covered_by.has(number) and not under.is_done())
 }
 
+pub fn Teardown.covers_something(self, number: Int) -> Bool {
+  @pieces.any((_, under) => under.details.covered_by.has(number))
+}
+
 // Adds a piece that has just come off, and returns its number.
 pub fn Teardown.record(edit self, details: PieceDetails) -> Int {
   if @pieces.size >= max_pieces {
@@ -39,6 +44,39 @@ pub fn Teardown.record(edit self, details: PieceDetails) -> Int {
   @put(number, Piece { details })
   @last_number = number
   number
+}
+
+pub fn Teardown.correct(edit self, number: Int, details: PieceDetails) {
+  var piece = @piece(number)
+  @check_covers_exist(details)
+  if piece.bolts_in is some(count) and count > details.bolts {
+    fail calls.invalid(
+      "It has {bolts_text(count)} in. Take it off to lower the count.",
+      field: "bolts",
+    )
+  }
+
+  if details.bolts != piece.details.bolts { piece.lose_pass() }
+  piece.details = details
+  @put(number, piece)
+  if order.for_putting_back(self).size != @pieces.size {
+    fail calls.invalid("A piece can't be under one that it covers, or neither could go back first.")
+  }
+}
+
+// For a piece that was recorded by mistake.
+pub fn Teardown.delete(edit self, number: Int) {
+  piece = @piece(number)
+  name = piece.details.name
+  if piece.is_on() {
+    fail calls.invalid("{name} is back on the car, so it can't be deleted.")
+  }
+
+  if @covers_something(number) {
+    fail calls.invalid("Other pieces are recorded as under {name}. Correct those first.")
+  }
+
+  @pieces.swap_remove(number)
 }
 
 fn Teardown.check_covers_exist(self, details: PieceDetails) {

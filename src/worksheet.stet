@@ -17,6 +17,7 @@ pub data ShownPiece {
   remark: Text?,
   status: Status,
   turn: Int,  // its place in the order for putting back, from 1
+  may_delete: Bool,
 }
 
 // The pieces are in the order that they came off.
@@ -38,12 +39,12 @@ export query of_car(user: User, db: State, id: Text) -> Worksheet {
     booked_at: car.booked_at,
     stage: car.stage,
     tally: progress.tally(car.teardown),
-    pieces: shown_pieces(id, car),
+    pieces: shown_pieces(user, id, car),
     is_master: access.is_master(user),
   }
 }
 
-fn shown_pieces(car_id: Str, car: Car) -> List<ShownPiece> {
+fn shown_pieces(user: User, car_id: Str, car: Car) -> List<ShownPiece> {
   var shown = List<ShownPiece>()
   for index, number in order.for_putting_back(car.teardown) {
     piece = car.teardown.piece(number)
@@ -57,6 +58,9 @@ fn shown_pieces(car_id: Str, car: Car) -> List<ShownPiece> {
       remark: piece.remark.map(it => Text(it)),
       status: progress.status(car.teardown, number),
       turn: index + 1,
+      may_delete: access.may_delete(user, car, number)
+        and not piece.is_on()
+        and not car.teardown.covers_something(number),
     })
   }
 

@@ -1,18 +1,17 @@
 // One piece: what's known about it, and what can be done to it now.
-import calls
 import icons { Icon }
 import widgets/dialog
-import widgets/toasts
-import ../../src/reassembly
 import ../../src/worksheet { ShownPiece, Worksheet }
-import ./bolt_counter { BoltCounter }
 import ./inspection_form { InspectionForm }
 import ./layout { TrayTag }
+import ./piece_actions { PieceActions }
+import ./piece_editor { PieceEditor }
 import ./piece_parts { InspectionBadge, StatusBadge }
-import ./words
-import ../../src/inspections
+import ./refit_form { RefitForm }
 
 pub view PieceDialog(car: Worksheet, piece: ShownPiece, on.close) {
+  var is_correcting = false
+
   <dialog.Dialog class="piece-dialog" aria-label={piece.details.name} on.close={on.close()}>
     <div class="stack">
       <div class="dialog-title">
@@ -21,62 +20,38 @@ pub view PieceDialog(car: Worksheet, piece: ShownPiece, on.close) {
           <Icon name={icons.x}/>
         </button>
       </div>
-      <div class="row">
-        <TrayTag name={piece.details.tray}/>
-        <StatusBadge piece={piece}/>
-        <InspectionBadge piece={piece}/>
-      </div>
-      if piece.remark is some(remark) {
-        <p class="alert warning">"The master sent it back: “{remark}”"</p>
+      if @is_correcting {
+        <PieceEditor car={car} piece={piece} on.close={@is_correcting = false}/>
+      } else {
+        <Overview car={car} piece={piece} on.done={on.close()}/>
+        <PieceActions
+          car={car}
+          piece={piece}
+          on.correct={@is_correcting = true}
+          on.delete={on.close()}
+        />
       }
-      if not piece.details.note.is_blank() { <p class="note">{piece.details.note}</p> }
-      if car.stage is :reassembly and piece.status is :ready | :short_of_bolts {
-        <RefitForm piece={piece} on.done={on.close()}/>
-      }
-      if car.is_master and piece.status is :awaits_inspection {
-        <InspectionForm piece={piece} on.done={on.close()}/>
-      }
-      <Facts car={car} piece={piece}/>
-      <Actions car={car} piece={piece}/>
     </div>
   </dialog.Dialog>
 }
 
-// The count starts from the bolts that are in, and not from all of them, so that someone counts.
-view RefitForm(piece: ShownPiece, on.done) {
-  live decision = calls.deciding_on(piece.ref)
-  live already_in = piece.bolts_in else 0
-  var counted = 0
-  live bolts_in = @counted.clamp(@already_in, piece.details.bolts)
-  live left_over = piece.details.bolts - @bolts_in
-
-  <form
-    class="work"
-    on.submit={
-      news = if @left_over == 0 { "is back on" } else { "has {words.bolts(@left_over)} left over" }
-      kind: toasts.Kind = if @left_over == 0 { :success } else { :info }
-      await Server.reassembly.refit(@decision.seen, @bolts_in)
-      toasts.show("{piece.details.name} {news}.", kind: kind)
-      await on.done()
-    }
-  >
-    if piece.details.bolts > 0 {
-      <BoltCounter
-        total={piece.details.bolts}
-        least={@already_in}
-        count={@bolts_in}
-        on.change={@counted = value}
-      />
-    }
-    <button class="primary" disabled={piece.bolts_in == @bolts_in}>
-      if piece.bolts_in is none { "Refit" } else { "Save" }
-      if @left_over > 0 {
-        " with {words.bolts(@left_over)} left over"
-      } else if piece.details.bolts > 0 {
-        " with every bolt in"
-      }
-    </button>
-  </form>
+view Overview(car: Worksheet, piece: ShownPiece, on.done) {
+  <div class="row">
+    <TrayTag name={piece.details.tray}/>
+    <StatusBadge piece={piece}/>
+    <InspectionBadge piece={piece}/>
+  </div>
+  if piece.remark is some(remark) {
+    <p class="alert warning">"The master sent it back: “{remark}”"</p>
+  }
+  if not piece.details.note.is_blank() { <p class="note">{piece.details.note}</p> }
+  if car.stage is :reassembly and piece.status is :ready | :short_of_bolts {
+    <RefitForm piece={piece} on.done={on.done()}/>
+  }
+  if car.is_master and piece.status is :awaits_inspection {
+    <InspectionForm piece={piece} on.done={on.done()}/>
+  }
+  <Facts car={car} piece={piece}/>
 }
 
 view Facts(car: Worksheet, piece: ShownPiece) {
@@ -103,38 +78,4 @@ view Neighbors(label: Str, pieces: List<ShownPiece>) {
       }
     </dd>
   }
-}
-
-view Actions(car: Worksheet, piece: ShownPiece) {
-  live decision = calls.deciding_on(piece.ref)
-  live is_covered = piece_parts.over(car, piece).any(cover => cover.bolts_in is not none)
-
-  <div class="row actions">
-    if car.is_master and piece.inspection is :not_wanted and not @is_covered {
-      <button on.click={await Server.inspections.mark(@decision.seen)}>
-        <Icon name={icons.eye}/>"Mark for inspection"
-      </button>
-    }
-    if car.is_master and piece.inspection is :awaited {
-      <button on.click={await Server.inspections.call_off(@decision.seen)}>
-        <Icon name={icons.eye_off}/>"Call off the inspection"
-      </button>
-    }
-    if piece.bolts_in is not none and not @is_covered {
-      <button
-        on.click={
-          detail = "It goes back in tray {piece.details.tray}, with its bolts."
-          if await dialog.confirm(
-            "Take {piece.details.name} off again?",
-            detail: detail,
-            accept: "Take it off",
-          ) {
-            await Server.reassembly.take_off(@decision.seen)
-          }
-        }
-      >
-        <Icon name={icons.undo_2}/>"Take off again"
-      </button>
-    }
-  </div>
 }

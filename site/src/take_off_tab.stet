@@ -54,7 +54,14 @@ view RecordForm(car: Worksheet) {
       <Field label="Tray" name="tray" value={@last_tray} required autocomplete="off"/>
       <Field label="Bolts" name="bolts" inputmode="numeric" required autocomplete="off"/>
     </div>
-    <CoverPicker id="new-covers" car={car} chosen={@covered_by} on.change={@covered_by = value}/>
+    <CoverPicker
+      id="new-covers"
+      label="What had to come off first?"
+      name="covered_by"
+      pieces={car.pieces}
+      chosen={@covered_by}
+      on.change={@covered_by = value}
+    />
     <label>
       "Note"
       <textarea name="note" placeholder="Which way it faces, where the long bolt goes…"></textarea>
