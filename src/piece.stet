@@ -28,8 +28,9 @@ pub data Piece {
   details: PieceDetails,
   bolts_in: BoltCount? = none,  // It's none while the piece is in its tray.
   inspection: Inspection = :not_wanted,
-  remark: Remark? = none,  // why the master sent it back
-  revision: Int = 0,       // This goes up with each change.
+  remark: Remark? = none,     // why the master sent it back
+  awaits_part: Bool = false,  // whether a new one has to arrive before it can go back
+  revision: Int = 0,          // This goes up with each change.
 } where (bolts_in else 0) <= details.bolts and (inspection != :passed or bolts_in == details.bolts)
 
 pub fn Piece.is_on(self) -> Bool { @bolts_in is not none }

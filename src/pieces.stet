@@ -55,6 +55,25 @@ fn describe_correction(teardown: Teardown, was: PieceDetails, now: PieceDetails)
   "corrected {was.name}: {changes.join(", ")}"
 }
 
+export mutation set_awaits_part(
+  edit db: State,
+  edit tx: Tx,
+  seen: Seen<PieceRef>,
+  awaits_part: Bool,
+) {
+  PieceRef { car_id, number, .. } = seen.value
+  var car = access.car_with_piece(db, seen)
+  car.teardown.set_awaits_part(number, awaits_part)
+  name = car.teardown.name_of(number)
+  text = if awaits_part {
+    "noted that {name} needs a new part"
+  } else {
+    "noted that the part for {name} is here"
+  }
+
+  db.save(edit tx, car_id, car, text, number)
+}
+
 export mutation delete(edit db: State, edit tx: Tx, seen: Seen<PieceRef>) {
   PieceRef { car_id, number, .. } = seen.value
   var car = access.car_with_piece(db, seen)

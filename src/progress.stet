@@ -1,26 +1,34 @@
 // Where each piece stands, and a car's totals.
+import ./rules
 import ./teardown { Teardown }
 
 pub type Status =
-  | blocked         // It's in its tray, and something that it covers isn't done.
-  | ready           // It's in its tray, and can go on now.
-  | short_of_bolts  // It's on, and some of its bolts are left over.
-  | awaits_inspection
+  | awaits_part        // It can't go back until a new one arrives.
+  | blocked            // It's in its tray, and something that it covers isn't done.
+  | ready              // It's in its tray, and can go on now.
+  | short_of_bolts     // It's on, and some of its bolts are left over.
+  | awaits_inspection  // It's on with all its bolts, for the master to see.
   | done
 
 pub fn status(teardown: Teardown, number: Int) -> Status {
   piece = teardown.piece(number)
-  if piece.is_on() {
-    if piece.is_done() {
-      :done
-    } else if piece.is_bolted() {
-      :awaits_inspection
-    } else {
-      :short_of_bolts
-    }
-  } else {
-    if teardown.unfinished_under(number).is_empty() { :ready } else { :blocked }
-  }
+  if piece.is_done() { return :done }
+  if piece.is_bolted() { return :awaits_inspection }
+  if piece.is_on() { return :short_of_bolts }
+  if piece.awaits_part { return :awaits_part }
+  if teardown.unfinished_under(number).is_empty() { :ready } else { :blocked }
+}
+
+// The page's "Can go back now" is never wrong, and leaves nothing out.
+pub fn ready_means_accepted(edit teardown: Teardown, number: Int) -> Bool fails nothing {
+  claim result
+
+  piece = teardown.pieces.get(number) else return true
+  if piece.is_on() or not rules.hides_nothing_unfinished(teardown.pieces) { return true }
+  bolts = piece.details.bolts
+  is_ready = (status(teardown, number) catch _ { return false }) is :ready
+  teardown.refit(number, bolts) catch _ { return not is_ready }
+  is_ready
 }
 
 // The bolts that came off are each in the car, in a tray with their piece, or left over.

@@ -1,9 +1,10 @@
 import tasks
 import test_tabs { css, role }
 import server/scenarios { anonymous, becomes_true, kill, start }
-import ./account { joined }
+import ./account { joined, signed_in }
 import ./helpers { Worker, rebuilding, stripping }
 import ./main { play }
+import ./pieces
 
 test "a piece goes back only after all that it covered, with all their bolts" with scenarios {
   play(() => {
@@ -156,5 +157,31 @@ test "a refit from a screen that's behind is refused, with the reason" with scen
       () => tab.is_visible("Head gasket has to go back on before Cylinder head."),
     )
     expect kofi.piece("Cylinder head").status is :blocked
+  })
+}
+
+test "a piece waits for its new part, even for weeks and through a restart"
+    with scenarios, test_tabs {
+  play(() => {
+    kofi = rebuilding(joined("kofi"))
+    tab = kofi.open_tab()
+    tab.click("Head gasket")
+    tab.click("Needs a new part")
+    tab.close()
+    scenarios.wait(24h * 21)
+    kill()
+    start([])
+
+    back = kofi.beside(signed_in("kofi"))
+    expect back.refit("Head gasket", 0) fails e and e.message.contains("hasn't arrived")
+    later = back.open_tab()
+    expect later.texts(css("#on-order small")) == ["Holding up Cylinder head"]
+    expect later.texts(css("#fetch b")) == ["SHELF"]
+    later.click("Head gasket")
+    later.click("The part is here")
+    later.click(role(:button, "Refit"))
+    expect later.texts(css("#ready strong")) == ["Cylinder head", "Battery"]
+    expect back.client.send(Server.pieces.set_awaits_part(back.seen("Head gasket"), true)) fails e
+      and e.message.contains("Take it off first")
   })
 }

@@ -102,6 +102,10 @@ pub fn Teardown.refit(edit self, number: Int, bolts_in: BoltCount) {
     fail calls.invalid(why_not_covered(under, name))
   }
 
+  if piece.awaits_part {
+    fail calls.invalid("The new part for {name} hasn't arrived yet.")
+  }
+
   if bolts_in > bolts { fail calls.invalid("{name} only had {bolts_text(bolts)}.") }
   if piece.bolts_in is some(already) and bolts_in <= already {
     fail calls.invalid("{name} already has {bolts_text(already)} in.")
@@ -133,6 +137,15 @@ pub fn Teardown.take_off(edit self, number: Int) {
   piece.lose_pass()
   piece.bolts_in = none
   @put(number, piece)
+}
+
+pub fn Teardown.set_awaits_part(edit self, number: Int, awaits_part: Bool) {
+  piece = @piece(number)
+  if piece.is_on() {
+    fail calls.invalid("{piece.details.name} is back on. Take it off first.")
+  }
+
+  @put(number, Piece { ..piece, awaits_part })
 }
 
 pub fn Teardown.mark(edit self, number: Int) {

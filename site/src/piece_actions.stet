@@ -43,6 +43,15 @@ pub view PieceActions(car: Worksheet, piece: ShownPiece, on.correct, on.delete) 
     if piece.bolts_in is not none and not @is_covered {
       <button on.click={await take_off()}><Icon name={icons.undo_2}/>"Take off again"</button>
     }
+    if piece.status is :awaits_part {
+      <button class="primary" on.click={await Server.pieces.set_awaits_part(@decision.seen, false)}>
+        <Icon name={icons.package_check}/>"The part is here"
+      </button>
+    } else if piece.bolts_in is none {
+      <button on.click={await Server.pieces.set_awaits_part(@decision.seen, true)}>
+        <Icon name={icons.truck}/>"Needs a new part"
+      </button>
+    }
     <button class="ghost" on.click={on.correct()}><Icon name={icons.pencil}/>"Correct"</button>
     if piece.may_delete {
       <button class="ghost" on.click={await delete()}><Icon name={icons.trash}/>"Delete"</button>

@@ -9,6 +9,7 @@ pub view PutBackTab(car: Worksheet) {
   live ready = with_status(car, :ready)
   live short = with_status(car, :short_of_bolts)
   live awaiting = with_status(car, :awaits_inspection)
+  live on_order = with_status(car, :awaits_part)
   live later = with_status(car, :blocked)
   live done = with_status(car, :done)
 
@@ -41,14 +42,7 @@ pub view PutBackTab(car: Worksheet) {
         pieces={@awaiting}
         verb={if car.is_master { "Inspect" } else { "" }}
       >
-        view detail(piece) {
-          held_up = piece_parts.over(car, piece)
-          if held_up.is_empty() {
-            "Nothing goes over it"
-          } else {
-            "Holding up {words.names(held_up)}"
-          }
-        }
+        view detail(piece) { <HoldingUp car={car} piece={piece}/> }
       </Group>
       if @done.size == car.pieces.size {
         <div class="empty">
@@ -63,6 +57,9 @@ pub view PutBackTab(car: Worksheet) {
       </Group>
     </div>
     <div class="stack">
+      <Group name="on-order" title="New parts to come" pieces={@on_order}>
+        view detail(piece) { <HoldingUp car={car} piece={piece}/> }
+      </Group>
       <Group name="done" title="Back on" pieces={@done}>
         view detail(piece) {
           if piece.details.bolts == 0 {
@@ -97,4 +94,10 @@ view Group(
       </ul>
     </section>
   }
+}
+
+view HoldingUp(car: Worksheet, piece: ShownPiece) {
+  live held_up = piece_parts.over(car, piece)
+
+  if @held_up.is_empty() { "Nothing goes over it" } else { "Holding up {words.names(@held_up)}" }
 }

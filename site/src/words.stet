@@ -13,6 +13,7 @@ pub fn names(pieces: [ShownPiece]) -> Text {
 }
 
 pub table status(of: Status) -> Str {
+  :awaits_part       => "New part to come"
   :blocked           => "In its tray"
   :ready             => "Can go back now"
   :short_of_bolts    => "Bolts left over"
@@ -22,6 +23,7 @@ pub table status(of: Status) -> Str {
 
 // The look's class for a status's color.
 pub table tone(of: Status) -> Literal {
+  :awaits_part       => "hue-1"
   :blocked           => "muted"
   :ready             => "primary"
   :short_of_bolts    => "danger"
