@@ -15,6 +15,7 @@ pub table MasterAction | refusal: Str {
   loosen               | "Only the master can take this piece out from under another now."
   rename               | "The master has marked this piece, so only he can rename it."
   delete               | "Only the master can delete this piece now."
+  account_for_bolts    | "Only the master can account for loose bolts."
 }
 
 pub fn is_master(user: User) -> Bool { roles.with_rank(user.role) is :master }

@@ -14,6 +14,7 @@ test "each route keeps users apart" with scenarios {
     :shared("/_calls/account/join"),
     :shared("/_calls/reset/*"),
     :shared("/_calls/cars/*"),
+    :shared("/_calls/loose_bolts/report"),
     :shared("/_calls/pieces/*"),
     :shared("/_calls/reassembly/*"),
     :shared("/_calls/worksheet/*"),
@@ -45,7 +46,7 @@ fn set_up_users(name: Str) -> Customer {
   Customer {
     people: [user],
     staff: [copy master],  // They may see every user's data.
-    staff_only: ["/_calls/people/*", "/_calls/inspections/*"],
+    staff_only: ["/_calls/people/*", "/_calls/inspections/*", "/_calls/loose_bolts/account_for"],
     refused: [(signed_out, "/_calls/account/me")],
     leavers: [(leaver, master.new_call(Server.people.set_disabled(leaver_id, true)))],
   }

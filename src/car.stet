@@ -17,6 +17,14 @@ pub type Job = Text
 
 pub data CarDetails { plate: Plate, vehicle: Vehicle, job: Job }
 
+pub type FoundCount = Int where 1 <= it <= 99, "Enter a number of bolts from 1 to 99."
+
+pub type Place = Text
+  where not it.is_blank() and it.char_count() <= 100, "Say where, in up to 100 characters."
+
+// Bolts that were found, and that belong to no piece that anyone knows of.
+pub data LooseBolts { id: Text, count: FoundCount, place: Place, finder_id: Text }
+
 // Finishing the teardown fixes the bolt counts, and lets pieces go back on.
 pub type Stage = teardown | reassembly
 
@@ -25,6 +33,7 @@ pub data Car {
   booked_at: Moment,
   stage: Stage = :teardown,
   teardown: Teardown = Teardown {},
+  loose_bolts: List<LooseBolts> = [],
 }
 
 // "GR 4521-09" and "gr452109" are the same plate.

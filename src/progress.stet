@@ -1,4 +1,5 @@
 // Where each piece stands, and a car's totals.
+import ./car { Car }
 import ./rules
 import ./teardown { Teardown }
 
@@ -31,16 +32,18 @@ pub fn ready_means_accepted(edit teardown: Teardown, number: Int) -> Bool fails 
   is_ready
 }
 
-// The bolts that came off are each in the car, in a tray with their piece, or left over.
+// The bolts that are left over are those that a refitted piece lacks, and any that were found
+// loose.
 pub data Tally { pieces: Int, pieces_on: Int, bolts: Int, bolts_in: Int, bolts_left_over: Int }
 
-pub fn tally(teardown: Teardown) -> Tally {
-  pieces = teardown.pieces.values()
+pub fn tally(car: Car) -> Tally {
+  pieces = car.teardown.pieces.values()
+  lacking = pieces.sum(piece => if piece.is_on() { piece.bolts_out() } else { 0 })
   Tally {
     pieces: pieces.size,
     pieces_on: pieces.count(piece => piece.is_on()),
     bolts: pieces.sum(piece => Int(piece.details.bolts)),
     bolts_in: pieces.sum(piece => Int(piece.bolts_in else 0)),
-    bolts_left_over: pieces.sum(piece => if piece.is_on() { piece.bolts_out() } else { 0 }),
+    bolts_left_over: lacking + car.loose_bolts.sum(found => Int(found.count)),
   }
 }

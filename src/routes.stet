@@ -5,6 +5,7 @@ import ./account
 import ./account_mail
 import ./cars
 import ./inspections
+import ./loose_bolts
 import ./people
 import ./pieces
 import ./reassembly
@@ -24,6 +25,7 @@ pub fn add(edit router: backend.Router) {
   account.add_routes(edit router)
   cars.add_routes(edit router)
   inspections.add_routes(edit router)
+  loose_bolts.add_routes(edit router)
   people.add_routes(edit router)
   pieces.add_routes(edit router)
   reassembly.add_routes(edit router)

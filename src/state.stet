@@ -114,6 +114,15 @@ pub State is saved_state.Stored {
       record_is_fixed,
     )
     proved require kept_record_is_fixed
+
+    reports_stay = is_master or cars.all_changes(before.cars, (_, was, now) => {
+      reports = was?.loose_bolts else return true
+      now is some(car) and reports.all(report => car.loose_bolts.has(report))
+    })
+
+    kept_reports_stay =
+      tx.keeps_rule("only the master can clear a report of loose bolts", reports_stay)
+    proved require kept_reports_stay
   }
 
   // This runs after every change too, and a new release tests it on all the rows that it finds.

@@ -1,6 +1,7 @@
 // These tests break each rule in `State.rules` on purpose. The mutations never do, so nothing else
 // would notice if a rule were weakened or removed.
 
+import ./car { LooseBolts }
 import ./cars { corolla }
 import ./piece { BoltCount, Inspection, Piece }
 import ./teardown { details }
@@ -135,4 +136,15 @@ test "after the teardown, only the master changes its counts or loosens its orde
 test "there's an order in which every piece can go back" {
   looped = stripped_car().with_piece(1, piece => piece.details.covered_by.push(each(1, 2)))
   expect rule_against(:master, stripped_car(), looped).contains("there's an order")
+}
+
+fn Car.with_loose_bolt(self) -> Car {
+  Car { ..self, loose_bolts: [LooseBolts { id: "1", count: 1, place: "Floor", finder_id: "ama" }] }
+}
+
+test "only the master can clear a report of loose bolts" {
+  (clear, reported) = (stripped_car(), stripped_car().with_loose_bolt())
+  expect rule_against(:apprentice, clear, reported) == ""
+  expect rule_against(:apprentice, reported, clear).contains("loose bolts")
+  expect rule_against(:master, reported, clear) == ""
 }

@@ -1,6 +1,7 @@
 // All that the page shows of one car.
 import server/backend { User }
 import ./access { PieceRef }
+import ./account
 import ./car { Car, CarDetails, Stage }
 import ./order
 import ./piece { Inspection, PieceDetails }
@@ -20,6 +21,8 @@ pub data ShownPiece {
   may_delete: Bool,
 }
 
+pub data ShownLooseBolts { key id: Text, count: Int, place: Text, finder: Text }
+
 // The pieces are in the order that they came off.
 pub data Worksheet {
   id: Text,
@@ -28,6 +31,7 @@ pub data Worksheet {
   stage: Stage,
   tally: Tally,
   pieces: List<ShownPiece>,
+  loose_bolts: List<ShownLooseBolts>,
   is_master: Bool,  // whether the person who is looking is one
 }
 
@@ -38,8 +42,14 @@ export query of_car(user: User, db: State, id: Text) -> Worksheet {
     details: car.details,
     booked_at: car.booked_at,
     stage: car.stage,
-    tally: progress.tally(car.teardown),
+    tally: progress.tally(car),
     pieces: shown_pieces(user, id, car),
+    loose_bolts: car.loose_bolts.map(found => ShownLooseBolts {
+      id: found.id,
+      count: found.count,
+      place: found.place,
+      finder: account.name_of(db, found.finder_id),
+    }),
     is_master: access.is_master(user),
   }
 }

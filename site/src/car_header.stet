@@ -4,6 +4,7 @@ import widgets/relative_time { RelativeTime }
 import ../../src/cars
 import ../../src/worksheet { Worksheet }
 import ./layout { Plate }
+import ./loose_bolts_list { ReportLooseBolts }
 
 pub view CarHeader(car: Worksheet) {
   <header>
@@ -12,6 +13,7 @@ pub view CarHeader(car: Worksheet) {
       <p>"{car.details.job} · came in " <RelativeTime at={car.booked_at} is_past={true}/></p>
     </hgroup>
     <div class="row">
+      <ReportLooseBolts car_id={car.id}/>
       if car.stage is :teardown { <FinishTeardown car={car}/> }
     </div>
   </header>
@@ -38,7 +40,7 @@ pub view Figures(car: Worksheet) {
   live tally = car.tally
 
   <dl class="stats figures">
-    if car.stage is :teardown and @tally.pieces_on == 0 {
+    if car.stage is :teardown and @tally.bolts_left_over == 0 {
       <div><dt>"Pieces off"</dt><dd>"{@tally.pieces}"</dd></div>
       <div><dt>"Bolts out"</dt><dd>"{@tally.bolts}"</dd></div>
     } else {

@@ -58,6 +58,13 @@ pub view Gate(children: view()) in Layout { <main class="flow narrow">children()
 // the div.
 pub view Field(label: Str, ...input) {<div><label>{label} <input .../></label></div>}
 
+pub view FormDialog(title: Str, on.close, children: view()) {
+  <dialog.Dialog aria-label={title} on.close={on.close()}>
+    <h2>{title}</h2>
+    children()
+  </dialog.Dialog>
+}
+
 pub view Plate(text: Str) { <span class="plate">{text}</span> }
 
 pub view TrayTag(name: Str) { <span class="tray">"Tray {name}"</span> }

@@ -1,6 +1,7 @@
 // What can go back now, which trays that needs, and the order for the rest.
 import ../../src/progress { Status }
 import ../../src/worksheet { ShownPiece, Worksheet }
+import ./loose_bolts_list { LooseBoltsGroup }
 import ./piece_parts { PieceRow }
 import ./trays { TraysToFetch }
 import ./words
@@ -21,6 +22,7 @@ pub view PutBackTab(car: Worksheet) {
   <TraysToFetch car={car}/>
   <div class="columns">
     <div class="stack wide">
+      <LooseBoltsGroup car={car}/>
       <Group name="short" title="Bolts left over" pieces={@short} verb="Add bolts">
         view detail(piece) {
           <span class="danger">

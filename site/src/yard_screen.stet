@@ -1,10 +1,9 @@
 // The first screen has a card for each car that's in the yard.
 import icons { Icon }
 import router
-import widgets/dialog
 import widgets/relative_time { RelativeTime }
 import ../../src/cars { ListedCar }
-import ./layout { Field, Plate, Shell }
+import ./layout { Field, FormDialog, Plate, Shell }
 
 view YardScreen() at "/" in Shell {
   live in_yard = await Server.cars.in_yard()
@@ -42,8 +41,7 @@ view CarCard(car: ListedCar) {
 }
 
 view BookingDialog(on.close) {
-  <dialog.Dialog aria-label="New car" on.close={on.close()}>
-    <h2>"New car"</h2>
+  <FormDialog title="New car" on.close={on.close()}>
     <form
       on.submit={
         id = await Server.cars.book_in(form)
@@ -64,5 +62,5 @@ view BookingDialog(on.close) {
         <button class="primary">"Book in"</button>
       </footer>
     </form>
-  </dialog.Dialog>
+  </FormDialog>
 }

@@ -1,0 +1,74 @@
+// Bolts that were found loose: reporting them, and the master's accounting for them.
+import icons { Icon }
+import ../../src/loose_bolts
+import ../../src/worksheet { ShownLooseBolts, Worksheet }
+import ./layout { Field, FormDialog }
+
+pub view LooseBoltsGroup(car: Worksheet) {
+  if not car.loose_bolts.is_empty() {
+    <section class="group" id="loose">
+      <h2>"Loose bolts"</h2>
+      <ul class="list">
+        for found in car.loose_bolts {
+          <LooseBoltsRow car_id={car.id} found={found} is_master={car.is_master}/>
+        }
+      </ul>
+    </section>
+  }
+}
+
+pub view LooseBoltsRow(car_id: Text, found: ShownLooseBolts, is_master: Bool) {
+  var is_clearing = false
+  live title = found.count.with_noun("loose bolt", "loose bolts")
+
+  <li class="piece-row">
+    <span class="mark danger"><Icon name={icons.bolt}/></span>
+    <div>
+      <strong>{@title}</strong>
+      <small>"{found.place} · found by {found.finder}"</small>
+    </div>
+    if is_master {
+      <button on.click={@is_clearing = true}>"Account for"</button>
+    }
+    if @is_clearing {
+      <FormDialog title={@title} on.close={@is_clearing = false}>
+        <form on.submit={await Server.loose_bolts.account_for(car_id, found.id, form)}>
+          <Field label="Where do they belong?" name="remark" required autocomplete="off"/>
+          <footer>
+            <button type="button" on.click={@is_clearing = false}>"Cancel"</button>
+            <button class="primary">"Clear them"</button>
+          </footer>
+        </form>
+      </FormDialog>
+    }
+  </li>
+}
+
+pub view ReportLooseBolts(car_id: Text) {
+  var is_open = false
+
+  <button on.click={@is_open = true}><Icon name={icons.bolt}/>"I found a loose bolt"</button>
+  if @is_open {
+    <FormDialog title="Bolts with no home" on.close={@is_open = false}>
+      <form
+        on.submit={
+          await Server.loose_bolts.report(car_id, form)
+          @is_open = false
+        }
+      >
+        <Field label="How many?" name="count" inputmode="numeric" value="1" required/>
+        <Field
+          label="Where?"
+          name="place"
+          placeholder="At the bottom of tray 4"
+          required
+          autocomplete="off"
+        />
+        <footer>
+          <button type="button" on.click={@is_open = false}>"Cancel"</button>
+          <button class="primary">"Tell the master"</button>
+        </footer>
+      </form>
+    </FormDialog>
+  }
+}

@@ -1,0 +1,36 @@
+// Bolts that someone has found and can't place. They count as left over until the master accounts
+// for them.
+import calls
+import server/backend { Tx }
+import ./access
+import ./car { FoundCount, LooseBolts, Place }
+import ./piece { Remark }
+import ./state { State }
+
+// This keeps a car's row small.
+const max_reports = 50
+
+export mutation report(edit db: State, edit tx: Tx, car_id: Text, count: FoundCount, place: Place) {
+  var car = access.car_to_change(db, car_id)
+  if car.loose_bolts.size >= max_reports {
+    fail calls.invalid("Ask the master to account for the earlier loose bolts first.")
+  }
+
+  found = LooseBolts { id: tx.new_id(), count, place, finder_id: tx.user_id }
+  car.loose_bolts.push(found)
+  db.save(edit tx, car_id, car, "found {describe(found)}")
+}
+
+// A report is never edited, so its id says just what the master saw.
+export mutation account_for(edit db: State, edit tx: Tx, car_id: Text, id: Text, remark: Remark) {
+  access.permit(tx, :account_for_bolts)
+  var car = access.car_to_change(db, car_id)
+  position = car.loose_bolts.find_where(found => found.id == id)
+    else fail calls.invalid("Those bolts have been accounted for already.")
+  found = car.loose_bolts.remove(position)
+  db.save(edit tx, car_id, car, "accounted for {describe(found)}: “{remark}”")
+}
+
+fn describe(found: LooseBolts) -> Text {
+  "{found.count.with_noun("loose bolt", "loose bolts")} ({found.place})"
+}

@@ -1,0 +1,33 @@
+import test_tabs { css }
+import server/scenarios
+import ./account { joined, signed_in }
+import ./helpers { rebuilding }
+import ./main { play }
+import ./worksheet
+
+test "loose bolts count as left over until the master accounts for them" with scenarios, test_tabs {
+  play(() => {
+    kofi = rebuilding(joined("kofi"))
+    kofi.refit("Battery", 1)
+    bench = kofi.open_tab()
+    bench.click("I found a loose bolt")
+    bench.type("How many?", "2")
+    bench.type("Where?", "Under the car")
+    bench.click("Tell the master")
+    expect bench.texts(css(".figures dd")) == ["1 of 5", "1 of 31", "3"]
+    expect bench.texts(css("#loose small")) == ["Under the car · found by kofi"]
+    expect not bench.is_visible("Account for")
+
+    id = kofi.client.send(Server.worksheet.of_car(kofi.car_id)).loose_bolts[0].id
+    clearing = Server.loose_bolts.account_for(kofi.car_id, id, "Nothing")
+    expect kofi.client.send(clearing) fails e and e.kind is :forbidden
+
+    master = kofi.beside(signed_in("master"))
+    office = master.open_tab()
+    office.click("Account for")
+    office.type("Where do they belong?", "They're from the Urvan")
+    office.click("Clear them")
+    expect office.texts(css(".figures dd")) == ["1 of 5", "1 of 31", "1"]
+    expect master.client.send(clearing) fails e and e.message.contains("accounted for already")
+  })
+}
