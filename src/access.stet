@@ -16,6 +16,7 @@ pub table MasterAction | refusal: Str {
   rename               | "The master has marked this piece, so only he can rename it."
   delete               | "Only the master can delete this piece now."
   account_for_bolts    | "Only the master can account for loose bolts."
+  close                | "Only the master can close a job or reopen it."
 }
 
 pub fn is_master(user: User) -> Bool { roles.with_rank(user.role) is :master }
@@ -54,13 +55,39 @@ fn is_fresh(car: Car, number: Int) -> Bool {
 }
 
 // Everyone who has an account works in the yard, and may see every car. The oldest comes first.
-pub fn open_cars(db: State, _user: User) -> List<(Text, Car)> {
+pub fn every_car(db: State, _user: User) -> List<(Text, Car)> {
   db.cars.all().map(row => (row.key(), row.value()))
+}
+
+pub fn open_cars(db: State, _user: User) -> List<(Text, Car)> {
+  open_ids = db.cars.all_by(it => it.open_plate).keys().sorted()
+  open_ids.map(id => (id, find_car(db, id)))
 }
 
 pub fn car(db: State, _user: User, id: Str) -> Car { find_car(db, id) }
 
-pub fn car_to_change(db: State, id: Str) -> Car { find_car(db, id) }
+pub fn car_to_change(db: State, id: Str) -> Car {
+  found = find_car(db, id)
+  if found.is_closed() {
+    fail calls.invalid("This job is closed. The master has to reopen it first.")
+  }
+
+  found
+}
+
+pub fn car_to_reopen(db: State, tx: Tx, id: Str) -> Car {
+  permit(tx, :close)
+  found = find_car(db, id)
+  if not found.is_closed() { fail calls.invalid("This job is open already.") }
+  found
+}
+
+// A whole car as someone saw it. Each change to it adds a line to its history.
+pub data CarRef { id: Text, history_size: Int }
+
+pub fn car_ref(db: State, id: Str) -> CarRef {
+  CarRef { id, history_size: db.history.count_under(id) }
+}
 
 // A piece as someone saw it. Their screen may be out of date, so the page passes this back in place
 // of a number.

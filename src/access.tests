@@ -14,6 +14,7 @@ test "each route keeps users apart" with scenarios {
     :shared("/_calls/account/join"),
     :shared("/_calls/reset/*"),
     :shared("/_calls/cars/*"),
+    :shared("/_calls/closing/list"),
     :shared("/_calls/loose_bolts/report"),
     :shared("/_calls/pieces/*"),
     :shared("/_calls/reassembly/*"),
@@ -46,7 +47,12 @@ fn set_up_users(name: Str) -> Customer {
   Customer {
     people: [user],
     staff: [copy master],  // They may see every user's data.
-    staff_only: ["/_calls/people/*", "/_calls/inspections/*", "/_calls/loose_bolts/account_for"],
+    staff_only: [
+      "/_calls/people/*",
+      "/_calls/inspections/*",
+      "/_calls/closing/* except /_calls/closing/list",
+      "/_calls/loose_bolts/account_for",
+    ],
     refused: [(signed_out, "/_calls/account/me")],
     leavers: [(leaver, master.new_call(Server.people.set_disabled(leaver_id, true)))],
   }

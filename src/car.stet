@@ -26,7 +26,7 @@ pub type Place = Text
 pub data LooseBolts { id: Text, count: FoundCount, place: Place, finder_id: Text }
 
 // Finishing the teardown fixes the bolt counts, and lets pieces go back on.
-pub type Stage = teardown | reassembly
+pub type Stage = teardown | reassembly | signed_off | abandoned
 
 pub data Car {
   details: CarDetails,
@@ -34,7 +34,10 @@ pub data Car {
   stage: Stage = :teardown,
   teardown: Teardown = Teardown {},
   loose_bolts: List<LooseBolts> = [],
+  closed_at: Moment? = none,
 }
+
+pub fn Car.is_closed(self) -> Bool { @stage is :signed_off | :abandoned }
 
 // "GR 4521-09" and "gr452109" are the same plate.
 pub fn plate_key(plate: Str) -> Text { unicode.upper(plate).replace(" ", "").replace("-", "") }

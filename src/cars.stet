@@ -28,7 +28,7 @@ export mutation finish_teardown(edit db: State, edit tx: Tx, id: Text) {
   db.save(edit tx, id, car, "finished the teardown")
 }
 
-fn check_plate_is_free(db: State, car_id: Str, plate: Str) {
+pub fn check_plate_is_free(db: State, car_id: Str, plate: Str) {
   (other_id, other) = db.cars.find(it => it.open_plate, plate_key(plate)) else return
   if other_id != car_id {
     fail calls.invalid("{other.details.plate} already has an open job in the yard.", field: "plate")

@@ -71,3 +71,10 @@ pub fn Worker.correct(self, name: Str, change: fn(edit PieceDetails)) {
 }
 
 pub fn Worker.delete(self, name: Str) { @client.send(Server.pieces.delete(@seen(name))) }
+
+pub fn Worker.refit_all_but_battery(self) {
+  @refit("Head gasket", 0)
+  @refit("Cylinder head", 10)
+  @refit("Manifold", 13)
+  @refit("Rocker cover", 6)
+}

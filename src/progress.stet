@@ -47,3 +47,8 @@ pub fn tally(car: Car) -> Tally {
     bolts_left_over: lacking + car.loose_bolts.sum(found => Int(found.count)),
   }
 }
+
+// Whether the car can be signed off.
+pub fn is_complete(car: Car) -> Bool {
+  car.loose_bolts.is_empty() and car.teardown.pieces.all((_, piece) => piece.is_done())
+}

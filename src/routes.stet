@@ -4,6 +4,7 @@ import server/http
 import ./account
 import ./account_mail
 import ./cars
+import ./closing
 import ./inspections
 import ./loose_bolts
 import ./people
@@ -24,6 +25,7 @@ pub fn config() -> http.Config {
 pub fn add(edit router: backend.Router) {
   account.add_routes(edit router)
   cars.add_routes(edit router)
+  closing.add_routes(edit router)
   inspections.add_routes(edit router)
   loose_bolts.add_routes(edit router)
   people.add_routes(edit router)

@@ -1,5 +1,6 @@
 // What `State.rules` asks of each change to a car. These are worked out from the saved fields, and
 // not by the helpers that the mutations use, so that one slip can't fool both.
+import ./car { Car }
 import ./piece { Inspection, Piece }
 
 pub type Pieces = Map<Int, Piece>
@@ -45,6 +46,12 @@ pub fn keeps_inspections_in_the_way(before: Pieces, after: Pieces) -> Bool {
       and (now.details.name == was.details.name or not is_marked)
   })
 }
+
+pub fn has_nothing_left(car: Car) -> Bool {
+  car.loose_bolts.size == 0 and car.teardown.pieces.all((_, piece) => is_finished(piece))
+}
+
+pub fn is_open(car: Car) -> Bool { car.stage == :teardown or car.stage == :reassembly }
 
 // `order` has every piece, and has each before all that cover it.
 pub fn is_workable(pieces: Pieces, order: [Int]) -> Bool {

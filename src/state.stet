@@ -16,7 +16,7 @@ pub data CarIndexes { open_plate: store.Index<Text> }
 pub CarIndexes is store.Indexes<Text, Car> {
   // A car has one open job at a time.
   fn add_keys(edit self, _id: Text, car: Car) {
-    @open_plate.add_unique(plate_key(car.details.plate))
+    if not car.is_closed() { @open_plate.add_unique(plate_key(car.details.plate)) }
   }
 }
 
@@ -123,6 +123,22 @@ pub State is saved_state.Stored {
     kept_reports_stay =
       tx.keeps_rule("only the master can clear a report of loose bolts", reports_stay)
     proved require kept_reports_stay
+
+    master_closes = is_master or cars.all_changes(before.cars, (_, was, now) => {
+      now is some(car) and rules.is_open(car) and rules.is_open(was else car)
+    })
+
+    kept_master_closes = tx.keeps_rule("only the master closes or reopens a job", master_closes)
+    proved require kept_master_closes
+
+    stays_closed = cars.all_changes(before.cars, (_, was, now) => {
+      closed = was else return true
+      rules.is_open(closed) or now == Car { ..closed, stage: :reassembly, closed_at: none }
+    })
+
+    kept_stays_closed =
+      tx.keeps_rule("all that can happen to a closed job is that it's reopened", stays_closed)
+    proved require kept_stays_closed
   }
 
   // This runs after every change too, and a new release tests it on all the rows that it finds.
@@ -134,6 +150,15 @@ pub State is saved_state.Stored {
 
     kept_stays_done = checks.keeps_rule("whatever is under a refitted piece is done", stays_done)
     proved require kept_stays_done
+
+    is_whole = after.cars.all_changes(before.cars, (_, _, now) => {
+      car = now else return true
+      car.stage != :signed_off or rules.has_nothing_left(car)
+    })
+
+    kept_is_whole =
+      checks.keeps_rule("a signed-off car has every piece done, and no bolt left over", is_whole)
+    proved require kept_is_whole
 
     has_an_order = after.cars.all_changes(before.cars, (_, _, now) => {
       teardown = now?.teardown else return true

@@ -148,3 +148,28 @@ test "only the master can clear a report of loose bolts" {
   expect rule_against(:apprentice, reported, clear).contains("loose bolts")
   expect rule_against(:master, reported, clear) == ""
 }
+
+test "only the master closes or reopens a job" {
+  (open, closed) = (stripped_car(), Car { ..stripped_car(), stage: :abandoned })
+  expect rule_against(:apprentice, open, closed).contains("closes or reopens")
+  expect rule_against(:apprentice, closed, open).contains("closes or reopens")
+  expect rule_against(:master, open, closed) == "" and rule_against(:master, closed, open) == ""
+}
+
+test "all that can happen to a closed job is that it's reopened" {
+  closed = Car { ..stripped_car(), stage: :abandoned }
+  expect rule_against(:master, closed, closed.with_bolts_in(2, 10)).contains("a closed job")
+}
+
+test "a signed-off car has every piece done, and no bolt left over" {
+  whole = stripped_car().with_bolts_in(2, 10).with_bolts_in(1, 2)
+  expect rule_against(:master, whole, Car { ..whole, stage: :signed_off }) == ""
+  for car in [
+    whole.with_bolts_in(1, none),
+    whole.with_bolts_in(1, 1),
+    whole.with_inspection(1, :awaited),
+    whole.with_loose_bolt(),
+  ] {
+    expect rule_against(:master, car, Car { ..car, stage: :signed_off }).contains("signed-off")
+  }
+}

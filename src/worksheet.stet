@@ -1,6 +1,6 @@
 // All that the page shows of one car.
 import server/backend { User }
-import ./access { PieceRef }
+import ./access { CarRef, PieceRef }
 import ./account
 import ./car { Car, CarDetails, Stage }
 import ./order
@@ -28,7 +28,10 @@ pub data Worksheet {
   id: Text,
   details: CarDetails,
   booked_at: Moment,
+  ref: CarRef,
   stage: Stage,
+  closed_at: Moment?,
+  is_complete: Bool,
   tally: Tally,
   pieces: List<ShownPiece>,
   loose_bolts: List<ShownLooseBolts>,
@@ -41,7 +44,10 @@ export query of_car(user: User, db: State, id: Text) -> Worksheet {
     id,
     details: car.details,
     booked_at: car.booked_at,
+    ref: access.car_ref(db, id),
     stage: car.stage,
+    closed_at: car.closed_at,
+    is_complete: progress.is_complete(car),
     tally: progress.tally(car),
     pieces: shown_pieces(user, id, car),
     loose_bolts: car.loose_bolts.map(found => ShownLooseBolts {

@@ -5,6 +5,7 @@ import site
 import ./layout { Gate }
 import ./account_screen
 import ./car_screen
+import ./closed_screen
 import ./people_screen
 import ./reset_screens
 import ./sign_in { SignInForm }

@@ -1,39 +1,57 @@
 // The top of a car's screen: which car it is, how far the job has got, and its next step.
+import calls
+import icons { Icon }
+import locale
 import widgets/dialog
 import widgets/relative_time { RelativeTime }
 import ../../src/cars
+import ../../src/closing
 import ../../src/worksheet { Worksheet }
+import ./car_menu { CarMenu }
 import ./layout { Plate }
 import ./loose_bolts_list { ReportLooseBolts }
+import ./words
 
 pub view CarHeader(car: Worksheet) {
+  live decision = calls.deciding_on(car.ref)
+
   <header>
     <hgroup>
       <h1 class="row"><Plate text={car.details.plate}/>{car.details.vehicle}</h1>
       <p>"{car.details.job} · came in " <RelativeTime at={car.booked_at} is_past={true}/></p>
     </hgroup>
     <div class="row">
-      <ReportLooseBolts car_id={car.id}/>
-      if car.stage is :teardown { <FinishTeardown car={car}/> }
+      if car.closed_at is none {
+        <ReportLooseBolts car_id={car.id}/>
+        if car.stage is :teardown { <FinishTeardown car={car}/> }
+        if car.is_master and car.is_complete and car.stage is :reassembly {
+          <button class="primary" on.click={await Server.closing.sign_off(@decision.seen)}>
+            <Icon name={icons.badge_check}/>"Sign off"
+          </button>
+        }
+        <CarMenu car={car}/>
+      } else if car.is_master {
+        <button on.click={await Server.closing.reopen(@decision.seen)}>"Reopen the job"</button>
+      }
     </div>
   </header>
+  if car.closed_at is some(closed_at) {
+    <p class="alert" class.success={car.stage is :signed_off}>
+      "{words.stage(car.stage)} on {locale.moment_date(closed_at)}. This record can no longer be changed."
+    </p>
+  }
 }
 
 view FinishTeardown(car: Worksheet) {
-  <button
-    on.click={
-      detail = "Pieces can then go back on, and only the master can change a bolt count."
-      if await dialog.confirm(
-        "Is the teardown finished?",
-        detail: detail,
-        accept: "Yes, it's finished",
-      ) {
-        await Server.cars.finish_teardown(car.id)
-      }
+  fn finish() {
+    question = "Is the teardown finished?"
+    detail = "Pieces can then go back on, and only the master can change a bolt count."
+    if await dialog.confirm(question, detail: detail, accept: "Yes, it's finished") {
+      await Server.cars.finish_teardown(car.id)
     }
-  >
-    "Finish the teardown"
-  </button>
+  }
+
+  <button on.click={await finish()}><Icon name={icons.flag}/>"Finish the teardown"</button>
 }
 
 pub view Figures(car: Worksheet) {

@@ -34,6 +34,9 @@ pub view Shell(children: view()) in Layout {
         <a href="/" aria-current={if @section == "cars" { "page" }}>
           <Icon name={icons.car_front}/>"Yard"
         </a>
+        <a href="/closed" aria-current={if @section == "closed" { "page" }}>
+          <Icon name={icons.archive}/>"Closed jobs"
+        </a>
         if @me.is_master {
           <a href="/people" aria-current={if @section == "people" { "page" }}>
             <Icon name={icons.users}/>"People"

@@ -10,14 +10,18 @@ pub view LooseBoltsGroup(car: Worksheet) {
       <h2>"Loose bolts"</h2>
       <ul class="list">
         for found in car.loose_bolts {
-          <LooseBoltsRow car_id={car.id} found={found} is_master={car.is_master}/>
+          <LooseBoltsRow
+            car_id={car.id}
+            found={found}
+            may_clear={car.is_master and car.closed_at is none}
+          />
         }
       </ul>
     </section>
   }
 }
 
-pub view LooseBoltsRow(car_id: Text, found: ShownLooseBolts, is_master: Bool) {
+pub view LooseBoltsRow(car_id: Text, found: ShownLooseBolts, may_clear: Bool) {
   var is_clearing = false
   live title = found.count.with_noun("loose bolt", "loose bolts")
 
@@ -27,7 +31,7 @@ pub view LooseBoltsRow(car_id: Text, found: ShownLooseBolts, is_master: Bool) {
       <strong>{@title}</strong>
       <small>"{found.place} · found by {found.finder}"</small>
     </div>
-    if is_master {
+    if may_clear {
       <button on.click={@is_clearing = true}>"Account for"</button>
     }
     if @is_clearing {

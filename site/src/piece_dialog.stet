@@ -24,12 +24,14 @@ pub view PieceDialog(car: Worksheet, piece: ShownPiece, on.close) {
         <PieceEditor car={car} piece={piece} on.close={@is_correcting = false}/>
       } else {
         <Overview car={car} piece={piece} on.done={on.close()}/>
-        <PieceActions
-          car={car}
-          piece={piece}
-          on.correct={@is_correcting = true}
-          on.delete={on.close()}
-        />
+        if car.closed_at is none {
+          <PieceActions
+            car={car}
+            piece={piece}
+            on.correct={@is_correcting = true}
+            on.delete={on.close()}
+          />
+        }
       }
     </div>
   </dialog.Dialog>
@@ -48,7 +50,7 @@ view Overview(car: Worksheet, piece: ShownPiece, on.done) {
   if car.stage is :reassembly and piece.status is :ready | :short_of_bolts {
     <RefitForm piece={piece} on.done={on.done()}/>
   }
-  if car.is_master and piece.status is :awaits_inspection {
+  if car.stage is :reassembly and car.is_master and piece.status is :awaits_inspection {
     <InspectionForm piece={piece} on.done={on.done()}/>
   }
   <Facts car={car} piece={piece}/>

@@ -7,6 +7,7 @@ import ./trays { TraysToFetch }
 import ./words
 
 pub view PutBackTab(car: Worksheet) {
+  live is_at_work = car.stage is :reassembly
   live ready = with_status(car, :ready)
   live short = with_status(car, :short_of_bolts)
   live awaiting = with_status(car, :awaits_inspection)
@@ -23,7 +24,12 @@ pub view PutBackTab(car: Worksheet) {
   <div class="columns">
     <div class="stack wide">
       <LooseBoltsGroup car={car}/>
-      <Group name="short" title="Bolts left over" pieces={@short} verb="Add bolts">
+      <Group
+        name="short"
+        title="Bolts left over"
+        pieces={@short}
+        verb={if @is_at_work { "Add bolts" } else { "" }}
+      >
         view detail(piece) {
           <span class="danger">
             "{piece.bolts_out} of {words.bolts(piece.details.bolts)} not in"
@@ -34,7 +40,7 @@ pub view PutBackTab(car: Worksheet) {
         name="ready"
         title="Can go back now"
         pieces={@ready}
-        verb={if car.stage is :reassembly { "Refit" } else { "" }}
+        verb={if @is_at_work { "Refit" } else { "" }}
       >
         view detail(piece) { {words.bolts(piece.details.bolts)} }
       </Group>
@@ -42,7 +48,7 @@ pub view PutBackTab(car: Worksheet) {
         name="inspect"
         title="Waiting for the master"
         pieces={@awaiting}
-        verb={if car.is_master { "Inspect" } else { "" }}
+        verb={if car.is_master and @is_at_work { "Inspect" } else { "" }}
       >
         view detail(piece) { <HoldingUp car={car} piece={piece}/> }
       </Group>

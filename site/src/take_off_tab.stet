@@ -10,7 +10,7 @@ import ./words
 
 pub view TakeOffTab(car: Worksheet) {
   <div class="columns">
-    <RecordForm car={car}/>
+    if car.closed_at is none { <RecordForm car={car}/> }
     <section class="group wide">
       <h2>"Taken off, newest first"</h2>
       if car.pieces.is_empty() {

@@ -1,5 +1,6 @@
 // Phrases that several screens use.
 import locale
+import ../../src/car { Stage }
 import ../../src/progress { Status }
 import ../../src/worksheet { ShownPiece }
 
@@ -29,4 +30,11 @@ pub table tone(of: Status) -> Literal {
   :short_of_bolts    => "danger"
   :awaits_inspection => "warning"
   :done              => "success"
+}
+
+pub table stage(of: Stage) -> Str {
+  :teardown   => "Being stripped"
+  :reassembly => "Going back together"
+  :signed_off => "Signed off"
+  :abandoned  => "Closed unfinished"
 }

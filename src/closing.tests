@@ -1,0 +1,87 @@
+import test_tabs { css }
+import server/scenarios
+import ./account { joined, signed_in }
+import ./cars { corolla }
+import ./helpers { Worker, rebuilding }
+import ./main { play }
+import ./worksheet
+import ./loose_bolts
+
+fn seen_car(worker: Worker) -> Seen<CarRef> {
+  Seen.of(worker.client.send(Server.worksheet.of_car(worker.car_id)).ref)
+}
+
+fn sign_off_as(worker: Worker) {
+  worker.client.send(Server.closing.sign_off(seen_car(worker)))
+}
+
+test "only the master signs off, and only once all is on, bolted, passed and accounted for"
+    with scenarios {
+  play(() => {
+    kofi = rebuilding(joined("kofi"))
+    master = kofi.beside(signed_in("master"))
+    kofi.refit_all_but_battery()
+    expect sign_off_as(master) fails e and e.message.contains("no bolt left over")
+    kofi.refit("Battery", 1)
+    expect sign_off_as(master) fails e and e.kind is :invalid
+    kofi.refit("Battery", 2)
+    master.mark("Battery")
+    expect sign_off_as(master) fails e and e.kind is :invalid
+    master.pass("Battery")
+    expect sign_off_as(kofi) fails e and e.kind is :forbidden
+    kofi.client.send(Server.loose_bolts.report(kofi.car_id, 1, "Floor"))
+    expect sign_off_as(master) fails e and e.kind is :invalid
+  })
+}
+
+test "a closed job can't be changed, and frees its plate" with scenarios {
+  play(() => {
+    kofi = rebuilding(joined("kofi"))
+    master = kofi.beside(signed_in("master"))
+    expect kofi.client.send(Server.closing.abandon(seen_car(kofi))) fails e and e.kind is :forbidden
+    master.client.send(Server.closing.abandon(seen_car(master)))
+    expect kofi.refit("Battery", 2) fails e and e.message.contains("This job is closed")
+    expect master.record("Clip", "A", 0, []) fails e and e.message.contains("This job is closed")
+
+    reopening = Server.closing.reopen(seen_car(master))
+    expect kofi.client.send(reopening) fails e and e.kind is :forbidden
+    _ = kofi.client.send(Server.cars.book_in(corolla()))
+    expect master.client.send(reopening) fails e and e.message.contains("already has an open job")
+  })
+}
+
+test "a late close doesn't end a job that has been reopened" with scenarios {
+  play(() => {
+    master = rebuilding(signed_in("master"))
+    late = Server.closing.abandon(seen_car(master))
+    master.client.send(late)
+    master.client.send(Server.closing.reopen(seen_car(master)))
+    expect master.client.send(late) fails e and e.code == "changed_elsewhere"
+  })
+}
+
+test "the master signs a car off, finds it among the closed jobs, and reopens it"
+    with scenarios, test_tabs {
+  play(() => {
+    master = rebuilding(signed_in("master"))
+    _ = rebuilding(master.client, "AS 77-21")
+    master.refit_all_but_battery()
+    tab = master.open_tab()
+    expect not tab.is_visible("Sign off")
+    tab.click("Battery")
+    tab.click("All 2 are in")
+    tab.click("Refit with every bolt in")
+    tab.click("Sign off")
+    tab.click("Yard")
+    expect tab.texts(css(".car-card .plate")) == ["AS 77-21"]
+
+    tab.click("Closed jobs")
+    expect tab.texts(css("tbody .plate")) == ["GR 4521-09"]
+    expect tab.texts(css("tbody .badge")) == ["Signed off"]
+    tab.click("GR 4521-09")
+    expect not tab.is_visible("I found a loose bolt")
+    tab.click("Reopen the job")
+    tab.click("Yard")
+    expect tab.texts(css(".car-card .plate")) == ["GR 4521-09", "AS 77-21"]
+  })
+}
