@@ -2,9 +2,10 @@
 // test the user themselves.
 import calls { Seen }
 import server/backend { Tx, User }
-import ./car { Car }
+import server/private_rows
+import ./car { Car, Owner }
 import ./piece { PieceDetails }
-import ./roles
+import ./roles { Role }
 import ./state { State }
 
 // What only the master may do, and what an apprentice who tries is told.
@@ -17,6 +18,7 @@ pub table MasterAction | refusal: Str {
   delete               | "Only the master can delete this piece now."
   account_for_bolts    | "Only the master can account for loose bolts."
   close                | "Only the master can close a job or reopen it."
+  deal_with_owners     | "Only the master deals with a car's owner."
 }
 
 pub fn is_master(user: User) -> Bool { roles.with_rank(user.role) is :master }
@@ -65,6 +67,15 @@ pub fn open_cars(db: State, _user: User) -> List<(Text, Car)> {
 }
 
 pub fn car(db: State, _user: User, id: Str) -> Car { find_car(db, id) }
+
+// Returns none to an apprentice, and a blank if nothing has been noted.
+pub fn owner(db: State, user: User, car_id: Str) -> Owner? {
+  claim if result is not none { user.role >= Role.master.rank() }
+
+  if not is_master(user) { return none }
+  stored = db.owners.get(car_id) else return Owner {}
+  stored.read(private_rows.read_as(stored.owner))?.contact
+}
 
 pub fn car_to_change(db: State, id: Str) -> Car {
   found = find_car(db, id)

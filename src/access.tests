@@ -49,6 +49,7 @@ fn set_up_users(name: Str) -> Customer {
     staff: [copy master],  // They may see every user's data.
     staff_only: [
       "/_calls/people/*",
+      "/_calls/owners/*",
       "/_calls/inspections/*",
       "/_calls/closing/* except /_calls/closing/list",
       "/_calls/loose_bolts/account_for",

@@ -17,6 +17,10 @@ pub type Job = Text
 
 pub data CarDetails { plate: Plate, vehicle: Vehicle, job: Job }
 
+pub type Contact = Text where it.char_count() <= 60, "Keep it to 60 characters."
+
+pub data Owner { name: Contact = "", phone: Contact = "" }
+
 pub type FoundCount = Int where 1 <= it <= 99, "Enter a number of bolts from 1 to 99."
 
 pub type Place = Text

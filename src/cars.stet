@@ -1,5 +1,5 @@
 // The cars in the yard, and booking one in.
-import calls
+import calls { Edit }
 import server/backend { Tx, User }
 import ./access
 import ./car { Car, CarDetails, plate_key }
@@ -19,6 +19,22 @@ export mutation book_in(_user: User, edit db: State, edit tx: Tx, details: CarDe
   db.cars.insert(id, Car { details, booked_at: tx.now })
   db.add_to_history(edit tx, id, "booked the car in")
   id
+}
+
+export mutation update(
+  edit db: State,
+  edit tx: Tx,
+  id: Text,
+  change: Edit<CarDetails>,
+) -> CarDetails {
+  car = access.car_to_change(db, id)
+  details = change.over(car.details)
+  if details == car.details { return details }
+
+  check_plate_is_free(db, id, details.plate)
+  text = "changed the car's details to {details.plate}, {details.vehicle}, {details.job}"
+  db.save(edit tx, id, Car { ..car, details }, text)
+  details
 }
 
 export mutation finish_teardown(edit db: State, edit tx: Tx, id: Text) {

@@ -38,3 +38,19 @@ test "an apprentice books a car in, but not twice" with scenarios, test_tabs {
     expect tab.texts(css(".car-card .plate")) == ["GR 4521-09"]
   })
 }
+
+test "a mistyped plate is corrected, but not to another car's" with scenarios, test_tabs {
+  play(() => {
+    kofi = joined("kofi")
+    _ = kofi.send(Server.cars.book_in(corolla("AS 77-21")))
+    tab = kofi.open_tab("/cars/{kofi.send(Server.cars.book_in(corolla()))}")
+    tab.click("More")
+    tab.click("Change the plate, model or job")
+    tab.type("Number plate", "as 77 21")
+    tab.click("Save")
+    expect tab.is_visible("AS 77-21 already has an open job in the yard.")
+    tab.type("Number plate", "GR 4521-19")
+    tab.click("Save")
+    expect tab.texts(css("h1 .plate")) == ["GR 4521-19"]
+  })
+}

@@ -7,6 +7,7 @@ import ./cars
 import ./closing
 import ./inspections
 import ./loose_bolts
+import ./owners
 import ./people
 import ./pieces
 import ./reassembly
@@ -28,6 +29,7 @@ pub fn add(edit router: backend.Router) {
   closing.add_routes(edit router)
   inspections.add_routes(edit router)
   loose_bolts.add_routes(edit router)
+  owners.add_routes(edit router)
   people.add_routes(edit router)
   pieces.add_routes(edit router)
   reassembly.add_routes(edit router)

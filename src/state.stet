@@ -1,9 +1,10 @@
 // What the server saves, and the rules that it follows. Rows are held in memory, and each change is
 // synced to a log on disk before the reply is sent.
 import server/members
+import server/private_rows { Private }
 import server/saved_state
 import server/store
-import ./car { Car, plate_key }
+import ./car { Car, Owner, plate_key }
 import ./order
 import ./roles { Role }
 import ./rules { Pieces }
@@ -23,11 +24,15 @@ pub CarIndexes is store.Indexes<Text, Car> {
 // One line of a car's history. `text` follows the author's name, as in "Kofi took off…".
 pub data Entry { author_id: Text, at: Moment, text: Text, piece: Int? = none }
 
+// The page is sent just `contact`, and not whatever is added here later.
+pub data OwnerRow { contact: Owner }
+
 pub type State {
   // By user id. Show these to others, and not email addresses.
   pub names: store.Table<Text, UserName> = store.Table(),
   pub cars: store.Table<Text, Car, store.InMemory, CarIndexes> = store.Table(),  // by id
   pub history: store.Table<(Text, Text), Entry> = store.Table(),                 // by car and id
+  pub owners: store.Table<Text, Private<OwnerRow>> = store.Table(),              // by car
 }
 
 pub State is store.Tables
@@ -51,11 +56,14 @@ pub State is saved_state.Stored {
   // This runs after every change, whichever mutation, job or sign-up made it. If a rule is broken,
   // nothing is saved.
   fn rules(before: State, after: State, edit tx: saved_state.Tx) {
-    State { names, cars, history } = after
+    State { names, cars, history, owners } = after
     is_master = tx.role >= Role.master.rank()
 
     only_own_name = names.all_changes(before.names, (member_id, _, _) => member_id == tx.user_id)
     tx.guard_rule("only the master can set someone else's name", only_own_name or is_master)
+
+    leaves_owners = owners.all_changes(before.owners, (_, _, _) => false)
+    tx.guard_rule("only the master notes who owns a car", leaves_owners or is_master)
 
     is_recorded = cars.all_changes(before.cars, (id, _, _) => {
       history.count_under(id) > before.history.count_under(id)

@@ -173,3 +173,9 @@ test "a signed-off car has every piece done, and no bolt left over" {
     expect rule_against(:master, car, Car { ..car, stage: :signed_off }).contains("signed-off")
   }
 }
+
+test "only the master notes who owns a car" {
+  owner = Private("masters", OwnerRow { contact: Owner { name: "Efua" } })
+  expect is_allowed(:master, current => current.owners.put("car", owner))
+  expect not is_allowed(:apprentice, current => current.owners.put("car", owner))
+}

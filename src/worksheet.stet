@@ -2,7 +2,7 @@
 import server/backend { User }
 import ./access { CarRef, PieceRef }
 import ./account
-import ./car { Car, CarDetails, Stage }
+import ./car { Car, CarDetails, Owner, Stage }
 import ./order
 import ./piece { Inspection, PieceDetails }
 import ./progress { Status, Tally }
@@ -35,6 +35,7 @@ pub data Worksheet {
   tally: Tally,
   pieces: List<ShownPiece>,
   loose_bolts: List<ShownLooseBolts>,
+  owner: Owner?,    // Only the master gets this.
   is_master: Bool,  // whether the person who is looking is one
 }
 
@@ -56,6 +57,7 @@ export query of_car(user: User, db: State, id: Text) -> Worksheet {
       place: found.place,
       finder: account.name_of(db, found.finder_id),
     }),
+    owner: access.owner(db, user, id),
     is_master: access.is_master(user),
   }
 }

@@ -4,6 +4,7 @@ import icons { Icon }
 import locale
 import widgets/dialog
 import widgets/relative_time { RelativeTime }
+import ../../src/car { Owner }
 import ../../src/cars
 import ../../src/closing
 import ../../src/worksheet { Worksheet }
@@ -19,6 +20,7 @@ pub view CarHeader(car: Worksheet) {
     <hgroup>
       <h1 class="row"><Plate text={car.details.plate}/>{car.details.vehicle}</h1>
       <p>"{car.details.job} · came in " <RelativeTime at={car.booked_at} is_past={true}/></p>
+      if car.owner is some(owner) and owner != (Owner {}) { <OwnerLine owner={owner}/> }
     </hgroup>
     <div class="row">
       if car.closed_at is none {
@@ -40,6 +42,16 @@ pub view CarHeader(car: Worksheet) {
       "{words.stage(car.stage)} on {locale.moment_date(closed_at)}. This record can no longer be changed."
     </p>
   }
+}
+
+view OwnerLine(owner: Owner) {
+  <p class="owner">
+    {owner.name}
+    if not owner.name.is_blank() and not owner.phone.is_blank() { " · " }
+    if not owner.phone.is_blank() {
+      <a href="tel:{owner.phone.replace(" ", "")}">{owner.phone}</a>
+    }
+  </p>
 }
 
 view FinishTeardown(car: Worksheet) {

@@ -68,6 +68,13 @@ pub view FormDialog(title: Str, on.close, children: view()) {
   </dialog.Dialog>
 }
 
+pub view FormButtons(submit: Str, on.cancel) {
+  <footer>
+    <button type="button" on.click={on.cancel()}>"Cancel"</button>
+    <button class="primary">{submit}</button>
+  </footer>
+}
+
 pub view Plate(text: Str) { <span class="plate">{text}</span> }
 
 pub view TrayTag(name: Str) { <span class="tray">"Tray {name}"</span> }

@@ -2,7 +2,7 @@
 import icons { Icon }
 import ../../src/loose_bolts
 import ../../src/worksheet { ShownLooseBolts, Worksheet }
-import ./layout { Field, FormDialog }
+import ./layout { Field, FormButtons, FormDialog }
 
 pub view LooseBoltsGroup(car: Worksheet) {
   if not car.loose_bolts.is_empty() {
@@ -38,10 +38,7 @@ pub view LooseBoltsRow(car_id: Text, found: ShownLooseBolts, may_clear: Bool) {
       <FormDialog title={@title} on.close={@is_clearing = false}>
         <form on.submit={await Server.loose_bolts.account_for(car_id, found.id, form)}>
           <Field label="Where do they belong?" name="remark" required autocomplete="off"/>
-          <footer>
-            <button type="button" on.click={@is_clearing = false}>"Cancel"</button>
-            <button class="primary">"Clear them"</button>
-          </footer>
+          <FormButtons submit="Clear them" on.cancel={@is_clearing = false}/>
         </form>
       </FormDialog>
     }
@@ -68,10 +65,7 @@ pub view ReportLooseBolts(car_id: Text) {
           required
           autocomplete="off"
         />
-        <footer>
-          <button type="button" on.click={@is_open = false}>"Cancel"</button>
-          <button class="primary">"Tell the master"</button>
-        </footer>
+        <FormButtons submit="Tell the master" on.cancel={@is_open = false}/>
       </form>
     </FormDialog>
   }

@@ -3,7 +3,7 @@ import editing { Draft }
 import ../../src/pieces
 import ../../src/worksheet { ShownPiece, Worksheet }
 import ./cover_picker { CoverPicker }
-import ./layout { Field }
+import ./layout { Field, FormButtons }
 
 pub view PieceEditor(car: Worksheet, piece: ShownPiece, on.close) {
   var draft = Draft.of(piece.details)
@@ -39,9 +39,6 @@ pub view PieceEditor(car: Worksheet, piece: ShownPiece, on.close) {
       on.change={@draft.covered_by.set(value)}
     />
     <label>"Its note" <textarea value={edit @draft.note}></textarea></label>
-    <footer>
-      <button type="button" on.click={on.close()}>"Cancel"</button>
-      <button class="primary">"Save"</button>
-    </footer>
+    <FormButtons submit="Save" on.cancel={on.close()}/>
   </form>
 }

@@ -3,7 +3,7 @@ import icons { Icon }
 import router
 import widgets/relative_time { RelativeTime }
 import ../../src/cars { ListedCar }
-import ./layout { Field, FormDialog, Plate, Shell }
+import ./layout { Field, FormButtons, FormDialog, Plate, Shell }
 
 view YardScreen() at "/" in Shell {
   live in_yard = await Server.cars.in_yard()
@@ -57,10 +57,7 @@ view BookingDialog(on.close) {
       />
       <Field label="Make and model" name="vehicle" placeholder="Toyota Corolla" required/>
       <Field label="Job" name="job" placeholder="Head gasket" required/>
-      <footer>
-        <button type="button" on.click={on.close()}>"Cancel"</button>
-        <button class="primary">"Book in"</button>
-      </footer>
+      <FormButtons submit="Book in" on.cancel={on.close()}/>
     </form>
   </FormDialog>
 }

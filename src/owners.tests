@@ -1,0 +1,39 @@
+import test_tabs { css }
+import server/scenarios { anonymous }
+import server/two_worlds
+import ./account { joined, signed_in }
+import ./helpers { stripping }
+import ./main { play }
+
+test "the master notes whom to call, and an apprentice isn't shown" with scenarios, test_tabs {
+  play(() => {
+    master = stripping(signed_in("master"))
+    tab = master.open_tab()
+    tab.click("More")
+    tab.click("Owner's name and phone")
+    tab.type("Owner's name", "Auntie Efua")
+    tab.type("Phone", "024 555 0142")
+    tab.click("Save")
+    expect tab.texts(css(".owner")) == ["Auntie Efua · 024 555 0142"]
+
+    kofi = master.beside(joined("kofi"))
+    expect not kofi.open_tab().received_text().contains("Efua")
+    clearing = Server.owners.update(kofi.car_id, Edit.of(Owner {}, Owner {}))
+    expect kofi.client.send(clearing) fails e and e.kind is :forbidden
+  })
+}
+
+test "nothing that an apprentice reads or does tells him who owns a car" with scenarios {
+  set_time_limit(5m)
+  two_worlds.run(play, worlds => {
+    (master, kofi) = (stripping(signed_in("master")), joined("kofi"))
+    change = Edit.of(Owner {}, Owner { name: "Auntie Efua", phone: "024 555 0142" })
+    _ = worlds.secretly(
+      owner: master.client,
+      outsiders: [kofi, anonymous()],
+      () => master.client.post_call(Server.owners.update(master.car_id, change)),
+    )
+
+    master.beside(kofi).correct("Battery", it => { it.tray = "C" })
+  })
+}
