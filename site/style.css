@@ -4,7 +4,7 @@
 @palette { color: #c2410c; gray: warm }
 
 /* The app is read on a phone, in daylight, and pressed with oily thumbs. */
-:root { --font-size: 16px; --radius: 0.5rem }
+:root { --font-size: 16px; --radius: 0.5rem; --tape: #fde9a9; --tape-ink: #422006 }
 
 .me { flex-wrap: nowrap; gap: 0.5rem; color: inherit; text-decoration: none }
 
@@ -44,8 +44,8 @@
 .tray {
   padding: 0.15em 0.6em;
   border-radius: 2px;
-  background: #fde9a9;
-  color: #422006;
+  background: var(--tape);
+  color: var(--tape-ink);
   font-size: 0.875em;
   font-weight: 700;
   white-space: nowrap;
@@ -66,10 +66,8 @@
 .group { display: grid; gap: 0.5rem; align-content: start; margin: 0; padding: 0; border: 0 }
 .group > h2 { display: flex; align-items: center; gap: 0.5rem; margin: 0 }
 
-.fetch-list { display: flex; flex-wrap: wrap; gap: 0.5rem; margin: 0; padding: 0; list-style: none }
-.fetch-list li { display: grid; min-width: 6rem; padding: 0.5rem 0.875rem; border-radius: 3px; background: #fde9a9; color: #422006 }
-.fetch-list b { font-size: 1.75rem; line-height: 1.2 }
-.fetch-list small { color: inherit }
+@media screen { .paper-only { display: none } }
+@media print { .screen-only, .figures, [role=tablist], main > header > .row { display: none } }
 
 /* A piece's dialog */
 

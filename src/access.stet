@@ -3,10 +3,11 @@
 import calls { Seen }
 import server/backend { Tx, User }
 import server/private_rows
+import server/store
 import ./car { Car, Owner }
 import ./piece { PieceDetails }
 import ./roles { Role }
-import ./state { State }
+import ./state { Entry, State }
 
 // What only the master may do, and what an apprentice who tries is told.
 pub table MasterAction | refusal: Str {
@@ -67,6 +68,17 @@ pub fn open_cars(db: State, _user: User) -> List<(Text, Car)> {
 }
 
 pub fn car(db: State, _user: User, id: Str) -> Car { find_car(db, id) }
+
+pub fn history(
+  db: State,
+  _user: User,
+  car_id: Str,
+) -> store.Iter<(Text, Text), Entry, store.InMemory, store.ByKey> {
+  from db
+  claim not result.has_started
+
+  db.history.all().under(car_id)
+}
 
 // Returns none to an apprentice, and a blank if nothing has been noted.
 pub fn owner(db: State, user: User, car_id: Str) -> Owner? {

@@ -2,7 +2,7 @@
 import calls { Seen }
 import server/backend { Tx }
 import ./access { PieceRef }
-import ./piece { BoltCount }
+import ./piece { BoltCount, Piece, PieceDetails }
 import ./state { State }
 
 // `bolts_in` is how many of its bolts are now in, including any that went in before.
@@ -15,9 +15,14 @@ export mutation refit(edit db: State, edit tx: Tx, seen: Seen<PieceRef>, bolts_i
 
   piece = car.teardown.piece(number)
   car.teardown.refit(number, bolts_in)
-  verb = if piece.is_on() { "put more bolts in" } else { "refitted" }
-  text = "{verb} {piece.details.name}: {bolts_in} of {piece.details.bolts} bolts in"
-  db.save(edit tx, car_id, car, text, number)
+  db.save(edit tx, car_id, car, describe_refit(piece, bolts_in), number)
+}
+
+fn describe_refit(was: Piece, bolts_in: Int) -> Text {
+  PieceDetails { name, bolts, .. } = was.details
+  if bolts == 0 { return "refitted {name}" }
+  verb = if was.is_on() { "put more bolts in" } else { "refitted" }
+  "{verb} {name}: {bolts_in} of {bolts.with_noun("bolt", "bolts")} in"
 }
 
 export mutation take_off(edit db: State, edit tx: Tx, seen: Seen<PieceRef>) {

@@ -185,3 +185,18 @@ test "a piece waits for its new part, even for weeks and through a restart"
       and e.message.contains("Take it off first")
   })
 }
+
+test "each tray lists what should be in it now" with scenarios, test_tabs {
+  play(() => {
+    kofi = rebuilding(joined("kofi"))
+    kofi.refit("Battery", 2)
+    kofi.refit("Head gasket", 0)
+    kofi.refit("Cylinder head", 6)
+    tab = kofi.open_tab()
+    tab.click(role(:tab, "Trays"))
+    expect tab.texts(css(".tray-card h2")) == ["Tray 2", "Tray 10", "Tray SHELF"]
+    expect tab.texts(css(".tray-card .contents")) == ["2 pieces, 19 bolts", "4 bolts", "Empty"]
+    expect tab.texts(css(".tray-card button")) == ["Rocker cover", "Manifold", "Cylinder head"]
+    expect tab.texts(css(".tray-card li span")) == ["6 bolts", "13 bolts", "4 bolts left over"]
+  })
+}

@@ -5,6 +5,7 @@ import ./account
 import ./account_mail
 import ./cars
 import ./closing
+import ./history
 import ./inspections
 import ./loose_bolts
 import ./owners
@@ -27,6 +28,7 @@ pub fn add(edit router: backend.Router) {
   account.add_routes(edit router)
   cars.add_routes(edit router)
   closing.add_routes(edit router)
+  history.add_routes(edit router)
   inspections.add_routes(edit router)
   loose_bolts.add_routes(edit router)
   owners.add_routes(edit router)

@@ -3,14 +3,18 @@ import router
 import widgets/tabs
 import ../../src/worksheet
 import ./car_header { CarHeader, Figures }
+import ./history_lists { HistoryTab }
 import ./layout { Shell }
 import ./piece_dialog { PieceDialog }
 import ./put_back_tab { PutBackTab }
 import ./take_off_tab { TakeOffTab }
+import ./trays { TraysTab }
 
 table Tab  | label: Str {
   take_off | "Take off"
   put_back | "Put back"
+  trays    | "Trays"
+  history  | "History"
 }
 
 view CarScreen(id: Text, edit tab: Tab? = none, piece: Int? = none) at "/cars/{id}" in Shell {
@@ -35,6 +39,8 @@ view CarScreen(id: Text, edit tab: Tab? = none, piece: Int? = none) at "/cars/{i
     match @shown {
       :take_off => <TakeOffTab car={@car}/>
       :put_back => <PutBackTab car={@car}/>
+      :trays => <TraysTab car={@car}/>
+      :history => <HistoryTab car_id={id}/>
     }
   </tabs.Panel>
   if @car.pieces.first_where(it => it.number == piece) is some(open) {

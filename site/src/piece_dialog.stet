@@ -2,6 +2,7 @@
 import icons { Icon }
 import widgets/dialog
 import ../../src/worksheet { ShownPiece, Worksheet }
+import ./history_lists { PieceHistory }
 import ./inspection_form { InspectionForm }
 import ./layout { TrayTag }
 import ./piece_actions { PieceActions }
@@ -32,6 +33,7 @@ pub view PieceDialog(car: Worksheet, piece: ShownPiece, on.close) {
             on.delete={on.close()}
           />
         }
+        <PieceHistory car_id={car.id} number={piece.number}/>
       }
     </div>
   </dialog.Dialog>
