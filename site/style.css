@@ -18,6 +18,9 @@
 .cards:empty { display: none }
 .car-card { position: relative; display: flex; flex-direction: column; gap: 0.75rem; margin: 0 }
 
+.card-foot { display: flex; flex-wrap: wrap; justify-content: space-between; gap: 0.375rem 1rem; margin-top: auto; font-size: 0.875rem }
+.card-foot progress { width: 100% }
+
 /* A Ghanaian number plate, with the flag's colors down its edge. */
 .plate {
   align-self: start;

@@ -67,6 +67,11 @@ pub fn open_cars(db: State, _user: User) -> List<(Text, Car)> {
   open_ids.map(id => (id, find_car(db, id)))
 }
 
+pub fn cars_for_round(db: State, user: User) -> List<(Text, Car)> {
+  if not is_master(user) { fail calls.forbidden("Only the master has a round.") }
+  open_cars(db, user)
+}
+
 pub fn car(db: State, _user: User, id: Str) -> Car { find_car(db, id) }
 
 pub fn history(

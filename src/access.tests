@@ -1,9 +1,14 @@
+import calls { Edit }
 import server/access_test { Customer }
 import server/scenarios { anonymous }
 import server/two_worlds
 import ./account { joined, signed_in }
+import ./car { Owner }
+import ./helpers { Worker, stripping }
 import ./main { play }
 import ./people { invited }
+import ./owners
+import ./inspections
 
 // This fails if a user can see or change what's another's, or use what's only for staff. It finds
 // each export by itself, so keep it when you replace the example. If the app is meant to share
@@ -16,6 +21,7 @@ test "each route keeps users apart" with scenarios {
     :shared("/_calls/cars/*"),
     :shared("/_calls/closing/list"),
     :shared("/_calls/history/*"),
+    :shared("/_calls/round/size"),
     :shared("/_calls/loose_bolts/report"),
     :shared("/_calls/pieces/*"),
     :shared("/_calls/reassembly/*"),
@@ -39,23 +45,42 @@ test "only the master can tell what someone's email address is" with scenarios {
   })
 }
 
+const needs_an_account = """
+  /_calls/* except /_calls/account/join /_calls/account/sign_in /_calls/reset/* /_calls/session
+  /_calls/sign_out
+  """
+
 // This is called for each of two users, on one server. If the test can't make an export work, it
 // prints a line to add here, and a release waits for that.
 fn set_up_users(name: Str) -> Customer {
   (user, signed_out, master) = (joined(name), joined("old-{name}"), signed_in("master"))
   expect signed_out.post("/_calls/sign_out", "").status() == 204
   (leaver, leaver_id) = invited("left-{name}", :master)
+  (dismissed, dismissed_id) = invited("gone-{name}")
+  master.send(Server.people.set_disabled(dismissed_id, true))
+  set_up_car(stripping(user, name).beside(master), name)
   Customer {
     people: [user],
     staff: [copy master],  // They may see every user's data.
     staff_only: [
       "/_calls/people/*",
+      "/_calls/round/cars",
       "/_calls/owners/*",
       "/_calls/inspections/*",
       "/_calls/closing/* except /_calls/closing/list",
       "/_calls/loose_bolts/account_for",
     ],
-    refused: [(signed_out, "/_calls/account/me")],
+    refused: [(signed_out, needs_an_account), (dismissed, needs_an_account)],
     leavers: [(leaver, master.new_call(Server.people.set_disabled(leaver_id, true)))],
   }
+}
+
+// Sends the calls that the test can't make up by itself.
+fn set_up_car(master: Worker, name: Str) {
+  owner = Owner { name: "Mrs {name}" }
+  _ = master.client.send(Server.owners.update(master.car_id, Edit.of(Owner {}, owner)))
+  _ = master.client.send(Server.owners.update(master.car_id, Edit.of(owner, owner)))
+  master.mark("Battery")
+  master.client.send(Server.inspections.call_off(master.seen("Battery")))
+  master.mark("Head gasket")
 }

@@ -2,14 +2,28 @@
 import calls { Edit }
 import server/backend { Tx, User }
 import ./access
-import ./car { Car, CarDetails, plate_key }
+import ./car { Car, CarDetails, Stage, plate_key }
+import ./progress { Tally }
 import ./state { State }
 
-pub data ListedCar { key id: Text, details: CarDetails, booked_at: Moment }
+pub data ListedCar {
+  key id: Text,
+  details: CarDetails,
+  booked_at: Moment,
+  stage: Stage,
+  tally: Tally,
+  is_ready_to_sign_off: Bool,
+}
 
 export query in_yard(user: User, db: State) -> List<ListedCar> {
-  access.open_cars(db, user)
-    .map(((id, car)) => ListedCar { id, details: car.details, booked_at: car.booked_at })
+  access.open_cars(db, user).map(((id, car)) => ListedCar {
+    id,
+    details: car.details,
+    booked_at: car.booked_at,
+    stage: car.stage,
+    tally: progress.tally(car),
+    is_ready_to_sign_off: progress.is_ready_to_sign_off(car),
+  })
 }
 
 // Returns the new car's id.

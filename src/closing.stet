@@ -10,7 +10,7 @@ import ./state { State }
 
 export mutation sign_off(edit db: State, edit tx: Tx, seen: Seen<CarRef>) {
   car = car_to_close(db, tx, seen)
-  if not progress.is_complete(car) {
+  if not progress.is_ready_to_sign_off(car) {
     fail calls.invalid("Every piece has to be back on and passed, with no bolt left over.")
   }
 

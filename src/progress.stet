@@ -34,10 +34,20 @@ pub fn ready_means_accepted(edit teardown: Teardown, number: Int) -> Bool fails 
 
 // The bolts that are left over are those that a refitted piece lacks, and any that were found
 // loose.
-pub data Tally { pieces: Int, pieces_on: Int, bolts: Int, bolts_in: Int, bolts_left_over: Int }
+pub data Tally {
+  pieces: Int,
+  pieces_on: Int,
+  bolts: Int,
+  bolts_in: Int,
+  bolts_left_over: Int,
+  ready: Int,
+  to_inspect: Int,
+  parts_to_come: Int,
+}
 
 pub fn tally(car: Car) -> Tally {
   pieces = car.teardown.pieces.values()
+  statuses = car.teardown.pieces.keys().map(number => status(car.teardown, number))
   lacking = pieces.sum(piece => if piece.is_on() { piece.bolts_out() } else { 0 })
   Tally {
     pieces: pieces.size,
@@ -45,10 +55,14 @@ pub fn tally(car: Car) -> Tally {
     bolts: pieces.sum(piece => Int(piece.details.bolts)),
     bolts_in: pieces.sum(piece => Int(piece.bolts_in else 0)),
     bolts_left_over: lacking + car.loose_bolts.sum(found => Int(found.count)),
+    ready: statuses.count(it => it is :ready),
+    to_inspect: statuses.count(it => it is :awaits_inspection),
+    parts_to_come: statuses.count(it => it is :awaits_part),
   }
 }
 
-// Whether the car can be signed off.
-pub fn is_complete(car: Car) -> Bool {
-  car.loose_bolts.is_empty() and car.teardown.pieces.all((_, piece) => piece.is_done())
+pub fn is_ready_to_sign_off(car: Car) -> Bool {
+  car.stage is :reassembly
+    and car.loose_bolts.is_empty()
+    and car.teardown.pieces.all((_, piece) => piece.is_done())
 }

@@ -86,7 +86,7 @@ fn strip(drawn: [Drawn]) -> (Teardown, List<Plain>) {
 }
 
 fn as_car(teardown: Teardown) -> Car {
-  Car { details: cars.corolla(), booked_at: Moment.epoch(), teardown }
+  Car { details: cars.corolla(), booked_at: Moment.epoch(), stage: :reassembly, teardown }
 }
 
 test "each step, status and total agrees with the model" (drawn: [Drawn; 5], steps: List<Step>) {
@@ -124,5 +124,5 @@ test "whatever has been done, following the order finishes the car" (
     if status(engine, number) is :awaits_inspection { engine.pass(number) }
   }
 
-  expect is_complete(as_car(engine))
+  expect is_ready_to_sign_off(as_car(engine))
 }

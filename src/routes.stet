@@ -13,6 +13,7 @@ import ./people
 import ./pieces
 import ./reassembly
 import ./reset
+import ./round
 import ./state { database }
 import ./worksheet
 
@@ -36,6 +37,7 @@ pub fn add(edit router: backend.Router) {
   pieces.add_routes(edit router)
   reassembly.add_routes(edit router)
   reset.add_routes(edit router)
+  round.add_routes(edit router)
   worksheet.add_routes(edit router)
   backend.add_sign_out(edit router, database)
   router.background(() => account_mail.send_codes(database))

@@ -31,7 +31,7 @@ pub data Worksheet {
   ref: CarRef,
   stage: Stage,
   closed_at: Moment?,
-  is_complete: Bool,
+  is_ready_to_sign_off: Bool,
   tally: Tally,
   pieces: List<ShownPiece>,
   loose_bolts: List<ShownLooseBolts>,
@@ -40,7 +40,10 @@ pub data Worksheet {
 }
 
 export query of_car(user: User, db: State, id: Text) -> Worksheet {
-  car = access.car(db, user, id)
+  Worksheet(db, user, id, access.car(db, user, id))
+}
+
+pub fn Worksheet.new(db: State, user: User, id: Str, car: Car) -> Worksheet {
   Worksheet {
     id,
     details: car.details,
@@ -48,7 +51,7 @@ export query of_car(user: User, db: State, id: Text) -> Worksheet {
     ref: access.car_ref(db, id),
     stage: car.stage,
     closed_at: car.closed_at,
-    is_complete: progress.is_complete(car),
+    is_ready_to_sign_off: progress.is_ready_to_sign_off(car),
     tally: progress.tally(car),
     pieces: shown_pieces(user, id, car),
     loose_bolts: car.loose_bolts.map(found => ShownLooseBolts {

@@ -8,6 +8,7 @@ import ./car_screen
 import ./closed_screen
 import ./people_screen
 import ./reset_screens
+import ./round_screen
 import ./sign_in { SignInForm }
 import ./yard_screen
 

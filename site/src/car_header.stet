@@ -26,11 +26,7 @@ pub view CarHeader(car: Worksheet) {
       if car.closed_at is none {
         <ReportLooseBolts car_id={car.id}/>
         if car.stage is :teardown { <FinishTeardown car={car}/> }
-        if car.is_master and car.is_complete and car.stage is :reassembly {
-          <button class="primary" on.click={await Server.closing.sign_off(@decision.seen)}>
-            <Icon name={icons.badge_check}/>"Sign off"
-          </button>
-        }
+        if car.is_master and car.is_ready_to_sign_off { <SignOffButton car={car}/> }
         <CarMenu car={car}/>
       } else if car.is_master {
         <button on.click={await Server.closing.reopen(@decision.seen)}>"Reopen the job"</button>
@@ -42,6 +38,14 @@ pub view CarHeader(car: Worksheet) {
       "{words.stage(car.stage)} on {locale.moment_date(closed_at)}. This record can no longer be changed."
     </p>
   }
+}
+
+pub view SignOffButton(car: Worksheet) {
+  live decision = calls.deciding_on(car.ref)
+
+  <button class="primary" on.click={await Server.closing.sign_off(@decision.seen)}>
+    <Icon name={icons.badge_check}/>"Sign off"
+  </button>
 }
 
 view OwnerLine(owner: Owner) {

@@ -5,6 +5,7 @@ import router
 import widgets/dialog
 import widgets/toasts
 import ../../src/account
+import ../../src/round
 import ./sign_in { SignInAgain }
 
 // Goes around every screen, including the sign-in form.
@@ -22,6 +23,7 @@ pub view Layout(children: view()) {
 // Goes around the screens that need an account.
 pub view Shell(children: view()) in Layout {
   live me = await Server.account.me()
+  live round_size = await Server.round.size()
   live section = Text(router.segments().first() else "cars")
 
   // Several people work on one car, so each screen follows what the others record.
@@ -34,6 +36,12 @@ pub view Shell(children: view()) in Layout {
         <a href="/" aria-current={if @section == "cars" { "page" }}>
           <Icon name={icons.car_front}/>"Yard"
         </a>
+        if @me.is_master {
+          <a href="/round" aria-current={if @section == "round" { "page" }}>
+            <Icon name={icons.clipboard_check}/>"Round"
+            if @round_size > 0 { <span class="badge warning">"{@round_size}"</span> }
+          </a>
+        }
         <a href="/closed" aria-current={if @section == "closed" { "page" }}>
           <Icon name={icons.archive}/>"Closed jobs"
         </a>

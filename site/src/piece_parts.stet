@@ -2,6 +2,7 @@
 import icons { Icon }
 import router
 import ../../src/access { PieceRef }
+import ../../src/progress { Status }
 import ../../src/worksheet { ShownPiece, Worksheet }
 import ./layout { TrayTag }
 import ./words
@@ -16,9 +17,18 @@ pub fn under(car: Worksheet, piece: ShownPiece) -> List<ShownPiece> {
   car.pieces.filter(other => other.details.covered_by.has(piece.number))
 }
 
-// The open piece is in the address, so that Back closes it.
+// In the order for putting back.
+pub fn with_status(car: Worksheet, status: Status) -> List<ShownPiece> {
+  car.pieces.filter(piece => piece.status == status).sorted_by(piece => piece.turn)
+}
+
+// The open piece is in the address, so that Back closes it. On his round, the master stays there.
 pub fn open(ref: PieceRef) {
-  router.step(router.with_current_query("/cars/{ref.car_id}?piece={ref.number}"))
+  if router.segments().first() == "round" {
+    router.step("/round?car={ref.car_id}&piece={ref.number}")
+  } else {
+    router.step(router.with_current_query("/cars/{ref.car_id}?piece={ref.number}"))
+  }
 }
 
 // A row that opens its piece. `children` is the line under its name, and `verb` names the work
@@ -51,4 +61,14 @@ pub view InspectionBadge(piece: ShownPiece) {
       if piece.remark is none { "Master to see" } else { "Sent back" }
     </span>
   }
+}
+
+pub view HoldingUp(car: Worksheet, piece: ShownPiece) {
+  live held_up = over(car, piece)
+
+  if @held_up.is_empty() { "Nothing goes over it" } else { "Holding up {words.names(@held_up)}" }
+}
+
+pub view ShortOfBolts(piece: ShownPiece) {
+  <span class="danger">"{piece.bolts_out} of {words.bolts(piece.details.bolts)} not in"</span>
 }

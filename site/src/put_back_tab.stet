@@ -1,8 +1,7 @@
 // What can go back now, which trays that needs, and the order for the rest.
-import ../../src/progress { Status }
 import ../../src/worksheet { ShownPiece, Worksheet }
 import ./loose_bolts_list { LooseBoltsGroup }
-import ./piece_parts { PieceRow }
+import ./piece_parts { HoldingUp, PieceRow, ShortOfBolts, with_status }
 import ./trays { TraysToFetch }
 import ./words
 
@@ -30,11 +29,7 @@ pub view PutBackTab(car: Worksheet) {
         pieces={@short}
         verb={if @is_at_work { "Add bolts" } else { "" }}
       >
-        view detail(piece) {
-          <span class="danger">
-            "{piece.bolts_out} of {words.bolts(piece.details.bolts)} not in"
-          </span>
-        }
+        view detail(piece) { <ShortOfBolts piece={piece}/> }
       </Group>
       <Group
         name="ready"
@@ -81,10 +76,6 @@ pub view PutBackTab(car: Worksheet) {
   </div>
 }
 
-fn with_status(car: Worksheet, status: Status) -> List<ShownPiece> {
-  car.pieces.filter(piece => piece.status == status).sorted_by(piece => piece.turn)
-}
-
 view Group(
   name: HtmlName,
   title: Str,
@@ -102,10 +93,4 @@ view Group(
       </ul>
     </section>
   }
-}
-
-view HoldingUp(car: Worksheet, piece: ShownPiece) {
-  live held_up = piece_parts.over(car, piece)
-
-  if @held_up.is_empty() { "Nothing goes over it" } else { "Holding up {words.names(@held_up)}" }
 }

@@ -4,6 +4,7 @@ import router
 import widgets/relative_time { RelativeTime }
 import ../../src/cars { ListedCar }
 import ./layout { Field, FormButtons, FormDialog, Plate, Shell }
+import ./words
 
 view YardScreen() at "/" in Shell {
   live in_yard = await Server.cars.in_yard()
@@ -30,14 +31,54 @@ view YardScreen() at "/" in Shell {
 }
 
 view CarCard(car: ListedCar) {
+  live tally = car.tally
+  live pieces = car.tally.pieces.with_noun("piece", "pieces")
+
   <li class="card car-card">
     <Plate text={car.details.plate}/>
     <hgroup>
       <h2><a class="stretched" href="/cars/{car.id}">{car.details.vehicle}</a></h2>
       <p>{car.details.job}</p>
     </hgroup>
-    <small class="muted">"Came in " <RelativeTime at={car.booked_at} is_past={true}/></small>
+    <div class="row"><Needs car={car}/></div>
+    <div class="card-foot">
+      if car.stage is :reassembly {
+        <progress
+          aria-label="Pieces on"
+          value={@tally.pieces_on}
+          max={max(1, @tally.pieces)}
+        ></progress>
+        <span class="count">"{@tally.pieces_on} of {@pieces} on"</span>
+      } else {
+        <span class="count">"{@pieces} off, {words.bolts(@tally.bolts).lower_ascii()}"</span>
+      }
+      <span class="muted">"Came in " <RelativeTime at={car.booked_at} is_past={true}/></span>
+    </div>
   </li>
+}
+
+// What can be done on a car, and what holds it up.
+view Needs(car: ListedCar) {
+  live tally = car.tally
+
+  if car.stage is :teardown {
+    <span class="badge">{words.stage(car.stage)}</span>
+  } else if car.is_ready_to_sign_off {
+    <span class="badge success">"Ready to sign off"</span>
+  } else if @tally.ready > 0 {
+    <span class="badge primary">"{@tally.ready} can go back"</span>
+  }
+  if @tally.to_inspect > 0 {
+    <span class="badge warning">"{@tally.to_inspect} for the master"</span>
+  }
+  if @tally.parts_to_come > 0 {
+    <span class="badge hue-1">
+      "{@tally.parts_to_come.with_noun("new part", "new parts")} to come"
+    </span>
+  }
+  if @tally.bolts_left_over > 0 {
+    <span class="badge danger">"{words.bolts(@tally.bolts_left_over)} left over"</span>
+  }
 }
 
 view BookingDialog(on.close) {

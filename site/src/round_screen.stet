@@ -1,0 +1,67 @@
+// The master's round: inspections, leftover bolts and finished cars, across the yard.
+import icons { Icon }
+import router
+import ../../src/round
+import ../../src/worksheet { Worksheet }
+import ./car_header { SignOffButton }
+import ./layout { Plate, Shell }
+import ./loose_bolts_list { LooseBoltsRow }
+import ./piece_dialog { PieceDialog }
+import ./piece_parts { HoldingUp, PieceRow, ShortOfBolts }
+import ./words
+
+view RoundScreen(car: Text = "", piece: Int? = none) at "/round" in Shell {
+  live stops = await Server.round.cars()
+  live left_over = @stops.sum(stop => stop.tally.bolts_left_over)
+
+  <title>"Your round"</title>
+  <h1>"Your round"</h1>
+  <dl class="stats figures">
+    <div><dt>"To inspect"</dt><dd>"{@stops.sum(stop => stop.tally.to_inspect)}"</dd></div>
+    <div><dt>"Bolts left over"</dt><dd class.danger={@left_over > 0}>"{@left_over}"</dd></div>
+    <div><dt>"To sign off"</dt><dd>"{@stops.count(stop => stop.is_ready_to_sign_off)}"</dd></div>
+  </dl>
+  if @stops.is_empty() {
+    <div class="empty">
+      <Icon name={icons.clipboard_check}/>
+      <h2>"Nothing needs you"</h2>
+      <p>"To inspect a piece before it's covered, open it on its car and mark it."</p>
+    </div>
+  }
+  for stop in @stops key stop.id {
+    <Stop car={stop}/>
+    if stop.id == car and stop.pieces.first_where(it => it.number == piece) is some(open) {
+      <PieceDialog key={open.number} car={stop} piece={open} on.close={router.return_to("/round")}/>
+    }
+  }
+}
+
+view Stop(car: Worksheet) {
+  live coming =
+    car.pieces.filter(it => it.inspection is :awaited and it.status is not :awaits_inspection)
+
+  <section class="group stop">
+    <h2><Plate text={car.details.plate}/><a href="/cars/{car.id}">{car.details.vehicle}</a></h2>
+    <ul class="list">
+      for piece in piece_parts.with_status(car, :awaits_inspection) {
+        <PieceRow piece={piece} verb="Inspect"><HoldingUp car={car} piece={piece}/></PieceRow>
+      }
+      for piece in piece_parts.with_status(car, :short_of_bolts) {
+        <PieceRow piece={piece}><ShortOfBolts piece={piece}/></PieceRow>
+      }
+      for found in car.loose_bolts {
+        <LooseBoltsRow car_id={car.id} found={found} may_clear={true}/>
+      }
+      if car.is_ready_to_sign_off {
+        <li class="piece-row">
+          <span class="mark success"><Icon name={icons.check}/></span>
+          <div><strong>"Every piece is on, with every bolt"</strong></div>
+          <SignOffButton car={car}/>
+        </li>
+      }
+    </ul>
+    if not @coming.is_empty() {
+      <p class="muted coming">"Marked, and not ready for you yet: {words.names(@coming)}"</p>
+    }
+  </section>
+}

@@ -1,0 +1,28 @@
+// The master's round: what needs him, on every car in the yard.
+import server/backend { User }
+import ./access
+import ./car { Car }
+import ./progress
+import ./state { State }
+import ./worksheet { Worksheet }
+
+// The cars that need him now, or that have a piece that he has marked.
+export query cars(user: User, db: State) -> List<Worksheet> {
+  access.cars_for_round(db, user).filter_map(((id, car)) => {
+    has_mark = car.teardown.pieces.any((_, piece) => piece.inspection is :awaited)
+    if has_mark or calls_on_master(car) > 0 { some(Worksheet(db, user, id, car)) } else { none }
+  })
+}
+
+// For the badge in the navigation. An apprentice has no round, and gets 0.
+export query size(user: User, db: State) -> Int {
+  if not access.is_master(user) { return 0 }
+  access.cars_for_round(db, user).sum(((_, car)) => calls_on_master(car))
+}
+
+// A piece that's on but isn't done either awaits him or is short of bolts.
+fn calls_on_master(car: Car) -> Int {
+  if progress.is_ready_to_sign_off(car) { return 1 }
+  car.loose_bolts.size
+    + car.teardown.pieces.count((_, piece) => piece.is_on() and not piece.is_done())
+}

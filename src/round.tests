@@ -1,0 +1,72 @@
+import test_tabs { css, role }
+import server/scenarios { TestClient }
+import ./account { joined, signed_in }
+import ./helpers { rebuilding, stripping }
+import ./loose_bolts
+import ./main { play }
+import ./pieces
+
+// Four cars, each at a different point. Returns Kofi and the master.
+fn busy_yard() -> (TestClient, TestClient) {
+  (kofi, master) = (joined("kofi"), signed_in("master"))
+  _ = stripping(kofi, "GT 1-20")
+
+  waiting = rebuilding(kofi, "GT 2-20")
+  waiting.beside(master).mark("Head gasket")
+  waiting.beside(master).mark("Manifold")
+  waiting.refit("Head gasket", 0)
+  kofi.send(Server.pieces.set_awaits_part(waiting.seen("Rocker cover"), true))
+
+  short = rebuilding(kofi, "GT 3-20")
+  short.refit("Head gasket", 0)
+  short.refit("Cylinder head", 7)
+  kofi.send(Server.loose_bolts.report(short.car_id, 2, "Floor"))
+
+  whole = rebuilding(kofi, "GT 4-20")
+  whole.refit_all_but_battery()
+  whole.refit("Battery", 2)
+  (kofi, master)
+}
+
+test "each car's card says how far it has got, and what holds it up" with scenarios, test_tabs {
+  play(() => {
+    (kofi, _) = busy_yard()
+    tab = kofi.open_tab("/")
+    expect tab.texts(css(".car-card .count"))
+      == ["5 pieces off, 31 bolts", "1 of 5 pieces on", "2 of 5 pieces on", "5 of 5 pieces on"]
+    expect tab.texts(css(".car-card .badge")) == [
+      "Being stripped",
+      "1 can go back", "1 for the master", "1 new part to come",
+      "1 can go back", "5 bolts left over",
+      "Ready to sign off",
+    ]
+
+    expect not tab.is_visible(role(:link, "Round"))
+    expect kofi.send(Server.round.cars()) fails e and e.kind is :forbidden
+  })
+}
+
+test "the master's round has all that needs him, and he works from it" with scenarios, test_tabs {
+  play(() => {
+    (_, master) = busy_yard()
+    tab = master.open_tab("/round")
+    expect tab.texts(css("nav .badge")) == ["4"]
+    expect tab.texts(css(".figures dd")) == ["1", "5", "1"]
+    expect tab.texts(css(".stop .plate")) == ["GT 2-20", "GT 3-20", "GT 4-20"]
+    expect tab.texts(css(".stop strong"))
+      == ["Head gasket", "Cylinder head", "2 loose bolts", "Every piece is on, with every bolt"]
+    expect tab.texts(css(".stop .coming")) == ["Marked, and not ready for you yet: Manifold"]
+
+    tab.click("Head gasket")
+    tab.click("Pass it")
+    tab.click("Sign off")
+    expect tab.address() == "/round" and tab.texts(css(".figures dd")) == ["0", "5", "0"]
+    expect tab.texts(css("nav .badge")) == ["2"]
+  })
+}
+
+test "an empty round says so" with scenarios, test_tabs {
+  play(() => {
+    expect signed_in("master").open_tab("/round").is_visible("Nothing needs you")
+  })
+}
