@@ -20,6 +20,7 @@ pub table MasterAction | refusal: Str {
   account_for_bolts    | "Only the master can account for loose bolts."
   close                | "Only the master can close a job or reopen it."
   deal_with_owners     | "Only the master deals with a car's owner."
+  add_practice         | "Only the master can add a practice engine."
 }
 
 pub fn is_master(user: User) -> Bool { roles.with_rank(user.role) is :master }

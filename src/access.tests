@@ -64,6 +64,7 @@ fn set_up_users(name: Str) -> Customer {
     staff: [copy master],  // They may see every user's data.
     staff_only: [
       "/_calls/people/*",
+      "/_calls/practice/*",
       "/_calls/round/cars",
       "/_calls/owners/*",
       "/_calls/inspections/*",

@@ -11,6 +11,7 @@ import ./loose_bolts
 import ./owners
 import ./people
 import ./pieces
+import ./practice
 import ./reassembly
 import ./reset
 import ./round
@@ -35,6 +36,7 @@ pub fn add(edit router: backend.Router) {
   owners.add_routes(edit router)
   people.add_routes(edit router)
   pieces.add_routes(edit router)
+  practice.add_routes(edit router)
   reassembly.add_routes(edit router)
   reset.add_routes(edit router)
   round.add_routes(edit router)

@@ -5,17 +5,27 @@ import widgets/relative_time { RelativeTime }
 import ../../src/cars { ListedCar }
 import ./layout { Field, FormButtons, FormDialog, Plate, Shell }
 import ./words
+import ../../src/account
+import ../../src/practice
 
 view YardScreen() at "/" in Shell {
   live in_yard = await Server.cars.in_yard()
+  live me = await Server.account.me()
   var is_booking = false
 
   <title>"The yard"</title>
   <header>
     <h1>"The yard"</h1>
-    <button class="primary" on.click={@is_booking = true}>
-      <Icon name={icons.plus}/>"Book in a car"
-    </button>
+    <div class="row">
+      if @me.is_master and not @in_yard.any(car => car.details.plate == "PRACTICE") {
+        <button class="ghost" on.click={router.push("/cars/{await Server.practice.add_engine()}")}>
+          "Add a practice engine"
+        </button>
+      }
+      <button class="primary" on.click={@is_booking = true}>
+        <Icon name={icons.plus}/>"Book in a car"
+      </button>
+    </div>
   </header>
   if @in_yard.is_empty() {
     <div class="empty">

@@ -1,0 +1,71 @@
+// A stripped engine that isn't real, for a new apprentice to learn the app on.
+import server/backend { Tx }
+import ./access
+import ./car { Car, CarDetails }
+import ./cars
+import ./piece { BoltCount, Inspection, Note, Piece, PieceDetails, PieceName, Tray }
+import ./state { State }
+import ./teardown { Teardown }
+
+// Returns the new car's id.
+export mutation add_engine(edit db: State, edit tx: Tx) -> Text {
+  access.permit(tx, :add_practice)
+  id = tx.new_id()
+  details = CarDetails { plate: "PRACTICE", vehicle: "Toyota Corolla 1.6", job: "Head gasket" }
+  cars.check_plate_is_free(db, id, details.plate)
+  db.cars.insert(id, Car {
+    details,
+    booked_at: tx.now,
+    stage: :reassembly,
+    teardown: stripped_engine(),
+  })
+
+  db.add_to_history(edit tx, id, "added this engine to practice on")
+  id
+}
+
+fn stripped_engine() -> Teardown {
+  claim every _, piece in result.pieces { piece.bolts_in is none }
+
+  var pieces = Map<Int, Piece>()
+  for index, details in parts() {
+    is_marked = details.name == "Head gasket" or details.name == "Timing belt"
+    pieces[index + 1] = Piece {
+      details,
+      inspection: if is_marked { :awaited } else { :not_wanted },
+    }
+  }
+
+  Teardown { last_number: pieces.size, pieces }
+}
+
+// These are numbered from 1, in the order that they came off.
+fn parts() -> List<PieceDetails> {
+  [
+    part("Battery", "SHELF", 2, []),
+    part("Air filter box", "1", 3, []),
+    part("Heat shield", "2", 4, []),
+    part("Alternator", "3", 2, [1]),
+    part("Fuel rail", "1", 2, [1, 2], "The two spacers go under the rail."),
+    part("Exhaust manifold", "2", 5, [3]),
+    part("Intake manifold", "1", 7, [5]),
+    part("Rocker cover", "4", 4, [2]),
+    part("Crank pulley", "3", 1, [4]),
+    part("Timing cover", "3", 6, [8, 9], "The long bolt goes at the bottom."),
+    part("Timing belt", "3", 0, [10], "The painted arrow points the way it turns."),
+    part("Water pump", "5", 3, [11]),
+    part("Camshafts", "4", 20, [11], "The caps are numbered from the front."),
+    part("Cylinder head", "BENCH", 10, [6, 7, 13], "Tighten from the middle outward."),
+    part("Head gasket", "5", 0, [14]),
+  ]
+}
+
+fn part(
+  name: PieceName,
+  tray: Tray,
+  bolts: BoltCount,
+  covered_by: List<Int>,
+  note: Note = "",
+) -> PieceDetails {
+  PieceDetails { name, tray, bolts, covered_by, note }
+}
