@@ -200,3 +200,21 @@ test "each tray lists what should be in it now" with scenarios, test_tabs {
     expect tab.texts(css(".tray-card li span")) == ["6 bolts", "13 bolts", "4 bolts left over"]
   })
 }
+
+test "the map shows where each piece stands, and opens it" with scenarios, test_tabs {
+  play(() => {
+    kofi = rebuilding(joined("kofi"))
+    kofi.refit("Head gasket", 0)
+    kofi.refit("Cylinder head", 6)
+    tab = kofi.open_tab()
+    tab.click("Map")
+    expect tab.texts(css(".box .name"))
+      == ["Battery", "Rocker cover", "Manifold", "Cylinder head", "Head gasket"]
+    expect tab.texts(css(".box .detail"))
+      == ["Tray SHELF", "Tray 2", "Tray 2", "4 bolts left over", "Back on"]
+    expect tab.texts(css(".box.ready .name")) == ["Battery"]
+      and tab.count(css(".map svg > path[d^=M][d*=C]")) == 3
+    tab.click("Battery: Can go back now")
+    expect tab.is_visible("All 2 are in")
+  })
+}

@@ -5,6 +5,7 @@ import ../../src/worksheet
 import ./car_header { CarHeader, Figures }
 import ./history_lists { HistoryTab }
 import ./layout { Shell }
+import ./map_tab { MapTab }
 import ./piece_dialog { PieceDialog }
 import ./put_back_tab { PutBackTab }
 import ./take_off_tab { TakeOffTab }
@@ -14,6 +15,7 @@ table Tab  | label: Str {
   take_off | "Take off"
   put_back | "Put back"
   trays    | "Trays"
+  map | "Map"
   history  | "History"
 }
 
@@ -40,6 +42,7 @@ view CarScreen(id: Text, edit tab: Tab? = none, piece: Int? = none) at "/cars/{i
       :take_off => <TakeOffTab car={@car}/>
       :put_back => <PutBackTab car={@car}/>
       :trays => <TraysTab car={@car}/>
+      :map => <MapTab car={@car}/>
       :history => <HistoryTab car_id={id}/>
     }
   </tabs.Panel>

@@ -1,0 +1,20 @@
+.map { width: 100%; margin-inline: auto }
+svg { display: block; width: 100%; background: var(--card) }
+path { fill: none; stroke: var(--muted-foreground); stroke-width: 1.5 }
+
+.box, .key { --edge: var(--muted-foreground); --fill: var(--card); --ink: var(--foreground) }
+.ready { --edge: var(--primary); --fill: var(--primary); --ink: var(--primary-foreground) }
+.awaits_part { --edge: #7c3aed; --fill: color-mix(in srgb, var(--edge) 14%, var(--card)) }
+.short_of_bolts { --edge: #dc2626; --fill: color-mix(in srgb, var(--edge) 14%, var(--card)) }
+.awaits_inspection { --edge: #d97706; --fill: color-mix(in srgb, var(--edge) 20%, var(--card)) }
+.done { --edge: #16a34a; --fill: color-mix(in srgb, var(--edge) 14%, var(--card)) }
+
+.box { cursor: pointer }
+.box rect { fill: var(--fill); stroke: var(--edge); stroke-width: 1.5 }
+.box:hover rect { stroke-width: 3 }
+.box text { fill: var(--ink); text-anchor: middle }
+.name { font-size: 13px; font-weight: 700 }
+.detail { font-size: 11.5px }
+
+.key { display: inline-flex; align-items: center; gap: 0.375rem; margin-inline-end: 0.5rem; font-size: 0.875rem }
+.key::before { content: ""; width: 1em; height: 1em; border: 1.5px solid var(--edge); border-radius: 3px; background: var(--fill) }
