@@ -7,7 +7,7 @@ import server/store
 import ./car { Car, Owner }
 import ./piece { PieceDetails }
 import ./roles { Role }
-import ./state { Entry, State }
+import ./state { Entry, Photo, State }
 
 // What only the master may do, and what an apprentice who tries is told.
 pub table MasterAction | refusal: Str {
@@ -84,6 +84,10 @@ pub fn history(
   claim not result.has_started
 
   db.history.all().under(car_id)
+}
+
+pub fn photo(db: State, _user: User, car_id: Str, number: Int) -> Photo? {
+  db.photos.get((car_id, number))
 }
 
 // Returns none to an apprentice, and a blank if nothing has been noted.

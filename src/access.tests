@@ -7,6 +7,7 @@ import ./car { Owner }
 import ./helpers { Worker, stripping }
 import ./main { play }
 import ./people { invited }
+import ./photos { photograph }
 import ./owners
 import ./inspections
 
@@ -21,6 +22,8 @@ test "each route keeps users apart" with scenarios {
     :shared("/_calls/cars/*"),
     :shared("/_calls/closing/list"),
     :shared("/_calls/history/*"),
+    :shared("/_calls/photos/*"),
+    :shared("/photos/*"),
     :shared("/_calls/round/size"),
     :shared("/_calls/loose_bolts/report"),
     :shared("/_calls/pieces/*"),
@@ -46,7 +49,7 @@ test "only the master can tell what someone's email address is" with scenarios {
 }
 
 const needs_an_account = """
-  /_calls/* except /_calls/account/join /_calls/account/sign_in /_calls/reset/* /_calls/session
+  /photos/* /_calls/* except /_calls/account/join /_calls/account/sign_in /_calls/reset/* /_calls/session
   /_calls/sign_out
   """
 
@@ -81,6 +84,7 @@ fn set_up_car(master: Worker, name: Str) {
   owner = Owner { name: "Mrs {name}" }
   _ = master.client.send(Server.owners.update(master.car_id, Edit.of(Owner {}, owner)))
   _ = master.client.send(Server.owners.update(master.car_id, Edit.of(owner, owner)))
+  photograph(master, "Battery")
   master.mark("Battery")
   master.client.send(Server.inspections.call_off(master.seen("Battery")))
   master.mark("Head gasket")

@@ -80,6 +80,7 @@ export mutation delete(edit db: State, edit tx: Tx, seen: Seen<PieceRef>) {
   access.permit_deleting(tx, car, number)
   PieceDetails { name, bolts, .. } = car.teardown.piece(number).details
   car.teardown.delete(number)
+  db.photos.remove((car_id, number))
   db.save(edit tx, car_id, car, "deleted {name}, with {bolts.with_noun("bolt", "bolts")}", number)
 }
 

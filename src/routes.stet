@@ -1,6 +1,7 @@
 // The server's routes.
 import server/backend
 import server/http
+import server/verbs { Verbs }
 import ./account
 import ./account_mail
 import ./cars
@@ -10,6 +11,7 @@ import ./inspections
 import ./loose_bolts
 import ./owners
 import ./people
+import ./photos
 import ./pieces
 import ./practice
 import ./reassembly
@@ -35,12 +37,14 @@ pub fn add(edit router: backend.Router) {
   loose_bolts.add_routes(edit router)
   owners.add_routes(edit router)
   people.add_routes(edit router)
+  photos.add_routes(edit router)
   pieces.add_routes(edit router)
   practice.add_routes(edit router)
   reassembly.add_routes(edit router)
   reset.add_routes(edit router)
   round.add_routes(edit router)
   worksheet.add_routes(edit router)
+  router.stream("GET /photos/:car_id/:number", photos.send)
   backend.add_sign_out(edit router, database)
   router.background(() => account_mail.send_codes(database))
   router.background(() => account_mail.send_links(database))

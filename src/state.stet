@@ -1,5 +1,6 @@
 // What the server saves, and the rules that it follows. Rows are held in memory, and each change is
 // synced to a log on disk before the reply is sent.
+import server/backend_uploads { SavedFile }
 import server/members
 import server/private_rows { Private }
 import server/saved_state
@@ -27,11 +28,14 @@ pub data Entry { author_id: Text, at: Moment, text: Text, piece: Int? = none }
 // The page is sent just `contact`, and not whatever is added here later.
 pub data OwnerRow { contact: Owner }
 
+pub data Photo { id: Text, file: SavedFile }
+
 pub type State {
   // By user id. Show these to others, and not email addresses.
   pub names: store.Table<Text, UserName> = store.Table(),
   pub cars: store.Table<Text, Car, store.InMemory, CarIndexes> = store.Table(),  // by id
   pub history: store.Table<(Text, Text), Entry> = store.Table(),                 // by car and id
+  pub photos: store.Table<(Text, Int), Photo> = store.Table(),                   // by car and piece
   pub owners: store.Table<Text, Private<OwnerRow>> = store.Table(),              // by car
 }
 
@@ -51,12 +55,13 @@ pub const store_options: saved_state.Options = saved_state.Options {
 pub State is saved_state.Stored {
   keeps_members = true
   keeps_jobs = true
+  keeps_files = true
   staff_role = Role.master.rank()  // The lowest rank for an export that takes `Staff`.
 
   // This runs after every change, whichever mutation, job or sign-up made it. If a rule is broken,
   // nothing is saved.
   fn rules(before: State, after: State, edit tx: saved_state.Tx) {
-    State { names, cars, history, owners } = after
+    State { names, cars, history, photos, owners } = after
     is_master = tx.role >= Role.master.rank()
 
     only_own_name = names.all_changes(before.names, (member_id, _, _) => member_id == tx.user_id)
@@ -147,6 +152,12 @@ pub State is saved_state.Stored {
     kept_stays_closed =
       tx.keeps_rule("all that can happen to a closed job is that it's reopened", stays_closed)
     proved require kept_stays_closed
+
+    keeps_photos = photos.all_changes(before.photos, (key, _, _) => {
+      cars.get(key.0) is some(car) and rules.is_open(car)
+    })
+
+    tx.guard_rule("only an open job's photos can change", keeps_photos)
   }
 
   // This runs after every change too, and a new release tests it on all the rows that it finds.

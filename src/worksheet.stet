@@ -18,6 +18,7 @@ pub data ShownPiece {
   remark: Text?,
   status: Status,
   turn: Int,  // its place in the order for putting back, from 1
+  photo_id: Text?,
   may_delete: Bool,
 }
 
@@ -53,7 +54,7 @@ pub fn Worksheet.new(db: State, user: User, id: Str, car: Car) -> Worksheet {
     closed_at: car.closed_at,
     is_ready_to_sign_off: progress.is_ready_to_sign_off(car),
     tally: progress.tally(car),
-    pieces: shown_pieces(user, id, car),
+    pieces: shown_pieces(db, user, id, car),
     loose_bolts: car.loose_bolts.map(found => ShownLooseBolts {
       id: found.id,
       count: found.count,
@@ -65,7 +66,7 @@ pub fn Worksheet.new(db: State, user: User, id: Str, car: Car) -> Worksheet {
   }
 }
 
-fn shown_pieces(user: User, car_id: Str, car: Car) -> List<ShownPiece> {
+fn shown_pieces(db: State, user: User, car_id: Str, car: Car) -> List<ShownPiece> {
   var shown = List<ShownPiece>()
   for index, number in order.for_putting_back(car.teardown) {
     piece = car.teardown.piece(number)
@@ -79,6 +80,7 @@ fn shown_pieces(user: User, car_id: Str, car: Car) -> List<ShownPiece> {
       remark: piece.remark.map(it => Text(it)),
       status: progress.status(car.teardown, number),
       turn: index + 1,
+      photo_id: access.photo(db, user, car_id, number)?.id,
       may_delete: access.may_delete(user, car, number)
         and not piece.is_on()
         and not car.teardown.covers_something(number),

@@ -15,7 +15,7 @@ table Tab  | label: Str {
   take_off | "Take off"
   put_back | "Put back"
   trays    | "Trays"
-  map | "Map"
+  map      | "Map"
   history  | "History"
 }
 

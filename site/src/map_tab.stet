@@ -27,7 +27,8 @@ pub view MapTab(car: Worksheet) {
   } else {
     <p class="muted">"Each piece is above those that it covers, so work from the bottom up."</p>
     <div class="row">
-      for status in Status.all.filter(it => car.pieces.any(piece => piece.status == it)) key status {
+      for status in Status.all.filter(it => car.pieces.any(piece => piece.status == it))
+          key status {
         <span class="key {status.name}">{words.status(status)}</span>
       }
     </div>

@@ -8,6 +8,7 @@ import ./layout { TrayTag }
 import ./piece_actions { PieceActions }
 import ./piece_editor { PieceEditor }
 import ./piece_parts { InspectionBadge, StatusBadge }
+import ./piece_photo { PiecePhoto }
 import ./refit_form { RefitForm }
 
 pub view PieceDialog(car: Worksheet, piece: ShownPiece, on.close) {
@@ -55,6 +56,7 @@ view Overview(car: Worksheet, piece: ShownPiece, on.done) {
   if car.stage is :reassembly and car.is_master and piece.status is :awaits_inspection {
     <InspectionForm piece={piece} on.done={on.done()}/>
   }
+  <PiecePhoto piece={piece} may_change={car.closed_at is none}/>
   <Facts car={car} piece={piece}/>
 }
 

@@ -40,6 +40,7 @@ pub view PieceRow(piece: ShownPiece, verb: Str = "", children: view()) {
       <button class="plain stretched" on.click={open(piece.ref)}>
         <strong>{piece.details.name}</strong>
       </button>
+      if piece.photo_id is not none { <Icon name={icons.camera} class="muted"/> }
       <InspectionBadge piece={piece}/>
       <small>children()</small>
     </div>
