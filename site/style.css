@@ -1,7 +1,7 @@
 @import "stet/look";
 
-/* The build works out the page's colors from this one, which is the orange of an engine hoist. */
-@palette { color: #c2410c; gray: warm }
+/* The build works out the page's colors from this one, which is the blue of a fitter's overalls. */
+@palette { color: #1d4f9c; gray: warm }
 
 /* The app is read on a phone, in daylight, and pressed with oily thumbs. */
 :root { --font-size: 16px; --radius: 0.5rem; --tape: #fde9a9; --tape-ink: #422006 }
@@ -54,19 +54,42 @@
   white-space: nowrap;
 }
 
-.piece-row { position: relative; flex-wrap: nowrap; overflow-wrap: anywhere }
-.piece-number { flex: none; min-width: 1.5rem; color: var(--muted-foreground); font-variant-numeric: tabular-nums }
-.record-form { align-self: start }
+.piece-row { position: relative; flex-wrap: nowrap; align-items: center; margin: 0; padding: 0.625rem 0.875rem; overflow-wrap: anywhere }
+.piece-row > div { flex: 1; min-width: 0 }
+.piece-row > * { align-self: center }
+.piece-row:has(.stretched:hover) { background: var(--muted) }
+.piece-title { display: flex; flex-wrap: wrap; align-items: center; gap: 0 0.5rem }
+.piece-title button { text-align: start; white-space: normal }
+
+/* The icon at the start of a row, in its status's color. */
+.mark {
+  display: grid;
+  flex: none;
+  place-items: center;
+  width: 2rem;
+  height: 2rem;
+  border-radius: 50%;
+  background: color-mix(in srgb, currentColor 12%, transparent);
+}
+
+.side-form { align-self: start }
+.password-form { max-width: 26rem }
 .pair { display: grid; grid-template-columns: 1fr 1fr; gap: 1rem }
 .cover-picker { display: grid; gap: 0.375rem }
 
 /* A car's screen */
 
 .figures { grid-template-columns: none; grid-auto-flow: column; grid-auto-columns: 1fr }
-.figures dd small { color: var(--muted-foreground); font-size: 0.9rem; font-weight: 400 }
+.figures dd { font-size: 1.625rem }
+.figures .of { color: var(--muted-foreground); font-size: 1rem; font-weight: 400; letter-spacing: 0 }
+h1 .plate { align-self: center; font-size: 0.7em }
 .panel { gap: 1.5rem }
 .columns > .stack { gap: 1.5rem }
 .group { display: grid; gap: 0.5rem; align-content: start; margin: 0; padding: 0; border: 0 }
+.group > .list { margin: 0; overflow: hidden; border: 1px solid var(--border); border-radius: var(--radius); background: var(--card) }
+.group > .list:empty { display: none }
+.stop > h2 { flex-wrap: wrap }
+.stop > h2 a { color: inherit }
 .group > h2 { display: flex; align-items: center; gap: 0.5rem; margin: 0 }
 
 @media screen { .paper-only { display: none } }
@@ -82,11 +105,13 @@
 .facts { display: grid; grid-template-columns: auto 1fr; gap: 0.5rem 1.25rem; margin: 0 }
 .facts dt { color: var(--muted-foreground) }
 .facts dd { display: grid; gap: 0.25rem; margin: 0 }
-.actions:empty { display: none }
+.facts p { margin: 0 }
+.photo img { display: block; width: 100%; max-height: 16rem; object-fit: contain }
 
 /* Signing in */
 
-.sign-in { width: 100%; max-width: 24rem; margin-inline: auto }
+.sign-in { width: 100%; max-width: 26rem; margin-inline: auto }
+.emblem { display: grid; place-items: center; width: 3rem; height: 3rem; border-radius: var(--radius); background: var(--primary); color: var(--primary-foreground); font-size: 1.5rem }
 .signed-out { visibility: hidden }
 .sign-in-again { width: 26rem; border: 0; background: none; box-shadow: none }
 .sign-in-again[open] { display: grid; gap: 1rem }

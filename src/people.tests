@@ -31,9 +31,11 @@ test "a master invites another, demotes them, and disables them" with scenarios,
 
     ann = signed_in("ann")
     expect ann.send(Server.people.list()).size == 2
-    office.click("Make ann@example.com apprentice")
+    office.click("Change ann@example.com")
+    office.click("Make apprentice")
     expect ann.send(Server.people.list()) fails e and e.kind is :forbidden
-    office.click("Disable ann@example.com")
+    office.click("Change ann@example.com")
+    office.click("Disable")
     expect ann.send(Server.people.list()) fails e and e.kind is :signed_out
   })
 }
@@ -43,6 +45,8 @@ test "an apprentice can't invite anyone, or make himself a master" with scenario
     (kofi, kofi_id) = invited("kofi")
     inviting = Server.people.invite("cy", "cy@example.com", :apprentice)
     expect kofi.send(inviting) fails e and e.kind is :forbidden
+    renaming = Server.people.rename(kofi_id, Edit.of("kofi", "Master"))
+    expect kofi.send(renaming) fails e and e.kind is :forbidden
     expect kofi.send(Server.people.set_role(kofi_id, :master)) fails e and e.kind is :forbidden
   })
 }
@@ -53,5 +57,17 @@ test "a master can disable another, even the first, but not themselves" with sce
     ann.send(Server.people.set_disabled(id_of(ann, "master"), true))
     expect first.send(Server.people.list()) fails e and e.kind is :signed_out
     expect ann.send(Server.people.set_disabled(ann_id, true)) fails e and e.kind is :forbidden
+  })
+}
+
+test "the first master gives himself his real name" with scenarios, test_tabs {
+  play(() => {
+    tab = signed_in("master").open_tab("/people")
+    tab.click("Change master@example.com")
+    expect not tab.is_visible("Disable")
+    tab.click("Rename")
+    tab.type("Name", "Master Owusu")
+    tab.click("Save")
+    expect tab.has_text("Your account", "Master Owusu")
   })
 }

@@ -12,7 +12,7 @@ view AccountScreen() at "/account" in Shell {
     <button on.click={Server.sign_out("/")}>"Sign out"</button>
   </header>
   <form
-    class="card"
+    class="card password-form"
     on.submit={
       @is_changed = false
       await Server.account.change_password(form)

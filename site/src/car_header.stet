@@ -79,9 +79,12 @@ pub view Figures(car: Worksheet) {
       <div><dt>"Bolts out"</dt><dd>"{@tally.bolts}"</dd></div>
     } else {
       <div>
-        <dt>"Pieces on"</dt><dd>"{@tally.pieces_on}" <small>" of {@tally.pieces}"</small></dd>
+        <dt>"Pieces on"</dt>
+        <dd>"{@tally.pieces_on}" <span class="of">" of {@tally.pieces}"</span></dd>
       </div>
-      <div><dt>"Bolts in"</dt><dd>"{@tally.bolts_in}" <small>" of {@tally.bolts}"</small></dd></div>
+      <div>
+        <dt>"Bolts in"</dt><dd>"{@tally.bolts_in}" <span class="of">" of {@tally.bolts}"</span></dd>
+      </div>
       <div>
         <dt>"Left over"</dt>
         <dd class.danger={@tally.bolts_left_over > 0}>"{@tally.bolts_left_over}"</dd>

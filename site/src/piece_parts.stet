@@ -35,18 +35,33 @@ pub fn open(ref: PieceRef) {
 // that's to be done there.
 pub view PieceRow(piece: ShownPiece, verb: Str = "", children: view()) {
   <li class="piece-row">
-    <span class="piece-number">"{piece.number}"</span>
+    <span class="mark {words.tone(piece.status)}"><StatusIcon status={piece.status}/></span>
     <div>
-      <button class="plain stretched" on.click={open(piece.ref)}>
-        <strong>{piece.details.name}</strong>
-      </button>
-      if piece.photo_id is not none { <Icon name={icons.camera} class="muted"/> }
-      <InspectionBadge piece={piece}/>
+      <div class="piece-title">
+        <button class="plain stretched" on.click={open(piece.ref)}>
+          <strong>{piece.details.name}</strong>
+        </button>
+        if piece.photo_id is not none { <Icon name={icons.camera} class="muted"/> }
+        <InspectionBadge piece={piece}/>
+      </div>
       <small>children()</small>
     </div>
     if piece.bolts_in is none or piece.bolts_out > 0 { <TrayTag name={piece.details.tray}/> }
-    if not verb.is_empty() { <span class="button verb" aria-hidden="true">{verb}</span> }
+    if not verb.is_empty() {
+      <span class="button verb wide-only" aria-hidden="true">{verb}</span>
+    }
   </li>
+}
+
+view StatusIcon(status: Status) {
+  match status {
+    :awaits_part => <Icon name={icons.truck}/>
+    :blocked => <Icon name={icons.inbox}/>
+    :ready => <Icon name={icons.wrench}/>
+    :short_of_bolts => <Icon name={icons.bolt}/>
+    :awaits_inspection => <Icon name={icons.eye}/>
+    :done => <Icon name={icons.check}/>
+  }
 }
 
 pub view StatusBadge(piece: ShownPiece) {

@@ -40,7 +40,7 @@ view RecordForm(car: Worksheet) {
 
   // allow(unchecked-edit): This only adds a piece, and the tray is a suggestion.
   <form
-    class="card record-form"
+    class="card side-form"
     aria-label="Record a piece"
     on.submit={
       await record(form)
