@@ -8,6 +8,8 @@
 
 .me { flex-wrap: nowrap; gap: 0.5rem; color: inherit; text-decoration: none }
 
+nav .badge { min-width: 1.4em; justify-content: center; border-radius: 1em; background: var(--tape); color: var(--tape-ink); font-weight: 700 }
+
 .cards {
   display: grid;
   grid-template-columns: repeat(auto-fill, minmax(min(19rem, 100%), 1fr));
@@ -54,10 +56,14 @@
   white-space: nowrap;
 }
 
-.piece-row { position: relative; flex-wrap: nowrap; align-items: center; margin: 0; padding: 0.625rem 0.875rem; overflow-wrap: anywhere }
+.piece-row { position: relative; gap: 0.75rem; flex-wrap: nowrap; align-items: center; margin: 0; padding: 0.625rem 0.875rem; overflow-wrap: anywhere }
 .piece-row > div { flex: 1; min-width: 0 }
 .piece-row > * { align-self: center }
 .piece-row:has(.stretched:hover) { background: var(--muted) }
+.piece-row small { white-space: normal }
+.verb { pointer-events: none }
+.on-order { color: light-dark(#6d28d9, #c4b5fd) }
+.badge.on-order { background: color-mix(in srgb, currentColor 12%, transparent) }
 .piece-title { display: flex; flex-wrap: wrap; align-items: center; gap: 0 0.5rem }
 .piece-title button { text-align: start; white-space: normal }
 
@@ -84,10 +90,12 @@
 .figures .of { color: var(--muted-foreground); font-size: 1rem; font-weight: 400; letter-spacing: 0 }
 h1 .plate { align-self: center; font-size: 0.7em }
 .panel { gap: 1.5rem }
-.columns > .stack { gap: 1.5rem }
+.halves { --column-width: 22rem; gap: 1.5rem 2rem }
+.halves > .stack { gap: 1.5rem }
 .group { display: grid; gap: 0.5rem; align-content: start; margin: 0; padding: 0; border: 0 }
 .group > .list { margin: 0; overflow: hidden; border: 1px solid var(--border); border-radius: var(--radius); background: var(--card) }
 .group > .list:empty { display: none }
+.stop { margin-top: 2rem }
 .stop > h2 { flex-wrap: wrap }
 .stop > h2 a { color: inherit }
 .group > h2 { display: flex; align-items: center; gap: 0.5rem; margin: 0 }
@@ -101,6 +109,7 @@ h1 .plate { align-self: center; font-size: 0.7em }
 .dialog-title { display: flex; align-items: start; justify-content: space-between; gap: 0.5rem; overflow-wrap: anywhere }
 .note { padding-inline-start: 0.75rem; border-inline-start: 3px solid var(--border); white-space: pre-line; overflow-wrap: anywhere }
 .work { padding: 1rem; border-radius: var(--radius); background: var(--muted) }
+.work button:not(.primary, .danger, .plain) { border: 1px solid var(--input); background: var(--card) }
 .work > button { width: 100%; min-height: 3rem }
 .facts { display: grid; grid-template-columns: auto 1fr; gap: 0.5rem 1.25rem; margin: 0 }
 .facts dt { color: var(--muted-foreground) }
@@ -110,6 +119,7 @@ h1 .plate { align-self: center; font-size: 0.7em }
 
 /* Signing in */
 
+.gate { padding-block: min(10vh, 6rem) }
 .sign-in { width: 100%; max-width: 26rem; margin-inline: auto }
 .emblem { display: grid; place-items: center; width: 3rem; height: 3rem; border-radius: var(--radius); background: var(--primary); color: var(--primary-foreground); font-size: 1.5rem }
 .signed-out { visibility: hidden }

@@ -28,8 +28,8 @@ test "an apprentice adds a photo, which only people in the yard can fetch"
     tab.click("Manifold")
     tab.add_file("a.png", "image/png", tiny_png())
     tab.drop_files(css(".drop-zone"), ["a.png"])
-    address = "/photos/{kofi.car_id}/3"
-    expect (tab.attribute(css("dialog img"), "src") else "").starts_with(address)
+    address = tab.attribute(css("dialog img"), "src") else ""
+    expect address.starts_with("/photos/{kofi.car_id}/3")
     expect joined("ama").get(address).status() == 200
     expect anonymous().get(address).status() == 401
   })

@@ -42,21 +42,21 @@ fn stripped_engine() -> Teardown {
 // These are numbered from 1, in the order that they came off.
 fn parts() -> List<PieceDetails> {
   [
-    part("Battery", "SHELF", 2, []),
-    part("Air filter box", "1", 3, []),
-    part("Heat shield", "2", 4, []),
-    part("Alternator", "3", 2, [1]),
-    part("Fuel rail", "1", 2, [1, 2], "The two spacers go under the rail."),
-    part("Exhaust manifold", "2", 5, [3]),
-    part("Intake manifold", "1", 7, [5]),
-    part("Rocker cover", "4", 4, [2]),
-    part("Crank pulley", "3", 1, [4]),
-    part("Timing cover", "3", 6, [8, 9], "The long bolt goes at the bottom."),
-    part("Timing belt", "3", 0, [10], "The painted arrow points the way it turns."),
-    part("Water pump", "5", 3, [11]),
-    part("Camshafts", "4", 20, [11], "The caps are numbered from the front."),
-    part("Cylinder head", "BENCH", 10, [6, 7, 13], "Tighten from the middle outward."),
-    part("Head gasket", "5", 0, [14]),
+    part("Battery", "G", 2, []),
+    part("Air filter box", "A", 3, []),
+    part("Heat shield", "B", 4, []),
+    part("Alternator", "C", 2, [1]),
+    part("Fuel rail", "A", 2, [1, 2], "The two spacers go under the rail."),
+    part("Exhaust manifold", "B", 5, [3]),
+    part("Intake manifold", "A", 7, [5]),
+    part("Rocker cover", "D", 4, [2]),
+    part("Crank pulley", "C", 1, [4]),
+    part("Timing cover", "C", 6, [8, 9], "The long bolt goes at the bottom."),
+    part("Timing belt", "C", 0, [10], "The painted arrow points the way it turns."),
+    part("Water pump", "E", 3, [11]),
+    part("Camshafts", "D", 20, [11], "The caps are numbered from the front."),
+    part("Cylinder head", "F", 10, [6, 7, 13], "Tighten from the middle outward."),
+    part("Head gasket", "E", 0, [14]),
   ]
 }
 

@@ -98,7 +98,7 @@ test "the page says what can go back, from which trays, and in what order"
     tab.click("Finish the teardown")
     tab.click("Yes, it's finished")
     expect tab.texts(css("#ready strong")) == ["Head gasket", "Battery"]
-    expect tab.texts(css("#fetch b")) == ["10", "SHELF"]
+    expect tab.texts(css("#fetch b")) == ["Tray 10", "Tray SHELF"]
     expect tab.texts(css("#later strong")) == ["Cylinder head", "Manifold", "Rocker cover"]
     expect tab.texts(css("#later small"))
       == ["After Head gasket", "After Cylinder head", "After Cylinder head"]
@@ -119,7 +119,7 @@ test "the page says what can go back, from which trays, and in what order"
     tab.click("Save with every bolt in")
     expect tab.texts(css(".figures dd")) == ["2 of 5", "10 of 31", "0"]
     expect tab.texts(css("#ready strong")) == ["Manifold", "Rocker cover", "Battery"]
-    expect tab.texts(css("#fetch b")) == ["2", "SHELF"]
+    expect tab.texts(css("#fetch b")) == ["Tray 2", "Tray SHELF"]
     expect tab.texts(css("#fetch small")) == ["for 2 pieces, 19 bolts", "for 1 piece, 2 bolts"]
     expect tab.texts(css("#done strong")) == ["Head gasket", "Cylinder head"]
   })
@@ -176,7 +176,7 @@ test "a piece waits for its new part, even for weeks and through a restart"
     expect back.refit("Head gasket", 0) fails e and e.message.contains("hasn't arrived")
     later = back.open_tab()
     expect later.texts(css("#on-order small")) == ["Holding up Cylinder head"]
-    expect later.texts(css("#fetch b")) == ["SHELF"]
+    expect later.texts(css("#fetch b")) == ["Tray SHELF"]
     later.click("Head gasket")
     later.click("The part is here")
     later.click(role(:button, "Refit"))

@@ -37,7 +37,7 @@ pub data Worksheet {
   pieces: List<ShownPiece>,
   loose_bolts: List<ShownLooseBolts>,
   owner: Owner?,    // Only the master gets this.
-  is_master: Bool,  // whether the person who is looking is one
+  viewer_is_master: Bool,
 }
 
 export query of_car(user: User, db: State, id: Text) -> Worksheet {
@@ -62,7 +62,7 @@ pub fn Worksheet.new(db: State, user: User, id: Str, car: Car) -> Worksheet {
       finder: account.name_of(db, found.finder_id),
     }),
     owner: access.owner(db, user, id),
-    is_master: access.is_master(user),
+    viewer_is_master: access.is_master(user),
   }
 }
 

@@ -26,9 +26,9 @@ pub view CarHeader(car: Worksheet) {
       if car.closed_at is none {
         <ReportLooseBolts car_id={car.id}/>
         if car.stage is :teardown { <FinishTeardown car={car}/> }
-        if car.is_master and car.is_ready_to_sign_off { <SignOffButton car={car}/> }
+        if car.viewer_is_master and car.is_ready_to_sign_off { <SignOffButton car={car}/> }
         <CarMenu car={car}/>
-      } else if car.is_master {
+      } else if car.viewer_is_master {
         <button on.click={await Server.closing.reopen(@decision.seen)}>"Reopen the job"</button>
       }
     </div>
@@ -49,7 +49,7 @@ pub view SignOffButton(car: Worksheet) {
 }
 
 view OwnerLine(owner: Owner) {
-  <p class="owner">
+  <p class="owner screen-only">
     {owner.name}
     if not owner.name.is_blank() and not owner.phone.is_blank() { " · " }
     if not owner.phone.is_blank() {

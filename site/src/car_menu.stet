@@ -24,7 +24,7 @@ pub view CarMenu(car: Worksheet) {
   <Menu class="icon" aria-label="More">
     view label() { <Icon name={icons.ellipsis}/> }
     <MenuItem on.click={@editor = :car}>"Change the plate, model or job"</MenuItem>
-    if car.is_master {
+    if car.viewer_is_master {
       <MenuItem on.click={@editor = :owner}>"Owner's name and phone"</MenuItem>
       <MenuItem on.click={await abandon()}>"Close unfinished"</MenuItem>
     }

@@ -13,7 +13,7 @@ pub view LooseBoltsGroup(car: Worksheet) {
           <LooseBoltsRow
             car_id={car.id}
             found={found}
-            may_clear={car.is_master and car.closed_at is none}
+            may_clear={car.viewer_is_master and car.closed_at is none}
           />
         }
       </ul>

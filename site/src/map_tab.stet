@@ -8,6 +8,9 @@ import ./words
 
 const margin = 24
 
+// The buttons that zoom lie over the bottom of the drawing.
+const bottom_margin = 88
+
 // A small drawing would otherwise be enlarged to fill the page.
 const least_width = 360
 
@@ -33,7 +36,7 @@ pub view MapTab(car: Worksheet) {
       }
     </div>
     <Zoomable label="What covers what" class="map" style.max-width="{@width}px">
-      <svg viewBox="{@left} {-margin} {@width} {@drawing.height + 2 * margin}">
+      <svg viewBox="{@left} {-margin} {@width} {margin + @drawing.height + bottom_margin}">
         for i, link in @drawing.links key i { <path d={path_of(link)}/> }
         for box in @drawing.boxes {
           piece = car.pieces.first_where(it => it.number == box.number) else continue

@@ -30,12 +30,12 @@ pub view PieceActions(car: Worksheet, piece: ShownPiece, on.correct, on.delete) 
   }
 
   <div class="row actions">
-    if car.is_master and piece.inspection is :not_wanted and not @is_covered {
+    if car.viewer_is_master and piece.inspection is :not_wanted and not @is_covered {
       <button on.click={await Server.inspections.mark(@decision.seen)}>
         <Icon name={icons.eye}/>"Mark for inspection"
       </button>
     }
-    if car.is_master and piece.inspection is :awaited {
+    if car.viewer_is_master and piece.inspection is :awaited {
       <button on.click={await Server.inspections.call_off(@decision.seen)}>
         <Icon name={icons.eye_off}/>"Call off the inspection"
       </button>

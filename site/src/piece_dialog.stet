@@ -45,6 +45,7 @@ view Overview(car: Worksheet, piece: ShownPiece, on.done) {
     <TrayTag name={piece.details.tray}/>
     <StatusBadge piece={piece}/>
     <InspectionBadge piece={piece}/>
+    <small class="muted end">"Piece {piece.number}"</small>
   </div>
   if piece.remark is some(remark) {
     <p class="alert warning">"The master sent it back: “{remark}”"</p>
@@ -53,7 +54,7 @@ view Overview(car: Worksheet, piece: ShownPiece, on.done) {
   if car.stage is :reassembly and piece.status is :ready | :short_of_bolts {
     <RefitForm piece={piece} on.done={on.done()}/>
   }
-  if car.stage is :reassembly and car.is_master and piece.status is :awaits_inspection {
+  if car.stage is :reassembly and car.viewer_is_master and piece.status is :awaits_inspection {
     <InspectionForm piece={piece} on.done={on.done()}/>
   }
   <PiecePhoto piece={piece} may_change={car.closed_at is none}/>

@@ -7,7 +7,7 @@ import ./layout { Field, FormButtons }
 
 pub view PieceEditor(car: Worksheet, piece: ShownPiece, on.close) {
   var draft = Draft.of(piece.details)
-  live is_count_fixed = car.stage is not :teardown and not car.is_master
+  live is_count_fixed = car.stage is not :teardown and not car.viewer_is_master
 
   <form
     edits={edit @draft}

@@ -31,9 +31,19 @@ pub fn open(ref: PieceRef) {
   }
 }
 
-// A row that opens its piece. `children` is the line under its name, and `verb` names the work
-// that's to be done there.
-pub view PieceRow(piece: ShownPiece, verb: Str = "", children: view()) {
+// The work that the person who is looking can do on a piece now.
+fn next_step(car: Worksheet, piece: ShownPiece) -> Text? {
+  if car.stage is not :reassembly { return none }
+  match piece.status {
+    :ready => "Refit"
+    :short_of_bolts => "Add bolts"
+    :awaits_inspection if car.viewer_is_master => "Inspect"
+    else => none
+  }
+}
+
+// A row that opens its piece. `children` is the line under its name.
+pub view PieceRow(car: Worksheet, piece: ShownPiece, children: view()) {
   <li class="piece-row">
     <span class="mark {words.tone(piece.status)}"><StatusIcon status={piece.status}/></span>
     <div>
@@ -47,8 +57,9 @@ pub view PieceRow(piece: ShownPiece, verb: Str = "", children: view()) {
       <small>children()</small>
     </div>
     if piece.bolts_in is none or piece.bolts_out > 0 { <TrayTag name={piece.details.tray}/> }
-    if not verb.is_empty() {
-      <span class="button verb wide-only" aria-hidden="true">{verb}</span>
+    if next_step(car, piece) is some(label) {
+      <span class="button verb wide-only" aria-hidden="true">{label}</span>
+      <Icon name={icons.chevron_right} class="narrow-only"/>
     }
   </li>
 }

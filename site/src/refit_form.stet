@@ -32,7 +32,7 @@ pub view RefitForm(piece: ShownPiece, on.done) {
         on.change={@counted = value}
       />
     }
-    <button class="primary" disabled={piece.bolts_in == @bolts_in}>
+    <button class.primary={@left_over == 0} disabled={piece.bolts_in == @bolts_in}>
       if piece.bolts_in is none { "Refit" } else { "Save" }
       if @left_over > 0 {
         " with {words.bolts(@left_over)} left over"

@@ -44,10 +44,10 @@ view Stop(car: Worksheet) {
     <h2><Plate text={car.details.plate}/><a href="/cars/{car.id}">{car.details.vehicle}</a></h2>
     <ul class="list">
       for piece in piece_parts.with_status(car, :awaits_inspection) {
-        <PieceRow piece={piece} verb="Inspect"><HoldingUp car={car} piece={piece}/></PieceRow>
+        <PieceRow car={car} piece={piece}><HoldingUp car={car} piece={piece}/></PieceRow>
       }
       for piece in piece_parts.with_status(car, :short_of_bolts) {
-        <PieceRow piece={piece}><ShortOfBolts piece={piece}/></PieceRow>
+        <PieceRow car={car} piece={piece}><ShortOfBolts piece={piece}/></PieceRow>
       }
       for found in car.loose_bolts {
         <LooseBoltsRow car_id={car.id} found={found} may_clear={true}/>

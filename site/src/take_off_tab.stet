@@ -73,7 +73,7 @@ view RecordForm(car: Worksheet) {
 view RecordedRow(car: Worksheet, piece: ShownPiece) {
   live covers = piece_parts.over(car, piece)
 
-  <PieceRow piece={piece}>
+  <PieceRow car={car} piece={piece}>
     {words.bolts(piece.details.bolts)}
     if not @covers.is_empty() { " · was under {words.names(@covers)}" }
   </PieceRow>

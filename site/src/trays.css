@@ -1,5 +1,5 @@
 .fetch-list { display: flex; flex-wrap: wrap; gap: 0.5rem; margin: 0; padding: 0; list-style: none }
-.fetch-list b { font-size: 1.75rem; line-height: 1.2 }
+.fetch-list b { font-size: 1.375rem; line-height: 1.2 }
 .fetch-list small { color: inherit }
 
 .fetch-list li {

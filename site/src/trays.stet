@@ -32,7 +32,7 @@ pub view TraysToFetch(car: Worksheet) {
       <h2>"Trays to fetch"</h2>
       <ul class="fetch-list">
         for tray in @needed {
-          <li><b>{tray.name}</b> <small>"for {tray.contents()}"</small></li>
+          <li><b>"Tray {tray.name}"</b> <small>"for {tray.contents()}"</small></li>
         }
       </ul>
     </section>

@@ -24,7 +24,7 @@ pub table status(of: Status) -> Str {
 
 // The look's class for a status's color.
 pub table tone(of: Status) -> Literal {
-  :awaits_part       => "hue-1"
+  :awaits_part       => "on-order"
   :blocked           => "muted"
   :ready             => "primary"
   :short_of_bolts    => "danger"

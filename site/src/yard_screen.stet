@@ -82,7 +82,7 @@ view Needs(car: ListedCar) {
     <span class="badge warning">"{@tally.to_inspect} for the master"</span>
   }
   if @tally.parts_to_come > 0 {
-    <span class="badge hue-1">
+    <span class="badge on-order">
       "{@tally.parts_to_come.with_noun("new part", "new parts")} to come"
     </span>
   }
