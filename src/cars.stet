@@ -54,6 +54,7 @@ export mutation update(
 export mutation finish_teardown(edit db: State, edit tx: Tx, id: Text) {
   var car = access.car_to_change(db, id)
   if car.stage is not :teardown { return }
+  if car.teardown.pieces.is_empty() { fail calls.invalid("Record the pieces that came off first.") }
   car.stage = :reassembly
   db.save(edit tx, id, car, "finished the teardown")
 }

@@ -54,3 +54,12 @@ test "a mistyped plate is corrected, but not to another car's" with scenarios, t
     expect tab.texts(css("h1 .plate")) == ["GR 4521-19"]
   })
 }
+
+test "a teardown can't be finished before anything has come off" with scenarios, test_tabs {
+  play(() => {
+    kofi = joined("kofi")
+    id = kofi.send(Server.cars.book_in(corolla()))
+    expect not kofi.open_tab("/cars/{id}").is_visible("Finish the teardown")
+    expect kofi.send(Server.cars.finish_teardown(id)) fails e and e.message.contains("Record the")
+  })
+}

@@ -31,6 +31,19 @@ test "an apprentice records pieces, and the form stays on the same tray" with sc
   })
 }
 
+test "two apprentices record at once, and each keeps their own tray" with scenarios, test_tabs {
+  play(() => {
+    kofi = stripping(joined("kofi"))
+    tab = kofi.open_tab()
+    tab.type("Tray", "K")
+    record_by_form(tab, "Sump", "14")
+    kofi.beside(joined("ama")).record("Radiator", "R", 4, [])
+    expect scenarios.becomes_true(15s, () => tab.is_visible("Radiator"))
+    record_by_form(tab, "Oil pump", "3")
+    expect kofi.piece("Oil pump").details.tray == "K" and kofi.piece("Oil pump").number == 8
+  })
+}
+
 test "a wrong count is explained, and what was typed stays" with scenarios, test_tabs {
   play(() => {
     kofi = joined("kofi")

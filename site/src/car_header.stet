@@ -25,7 +25,7 @@ pub view CarHeader(car: Worksheet) {
     <div class="row">
       if car.closed_at is none {
         <ReportLooseBolts car_id={car.id}/>
-        if car.stage is :teardown { <FinishTeardown car={car}/> }
+        if car.stage is :teardown and not car.pieces.is_empty() { <FinishTeardown car={car}/> }
         if car.viewer_is_master and car.is_ready_to_sign_off { <SignOffButton car={car}/> }
         <CarMenu car={car}/>
       } else if car.viewer_is_master {

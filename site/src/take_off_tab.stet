@@ -29,13 +29,15 @@ pub view TakeOffTab(car: Worksheet) {
 view RecordForm(car: Worksheet) {
   var covered_by = List<Int>()
 
-  // The next piece usually goes in the same tray.
-  live last_tray = Text(car.pieces.last()?.details.tray else "")
+  // The next piece usually goes in the same tray. This doesn't follow the car's newest piece, which
+  // may be another apprentice's.
+  var last_tray = Text(car.pieces.last()?.details.tray else "")
 
   fn record(details: PieceDetails) {
     number = await Server.pieces.record(car.id, details)
     toasts.show("{details.name} is piece {number}.", kind: :success)
     @covered_by = []
+    @last_tray = details.tray
   }
 
   // allow(unchecked-edit): This only adds a piece, and the tray is a suggestion.
