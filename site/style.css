@@ -8,7 +8,14 @@
 
 .me { flex-wrap: nowrap; gap: 0.5rem; color: inherit; text-decoration: none }
 
-nav .badge { min-width: 1.4em; justify-content: center; border-radius: 1em; background: var(--tape); color: var(--tape-ink); font-weight: 700 }
+nav .badge {
+  min-width: 1.4em;
+  justify-content: center;
+  border-radius: 1em;
+  background: var(--tape);
+  color: var(--tape-ink);
+  font-weight: 700;
+}
 
 .cards {
   display: grid;
@@ -20,7 +27,15 @@ nav .badge { min-width: 1.4em; justify-content: center; border-radius: 1em; back
 .cards:empty { display: none }
 .car-card { position: relative; display: flex; flex-direction: column; gap: 0.75rem; margin: 0 }
 
-.card-foot { display: flex; flex-wrap: wrap; justify-content: space-between; gap: 0.375rem 1rem; margin-top: auto; font-size: 0.875rem }
+.card-foot {
+  display: flex;
+  flex-wrap: wrap;
+  justify-content: space-between;
+  gap: 0.375rem 1rem;
+  margin-top: auto;
+  font-size: 0.875rem;
+}
+
 .card-foot progress { width: 100% }
 
 /* A Ghanaian number plate, with the flag's colors down its edge. */
@@ -56,7 +71,16 @@ nav .badge { min-width: 1.4em; justify-content: center; border-radius: 1em; back
   white-space: nowrap;
 }
 
-.piece-row { position: relative; gap: 0.75rem; flex-wrap: nowrap; align-items: center; margin: 0; padding: 0.625rem 0.875rem; overflow-wrap: anywhere }
+.piece-row {
+  position: relative;
+  gap: 0.75rem;
+  flex-wrap: nowrap;
+  align-items: center;
+  margin: 0;
+  padding: 0.625rem 0.875rem;
+  overflow-wrap: anywhere;
+}
+
 .piece-row > div { flex: 1; min-width: 0 }
 .piece-row > * { align-self: center }
 .piece-row:has(.stretched:hover) { background: var(--muted) }
@@ -87,13 +111,28 @@ nav .badge { min-width: 1.4em; justify-content: center; border-radius: 1em; back
 
 .figures { grid-template-columns: none; grid-auto-flow: column; grid-auto-columns: 1fr }
 .figures dd { font-size: 1.625rem }
-.figures .of { color: var(--muted-foreground); font-size: 1rem; font-weight: 400; letter-spacing: 0 }
+
+.figures .of {
+  color: var(--muted-foreground);
+  font-size: 1rem;
+  font-weight: 400;
+  letter-spacing: 0;
+}
+
 h1 .plate { align-self: center; font-size: 0.7em }
 .panel { gap: 1.5rem }
 .halves { --column-width: 22rem; gap: 1.5rem 2rem }
 .halves > .stack { gap: 1.5rem }
 .group { display: grid; gap: 0.5rem; align-content: start; margin: 0; padding: 0; border: 0 }
-.group > .list { margin: 0; overflow: hidden; border: 1px solid var(--border); border-radius: var(--radius); background: var(--card) }
+
+.group > .list {
+  margin: 0;
+  overflow: hidden;
+  border: 1px solid var(--border);
+  border-radius: var(--radius);
+  background: var(--card);
+}
+
 .group > .list:empty { display: none }
 .stop { margin-top: 2rem }
 .stop > h2 { flex-wrap: wrap }
@@ -106,22 +145,59 @@ h1 .plate { align-self: center; font-size: 0.7em }
 /* A piece's dialog */
 
 .piece-dialog { width: 34rem }
-.dialog-title { display: flex; align-items: start; justify-content: space-between; gap: 0.5rem; overflow-wrap: anywhere }
-.note { padding-inline-start: 0.75rem; border-inline-start: 3px solid var(--border); white-space: pre-line; overflow-wrap: anywhere }
+
+.dialog-title {
+  display: flex;
+  align-items: start;
+  justify-content: space-between;
+  gap: 0.5rem;
+  overflow-wrap: anywhere;
+}
+
+.note {
+  padding-inline-start: 0.75rem;
+  border-inline-start: 3px solid var(--border);
+  white-space: pre-line;
+  overflow-wrap: anywhere;
+}
+
 .work { padding: 1rem; border-radius: var(--radius); background: var(--muted) }
-.work button:not(.primary, .danger, .plain) { border: 1px solid var(--input); background: var(--card) }
+
+.work button:not(.primary, .danger, .plain) {
+  border: 1px solid var(--input);
+  background: var(--card);
+}
+
 .work > button { width: 100%; min-height: 3rem }
 .facts { display: grid; grid-template-columns: auto 1fr; gap: 0.5rem 1.25rem; margin: 0 }
 .facts dt { color: var(--muted-foreground) }
 .facts dd { display: grid; gap: 0.25rem; margin: 0 }
-.facts p { margin: 0 }
+.facts p { flex-wrap: nowrap; justify-content: space-between; margin: 0; overflow-wrap: anywhere }
+.facts .badge { flex: none }
+
+@media (width < 30rem) {
+  .facts { grid-template-columns: 1fr; gap: 0.125rem }
+  .facts dd + dt { margin-top: 0.5rem }
+}
+
 .photo img { display: block; width: 100%; max-height: 16rem; object-fit: contain }
 
 /* Signing in */
 
-.gate { padding-block: min(10vh, 6rem) }
+.gate { max-width: 28rem; margin-inline: auto; padding: min(10vh, 6rem) 1rem }
 .sign-in { width: 100%; max-width: 26rem; margin-inline: auto }
-.emblem { display: grid; place-items: center; width: 3rem; height: 3rem; border-radius: var(--radius); background: var(--primary); color: var(--primary-foreground); font-size: 1.5rem }
+
+.emblem {
+  display: grid;
+  place-items: center;
+  width: 3rem;
+  height: 3rem;
+  border-radius: var(--radius);
+  background: var(--primary);
+  color: var(--primary-foreground);
+  font-size: 1.5rem;
+}
+
 .signed-out { visibility: hidden }
 .sign-in-again { width: 26rem; border: 0; background: none; box-shadow: none }
 .sign-in-again[open] { display: grid; gap: 1rem }

@@ -36,7 +36,7 @@ pub data Worksheet {
   tally: Tally,
   pieces: List<ShownPiece>,
   loose_bolts: List<ShownLooseBolts>,
-  owner: Owner?,    // Only the master gets this.
+  owner: Owner?,  // Only the master gets this.
   viewer_is_master: Bool,
 }
 

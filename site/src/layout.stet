@@ -63,7 +63,7 @@ pub view Shell(children: view()) in Layout {
 }
 
 // Goes around the screens that a visitor can open.
-pub view Gate(children: view()) in Layout { <main class="flow narrow gate">children()</main> }
+pub view Gate(children: view()) in Layout { <main class="stack gate">children()</main> }
 
 // An input and its label. If what's typed is refused, Stet puts the reason after the label, inside
 // the div.

@@ -16,5 +16,19 @@ path { fill: none; stroke: var(--muted-foreground); stroke-width: 1.5 }
 .name { font-size: 13px; font-weight: 700 }
 .detail { font-size: 11.5px }
 
-.key { display: inline-flex; align-items: center; gap: 0.375rem; margin-inline-end: 0.5rem; font-size: 0.875rem }
-.key::before { content: ""; width: 1em; height: 1em; border: 1.5px solid var(--edge); border-radius: 3px; background: var(--fill) }
+.key {
+  display: inline-flex;
+  align-items: center;
+  gap: 0.375rem;
+  margin-inline-end: 0.5rem;
+  font-size: 0.875rem;
+}
+
+.key::before {
+  content: "";
+  width: 1em;
+  height: 1em;
+  border: 1.5px solid var(--edge);
+  border-radius: 3px;
+  background: var(--fill);
+}

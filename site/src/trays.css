@@ -14,7 +14,16 @@
 
 .tray-card { margin: 0; padding: 0; overflow: hidden; break-inside: avoid }
 .tray-card ul { margin: 0; padding: 0.5rem 1rem; list-style: none }
-.tray-card li { position: relative; display: flex; justify-content: space-between; gap: 1rem; margin: 0; padding-block: 0.375rem }
+
+.tray-card li {
+  position: relative;
+  display: flex;
+  justify-content: space-between;
+  gap: 1rem;
+  margin: 0;
+  padding-block: 0.375rem;
+}
+
 .tray-card li > span { white-space: nowrap }
 .tray-card button { text-align: start; white-space: normal; overflow-wrap: anywhere }
 
