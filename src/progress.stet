@@ -1,6 +1,6 @@
 // Where each piece stands, and a car's totals.
 import ./car { Car }
-import ./rules
+import ./car_checks
 import ./teardown { Teardown }
 
 pub type Status =
@@ -25,7 +25,7 @@ pub fn ready_means_accepted(edit teardown: Teardown, number: Int) -> Bool fails 
   claim result
 
   piece = teardown.pieces.get(number) else return true
-  if piece.is_on() or not rules.hides_nothing_unfinished(teardown.pieces) { return true }
+  if piece.is_on() or not car_checks.hides_nothing_unfinished(teardown.pieces) { return true }
   bolts = piece.details.bolts
   is_ready = (status(teardown, number) catch _ { return false }) is :ready
   teardown.refit(number, bolts) catch _ { return not is_ready }

@@ -1,91 +1,108 @@
-// What `State.rules` asks of each change to a car. These are worked out from the saved fields, and
-// not by the helpers that the mutations use, so that one slip can't fool both.
+// What each rule in `State.rules` asks of the tables before and after a change. state.stet names
+// them, and says which don't bind the master.
 import ./car { Car }
-import ./piece { Inspection, Piece }
+import ./car_checks { Pieces }
+import ./order
+import ./state { State }
 
-pub type Pieces = Map<Int, Piece>
+// A car has no pieces before it's booked in.
+fn pieces_of(car: Car?) -> Pieces { car?.teardown.pieces else Map() }
 
-// Every piece that has just gone on covers only pieces that are in place with all their bolts.
-pub fn covers_only_bolted(before: Pieces, after: Pieces) -> Bool {
-  after.all((_, under) => has_all_bolts(under) or not is_newly_covered(under, before, after))
-}
+// ## Refitting and inspecting
 
-// No piece that has just gone on covers one that awaited inspection.
-pub fn covers_nothing_awaited(before: Pieces, after: Pieces) -> Bool {
-  after.all(
-    (_, under) => under.inspection != :awaited or not is_newly_covered(under, before, after)
-  )
-}
-
-// No piece has been marked or passed, and none has lost its mark. One may have lost its pass.
-pub fn leaves_inspections(before: Pieces, after: Pieces) -> Bool {
-  before.all((number, was) => was.inspection == :not_wanted or after.has(number))
-    and after.all((number, now) => {
-      was = inspection_of(before, number)
-      now.inspection == was or (was == :passed and now.inspection == :awaited)
-    })
-}
-
-// Every piece is still there, with as many bolts, and under all that it was.
-pub fn keeps_record(before: Pieces, after: Pieces) -> Bool {
-  before.all((number, was) => {
-    after.get(number) is some(now)
-      and now.details.bolts == was.details.bolts
-      and keeps_covers(was, now)
+pub fn refits_in_order(before: State, after: State) -> Bool {
+  after.cars.all_changes(before.cars, (_, was, now) => {
+    car_checks.covers_only_bolted(pieces_of(was), pieces_of(now))
   })
 }
 
-// A marked piece keeps its name. It stays under all that it was, and so does every piece that
-// covers another, so nothing further out can go on sooner either.
-pub fn keeps_inspections_in_the_way(before: Pieces, after: Pieces) -> Bool {
-  before.all((number, was) => {
-    is_marked = was.inspection != :not_wanted
-    is_a_cover = before.any((_, under) => under.details.covered_by.has(number))
-    now = after.get(number) else return not is_marked and not is_a_cover
-    (keeps_covers(was, now) or not (is_marked or is_a_cover))
-      and (now.details.name == was.details.name or not is_marked)
+pub fn waits_for_master(before: State, after: State) -> Bool {
+  after.cars.all_changes(before.cars, (_, was, now) => {
+    car_checks.covers_nothing_awaited(pieces_of(was), pieces_of(now))
   })
 }
 
-pub fn has_nothing_left(car: Car) -> Bool {
-  car.loose_bolts.size == 0 and car.teardown.pieces.all((_, piece) => is_finished(piece))
-}
-
-pub fn is_open(car: Car) -> Bool { car.stage == :teardown or car.stage == :reassembly }
-
-// `order` has every piece, and has each before all that cover it.
-pub fn is_workable(pieces: Pieces, order: [Int]) -> Bool {
-  var turns = Map<Int, Int>()
-  for turn, number in order { turns[number] = turn }
-  pieces.all((number, piece) => {
-    turn = turns.get(number) else return false
-    piece.details.covered_by.all(cover => turns.get(cover) is some(later) and later > turn)
+pub fn leaves_inspections(before: State, after: State) -> Bool {
+  after.cars.all_changes(before.cars, (_, was, now) => {
+    car_checks.leaves_inspections(pieces_of(was), pieces_of(now))
   })
 }
 
-// Whatever is under a piece that's on the car is done.
-pub fn hides_nothing_unfinished(pieces: Pieces) -> Bool {
-  pieces.all((_, under) => {
-    is_finished(under) or under.details.covered_by.all(cover => not is_on(pieces, cover))
+pub fn dodges_no_inspection(before: State, after: State) -> Bool {
+  after.cars.all_changes(before.cars, (_, was, now) => {
+    car_checks.keeps_inspections_in_the_way(pieces_of(was), pieces_of(now))
   })
 }
 
-fn is_newly_covered(under: Piece, before: Pieces, after: Pieces) -> Bool {
-  under.details.covered_by.any(cover => is_on(after, cover) and not is_on(before, cover))
+// A proof can't assume that the old row was right, so this says that a right one stays so.
+pub fn hides_nothing(before: State, after: State) -> Bool {
+  after.cars.all_changes(before.cars, (_, was, now) => {
+    car_checks.hides_nothing_unfinished(pieces_of(now))
+      or not car_checks.hides_nothing_unfinished(pieces_of(was))
+  })
 }
 
-fn keeps_covers(was: Piece, now: Piece) -> Bool {
-  was.details.covered_by.all(cover => now.details.covered_by.has(cover))
+pub fn leaves_an_order(before: State, after: State) -> Bool {
+  after.cars.all_changes(before.cars, (_, _, now) => {
+    teardown = now?.teardown else return true
+    car_checks.is_workable(teardown.pieces, order.for_putting_back(teardown))
+  })
 }
 
-fn is_on(pieces: Pieces, number: Int) -> Bool {
-  pieces.get(number) is some(piece) and piece.bolts_in is not none
+// ## Counting bolts
+
+pub fn keeps_finished_teardowns(before: State, after: State) -> Bool {
+  after.cars.all_changes(before.cars, (_, was, now) => {
+    was is none
+      or was?.stage == :teardown
+      or (now?.stage != :teardown and car_checks.keeps_record(pieces_of(was), pieces_of(now)))
+  })
 }
 
-fn has_all_bolts(piece: Piece) -> Bool { piece.bolts_in == piece.details.bolts }
+pub fn keeps_loose_bolts(before: State, after: State) -> Bool {
+  after.cars.all_changes(before.cars, (_, was, now) => {
+    reports = was?.loose_bolts else return true
+    now is some(car) and reports.all(report => car.loose_bolts.has(report))
+  })
+}
 
-fn is_finished(piece: Piece) -> Bool { has_all_bolts(piece) and piece.inspection != :awaited }
+// ## Closing a job
 
-fn inspection_of(pieces: Pieces, number: Int) -> Inspection {
-  pieces.get(number)?.inspection else :not_wanted
+pub fn signs_off_only_whole_cars(before: State, after: State) -> Bool {
+  after.cars.all_changes(before.cars, (_, _, now) => {
+    car = now else return true
+    car.stage != :signed_off or car_checks.has_nothing_left(car)
+  })
+}
+
+pub fn closes_and_reopens_nothing(before: State, after: State) -> Bool {
+  after.cars.all_changes(before.cars, (_, was, now) => {
+    now is some(car) and car_checks.is_open(car) and car_checks.is_open(was else car)
+  })
+}
+
+pub fn only_reopens_closed_jobs(before: State, after: State) -> Bool {
+  after.cars.all_changes(before.cars, (_, was, now) => {
+    closed = was else return true
+    car_checks.is_open(closed) or now == Car { ..closed, stage: :reassembly, closed_at: none }
+  })
+}
+
+pub fn keeps_closed_jobs_photos(before: State, after: State) -> Bool {
+  after.photos.all_changes(before.photos, (key, _, _) => {
+    after.cars.get(key.0) is some(car) and car_checks.is_open(car)
+  })
+}
+
+// ## The history
+
+pub fn is_in_history(before: State, after: State) -> Bool {
+  after.cars.all_changes(before.cars, (id, _, _) => {
+    after.history.count_under(id) > before.history.count_under(id)
+  })
+}
+
+pub fn only_adds_own_history(before: State, after: State, user_id: Str) -> Bool {
+  after.history.all_old_rows(before.history, _ => false)
+    and after.history.all_new_values(before.history, entry => entry.author_id, id => id == user_id)
 }

@@ -1,0 +1,91 @@
+// What rules.stet asks of each change to a car. These are worked out from the saved fields, and
+// not by the helpers that the mutations use, so that one slip can't fool both.
+import ./car { Car }
+import ./piece { Inspection, Piece }
+
+pub type Pieces = Map<Int, Piece>
+
+// Every piece that has just gone on covers only pieces that are in place with all their bolts.
+pub fn covers_only_bolted(before: Pieces, after: Pieces) -> Bool {
+  after.all((_, under) => has_all_bolts(under) or not is_newly_covered(under, before, after))
+}
+
+// No piece that has just gone on covers one that awaited inspection.
+pub fn covers_nothing_awaited(before: Pieces, after: Pieces) -> Bool {
+  after.all(
+    (_, under) => under.inspection != :awaited or not is_newly_covered(under, before, after)
+  )
+}
+
+// No piece has been marked or passed, and none has lost its mark. One may have lost its pass.
+pub fn leaves_inspections(before: Pieces, after: Pieces) -> Bool {
+  before.all((number, was) => was.inspection == :not_wanted or after.has(number))
+    and after.all((number, now) => {
+      was = inspection_of(before, number)
+      now.inspection == was or (was == :passed and now.inspection == :awaited)
+    })
+}
+
+// Every piece is still there, with as many bolts, and under all that it was.
+pub fn keeps_record(before: Pieces, after: Pieces) -> Bool {
+  before.all((number, was) => {
+    after.get(number) is some(now)
+      and now.details.bolts == was.details.bolts
+      and keeps_covers(was, now)
+  })
+}
+
+// A marked piece keeps its name. It stays under all that it was, and so does every piece that
+// covers another, so nothing further out can go on sooner either.
+pub fn keeps_inspections_in_the_way(before: Pieces, after: Pieces) -> Bool {
+  before.all((number, was) => {
+    is_marked = was.inspection != :not_wanted
+    is_a_cover = before.any((_, under) => under.details.covered_by.has(number))
+    now = after.get(number) else return not is_marked and not is_a_cover
+    (keeps_covers(was, now) or not (is_marked or is_a_cover))
+      and (now.details.name == was.details.name or not is_marked)
+  })
+}
+
+pub fn has_nothing_left(car: Car) -> Bool {
+  car.loose_bolts.size == 0 and car.teardown.pieces.all((_, piece) => is_finished(piece))
+}
+
+pub fn is_open(car: Car) -> Bool { car.stage == :teardown or car.stage == :reassembly }
+
+// `order` has every piece, and has each before all that cover it.
+pub fn is_workable(pieces: Pieces, order: [Int]) -> Bool {
+  var turns = Map<Int, Int>()
+  for turn, number in order { turns[number] = turn }
+  pieces.all((number, piece) => {
+    turn = turns.get(number) else return false
+    piece.details.covered_by.all(cover => turns.get(cover) is some(later) and later > turn)
+  })
+}
+
+// Whatever is under a piece that's on the car is done.
+pub fn hides_nothing_unfinished(pieces: Pieces) -> Bool {
+  pieces.all((_, under) => {
+    is_finished(under) or under.details.covered_by.all(cover => not is_on(pieces, cover))
+  })
+}
+
+fn is_newly_covered(under: Piece, before: Pieces, after: Pieces) -> Bool {
+  under.details.covered_by.any(cover => is_on(after, cover) and not is_on(before, cover))
+}
+
+fn keeps_covers(was: Piece, now: Piece) -> Bool {
+  was.details.covered_by.all(cover => now.details.covered_by.has(cover))
+}
+
+fn is_on(pieces: Pieces, number: Int) -> Bool {
+  pieces.get(number) is some(piece) and piece.bolts_in is not none
+}
+
+fn has_all_bolts(piece: Piece) -> Bool { piece.bolts_in == piece.details.bolts }
+
+fn is_finished(piece: Piece) -> Bool { has_all_bolts(piece) and piece.inspection != :awaited }
+
+fn inspection_of(pieces: Pieces, number: Int) -> Inspection {
+  pieces.get(number)?.inspection else :not_wanted
+}
