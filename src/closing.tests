@@ -4,6 +4,7 @@ import ./account { joined, signed_in }
 import ./cars { corolla }
 import ./helpers { Worker, rebuilding }
 import ./main { play }
+import ./photos { photograph }
 import ./worksheet
 import ./loose_bolts
 
@@ -42,6 +43,8 @@ test "a closed job can't be changed, and frees its plate" with scenarios {
     master.client.send(Server.closing.abandon(seen_car(master)))
     expect kofi.refit("Battery", 2) fails e and e.message.contains("This job is closed")
     expect master.record("Clip", "A", 0, []) fails e and e.message.contains("This job is closed")
+
+    expect photograph(kofi, "Battery") fails e and e.message.contains("This job is closed")
 
     reopening = Server.closing.reopen(seen_car(master))
     expect kofi.client.send(reopening) fails e and e.kind is :forbidden

@@ -62,6 +62,18 @@ test "a piece that comes off again loses its pass, and a late pass doesn't count
   })
 }
 
+test "a recount that leaves a passed piece short takes its pass away" with scenarios {
+  play(() => {
+    (kofi, master) = with_marked_gasket()
+    kofi.refit("Head gasket", 0)
+    master.pass("Head gasket")
+    master.correct("Head gasket", it => { it.bolts = 2 })
+    expect kofi.piece("Head gasket").status is :short_of_bolts
+    kofi.refit("Head gasket", 2)
+    expect kofi.piece("Head gasket").status is :awaits_inspection
+  })
+}
+
 test "a piece that's covered already can't be marked" with scenarios {
   play(() => {
     (kofi, master) = with_marked_gasket()

@@ -107,13 +107,32 @@ test "each step, status and total agrees with the model" (drawn: [Drawn; 5], ste
   }
 }
 
+type Change = work(Step) | recount(Slot, Small) | put_under(Slot, Slot) | delete(Slot)
+
+fn make_change(edit engine: Teardown, change: Change) {
+  match change {
+    :work(step) => take_step(edit engine, step)
+    :recount(at, bolts) =>
+      engine.correct(at + 1, PieceDetails { ..engine.piece(at + 1).details, bolts })
+    :put_under(at, cover) => {
+      engine.correct(at + 1, PieceDetails {
+        ..engine.piece(at + 1).details,
+        covered_by: [cover + 1],
+      })
+    }
+    :delete(at) => engine.delete(at + 1)
+  }
+}
+
 test "whatever has been done, following the order finishes the car" (
   drawn: [Drawn; 5],
-  steps: List<Step>,
+  changes: List<Change>,
 ) {
   var (engine, _) = strip(drawn)
-  for step in steps {
-    take_step(edit engine, step) catch _ {}
+  for change in changes {
+    // The store undoes a change that's refused.
+    before = copy engine
+    make_change(edit engine, change) catch _ { engine = before }
   }
 
   for number in order.for_putting_back(engine) {
