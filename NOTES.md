@@ -41,3 +41,21 @@ all its bolts, and doesn't await inspection.
 - Every change to a car is in its history, under the name of whoever made it, and the history is
   never rewritten.
 - A car has one open job at a time.
+
+## Other rules
+- Nothing is refitted until someone finishes the teardown, which needs at least one piece and can't
+  be undone. More pieces can still be recorded afterward.
+- During the teardown, an apprentice may delete a piece or take it out from under another, unless
+  it's marked or something is recorded under it. Anyone can add to what covers a piece.
+- A piece can't be deleted while it's on the car or others are recorded under it.
+- A piece can go on with some of its bolts. Its count only goes up, so to lower it, take it off.
+- A piece that needs a new part can't be refitted until someone says that the part is here.
+- A piece that the master sends back returns to its tray, with his reason, and stays marked.
+- A piece that's already covered can't be marked until what covers it comes off.
+- If the master changes a passed piece's bolt count, it has to be passed again.
+- Where there's a choice, the order puts back first what came off last.
+- Trays belong to one car, and their names ignore case. Plates ignore case, spaces and hyphens.
+- The master can close a job unfinished. A reopened job is past its teardown.
+- A piece has one photo, which anyone can replace while the job is open.
+- Only the master changes people's names, and the history shows the current name.
+- A car has at most 400 pieces and 50 open reports of loose bolts. A piece has at most 99 bolts.
