@@ -95,6 +95,7 @@ test "the master sends a piece back and then passes it, as an apprentice watches
     kofi.refit("Head gasket", 0)
     expect becomes_true(15s, () => bench.texts(css("#inspect strong")) == ["Head gasket"])
     expect bench.texts(css("#ready strong")) == ["Battery"]
+    expect bench.texts(css("#fetch b")) == ["Tray SHELF"]
     bench.click("Head gasket")
     expect not bench.is_visible("Pass it") and not bench.is_visible("Call off the inspection")
 

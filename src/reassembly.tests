@@ -125,6 +125,23 @@ test "the page says what can go back, from which trays, and in what order"
   })
 }
 
+test "a piece that covers two waits only for the one that isn't done" with scenarios, test_tabs {
+  play(() => {
+    kofi = rebuilding(joined("kofi"))
+    for name in ["Rocker cover", "Manifold"] { kofi.correct(name, it => it.covered_by.push(1)) }
+    kofi.refit("Head gasket", 0)
+    kofi.refit("Cylinder head", 10)
+    kofi.refit("Manifold", 13)
+    tab = kofi.open_tab()
+    expect tab.texts(css("#later small")) == ["After Rocker cover"]
+
+    tab.click("Manifold")
+    expect tab.texts(css(".facts dt")) == ["Bolts", "Goes on after", "Covered by"]
+    expect tab.texts(css(".facts dd:first-of-type")) == ["13 of 13 in"]
+    expect tab.texts(css(".facts p span")) == ["Cylinder head", "Back on", "Battery", "In its tray"]
+  })
+}
+
 test "only the topmost piece can be taken off again" with scenarios, test_tabs {
   play(() => {
     kofi = rebuilding(joined("kofi"))

@@ -41,6 +41,7 @@ test "each car's card says how far it has got, and what holds it up" with scenar
       "Ready to sign off",
     ]
 
+    expect tab.count(css(`progress[value="2"][max="5"]`)) == 1
     expect not tab.is_visible(role(:link, "Round"))
     expect kofi.send(Server.round.cars()) fails e and e.kind is :forbidden
   })
