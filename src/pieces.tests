@@ -74,7 +74,7 @@ test "an apprentice corrects one piece and deletes another" with scenarios, test
     kofi = stripping(joined("kofi"))
     tab = kofi.open_tab()
     tab.click("Battery")
-    tab.click("Correct")
+    tab.click("Edit")
     tab.type("Its bolts", "3")
     tab.type("Its tray", "b")
     tab.type("Covered by", "man")

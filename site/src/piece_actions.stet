@@ -52,7 +52,7 @@ pub view PieceActions(car: Worksheet, piece: ShownPiece, on.correct, on.delete) 
         <Icon name={icons.truck}/>"Needs a new part"
       </button>
     }
-    <button class="ghost" on.click={on.correct()}><Icon name={icons.pencil}/>"Correct"</button>
+    <button class="ghost" on.click={on.correct()}><Icon name={icons.pencil}/>"Edit"</button>
     if piece.may_delete {
       <button class="ghost" on.click={await delete()}><Icon name={icons.trash}/>"Delete"</button>
     }
