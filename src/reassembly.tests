@@ -57,11 +57,11 @@ test "if one covers a piece just as another takes it off, only one of them succe
     with scenarios {
   play(() => {
     (kofi, ama) = (joined("kofi"), joined("ama"))
+    work = rebuilding(kofi)
+    work.refit("Head gasket", 0)
+    covering = Server.reassembly.refit(work.seen("Cylinder head"), 10)
+    lifting = Server.reassembly.take_off(work.seen("Head gasket"))
     simulate(only: [], () => {
-      work = rebuilding(kofi)
-      work.refit("Head gasket", 0)
-      covering = Server.reassembly.refit(work.seen("Cylinder head"), 10)
-      lifting = Server.reassembly.take_off(work.seen("Head gasket"))
       replies = tasks.map_index(2, i => if i == 0 {
         kofi.post_call(covering)
       } else {
