@@ -21,7 +21,7 @@ pub fn add_first_master() {
     "ADMIN_PASSWORD",
     database,
     Role.master.rank(),
-    (draft, master) => { draft.state.names.insert(master.id, "Master") },
+    (draft, _) => { draft.state.names.insert(draft.tx.user_id, "Master") },
   )
 }
 

@@ -106,3 +106,11 @@ pub fn only_adds_own_history(before: State, after: State, user_id: Str) -> Bool 
   after.history.all_old_rows(before.history, _ => false)
     and after.history.all_new_values(before.history, entry => entry.author_id, id => id == user_id)
 }
+
+// ## People
+
+// The history shows each author's current name, so nobody may change even their own. An account
+// that wasn't invited, such as the first master's, names itself once, as it's added.
+pub fn leaves_names(before: State, after: State, user_id: Str) -> Bool {
+  after.names.all_changes(before.names, (id, was, _) => { was is none and id == user_id })
+}

@@ -61,7 +61,7 @@ pub State is saved_state.Stored {
   // nothing is saved. One that has a `proved require` is also proved for every mutation.
   fn rules(before: State, after: State, edit tx: saved_state.Tx) {
     // A new table won't compile until it's listed here. Give it a rule.
-    State { names, owners, cars: _, history: _, photos: _ } = after
+    State { names: _, owners, cars: _, history: _, photos: _ } = after
     is_master = tx.role >= Role.master.rank()
 
     in_order = tx.keeps_rule(
@@ -125,8 +125,11 @@ pub State is saved_state.Stored {
     keeps_photos = rules.keeps_closed_jobs_photos(before, after)
     tx.guard_rule("only an open job's photos can change", keeps_photos)
 
-    only_own_name = names.all_changes(before.names, (id, _, _) => id == tx.user_id)
-    tx.guard_rule("only the master can set someone else's name", is_master or only_own_name)
+    names_stay = tx.keeps_rule(
+      "only the master changes people's names",
+      is_master or rules.leaves_names(before, after, tx.user_id),
+    )
+    proved require names_stay
 
     leaves_owners = owners.all_changes(before.owners, (_, _, _) => false)
     tx.guard_rule("only the master notes who owns a car", is_master or leaves_owners)

@@ -17,6 +17,7 @@ fn stripped_car() -> Car {
 // Returns the name of the rule that stops Kofi's edit, if he had this role, or else "".
 fn broken_rule(role: Role, car: Car, make_edit: fn(edit State)) -> Text {
   var before = State {}
+  before.names.insert("kofi", "Kofi")
   before.cars.insert("car", car)
   before.history.insert(("car", "1"), entry_by("kofi"))
   var after = copy before, tx = saved_state.fake_tx("kofi", Moment.epoch(), role.rank())
@@ -47,10 +48,11 @@ fn Car.with_bolts_in(self, number: Int, bolts_in: Int?) -> Car {
   @with_piece(number, piece => { piece.bolts_in = bolts_in.map(count => BoltCount(count)) })
 }
 
-test "only the master can set someone else's name" {
-  expect is_allowed(:apprentice, current => current.names.put("kofi", "Kofi"))
-  expect not is_allowed(:apprentice, current => current.names.put("ama", "Ama"))
-  expect is_allowed(:master, current => current.names.put("ama", "Ama"))
+test "only the master changes people's names, even their own" {
+  id = each("kofi", "ama")
+  expect not is_allowed(:apprentice, current => current.names.put(id, "Master"))
+  expect not is_allowed(:apprentice, current => current.names.remove("kofi"))
+  expect is_allowed(:master, current => current.names.put(id, "Master"))
 }
 
 fn entry_by(author_id: Str) -> Entry { Entry { author_id, at: Moment.epoch(), text: "did it" } }
