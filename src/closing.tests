@@ -8,7 +8,7 @@ import ./photos { photograph }
 import ./worksheet
 import ./loose_bolts
 
-fn seen_car(worker: Worker) -> Seen<CarRef> {
+pub fn seen_car(worker: Worker) -> Seen<CarRef> {
   Seen.of(worker.client.send(Server.worksheet.of_car(worker.car_id)).ref)
 }
 

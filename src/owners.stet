@@ -14,7 +14,7 @@ export mutation update(
   change: Edit<Owner>,
 ) -> Owner {
   access.permit(tx, :deal_with_owners)
-  _ = access.car(db, user, car_id)
+  _ = access.car_to_change(db, car_id)
   owner = change.over(access.owner(db, user, car_id) else Owner {})
   db.owners.put(car_id, Private("masters", OwnerRow { contact: owner }))
   owner

@@ -2,8 +2,20 @@ import test_tabs { css }
 import server/scenarios { anonymous }
 import server/two_worlds
 import ./account { joined, signed_in }
-import ./helpers { stripping }
+import ./closing { seen_car }
+import ./helpers { Worker, stripping }
 import ./main { play }
+import ./worksheet
+
+const efua = Owner { name: "Auntie Efua", phone: "024 555 0142" }
+
+fn owner_of(master: Worker) -> Owner {
+  master.client.send(Server.worksheet.of_car(master.car_id)).owner else panic("he's a master")
+}
+
+fn note_owner(master: Worker, owner: Owner) {
+  _ = master.client.send(Server.owners.update(master.car_id, Edit.of(owner_of(master), owner)))
+}
 
 test "the master notes whom to call, and an apprentice isn't shown" with scenarios, test_tabs {
   play(() => {
@@ -20,6 +32,21 @@ test "the master notes whom to call, and an apprentice isn't shown" with scenari
     expect not kofi.open_tab().received_text().contains("Efua")
     clearing = Server.owners.update(kofi.car_id, Edit.of(Owner {}, Owner {}))
     expect kofi.client.send(clearing) fails e and e.kind is :forbidden
+  })
+}
+
+test "a closed job keeps its owner until the master reopens it" with scenarios {
+  play(() => {
+    master = stripping(signed_in("master"))
+    note_owner(master, efua)
+    master.client.send(Server.closing.abandon(seen_car(master)))
+    expect note_owner(master, Owner { name: "Yaw" }) fails e
+      and e.message.contains("This job is closed")
+    expect owner_of(master) == efua
+
+    master.client.send(Server.closing.reopen(seen_car(master)))
+    note_owner(master, Owner { name: "Yaw" })
+    expect owner_of(master) == Owner { name: "Yaw" }
   })
 }
 

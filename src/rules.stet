@@ -88,10 +88,22 @@ pub fn only_reopens_closed_jobs(before: State, after: State) -> Bool {
   })
 }
 
-pub fn keeps_closed_jobs_photos(before: State, after: State) -> Bool {
-  after.photos.all_changes(before.photos, (key, _, _) => {
-    after.cars.get(key.0) is some(car) and car_checks.is_open(car)
-  })
+// The parts of a job's record that are outside its car's row. Closing and reopening each add a line
+// to the history, so for that it's enough that the job is open at one end of the change.
+pub fn leaves_rest_of_closed_jobs(before: State, after: State) -> Bool {
+  after.owners.all_changes(before.owners, (id, _, _) => stays_open(before, after, id))
+    and after.photos.all_changes(before.photos, (key, _, _) => stays_open(before, after, key.0))
+    and after.history.all_changes(before.history, (key, _, _) => {
+      has_open_job(before, key.0) or has_open_job(after, key.0)
+    })
+}
+
+fn stays_open(before: State, after: State, car_id: Str) -> Bool {
+  has_open_job(before, car_id) and has_open_job(after, car_id)
+}
+
+fn has_open_job(db: State, car_id: Str) -> Bool {
+  db.cars.get(car_id) is some(car) and car_checks.is_open(car)
 }
 
 // ## The history
@@ -113,4 +125,8 @@ pub fn only_adds_own_history(before: State, after: State, user_id: Str) -> Bool 
 // that wasn't invited, such as the first master's, names itself once, as it's added.
 pub fn leaves_names(before: State, after: State, user_id: Str) -> Bool {
   after.names.all_changes(before.names, (id, was, _) => { was is none and id == user_id })
+}
+
+pub fn leaves_owners(before: State, after: State) -> Bool {
+  after.owners.all_changes(before.owners, (_, _, _) => false)
 }

@@ -61,7 +61,7 @@ pub State is saved_state.Stored {
   // nothing is saved. One that has a `proved require` is also proved for every mutation.
   fn rules(before: State, after: State, edit tx: saved_state.Tx) {
     // A new table won't compile until it's listed here. Give it a rule.
-    State { names: _, owners, cars: _, history: _, photos: _ } = after
+    State { names: _, owners: _, cars: _, history: _, photos: _ } = after
     is_master = tx.role >= Role.master.rank()
 
     in_order = tx.keeps_rule(
@@ -112,6 +112,12 @@ pub State is saved_state.Stored {
     )
     proved require stays_closed
 
+    rest_stays = tx.keeps_rule(
+      "only an open job's owner, photos and history can change",
+      rules.leaves_rest_of_closed_jobs(before, after),
+    )
+    proved require rest_stays
+
     is_recorded =
       tx.keeps_rule("every change to a car is in its history", rules.is_in_history(before, after))
     proved require is_recorded
@@ -122,17 +128,17 @@ pub State is saved_state.Stored {
     )
     proved require is_honest
 
-    keeps_photos = rules.keeps_closed_jobs_photos(before, after)
-    tx.guard_rule("only an open job's photos can change", keeps_photos)
-
     names_stay = tx.keeps_rule(
       "only the master changes people's names",
       is_master or rules.leaves_names(before, after, tx.user_id),
     )
     proved require names_stay
 
-    leaves_owners = owners.all_changes(before.owners, (_, _, _) => false)
-    tx.guard_rule("only the master notes who owns a car", is_master or leaves_owners)
+    owners_stay = tx.keeps_rule(
+      "only the master notes who owns a car",
+      is_master or rules.leaves_owners(before, after),
+    )
+    proved require owners_stay
   }
 
   // This runs after every change too, and a new release tests it on all the rows that it finds.

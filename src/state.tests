@@ -1,7 +1,8 @@
 // These tests break each rule in `State.rules` on purpose. The mutations never do, so nothing else
 // would notice if a rule were weakened or removed.
 
-import ./car { LooseBolts }
+import server/attachments
+import ./car { LooseBolts, Stage }
 import ./cars { corolla }
 import ./piece { BoltCount, Inspection, Piece }
 import ./teardown { details }
@@ -14,11 +15,22 @@ fn stripped_car() -> Car {
   car
 }
 
+fn photo(id: Str) -> Photo {
+  file = SavedFile { file: attachments.fake_file(id), name: "a.png", media_type: "image/png" }
+  Photo { id, file }
+}
+
+fn owner(name: Str) -> Private<OwnerRow> {
+  Private("masters", OwnerRow { contact: Owner { name } })
+}
+
 // Returns the name of the rule that stops Kofi's edit, if he had this role, or else "".
 fn broken_rule(role: Role, car: Car, make_edit: fn(edit State)) -> Text {
   var before = State {}
   before.names.insert("kofi", "Kofi")
   before.cars.insert("car", car)
+  before.photos.insert(("car", 1), photo("first"))
+  before.owners.insert("car", owner("Efua"))
   before.history.insert(("car", "1"), entry_by("kofi"))
   var after = copy before, tx = saved_state.fake_tx("kofi", Moment.epoch(), role.rank())
   make_edit(edit after)
@@ -163,6 +175,41 @@ test "all that can happen to a closed job is that it's reopened" {
   expect rule_against(:master, closed, closed.with_bolts_in(2, 10)).contains("a closed job")
 }
 
+// Each way to change the parts of a job's record that are outside its car's row.
+type SideEdit = add_photo | replace_photo | remove_photo | replace_owner | remove_owner
+
+fn make_side_edit(edit db: State, side_edit: SideEdit) {
+  match side_edit {
+    :add_photo => db.photos.put(("car", 2), photo("second"))
+    :replace_photo => db.photos.put(("car", 1), photo("second"))
+    :remove_photo => db.photos.remove(("car", 1))
+    :replace_owner => db.owners.put("car", owner("Yaw"))
+    :remove_owner => db.owners.remove("car")
+  }
+}
+
+fn whole_car(stage: Stage) -> Car {
+  Car { ..stripped_car().with_bolts_in(2, 10).with_bolts_in(1, 2), stage }
+}
+
+test "a job's owner and photos can't change while it's closed, or as it closes or reopens" {
+  (side_edit, closed) = (each(SideEdit.all), each(Stage.signed_off, :abandoned))
+  (was, now) = (each(Stage.reassembly, closed), each(Stage.reassembly, closed))
+  broken = broken_rule(:master, whole_car(was), current => {
+    current.cars.put("car", whole_car(now))
+    make_side_edit(edit current, side_edit)
+    if was != closed or now != closed { current.history.put(("car", "2"), entry_by("kofi")) }
+  })
+
+  is_fair = was == :reassembly and now == :reassembly
+  expect if is_fair { broken == "" } else { broken.contains("only an open job's") }
+}
+
+test "nothing is added to a closed job's history" {
+  closed = whole_car(each(:signed_off, :abandoned))
+  expect rule_against(:master, closed, closed).contains("only an open job's")
+}
+
 test "a signed-off car has every piece done, and no bolt left over" {
   whole = stripped_car().with_bolts_in(2, 10).with_bolts_in(1, 2)
   expect rule_against(:master, whole, Car { ..whole, stage: :signed_off }) == ""
@@ -177,7 +224,7 @@ test "a signed-off car has every piece done, and no bolt left over" {
 }
 
 test "only the master notes who owns a car" {
-  owner = Private("masters", OwnerRow { contact: Owner { name: "Efua" } })
-  expect is_allowed(:master, current => current.owners.put("car", owner))
-  expect not is_allowed(:apprentice, current => current.owners.put("car", owner))
+  side_edit = each(SideEdit.replace_owner, :remove_owner)
+  expect is_allowed(:master, current => make_side_edit(edit current, side_edit))
+  expect not is_allowed(:apprentice, current => make_side_edit(edit current, side_edit))
 }
