@@ -57,5 +57,7 @@ all its bolts, and doesn't await inspection.
 - Trays belong to one car, and their names ignore case. Plates ignore case, spaces and hyphens.
 - The master can close a job unfinished. A reopened job is past its teardown.
 - A piece has one photo, which anyone can replace while the job is open.
+- The history's lines about a car's owner are shown only to the master. They say what was changed,
+  and not to what.
 - Only the master changes people's names, and the history shows the current name.
 - A car has at most 400 pieces and 50 open reports of loose bolts. A piece has at most 99 bolts.

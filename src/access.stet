@@ -99,6 +99,13 @@ pub fn owner(db: State, user: User, car_id: Str) -> Owner? {
   stored.read(private_rows.read_as(stored.owner))?.contact
 }
 
+// The lines about a car's owner that follow one line of its history, each with its serial number.
+// An apprentice gets none.
+pub fn owner_lines(db: State, user: User, car_id: Str, line_id: Str) -> List<(Int, Entry)> {
+  if not is_master(user) { return [] }
+  db.owner_history.all().under((car_id, line_id)).map(row => (row.key().2, row.value()))
+}
+
 pub fn car_to_change(db: State, id: Str) -> Car {
   found = find_car(db, id)
   if found.is_closed() {

@@ -15,7 +15,13 @@ const page_size = 50
 export query of_car(user: User, db: State, car_id: Text, before: Text?) -> Lines {
   newest_first = access.history(db, user, car_id).reversed()
   page = newest_first.page(before else "", page_size, (key, entry) => some(line(db, key.1, entry)))
-  Lines { lines: page.items, next: page.next }
+  lines = page.items.flat_map(it => owner_lines_after(db, user, car_id, it.id) + [it])
+  Lines { lines, next: page.next }
+}
+
+fn owner_lines_after(db: State, user: User, car_id: Str, id: Str) -> List<Line> {
+  newest_first = access.owner_lines(db, user, car_id, id).reversed()
+  newest_first.map(((serial, entry)) => line(db, "{id}/{serial}", entry))
 }
 
 // The oldest comes first.

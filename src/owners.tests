@@ -6,6 +6,7 @@ import ./closing { seen_car }
 import ./helpers { Worker, stripping }
 import ./main { play }
 import ./worksheet
+import ./history
 
 const efua = Owner { name: "Auntie Efua", phone: "024 555 0142" }
 
@@ -32,6 +33,46 @@ test "the master notes whom to call, and an apprentice isn't shown" with scenari
     expect not kofi.open_tab().received_text().contains("Efua")
     clearing = Server.owners.update(kofi.car_id, Edit.of(Owner {}, Owner {}))
     expect kofi.client.send(clearing) fails e and e.kind is :forbidden
+  })
+}
+
+test "each change of owner is in the history that the master sees" with scenarios, test_tabs {
+  play(() => {
+    master = stripping(signed_in("master"))
+    kofi = master.beside(joined("kofi"))
+    note_owner(stripping(master.client, "AS 77-21"), efua)
+    note_owner(master, efua)
+    note_owner(master, efua)
+    note_owner(master, Owner { ..efua, phone: "" })
+    kofi.correct("Battery", it => { it.tray = "C" })
+    note_owner(master, Owner { name: "Yaw" })
+
+    (office, bench) = (master.open_tab(), kofi.open_tab())
+    office.click("History")
+    lines = office.texts(css(".history p"))
+    expect lines.size == 10
+    expect lines[..5] == [
+      "Master changed the owner's name",
+      "kofi corrected Battery: moved from tray SHELF to C",
+      "Master changed the owner's phone number",
+      "Master changed the owner's name and phone number",
+      "Master took off Head gasket, into tray 10 with 0 bolts",
+    ]
+
+    bench.click("History")
+    expect bench.texts(css(".history p")) == [copy lines[1]] + lines[4..]
+  })
+}
+
+test "a change of owner between two pages of the history is shown once" with scenarios {
+  play(() => {
+    master = stripping(signed_in("master"))
+    note_owner(master, efua)
+    for number in 1..=50 { master.record("Clip {number}", "A", 0, []) }
+    newer = master.client.send(Server.history.of_car(master.car_id, none))
+    older = master.client.send(Server.history.of_car(master.car_id, newer.next))
+    expect newer.lines.size == 50 and older.lines.size == 7
+    expect older.lines[0].text == "changed the owner's name and phone number"
   })
 }
 

@@ -96,6 +96,9 @@ pub fn leaves_rest_of_closed_jobs(before: State, after: State) -> Bool {
     and after.history.all_changes(before.history, (key, _, _) => {
       has_open_job(before, key.0) or has_open_job(after, key.0)
     })
+    and after.owner_history.all_changes(before.owner_history, (key, _, _) => {
+      stays_open(before, after, key.0)
+    })
 }
 
 fn stays_open(before: State, after: State, car_id: Str) -> Bool {
@@ -109,14 +112,23 @@ fn has_open_job(db: State, car_id: Str) -> Bool {
 // ## The history
 
 pub fn is_in_history(before: State, after: State) -> Bool {
-  after.cars.all_changes(before.cars, (id, _, _) => {
-    after.history.count_under(id) > before.history.count_under(id)
-  })
+  after.cars.all_changes(before.cars, (id, _, _) => adds_a_line(before, after, id))
+    and after.photos.all_changes(before.photos, (key, _, _) => adds_a_line(before, after, key.0))
+    and after.owners.all_changes(before.owners, (id, _, _) => {
+      after.owner_history.count_under(id) > before.owner_history.count_under(id)
+    })
+}
+
+fn adds_a_line(before: State, after: State, car_id: Str) -> Bool {
+  after.history.count_under(car_id) > before.history.count_under(car_id)
 }
 
 pub fn only_adds_own_history(before: State, after: State, user_id: Str) -> Bool {
   after.history.all_old_rows(before.history, _ => false)
     and after.history.all_new_values(before.history, entry => entry.author_id, id => id == user_id)
+    and after.owner_history.all_changes(before.owner_history, (_, was, now) => {
+      was is none and now?.author_id == user_id
+    })
 }
 
 // ## People
@@ -129,4 +141,5 @@ pub fn leaves_names(before: State, after: State, user_id: Str) -> Bool {
 
 pub fn leaves_owners(before: State, after: State) -> Bool {
   after.owners.all_changes(before.owners, (_, _, _) => false)
+    and after.owner_history.all_changes(before.owner_history, (_, _, _) => false)
 }

@@ -36,6 +36,10 @@ pub type State {
   pub history: store.Table<(Text, Text), Entry> = store.Table(),                 // by car and id
   pub photos: store.Table<(Text, Int), Photo> = store.Table(),                   // by car and piece
   pub owners: store.Table<Text, Private<OwnerRow>> = store.Table(),              // by car
+
+  // The lines about owners, which only the master sees. In `history`, its size and its ids would
+  // give them away. The key is the car, the id of the line that this follows, and a serial number.
+  pub owner_history: store.Table<(Text, Text, Int), Entry> = store.Table(),
 }
 
 pub State is store.Tables
@@ -61,7 +65,7 @@ pub State is saved_state.Stored {
   // nothing is saved. One that has a `proved require` is also proved for every mutation.
   fn rules(before: State, after: State, edit tx: saved_state.Tx) {
     // A new table won't compile until it's listed here. Give it a rule.
-    State { names: _, owners: _, cars: _, history: _, photos: _ } = after
+    State { names: _, owners: _, cars: _, history: _, owner_history: _, photos: _ } = after
     is_master = tx.role >= Role.master.rank()
 
     in_order = tx.keeps_rule(
@@ -181,4 +185,11 @@ pub fn State.add_to_history(
   piece: Int? = none,
 ) {
   @history.insert((car_id, tx.new_id()), Entry { author_id: tx.user_id, at: tx.now, text, piece })
+}
+
+// This makes no new id, since the gap would show in the ids that apprentices see.
+pub fn State.add_to_owner_history(edit self, tx: saved_state.Tx, car_id: Str, text: Text) {
+  latest = @history.all().under(car_id).reversed().limit(1).keys()
+  key = (Text(car_id), latest.first()?.1 else "", @owner_history.count_under(car_id))
+  @owner_history.insert(key, Entry { author_id: tx.user_id, at: tx.now, text })
 }

@@ -32,6 +32,7 @@ fn broken_rule(role: Role, car: Car, make_edit: fn(edit State)) -> Text {
   before.photos.insert(("car", 1), photo("first"))
   before.owners.insert("car", owner("Efua"))
   before.history.insert(("car", "1"), entry_by("kofi"))
+  before.owner_history.insert(("car", "1", 0), entry_by("kofi"))
   var after = copy before, tx = saved_state.fake_tx("kofi", Moment.epoch(), role.rank())
   make_edit(edit after)
   saved_state.run_rules(before, after, edit tx)
@@ -78,6 +79,18 @@ test "the history is only added to, and in one's own name" {
   expect is_allowed(:apprentice, current => current.history.put(("car", "2"), entry_by("kofi")))
   expect not is_allowed(:master, current => current.history.put(("car", "2"), entry_by("ama")))
   expect not is_allowed(:master, current => current.history.remove(("car", "1")))
+  reworded = Entry { ..entry_by("kofi"), text: "did nothing" }
+  expect not is_allowed(:master, current => current.history.put(("car", "1"), reworded))
+}
+
+test "so are the lines about an owner" {
+  first: (Text, Text, Int) = ("car", "1", 0)
+  second: (Text, Text, Int) = ("car", "1", 1)
+  expect is_allowed(:master, current => current.owner_history.put(second, entry_by("kofi")))
+  expect not is_allowed(:master, current => current.owner_history.put(second, entry_by("ama")))
+  expect not is_allowed(:master, current => current.owner_history.remove(first))
+  reworded = Entry { ..entry_by("kofi"), text: "did nothing" }
+  expect not is_allowed(:master, current => current.owner_history.put(first, reworded))
 }
 
 test "a piece goes on only after all that it covered, with all their bolts" {
@@ -188,6 +201,22 @@ fn make_side_edit(edit db: State, side_edit: SideEdit) {
   }
 }
 
+fn make_recorded_side_edit(edit db: State, side_edit: SideEdit) {
+  make_side_edit(edit db, side_edit)
+  if side_edit is :replace_owner | :remove_owner {
+    db.owner_history.put(("car", "1", 1), entry_by("kofi"))
+  } else {
+    db.history.put(("car", "2"), entry_by("kofi"))
+  }
+}
+
+test "every change to a car's owner or photos is in its history" {
+  side_edit = each(SideEdit.all)
+  expect is_allowed(:master, current => make_recorded_side_edit(edit current, side_edit))
+  expect broken_rule(:master, stripped_car(), current => make_side_edit(edit current, side_edit))
+    .contains("is in its history")
+}
+
 fn whole_car(stage: Stage) -> Car {
   Car { ..stripped_car().with_bolts_in(2, 10).with_bolts_in(1, 2), stage }
 }
@@ -197,7 +226,7 @@ test "a job's owner and photos can't change while it's closed, or as it closes o
   (was, now) = (each(Stage.reassembly, closed), each(Stage.reassembly, closed))
   broken = broken_rule(:master, whole_car(was), current => {
     current.cars.put("car", whole_car(now))
-    make_side_edit(edit current, side_edit)
+    make_recorded_side_edit(edit current, side_edit)
     if was != closed or now != closed { current.history.put(("car", "2"), entry_by("kofi")) }
   })
 
@@ -208,6 +237,8 @@ test "a job's owner and photos can't change while it's closed, or as it closes o
 test "nothing is added to a closed job's history" {
   closed = whole_car(each(:signed_off, :abandoned))
   expect rule_against(:master, closed, closed).contains("only an open job's")
+  expect broken_rule(:master, closed, db => db.owner_history.put(("car", "1", 1), entry_by("kofi")))
+    .contains("only an open job's")
 }
 
 test "a signed-off car has every piece done, and no bolt left over" {
@@ -225,6 +256,7 @@ test "a signed-off car has every piece done, and no bolt left over" {
 
 test "only the master notes who owns a car" {
   side_edit = each(SideEdit.replace_owner, :remove_owner)
-  expect is_allowed(:master, current => make_side_edit(edit current, side_edit))
-  expect not is_allowed(:apprentice, current => make_side_edit(edit current, side_edit))
+  expect is_allowed(:master, current => make_recorded_side_edit(edit current, side_edit))
+  expect not is_allowed(:apprentice, current => make_recorded_side_edit(edit current, side_edit))
+  expect not is_allowed(:apprentice, db => db.owner_history.put(("car", "1", 1), entry_by("kofi")))
 }
