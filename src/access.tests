@@ -7,7 +7,7 @@ import ./car { Owner }
 import ./helpers { Worker, stripping }
 import ./main { play }
 import ./people { invited }
-import ./photos { photograph }
+import ./photos { as_picture, photograph, tiny_png }
 import ./owners
 import ./inspections
 
@@ -45,6 +45,12 @@ test "only the master can tell what someone's email address is" with scenarios {
       () => master.post_call(Server.people.invite("Ann", "ann@example.com", :apprentice)),
       () => master.post_call(Server.people.invite("Ann", "amy@example.com", :apprentice)),
     )
+
+    // The test can't make up an upload by itself.
+    car_id = stripping(copy bo).car_id
+    for outsider in [copy bo, anonymous()] {
+      _ = outsider.post_call(Server.photos.set(car_id, 1, as_picture(tiny_png())))
+    }
   })
 }
 

@@ -2,11 +2,14 @@ import test_tabs { css }
 import server/scenarios { anonymous }
 import server/two_worlds
 import ./account { joined, signed_in }
+import ./cars { corolla }
 import ./closing { seen_car }
 import ./helpers { Worker, stripping }
 import ./main { play }
+import ./photos { as_picture, tiny_png }
 import ./worksheet
 import ./history
+import ./loose_bolts
 
 const efua = Owner { name: "Auntie Efua", phone: "024 555 0142" }
 
@@ -91,17 +94,49 @@ test "a closed job keeps its owner until the master reopens it" with scenarios {
   })
 }
 
+// `two_worlds` makes up most calls by itself. It can't be sure to find arguments for these.
+fn try_hard_calls(kofi: Worker) {
+  seen = seen_car(kofi)
+  for outsider in [copy kofi.client, anonymous()] {
+    _ = outsider.post_call(Server.account.join(efua.name, "efua@example.com", "a-password", none))
+    _ = outsider.post_call(Server.closing.sign_off(seen))
+    _ = outsider.post_call(Server.closing.reopen(seen))
+    _ = outsider.post_call(Server.loose_bolts.account_for(kofi.car_id, "1", "Spare"))
+    _ = outsider.post_call(Server.photos.set(kofi.car_id, 1, as_picture(tiny_png())))
+  }
+}
+
+fn note_owner_secretly(edit worlds: two_worlds.Worlds, master: Worker, kofi: Worker) {
+  _ = worlds.secretly(
+    owner: master.client,
+    outsiders: [kofi.client, anonymous()],
+    () => master.client.post_call(Server.owners.update(master.car_id, Edit.of(Owner {}, efua))),
+  )
+}
+
 test "nothing that an apprentice reads or does tells him who owns a car" with scenarios {
   set_time_limit(5m)
   two_worlds.run(play, worlds => {
-    (master, kofi) = (stripping(signed_in("master")), joined("kofi"))
-    change = Edit.of(Owner {}, Owner { name: "Auntie Efua", phone: "024 555 0142" })
-    _ = worlds.secretly(
-      owner: master.client,
-      outsiders: [kofi, anonymous()],
-      () => master.client.post_call(Server.owners.update(master.car_id, change)),
-    )
+    master = stripping(signed_in("master"))
+    kofi = master.beside(joined("kofi"))
+    note_owner_secretly(edit worlds, master, kofi)
+    kofi.correct("Battery", it => { it.tray = "C" })
+    try_hard_calls(kofi)
+  })
+}
 
-    master.beside(kofi).correct("Battery", it => { it.tray = "C" })
+test "nor does it when the car is ready to sign off, or after that" with scenarios {
+  set_time_limit(5m)
+  two_worlds.run(play, worlds => {
+    office = signed_in("master")
+    master = Worker { client: office, car_id: office.send(Server.cars.book_in(corolla())) }
+    kofi = master.beside(joined("kofi"))
+    master.record("Battery", "A", 2, [])
+    office.send(Server.cars.finish_teardown(master.car_id))
+    master.refit("Battery", 2)
+    note_owner_secretly(edit worlds, master, kofi)
+    try_hard_calls(kofi)
+    office.send(Server.closing.sign_off(seen_car(master)))
+    try_hard_calls(kofi)
   })
 }

@@ -5,19 +5,17 @@ import ./account { joined }
 import ./helpers { Worker, stripping }
 import ./main { play }
 
-fn tiny_png() -> List<u8> {
+pub fn tiny_png() -> List<u8> {
   encoded = "iVBORw0KGgoAAAANSUhEUgAAAAEAAAABCAYAAAAfFcSJAAAADUlEQVR42mNk+M9QDwADhgGAWjR9awAAAABJRU5ErkJggg=="
   codec.from_base64(encoded) else panic("that's base64")
 }
 
-pub fn photograph(worker: Worker, name: Str, bytes: List<u8> = tiny_png()) {
-  picture: Picture = calls.Upload {
-    client_file_name: "a.png",
-    client_content_type: "image/png",
-    bytes,
-  }
+pub fn as_picture(bytes: List<u8>) -> calls.Upload<12_000_000> {
+  calls.Upload { client_file_name: "a.png", client_content_type: "image/png", bytes }
+}
 
-  worker.client.send(Server.photos.set(worker.car_id, worker.piece(name).number, picture))
+pub fn photograph(worker: Worker, name: Str, bytes: List<u8> = tiny_png()) {
+  worker.client.send(Server.photos.set(worker.car_id, worker.piece(name).number, as_picture(bytes)))
 }
 
 test "an apprentice adds a photo, which only people in the yard can fetch"
