@@ -13,12 +13,18 @@ import server/http
 import server/private_rows
 import server/saved_state
 import ./access
+import ./owners
 import ./people
+import ./privacy
 import ./routes
 import ./state { database }
+import ./worksheet
 
 // Only access.owner can look inside what's saved about a car's owner.
 claim never uses private_rows.read_as except [access.owner]
+
+// Only these two ask it, and privacy.stet covers both.
+claim never uses access.owner except [worksheet.Worksheet.new, owners.update]
 
 fn main() {
   system.private_file_modes()  // so that this machine's other users can't read what it saves
