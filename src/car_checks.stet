@@ -17,6 +17,39 @@ pub fn covers_nothing_awaited(before: Pieces, after: Pieces) -> Bool {
   )
 }
 
+// Every piece that's on was on already, with just as many bolts in.
+pub fn refits_nothing(before: Pieces, after: Pieces) -> Bool {
+  after.all((number, now) => now.bolts_in is none or now.bolts_in == before.get(number)?.bolts_in)
+}
+
+// No piece that has just gone on needed a new part, or needs one still.
+pub fn refits_no_missing_part(before: Pieces, after: Pieces) -> Bool {
+  after.all((number, now) => {
+    if now.bolts_in is none or is_on(before, number) { return true }
+    not now.awaits_part and before.get(number)?.awaits_part != true
+  })
+}
+
+// Every piece that was on is still recorded, and is in its tray or has at least as many bolts in.
+pub fn keeps_what_is_on(before: Pieces, after: Pieces) -> Bool {
+  before.all((number, was) => {
+    count = was.bolts_in else return true
+    after.get(number) is some(now) and (now.bolts_in else count) >= count
+  })
+}
+
+// A passed piece was already marked and fully bolted, with the count that it has now. One that was
+// passed with another count awaits inspection again.
+pub fn passes_only_what_was_seen(before: Pieces, after: Pieces) -> Bool {
+  after.all((number, now) => {
+    was = before.get(number) else return now.inspection != :passed
+    is_recounted = now.details.bolts != was.details.bolts
+    if was.inspection == :passed and is_recounted { return now.inspection == :awaited }
+    now.inspection != :passed
+      or (was.inspection != :not_wanted and has_all_bolts(was) and not is_recounted)
+  })
+}
+
 // No piece has been marked or passed, and none has lost its mark. One may have lost its pass.
 pub fn leaves_inspections(before: Pieces, after: Pieces) -> Bool {
   before.all((number, was) => was.inspection == :not_wanted or after.has(number))

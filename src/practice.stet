@@ -25,7 +25,8 @@ export mutation add_engine(edit db: State, edit tx: Tx) -> Text {
 }
 
 fn stripped_engine() -> Teardown {
-  claim every _, piece in result.pieces { piece.bolts_in is none }
+  claim every _, piece in result.pieces { piece.bolts_in is none and piece.inspection != :passed }
+  claim result.pieces.size > 0
 
   var pieces = Map<Int, Piece>()
   for index, details in parts() {

@@ -22,6 +22,34 @@ pub fn waits_for_master(before: State, after: State) -> Bool {
   })
 }
 
+pub fn refits_only_after_teardown(before: State, after: State) -> Bool {
+  after.cars.all_changes(before.cars, (_, was, now) => {
+    (was?.stage == :reassembly and now?.stage != :teardown)
+      or car_checks.refits_nothing(pieces_of(was), pieces_of(now))
+  })
+}
+
+// Closing a job unfinished needs no pieces, and a job that's reopened is past its teardown.
+pub fn finishes_teardowns_once(before: State, after: State) -> Bool {
+  after.cars.all_changes(before.cars, (_, was, now) => {
+    stage = was?.stage else :teardown
+    if stage != :teardown { return now?.stage != :teardown }
+    now?.stage == :teardown or now?.stage == :abandoned or pieces_of(now).size > 0
+  })
+}
+
+pub fn waits_for_parts(before: State, after: State) -> Bool {
+  after.cars.all_changes(before.cars, (_, was, now) => {
+    car_checks.refits_no_missing_part(pieces_of(was), pieces_of(now))
+  })
+}
+
+pub fn passes_only_what_was_seen(before: State, after: State) -> Bool {
+  after.cars.all_changes(before.cars, (_, was, now) => {
+    car_checks.passes_only_what_was_seen(pieces_of(was), pieces_of(now))
+  })
+}
+
 pub fn leaves_inspections(before: State, after: State) -> Bool {
   after.cars.all_changes(before.cars, (_, was, now) => {
     car_checks.leaves_inspections(pieces_of(was), pieces_of(now))
@@ -55,7 +83,13 @@ pub fn keeps_finished_teardowns(before: State, after: State) -> Bool {
   after.cars.all_changes(before.cars, (_, was, now) => {
     was is none
       or was?.stage == :teardown
-      or (now?.stage != :teardown and car_checks.keeps_record(pieces_of(was), pieces_of(now)))
+      or car_checks.keeps_record(pieces_of(was), pieces_of(now))
+  })
+}
+
+pub fn keeps_what_is_on(before: State, after: State) -> Bool {
+  after.cars.all_changes(before.cars, (_, was, now) => {
+    car_checks.keeps_what_is_on(pieces_of(was), pieces_of(now))
   })
 }
 

@@ -68,6 +68,24 @@ pub State is saved_state.Stored {
     State { names: _, owners: _, cars: _, history: _, owner_history: _, photos: _ } = after
     is_master = tx.role >= Role.master.rank()
 
+    closes = tx.keeps_rule(
+      "only the master closes or reopens a job",
+      is_master or rules.closes_and_reopens_nothing(before, after),
+    )
+    proved require closes
+
+    stays_closed = tx.keeps_rule(
+      "all that can happen to a closed job is that it's reopened",
+      rules.only_reopens_closed_jobs(before, after),
+    )
+    proved require stays_closed
+
+    rest_stays = tx.keeps_rule(
+      "only an open job's owner, photos and history can change",
+      rules.leaves_rest_of_closed_jobs(before, after),
+    )
+    proved require rest_stays
+
     in_order = tx.keeps_rule(
       "a piece goes on only after all that it covered, with all their bolts",
       rules.refits_in_order(before, after),
@@ -79,6 +97,36 @@ pub State is saved_state.Stored {
       rules.waits_for_master(before, after),
     )
     proved require waits
+
+    is_stripped = tx.keeps_rule(
+      "nothing is refitted until the teardown is finished",
+      rules.refits_only_after_teardown(before, after),
+    )
+    proved require is_stripped
+
+    finishes = tx.keeps_rule(
+      "finishing a teardown takes a piece, and can't be undone",
+      rules.finishes_teardowns_once(before, after),
+    )
+    proved require finishes
+
+    has_parts = tx.keeps_rule(
+      "a piece that needs a new part can't be refitted",
+      rules.waits_for_parts(before, after),
+    )
+    proved require has_parts
+
+    comes_off = tx.keeps_rule(
+      "a piece has to come off before it loses bolts or is deleted",
+      rules.keeps_what_is_on(before, after),
+    )
+    proved require comes_off
+
+    was_seen = tx.keeps_rule(
+      "a pass is for a piece as it stood, and a new bolt count needs a new one",
+      rules.passes_only_what_was_seen(before, after),
+    )
+    proved require was_seen
 
     inspects = tx.keeps_rule(
       "only the master passes, asks for or calls off an inspection",
@@ -103,24 +151,6 @@ pub State is saved_state.Stored {
       is_master or rules.keeps_loose_bolts(before, after),
     )
     proved require reports_stay
-
-    closes = tx.keeps_rule(
-      "only the master closes or reopens a job",
-      is_master or rules.closes_and_reopens_nothing(before, after),
-    )
-    proved require closes
-
-    stays_closed = tx.keeps_rule(
-      "all that can happen to a closed job is that it's reopened",
-      rules.only_reopens_closed_jobs(before, after),
-    )
-    proved require stays_closed
-
-    rest_stays = tx.keeps_rule(
-      "only an open job's owner, photos and history can change",
-      rules.leaves_rest_of_closed_jobs(before, after),
-    )
-    proved require rest_stays
 
     is_recorded =
       tx.keeps_rule("every change to a car is in its history", rules.is_in_history(before, after))

@@ -102,8 +102,52 @@ test "a piece goes on only after all that it covered, with all their bolts" {
 
 test "whatever is under a refitted piece is done" {
   covered = stripped_car().with_bolts_in(2, 10).with_bolts_in(1, 2)
-  loosened = covered.with_bolts_in(2, each(none, some(9)))
-  expect rule_against(:master, covered, loosened).contains("under a refitted piece")
+  expect rule_against(:master, covered, covered.with_bolts_in(2, 9)).contains("has to come off")
+  for undone in [
+    covered.with_bolts_in(2, none),
+    covered.with_piece(2, piece => { piece.details.bolts = 11 }),
+    covered.with_inspection(2, :awaited),
+  ] {
+    expect rule_against(:master, covered, undone).contains("under a refitted piece")
+  }
+}
+
+test "nothing is refitted until the teardown is finished" {
+  (was, now) = (each(Stage.teardown, :reassembly), each(Stage.teardown, :reassembly))
+  before = Car { ..stripped_car().with_bolts_in(2, each(none, some(1))), stage: was }
+  broken = rule_against(:master, before, Car { ..before.with_bolts_in(2, 5), stage: now })
+  is_fair = was == :reassembly and now == :reassembly
+  expect if is_fair { broken == "" } else { broken.contains("nothing is refitted") }
+}
+
+test "finishing a teardown takes a piece, and can't be undone" {
+  stripping = Car { ..stripped_car(), stage: :teardown }
+  expect rule_against(:apprentice, stripping, stripped_car()) == ""
+  expect rule_against(each(:apprentice, :master), stripped_car(), stripping).contains("be undone")
+
+  empty = Car { details: corolla(), booked_at: Moment.epoch() }
+  expect rule_against(:master, empty, Car { ..empty, stage: :abandoned }) == ""
+  expect rule_against(:master, empty, Car { ..empty, stage: each(:reassembly, :signed_off) })
+    .contains("takes a piece")
+}
+
+test "a piece that needs a new part can't be refitted" {
+  (was, now) = (each(false, true), each(false, true))
+  before = stripped_car().with_piece(2, piece => { piece.awaits_part = was })
+  after = before.with_piece(2, piece => { piece.awaits_part = now })
+  expect rule_against(:apprentice, before, after) == ""
+  broken = rule_against(:master, before, after.with_bolts_in(2, each(0, 10)))
+  expect if was or now { broken.contains("needs a new part") } else { broken == "" }
+}
+
+test "a piece has to come off before it loses bolts or is deleted" {
+  was = stripped_car().with_bolts_in(2, 5)
+  expect rule_against(:apprentice, was, was.with_bolts_in(2, each(none, some(6)))) == ""
+  var without_head = copy was
+  without_head.teardown.pieces.swap_remove(2)
+  for now in [was.with_bolts_in(2, 4), without_head] {
+    expect rule_against(:master, was, now).contains("has to come off")
+  }
 }
 
 fn Car.with_inspection(self, number: Int, inspection: Inspection) -> Car {
@@ -116,10 +160,35 @@ test "nobody covers a piece that awaits inspection" {
     .contains("nobody covers")
 }
 
+test "a passed piece whose bolt count changes has to be passed again" {
+  passed = stripped_car().with_bolts_in(2, 10).with_inspection(2, :passed)
+  inspection = each(Inspection.all)
+  recounted = passed.with_piece(2, piece => {
+    piece = Piece { details: details("Head", 11, [1]), bolts_in: 11, inspection }
+  })
+
+  broken = rule_against(:master, passed, recounted)
+  expect if inspection == :awaited { broken == "" } else { broken.contains("needs a new one") }
+}
+
+test "a piece is passed only once it's marked and has all its bolts" {
+  marked = stripped_car().with_inspection(2, :awaited)
+  passed = marked.with_bolts_in(2, 10).with_inspection(2, :passed)
+  expect rule_against(:master, marked.with_bolts_in(2, 10), passed) == ""
+  for was in [marked.with_bolts_in(2, 9), stripped_car().with_bolts_in(2, 10), copy marked] {
+    expect rule_against(:master, was, passed).contains("as it stood")
+  }
+}
+
 test "only the master passes, asks for or calls off an inspection" {
   (was, now) = (each(Inspection.all), each(Inspection.all))
   before = stripped_car().with_bolts_in(2, 10).with_inspection(2, was)
   after = before.with_inspection(2, now)
+  if was == :not_wanted and now == :passed {
+    expect rule_against(each(:apprentice, :master), before, after).contains("as it stood")
+    return
+  }
+
   expect rule_against(:master, before, after) == ""
   is_fair = was == now or (was == :passed and now == :awaited)
   expect rule_against(:apprentice, before, after).contains("only the master passes") != is_fair
@@ -153,7 +222,6 @@ test "after the teardown, only the master changes its counts or loosens its orde
     was.with_piece(2, piece => { piece.details.bolts = 9 }),
     was.with_piece(2, piece => piece.details.covered_by.clear()),
     without_head,
-    Car { ..was, stage: :teardown },
   ] {
     expect rule_against(:apprentice, was, now).contains("after the teardown")
     expect rule_against(:master, was, now) == ""
