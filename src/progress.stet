@@ -12,12 +12,34 @@ pub type Status =
   | done
 
 pub fn status(teardown: Teardown, number: Int) -> Status {
+  claim succeeds == teardown.pieces.has(number)
+  claim if succeeds { is_right(result, teardown, number) }
+
   piece = teardown.piece(number)
   if piece.is_done() { return :done }
   if piece.is_bolted() { return :awaits_inspection }
   if piece.is_on() { return :short_of_bolts }
   if piece.awaits_part { return :awaits_part }
   if teardown.unfinished_under(number).is_empty() { :ready } else { :blocked }
+}
+
+// What each status tells the reader, in terms of the saved fields.
+spec fn is_right(shown: Status, teardown: Teardown, number: Int) -> Bool {
+  piece = teardown.pieces[number]
+  is_clear = every _, under in teardown.pieces {
+    if under.details.covered_by.has(number) {
+      under.bolts_in == under.details.bolts and under.inspection != :awaited
+    }
+  }
+
+  match shown {
+    :awaits_part => piece.bolts_in is none and piece.awaits_part
+    :blocked => piece.bolts_in is none and not piece.awaits_part and not is_clear
+    :ready => piece.bolts_in is none and not piece.awaits_part and is_clear
+    :short_of_bolts => piece.bolts_in is some(count) and count < piece.details.bolts
+    :awaits_inspection => piece.bolts_in == piece.details.bolts and piece.inspection == :awaited
+    :done => piece.bolts_in == piece.details.bolts and piece.inspection != :awaited
+  }
 }
 
 // The page's "Can go back now" is never wrong, and leaves nothing out.
@@ -46,6 +68,9 @@ pub data Tally {
 }
 
 pub fn tally(car: Car) -> Tally {
+  // The harm: a bolt that belongs on the car isn't in it, and nobody is shown that.
+  claim if succeeds { (result.bolts_left_over > 0) == has_bolts_left_over(car) }
+
   pieces = car.teardown.pieces.values()
   statuses = car.teardown.pieces.keys().map(number => status(car.teardown, number))
   lacking = pieces.sum(piece => if piece.is_on() { piece.bolts_out() } else { 0 })
@@ -58,6 +83,12 @@ pub fn tally(car: Car) -> Tally {
     ready: statuses.count(it => it is :ready),
     to_inspect: statuses.count(it => it is :awaits_inspection),
     parts_to_come: statuses.count(it => it is :awaits_part),
+  }
+}
+
+pub spec fn has_bolts_left_over(car: Car) -> Bool {
+  car.loose_bolts.size > 0 or any _, piece in car.teardown.pieces {
+    piece.bolts_in is some(count) and count < piece.details.bolts
   }
 }
 
