@@ -31,3 +31,16 @@ test "loose bolts count as left over until the master accounts for them" with sc
     expect master.client.send(clearing) fails e and e.message.contains("accounted for already")
   })
 }
+
+test "a car has at most 50 open reports of loose bolts" with scenarios {
+  play(() => {
+    master = rebuilding(signed_in("master"))
+    reporting = Server.loose_bolts.report(master.car_id, 1, "Floor")
+    for _ in 0..50 { master.client.send(reporting) }
+    expect master.client.send(reporting) fails e and e.message.contains("earlier loose bolts first")
+
+    id = master.client.send(Server.worksheet.of_car(master.car_id)).loose_bolts[0].id
+    master.client.send(Server.loose_bolts.account_for(master.car_id, id, "Spare"))
+    master.client.send(reporting)
+  })
+}

@@ -157,6 +157,11 @@ fn adds_a_line(before: State, after: State, car_id: Str) -> Bool {
   after.history.count_under(car_id) > before.history.count_under(car_id)
 }
 
+pub fn adds_no_line(before: State, after: State) -> Bool {
+  after.history.size() == before.history.size()
+    and after.owner_history.size() == before.owner_history.size()
+}
+
 pub fn only_adds_own_history(before: State, after: State, user_id: Str) -> Bool {
   after.history.all_old_rows(before.history, _ => false)
     and after.history.all_new_values(before.history, entry => entry.author_id, id => id == user_id)

@@ -68,6 +68,13 @@ pub State is saved_state.Stored {
     State { names: _, owners: _, cars: _, history: _, owner_history: _, photos: _ } = after
     is_master = tx.role >= Role.master.rank()
 
+    // A job or a public export has the id "". Any change to a job's record adds a line, by the
+    // rules below, so this covers all of it.
+    tx.guard_rule(
+      "a stranger changes nothing",
+      tx.user_id != "" or rules.adds_no_line(before, after),
+    )
+
     closes = tx.keeps_rule(
       "only the master closes or reopens a job",
       is_master or rules.closes_and_reopens_nothing(before, after),

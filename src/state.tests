@@ -75,6 +75,16 @@ test "every change to a car is in its history" {
   expect not is_allowed(:master, current => current.cars.put(each("car", "new"), car))
 }
 
+test "a stranger changes nothing" {
+  author_id = each("", "kofi")
+  before = State {}
+  var after = copy before, tx = saved_state.fake_tx(author_id, Moment.epoch())
+  after.cars.insert("car", Car { details: corolla(), booked_at: Moment.epoch() })
+  after.history.insert(("car", "1"), entry_by(author_id))
+  saved_state.run_rules(before, after, edit tx)
+  expect (tx.broken_rule is none) == (author_id == "kofi")
+}
+
 test "the history is only added to, and in one's own name" {
   expect is_allowed(:apprentice, current => current.history.put(("car", "2"), entry_by("kofi")))
   expect not is_allowed(:master, current => current.history.put(("car", "2"), entry_by("ama")))
@@ -327,4 +337,13 @@ test "only the master notes who owns a car" {
   expect is_allowed(:master, current => make_recorded_side_edit(edit current, side_edit))
   expect not is_allowed(:apprentice, current => make_recorded_side_edit(edit current, side_edit))
   expect not is_allowed(:apprentice, db => db.owner_history.put(("car", "1", 1), entry_by("kofi")))
+}
+
+test "the store itself refuses a plate a second open job" {
+  (first, second) = (each(Stage.all), each(Stage.all))
+  var db = State {}
+  db.cars.insert("car", whole_car(first))
+  again = Car { ..whole_car(second), details: corolla("gr452109") }
+  are_both_open = first is :teardown | :reassembly and second is :teardown | :reassembly
+  expect db.cars.has_conflict("again", again) == are_both_open
 }
