@@ -43,8 +43,20 @@ pub data Car {
 
 pub fn Car.is_closed(self) -> Bool { @stage is :signed_off | :abandoned }
 
-// "GR 4521-09" and "gr452109" are the same plate.
-pub fn plate_key(plate: Str) -> Text { unicode.upper(plate).replace(" ", "").replace("-", "") }
+// "GR 4521-09" and "gr452109" are the same plate. One that's pasted from a message may have other
+// kinds of space or hyphen, or marks that can't be seen.
+pub fn plate_key(plate: Str) -> Text {
+  var key = ""
+  for char in plate.chars {
+    is_dash = unicode.category(char) is :dash_punctuation
+    if char.is_space() or is_dash or unicode.is_default_ignorable(char) { continue }
+    key.push_char(char)
+  }
+
+  unicode.upper(key)
+}
 
 expect plate_key(" gr 4521-09") == plate_key("GR452109")
 expect plate_key("GR 4521-09") != plate_key("GR 4521-19")
+expect plate_key("\u{200e}GR\u{a0}4521\u{2011}09\t") == "GR452109"
+expect plate_key("GR 4521\u{2013}09") == "GR452109"

@@ -24,7 +24,7 @@ test "an apprentice books a car in, but not twice" with scenarios, test_tabs {
   play(() => {
     tab = joined("kofi").open_tab("/")
     expect tab.is_visible("No cars in the yard")
-    for plate in ["GR 4521-09", "gr452109"] {
+    for plate in ["GR 4521-09", each("gr452109", "GR\u{a0}4521\u{2011}09")] {
       tab.visit("/")
       tab.click("Book in a car")
       tab.type("Number plate", plate)
