@@ -1,10 +1,11 @@
+import tasks
 import test_tabs { css }
 import server/scenarios
 import ./account { joined, signed_in }
 import ./cars { corolla }
 import ./helpers { Worker, rebuilding }
 import ./main { play }
-import ./photos { photograph }
+import ./photos { as_picture, photograph, tiny_png }
 import ./worksheet
 import ./loose_bolts
 
@@ -50,6 +51,27 @@ test "a closed job can't be changed, and frees its plate" with scenarios {
     expect kofi.client.send(reopening) fails e and e.kind is :forbidden
     _ = kofi.client.send(Server.cars.book_in(corolla()))
     expect master.client.send(reopening) fails e and e.message.contains("already has an open job")
+  })
+}
+
+test "if a photo arrives just as the job is closed, only one of them is saved" with scenarios {
+  play(() => {
+    kofi = rebuilding(joined("kofi"))
+    master = signed_in("master")
+    closing = Server.closing.abandon(seen_car(kofi))
+    uploading = Server.photos.set(kofi.car_id, 1, as_picture(tiny_png()))
+    simulate(only: [], () => {
+      statuses = tasks.map_index(2, i => if i == 0 {
+        master.post_call(closing).status()
+      } else {
+        kofi.client.post_call(uploading).status()
+      })
+
+      expect statuses.sorted() == [200, 400]
+      car = master.send(Server.worksheet.of_car(kofi.car_id))
+      expect (car.stage is :abandoned) == (statuses[0] == 200)
+      expect (car.pieces[0].photo_id is not none) == (statuses[1] == 200)
+    })
   })
 }
 

@@ -1,8 +1,17 @@
+import calls { Edit }
 import test_tabs { css }
 import server/scenarios
-import ./account { joined }
+import ./account { joined, signed_in }
+import ./cars { corolla }
+import ./closing { seen_car }
 import ./helpers { rebuilding, stripping }
+import ./inspections
+import ./loose_bolts
 import ./main { play }
+import ./photos { photograph }
+import ./piece { PieceDetails }
+import ./pieces
+import ./worksheet
 
 test "the history says who did what, for the car and for each piece" with scenarios, test_tabs {
   play(() => {
@@ -28,6 +37,56 @@ test "the history says who did what, for the car and for each piece" with scenar
     lines = tab.texts(css(".history p"))
     expect lines.size == 11 and lines[2] == "ama refitted Head gasket"
     expect lines[4] == "kofi finished the teardown" and lines[10] == "kofi booked the car in"
+  })
+}
+
+test "the history says just what the master did, and each correction" with scenarios {
+  play(() => {
+    master = rebuilding(signed_in("master"))
+    (office, id) = (copy master.client, copy master.car_id)
+    office.send(Server.pieces.set_awaits_part(master.seen("Battery"), true))
+    office.send(Server.pieces.set_awaits_part(master.seen("Battery"), false))
+    master.mark("Battery")
+    master.refit("Battery", 2)
+    office.send(Server.inspections.send_back(master.seen("Battery"), "Loose"))
+    master.refit("Battery", 2)
+    master.pass("Battery")
+    master.take_off("Battery")
+    office.send(Server.inspections.call_off(master.seen("Battery")))
+    master.correct("Cylinder head", it => {
+      it = PieceDetails { name: "Head", tray: "10", bolts: 8, covered_by: [1, 2], note: "Warped" }
+    })
+
+    photograph(master, "Manifold")
+    master.delete("Manifold")
+    office.send(Server.loose_bolts.report(id, 2, "Floor"))
+    found = office.send(Server.worksheet.of_car(id)).loose_bolts
+    office.send(Server.loose_bolts.account_for(id, found[0].id, "Spares"))
+    _ = office.send(Server.cars.update(id, Edit.of(corolla(), corolla("AS 77-21"))))
+    office.send(Server.closing.abandon(seen_car(master)))
+    office.send(Server.closing.reopen(seen_car(master)))
+
+    lines = office.send(Server.history.of_car(id, none)).lines.reversed()
+    expect lines[7..].map(line => line.text) == [
+      "noted that Battery needs a new part",
+      "noted that the part for Battery is here",
+      "marked Battery for inspection",
+      "refitted Battery: 2 of 2 bolts in",
+      "sent Battery back: “Loose”",
+      "refitted Battery: 2 of 2 bolts in",
+      "inspected and passed Battery",
+      "took Battery off again",
+      "called off inspecting Battery",
+      "corrected Cylinder head: now called Head, bolts changed from 10 to 8, now under Battery, "
+        + "no longer under Manifold, note changed",
+      "photographed Manifold",
+      "deleted Manifold, with 13 bolts",
+      "found 2 loose bolts (Floor)",
+      "accounted for 2 loose bolts (Floor): “Spares”",
+      "changed the car's details to AS 77-21, Toyota Corolla, Head gasket",
+      "closed the job unfinished",
+      "reopened the job",
+    ]
   })
 }
 

@@ -1,8 +1,10 @@
+import tasks
 import test_tabs { css, role }
 import server/scenarios { becomes_true }
 import ./account { joined, signed_in }
 import ./helpers { Worker, rebuilding }
 import ./main { play }
+import ./reassembly
 
 // Kofi and the master, at a car whose head gasket the master wants to see.
 pub fn with_marked_gasket() -> (Worker, Worker) {
@@ -81,6 +83,28 @@ test "a piece that's covered already can't be marked" with scenarios {
     kofi.refit("Head gasket", 0)
     kofi.refit("Cylinder head", 10)
     expect master.mark("Head gasket") fails e and e.message.contains("Take that off first")
+  })
+}
+
+test "if the master marks a piece just as an apprentice covers it, only one of them succeeds"
+    with scenarios {
+  play(() => {
+    kofi = rebuilding(joined("kofi"))
+    master = signed_in("master")
+    kofi.refit("Head gasket", 0)
+    marking = Server.inspections.mark(kofi.seen("Head gasket"))
+    covering = Server.reassembly.refit(kofi.seen("Cylinder head"), 10)
+    simulate(only: [], () => {
+      statuses = tasks.map_index(2, i => if i == 0 {
+        master.post_call(marking).status()
+      } else {
+        kofi.client.post_call(covering).status()
+      })
+
+      expect statuses.sorted() == [200, 400]
+      expect (kofi.piece("Head gasket").inspection is :awaited) == (statuses[0] == 200)
+      expect (kofi.piece("Cylinder head").bolts_in == 10) == (statuses[1] == 200)
+    })
   })
 }
 

@@ -1,6 +1,7 @@
 import test_tabs { css, role }
 import server/scenarios { TestClient }
 import ./account { joined, signed_in }
+import ./closing { seen_car }
 import ./helpers { rebuilding, stripping }
 import ./loose_bolts
 import ./main { play }
@@ -63,6 +64,27 @@ test "the master's round has all that needs him, and he works from it" with scen
     tab.click("Sign off")
     expect tab.address() == "/round" and tab.texts(css(".figures dd")) == ["0", "5", "0"]
     expect tab.texts(css("nav .badge")) == ["2"]
+  })
+}
+
+type Reason = loose_bolt | missing_bolt | mark
+
+test "any one reason puts a car on the round, until its job is closed" with scenarios {
+  play(() => {
+    master = rebuilding(signed_in("master"))
+    expect master.client.send(Server.round.cars()).is_empty()
+    reason = each(Reason.all)
+    match reason {
+      :loose_bolt => master.client.send(Server.loose_bolts.report(master.car_id, 1, "Floor"))
+      :missing_bolt => master.refit("Battery", 1)
+      :mark => master.mark("Battery")
+    }
+
+    expect master.client.send(Server.round.cars()).map(car => car.id) == [copy master.car_id]
+    expect master.client.send(Server.round.size()) == if reason is :mark { 0 } else { 1 }
+    master.client.send(Server.closing.abandon(seen_car(master)))
+    expect master.client.send(Server.round.cars()).is_empty()
+    expect master.client.send(Server.round.size()) == 0
   })
 }
 
