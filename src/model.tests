@@ -56,6 +56,9 @@ fn Model.is_at_or_below(self, low: Int, high: Int) -> Bool {
 
 // ## What can be done
 
+// The model is slow, so tests stop recording here. test/largest_car.py has a car of 400 pieces.
+pub fn Model.is_full(self) -> Bool { @pieces.size >= 12 }
+
 // Returns the piece as it would be recorded, under those of the drawn pieces that are there.
 pub fn Model.new_piece(self, drawn: Drawn) -> Plain {
   Plain { bolts: drawn.bolts, over: @slots().filter(i => i < 8 and ((drawn.over >> i) & 1) == 1) }

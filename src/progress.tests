@@ -57,6 +57,7 @@ fn take_step(edit engine: Teardown, edit plain: Model, step: Step) {
       (at, work) = plain.next_work()
       expect plain.work_on(at, work) != (do_work(edit engine, at + 1, work) fails _)
     }
+    :record(_) if plain.is_full() => {}
     :record(drawn) => {
       piece = plain.new_piece(drawn)
       expect plain.record(piece) != (engine.record(details_of(piece)) fails _)

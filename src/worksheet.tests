@@ -61,6 +61,7 @@ fn PlainJob.after(self, role: Role, action: Action) -> PlainJob? {
     :rename(at) => if not @plain.slots().has(at) { return none }
     :finish_teardown if @stage is :teardown and @plain.slots().is_empty() => return none
     :finish_teardown | :reopen => job.stage = :reassembly
+    :report(_) if @loose.size == 50 => return none
     :report(count) => job.loose.push(count + 1)
     :account_for_oldest if @loose.is_empty() => return none
     :account_for_oldest => job.loose.remove(0)
@@ -188,6 +189,7 @@ test "a job accepts just what the model does, and its worksheet agrees" (
   if is_stripped { yard.act(:apprentice, :finish_teardown) }
   for turn in turns {
     match turn {
+      :by(_, :record(_)) if yard.job.plain.is_full() => continue
       :by(role, action) => yard.act(role, action)
       :work(role, at, work) => yard.act(role, :work(at, work))
       :carry_on(count) => for _ in 0..=count {
@@ -196,6 +198,12 @@ test "a job accepts just what the model does, and its worksheet agrees" (
       }
     }
   }
+}
+
+test "the model and the job both refuse the 51st open report" {
+  var yard = Yard()
+  for _ in 0..51 { yard.act(:apprentice, :report(0)) }
+  expect yard.job.loose.size == 50
 }
 
 fn every_action() -> List<Action> {
