@@ -9,6 +9,10 @@
   and loose bolts that someone finds and can't place.
 - **What if a bolt is lost, or was miscounted?** A new bolt counts as the old one. Only the master
   can change a count after the teardown, or else anyone could make a leftover bolt disappear.
+- **May apprentices see that a car's owner was changed?** Every change is in the history, but the
+  owner is the master's business. Here those lines are shown only to him.
+- **May a job with no pieces be signed off?** Here it may, if the master has deleted them all, or
+  has closed an empty job and reopened it.
 
 ## Rules that must always hold
 One piece *covers* another if it had to come off first. A piece is *done* when it's back on with
@@ -20,7 +24,7 @@ all its bolts, and doesn't await inspection.
   report loose bolts.
 - The master can do all that too. Only he marks and passes inspections, accounts for loose bolts,
   closes or reopens a job, and manages people.
-- Only the master sees a car owner's name and phone number.
+- Only the master sees a car owner's name and phone number, or that they've been noted or changed.
 
 **Putting a car back together**
 - A piece goes back on only after everything it covered is back in place with all its bolts.
@@ -37,7 +41,7 @@ all its bolts, and doesn't await inspection.
 - No apprentice can get round an inspection by correcting or deleting a piece.
 - Only the master can clear a report of loose bolts.
 - A car is signed off only when every piece is done and no bolt is left over.
-- A closed job's record doesn't change until the master reopens it.
+- A closed job's record, with its owner and photos, doesn't change until the master reopens it.
 - Every change to a car is in its history, under the name of whoever made it, and the history is
   never rewritten.
 - A car has one open job at a time.
@@ -58,7 +62,6 @@ all its bolts, and doesn't await inspection.
   and invisible marks.
 - The master can close a job unfinished. A reopened job is past its teardown.
 - A piece has one photo, which anyone can replace while the job is open.
-- The history's lines about a car's owner are shown only to the master. They say what was changed,
-  and not to what.
+- The history's lines about a car's owner say what was changed, and not to what.
 - Only the master changes people's names, and the history shows the current name.
 - A car has at most 400 pieces and 50 open reports of loose bolts. A piece has at most 99 bolts.
