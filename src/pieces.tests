@@ -31,6 +31,17 @@ test "an apprentice records pieces, and the form stays on the same tray" with sc
   })
 }
 
+test "a piece isn't recorded without a cover whose name was typed" with scenarios, test_tabs {
+  play(() => {
+    kofi = stripping(joined("kofi"))
+    tab = kofi.open_tab()
+    tab.type("What had to come off first?", "Head gasket")
+    record_by_form(tab, "Piston", "2")
+    expect tab.texts(css(".figures dd")) == ["5", "31"]
+    expect tab.is_visible("Choose that piece from the list, or clear what you typed.")
+  })
+}
+
 test "two apprentices record at once, and each keeps their own tray" with scenarios, test_tabs {
   play(() => {
     kofi = stripping(joined("kofi"))
