@@ -2,7 +2,8 @@ import test_tabs { BrowserTab, css }
 import server/scenarios
 import ./account { joined, signed_in }
 import ./cars { corolla }
-import ./helpers { rebuilding, stripping }
+import ./closing { seen_car }
+import ./helpers { Worker, rebuilding, stripping }
 import ./main { play }
 import ./worksheet
 
@@ -156,5 +157,50 @@ test "a forgotten piece can be put in its place, but not in a loop" with scenari
       expect kofi.correct("Heat shield", it => it.covered_by.push(cover)) fails e
         and e.message.contains("can't be under one that it covers")
     }
+  })
+}
+
+// ## Choosing covers
+
+table PieceForm | picker: Str                   | button: Str {
+  recording     | "What had to come off first?" | "Record piece"
+  correcting    | "Covered by"                  | "Save"
+}
+
+// Opens a form for a piston that's under nothing yet.
+fn open_piston_form(kofi: Worker, which: PieceForm) -> BrowserTab {
+  if which is :correcting { kofi.record("Piston", "A", 2, []) }
+  tab = kofi.open_tab()
+  if which is :correcting {
+    tab.click("Piston")
+    tab.click("Edit")
+  } else {
+    tab.type("Piece", "Piston")
+    tab.type("Bolts", "2")
+  }
+
+  tab
+}
+
+fn history_size(worker: Worker) -> Int { seen_car(worker).value.history_size }
+
+test "a form saves every cover that it shows, or saves nothing" with scenarios, test_tabs {
+  set_time_limit(2m)
+  play(() => {
+    (kofi, which) = (stripping(joined("kofi")), each(PieceForm.all))
+    tab = open_piston_form(kofi, which)
+    size = history_size(kofi)
+    tab.type(which.picker, "bat")
+    tab.press("enter")
+    tab.type(which.picker, each("Head gasket", "gask", "Sump"))
+    tab.click(which.button)
+    expect history_size(kofi) == size
+
+    is_chosen = each(false, true)
+    tab.type(which.picker, if is_chosen { "gask" } else { "" })
+    if is_chosen { tab.press("enter") }
+    tab.press("tab")
+    tab.click(which.button)
+    expect kofi.piece("Piston").details.covered_by == if is_chosen { [1, 5] } else { [1] }
   })
 }
