@@ -39,7 +39,7 @@ test "a piece isn't recorded without a cover whose name was typed" with scenario
     tab.type("What had to come off first?", "Head gasket")
     record_by_form(tab, "Piston", "2")
     expect tab.texts(css(".figures dd")) == ["5", "31"]
-    expect tab.is_visible("Choose that piece from the list, or clear what you typed.")
+    expect tab.is_visible("“Head gasket” isn't chosen yet. Choose it from the list, or clear it.")
   })
 }
 

@@ -1,18 +1,20 @@
 // The field for choosing the pieces that had to come off before another.
+import calls
 import text_search
 import widgets/combobox { MultiSelect, Option }
 import ../../src/worksheet { ShownPiece }
 
-// The newest piece is offered first, since it's the likeliest.
+// The newest piece is offered first, since it's the likeliest. `search` is what's typed in the
+// field, which the form passes to `check_all_chosen` before it saves.
 pub view CoverPicker(
   id: HtmlName,
   label: Str,
   name: HtmlName? = none,
   pieces: List<ShownPiece>,
   chosen: List<Int>,
+  edit search: Text,
   on.change: List<Int>,
 ) {
-  var search = ""
   live offered = pieces.reversed().map(piece => option_for(piece))
 
   <div class="cover-picker">
@@ -27,6 +29,13 @@ pub view CoverPicker(
       on.change={on.change(value.filter_map(option => option.value.to_int()))}
     />
   </div>
+}
+
+// A name that's only typed looks filled in, but wouldn't be saved.
+pub fn check_all_chosen(search: Str) {
+  if not search.is_blank() {
+    fail calls.invalid("“{search}” isn't chosen yet. Choose it from the list, or clear it.")
+  }
 }
 
 fn option_for(piece: ShownPiece) -> Option {

@@ -7,12 +7,14 @@ import ./layout { Field, FormButtons }
 
 pub view PieceEditor(car: Worksheet, piece: ShownPiece, on.close) {
   var draft = Draft.of(piece.details)
+  var search = ""
   live is_count_fixed = car.stage is not :teardown and not car.viewer_is_master
 
   <form
     edits={edit @draft}
     key={piece.number}
     on.submit={
+      cover_picker.check_all_chosen(@search)
       await Server.pieces.correct(car.id, piece.number, form)
       on.close()
     }
@@ -36,6 +38,7 @@ pub view PieceEditor(car: Worksheet, piece: ShownPiece, on.close) {
       label="Covered by"
       pieces={car.pieces.filter(other => other.number != piece.number)}
       chosen={@draft.covered_by.value() else []}
+      search={edit @search}
       on.change={@draft.covered_by.set(value)}
     />
     <label>"Its note" <textarea value={edit @draft.note}></textarea></label>

@@ -28,12 +28,14 @@ pub view TakeOffTab(car: Worksheet) {
 
 view RecordForm(car: Worksheet) {
   var covered_by = List<Int>()
+  var search = ""
 
   // The next piece usually goes in the same tray. This doesn't follow the car's newest piece, which
   // may be another apprentice's.
   var last_tray = Text(car.pieces.last()?.details.tray else "")
 
   fn record(details: PieceDetails) {
+    cover_picker.check_all_chosen(@search)
     number = await Server.pieces.record(car.id, details)
     toasts.show("{details.name} is piece {number}.", kind: :success)
     @covered_by = []
@@ -62,6 +64,7 @@ view RecordForm(car: Worksheet) {
       name="covered_by"
       pieces={car.pieces}
       chosen={@covered_by}
+      search={edit @search}
       on.change={@covered_by = value}
     />
     <label>
