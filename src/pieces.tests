@@ -147,6 +147,17 @@ test "an apprentice can't correct his way round an inspection" with scenarios {
   })
 }
 
+test "an apprentice can't swap two names to record covering a marked piece" with scenarios {
+  play(() => {
+    kofi = rebuilding(joined("kofi"))
+    kofi.beside(signed_in("master")).mark("Head gasket")
+    kofi.refit("Head gasket", 0)
+    expect kofi.correct("Cylinder head", it => { it.name = "Battery" }) fails e
+      and e.kind is :forbidden
+    expect kofi.refit("Cylinder head", 10) fails e and e.message.contains("The master has to pass")
+  })
+}
+
 test "a forgotten piece can be put in its place, but not in a loop" with scenarios {
   play(() => {
     kofi = rebuilding(joined("kofi"))
