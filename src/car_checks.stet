@@ -68,15 +68,14 @@ pub fn keeps_record(before: Pieces, after: Pieces) -> Bool {
   })
 }
 
-// A marked piece keeps its name. It stays under all that it was, and so does every piece that
-// covers another, so nothing further out can go on sooner either.
+// A marked piece keeps its name, and stays under all that it was. So does every piece that covers
+// another, so nothing further out can go on sooner either.
 pub fn keeps_inspections_in_the_way(before: Pieces, after: Pieces) -> Bool {
   before.all((number, was) => {
-    is_marked = was.inspection != :not_wanted
     is_a_cover = before.any((_, under) => under.details.covered_by.has(number))
-    now = after.get(number) else return not is_marked and not is_a_cover
-    (keeps_covers(was, now) or not (is_marked or is_a_cover))
-      and (now.details.name == was.details.name or not is_marked)
+    if was.inspection == :not_wanted and not is_a_cover { return true }
+    now = after.get(number) else return false
+    now.details.name == was.details.name and keeps_covers(was, now)
   })
 }
 

@@ -217,7 +217,7 @@ test "no apprentice's correction gets round an inspection" {
   for dodge in [
     marked.with_piece(3, piece => piece.details.covered_by.clear()),
     marked.with_piece(2, piece => piece.details.covered_by.clear()),
-    marked.with_piece(3, piece => { piece.details.name = "Clip" }),
+    marked.with_piece(each(1, 2, 3), piece => { piece.details.name = "Clip" }),
   ] {
     expect rule_against(:apprentice, marked, dodge).contains("gets round")
     expect rule_against(:master, marked, dodge) == ""
