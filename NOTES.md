@@ -51,6 +51,7 @@ all its bolts, and doesn't await inspection.
   be undone. More pieces can still be recorded afterward.
 - During the teardown, an apprentice may delete a piece or take it out from under another, unless
   it's marked or something is recorded under it. Anyone can add to what covers a piece.
+- Only the master renames a piece that's marked or has something recorded under it.
 - A form isn't saved while a cover's name is typed in it but not chosen from the list.
 - A piece can't be deleted while it's on the car or others are recorded under it.
 - A piece can go on with some of its bolts. Its count only goes up, so to lower it, take it off.

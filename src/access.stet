@@ -15,7 +15,7 @@ pub table MasterAction | refusal: Str {
   inspect              | "Only the master can pass a piece or send it back."
   recount              | "The teardown is finished, so only the master can change a bolt count."
   loosen               | "Only the master can take this piece out from under another now."
-  rename               | "The master has marked this piece, so only he can rename it."
+  rename               | "Only the master can rename a piece that's marked or covers another."
   delete               | "Only the master can delete this piece now."
   account_for_bolts    | "Only the master can account for loose bolts."
   close                | "Only the master can close a job or reopen it."
@@ -35,9 +35,7 @@ pub fn permit(tx: Tx, action: MasterAction) {
 pub fn permit_correction(tx: Tx, car: Car, number: Int, corrected: PieceDetails) {
   piece = car.teardown.piece(number)
   if corrected.bolts != piece.details.bolts and car.stage is not :teardown { permit(tx, :recount) }
-  if corrected.name != piece.details.name and piece.inspection != :not_wanted {
-    permit(tx, :rename)
-  }
+  if corrected.name != piece.details.name and is_relied_on(car, number) { permit(tx, :rename) }
 
   keeps_covers = piece.details.covered_by.all(cover => corrected.covered_by.has(cover))
   if not keeps_covers and not is_fresh(car, number) { permit(tx, :loosen) }
@@ -53,9 +51,11 @@ pub fn may_delete(user: User, car: Car, number: Int) -> Bool {
 
 // Whether nothing rests on a piece's record yet, so that an apprentice may take it back.
 fn is_fresh(car: Car, number: Int) -> Bool {
-  car.stage is :teardown
-    and car.teardown.piece(number).inspection is :not_wanted
-    and not car.teardown.covers_something(number)
+  car.stage is :teardown and not is_relied_on(car, number)
+}
+
+fn is_relied_on(car: Car, number: Int) -> Bool {
+  car.teardown.piece(number).inspection != :not_wanted or car.teardown.covers_something(number)
 }
 
 // Everyone who has an account works in the yard, and may see every car. The oldest comes first.

@@ -38,7 +38,7 @@ fn PlainJob.is_for_master(self, action: Action) -> Bool {
     :account_for_oldest | :sign_off | :abandon | :reopen => true
     :record(_) | :finish_teardown | :report(_) => false
     :work(at, _) | :rename(at) if not @plain.slots().has(at) => false
-    :rename(at) => @plain.pieces[at].is_marked
+    :rename(at) => @plain.pieces[at].is_marked or not @plain.under(at).is_empty()
     :work(_, :mark | :call_off | :pass | :send_back) => true
     :work(at, :recount(bolts)) => bolts != @plain.pieces[at].bolts and @stage is not :teardown
     :work(at, :take_from_under(cover)) =>
