@@ -1,6 +1,7 @@
 import test_tabs { css }
 import server/scenarios { TestClient, anonymous, kill, start }
 import ./account { joined }
+import ./helpers { stripping }
 import ./main { play }
 
 pub fn corolla(plate: Str = "GR 4521-09") -> CarDetails {
@@ -61,5 +62,21 @@ test "a teardown can't be finished before anything has come off" with scenarios,
     id = kofi.send(Server.cars.book_in(corolla()))
     expect not kofi.open_tab("/cars/{id}").is_visible("Finish the teardown")
     expect kofi.send(Server.cars.finish_teardown(id)) fails e and e.message.contains("Record the")
+  })
+}
+
+test "a teardown isn't finished with counts that its finisher never saw" with scenarios, test_tabs {
+  play(() => {
+    kofi = stripping(joined("kofi"))
+    ama = kofi.beside(joined("ama"))
+    tab = kofi.open_tab()
+    tab.click("Finish the teardown")
+    ama.correct("Manifold", it => { it.bolts = 3 })
+    tab.click("Yes, it's finished")
+    expect kofi.client.send(Server.cars.in_yard())[0].stage is :teardown
+
+    tab.click("Finish the teardown")
+    tab.click("Yes, it's finished")
+    expect tab.texts(css(".figures dd")) == ["0 of 5", "0 of 21", "0"]
   })
 }

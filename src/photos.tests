@@ -44,3 +44,24 @@ test "a file that isn't a photo is refused, and a deleted piece's photo goes wit
     expect kofi.client.get("/photos/{kofi.car_id}/1").status() == 404
   })
 }
+
+test "a slow upload doesn't erase a photo that was added meanwhile" with scenarios, test_tabs {
+  play(() => {
+    kofi = stripping(joined("kofi"))
+    ama = kofi.beside(joined("ama"))
+    tab = kofi.open_tab()
+    tab.click("Manifold")
+    tab.add_file("a.png", "image/png", tiny_png())
+    tab.set_network(:late_request(5s))
+    tab.drop_files(css(".drop-zone"), ["a.png"])
+    photograph(ama, "Manifold")
+    hers = ama.piece("Manifold").photo_id
+    test_tabs.wait(20s)
+    expect ama.piece("Manifold").photo_id == hers
+    expect tab.has_text(css(".uploads"), "Another photo of Manifold arrived first")
+
+    tab.set_network(:ok)
+    tab.drop_files(css(".drop-zone"), ["a.png"])
+    expect scenarios.becomes_true(20s, () => ama.piece("Manifold").photo_id != hers)
+  })
+}
