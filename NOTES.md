@@ -48,7 +48,8 @@ all its bolts, and doesn't await inspection.
 
 ## Other rules
 - Nothing is refitted until someone finishes the teardown, which needs at least one piece and can't
-  be undone. More pieces can still be recorded afterward.
+  be undone. More pieces can still be recorded afterward. If someone else has just changed the car,
+  the finisher is told so, and has to press again.
 - During the teardown, an apprentice may delete a piece or take it out from under another, unless
   it's marked or something is recorded under it. Anyone can add to what covers a piece.
 - Only the master renames a piece that's marked or has something recorded under it.
@@ -63,7 +64,8 @@ all its bolts, and doesn't await inspection.
 - Trays belong to one car, and their names ignore case. Plates ignore case, spaces, hyphens
   and invisible marks.
 - The master can close a job unfinished. A reopened job is past its teardown.
-- A piece has one photo, which anyone can replace while the job is open.
+- A piece has one photo, which anyone can replace while the job is open. An upload is refused if
+  another photo of that piece arrives first.
 - The history's lines about a car's owner say what was changed, and not to what.
 - Only the master changes people's names, and the history shows the current name.
 - A car has at most 400 pieces and 50 open reports of loose bolts. A piece has at most 99 bolts.

@@ -49,7 +49,7 @@ test "only the master can tell what someone's email address is" with scenarios {
     // The test can't make up an upload by itself.
     car_id = stripping(copy bo).car_id
     for outsider in [copy bo, anonymous()] {
-      _ = outsider.post_call(Server.photos.set(car_id, 1, as_picture(tiny_png())))
+      _ = outsider.post_call(Server.photos.set(car_id, 1, none, as_picture(tiny_png())))
     }
   })
 }
@@ -90,7 +90,7 @@ fn set_up_car(master: Worker, name: Str) {
   owner = Owner { name: "Mrs {name}" }
   _ = master.client.send(Server.owners.update(master.car_id, Edit.of(Owner {}, owner)))
   _ = master.client.send(Server.owners.update(master.car_id, Edit.of(owner, owner)))
-  photograph(master, "Battery")
+  for _ in 0..2 { photograph(master, "Battery") }
   master.mark("Battery")
   master.client.send(Server.inspections.call_off(master.seen("Battery")))
   master.mark("Head gasket")

@@ -1,7 +1,7 @@
 // The cars in the yard, and booking one in.
-import calls { Edit }
+import calls { Edit, Seen }
 import server/backend { Tx, User }
-import ./access
+import ./access { CarRef }
 import ./car { Car, CarDetails, Stage, plate_key }
 import ./progress { Tally }
 import ./state { State }
@@ -51,9 +51,11 @@ export mutation update(
   details
 }
 
-export mutation finish_teardown(edit db: State, edit tx: Tx, id: Text) {
+export mutation finish_teardown(edit db: State, edit tx: Tx, seen: Seen<CarRef>) {
+  id = seen.value.id
   var car = access.car_to_change(db, id)
   if car.stage is not :teardown { return }
+  seen.check_unchanged(access.car_ref(db, id))
   if car.teardown.pieces.is_empty() { fail calls.invalid("Record the pieces that came off first.") }
   car.stage = :reassembly
   db.save(edit tx, id, car, "finished the teardown")

@@ -1,7 +1,8 @@
 import test_tabs { css }
 import server/scenarios { TestClient, anonymous, kill, start }
 import ./account { joined }
-import ./helpers { stripping }
+import ./closing { seen_car }
+import ./helpers { Worker, stripping }
 import ./main { play }
 
 pub fn corolla(plate: Str = "GR 4521-09") -> CarDetails {
@@ -61,7 +62,8 @@ test "a teardown can't be finished before anything has come off" with scenarios,
     kofi = joined("kofi")
     id = kofi.send(Server.cars.book_in(corolla()))
     expect not kofi.open_tab("/cars/{id}").is_visible("Finish the teardown")
-    expect kofi.send(Server.cars.finish_teardown(id)) fails e and e.message.contains("Record the")
+    seen = seen_car(Worker { client: kofi, car_id: id })
+    expect kofi.send(Server.cars.finish_teardown(seen)) fails e and e.message.contains("Record the")
   })
 }
 

@@ -59,7 +59,7 @@ test "if a photo arrives just as the job is closed, only one of them is saved" w
     kofi = rebuilding(joined("kofi"))
     master = signed_in("master")
     closing = Server.closing.abandon(seen_car(kofi))
-    uploading = Server.photos.set(kofi.car_id, 1, as_picture(tiny_png()))
+    uploading = Server.photos.set(kofi.car_id, 1, none, as_picture(tiny_png()))
     simulate(only: [], () => {
       statuses = tasks.map_index(2, i => if i == 0 {
         master.post_call(closing).status()

@@ -4,6 +4,7 @@ import test_tabs { BrowserTab }
 import server/scenarios { TestClient }
 import ./access { PieceRef }
 import ./cars { corolla }
+import ./closing { seen_car }
 import ./piece { PieceDetails }
 import ./worksheet { ShownPiece }
 import ./pieces
@@ -33,7 +34,7 @@ pub fn stripping(client: TestClient, plate: Str = "GR 4521-09") -> Worker {
 // The same car, with its teardown finished.
 pub fn rebuilding(client: TestClient, plate: Str = "GR 4521-09") -> Worker {
   worker = stripping(client, plate)
-  client.send(Server.cars.finish_teardown(worker.car_id))
+  client.send(Server.cars.finish_teardown(seen_car(worker)))
   worker
 }
 

@@ -102,7 +102,7 @@ fn try_hard_calls(kofi: Worker) {
     _ = outsider.post_call(Server.closing.sign_off(seen))
     _ = outsider.post_call(Server.closing.reopen(seen))
     _ = outsider.post_call(Server.loose_bolts.account_for(kofi.car_id, "1", "Spare"))
-    _ = outsider.post_call(Server.photos.set(kofi.car_id, 1, as_picture(tiny_png())))
+    _ = outsider.post_call(Server.photos.set(kofi.car_id, 1, none, as_picture(tiny_png())))
   }
 }
 
@@ -132,7 +132,7 @@ test "nor does it when the car is ready to sign off, or after that" with scenari
     master = Worker { client: office, car_id: office.send(Server.cars.book_in(corolla())) }
     kofi = master.beside(joined("kofi"))
     master.record("Battery", "A", 2, [])
-    office.send(Server.cars.finish_teardown(master.car_id))
+    office.send(Server.cars.finish_teardown(seen_car(master)))
     master.refit("Battery", 2)
     note_owner_secretly(edit worlds, master, kofi)
     try_hard_calls(kofi)

@@ -15,7 +15,8 @@ pub fn as_picture(bytes: List<u8>) -> calls.Upload<12_000_000> {
 }
 
 pub fn photograph(worker: Worker, name: Str, bytes: List<u8> = tiny_png()) {
-  worker.client.send(Server.photos.set(worker.car_id, worker.piece(name).number, as_picture(bytes)))
+  (piece, picture) = (worker.piece(name), as_picture(bytes))
+  worker.client.send(Server.photos.set(worker.car_id, piece.number, piece.photo_id, picture))
 }
 
 test "an apprentice adds a photo, which only people in the yard can fetch"

@@ -99,7 +99,7 @@ fn Yard.call(self, edit db: State, edit tx: Tx, action: Action) {
       piece = shown(sheet, at)
       correct(edit db, edit tx, piece, PieceDetails { ..piece.details, name: "Piece of {@now}" })
     }
-    :finish_teardown => cars.finish_teardown(edit db, edit tx, @car_id)
+    :finish_teardown => cars.finish_teardown(edit db, edit tx, Seen.of(sheet.ref))
     :report(count) => loose_bolts.report(edit db, edit tx, @car_id, count + 1, "Floor")
     :account_for_oldest => {
       id = sheet.loose_bolts.first()?.id else ""

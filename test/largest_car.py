@@ -44,7 +44,7 @@ def strip():
         raise SystemExit("a piece over the limit was recorded")
     except urllib.error.HTTPError as refusal:
         assert b"400 pieces at most" in refusal.read()
-    call("cars/finish_teardown", id=car_id)
+    call("cars/finish_teardown", seen=call("worksheet/of_car", id=car_id)["ref"])
     return car_id
 
 

@@ -59,11 +59,13 @@ view OwnerLine(owner: Owner) {
 }
 
 view FinishTeardown(car: Worksheet) {
+  live decision = calls.deciding_on(car.ref)
+
   fn finish() {
     question = "Is the teardown finished?"
     detail = "Pieces can then go back on, and only the master can change a bolt count."
     if await dialog.confirm(question, detail: detail, accept: "Yes, it's finished") {
-      await Server.cars.finish_teardown(car.id)
+      await Server.cars.finish_teardown(@decision.seen)
     }
   }
 

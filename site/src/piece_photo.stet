@@ -7,12 +7,12 @@ import ../../src/photos
 import ../../src/worksheet { ShownPiece }
 
 // This is outside the view, so that an upload goes on after the dialog is closed.
-action upload(ref: PieceRef, file: File) {
+action upload(ref: PieceRef, replaces: Text?, file: File) {
   overlap if running
 
   _ = await uploads.send(
     file,
-    () => await Server.photos.set(ref.car_id, ref.number, file),
+    () => await Server.photos.set(ref.car_id, ref.number, replaces, file),
     group: upload_group(ref),
   )
 }
@@ -23,7 +23,7 @@ pub view PiecePhoto(piece: ShownPiece, may_change: Bool) {
   live ref = piece.ref
 
   fn choose(files: List<File>) {
-    if files.first() is some(file) { upload(@ref, file) }
+    if files.first() is some(file) { upload(@ref, piece.photo_id, file) }
   }
 
   if piece.photo_id is some(id) {
