@@ -159,6 +159,19 @@ test "only the topmost piece can be taken off again" with scenarios, test_tabs {
   })
 }
 
+test "a piece that comes off again has its bolts counted afresh" with scenarios, test_tabs {
+  play(() => {
+    kofi = rebuilding(joined("kofi"))
+    kofi.refit("Battery", 1)
+    tab = kofi.open_tab()
+    tab.click("Battery")
+    tab.click("All 2 are in")
+    tab.click("Take off again")
+    tab.click("Take it off")
+    expect tab.is_visible("Refit with 2 bolts left over")
+  })
+}
+
 test "a refit from a screen that's behind is refused, with the reason" with scenarios, test_tabs {
   play(() => {
     kofi = rebuilding(joined("kofi"))
