@@ -172,6 +172,38 @@ test "a piece that comes off again has its bolts counted afresh" with scenarios,
   })
 }
 
+// What can happen to a piece that has 2 of its 10 bolts in, once someone has tapped up to the 8th.
+table Meanwhile | counter: Str {
+  noted         | "8 of 10 in"
+  taken_off     | "0 of 10 in"
+  bolt_added    | "3 of 10 in"
+  count_lowered | "2 of 6 in"
+  count_raised  | "2 of 12 in"
+}
+
+test "a count on the screen lasts just while the piece's bolts are as they were"
+    with scenarios, test_tabs {
+  play(() => {
+    master = rebuilding(signed_in("master"))
+    master.refit("Head gasket", 0)
+    master.refit("Cylinder head", 2)
+    tab = master.open_tab()
+    tab.click("Cylinder head")
+    tab.click("Bolt 8")
+    change = each(Meanwhile.all)
+    match change {
+      :noted => master.correct("Cylinder head", it => { it.note = "Skimmed" })
+      :taken_off => master.take_off("Cylinder head")
+      :bolt_added => master.refit("Cylinder head", 3)
+      :count_lowered => master.correct("Cylinder head", it => { it.bolts = 6 })
+      :count_raised => master.correct("Cylinder head", it => { it.bolts = 12 })
+    }
+
+    test_tabs.wait(15s)
+    expect tab.texts(css("output")) == [change.counter]
+  })
+}
+
 test "a refit from a screen that's behind is refused, with the reason" with scenarios, test_tabs {
   play(() => {
     kofi = rebuilding(joined("kofi"))
