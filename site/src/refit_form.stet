@@ -14,6 +14,13 @@ pub view RefitForm(piece: ShownPiece, on.done) {
   live bolts_in = @counted.clamp(@already_in, piece.details.bolts)
   live left_over = piece.details.bolts - @bolts_in
 
+  // A count is of the piece as it stood, so it doesn't outlast taking it off or a recount.
+  task count_afresh {
+    restart on (piece.bolts_in, piece.details.bolts)
+
+    @counted = 0
+  }
+
   <form
     class="work"
     on.submit={
