@@ -110,3 +110,12 @@ test "the master signs a car off, finds it among the closed jobs, and reopens it
     expect tab.texts(css(".car-card .plate")) == ["GR 4521-09", "AS 77-21"]
   })
 }
+
+test "a closed job doesn't send anyone for its trays" with scenarios, test_tabs {
+  play(() => {
+    master = rebuilding(signed_in("master"))
+    master.client.send(Server.closing.abandon(seen_car(master)))
+    tab = master.open_tab()
+    expect not tab.is_visible("Trays to fetch") and not tab.screen().contains("Can go back now")
+  })
+}
