@@ -1,9 +1,9 @@
 import tasks
-import test_tabs { css }
+import test_tabs { css, role }
 import server/scenarios
 import ./account { joined, signed_in }
 import ./cars { corolla }
-import ./helpers { Worker, rebuilding }
+import ./helpers { Worker, rebuilding, stripping }
 import ./main { play }
 import ./photos { as_picture, photograph, tiny_png }
 import ./worksheet
@@ -117,5 +117,26 @@ test "a closed job doesn't send anyone for its trays" with scenarios, test_tabs 
     master.client.send(Server.closing.abandon(seen_car(master)))
     tab = master.open_tab()
     expect not tab.is_visible("Trays to fetch") and not tab.screen().contains("Can go back now")
+  })
+}
+
+test "each view says that a piece can go back now just if its refit is accepted"
+    with scenarios, test_tabs {
+  play(() => {
+    office = signed_in("master")
+    master = if each(true, false) { rebuilding(office) } else { stripping(office) }
+    if each(false, true) { office.send(Server.closing.abandon(seen_car(master))) }
+
+    tab = master.open_tab()
+    tab.click(role(:tab, "Map"))
+    on_map = tab.screen().contains("Can go back now")
+    tab.click(role(:tab, "Put back"))
+    in_list = tab.screen().contains("Can go back now")
+    has_trays = tab.is_visible("Trays to fetch")
+    tab.click("Battery")
+    in_dialog = tab.has_text(role(:dialog), "Can go back now")
+
+    is_accepted = not (master.refit("Battery", 2) fails _)
+    expect [on_map, in_list, has_trays, in_dialog] == [is_accepted; 4]
   })
 }
