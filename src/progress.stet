@@ -6,7 +6,7 @@ import ./teardown { Teardown }
 pub type Status =
   | awaits_part        // It can't go back until a new one arrives.
   | blocked            // It's in its tray, and something that it covers isn't done.
-  | ready              // It's in its tray, and can go on now.
+  | ready              // It's in its tray, and nothing has to go on before it.
   | short_of_bolts     // It's on, and some of its bolts are left over.
   | awaits_inspection  // It's on with all its bolts, for the master to see.
   | done
@@ -42,7 +42,7 @@ spec fn is_right(shown: Status, teardown: Teardown, number: Int) -> Bool {
   }
 }
 
-// The page's "Can go back now" is never wrong, and leaves nothing out.
+// A piece in its tray is ready just if `refit` accepts it. Neither knows the job's stage.
 pub fn ready_means_accepted(edit teardown: Teardown, number: Int) -> Bool fails nothing {
   claim result
 

@@ -1,5 +1,6 @@
 // A drawing of what covers what. The car goes back together from the bottom up.
 import extra/zoomable { Zoomable }
+import ../../src/car { Stage }
 import ../../src/progress { Status }
 import ../../src/worksheet { ShownPiece, Worksheet }
 import ./map_layout { Link, Node, Placed, box_height, box_width }
@@ -32,7 +33,7 @@ pub view MapTab(car: Worksheet) {
     <div class="row">
       for status in Status.all.filter(it => car.pieces.any(piece => piece.status == it))
           key status {
-        <span class="key {status.name}">{words.status(status)}</span>
+        <span class="key {status.name}">{words.status(status, car.stage)}</span>
       }
     </div>
     <Zoomable label="What covers what" class="map" style.max-width="{@width}px">
@@ -40,7 +41,7 @@ pub view MapTab(car: Worksheet) {
         for i, link in @drawing.links key i { <path d={path_of(link)}/> }
         for box in @drawing.boxes {
           piece = car.pieces.first_where(it => it.number == box.number) else continue
-          <PieceBox piece={piece} at={box}/>
+          <PieceBox piece={piece} stage={car.stage} at={box}/>
         }
       </svg>
     </Zoomable>
@@ -54,12 +55,12 @@ fn path_of(link: Link) -> Text {
   "M {from_x} {top} C {from_x} {middle} {to_x} {middle} {to_x} {bottom} v {run}"
 }
 
-view PieceBox(piece: ShownPiece, at: Placed) {
+view PieceBox(piece: ShownPiece, stage: Stage, at: Placed) {
   <g
     class="box {piece.status.name}"
     role="button"
     tabindex="0"
-    aria-label="{piece.details.name}: {words.status(piece.status)}"
+    aria-label="{piece.details.name}: {words.status(piece.status, stage)}"
     on.click={piece_parts.open(piece.ref)}
     on.keydown.enter={piece_parts.open(piece.ref)}
   >

@@ -43,7 +43,7 @@ pub view PieceDialog(car: Worksheet, piece: ShownPiece, on.close) {
 view Overview(car: Worksheet, piece: ShownPiece, on.done) {
   <div class="row">
     <TrayTag name={piece.details.tray}/>
-    <StatusBadge piece={piece}/>
+    <StatusBadge car={car} piece={piece}/>
     <InspectionBadge piece={piece}/>
     <small class="muted end">"Piece {piece.number}"</small>
   </div>
@@ -71,17 +71,17 @@ view Facts(car: Worksheet, piece: ShownPiece) {
         "{piece.details.bolts}"
       }
     </dd>
-    <Neighbors label="Goes on after" pieces={piece_parts.under(car, piece)}/>
-    <Neighbors label="Covered by" pieces={piece_parts.over(car, piece)}/>
+    <Neighbors car={car} label="Goes on after" pieces={piece_parts.under(car, piece)}/>
+    <Neighbors car={car} label="Covered by" pieces={piece_parts.over(car, piece)}/>
   </dl>
 }
 
-view Neighbors(label: Str, pieces: List<ShownPiece>) {
+view Neighbors(car: Worksheet, label: Str, pieces: List<ShownPiece>) {
   if not pieces.is_empty() {
     <dt>{label}</dt>
     <dd>
       for piece in pieces {
-        <p class="row"><span>{piece.details.name}</span> <StatusBadge piece={piece}/></p>
+        <p class="row"><span>{piece.details.name}</span> <StatusBadge car={car} piece={piece}/></p>
       }
     </dd>
   }

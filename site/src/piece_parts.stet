@@ -75,8 +75,8 @@ view StatusIcon(status: Status) {
   }
 }
 
-pub view StatusBadge(piece: ShownPiece) {
-  <span class="badge {words.tone(piece.status)}">{words.status(piece.status)}</span>
+pub view StatusBadge(car: Worksheet, piece: ShownPiece) {
+  <span class="badge {words.tone(piece.status)}">{words.status(piece.status, car.stage)}</span>
 }
 
 pub view InspectionBadge(piece: ShownPiece) {

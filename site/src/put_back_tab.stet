@@ -20,8 +20,8 @@ pub view PutBackTab(car: Worksheet) {
 
 // What can be done now, and what holds up the rest.
 view WorkNow(car: Worksheet) {
-  <TraysToFetch car={car}/>
-  <Group name="ready" title="Can go back now" car={car} status={:ready}>
+  if car.stage is :reassembly { <TraysToFetch car={car}/> }
+  <Group name="ready" title={words.status(:ready, car.stage)} car={car} status={:ready}>
     view detail(piece) { {words.bolts(piece.details.bolts)} }
   </Group>
   <Group name="short" title="Bolts left over" car={car} status={:short_of_bolts}>

@@ -13,13 +13,14 @@ pub fn names(pieces: [ShownPiece]) -> Text {
   locale.list(pieces.map(piece => Text(piece.details.name)))
 }
 
-pub table status(of: Status) -> Str {
-  :awaits_part       => "New part to come"
-  :blocked           => "In its tray"
-  :ready             => "Can go back now"
-  :short_of_bolts    => "Bolts left over"
-  :awaits_inspection => "Waiting for the master"
-  :done              => "Back on"
+pub table status(of: Status, during: Stage) -> Str {
+  :awaits_part | _ => "New part to come"
+  :blocked | _ => "In its tray"
+  :ready | :reassembly => "Can go back now"
+  :ready | _ => "Next in order"
+  :short_of_bolts | _ => "Bolts left over"
+  :awaits_inspection | _ => "Waiting for the master"
+  :done | _ => "Back on"
 }
 
 // The look's class for a status's color.
