@@ -79,6 +79,12 @@ test "a piece is recorded once, whatever the network does" with scenarios, test_
   })
 }
 
+expect tray_of("Top  shelf") == tray_of("Top shelf")
+
+fn tray_of(typed: Tray) -> Text {
+  tidied(PieceDetails { name: "Clip", tray: typed, bolts: 0 }).tray
+}
+
 // ## Corrections
 
 test "an apprentice corrects one piece and deletes another" with scenarios, test_tabs {
