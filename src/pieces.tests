@@ -81,6 +81,11 @@ test "a piece is recorded once, whatever the network does" with scenarios, test_
 
 expect tray_of("Top  shelf") == tray_of("Top shelf")
 
+test "names that look the same are one tray" {
+  (edge, gap) = (each("", " ", "\u{200e}", "\u{200b} "), each(" ", "  ", "\u{a0}", " \u{ad} "))
+  expect tray_of("{edge}{each("é", "É", "e\u{301}")}{gap}1{edge}") == "É 1"
+}
+
 fn tray_of(typed: Tray) -> Text {
   tidied(PieceDetails { name: "Clip", tray: typed, bolts: 0 }).tray
 }
