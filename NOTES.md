@@ -61,8 +61,8 @@ all its bolts, and doesn't await inspection.
 - A piece that's already covered can't be marked until what covers it comes off.
 - If the master changes a passed piece's bolt count, it has to be passed again.
 - Where there's a choice, the order puts back first what came off last.
-- Trays belong to one car, and their names ignore case. Plates ignore case, spaces, hyphens
-  and invisible marks.
+- Trays belong to one car, and their names ignore case, extra spaces and invisible marks. Plates
+  ignore case, spaces, hyphens and invisible marks.
 - The master can close a job unfinished. A reopened job is past its teardown.
 - A piece has one photo, which anyone can replace while the job is open. An upload is refused if
   another photo of that piece arrives first.
