@@ -68,6 +68,8 @@ pub data Tally {
 }
 
 pub fn tally(car: Car) -> Tally {
+  claim succeeds
+
   // The harm: a bolt that belongs on the car isn't in it, and nobody is shown that.
   claim if succeeds { (result.bolts_left_over > 0) == has_bolts_left_over(car) }
 

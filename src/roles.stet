@@ -9,6 +9,9 @@ pub table Role.rank(self) -> Int {
   :master     => 5
 }
 
+// Every rule about the master goes by rank, and would say nothing if an apprentice had his.
+claim Role.apprentice.rank() < Role.master.rank()
+
 pub fn with_rank(rank: Int) -> Role {
   if rank >= Role.master.rank() { :master } else { :apprentice }
 }

@@ -115,6 +115,10 @@ pub fn closes_and_reopens_nothing(before: State, after: State) -> Bool {
   })
 }
 
+pub fn deletes_no_job(before: State, after: State) -> Bool {
+  after.cars.all_changes(before.cars, (_, _, now) => now is not none)
+}
+
 pub fn only_reopens_closed_jobs(before: State, after: State) -> Bool {
   after.cars.all_changes(before.cars, (_, was, now) => {
     closed = was else return true

@@ -81,6 +81,9 @@ pub State is saved_state.Stored {
     )
     proved require closes
 
+    cars_stay = tx.keeps_rule("no job's record is deleted", rules.deletes_no_job(before, after))
+    proved require cars_stay
+
     stays_closed = tx.keeps_rule(
       "all that can happen to a closed job is that it's reopened",
       rules.only_reopens_closed_jobs(before, after),

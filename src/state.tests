@@ -261,6 +261,15 @@ test "only the master closes or reopens a job" {
   expect rule_against(:master, open, closed) == "" and rule_against(:master, closed, open) == ""
 }
 
+test "no job's record is deleted" {
+  broken = broken_rule(:master, stripped_car().with_loose_bolt(), current => {
+    current.cars.remove("car")
+    current.history.insert(("car", "2"), entry_by("kofi"))
+  })
+
+  expect broken.contains("no job's record is deleted")
+}
+
 test "all that can happen to a closed job is that it's reopened" {
   closed = Car { ..stripped_car(), stage: :abandoned }
   expect rule_against(:master, closed, closed.with_bolts_in(2, 10)).contains("a closed job")
