@@ -12,7 +12,25 @@
 - **May apprentices see that a car's owner was changed?** Every change is in the history, but the
   owner is the master's business. Here those lines are shown only to him.
 - **May a job with no pieces be signed off?** Here it may, if the master has deleted them all, or
-  has closed an empty job and reopened it.
+  has closed an empty job and reopened it. His round then says that every piece is on. The
+  alternative is that it can only be closed unfinished.
+- **May two pieces of a car have one name?** Here they may, as four injectors would. So an
+  apprentice can record a second "Cylinder head" with nothing under it, and refit that while the
+  gasket awaits inspection. The first stays in its tray, and the car can't be signed off. The
+  alternative is that pieces added or renamed after the teardown wait for the master.
+- **When is a bolt count fixed?** Here it's when someone finishes the teardown, which may be weeks
+  later. Until then an apprentice can lower any count, even a marked piece's, and only the history
+  shows it. The alternative is that only the master ever lowers one.
+- **Should a job that's closed during its teardown reopen there?** Here it reopens past it, so a
+  mistaken close fixes the counts.
+- **What about a bolt that's found after the sign-off?** Here it can't be reported until the master
+  reopens the job. The alternative is that a report puts a closed job on his round.
+- **Are "GR 4521-09" and "GR.4521/09" one car?** Here they're two, and each can have an open job.
+- **How much disk may photos take?** Here there's no quota, so one account can fill the disk. They
+  also keep whatever the camera wrote in them, such as where they were taken.
+- **Must a half-filled piece form survive?** Here a reload, another tab, or someone's finishing the
+  teardown empties it. What was typed is quoted in a notice, and its covers have to be chosen again.
+  The alternative keeps drafts on phones that are lent round the yard.
 
 ## Rules that must always hold
 One piece *covers* another if it had to come off first. A piece is *done* when it's back on with
