@@ -207,16 +207,19 @@ fn open_piston_form(kofi: Worker, which: PieceForm) -> BrowserTab {
 fn history_size(worker: Worker) -> Int { seen_car(worker).value.history_size }
 
 test "a form saves every cover that it shows, or saves nothing" with scenarios, test_tabs {
-  set_time_limit(2m)
+  set_time_limit(5m)
   play(() => {
     (kofi, which) = (stripping(joined("kofi")), each(PieceForm.all))
     tab = open_piston_form(kofi, which)
     size = history_size(kofi)
     tab.type(which.picker, "bat")
     tab.press("enter")
-    tab.type(which.picker, each("Head gasket", "gask", "Sump"))
-    tab.click(which.button)
-    expect history_size(kofi) == size
+    for typed in ["Head gasket", "gask", "Sump"] {
+      tab.type(which.picker, typed)
+      tab.click(which.button)
+      expect history_size(kofi) == size
+      expect tab.is_visible("“{typed}” isn't chosen yet. Choose it from the list, or clear it.")
+    }
 
     is_chosen = each(false, true)
     tab.type(which.picker, if is_chosen { "gask" } else { "" })
