@@ -14,13 +14,13 @@ pub fn names(pieces: [ShownPiece]) -> Text {
 }
 
 pub table status(of: Status, during: Stage) -> Str {
-  :awaits_part | _ => "New part to come"
-  :blocked | _ => "In its tray"
-  :ready | :reassembly => "Can go back now"
-  :ready | _ => "Next in order"
-  :short_of_bolts | _ => "Bolts left over"
-  :awaits_inspection | _ => "Waiting for the master"
-  :done | _ => "Back on"
+  :awaits_part       | _           => "New part to come"
+  :blocked           | _           => "In its tray"
+  :ready             | :reassembly => "Can go back now"
+  :ready             | _           => "Next in order"
+  :short_of_bolts    | _           => "Bolts left over"
+  :awaits_inspection | _           => "Waiting for the master"
+  :done              | _           => "Back on"
 }
 
 // The look's class for a status's color.
