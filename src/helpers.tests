@@ -1,12 +1,12 @@
 // What the scenes share: a small engine, and short ways to work on it as the page would.
 import calls { Edit, Seen }
-import test_tabs { BrowserTab }
+import test_tabs { BrowserTab, css }
 import server/scenarios { TestClient }
 import ./access { PieceRef }
 import ./cars { corolla }
 import ./closing { seen_car }
 import ./piece { PieceDetails }
-import ./worksheet { ShownPiece }
+import ./worksheet { ShownPiece, Worksheet }
 import ./pieces
 import ./reassembly
 import ./inspections
@@ -34,7 +34,15 @@ pub fn stripping(client: TestClient, plate: Str = "GR 4521-09") -> Worker {
 // The same car, with its teardown finished.
 pub fn rebuilding(client: TestClient, plate: Str = "GR 4521-09") -> Worker {
   worker = stripping(client, plate)
-  client.send(Server.cars.finish_teardown(seen_car(worker)))
+  worker.finish_teardown()
+  worker
+}
+
+// A smaller job, still in its teardown, with just a cylinder head and the gasket under it.
+pub fn head_job(client: TestClient, plate: Str = "GR 4521-09") -> Worker {
+  worker = Worker { client, car_id: client.send(Server.cars.book_in(corolla(plate))) }
+  worker.record("Cylinder head", "F", 10, [])
+  worker.record("Head gasket", "E", 0, [1])
   worker
 }
 
@@ -47,8 +55,12 @@ pub fn Worker.record(self, name: Str, tray: Str, bolts: Int, covered_by: List<In
   _ = @client.send(Server.pieces.record(@car_id, PieceDetails { name, tray, bolts, covered_by }))
 }
 
+pub fn Worker.finish_teardown(self) { @client.send(Server.cars.finish_teardown(seen_car(self))) }
+
+pub fn Worker.sheet(self) -> Worksheet { @client.send(Server.worksheet.of_car(@car_id)) }
+
 pub fn Worker.piece(self, name: Str) -> ShownPiece {
-  pieces = @client.send(Server.worksheet.of_car(@car_id)).pieces
+  pieces = @sheet().pieces
   copy (pieces.first_where(piece => piece.details.name == name) else panic("no such piece"))
 }
 
@@ -78,4 +90,11 @@ pub fn Worker.refit_all_but_battery(self) {
   @refit("Cylinder head", 10)
   @refit("Manifold", 13)
   @refit("Rocker cover", 6)
+}
+
+// What a form says at the field with this label, if it has marked that field as wrong.
+pub fn refusal_at(tab: BrowserTab, label: Str) -> Text? {
+  if tab.attribute(label, "aria-invalid") != "true" { return none }
+  id = try tab.attribute(label, "aria-describedby")
+  tab.texts(css(`[id="` + id + `"]`)).join(" ")
 }

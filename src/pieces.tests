@@ -3,7 +3,7 @@ import server/scenarios
 import ./account { joined, signed_in }
 import ./cars { corolla }
 import ./closing { seen_car }
-import ./helpers { Worker, rebuilding, stripping }
+import ./helpers { Worker, head_job, rebuilding, refusal_at, stripping }
 import ./main { play }
 import ./worksheet
 
@@ -179,6 +179,64 @@ test "a forgotten piece can be put in its place, but not in a loop" with scenari
       expect kofi.correct("Heat shield", it => it.covered_by.push(cover)) fails e
         and e.message.contains("can't be under one that it covers")
     }
+  })
+}
+
+// ## One name for each piece
+
+fn name_is_taken(name: Str, tray: Str) -> Text {
+  "This job already has “{name}”, recorded in tray {tray}. "
+    + "Number pieces that are alike, as in “Injector 1” and “Injector 2”."
+}
+
+test "nobody can record a second head, to refit over an uninspected gasket"
+    with scenarios, test_tabs {
+  play(() => {
+    kofi = head_job(joined("kofi"))
+    master = kofi.beside(signed_in("master"))
+    master.mark("Head gasket")
+    kofi.finish_teardown()
+    kofi.refit("Head gasket", 0)
+    size = history_size(kofi)
+
+    tab = kofi.open_tab()
+    tab.click(test_tabs.role(:tab, "Take off"))
+    tab.type("Tray", "G")
+    tab.type("Note", "Warped")
+    record_by_form(tab, "cylinder  HEAD", "10")
+    expect kofi.sheet().pieces.size == 2
+    expect refusal_at(tab, "Piece") == name_is_taken("Cylinder head", "F")
+    expect tab.value("Piece") == "cylinder  HEAD" and tab.value("Tray") == "G"
+    expect tab.value("Bolts") == "10" and tab.value("Note") == "Warped"
+
+    expect master.record("cylinder  HEAD", "G", 10, []) fails e and e.message.contains("tray F")
+    expect kofi.sheet().pieces.size == 2 and history_size(kofi) == size
+    expect head_job(kofi.client, "AS 77-21").piece("Cylinder head").number == 1
+  })
+}
+
+test "a piece can't take another's name, but can respell its own or reuse a deleted one's"
+    with scenarios, test_tabs {
+  play(() => {
+    kofi = head_job(joined("kofi"))
+    kofi.record("Injector 1", "A", 1, [])
+    kofi.record("Injector 2", "B", 1, [])
+    tab = kofi.open_tab()
+    tab.click("Injector 2")
+    tab.click("Edit")
+    tab.type("Name", "injector 1")
+    tab.click("Save")
+    expect kofi.sheet().pieces[3].details.name == "Injector 2"
+    expect refusal_at(tab, "Name") == name_is_taken("Injector 1", "A")
+    expect tab.value("Name") == "injector 1"
+
+    tab.type("Name", "INJECTOR 2")
+    tab.click("Save")
+    tab.click("Close")
+    kofi.delete("Injector 1")
+    record_by_form(tab, "Injector 1", "1")
+    expect tab.texts(css(".piece-row strong"))
+      == ["Injector 1", "INJECTOR 2", "Head gasket", "Cylinder head"]
   })
 }
 
