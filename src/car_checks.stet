@@ -1,7 +1,7 @@
 // What rules.stet asks of each change to a car. These are worked out from the saved fields, and
 // not by the helpers that the mutations use, so that one slip can't fool both.
 import ./car { Car }
-import ./piece { Inspection, Piece }
+import ./piece { Inspection, Piece, name_key }
 
 pub type Pieces = Map<Int, Piece>
 
@@ -79,6 +79,15 @@ pub fn keeps_inspections_in_the_way(before: Pieces, after: Pieces) -> Bool {
   })
 }
 
+// Every piece has the name that it had, or else one that no other piece has. An earlier release may
+// have saved two with one name.
+pub fn repeats_no_name(before: Pieces, after: Pieces) -> Bool {
+  after.all((number, now) => {
+    if before.get(number) is some(was) and has_same_name(was, now) { return true }
+    after.all((other_number, other) => other_number == number or not has_same_name(other, now))
+  })
+}
+
 pub fn has_nothing_left(car: Car) -> Bool {
   car.loose_bolts.size == 0 and car.teardown.pieces.all((_, piece) => is_finished(piece))
 }
@@ -108,6 +117,11 @@ fn is_newly_covered(under: Piece, before: Pieces, after: Pieces) -> Bool {
 
 fn keeps_covers(was: Piece, now: Piece) -> Bool {
   was.details.covered_by.all(cover => now.details.covered_by.has(cover))
+}
+
+// This is asked of every piece in each change, so it first tries without working out the keys.
+fn has_same_name(a: Piece, b: Piece) -> Bool {
+  a.details.name == b.details.name or name_key(a.details.name) == name_key(b.details.name)
 }
 
 fn is_on(pieces: Pieces, number: Int) -> Bool {

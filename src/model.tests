@@ -24,8 +24,10 @@ pub type Work =
   | take_from_under(Slot)
   | delete
 
-// `bolts_in` is -1 while the piece is in its tray.
+// A number stands for each name, however it's spelled. `bolts_in` is -1 while the piece is in its
+// tray.
 pub data Plain {
+  name: Int,
   bolts: Int,
   over: List<Int>,
   bolts_in: Int = -1,
@@ -59,15 +61,27 @@ fn Model.is_at_or_below(self, low: Int, high: Int) -> Bool {
 // The model is slow, so tests stop recording here. test/largest_car.py has a car of 400 pieces.
 pub fn Model.is_full(self) -> Bool { @pieces.size >= 12 }
 
-// Returns the piece as it would be recorded, under those of the drawn pieces that are there.
+fn Model.has_name(self, name: Int) -> Bool { @slots().any(at => @pieces[at].name == name) }
+
+// Returns the piece as it would be recorded, with the first name that's free, and under those of
+// the drawn pieces that are there.
 pub fn Model.new_piece(self, drawn: Drawn) -> Plain {
-  Plain { bolts: drawn.bolts, over: @slots().filter(i => i < 8 and ((drawn.over >> i) & 1) == 1) }
+  var name = 0
+  while @has_name(name) { name += 1 }
+  over = @slots().filter(i => i < 8 and ((drawn.over >> i) & 1) == 1)
+  Plain { name, bolts: drawn.bolts, over }
 }
 
-// This and `work_on` return whether it's allowed, and do it if so.
+// This, `rename` and `work_on` return whether it's allowed, and do it if so.
 pub fn Model.record(edit self, piece: Plain) -> Bool {
-  if piece.over.any(i => @pieces[i].bolts_in >= 0) { return false }
+  if @has_name(piece.name) or piece.over.any(i => @pieces[i].bolts_in >= 0) { return false }
   @pieces.push(piece)
+  true
+}
+
+pub fn Model.rename(edit self, at: Int, name: Int) -> Bool {
+  if not @slots().has(at) or (name != @pieces[at].name and @has_name(name)) { return false }
+  @pieces[at].name = name
   true
 }
 

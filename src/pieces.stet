@@ -1,9 +1,8 @@
 // Recording pieces as they come off, and correcting the record.
 import calls { Edit, Seen }
-import unicode
 import server/backend { Tx }
 import ./access { PieceRef }
-import ./piece { PieceDetails, Tray }
+import ./piece { PieceDetails, Tray, name_key }
 import ./state { State }
 import ./teardown { Teardown }
 
@@ -86,7 +85,7 @@ export mutation delete(edit db: State, edit tx: Tx, seen: Seen<PieceRef>) {
 
 // Tray "a " is tray "A", and a piece that's chosen twice only covers this one once.
 fn tidied(details: PieceDetails) -> PieceDetails {
-  tray = Tray.of(tray_name(details.tray))
+  tray = Tray.of(name_key(details.tray))
     else fail calls.invalid("Name the tray, in up to 12 characters.", field: "tray")
 
   var covered_by = List<Int>()
@@ -95,14 +94,4 @@ fn tidied(details: PieceDetails) -> PieceDetails {
   }
 
   PieceDetails { ..details, tray, covered_by }
-}
-
-// Names that differ only in case, spacing or marks that can't be seen get one spelling.
-fn tray_name(typed: Str) -> Text {
-  var visible = ""
-  for char in typed.chars {
-    if not unicode.is_default_ignorable(char) { visible.push_char(char) }
-  }
-
-  unicode.nfc(unicode.upper(unicode.words(visible).join(" ")))
 }

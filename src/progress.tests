@@ -10,7 +10,7 @@ pub type Step = work(Slot, Work) | carry_on(Small) | record(Drawn)
 
 pub fn details_of(piece: Plain) -> PieceDetails {
   covered_by = piece.over.map(i => i + 1)
-  PieceDetails { name: "Piece", tray: "A", bolts: piece.bolts, covered_by }
+  PieceDetails { name: "Piece {piece.name}", tray: "A", bolts: piece.bolts, covered_by }
 }
 
 pub fn corrected(was: PieceDetails, work: Work) -> PieceDetails {

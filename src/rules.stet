@@ -62,6 +62,12 @@ pub fn dodges_no_inspection(before: State, after: State) -> Bool {
   })
 }
 
+pub fn repeats_no_name(before: State, after: State) -> Bool {
+  after.cars.all_changes(before.cars, (_, was, now) => {
+    car_checks.repeats_no_name(pieces_of(was), pieces_of(now))
+  })
+}
+
 // A proof can't assume that the old row was right, so this says that a right one stays so.
 pub fn hides_nothing(before: State, after: State) -> Bool {
   after.cars.all_changes(before.cars, (_, was, now) => {

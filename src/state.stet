@@ -150,6 +150,12 @@ pub State is saved_state.Stored {
     )
     proved require no_way_round
 
+    names_differ = tx.keeps_rule(
+      "no piece is given the name of another piece of its job",
+      rules.repeats_no_name(before, after),
+    )
+    proved require names_differ
+
     counts_stay = tx.keeps_rule(
       "after the teardown, only the master changes its counts or loosens its order",
       is_master or rules.keeps_finished_teardowns(before, after),

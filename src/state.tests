@@ -224,6 +224,25 @@ test "no apprentice's correction gets round an inspection" {
   }
 }
 
+test "no piece is given the name of another piece of its job" {
+  (was, name) = (stripped_car(), each("Cover", " cOVER\u{200b}", "Cover 2"))
+  var with_third = copy was
+  with_third.teardown.pieces[3] = Piece { details: details(name, 0) }
+  for now in [with_third, was.with_piece(2, piece => { piece.details.name = name })] {
+    broken = rule_against(:master, was, now)
+    expect if name == "Cover 2" { broken == "" } else { broken.contains("name of another piece") }
+  }
+}
+
+test "two pieces that were saved with one name may keep it, but no third may join them" {
+  twins = stripped_car().with_piece(2, piece => { piece.details.name = "Cover" })
+  respelled = twins.with_piece(2, piece => { piece.details.name = "COVER" })
+  expect rule_against(:master, twins, each(respelled, twins.with_bolts_in(2, 10))) == ""
+  var triplets = copy twins
+  triplets.teardown.pieces[3] = Piece { details: details("Cover", 0) }
+  expect rule_against(:master, twins, triplets).contains("name of another piece")
+}
+
 test "after the teardown, only the master changes its counts or loosens its order" {
   was = stripped_car()
   var without_head = copy was

@@ -8,7 +8,7 @@ import ./cars { corolla }
 import ./closing
 import ./inspections
 import ./loose_bolts
-import ./model { Drawn, Model, Slot, Small, Work }
+import ./model { Drawn, Model, Plain, Slot, Small, Work }
 import ./pieces
 import ./progress { corrected, details_of }
 import ./reassembly
@@ -17,7 +17,8 @@ import ./roles { Role }
 type Action =
   | work(Slot, Work)
   | record(Drawn)
-  | rename(Slot)
+  | record_as(name: Slot)
+  | rename(Slot, name: Slot)
   | finish_teardown
   | report(Small)
   | account_for_oldest
@@ -36,9 +37,9 @@ fn PlainJob.may_take_back(self, at: Int) -> Bool {
 fn PlainJob.is_for_master(self, action: Action) -> Bool {
   match action {
     :account_for_oldest | :sign_off | :abandon | :reopen => true
-    :record(_) | :finish_teardown | :report(_) => false
-    :work(at, _) | :rename(at) if not @plain.slots().has(at) => false
-    :rename(at) => @plain.pieces[at].is_marked or not @plain.under(at).is_empty()
+    :record(_) | :record_as(_) | :finish_teardown | :report(_) => false
+    :work(at, _) | :rename(at, _) if not @plain.slots().has(at) => false
+    :rename(at, _) => @plain.pieces[at].is_marked or not @plain.under(at).is_empty()
     :work(_, :mark | :call_off | :pass | :send_back) => true
     :work(at, :recount(bolts)) => bolts != @plain.pieces[at].bolts and @stage is not :teardown
     :work(at, :take_from_under(cover)) =>
@@ -58,7 +59,8 @@ fn PlainJob.after(self, role: Role, action: Action) -> PlainJob? {
     :work(_, :refit(_) | :refit_fully) if @stage is :teardown => return none
     :work(at, work) => if not job.plain.work_on(at, work) { return none }
     :record(drawn) => if not job.plain.record(@plain.new_piece(drawn)) { return none }
-    :rename(at) => if not @plain.slots().has(at) { return none }
+    :record_as(name) => if not job.plain.record(Plain { name, bolts: 1, over: [] }) { return none }
+    :rename(at, name) => if not job.plain.rename(at, name) { return none }
     :finish_teardown if @stage is :teardown and @plain.slots().is_empty() => return none
     :finish_teardown | :reopen => job.stage = :reassembly
     :report(_) if @loose.size == 50 => return none
@@ -95,9 +97,15 @@ fn Yard.call(self, edit db: State, edit tx: Tx, action: Action) {
     :work(at, work) => call_on_piece(edit db, edit tx, shown(sheet, at), work)
     :record(drawn) =>
       _ = pieces.record(edit db, edit tx, @car_id, details_of(@job.plain.new_piece(drawn)))
-    :rename(at) => {
+    :record_as(name) => {
+      details = PieceDetails { name: " pIECE\u{a0}{name}\u{200e}", tray: "A", bolts: 1 }
+      _ = pieces.record(edit db, edit tx, @car_id, details)
+    }
+    :rename(at, name) => {
+      // Even a piece that keeps its name gets a new spelling of it.
       piece = shown(sheet, at)
-      correct(edit db, edit tx, piece, PieceDetails { ..piece.details, name: "Piece of {@now}" })
+      word = if piece.details.name.starts_with("Piece") { "PIECE " } else { "Piece" }
+      correct(edit db, edit tx, piece, PieceDetails { ..piece.details, name: "{word} {name}" })
     }
     :finish_teardown => cars.finish_teardown(edit db, edit tx, Seen.of(sheet.ref))
     :report(count) => loose_bolts.report(edit db, edit tx, @car_id, count + 1, "Floor")
@@ -189,7 +197,7 @@ test "a job accepts just what the model does, and its worksheet agrees" (
   if is_stripped { yard.act(:apprentice, :finish_teardown) }
   for turn in turns {
     match turn {
-      :by(_, :record(_)) if yard.job.plain.is_full() => continue
+      :by(_, :record(_) | :record_as(_)) if yard.job.plain.is_full() => continue
       :by(role, action) => yard.act(role, action)
       :work(role, at, work) => yard.act(role, :work(at, work))
       :carry_on(count) => for _ in 0..=count {
@@ -215,8 +223,9 @@ fn every_action() -> List<Action> {
 
   var actions: List<Action> = [:finish_teardown, :report(0), :account_for_oldest]
   actions.extend([:sign_off, :abandon, :reopen, :record(Drawn { bolts: 1, over: 0b10 })])
+  actions.extend([:record_as(0), :record_as(3), :record_as(5)])
   for at in 0..=3 {
-    actions.push(:rename(at))
+    actions.extend([:rename(at, 0), :rename(at, 3), :rename(at, 5)])
     for work in works { actions.push(:work(at, work)) }
   }
 
