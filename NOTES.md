@@ -14,10 +14,6 @@
 - **May a job with no pieces be signed off?** Here it may, if the master has deleted them all, or
   has closed an empty job and reopened it. His round then says that every piece is on. The
   alternative is that it can only be closed unfinished.
-- **May two pieces of a car have one name?** Here they may, as four injectors would. So an
-  apprentice can record a second "Cylinder head" with nothing under it, and refit that while the
-  gasket awaits inspection. The first stays in its tray, and the car can't be signed off. The
-  alternative is that pieces added or renamed after the teardown wait for the master.
 - **When is a bolt count fixed?** Here it's when someone finishes the teardown, which may be weeks
   later. Until then an apprentice can lower any count, even a marked piece's, and only the history
   shows it. The alternative is that only the master ever lowers one.
@@ -57,6 +53,7 @@ all its bolts, and doesn't await inspection.
 - Once the teardown is finished, only the master can change a bolt count, loosen the order or
   delete a piece.
 - No apprentice can get round an inspection by correcting or deleting a piece.
+- No change gives a piece the name of another piece of the same job.
 - Only the master can clear a report of loose bolts.
 - A car is signed off only when every piece is done and no bolt is left over.
 - A closed job's record, with its owner and photos, doesn't change until the master reopens it.
@@ -71,6 +68,9 @@ all its bolts, and doesn't await inspection.
 - During the teardown, an apprentice may delete a piece or take it out from under another, unless
   it's marked or something is recorded under it. Anyone can add to what covers a piece.
 - Only the master renames a piece that's marked or has something recorded under it.
+- Pieces' names are compared as trays' names are, and shown as typed. One that's taken is refused at
+  the name, with the other piece's tray and a suggestion to number pieces that are alike.
+- Pieces that were already saved with one name keep it, and can be worked on and corrected.
 - A form isn't saved while a cover's name is typed in it but not chosen from the list.
 - A piece can't be deleted while it's on the car or others are recorded under it.
 - A piece can go on with some of its bolts. Its count only goes up, so to lower it, take it off.

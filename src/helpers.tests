@@ -95,6 +95,5 @@ pub fn Worker.refit_all_but_battery(self) {
 // What a form says at the field with this label, if it has marked that field as wrong.
 pub fn refusal_at(tab: BrowserTab, label: Str) -> Text? {
   if tab.attribute(label, "aria-invalid") != "true" { return none }
-  id = try tab.attribute(label, "aria-describedby")
-  tab.texts(css(`[id="` + id + `"]`)).join(" ")
+  tab.texts(css(".field-error")).join(" ")
 }

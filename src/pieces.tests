@@ -1,3 +1,4 @@
+import tasks
 import test_tabs { BrowserTab, css }
 import server/scenarios
 import ./account { joined, signed_in }
@@ -237,6 +238,28 @@ test "a piece can't take another's name, but can respell its own or reuse a dele
     record_by_form(tab, "Injector 1", "1")
     expect tab.texts(css(".piece-row strong"))
       == ["Injector 1", "INJECTOR 2", "Head gasket", "Cylinder head"]
+  })
+}
+
+test "if two apprentices give a name to two pieces at once, only one of them succeeds"
+    with scenarios {
+  play(() => {
+    (kofi, ama) = (head_job(joined("kofi")), joined("ama"))
+    gasket = kofi.piece("Head gasket").details
+    seal = PieceDetails { ..gasket, name: "Seal" }
+    recording = Server.pieces.record(kofi.car_id, seal)
+    renaming = Server.pieces.correct(kofi.car_id, 2, Edit.of(gasket, seal))
+    simulate(only: [], () => {
+      statuses = tasks.map_index(2, i => if i == 0 {
+        kofi.client.post_call(recording).status()
+      } else {
+        ama.post_call(renaming).status()
+      })
+
+      expect statuses.sorted() == [200, 400]
+      seals = kofi.sheet().pieces.filter(piece => piece.details.name == "Seal")
+      expect seals.size == 1 and seals[0].number == if statuses[0] == 200 { 3 } else { 2 }
+    })
   })
 }
 

@@ -2,6 +2,7 @@
 import server/backend { Tx }
 import ./access
 import ./car { Car, CarDetails }
+import ./car_checks
 import ./cars
 import ./piece { BoltCount, Inspection, Note, Piece, PieceDetails, PieceName, Tray }
 import ./state { State }
@@ -37,6 +38,7 @@ fn stripped_engine() -> Teardown {
     }
   }
 
+  if not car_checks.repeats_no_name(Map(), pieces) { panic("each part has a name of its own") }
   Teardown { last_number: pieces.size, pieces }
 }
 

@@ -2,7 +2,7 @@
 // asking, which is up to access.stet.
 import calls
 import ./order
-import ./piece { BoltCount, Piece, PieceDetails, Remark }
+import ./piece { BoltCount, Piece, PieceDetails, Remark, name_key }
 
 // A whole engine has about a third as many. The limit keeps a car's row small.
 const max_pieces = 400
@@ -38,6 +38,7 @@ pub fn Teardown.record(edit self, details: PieceDetails) -> Int {
     fail calls.invalid("A car can have {max_pieces} pieces at most. Record small ones together.")
   }
 
+  @check_name_is_free(details.name)
   @check_covers_exist(details)
   number = @last_number + 1
   if @pieces.has(number) { panic("a number is never used again") }
@@ -48,6 +49,7 @@ pub fn Teardown.record(edit self, details: PieceDetails) -> Int {
 
 pub fn Teardown.correct(edit self, number: Int, details: PieceDetails) {
   var piece = @piece(number)
+  if name_key(details.name) != name_key(piece.details.name) { @check_name_is_free(details.name) }
   @check_covers_exist(details)
   if piece.bolts_in is some(count) and count > details.bolts {
     fail calls.invalid(
@@ -77,6 +79,22 @@ pub fn Teardown.delete(edit self, number: Int) {
   }
 
   @pieces.swap_remove(number)
+}
+
+fn Teardown.check_name_is_free(self, name: Str) {
+  claim succeeds == every _, other in @pieces { name_key(other.details.name) != name_key(name) }
+
+  key = name_key(name)
+  for _, other in @pieces {
+    if name_key(other.details.name) == key {
+      fail calls.invalid(why_name_is_taken(other.details), field: "name")
+    }
+  }
+}
+
+fn why_name_is_taken(other: PieceDetails) -> Text {
+  "This job already has “{other.name}”, recorded in tray {other.tray}. "
+    + "Number pieces that are alike, as in “Injector 1” and “Injector 2”."
 }
 
 fn Teardown.check_covers_exist(self, details: PieceDetails) {

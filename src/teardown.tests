@@ -11,6 +11,6 @@ test "a piece can only be under pieces that have been recorded" {
 
 test "a car's record has a limit" {
   var engine = Teardown {}
-  for _ in 0..400 { _ = engine.record(details("Clip", 0)) }
+  for number in 1..=400 { _ = engine.record(details("Clip {number}", 0)) }
   expect engine.record(details("Clip", 0)) fails e and e.message.contains("400 pieces at most")
 }
