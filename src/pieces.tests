@@ -147,6 +147,39 @@ test "only the master can make a leftover bolt go by changing the count" with sc
   })
 }
 
+fn recount(worker: Worker, name: Str, bolts: Int) {
+  worker.correct(name, it => { it.bolts = bolts })
+}
+
+test "during the teardown, only the master lowers the count of a marked or covering piece"
+    with scenarios, test_tabs {
+  play(() => {
+    kofi = head_job(joined("kofi"))
+    master = kofi.beside(signed_in("master"))
+    tab = kofi.open_tab()
+    tab.click("Cylinder head")
+    tab.click("Edit")
+    tab.type("Its bolts", "9")
+    tab.click("Save")
+    expect kofi.piece("Cylinder head").details.bolts == 10
+    expect tab.is_visible(
+      "Only the master can lower the bolt count of a piece that's marked or covers another."
+    )
+
+    tab.type("Its bolts", "11")
+    tab.click("Save")
+    expect kofi.piece("Cylinder head").details.bolts == 11
+    expect recount(kofi, "Cylinder head", 10) fails e and e.kind is :forbidden
+    recount(master, "Cylinder head", 10)
+
+    kofi.record("Sump", "S", 14, [])
+    recount(kofi, "Sump", 13)
+    master.mark("Sump")
+    expect recount(kofi, "Sump", 12) fails e and e.kind is :forbidden
+    expect kofi.sheet().pieces.map(piece => Int(piece.details.bolts)) == [10, 0, 13]
+  })
+}
+
 test "an apprentice can't correct his way round an inspection" with scenarios {
   play(() => {
     kofi = stripping(joined("kofi"))
