@@ -72,10 +72,17 @@ pub fn keeps_record(before: Pieces, after: Pieces) -> Bool {
 // another, so nothing further out can go on sooner either.
 pub fn keeps_inspections_in_the_way(before: Pieces, after: Pieces) -> Bool {
   before.all((number, was) => {
-    is_a_cover = before.any((_, under) => under.details.covered_by.has(number))
-    if was.inspection == :not_wanted and not is_a_cover { return true }
+    if not is_marked_or_a_cover(before, number) { return true }
     now = after.get(number) else return false
     now.details.name == was.details.name and keeps_covers(was, now)
+  })
+}
+
+// Every piece that was marked or covered another is still there, with at least as many bolts.
+pub fn keeps_bolts_relied_on(before: Pieces, after: Pieces) -> Bool {
+  before.all((number, was) => {
+    (after.get(number) is some(now) and now.details.bolts >= was.details.bolts)
+      or not is_marked_or_a_cover(before, number)
   })
 }
 
@@ -113,6 +120,11 @@ pub fn hides_nothing_unfinished(pieces: Pieces) -> Bool {
 
 fn is_newly_covered(under: Piece, before: Pieces, after: Pieces) -> Bool {
   under.details.covered_by.any(cover => is_on(after, cover) and not is_on(before, cover))
+}
+
+fn is_marked_or_a_cover(pieces: Pieces, number: Int) -> Bool {
+  inspection_of(pieces, number) != :not_wanted
+    or pieces.any((_, under) => under.details.covered_by.has(number))
 }
 
 fn keeps_covers(was: Piece, now: Piece) -> Bool {

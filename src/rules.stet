@@ -93,6 +93,12 @@ pub fn keeps_finished_teardowns(before: State, after: State) -> Bool {
   })
 }
 
+pub fn keeps_bolts_relied_on(before: State, after: State) -> Bool {
+  after.cars.all_changes(before.cars, (_, was, now) => {
+    car_checks.keeps_bolts_relied_on(pieces_of(was), pieces_of(now))
+  })
+}
+
 pub fn keeps_what_is_on(before: State, after: State) -> Bool {
   after.cars.all_changes(before.cars, (_, was, now) => {
     car_checks.keeps_what_is_on(pieces_of(was), pieces_of(now))

@@ -162,6 +162,12 @@ pub State is saved_state.Stored {
     )
     proved require counts_stay
 
+    bolts_stay = tx.keeps_rule(
+      "only the master lowers the bolt count of a piece that's marked or covers another",
+      is_master or rules.keeps_bolts_relied_on(before, after),
+    )
+    proved require bolts_stay
+
     reports_stay = tx.keeps_rule(
       "only the master can clear a report of loose bolts",
       is_master or rules.keeps_loose_bolts(before, after),

@@ -257,6 +257,16 @@ test "after the teardown, only the master changes its counts or loosens its orde
   }
 }
 
+test "only the master lowers the bolt count of a piece that's marked or covers another" {
+  (number, inspection, step) = (each(1, 2), each(Inspection.not_wanted, :awaited), each(-1, 1))
+  was = Car { ..stripped_car().with_inspection(number, inspection), stage: :teardown }
+  now = was.with_piece(number, piece => { piece.details.bolts += step })
+  expect rule_against(:master, was, now) == ""
+  broken = rule_against(:apprentice, was, now)
+  is_fair = step == 1 or (number == 2 and inspection == :not_wanted)
+  expect if is_fair { broken == "" } else { broken.contains("only the master lowers") }
+}
+
 test "there's an order in which every piece can go back" {
   looped = stripped_car().with_piece(1, piece => piece.details.covered_by.push(each(1, 2)))
   expect rule_against(:master, stripped_car(), looped).contains("there's an order")

@@ -41,6 +41,7 @@ fn PlainJob.is_for_master(self, action: Action) -> Bool {
     :work(at, _) | :rename(at, _) if not @plain.slots().has(at) => false
     :rename(at, _) => @plain.pieces[at].is_marked or not @plain.under(at).is_empty()
     :work(_, :mark | :call_off | :pass | :send_back) => true
+    :work(at, :recount(bolts)) if bolts < @plain.pieces[at].bolts => not @may_take_back(at)
     :work(at, :recount(bolts)) => bolts != @plain.pieces[at].bolts and @stage is not :teardown
     :work(at, :take_from_under(cover)) =>
       @plain.pieces[at].over.has(cover) and not @may_take_back(at)
