@@ -14,9 +14,6 @@
 - **May a job with no pieces be signed off?** Here it may, if the master has deleted them all, or
   has closed an empty job and reopened it. His round then says that every piece is on. The
   alternative is that it can only be closed unfinished.
-- **When is a bolt count fixed?** Here it's when someone finishes the teardown, which may be weeks
-  later. Until then an apprentice can lower any count, even a marked piece's, and only the history
-  shows it. The alternative is that only the master ever lowers one.
 - **Should a job that's closed during its teardown reopen there?** Here it reopens past it, so a
   mistaken close fixes the counts.
 - **What about a bolt that's found after the sign-off?** Here it can't be reported until the master
@@ -52,6 +49,7 @@ all its bolts, and doesn't await inspection.
 **Keeping the record honest**
 - Once the teardown is finished, only the master can change a bolt count, loosen the order or
   delete a piece.
+- No apprentice lowers the bolt count of a piece that's marked or covers another.
 - No apprentice can get round an inspection by correcting or deleting a piece.
 - No change gives a piece the name of another piece of the same job.
 - Only the master can clear a report of loose bolts.
@@ -67,6 +65,8 @@ all its bolts, and doesn't await inspection.
   the finisher is told so, and has to press again.
 - During the teardown, an apprentice may delete a piece or take it out from under another, unless
   it's marked or something is recorded under it. Anyone can add to what covers a piece.
+- During the teardown, anyone may raise a bolt count, or lower that of a piece that isn't marked and
+  has nothing recorded under it.
 - Only the master renames a piece that's marked or has something recorded under it.
 - Pieces' names are compared as trays' names are, and shown as typed. One that's taken is refused at
   the name, with the other piece's tray and a suggestion to number pieces that are alike.

@@ -14,6 +14,7 @@ pub table MasterAction | refusal: Str {
   mark                 | "Only the master chooses which pieces he inspects."
   inspect              | "Only the master can pass a piece or send it back."
   recount              | "The teardown is finished, so only the master can change a bolt count."
+  lower_count          | "Only the master can lower the count of a marked or covering piece."
   loosen               | "Only the master can take this piece out from under another now."
   rename               | "Only the master can rename a piece that's marked or covers another."
   delete               | "Only the master can delete this piece now."
@@ -35,6 +36,10 @@ pub fn permit(tx: Tx, action: MasterAction) {
 pub fn permit_correction(tx: Tx, car: Car, number: Int, corrected: PieceDetails) {
   piece = car.teardown.piece(number)
   if corrected.bolts != piece.details.bolts and car.stage is not :teardown { permit(tx, :recount) }
+  if corrected.bolts < piece.details.bolts and is_relied_on(car, number) {
+    permit(tx, :lower_count)
+  }
+
   if corrected.name != piece.details.name and is_relied_on(car, number) { permit(tx, :rename) }
 
   keeps_covers = piece.details.covered_by.all(cover => corrected.covered_by.has(cover))

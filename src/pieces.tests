@@ -162,9 +162,7 @@ test "during the teardown, only the master lowers the count of a marked or cover
     tab.type("Its bolts", "9")
     tab.click("Save")
     expect kofi.piece("Cylinder head").details.bolts == 10
-    expect tab.is_visible(
-      "Only the master can lower the bolt count of a piece that's marked or covers another."
-    )
+    expect tab.is_visible("Only the master can lower the count of a marked or covering piece.")
 
     tab.type("Its bolts", "11")
     tab.click("Save")
