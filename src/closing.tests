@@ -1,9 +1,9 @@
 import tasks
 import test_tabs { css, role }
-import server/scenarios
+import server/scenarios { kill, start }
 import ./account { joined, signed_in }
 import ./cars { corolla }
-import ./helpers { Worker, rebuilding, stripping }
+import ./helpers { Worker, head_job, rebuilding, stripping }
 import ./main { play }
 import ./photos { as_picture, photograph, tiny_png }
 import ./worksheet
@@ -82,6 +82,30 @@ test "a late close doesn't end a job that has been reopened" with scenarios {
     master.client.send(late)
     master.client.send(Server.closing.reopen(seen_car(master)))
     expect master.client.send(late) fails e and e.code == "changed_elsewhere"
+  })
+}
+
+fn close_restart_and_reopen(master: Worker) {
+  master.client.send(Server.closing.abandon(seen_car(master)))
+  kill()
+  start([])
+  master.client.send(Server.closing.reopen(seen_car(master)))
+}
+
+test "a job reopens at the stage at which it was last closed" with scenarios {
+  play(() => {
+    kofi = head_job(joined("kofi"))
+    master = kofi.beside(signed_in("master"))
+    close_restart_and_reopen(master)
+    expect kofi.sheet().stage == :teardown
+    expect kofi.refit("Head gasket", 0) fails e and e.message.contains("Finish the teardown")
+    kofi.correct("Cylinder head", it => { it.bolts = 11 })
+
+    kofi.finish_teardown()
+    close_restart_and_reopen(master)
+    expect kofi.sheet().stage == :reassembly
+    kofi.refit("Head gasket", 0)
+    expect kofi.correct("Cylinder head", it => { it.bolts = 12 }) fails e and e.kind is :forbidden
   })
 }
 
