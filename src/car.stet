@@ -39,6 +39,9 @@ pub data Car {
   teardown: Teardown = Teardown {},
   loose_bolts: List<LooseBolts> = [],
   closed_at: Moment? = none,
+
+  // Where a closed job reopens. It's false for any that was closed before this was recorded.
+  was_closed_in_teardown: Bool = false,
 }
 
 pub fn Car.is_closed(self) -> Bool { @stage is :signed_off | :abandoned }

@@ -101,6 +101,10 @@ pub fn has_nothing_left(car: Car) -> Bool {
 
 pub fn is_open(car: Car) -> Bool { car.stage == :teardown or car.stage == :reassembly }
 
+pub fn is_past_teardown(car: Car) -> Bool {
+  if is_open(car) { car.stage == :reassembly } else { not car.was_closed_in_teardown }
+}
+
 // `order` has every piece, and has each before all that cover it.
 pub fn is_workable(pieces: Pieces, order: [Int]) -> Bool {
   var turns = Map<Int, Int>()

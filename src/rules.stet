@@ -29,12 +29,14 @@ pub fn refits_only_after_teardown(before: State, after: State) -> Bool {
   })
 }
 
-// Closing a job unfinished needs no pieces, and a job that's reopened is past its teardown.
 pub fn finishes_teardowns_once(before: State, after: State) -> Bool {
   after.cars.all_changes(before.cars, (_, was, now) => {
-    stage = was?.stage else :teardown
-    if stage != :teardown { return now?.stage != :teardown }
-    now?.stage == :teardown or now?.stage == :abandoned or pieces_of(now).size > 0
+    car = now else return true
+    if was is some(earlier) and car_checks.is_past_teardown(earlier) {
+      return car_checks.is_past_teardown(car)
+    }
+
+    not car_checks.is_past_teardown(car) or car.teardown.pieces.size > 0
   })
 }
 
@@ -134,7 +136,18 @@ pub fn deletes_no_job(before: State, after: State) -> Bool {
 pub fn only_reopens_closed_jobs(before: State, after: State) -> Bool {
   after.cars.all_changes(before.cars, (_, was, now) => {
     closed = was else return true
-    car_checks.is_open(closed) or now == Car { ..closed, stage: :reassembly, closed_at: none }
+    if car_checks.is_open(closed) { return true }
+    now is some(car)
+      and car_checks.is_open(car)
+      and car == Car { ..closed, stage: car.stage, closed_at: none, was_closed_in_teardown: false }
+  })
+}
+
+pub fn closing_and_reopening_leave_teardown(before: State, after: State) -> Bool {
+  after.cars.all_changes(before.cars, (_, was, now) => {
+    (some(earlier), some(car)) = (was, now) else return true
+    (car_checks.is_open(earlier) and car_checks.is_open(car))
+      or car_checks.is_past_teardown(earlier) == car_checks.is_past_teardown(car)
   })
 }
 

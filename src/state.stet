@@ -120,6 +120,12 @@ pub State is saved_state.Stored {
     )
     proved require finishes
 
+    stage_stays = tx.keeps_rule(
+      "closing or reopening a job neither finishes its teardown nor undoes a finished one",
+      rules.closing_and_reopening_leave_teardown(before, after),
+    )
+    proved require stage_stays
+
     has_parts = tx.keeps_rule(
       "a piece that needs a new part can't be refitted",
       rules.waits_for_parts(before, after),

@@ -136,9 +136,20 @@ test "finishing a teardown takes a piece, and can't be undone" {
   expect rule_against(each(:apprentice, :master), stripped_car(), stripping).contains("be undone")
 
   empty = Car { details: corolla(), booked_at: Moment.epoch() }
-  expect rule_against(:master, empty, Car { ..empty, stage: :abandoned }) == ""
+  closed = Car { ..empty, stage: :abandoned, was_closed_in_teardown: true }
+  expect rule_against(:master, empty, closed) == ""
   expect rule_against(:master, empty, Car { ..empty, stage: each(:reassembly, :signed_off) })
     .contains("takes a piece")
+}
+
+test "closing or reopening a job neither finishes its teardown nor undoes a finished one" {
+  (stage, was_closed_in_teardown) = (each(Stage.teardown, :reassembly), each(false, true))
+  open = Car { ..stripped_car(), stage }
+  closed = Car { ..open, stage: :abandoned, was_closed_in_teardown }
+  is_fair = was_closed_in_teardown == (stage == :teardown)
+  for broken in [rule_against(:master, open, closed), rule_against(:master, closed, open)] {
+    expect if is_fair { broken == "" } else { broken.contains("teardown") }
+  }
 }
 
 test "a piece that needs a new part can't be refitted" {
@@ -302,6 +313,8 @@ test "no job's record is deleted" {
 test "all that can happen to a closed job is that it's reopened" {
   closed = Car { ..stripped_car(), stage: :abandoned }
   expect rule_against(:master, closed, closed.with_bolts_in(2, 10)).contains("a closed job")
+  reopened_with_bolt = stripped_car().with_loose_bolt()
+  expect rule_against(:master, closed, reopened_with_bolt).contains("a closed job")
 }
 
 // Each way to change the parts of a job's record that are outside its car's row.

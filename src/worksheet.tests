@@ -28,7 +28,12 @@ type Action =
 
 // ## The model
 
-data PlainJob { stage: Stage = :teardown, plain: Model = Model {}, loose: List<Int> = [] }
+data PlainJob {
+  stage: Stage = :teardown,
+  is_stripped: Bool = false,  // whether anyone has finished the teardown
+  plain: Model = Model {},
+  loose: List<Int> = [],
+}
 
 fn PlainJob.may_take_back(self, at: Int) -> Bool {
   @stage is :teardown and not @plain.pieces[at].is_marked and @plain.under(at).is_empty()
@@ -63,7 +68,8 @@ fn PlainJob.after(self, role: Role, action: Action) -> PlainJob? {
     :record_as(name) => if not job.plain.record(Plain { name, bolts: 1, over: [] }) { return none }
     :rename(at, name) => if not job.plain.rename(at, name) { return none }
     :finish_teardown if @stage is :teardown and @plain.slots().is_empty() => return none
-    :finish_teardown | :reopen => job.stage = :reassembly
+    :finish_teardown => job = PlainJob { ..job, stage: :reassembly, is_stripped: true }
+    :reopen => job.stage = if @is_stripped { :reassembly } else { :teardown }
     :report(_) if @loose.size == 50 => return none
     :report(count) => job.loose.push(count + 1)
     :account_for_oldest if @loose.is_empty() => return none
@@ -242,6 +248,8 @@ test "at each point of a whole job, each action is accepted just if the model ac
     :record(Drawn { bolts: 0, over: 0b1 }),
     :work(2, :mark),
     :work(2, :await_part(true)),
+    :abandon,
+    :reopen,
     :finish_teardown,
     :work(2, :await_part(false)),
     :work(2, :refit(1)),
