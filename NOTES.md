@@ -14,8 +14,6 @@
 - **May a job with no pieces be signed off?** Here it may, if the master has deleted them all, or
   has closed an empty job and reopened it. His round then says that every piece is on. The
   alternative is that it can only be closed unfinished.
-- **Should a job that's closed during its teardown reopen there?** Here it reopens past it, so a
-  mistaken close fixes the counts.
 - **What about a bolt that's found after the sign-off?** Here it can't be reported until the master
   reopens the job. The alternative is that a report puts a closed job on his round.
 - **Are "GR 4521-09" and "GR.4521/09" one car?** Here they're two, and each can have an open job.
@@ -55,6 +53,7 @@ all its bolts, and doesn't await inspection.
 - Only the master can clear a report of loose bolts.
 - A car is signed off only when every piece is done and no bolt is left over.
 - A closed job's record, with its owner and photos, doesn't change until the master reopens it.
+- Closing a job and reopening it neither finishes its teardown nor undoes a finished one.
 - Every change to a car is in its history, under the name of whoever made it, and the history is
   never rewritten.
 - A car has one open job at a time.
@@ -81,7 +80,8 @@ all its bolts, and doesn't await inspection.
 - Where there's a choice, the order puts back first what came off last.
 - Trays belong to one car, and their names ignore case, extra spaces and invisible marks. Plates
   ignore case, spaces, hyphens and invisible marks.
-- The master can close a job unfinished. A reopened job is past its teardown.
+- The master can close a job unfinished. A job reopens at the stage at which it was last closed. One
+  that was closed before the app recorded that stage reopens at reassembly.
 - A piece has one photo, which anyone can replace while the job is open. An upload is refused if
   another photo of that piece arrives first.
 - The history's lines about a car's owner say what was changed, and not to what.

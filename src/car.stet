@@ -46,6 +46,15 @@ pub data Car {
 
 pub fn Car.is_closed(self) -> Bool { @stage is :signed_off | :abandoned }
 
+pub fn Car.closed(self, outcome: Stage, at: Moment) -> Car {
+  Car { ..self, stage: outcome, closed_at: some(at), was_closed_in_teardown: @stage is :teardown }
+}
+
+pub fn Car.reopened(self) -> Car {
+  stage: Stage = if @was_closed_in_teardown { :teardown } else { :reassembly }
+  Car { ..self, stage, closed_at: none, was_closed_in_teardown: false }
+}
+
 // "GR 4521-09" and "gr452109" are the same plate. One that's pasted from a message may have other
 // kinds of space or hyphen, or marks that can't be seen.
 pub fn plate_key(plate: Str) -> Text {

@@ -14,14 +14,13 @@ export mutation sign_off(edit db: State, edit tx: Tx, seen: Seen<CarRef>) {
     fail calls.invalid("Every piece has to be back on and passed, with no bolt left over.")
   }
 
-  closed = Car { ..car, stage: :signed_off, closed_at: some(tx.now) }
-  db.save(edit tx, seen.value.id, closed, "signed the car off")
+  db.save(edit tx, seen.value.id, car.closed(:signed_off, tx.now), "signed the car off")
 }
 
 // For a car that leaves in pieces, or that was booked in by mistake.
 export mutation abandon(edit db: State, edit tx: Tx, seen: Seen<CarRef>) {
-  closed = Car { ..car_to_close(db, tx, seen), stage: :abandoned, closed_at: some(tx.now) }
-  db.save(edit tx, seen.value.id, closed, "closed the job unfinished")
+  car = car_to_close(db, tx, seen)
+  db.save(edit tx, seen.value.id, car.closed(:abandoned, tx.now), "closed the job unfinished")
 }
 
 fn car_to_close(db: State, tx: Tx, seen: Seen<CarRef>) -> Car {
@@ -36,7 +35,7 @@ export mutation reopen(edit db: State, edit tx: Tx, seen: Seen<CarRef>) {
   car = access.car_to_reopen(db, tx, id)
   seen.check_unchanged(access.car_ref(db, id))
   cars.check_plate_is_free(db, id, car.details.plate)
-  db.save(edit tx, id, Car { ..car, stage: :reassembly, closed_at: none }, "reopened the job")
+  db.save(edit tx, id, car.reopened(), "reopened the job")
 }
 
 pub data ClosedJob {
