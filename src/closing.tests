@@ -36,6 +36,29 @@ test "only the master signs off, and only once all is on, bolted, passed and acc
   })
 }
 
+test "a job with no pieces isn't ready to sign off, and is closed unfinished"
+    with scenarios, test_tabs {
+  play(() => {
+    kofi = head_job(joined("kofi"))
+    master = kofi.beside(signed_in("master"))
+    kofi.finish_teardown()
+    master.delete("Head gasket")
+    master.delete("Cylinder head")
+    expect sign_off_as(master) fails e and e.message.contains("Close the job unfinished")
+
+    tab = master.open_tab()
+    expect tab.is_visible("Nothing to put back") and not tab.is_visible("Sign off")
+    tab.visit("/")
+    expect tab.count(css(".car-card")) == 1 and tab.count(css(".car-card .badge")) == 0
+    tab.visit("/round")
+    expect tab.is_visible("Nothing needs you") and tab.count(css("nav .badge")) == 0
+    expect tab.texts(css(".figures dd")) == ["0", "0", "0"]
+
+    master.client.send(Server.closing.abandon(seen_car(master)))
+    expect master.sheet().stage == :abandoned
+  })
+}
+
 test "a closed job can't be changed, and frees its plate" with scenarios {
   play(() => {
     kofi = rebuilding(joined("kofi"))
