@@ -179,4 +179,6 @@ pub fn Model.tally(self, loose_bolts: Int) -> Tally {
   }
 }
 
-pub fn Model.is_whole(self) -> Bool { @slots().all(at => @pieces[at].may_be_covered()) }
+pub fn Model.is_whole(self) -> Bool {
+  not @slots().is_empty() and @slots().all(at => @pieces[at].may_be_covered())
+}

@@ -120,5 +120,5 @@ test "whatever has been done, following the order finishes the car" (
     if status(engine, number) is :awaits_inspection { engine.pass(number) }
   }
 
-  expect is_ready_to_sign_off(as_car(engine))
+  expect is_ready_to_sign_off(as_car(engine)) == (engine.pieces.size > 0)
 }

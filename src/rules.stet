@@ -123,6 +123,13 @@ pub fn signs_off_only_whole_cars(before: State, after: State) -> Bool {
   })
 }
 
+// An earlier release may have signed off an empty job, so this can't be an invariant.
+pub fn signs_off_no_empty_job(before: State, after: State) -> Bool {
+  after.cars.all_changes(before.cars, (_, was, now) => {
+    now?.stage != :signed_off or was?.stage == :signed_off or pieces_of(now).size > 0
+  })
+}
+
 pub fn closes_and_reopens_nothing(before: State, after: State) -> Bool {
   after.cars.all_changes(before.cars, (_, was, now) => {
     now is some(car) and car_checks.is_open(car) and car_checks.is_open(was else car)

@@ -126,6 +126,12 @@ pub State is saved_state.Stored {
     )
     proved require stage_stays
 
+    has_pieces = tx.keeps_rule(
+      "a job with no pieces isn't signed off",
+      rules.signs_off_no_empty_job(before, after),
+    )
+    proved require has_pieces
+
     has_parts = tx.keeps_rule(
       "a piece that needs a new part can't be refitted",
       rules.waits_for_parts(before, after),

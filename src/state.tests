@@ -383,6 +383,13 @@ test "a signed-off car has every piece done, and no bolt left over" {
   }
 }
 
+test "a job with no pieces isn't signed off" {
+  empty = Car { details: corolla(), booked_at: Moment.epoch(), stage: each(:teardown, :reassembly) }
+  expect rule_against(:master, empty, empty.closed(:abandoned, Moment.epoch())) == ""
+  expect rule_against(:master, empty, empty.closed(:signed_off, Moment.epoch()))
+    .contains("no pieces")
+}
+
 test "only the master notes who owns a car" {
   side_edit = each(SideEdit.replace_owner, :remove_owner)
   expect is_allowed(:master, current => make_recorded_side_edit(edit current, side_edit))

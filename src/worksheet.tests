@@ -266,8 +266,24 @@ test "at each point of a whole job, each action is accepted just if the model ac
     :sign_off,
   ]
 
+  try_each_action_after(whole_job[..each(0..=whole_job.size)])
+}
+
+test "so it is at each point of a job whose only piece is deleted" {
+  emptied_job: List<Action> = [
+    :record(Drawn { bolts: 0, over: 0 }),
+    :finish_teardown,
+    :work(0, :delete),
+    :abandon,
+    :reopen,
+  ]
+
+  try_each_action_after(emptied_job[..each(0..=emptied_job.size)])
+}
+
+fn try_each_action_after(done: [Action]) {
   var yard = Yard()
-  for action in whole_job[..each(0..=whole_job.size)] {
+  for action in done {
     expect yard.job.after(:master, action) is not none
     yard.act(:master, action)
   }
