@@ -11,9 +11,6 @@
   can change a count after the teardown, or else anyone could make a leftover bolt disappear.
 - **May apprentices see that a car's owner was changed?** Every change is in the history, but the
   owner is the master's business. Here those lines are shown only to him.
-- **May a job with no pieces be signed off?** Here it may, if the master has deleted them all, or
-  has closed an empty job and reopened it. His round then says that every piece is on. The
-  alternative is that it can only be closed unfinished.
 - **What about a bolt that's found after the sign-off?** Here it can't be reported until the master
   reopens the job. The alternative is that a report puts a closed job on his round.
 - **Are "GR 4521-09" and "GR.4521/09" one car?** Here they're two, and each can have an open job.
@@ -80,6 +77,8 @@ all its bolts, and doesn't await inspection.
 - Where there's a choice, the order puts back first what came off last.
 - Trays belong to one car, and their names ignore case, extra spaces and invisible marks. Plates
   ignore case, spaces, hyphens and invisible marks.
+- A job with no pieces can't be signed off, and no screen calls it ready. Any that's already signed
+  off stays so.
 - The master can close a job unfinished. A job reopens at the stage at which it was last closed. One
   that was closed before the app recorded that stage reopens at reassembly.
 - A piece has one photo, which anyone can replace while the job is open. An upload is refused if

@@ -10,6 +10,10 @@ import ./state { State }
 
 export mutation sign_off(edit db: State, edit tx: Tx, seen: Seen<CarRef>) {
   car = car_to_close(db, tx, seen)
+  if car.teardown.pieces.is_empty() {
+    fail calls.invalid("No piece is recorded, so none was put back. Close the job unfinished.")
+  }
+
   if not progress.is_ready_to_sign_off(car) {
     fail calls.invalid("Every piece has to be back on and passed, with no bolt left over.")
   }

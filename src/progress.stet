@@ -96,9 +96,12 @@ pub spec fn has_bolts_left_over(car: Car) -> Bool {
 
 pub fn is_ready_to_sign_off(car: Car) -> Bool {
   // The harm: a screen calls a job ready, though nothing was put back or something is left.
-  claim if result { car.teardown.pieces.size > 0 and car_checks.has_nothing_left(car) }
+  claim if result {
+    car.teardown.pieces.size > 0 and car_checks.has_nothing_left(car)
+  }
 
   car.stage is :reassembly
+    and not car.teardown.pieces.is_empty()
     and car.loose_bolts.is_empty()
     and car.teardown.pieces.all((_, piece) => piece.is_done())
 }
