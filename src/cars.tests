@@ -1,8 +1,8 @@
-import test_tabs { css }
+import test_tabs { BrowserTab, css }
 import server/scenarios { TestClient, anonymous, kill, start }
 import ./account { joined }
 import ./closing { seen_car }
-import ./helpers { Worker, stripping }
+import ./helpers { Worker, refusal_at, stripping }
 import ./main { play }
 
 pub fn corolla(plate: Str = "GR 4521-09") -> CarDetails {
@@ -55,6 +55,37 @@ test "a mistyped plate is corrected, but not to another car's" with scenarios, t
     tab.click("Save")
     expect tab.texts(css("h1 .plate")) == ["GR 4521-19"]
   })
+}
+
+test "only a plate's letters and digits count, and it needs one" with scenarios, test_tabs {
+  play(() => {
+    kofi = joined("kofi")
+    _ = kofi.send(Server.cars.book_in(corolla("GR 4521-09")))
+    tab = kofi.open_tab("/")
+    tab.click("Book in a car")
+    tab.type("Make and model", "Toyota Corolla")
+    tab.type("Job", "Head gasket")
+    expect_plates_refused(tab, "GR.4521/09", "Book in")
+    tab.type("Number plate", "GR 4521-19")
+    tab.click("Book in")
+
+    tab.click("More")
+    tab.click("Change the plate, model or job")
+    expect_plates_refused(tab, "gr_4521,09", "Save")
+    expect kofi.send(Server.cars.in_yard()).map(car => Text(car.details.plate))
+      == ["GR 4521-09", "GR 4521-19"]
+  })
+}
+
+fn expect_plates_refused(tab: BrowserTab, taken: Str, button: Str) {
+  tab.type("Number plate", taken)
+  tab.click(button)
+  expect tab.is_visible("GR 4521-09 already has an open job in the yard.")
+  for plate in ["-", "./"] {
+    tab.type("Number plate", plate)
+    tab.click(button)
+    expect refusal_at(tab, "Number plate") == "A number plate needs a letter or a digit."
+  }
 }
 
 test "a teardown can't be finished before anything has come off" with scenarios, test_tabs {
