@@ -104,12 +104,12 @@ test "a teardown isn't finished with counts that its finisher never saw" with sc
     ama = kofi.beside(joined("ama"))
     tab = kofi.open_tab()
     tab.click("Finish the teardown")
-    ama.correct("Manifold", it => { it.bolts = 3 })
+    ama.correct("Battery", it => { it.bolts = 1 })
     tab.click("Yes, it's finished")
     expect kofi.client.send(Server.cars.in_yard())[0].stage is :teardown
 
     tab.click("Finish the teardown")
     tab.click("Yes, it's finished")
-    expect tab.texts(css(".figures dd")) == ["0 of 5", "0 of 21", "0"]
+    expect tab.texts(css(".figures dd")) == ["0 of 5", "0 of 30", "0"]
   })
 }
