@@ -1,4 +1,5 @@
 import test_tabs { BrowserTab, css }
+import server/saved_state
 import server/scenarios { TestClient, anonymous, kill, start }
 import ./account { joined }
 import ./closing { seen_car }
@@ -112,4 +113,54 @@ test "a teardown isn't finished with counts that its finisher never saw" with sc
     tab.click("Yes, it's finished")
     expect tab.texts(css(".figures dd")) == ["0 of 5", "0 of 30", "0"]
   })
+}
+
+// ## Spelling a plate
+
+table Keystroke   | typed: Str | counts_as: Str {
+  capital         | "G"        | "G"
+  small           | "g"        | "G"
+  digit           | "4"        | "4"
+  accented        | "Ö"        | "Ö"
+  accented_in_two | "o\u{308}" | "Ö"
+  plain           | "O"        | "O"
+  open_e          | "ɛ"        | "Ɛ"
+  hyphen          | "-"        | ""
+  dot             | "."        | ""
+  underscore      | "_"        | ""
+  space           | "\u{a0}"   | ""
+  symbol          | "🚗"       | ""
+  unseen_mark     | "\u{200e}" | ""
+  unseen_letter   | "\u{3164}" | ""
+}
+
+type Keystrokes = List<Keystroke> where it.size <= 4
+
+// Whether a plate is accepted, for a new job or an old one, while the other plate has an open job.
+fn is_accepted(plate: Str, beside: Str, is_new: Bool) -> Bool {
+  var db = State {}, tx = saved_state.fake_tx("kofi", Moment.epoch())
+  db.cars.insert("other", Car { details: corolla(beside), booked_at: Moment.epoch() })
+  db.cars.insert("old", Car { details: corolla("OLD"), booked_at: Moment.epoch() })
+  if is_new {
+    not (book_in(backend.fake_user("kofi"), edit db, edit tx, corolla(plate)) fails _)
+  } else {
+    not (update(edit db, edit tx, "old", Edit.of(corolla("OLD"), corolla(plate))) fails _)
+  }
+}
+
+test "a plate is accepted just if it has letters or digits, and they aren't an open job's" (
+  entered: Keystrokes,
+  open: Keystrokes,
+  is_new: Bool,
+) {
+  counted = entered.map(key => key.counts_as).join("")
+  is_free = counted != "" and counted != open.map(key => key.counts_as).join("")
+  plate = "{entered.map(key => key.typed).join("")}/"
+  expect is_accepted(plate, "*{open.map(key => key.typed).join("")}", is_new) == is_free
+}
+
+test "of the ASCII characters, just the letters and digits tell two plates apart" {
+  char = Char(u8(each(0..128)))
+  is_counted = char is 'a'..='z' | 'A'..='Z' | '0'..='9'
+  expect is_accepted("GR{char}4521", "GR4521", true) == is_counted
 }
