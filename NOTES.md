@@ -13,7 +13,6 @@
   owner is the master's business. Here those lines are shown only to him.
 - **What about a bolt that's found after the sign-off?** Here it can't be reported until the master
   reopens the job. The alternative is that a report puts a closed job on his round.
-- **Are "GR 4521-09" and "GR.4521/09" one car?** Here they're two, and each can have an open job.
 - **How much disk may photos take?** Here there's no quota, so one account can fill the disk. They
   also keep whatever the camera wrote in them, such as where they were taken.
 - **Must a half-filled piece form survive?** Here a reload, another tab, or someone's finishing the
@@ -75,8 +74,9 @@ all its bolts, and doesn't await inspection.
 - A piece that's already covered can't be marked until what covers it comes off.
 - If the master changes a passed piece's bolt count, it has to be passed again.
 - Where there's a choice, the order puts back first what came off last.
-- Trays belong to one car, and their names ignore case, extra spaces and invisible marks. Plates
-  ignore case, spaces, hyphens and invisible marks.
+- Trays belong to one car, and their names ignore case, extra spaces and invisible marks.
+- Only a plate's letters and digits count, in either case. A plate with neither is refused when it's
+  entered. One that's already saved stays, and all such plates count as one.
 - A job with no pieces can't be signed off, and no screen calls it ready. Any that's already signed
   off stays so.
 - The master can close a job unfinished. A job reopens at the stage at which it was last closed. One

@@ -55,17 +55,16 @@ pub fn Car.reopened(self) -> Car {
   Car { ..self, stage, closed_at: none, was_closed_in_teardown: false }
 }
 
-// "GR 4521-09" and "gr452109" are the same plate. One that's pasted from a message may have other
-// kinds of space or hyphen, or marks that can't be seen.
+// Only a plate's letters and digits count, in either case, so "GR 4521-09" and "gr.4521/09" are the
+// same. Unicode calls a few characters that can't be seen letters, and those don't count.
 pub fn plate_key(plate: Str) -> Text {
   var key = ""
-  for char in plate.chars {
-    is_dash = unicode.category(char) is :dash_punctuation
-    if char.is_space() or is_dash or unicode.is_default_ignorable(char) { continue }
-    key.push_char(char)
+  for char in unicode.nfc(unicode.upper(plate)).chars {
+    if unicode.is_default_ignorable(char) { continue }
+    if unicode.is_letter(char) or unicode.is_digit(char) { key.push_char(char) }
   }
 
-  unicode.upper(key)
+  key
 }
 
 expect plate_key(" gr 4521-09") == plate_key("GR452109")

@@ -28,6 +28,7 @@ export query in_yard(user: User, db: State) -> List<ListedCar> {
 
 // Returns the new car's id.
 export mutation book_in(_user: User, edit db: State, edit tx: Tx, details: CarDetails) -> Text {
+  check_entered_plate(details.plate)
   id = tx.new_id()
   check_plate_is_free(db, id, details.plate)
   db.cars.insert(id, Car { details, booked_at: tx.now })
@@ -45,6 +46,7 @@ export mutation update(
   details = change.over(car.details)
   if details == car.details { return details }
 
+  if details.plate != car.details.plate { check_entered_plate(details.plate) }
   check_plate_is_free(db, id, details.plate)
   text = "changed the car's details to {details.plate}, {details.vehicle}, {details.job}"
   db.save(edit tx, id, Car { ..car, details }, text)
@@ -59,6 +61,13 @@ export mutation finish_teardown(edit db: State, edit tx: Tx, seen: Seen<CarRef>)
   if car.teardown.pieces.is_empty() { fail calls.invalid("Record the pieces that came off first.") }
   car.stage = :reassembly
   db.save(edit tx, id, car, "finished the teardown")
+}
+
+// This isn't part of `Plate`, since an earlier release may have saved one that it refuses.
+fn check_entered_plate(plate: Str) {
+  if plate_key(plate).is_empty() {
+    fail calls.invalid("A number plate needs a letter or a digit.", field: "plate")
+  }
 }
 
 pub fn check_plate_is_free(db: State, car_id: Str, plate: Str) {
