@@ -11,8 +11,6 @@
   can change a count after the teardown, or else anyone could make a leftover bolt disappear.
 - **May apprentices see that a car's owner was changed?** Every change is in the history, but the
   owner is the master's business. Here those lines are shown only to him.
-- **What about a bolt that's found after the sign-off?** Here it can't be reported until the master
-  reopens the job. The alternative is that a report puts a closed job on his round.
 - **How much disk may photos take?** Here there's no quota, so one account can fill the disk. They
   also keep whatever the camera wrote in them, such as where they were taken.
 - **Must a half-filled piece form survive?** Here a reload, another tab, or someone's finishing the
@@ -81,6 +79,8 @@ all its bolts, and doesn't await inspection.
   off stays so.
 - The master can close a job unfinished. A job reopens at the stage at which it was last closed. One
   that was closed before the app recorded that stage reopens at reassembly.
+- A bolt that's found after a job is closed is reported once the master reopens it. The closed job's
+  screen tells an apprentice to take the bolt to the master, and tells the master to reopen the job.
 - A piece has one photo, which anyone can replace while the job is open. An upload is refused if
   another photo of that piece arrives first.
 - The history's lines about a car's owner say what was changed, and not to what.

@@ -1,7 +1,8 @@
 import test_tabs { css }
 import server/scenarios
 import ./account { joined, signed_in }
-import ./helpers { rebuilding }
+import ./closing { seen_car }
+import ./helpers { head_job, rebuilding }
 import ./main { play }
 import ./worksheet
 
@@ -29,6 +30,37 @@ test "loose bolts count as left over until the master accounts for them" with sc
     office.click("Clear them")
     expect office.texts(css(".figures dd")) == ["1 of 5", "1 of 31", "1"]
     expect master.client.send(clearing) fails e and e.message.contains("accounted for already")
+  })
+}
+
+test "a closed job says what to do with a bolt, which is reported once it's reopened"
+    with scenarios, test_tabs {
+  play(() => {
+    kofi = head_job(joined("kofi"))
+    master = kofi.beside(signed_in("master"))
+    kofi.finish_teardown()
+    kofi.refit("Head gasket", 0)
+    kofi.refit("Cylinder head", 10)
+    if each(true, false) {
+      master.client.send(Server.closing.sign_off(seen_car(master)))
+    } else {
+      master.client.send(Server.closing.abandon(seen_car(master)))
+    }
+
+    (bench, office) = (kofi.open_tab(), master.open_tab())
+    to_apprentice = "If you find a bolt from this car, take it to the master."
+    to_master = "If a bolt from this car is found, reopen the job to report it."
+    expect bench.screen().contains(to_apprentice) and not bench.screen().contains(to_master)
+    expect office.screen().contains(to_master) and not office.screen().contains(to_apprentice)
+    reporting = Server.loose_bolts.report(kofi.car_id, 1, "Floor")
+    expect kofi.client.send(reporting) fails e and e.message.contains("This job is closed")
+
+    office.click("Reopen the job")
+    expect not office.screen().contains(to_master)
+    kofi.client.send(reporting)
+    office.visit("/round")
+    expect office.texts(css(".stop .plate")) == ["GR 4521-09"]
+    expect office.texts(css(".figures dd")) == ["0", "1", "0"]
   })
 }
 

@@ -35,7 +35,12 @@ pub view CarHeader(car: Worksheet) {
   </header>
   if car.closed_at is some(closed_at) {
     <p class="alert" class.success={car.stage is :signed_off}>
-      "{words.stage(car.stage)} on {locale.moment_date(closed_at)}. This record can no longer be changed."
+      "{words.stage(car.stage)} on {locale.moment_date(closed_at)}. This record can no longer be changed. "
+      if car.viewer_is_master {
+        "If a bolt from this car is found, reopen the job to report it."
+      } else {
+        "If you find a bolt from this car, take it to the master."
+      }
     </p>
   }
 }
