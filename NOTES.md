@@ -1,22 +1,5 @@
 # Notes
 
-## Open questions about the spec
-- **May the master cover a piece that awaits inspection?** The spec only forbids apprentices. Here
-  nobody may: he passes it, or takes his mark off, first. Both go in the car's history.
-- **When is a piece inspected?** Here it's once the piece is back on with all its bolts, since
-  that's what would be hidden. So a pass is lost if the piece comes off again.
-- **What are "bolts left over"?** Here they're both the bolts that a refitted piece still lacks,
-  and loose bolts that someone finds and can't place.
-- **What if a bolt is lost, or was miscounted?** A new bolt counts as the old one. Only the master
-  can change a count after the teardown, or else anyone could make a leftover bolt disappear.
-- **May apprentices see that a car's owner was changed?** Every change is in the history, but the
-  owner is the master's business. Here those lines are shown only to him.
-- **How much disk may photos take?** Here there's no quota, so one account can fill the disk. They
-  also keep whatever the camera wrote in them, such as where they were taken.
-- **Must a half-filled piece form survive?** Here a reload, another tab, or someone's finishing the
-  teardown empties it. What was typed is quoted in a notice, and its covers have to be chosen again.
-  The alternative keeps drafts on phones that are lent round the yard.
-
 ## Rules that must always hold
 One piece *covers* another if it had to come off first. A piece is *done* when it's back on with
 all its bolts, and doesn't await inspection.
@@ -31,10 +14,11 @@ all its bolts, and doesn't await inspection.
 
 **Putting a car back together**
 - A piece goes back on only after everything it covered is back in place with all its bolts.
-- Nobody covers a piece that still awaits inspection.
+- Nobody covers a piece that still awaits inspection, not even the master. He passes it, or takes his
+  mark off, first.
 - Whatever is under a refitted piece stays done. To change it, take the covering piece off first.
 - Only the master can pass an inspection, ask for one or call one off.
-- A pass stands only while the piece is on with all its bolts.
+- A piece is inspected once it's on with all its bolts, and its pass stands only while it stays so.
 - No piece has more bolts put in than came out.
 - No piece covers itself, even through others, so there's always an order that works.
 
@@ -65,8 +49,11 @@ all its bolts, and doesn't await inspection.
   the name, with the other piece's tray and a suggestion to number pieces that are alike.
 - Pieces that were already saved with one name keep it, and can be worked on and corrected.
 - A form isn't saved while a cover's name is typed in it but not chosen from the list.
+- A half-filled piece form needn't survive a reload, a move to another tab or the teardown's end.
 - A piece can't be deleted while it's on the car or others are recorded under it.
 - A piece can go on with some of its bolts. Its count only goes up, so to lower it, take it off.
+- The bolts that are left over are those that a refitted piece lacks, and any that are reported
+  loose. A new bolt counts as the old one.
 - A piece that needs a new part can't be refitted until someone says that the part is here.
 - A piece that the master sends back returns to its tray, with his reason, and stays marked.
 - A piece that's already covered can't be marked until what covers it comes off.
@@ -83,6 +70,8 @@ all its bolts, and doesn't await inspection.
   screen tells an apprentice to take the bolt to the master, and tells the master to reopen the job.
 - A piece has one photo, which anyone can replace while the job is open. An upload is refused if
   another photo of that piece arrives first.
-- The history's lines about a car's owner say what was changed, and not to what.
+- Photos have no quota, and keep whatever the camera wrote in them, such as where they were taken.
+- Only the master sees the history's lines about a car's owner. They say what was changed, and not to
+  what.
 - Only the master changes people's names, and the history shows the current name.
 - A car has at most 400 pieces and 50 open reports of loose bolts. A piece has at most 99 bolts.
