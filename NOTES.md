@@ -1,15 +1,20 @@
 # Notes
 
+## Open questions
+- Does another person's check of the same tray spoil a check whose form is open? Here it does if it
+  added to what's missing, since less should then be found. Otherwise both are accepted, so two
+  people who count the same extra bolts make two reports.
+
 ## Rules that must always hold
 One piece *covers* another if it had to come off first. A piece is *done* when it's back on with
 all its bolts, and doesn't await inspection.
 
 **Who may see and do what**
 - A stranger sees nothing and changes nothing. People join only when a master invites them.
-- Apprentices see every car. They book cars in, record pieces, refit them, take them off again, and
-  report loose bolts.
+- Apprentices see every car. They book cars in, record pieces, refit them, take them off again,
+  report loose bolts, say where trays are kept and check them.
 - The master can do all that too. Only he marks and passes inspections, accounts for loose bolts,
-  closes or reopens a job, and manages people.
+  settles what's missing, closes or reopens a job, and manages people.
 - Only the master sees a car owner's name and phone number, or that they've been noted or changed.
 
 **Putting a car back together**
@@ -20,6 +25,7 @@ all its bolts, and doesn't await inspection.
 - Only the master can pass an inspection, ask for one or call one off.
 - A piece is inspected once it's on with all its bolts, and its pass stands only while it stays so.
 - No piece has more bolts put in than came out.
+- Nothing that's missing is recorded as put back, so no car is signed off while anything is missing.
 - No piece covers itself, even through others, so there's always an order that works.
 
 **Keeping the record honest**
@@ -29,6 +35,9 @@ all its bolts, and doesn't await inspection.
 - No apprentice can get round an inspection by correcting or deleting a piece.
 - No change gives a piece the name of another piece of the same job.
 - Only the master can clear a report of loose bolts.
+- Only the master lessens what's missing.
+- Nobody deletes a piece or changes its bolt count while anything of it is missing.
+- A check is saved whole or not at all, and changes no piece's bolt count.
 - A car is signed off only when every piece is done and no bolt is left over.
 - A closed job's record, with its owner and photos, doesn't change until the master reopens it.
 - Closing a job and reopening it neither finishes its teardown nor undoes a finished one.
@@ -52,8 +61,8 @@ all its bolts, and doesn't await inspection.
 - A half-filled piece form needn't survive a reload, a move to another tab or the teardown's end.
 - A piece can't be deleted while it's on the car or others are recorded under it.
 - A piece can go on with some of its bolts. Its count only goes up, so to lower it, take it off.
-- The bolts that are left over are those that a refitted piece lacks, and any that are reported
-  loose. A new bolt counts as the old one.
+- The bolts that are left over are those that a refitted piece lacks and that aren't missing, and
+  any that are reported loose. A new bolt counts as the old one.
 - A piece that needs a new part can't be refitted until someone says that the part is here.
 - A piece that the master sends back returns to its tray, with his reason, and stays marked.
 - A piece that's already covered can't be marked until what covers it comes off.
@@ -75,3 +84,43 @@ all its bolts, and doesn't await inspection.
   what.
 - Only the master changes people's names, and the history shows the current name.
 - A car has at most 400 pieces and 50 open reports of loose bolts. A piece has at most 99 bolts.
+
+**Trays and the store**
+- Anyone sets, changes or clears an open job's tray's place, in up to 40 characters. A blank clears
+  it. It shows on the Trays tab, in the trays to fetch and with an opened piece.
+- A tray with no piece recorded in it forgets its place and its last check. A piece that's back on
+  is still recorded in its tray.
+- The store lists each tray of an open job that has a piece which isn't on with all its bolts.
+- Its places are in alphabetical order, with no place last, and are compared as trays' names are.
+  Under each, the oldest job comes first, and the heading is spelled as its first tray has it.
+- A tray is due from seven days after its last check, or after its car was booked in if it has had
+  none. A day is 24 hours, by the server's clock.
+
+**Checks**
+- Anyone checks a tray of an open job, at either stage. He counts from 0 to 99 bolts for each piece
+  that isn't on with all its bolts. He says whether the piece is there, unless it's on the car or
+  needs a new part. Every answer starts blank and is needed, and the form doesn't show the counts
+  that it expects.
+- A count is compared with the piece's bolts that aren't in. A shortfall is missing, and so is a
+  piece that isn't there. A later check can add to that, but never lessens it or counts it twice,
+  even if it finds what was missing.
+- A check's extra bolts become one report of loose bolts, and he's told to take them to the master.
+  They make up for no other piece's shortfall. The check is refused if there are over 99 of them, or
+  if the car has 50 open reports.
+- A check is refused if, since its form was opened, a piece has joined or left the tray, or one of
+  its pieces has had a change to its bolt count, its bolts in, its being on, its need of a new part
+  or what's missing of it. That holds even if the change was undone. A new name, note, cover, photo,
+  inspection or place doesn't matter.
+- A check is one line of the car's history, with each piece's figures. A piece's own history has its
+  settlements, and not its tray's checks.
+
+**What's missing**
+- A missing piece can't be refitted, and isn't shown as able to go back. A piece with missing bolts
+  goes on with its other bolts only.
+- A tray's contents, and the trays to fetch, leave out whatever is missing.
+- What's missing stays with its piece when that's moved, taken off, sent back or given a new part.
+- It shows on the car's screen, its card and the master's round. Where it's one figure, each missing
+  piece and each missing bolt counts as one. The round's badge counts a piece once.
+- The master settles the piece, any number of its missing bolts, or both, and says why. They then
+  count as in the tray. It's refused if it settles nothing, or if what's missing of that piece has
+  changed since he looked.
