@@ -71,6 +71,11 @@ nav .badge {
   white-space: nowrap;
 }
 
+/* Where a tray is kept. */
+.place { display: inline-flex; align-items: center; gap: 0.25rem; overflow-wrap: anywhere }
+.place > svg { flex: none }
+.tray-label .place { width: 100% }
+
 .piece-row {
   position: relative;
   gap: 0.75rem;

@@ -4,7 +4,7 @@ import server/scenarios { anonymous }
 import server/two_worlds
 import ./account { joined, signed_in }
 import ./car { Owner }
-import ./helpers { Worker, stripping }
+import ./helpers { Worker, stripping, try_tray_calls }
 import ./main { play }
 import ./people { invited }
 import ./photos { as_picture, photograph, tiny_png }
@@ -28,6 +28,7 @@ test "each route keeps users apart" with scenarios {
     :shared("/_calls/loose_bolts/report"),
     :shared("/_calls/pieces/*"),
     :shared("/_calls/reassembly/*"),
+    :shared("/_calls/trays/*"),
     :shared("/_calls/worksheet/*"),
   ])
 }
@@ -47,9 +48,10 @@ test "only the master can tell what someone's email address is" with scenarios {
     )
 
     // The test can't make up an upload by itself.
-    car_id = stripping(copy bo).car_id
+    worker = stripping(copy bo)
     for outsider in [copy bo, anonymous()] {
-      _ = outsider.post_call(Server.photos.set(car_id, 1, none, as_picture(tiny_png())))
+      _ = outsider.post_call(Server.photos.set(worker.car_id, 1, none, as_picture(tiny_png())))
+      try_tray_calls(outsider, worker)
     }
   })
 }

@@ -3,6 +3,7 @@ import calls { Edit, Seen }
 import test_tabs { BrowserTab, css }
 import server/scenarios { TestClient }
 import ./access { PieceRef }
+import ./account { joined, signed_in }
 import ./cars { corolla }
 import ./closing { seen_car }
 import ./piece { PieceDetails }
@@ -10,6 +11,10 @@ import ./worksheet { ShownPiece, Worksheet }
 import ./pieces
 import ./reassembly
 import ./inspections
+import ./practice
+import ./tray_list { ShownTray }
+import ./trays
+import ./history
 
 // Someone at work on one car.
 pub data Worker { client: TestClient, car_id: Text }
@@ -44,6 +49,13 @@ pub fn head_job(client: TestClient, plate: Str = "GR 4521-09") -> Worker {
   worker.record("Cylinder head", "F", 10, [])
   worker.record("Head gasket", "E", 0, [1])
   worker
+}
+
+// Adds the practice engine, and returns Kofi and the master at work on it.
+pub fn practicing() -> (Worker, Worker) {
+  (kofi, office) = (joined("kofi"), signed_in("master"))
+  master = Worker { client: office, car_id: office.send(Server.practice.add_engine()) }
+  (master.beside(kofi), master)
 }
 
 // Someone else, at the same car.
@@ -85,11 +97,32 @@ pub fn Worker.correct(self, name: Str, change: fn(edit PieceDetails)) {
 
 pub fn Worker.delete(self, name: Str) { @client.send(Server.pieces.delete(@seen(name))) }
 
+pub fn Worker.tray(self, name: Str) -> ShownTray {
+  shown = @sheet().trays
+  copy (shown.first_where(tray => tray.name == name) else panic("no such tray"))
+}
+
+pub fn Worker.set_place(self, tray: Str, place: Str) {
+  _ = @client.send(Server.trays.set_place(@car_id, tray, Edit.of(@tray(tray).place, place)))
+}
+
+// The newest comes first.
+pub fn Worker.history(self) -> List<Text> {
+  lines = @client.send(Server.history.of_car(@car_id, none)).lines
+  lines.map(line => "{line.author} {line.text}")
+}
+
 pub fn Worker.refit_all_but_battery(self) {
   @refit("Head gasket", 0)
   @refit("Cylinder head", 10)
   @refit("Manifold", 13)
   @refit("Rocker cover", 6)
+}
+
+// The calls about trays that `two_worlds` can't find arguments for by itself.
+pub fn try_tray_calls(outsider: TestClient, worker: Worker) {
+  tray = copy worker.sheet().trays[0]
+  _ = outsider.post_call(Server.trays.set_place(worker.car_id, tray.name, Edit.of(tray.place, "Van")))
 }
 
 // What a form says at the field with this label, if it has marked that field as wrong.

@@ -4,7 +4,7 @@ import server/two_worlds
 import ./account { joined, signed_in }
 import ./cars { corolla }
 import ./closing { seen_car }
-import ./helpers { Worker, stripping }
+import ./helpers { Worker, stripping, try_tray_calls }
 import ./main { play }
 import ./photos { as_picture, tiny_png }
 import ./worksheet
@@ -103,6 +103,7 @@ fn try_hard_calls(kofi: Worker) {
     _ = outsider.post_call(Server.closing.reopen(seen))
     _ = outsider.post_call(Server.loose_bolts.account_for(kofi.car_id, "1", "Spare"))
     _ = outsider.post_call(Server.photos.set(kofi.car_id, 1, none, as_picture(tiny_png())))
+    try_tray_calls(outsider, kofi)
   }
 }
 

@@ -258,7 +258,7 @@ test "each tray lists what should be in it now" with scenarios, test_tabs {
     tab.click(role(:tab, "Trays"))
     expect tab.texts(css(".tray-card h2")) == ["Tray 2", "Tray 10", "Tray SHELF"]
     expect tab.texts(css(".tray-card .contents")) == ["2 pieces, 19 bolts", "4 bolts", "Empty"]
-    expect tab.texts(css(".tray-card button")) == ["Rocker cover", "Manifold", "Cylinder head"]
+    expect tab.texts(css(".tray-card li button")) == ["Rocker cover", "Manifold", "Cylinder head"]
     expect tab.texts(css(".tray-card li span")) == ["6 bolts", "13 bolts", "4 bolts left over"]
   })
 }

@@ -18,6 +18,7 @@ import ./reassembly
 import ./reset
 import ./round
 import ./state { database }
+import ./trays
 import ./worksheet
 
 // To keep one user from filling the server, add `calls_per_tenant` (`stet doc OVERLOAD`).
@@ -43,6 +44,7 @@ pub fn add(edit router: backend.Router) {
   reassembly.add_routes(edit router)
   reset.add_routes(edit router)
   round.add_routes(edit router)
+  trays.add_routes(edit router)
   worksheet.add_routes(edit router)
   router.stream("GET /photos/:car_id/:number", photos.send)
   backend.add_sign_out(edit router, database)

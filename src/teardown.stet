@@ -3,18 +3,32 @@
 import calls
 import ./order
 import ./piece { BoltCount, Piece, PieceDetails, Remark, name_key }
+import ./tray { TrayRecord }
 
 // A whole engine has about a third as many. The limit keeps a car's row small.
 const max_pieces = 400
 
 // Pieces are numbered from 1 as they come off, and a number is never used again.
-pub data Teardown { pieces: Map<Int, Piece> = Map(), last_number: Int = 0 }
+pub data Teardown {
+  pieces: Map<Int, Piece> = Map(),
+  last_number: Int = 0,
+  trays: Map<Text, TrayRecord> = Map(),  // By name. One that isn't here has a blank record.
+}
 
 pub fn Teardown.piece(self, number: Int) -> Piece {
   @pieces.get(number) else fail calls.not_found("That piece is no longer in this car's record.")
 }
 
 pub fn Teardown.name_of(self, number: Int) -> Text { @piece(number).details.name }
+
+pub fn Teardown.tray(self, name: Str) -> TrayRecord {
+  if not @has_tray(name) { fail calls.not_found("No piece is recorded in tray {name} now.") }
+  @trays.get(name) else TrayRecord {}
+}
+
+fn Teardown.has_tray(self, name: Str) -> Bool {
+  @pieces.any((_, piece) => piece.details.tray == name)
+}
 
 pub fn Teardown.is_on(self, number: Int) -> Bool {
   @pieces.get(number) is some(piece) and piece.is_on()
@@ -79,6 +93,7 @@ pub fn Teardown.delete(edit self, number: Int) {
   }
 
   @pieces.swap_remove(number)
+  @forget_if_unused(piece.details.tray)
 }
 
 fn Teardown.check_name_is_free(self, name: Str) {
@@ -216,5 +231,11 @@ fn Teardown.put(edit self, number: Int, take piece: Piece) {
   }
 
   piece.revision += 1
+  earlier = @pieces.get(number).map(it => copy it)
   @pieces[number] = piece
+  if earlier is some(was) { @forget_if_unused(was.details.tray) }
+}
+
+fn Teardown.forget_if_unused(edit self, tray: Str) {
+  if not @has_tray(tray) { @trays.swap_remove(tray) }
 }

@@ -7,6 +7,7 @@ import ./order
 import ./piece { Inspection, PieceDetails }
 import ./progress { Status, Tally }
 import ./state { State }
+import ./tray_list { ShownTray }
 
 pub data ShownPiece {
   key number: Int,
@@ -35,6 +36,7 @@ pub data Worksheet {
   is_ready_to_sign_off: Bool,
   tally: Tally,
   pieces: List<ShownPiece>,
+  trays: List<ShownTray>,
   loose_bolts: List<ShownLooseBolts>,
   owner: Owner?,  // Only the master gets this.
   viewer_is_master: Bool,
@@ -55,6 +57,7 @@ pub fn Worksheet.new(db: State, user: User, id: Str, car: Car) -> Worksheet {
     is_ready_to_sign_off: progress.is_ready_to_sign_off(car),
     tally: progress.tally(car),
     pieces: shown_pieces(db, user, id, car),
+    trays: tray_list.of_car(id, car),
     loose_bolts: car.loose_bolts.map(found => ShownLooseBolts {
       id: found.id,
       count: found.count,

@@ -4,7 +4,7 @@ import widgets/dialog
 import ../../src/worksheet { ShownPiece, Worksheet }
 import ./history_lists { PieceHistory }
 import ./inspection_form { InspectionForm }
-import ./layout { TrayTag }
+import ./layout { PlaceTag, TrayTag }
 import ./piece_actions { PieceActions }
 import ./piece_editor { PieceEditor }
 import ./piece_parts { InspectionBadge, StatusBadge }
@@ -43,6 +43,7 @@ pub view PieceDialog(car: Worksheet, piece: ShownPiece, on.close) {
 view Overview(car: Worksheet, piece: ShownPiece, on.done) {
   <div class="row">
     <TrayTag name={piece.details.tray}/>
+    <PlaceTag place={car.trays.first_where(it => it.name == piece.details.tray)?.place else ""}/>
     <StatusBadge car={car} piece={piece}/>
     <InspectionBadge piece={piece}/>
     <small class="muted end">"Piece {piece.number}"</small>

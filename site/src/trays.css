@@ -12,7 +12,15 @@
   color: var(--tape-ink);
 }
 
-.tray-card { margin: 0; padding: 0; overflow: hidden; break-inside: avoid }
+.tray-card {
+  display: flex;
+  flex-direction: column;
+  margin: 0;
+  padding: 0;
+  overflow: hidden;
+  break-inside: avoid;
+}
+
 .tray-card ul { margin: 0; padding: 0.5rem 1rem; list-style: none }
 
 .tray-card li {
@@ -39,3 +47,4 @@
 }
 
 .tray-label h2 { margin: 0; color: inherit }
+.tray-actions { margin-top: auto; padding: 0 1rem 0.75rem }

@@ -1,0 +1,34 @@
+// The form that says where a tray is kept.
+import editing { Draft }
+import icons { Icon }
+import ../../src/tray_list { ShownTray }
+import ../../src/trays
+import ./layout { Field, FormButtons, FormDialog }
+
+pub view PlaceButton(car_id: Text, tray: ShownTray) {
+  var is_open = false
+
+  <button aria-label="Place of tray {tray.name}" on.click={@is_open = true}>
+    <Icon name={icons.map_pin}/>"Place"
+  </button>
+  if @is_open { <PlaceEditor car_id={car_id} tray={tray} on.close={@is_open = false}/> }
+}
+
+view PlaceEditor(car_id: Text, tray: ShownTray, on.close) {
+  var draft = Draft.of(tray.place)
+
+  <FormDialog title="Tray {tray.name}" on.close={on.close()}>
+    <form
+      edits={edit @draft}
+      key={tray.name}
+      on.submit={
+        await Server.trays.set_place(car_id, tray.name, form)
+        on.close()
+      }
+    >
+      <Field label="Where is it kept?" value={edit @draft} placeholder="Store, top shelf" autofocus/>
+      <p class="muted">"Leave this blank if it has no place."</p>
+      <FormButtons submit="Save" on.cancel={on.close()}/>
+    </form>
+  </FormDialog>
+}
