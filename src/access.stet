@@ -146,6 +146,20 @@ pub fn car_with_piece(db: State, seen: Seen<PieceRef>) -> Car {
   found
 }
 
+// A tray as someone saw it when they began to check it.
+pub data TrayRef { car_id: Text, name: Text, revision: Int }
+
+// Returns the tray's car, unless what should be in the tray has changed since it was seen.
+pub fn car_with_tray(db: State, seen: Seen<TrayRef>) -> Car {
+  found = car_to_change(db, seen.value.car_id)
+  tray = found.teardown.tray(seen.value.name)
+  seen.check_unchanged(
+    TrayRef { ..seen.value, revision: tray.revision },
+    message: "What should be in this tray has changed. Cancel this check, and start it again.",
+  )
+  found
+}
+
 fn find_car(db: State, id: Str) -> Car {
   db.cars.get(id) else fail calls.not_found("There's no such car in this yard.")
 }

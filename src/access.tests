@@ -4,6 +4,7 @@ import server/scenarios { anonymous }
 import server/two_worlds
 import ./account { joined, signed_in }
 import ./car { Owner }
+import ./closing { seen_car }
 import ./helpers { Worker, stripping, try_tray_calls }
 import ./main { play }
 import ./people { invited }
@@ -47,10 +48,12 @@ test "only the master can tell what someone's email address is" with scenarios {
       () => master.post_call(Server.people.invite("Ann", "amy@example.com", :apprentice)),
     )
 
-    // The test can't make up an upload by itself.
+    // The test can't make up these calls by itself.
     worker = stripping(copy bo)
     for outsider in [copy bo, anonymous()] {
       _ = outsider.post_call(Server.photos.set(worker.car_id, 1, none, as_picture(tiny_png())))
+      _ = outsider.post_call(Server.closing.sign_off(seen_car(worker)))
+      _ = outsider.post_call(Server.closing.reopen(seen_car(worker)))
       try_tray_calls(outsider, worker)
     }
   })

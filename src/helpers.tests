@@ -12,6 +12,7 @@ import ./pieces
 import ./reassembly
 import ./inspections
 import ./practice
+import ./tray { Finding }
 import ./tray_list { ShownTray }
 import ./trays
 import ./history
@@ -106,6 +107,25 @@ pub fn Worker.set_place(self, tray: Str, place: Str) {
   _ = @client.send(Server.trays.set_place(@car_id, tray, Edit.of(@tray(tray).place, place)))
 }
 
+// The counts are in the order of the form. Each piece that's asked about is there, but for `absent`.
+pub fn findings(tray: ShownTray, counts: [Int], absent: Str = "") -> List<Finding> {
+  expect counts.size == tray.pieces.size
+  List.filled_by(counts.size, i => {
+    piece = tray.pieces[i]
+    is_there = if piece.is_looked_for { some(piece.name != absent) } else { none }
+    Finding { number: piece.number, bolts: counts[i], is_there }
+  })
+}
+
+// Sends a check of the tray as it was shown, and returns how many extra bolts were reported.
+pub fn Worker.send_check(self, tray: ShownTray, counts: [Int], absent: Str = "") -> Int {
+  @client.send(Server.trays.check(Seen.of(tray.ref), findings(tray, counts, absent: absent)))
+}
+
+pub fn Worker.check(self, tray: Str, counts: [Int], absent: Str = "") {
+  _ = @send_check(@tray(tray), counts, absent: absent)
+}
+
 // The newest comes first.
 pub fn Worker.history(self) -> List<Text> {
   lines = @client.send(Server.history.of_car(@car_id, none)).lines
@@ -122,6 +142,8 @@ pub fn Worker.refit_all_but_battery(self) {
 // The calls about trays that `two_worlds` can't find arguments for by itself.
 pub fn try_tray_calls(outsider: TestClient, worker: Worker) {
   tray = copy worker.sheet().trays[0]
+  counts = tray.pieces.map(piece => piece.bolts_in_tray)
+  _ = outsider.post_call(Server.trays.check(Seen.of(tray.ref), findings(tray, counts)))
   _ = outsider.post_call(Server.trays.set_place(worker.car_id, tray.name, Edit.of(tray.place, "Van")))
 }
 

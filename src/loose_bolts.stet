@@ -3,7 +3,7 @@
 import calls
 import server/backend { Tx }
 import ./access
-import ./car { FoundCount, LooseBolts, Place }
+import ./car { Car, FoundCount, LooseBolts, Place }
 import ./piece { Remark }
 import ./state { State }
 
@@ -12,13 +12,17 @@ const max_reports = 50
 
 export mutation report(edit db: State, edit tx: Tx, car_id: Text, count: FoundCount, place: Place) {
   var car = access.car_to_change(db, car_id)
+  found = LooseBolts { id: tx.new_id(), count, place, finder_id: tx.user_id }
+  add_report(edit car, found)
+  db.save(edit tx, car_id, car, "found {describe(found)}")
+}
+
+pub fn add_report(edit car: Car, found: LooseBolts) {
   if car.loose_bolts.size >= max_reports {
     fail calls.invalid("Ask the master to account for the earlier loose bolts first.")
   }
 
-  found = LooseBolts { id: tx.new_id(), count, place, finder_id: tx.user_id }
   car.loose_bolts.push(found)
-  db.save(edit tx, car_id, car, "found {describe(found)}")
 }
 
 // A report is never edited, so its id says just what the master saw.

@@ -25,6 +25,11 @@ pub data PieceDetails {
 
 pub type Inspection = not_wanted | awaited | passed
 
+// What checks of a piece's tray didn't find: the piece itself, some of its bolts, or both.
+pub data Missing { piece: Bool = false, bolts: BoltCount = 0 }
+
+pub fn Missing.is_nothing(self) -> Bool { not @piece and @bolts == 0 }
+
 pub data Piece {
   details: PieceDetails,
   bolts_in: BoltCount? = none,  // It's none while the piece is in its tray.
@@ -32,12 +37,21 @@ pub data Piece {
   remark: Remark? = none,     // why the master sent it back
   awaits_part: Bool = false,  // whether a new one has to arrive before it can go back
   revision: Int = 0,          // This goes up with each change.
-} where (bolts_in else 0) <= details.bolts and (inspection != :passed or bolts_in == details.bolts)
+  missing: Missing = Missing {},
+}
+  where (bolts_in else 0) + missing.bolts <= details.bolts
+    and (inspection != :passed or bolts_in == details.bolts)
+    and (bolts_in is none or not missing.piece)
 
 pub fn Piece.is_on(self) -> Bool { @bolts_in is not none }
 
-// The bolts that are still in its tray.
+// The bolts that aren't in yet, whether they're in its tray or missing.
 pub fn Piece.bolts_out(self) -> Int { @details.bolts - (@bolts_in else 0) }
+
+pub fn Piece.bolts_in_tray(self) -> Int { @bolts_out() - @missing.bolts }
+
+// Whether a check of its tray asks if the piece itself is there.
+pub fn Piece.is_looked_for(self) -> Bool { not @is_on() and not @awaits_part }
 
 pub fn Piece.is_bolted(self) -> Bool { @is_on() and @bolts_out() == 0 }
 

@@ -2,8 +2,8 @@
 // asking, which is up to access.stet.
 import calls
 import ./order
-import ./piece { BoltCount, Piece, PieceDetails, Remark, name_key }
-import ./tray { TrayRecord }
+import ./piece { BoltCount, Missing, Piece, PieceDetails, Remark, name_key }
+import ./tray { Finding, LastCheck, TrayRecord }
 
 // A whole engine has about a third as many. The limit keeps a car's row small.
 const max_pieces = 400
@@ -13,6 +13,7 @@ pub data Teardown {
   pieces: Map<Int, Piece> = Map(),
   last_number: Int = 0,
   trays: Map<Text, TrayRecord> = Map(),  // By name. One that isn't here has a blank record.
+  last_tray_revision: Int = 0,  // This outlasts a tray, so no revision is used again.
 }
 
 pub fn Teardown.piece(self, number: Int) -> Piece {
@@ -65,6 +66,10 @@ pub fn Teardown.correct(edit self, number: Int, details: PieceDetails) {
   var piece = @piece(number)
   if name_key(details.name) != name_key(piece.details.name) { @check_name_is_free(details.name) }
   @check_covers_exist(details)
+  if details.bolts != piece.details.bolts and not piece.missing.is_nothing() {
+    fail calls.invalid(why_settle_first(piece), field: "bolts")
+  }
+
   if piece.bolts_in is some(count) and count > details.bolts {
     fail calls.invalid(
       "It has {bolts_text(count)} in. Take it off to lower the count.",
@@ -92,8 +97,13 @@ pub fn Teardown.delete(edit self, number: Int) {
     fail calls.invalid("Other pieces are recorded as under {name}. Correct those first.")
   }
 
+  if not piece.missing.is_nothing() { fail calls.invalid(why_settle_first(piece)) }
   @pieces.swap_remove(number)
-  @forget_if_unused(piece.details.tray)
+  @note_change_in(piece.details.tray)
+}
+
+fn why_settle_first(piece: Piece) -> Text {
+  "The master has to settle what's missing of {piece.details.name} first."
 }
 
 fn Teardown.check_name_is_free(self, name: Str) {
@@ -135,11 +145,20 @@ pub fn Teardown.refit(edit self, number: Int, bolts_in: BoltCount) {
     fail calls.invalid(why_not_covered(under, name))
   }
 
+  if piece.missing.piece {
+    fail calls.invalid("{name} is missing. The master has to settle that first.")
+  }
+
   if piece.awaits_part {
     fail calls.invalid("The new part for {name} hasn't arrived yet.")
   }
 
   if bolts_in > bolts { fail calls.invalid("{name} only had {bolts_text(bolts)}.") }
+  if bolts_in > bolts - piece.missing.bolts {
+    most = bolts_text(bolts - piece.missing.bolts)
+    fail calls.invalid("{name} can only have {most} in until the master settles what's missing.")
+  }
+
   if piece.bolts_in is some(already) and bolts_in <= already {
     fail calls.invalid("{name} already has {bolts_text(already)} in.")
   }
@@ -224,6 +243,43 @@ fn Teardown.marked_piece(self, number: Int) -> Piece {
   piece
 }
 
+// Records what was found in a tray, and returns how many extra bolts it had.
+pub fn Teardown.check(edit self, tray: Str, findings: [Finding], check: LastCheck) -> Int {
+  to_count = @pieces.filter_map((number, piece) => {
+    if piece.details.tray == tray and not piece.is_bolted() { some(number) } else { none }
+  })
+
+  if findings.map(found => found.number).sorted() != to_count.sorted() {
+    fail calls.invalid("Count the bolts of each piece in tray {tray}, once.")
+  }
+
+  var extra = 0
+  for found in findings { extra += @note_finding(found) }
+  @trays[tray] = TrayRecord { ..@tray(tray), last_check: check }
+  extra
+}
+
+// Adds to what's missing of one piece, and returns how many extra bolts were found with it.
+fn Teardown.note_finding(edit self, found: Finding) -> Int {
+  var piece = @piece(found.number)
+  if (found.is_there is not none) != piece.is_looked_for() {
+    fail calls.invalid("Say whether each piece is there, unless it's on or needs a new part.")
+  }
+
+  extra = max(0, found.bolts - piece.bolts_out())
+  missing = Missing {
+    piece: piece.missing.piece or found.is_there == false,
+    bolts: max(piece.missing.bolts, piece.bolts_out() - found.bolts),
+  }
+
+  if missing != piece.missing {
+    piece.missing = missing
+    @put(found.number, piece)
+  }
+
+  extra
+}
+
 // Every change to a piece ends here, so none can leave unfinished work out of sight.
 fn Teardown.put(edit self, number: Int, take piece: Piece) {
   if not piece.is_done() and piece.details.covered_by.first_where(it => @is_on(it)) is some(cover) {
@@ -233,9 +289,29 @@ fn Teardown.put(edit self, number: Int, take piece: Piece) {
   piece.revision += 1
   earlier = @pieces.get(number).map(it => copy it)
   @pieces[number] = piece
-  if earlier is some(was) { @forget_if_unused(was.details.tray) }
+  if earlier is some(was) {
+    if is_checked_alike(was, piece) { return }
+    if was.details.tray != piece.details.tray { @note_change_in(was.details.tray) }
+  }
+
+  @note_change_in(piece.details.tray)
 }
 
-fn Teardown.forget_if_unused(edit self, tray: Str) {
-  if not @has_tray(tray) { @trays.swap_remove(tray) }
+// Whether a check should find the same of both, in the same tray.
+fn is_checked_alike(a: Piece, b: Piece) -> Bool {
+  a.details.tray == b.details.tray
+    and a.details.bolts == b.details.bolts
+    and a.bolts_in == b.bolts_in
+    and a.awaits_part == b.awaits_part
+    and a.missing == b.missing
+}
+
+// A tray that no piece is recorded in any longer is forgotten.
+fn Teardown.note_change_in(edit self, tray: Str) {
+  if @has_tray(tray) {
+    @last_tray_revision += 1
+    @trays.get_or_insert(tray, TrayRecord {}).revision = @last_tray_revision
+  } else {
+    @trays.swap_remove(tray)
+  }
 }

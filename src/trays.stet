@@ -1,10 +1,13 @@
 // Keeping track of a car's trays while it waits.
-import calls { Edit }
+import calls { Edit, Seen }
 import server/backend { Tx }
-import ./access
-import ./piece { name_key }
+import ./access { TrayRef }
+import ./car { FoundCount, LooseBolts }
+import ./loose_bolts
+import ./piece { Piece, name_key }
 import ./state { State }
-import ./tray { TrayPlace, TrayRecord }
+import ./teardown { Teardown }
+import ./tray { Finding, LastCheck, TrayPlace, TrayRecord }
 
 // A place that looks blank clears it.
 export mutation set_place(
@@ -29,4 +32,61 @@ fn describe_move(tray: Str, was: Str, now: Str) -> Text {
   if was.is_empty() { return "put tray {tray} at “{now}”" }
   if now.is_empty() { return "cleared the place of tray {tray}, which was “{was}”" }
   "moved tray {tray} from “{was}” to “{now}”"
+}
+
+// Returns how many extra bolts were found, which the checker has to take to the master.
+export mutation check(
+  edit db: State,
+  edit tx: Tx,
+  seen: Seen<TrayRef>,
+  findings: List<Finding>,
+) -> Int {
+  TrayRef { car_id, name, .. } = seen.value
+  var car = access.car_with_tray(db, seen)
+  before = copy car.teardown
+  extra = car.teardown.check(name, findings, LastCheck { checker_id: tx.user_id, at: tx.now })
+  if extra > 0 {
+    count = FoundCount.of(extra) else fail calls.invalid(
+      "That's {extra} extra bolts, and a report can have 99 at most. Take them to the master first."
+    )
+
+    found = LooseBolts { id: tx.new_id(), count, place: "In tray {name}", finder_id: tx.user_id }
+    loose_bolts.add_report(edit car, found)
+  }
+
+  db.save(edit tx, car_id, car, describe_check(name, before, car.teardown, findings, extra))
+  extra
+}
+
+fn describe_check(
+  tray: Str,
+  before: Teardown,
+  after: Teardown,
+  findings: [Finding],
+  extra: Int,
+) -> Text {
+  if findings.is_empty() { return "checked tray {tray}, which should be empty" }
+  figures =
+    findings.map(it => describe_finding(before.piece(it.number), after.piece(it.number), it))
+  text = "checked tray {tray}: {figures.join(", ")}"
+  if extra == 0 { return text }
+  "{text}, and reported {extra.with_noun("loose bolt", "loose bolts")}"
+}
+
+// Gives "Fuel rail (there, 1 of 2 bolts, 1 missing)".
+fn describe_finding(was: Piece, now: Piece, found: Finding) -> Text {
+  var figures = List<Text>()
+  if found.is_there is some(is_there) {
+    figures.push(if is_there { "there" } else { "not there" })
+  }
+
+  if now.missing.piece and found.is_there != false { figures.push("not yet settled") }
+  figures.push("{found.bolts} of {was.bolts_out().with_noun("bolt", "bolts")}")
+  if found.bolts > was.bolts_out() { figures.push("{found.bolts - was.bolts_out()} extra") }
+  if now.missing.bolts > 0 {
+    is_news = now.missing.bolts > was.missing.bolts
+    figures.push("{now.missing.bolts} {if is_news { "missing" } else { "still missing" }}")
+  }
+
+  "{was.details.name} ({figures.join(", ")})"
 }

@@ -1,7 +1,12 @@
+import tasks
 import test_tabs { BrowserTab, css, role }
-import server/scenarios
-import ./helpers { head_job, practicing, refusal_at }
+import server/scenarios { kill, start }
+import ./account { joined }
+import ./helpers { Worker, findings, head_job, practicing, refusal_at }
 import ./main { play }
+import ./piece { Missing }
+import ./pieces
+import ./reassembly
 
 // ## Places
 
@@ -60,15 +65,16 @@ test "a late change of place doesn't undo another" with scenarios {
   })
 }
 
-test "a tray forgets its place once no piece is recorded in it" with scenarios {
+test "a tray forgets its place and its last check once no piece is recorded in it" with scenarios {
   play(() => {
     (kofi, _) = practicing()
     kofi.set_place("G", "Office")
+    kofi.check("G", [2])
     kofi.correct("Battery", it => { it.tray = "A" })
     placing = Server.trays.set_place(kofi.car_id, "G", Edit.of("", "Office"))
     expect kofi.client.send(placing) fails e and e.kind is :not_found
     kofi.correct("Battery", it => { it.tray = "G" })
-    expect kofi.tray("G").place == ""
+    expect kofi.tray("G").place == "" and kofi.tray("G").last_check is none
 
     other = head_job(kofi.client)
     other.set_place("E", "Office")
@@ -85,5 +91,219 @@ test "a tray keeps its place while any piece is recorded in it, even one that's 
     kofi.refit("Water pump", 3)
     kofi.correct("Head gasket", it => { it.tray = "A" })
     expect kofi.tray("E").place == "Office" and kofi.tray("A").place == ""
+  })
+}
+
+// ## Checks
+
+test "a later check adds to what's missing, and never lessens it or counts it twice"
+    with scenarios {
+  play(() => {
+    (kofi, _) = practicing()
+    for (found, missing) in [(9, 1), (9, 1), (8, 2), (10, 2)] {
+      kofi.check("F", [found])
+      head = kofi.piece("Cylinder head")
+      expect head.missing == Missing { bolts: missing } and head.details.bolts == 10
+    }
+
+    expect kofi.sheet().loose_bolts.is_empty()
+    expect kofi.history()[..4] == [
+      "kofi checked tray F: Cylinder head (there, 10 of 10 bolts, 2 still missing)",
+      "kofi checked tray F: Cylinder head (there, 8 of 10 bolts, 2 missing)",
+      "kofi checked tray F: Cylinder head (there, 9 of 10 bolts, 1 still missing)",
+      "kofi checked tray F: Cylinder head (there, 9 of 10 bolts, 1 missing)",
+    ]
+  })
+}
+
+test "a piece that turns up stays missing, and every check is in the history" with scenarios {
+  play(() => {
+    (kofi, _) = practicing()
+    kofi.check("G", [2])
+    kofi.check("G", [2], absent: "Battery")
+    kofi.check("G", [2])
+    expect kofi.piece("Battery").missing == Missing { piece: true }
+    expect kofi.history()[..3] == [
+      "kofi checked tray G: Battery (there, not yet settled, 2 of 2 bolts)",
+      "kofi checked tray G: Battery (not there, 2 of 2 bolts)",
+      "kofi checked tray G: Battery (there, 2 of 2 bolts)",
+    ]
+  })
+}
+
+test "a tray's extra bolts are one report, and make up for no shortfall" with scenarios {
+  play(() => {
+    (kofi, _) = practicing()
+    expect kofi.send_check(kofi.tray("A"), [5, 1, 8]) == 3
+    expect kofi.sheet().loose_bolts.map(it => (it.count, copy it.place, copy it.finder))
+      == [(3, "In tray A", "kofi")]
+    expect kofi.tray("A").pieces.map(piece => Int(piece.missing.bolts)) == [0, 1, 0]
+    expect kofi.history()[0]
+      == "kofi checked tray A: Air filter box (there, 5 of 3 bolts, 2 extra), "
+        + "Fuel rail (there, 1 of 2 bolts, 1 missing), "
+        + "Intake manifold (there, 8 of 7 bolts, 1 extra), and reported 3 loose bolts"
+  })
+}
+
+test "a check whose report would break a limit is refused whole" with scenarios {
+  play(() => {
+    (kofi, _) = practicing()
+    for _ in 0..49 {
+      kofi.client.send(Server.loose_bolts.report(kofi.car_id, 1, "Floor"))
+    }
+
+    before = kofi.sheet()
+    expect kofi.check("A", [99, 1, 11]) fails e and e.message.contains("100 extra bolts")
+    expect kofi.sheet() == before
+
+    kofi.check("B", [99, 9])
+    full = kofi.sheet()
+    expect full.loose_bolts.size == 50 and full.loose_bolts[49].count == 99
+    expect kofi.check("A", [5, 1, 8]) fails e and e.message.contains("earlier loose bolts first")
+    expect kofi.sheet() == full and kofi.tray("A").last_check is none
+    kofi.check("A", [3, 1, 7])
+  })
+}
+
+test "a check answers just what's asked, once" with scenarios {
+  play(() => {
+    (kofi, _) = practicing()
+    kofi.client.send(Server.pieces.set_awaits_part(kofi.seen("Head gasket"), true))
+    (pump, gasket) =
+      (Finding { number: 12, bolts: 0, is_there: true }, Finding { number: 15, bolts: 0 })
+    wrong: List<List<Finding>> = [
+      [],
+      [pump],
+      [pump, pump],
+      [pump, gasket, gasket],
+      [pump, gasket, Finding { number: 14, bolts: 0, is_there: true }],
+      [Finding { ..pump, is_there: none }, gasket],
+      [pump, Finding { ..gasket, is_there: false }],
+    ]
+
+    (before, seen) = (kofi.sheet(), Seen.of(kofi.tray("E").ref))
+    for answers in wrong {
+      expect kofi.client.send(Server.trays.check(seen, answers)) fails e and e.kind is :invalid
+    }
+
+    expect kofi.sheet() == before
+    expect kofi.client.send(Server.trays.check(seen, [gasket, pump])) == 0
+  })
+}
+
+// What can happen while the form for checking tray E is open.
+table Meanwhile         | is_check_refused: Bool {
+  pump_refitted         | true
+  pump_on_and_off       | true
+  pump_moved            | true
+  pump_recounted        | true
+  pump_deleted          | true
+  part_needed           | true
+  piece_recorded        | true
+  piece_in_and_out      | true
+  tray_emptied_and_back | true
+  bolt_found_missing    | true
+  tray_found_right      | false
+  other_tray_checked    | false
+  other_piece_changed   | false
+  pump_noted_and_marked | false
+  place_changed         | false
+}
+
+fn move_to(master: Worker, tray: Str, names: [Str]) {
+  for name in names {
+    master.correct(name, it => { it.tray = tray })
+  }
+}
+
+fn make_change(master: Worker, change: Meanwhile) {
+  match change {
+    :pump_refitted => master.refit("Water pump", 3)
+    :pump_on_and_off => {
+      master.refit("Water pump", 3)
+      master.take_off("Water pump")
+    }
+    :pump_moved => move_to(master, "A", ["Water pump"])
+    :pump_recounted => master.correct("Water pump", it => { it.bolts = 4 })
+    :pump_deleted => master.delete("Water pump")
+    :part_needed =>
+      master.client.send(Server.pieces.set_awaits_part(master.seen("Head gasket"), true))
+    :piece_recorded => master.record("Thermostat", "E", 2, [])
+    :piece_in_and_out => for tray in ["E", "G"] { move_to(master, tray, ["Battery"]) }
+    :tray_emptied_and_back => for tray in ["A", "E"] {
+      move_to(master, tray, ["Water pump", "Head gasket"])
+    }
+    :bolt_found_missing => master.check("E", [2, 0])
+    :tray_found_right => master.check("E", [3, 0])
+    :other_tray_checked => master.check("F", [9])
+    :other_piece_changed => move_to(master, "A", ["Battery"])
+    :pump_noted_and_marked => {
+      master.correct("Water pump", it => { it.note = "Weeps" })
+      master.mark("Water pump")
+    }
+    :place_changed => master.set_place("E", "Office")
+  }
+}
+
+test "a check is refused just if what should be in its tray changed after it was opened"
+    with scenarios {
+  play(() => {
+    (kofi, master) = practicing()
+    (opened, change) = (kofi.tray("E"), each(Meanwhile.all))
+    make_change(master, change)
+    before = kofi.sheet()
+    if change.is_check_refused {
+      expect kofi.send_check(opened, [0, 0]) fails e and e.code == "changed_elsewhere"
+      expect kofi.sheet() == before
+    } else {
+      expect kofi.send_check(opened, [0, 0]) == 0 and kofi.piece("Water pump").missing.bolts == 3
+    }
+  })
+}
+
+test "if one checks a tray just as another refits from it, only one of them succeeds"
+    with scenarios {
+  play(() => {
+    (kofi, _) = practicing()
+    (ama, tray) = (joined("ama"), kofi.tray("E"))
+    checking = Server.trays.check(Seen.of(tray.ref), findings(tray, [0, 0]))
+    refitting = Server.reassembly.refit(kofi.seen("Water pump"), 3)
+    simulate(only: [], () => {
+      replies = tasks.map_index(2, i => if i == 0 {
+        kofi.client.post_call(checking)
+      } else {
+        ama.post_call(refitting)
+      })
+
+      expect replies.count(reply => reply.status() == 200) == 1
+      pump = kofi.piece("Water pump")
+      expect (pump.bolts_in else 0) + pump.missing.bolts == 3
+    })
+  })
+}
+
+// What a check of tray A leaves: missing bolts, reports, last checks and lines of history.
+fn traces(worker: Worker) -> List<Int> {
+  sheet = worker.sheet()
+  [
+    sheet.pieces.sum(piece => Int(piece.missing.bolts)),
+    sheet.loose_bolts.size,
+    sheet.trays.count(tray => tray.last_check is not none),
+    sheet.ref.history_size - 1,
+  ]
+}
+
+test "a check is saved whole and once, even if the server crashes or its disk fails"
+    with scenarios {
+  play(() => {
+    (kofi, _) = practicing()
+    (same_call, tray) = (kofi.client.with_header("idempotency-key", "tray-a"), kofi.tray("A"))
+    checking = Server.trays.check(Seen.of(tray.ref), findings(tray, [5, 1, 8]))
+    _ = simulate(() => same_call.post_call(checking))
+    expect traces(kofi) == [0, 0, 0, 0] or traces(kofi) == [1, 1, 1, 1]
+    expect same_call.send(checking) == 3
+    kill()
+    start([])
+    expect traces(kofi) == [1, 1, 1, 1]
   })
 }

@@ -4,7 +4,7 @@ import ./access { CarRef, PieceRef }
 import ./account
 import ./car { Car, CarDetails, Owner, Stage }
 import ./order
-import ./piece { Inspection, PieceDetails }
+import ./piece { Inspection, Missing, PieceDetails }
 import ./progress { Status, Tally }
 import ./state { State }
 import ./tray_list { ShownTray }
@@ -15,6 +15,7 @@ pub data ShownPiece {
   details: PieceDetails,
   bolts_in: Int?,
   bolts_out: Int,
+  missing: Missing,
   inspection: Inspection,
   remark: Text?,
   status: Status,
@@ -57,7 +58,7 @@ pub fn Worksheet.new(db: State, user: User, id: Str, car: Car) -> Worksheet {
     is_ready_to_sign_off: progress.is_ready_to_sign_off(car),
     tally: progress.tally(car),
     pieces: shown_pieces(db, user, id, car),
-    trays: tray_list.of_car(id, car),
+    trays: tray_list.of_car(db, id, car),
     loose_bolts: car.loose_bolts.map(found => ShownLooseBolts {
       id: found.id,
       count: found.count,
@@ -79,6 +80,7 @@ fn shown_pieces(db: State, user: User, car_id: Str, car: Car) -> List<ShownPiece
       details: piece.details,
       bolts_in: piece.bolts_in.map(count => Int(count)),
       bolts_out: piece.bolts_out(),
+      missing: piece.missing,
       inspection: piece.inspection,
       remark: piece.remark.map(it => Text(it)),
       status: progress.status(car.teardown, number),
@@ -86,6 +88,7 @@ fn shown_pieces(db: State, user: User, car_id: Str, car: Car) -> List<ShownPiece
       photo_id: access.photo(db, user, car_id, number)?.id,
       may_delete: access.may_delete(user, car, number)
         and not piece.is_on()
+        and piece.missing.is_nothing()
         and not car.teardown.covers_something(number),
     })
   }
