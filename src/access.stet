@@ -19,6 +19,7 @@ pub table MasterAction | refusal: Str {
   rename               | "Only the master can rename a piece that's marked or covers another."
   delete               | "Only the master can delete this piece now."
   account_for_bolts    | "Only the master can account for loose bolts."
+  settle               | "Only the master can settle what's missing."
   close                | "Only the master can close a job or reopen it."
   deal_with_owners     | "Only the master deals with a car's owner."
   add_practice         | "Only the master can add a practice engine."
@@ -143,6 +144,17 @@ pub fn car_with_piece(db: State, seen: Seen<PieceRef>) -> Car {
   found = car_to_change(db, seen.value.car_id)
   piece = found.teardown.piece(seen.value.number)
   seen.check_unchanged(PieceRef { ..seen.value, revision: piece.revision })
+  found
+}
+
+// What was missing of a piece when the master looked. The rest of the piece may have changed since.
+pub data MissingRef { car_id: Text, number: Int, missing_revision: Int }
+
+pub fn car_to_settle(db: State, tx: Tx, seen: Seen<MissingRef>) -> Car {
+  permit(tx, :settle)
+  found = car_to_change(db, seen.value.car_id)
+  piece = found.teardown.piece(seen.value.number)
+  seen.check_unchanged(MissingRef { ..seen.value, missing_revision: piece.missing_revision })
   found
 }
 

@@ -84,6 +84,7 @@ fn set_up_users(name: Str) -> Customer {
       "/_calls/inspections/*",
       "/_calls/closing/* except /_calls/closing/list",
       "/_calls/loose_bolts/account_for",
+      "/_calls/settling/*",
     ],
     refused: [(signed_out, needs_an_account), (dismissed, needs_an_account)],
     leavers: [(leaver, master.new_call(Server.people.set_disabled(leaver_id, true)))],
@@ -99,4 +100,6 @@ fn set_up_car(master: Worker, name: Str) {
   master.mark("Battery")
   master.client.send(Server.inspections.call_off(master.seen("Battery")))
   master.mark("Head gasket")
+  master.check("2", [6, 0])
+  master.settle("Manifold", 1)
 }

@@ -6,7 +6,7 @@ import ./access { PieceRef }
 import ./account { joined, signed_in }
 import ./cars { corolla }
 import ./closing { seen_car }
-import ./piece { PieceDetails }
+import ./piece { Missing, PieceDetails }
 import ./worksheet { ShownPiece, Worksheet }
 import ./pieces
 import ./reassembly
@@ -15,6 +15,7 @@ import ./practice
 import ./tray { Finding }
 import ./tray_list { ShownTray }
 import ./trays
+import ./settling
 import ./history
 
 // Someone at work on one car.
@@ -126,6 +127,11 @@ pub fn Worker.check(self, tray: Str, counts: [Int], absent: Str = "") {
   _ = @send_check(@tray(tray), counts, absent: absent)
 }
 
+pub fn Worker.settle(self, name: Str, bolts: Int, piece: Bool = false, why: Str = "Bought one") {
+  seen = Seen.of(@piece(name).missing_ref)
+  @client.send(Server.settling.settle(seen, Missing { piece, bolts }, why))
+}
+
 // The newest comes first.
 pub fn Worker.history(self) -> List<Text> {
   lines = @client.send(Server.history.of_car(@car_id, none)).lines
@@ -141,6 +147,8 @@ pub fn Worker.refit_all_but_battery(self) {
 
 // The calls about trays that `two_worlds` can't find arguments for by itself.
 pub fn try_tray_calls(outsider: TestClient, worker: Worker) {
+  seen = Seen.of(worker.sheet().pieces[0].missing_ref)
+  _ = outsider.post_call(Server.settling.settle(seen, Missing { bolts: 1 }, "Found"))
   tray = copy worker.sheet().trays[0]
   counts = tray.pieces.map(piece => piece.bolts_in_tray)
   _ = outsider.post_call(Server.trays.check(Seen.of(tray.ref), findings(tray, counts)))

@@ -38,6 +38,7 @@ pub data Piece {
   awaits_part: Bool = false,  // whether a new one has to arrive before it can go back
   revision: Int = 0,          // This goes up with each change.
   missing: Missing = Missing {},
+  missing_revision: Int = 0,  // This goes up when `missing` changes.
 }
   where (bolts_in else 0) + missing.bolts <= details.bolts
     and (inspection != :passed or bolts_in == details.bolts)

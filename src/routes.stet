@@ -17,6 +17,7 @@ import ./practice
 import ./reassembly
 import ./reset
 import ./round
+import ./settling
 import ./state { database }
 import ./trays
 import ./worksheet
@@ -44,6 +45,7 @@ pub fn add(edit router: backend.Router) {
   reassembly.add_routes(edit router)
   reset.add_routes(edit router)
   round.add_routes(edit router)
+  settling.add_routes(edit router)
   trays.add_routes(edit router)
   worksheet.add_routes(edit router)
   router.stream("GET /photos/:car_id/:number", photos.send)

@@ -261,7 +261,7 @@ pub fn Teardown.check(edit self, tray: Str, findings: [Finding], check: LastChec
 
 // Adds to what's missing of one piece, and returns how many extra bolts were found with it.
 fn Teardown.note_finding(edit self, found: Finding) -> Int {
-  var piece = @piece(found.number)
+  piece = @piece(found.number)
   if (found.is_there is not none) != piece.is_looked_for() {
     fail calls.invalid("Say whether each piece is there, unless it's on or needs a new part.")
   }
@@ -272,12 +272,29 @@ fn Teardown.note_finding(edit self, found: Finding) -> Int {
     bolts: max(piece.missing.bolts, piece.bolts_out() - found.bolts),
   }
 
-  if missing != piece.missing {
-    piece.missing = missing
-    @put(found.number, piece)
+  if missing != piece.missing { @set_missing(found.number, missing) }
+  extra
+}
+
+// What's settled counts as in its tray again.
+pub fn Teardown.settle(edit self, number: Int, settled: Missing) {
+  piece = @piece(number)
+  (name, missing) = (piece.details.name, piece.missing)
+  if settled.is_nothing() { fail calls.invalid("Say what you're settling.") }
+  if settled.piece and not missing.piece { fail calls.invalid("{name} itself isn't missing.") }
+  if settled.bolts > missing.bolts {
+    fail calls.invalid("{name} has {bolts_text(missing.bolts)} missing.", field: "bolts")
   }
 
-  extra
+  @set_missing(number, Missing {
+    piece: missing.piece and not settled.piece,
+    bolts: missing.bolts - settled.bolts,
+  })
+}
+
+fn Teardown.set_missing(edit self, number: Int, missing: Missing) {
+  piece = @piece(number)
+  @put(number, Piece { ..piece, missing, missing_revision: piece.missing_revision + 1 })
 }
 
 // Every change to a piece ends here, so none can leave unfinished work out of sight.

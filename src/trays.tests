@@ -203,6 +203,7 @@ table Meanwhile         | is_check_refused: Bool {
   piece_in_and_out      | true
   tray_emptied_and_back | true
   bolt_found_missing    | true
+  bolt_settled          | true
   tray_found_right      | false
   other_tray_checked    | false
   other_piece_changed   | false
@@ -233,7 +234,8 @@ fn make_change(master: Worker, change: Meanwhile) {
     :tray_emptied_and_back => for tray in ["A", "E"] {
       move_to(master, tray, ["Water pump", "Head gasket"])
     }
-    :bolt_found_missing => master.check("E", [2, 0])
+    :bolt_found_missing => master.check("E", [1, 0])
+    :bolt_settled => master.settle("Water pump", 1)
     :tray_found_right => master.check("E", [3, 0])
     :other_tray_checked => master.check("F", [9])
     :other_piece_changed => move_to(master, "A", ["Battery"])
@@ -249,7 +251,9 @@ test "a check is refused just if what should be in its tray changed after it was
     with scenarios {
   play(() => {
     (kofi, master) = practicing()
-    (opened, change) = (kofi.tray("E"), each(Meanwhile.all))
+    change = each(Meanwhile.all)
+    if change is :bolt_settled { kofi.check("E", [2, 0]) }
+    opened = kofi.tray("E")
     make_change(master, change)
     before = kofi.sheet()
     if change.is_check_refused {

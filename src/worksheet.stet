@@ -1,6 +1,6 @@
 // All that the page shows of one car.
 import server/backend { User }
-import ./access { CarRef, PieceRef }
+import ./access { CarRef, MissingRef, PieceRef }
 import ./account
 import ./car { Car, CarDetails, Owner, Stage }
 import ./order
@@ -16,6 +16,7 @@ pub data ShownPiece {
   bolts_in: Int?,
   bolts_out: Int,
   missing: Missing,
+  missing_ref: MissingRef,
   inspection: Inspection,
   remark: Text?,
   status: Status,
@@ -81,6 +82,7 @@ fn shown_pieces(db: State, user: User, car_id: Str, car: Car) -> List<ShownPiece
       bolts_in: piece.bolts_in.map(count => Int(count)),
       bolts_out: piece.bolts_out(),
       missing: piece.missing,
+      missing_ref: MissingRef { car_id, number, missing_revision: piece.missing_revision },
       inspection: piece.inspection,
       remark: piece.remark.map(it => Text(it)),
       status: progress.status(car.teardown, number),

@@ -1,0 +1,132 @@
+import tasks
+import server/scenarios
+import ./account { joined, signed_in }
+import ./cars { corolla }
+import ./helpers { Worker, practicing }
+import ./main { play }
+import ./people { invited }
+import ./inspections
+
+test "only the master settles, and no more than is missing" with scenarios {
+  play(() => {
+    (kofi, master) = practicing()
+    kofi.check("F", [8])
+    expect kofi.settle("Cylinder head", 2) fails e and e.kind is :forbidden
+    expect master.settle("Cylinder head", 3) fails e and e.message.contains("has 2 bolts missing")
+    expect master.settle("Cylinder head", 0) fails e and e.message == "Say what you're settling."
+    expect master.settle("Cylinder head", 1, piece: true) fails e
+      and e.message == "Cylinder head itself isn't missing."
+    master.settle("Cylinder head", 1)
+    expect kofi.piece("Cylinder head").missing == Missing { bolts: 1 }
+    expect kofi.history().size == 3
+    expect kofi.history()[0] == "Master settled 1 of 2 missing bolts of Cylinder head: “Bought one”"
+  })
+}
+
+test "he settles the piece, some of its bolts, or both" with scenarios {
+  play(() => {
+    (kofi, master) = practicing()
+    kofi.check("G", [0], absent: "Battery")
+    (piece, bolts, line) = each(
+      (true, 0, "the missing Battery"),
+      (false, 2, "2 of 2 missing bolts of Battery"),
+      (true, 1, "the missing Battery, and 1 of 2 missing bolts"),
+    )
+
+    master.settle("Battery", bolts, piece: piece, why: "Found")
+    expect kofi.piece("Battery").missing == Missing { piece: not piece, bolts: 2 - bolts }
+    expect kofi.tray("G").pieces[0].bolts_in_tray == bolts
+    expect kofi.history()[0] == "Master settled {line}: “Found”"
+  })
+}
+
+type Meanwhile = more_missing | some_settled | settled_and_lost_again | same_found | piece_moved
+
+test "a settlement is refused just if what's missing of its piece has changed" with scenarios {
+  play(() => {
+    (kofi, master) = practicing()
+    kofi.check("F", [8])
+    seen = Seen.of(master.piece("Cylinder head").missing_ref)
+    change = each(Meanwhile.all)
+    match change {
+      :more_missing => kofi.check("F", [7])
+      :some_settled => master.settle("Cylinder head", 1)
+      :settled_and_lost_again => {
+        master.settle("Cylinder head", 1)
+        kofi.check("F", [8])
+      }
+      :same_found => kofi.check("F", [8])
+      :piece_moved => kofi.correct("Cylinder head", it => { it.tray = "A" })
+    }
+
+    late = Server.settling.settle(seen, Missing { bolts: 1 }, "Bought one")
+    if change is :same_found | :piece_moved {
+      master.client.send(late)
+    } else {
+      expect master.client.send(late) fails e and e.code == "changed_elsewhere"
+    }
+  })
+}
+
+test "if two masters settle one bolt at once, it's settled once" with scenarios {
+  play(() => {
+    (kofi, master) = practicing()
+    masters = [copy master.client, invited("yaw", :master).0]
+    kofi.check("F", [8])
+    seen = Seen.of(master.piece("Cylinder head").missing_ref)
+    settling_one = Server.settling.settle(seen, Missing { bolts: 1 }, "Bought one")
+    simulate(only: [], () => {
+      replies = tasks.map_index(2, i => masters[i].post_call(settling_one))
+      expect replies.count(reply => reply.status() == 200) == 1
+      expect kofi.piece("Cylinder head").missing.bolts == 1
+    })
+  })
+}
+
+test "what's missing stays with a piece that's taken off or sent back" with scenarios {
+  play(() => {
+    (kofi, master) = practicing()
+    master.mark("Water pump")
+    kofi.refit("Water pump", 1)
+    kofi.check("E", [1, 0])
+    if each(true, false) {
+      kofi.take_off("Water pump")
+    } else {
+      master.client.send(Server.inspections.send_back(master.seen("Water pump"), "Leaks"))
+    }
+
+    expect kofi.piece("Water pump").missing == Missing { bolts: 1 }
+    expect kofi.tray("E").pieces[0].bolts_in_tray == 2
+    kofi.check("E", [2, 0])
+    expect kofi.piece("Water pump").missing == Missing { bolts: 1 }
+  })
+}
+
+// Kofi has taken off just a sump, and finds 13 of its 14 bolts.
+fn short_sump() -> (Worker, Worker) {
+  (kofi, office) = (joined("kofi"), signed_in("master"))
+  worker = Worker { client: kofi, car_id: kofi.send(Server.cars.book_in(corolla())) }
+  worker.record("Sump", "A", 14, [])
+  worker.check("A", [13])
+  (copy worker, worker.beside(office))
+}
+
+test "nobody deletes or recounts a piece until what's missing of it is settled" with scenarios {
+  play(() => {
+    (kofi, master) = short_sump()
+    refusal = "The master has to settle what's missing of Sump first."
+    for worker in [copy kofi, copy master] {
+      for bolts in [13, 15] {
+        expect worker.correct("Sump", it => { it.bolts = bolts }) fails e and e.message == refusal
+      }
+
+      expect worker.delete("Sump") fails e and e.message == refusal
+      expect not worker.piece("Sump").may_delete
+    }
+
+    kofi.correct("Sump", it => { it.tray = "B" })
+    expect kofi.tray("B").pieces.map(it => (it.bolts_in_tray, Int(it.missing.bolts))) == [(13, 1)]
+    master.settle("Sump", 1, why: "Miscounted")
+    master.correct("Sump", it => { it.bolts = 13 })
+  })
+}
