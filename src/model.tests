@@ -176,6 +176,8 @@ pub fn Model.tally(self, loose_bolts: Int) -> Tally {
     ready: @slots().count(at => @status(at) is :ready),
     to_inspect: @slots().count(at => @status(at) is :awaits_inspection),
     parts_to_come: pieces.count(piece => piece.awaits_part),
+    pieces_missing: 0,
+    bolts_missing: 0,
   }
 }
 

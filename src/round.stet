@@ -20,15 +20,18 @@ export query size(user: User, db: State) -> Int {
   access.cars_for_round(db, user).sum(((_, car)) => calls_on_master(car))
 }
 
-// A piece that's on but isn't done either awaits him or is short of bolts.
+// A piece that's on but isn't done either awaits him or is short of bolts. Each piece counts once.
 fn calls_on_master(car: Car) -> Int {
-  // The harm: the master never hears of a leftover bolt, or of a piece that's waiting for him.
+  // The harm: the master never hears of a leftover bolt, of something that's missing, or of a piece
+  // that's waiting for him.
   claim if progress.has_bolts_left_over(car) { result > 0 }
+  claim if progress.has_anything_missing(car) { result > 0 }
   claim every _, piece in car.teardown.pieces {
     if piece.bolts_in is not none and piece.inspection == :awaited { result > 0 }
   }
 
   if progress.is_ready_to_sign_off(car) { return 1 }
-  car.loose_bolts.size
-    + car.teardown.pieces.count((_, piece) => piece.is_on() and not piece.is_done())
+  car.loose_bolts.size + car.teardown.pieces.count((_, piece) => {
+    (piece.is_on() and not piece.is_done()) or not piece.missing.is_nothing()
+  })
 }

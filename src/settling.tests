@@ -1,4 +1,5 @@
 import tasks
+import test_tabs { css, role }
 import server/scenarios
 import ./account { joined, signed_in }
 import ./cars { corolla }
@@ -6,6 +7,8 @@ import ./helpers { Worker, practicing }
 import ./main { play }
 import ./people { invited }
 import ./inspections
+import ./pieces
+import ./round
 
 test "only the master settles, and no more than is missing" with scenarios {
   play(() => {
@@ -111,7 +114,8 @@ fn short_sump() -> (Worker, Worker) {
   (copy worker, worker.beside(office))
 }
 
-test "nobody deletes or recounts a piece until what's missing of it is settled" with scenarios {
+test "nobody deletes or recounts a piece until what's missing of it is settled"
+    with scenarios, test_tabs {
   play(() => {
     (kofi, master) = short_sump()
     refusal = "The master has to settle what's missing of Sump first."
@@ -125,8 +129,101 @@ test "nobody deletes or recounts a piece until what's missing of it is settled" 
     }
 
     kofi.correct("Sump", it => { it.tray = "B" })
-    expect kofi.tray("B").pieces.map(it => (it.bolts_in_tray, Int(it.missing.bolts))) == [(13, 1)]
+    tab = kofi.open_tab()
+    expect tab.texts(css(".figures dd")) == ["1", "14", "1"]
+    expect tab.texts(css(".piece-row .badge")) == ["1 bolt missing"]
+    tab.click(role(:tab, "Trays"))
+    expect tab.texts(css(".tray-card h2, .contents, .missing-line"))
+      == ["Tray B", "1 piece, 13 bolts", "Sump: 1 bolt missing"]
     master.settle("Sump", 1, why: "Miscounted")
     master.correct("Sump", it => { it.bolts = 13 })
+  })
+}
+
+// ## What's shown
+
+fn row_of(group: Str) -> Text { css("#{group} .piece-row strong") }
+
+test "a piece goes on with its other bolts, and holds up the rest until it's settled"
+    with scenarios, test_tabs {
+  play(() => {
+    (kofi, master) = practicing()
+    kofi.check("F", [9])
+    kofi.refit("Head gasket", 0)
+    master.pass("Head gasket")
+    kofi.refit("Water pump", 3)
+    expect kofi.refit("Cylinder head", 10) fails e
+      and e.message.contains("can only have 9 bolts in")
+    tab = kofi.open_tab()
+    expect tab.texts(css("#fetch b, #fetch small")) == ["Tray F", "for 1 piece, 9 bolts"]
+    tab.click(row_of("ready"))
+    expect tab.is_disabled("Bolt 10")
+    tab.click("Bolt 7")
+    expect tab.is_visible("Refit with 2 bolts left over and 1 missing")
+    tab.click("All but the missing are in")
+    tab.click("Refit with 1 bolt missing")
+    expect tab.texts(css(".figures dt")) == ["Pieces on", "Bolts in", "Left over", "Missing"]
+    expect tab.texts(css(".figures dd")) == ["3 of 15", "12 of 69", "0", "1"]
+    expect tab.texts(row_of("missing")) == ["Cylinder head"]
+    expect tab.count(css("#fetch, #ready, #short")) == 0
+    expect kofi.refit("Camshafts", 20) fails e and e.message.contains("needs 1 more bolt")
+    expect master.client.send(Server.round.size()) == 1
+
+    master.settle("Cylinder head", 1)
+    tab.reload()
+    expect tab.texts(css(".figures dd")) == ["3 of 15", "12 of 69", "1"]
+    expect tab.texts(css("#fetch b, #fetch small")) == ["Tray F", "for 1 bolt"]
+    kofi.refit("Cylinder head", 10)
+    expect kofi.piece("Camshafts").status is :ready
+  })
+}
+
+test "a missing piece can't go back, even with a new part, until it's settled"
+    with scenarios, test_tabs {
+  play(() => {
+    (kofi, master) = practicing()
+    kofi.client.send(Server.pieces.set_awaits_part(kofi.seen("Head gasket"), true))
+    kofi.check("E", [3, 0], absent: "Water pump")
+    tab = kofi.open_tab()
+    expect tab.count(css("#fetch, #ready")) == 0
+    expect tab.texts(css("#missing .piece-row .badge")) == ["Piece missing"]
+    tab.click("Map")
+    expect tab.texts(css(".box.missing text")) == ["Water pump", "Missing"]
+    tab.click(role(:tab, "Trays"))
+    expect tab.texts(css(".contents"))[4] == "1 piece, 3 bolts"
+    tab.click("Water pump")
+    for step in ["Needs a new part", "The part is here"] {
+      tab.click(step)
+      expect not tab.is_visible("All 3 are in")
+      for worker in [copy kofi, copy master] {
+        expect worker.refit("Water pump", 3) fails e and e.message.contains("is missing")
+      }
+    }
+
+    master.settle("Water pump", 0, piece: true)
+    expect kofi.piece("Water pump").status is :ready
+    kofi.refit("Water pump", 3)
+  })
+}
+
+test "the car's card and the round show what's missing, and the badge counts a piece once"
+    with scenarios, test_tabs {
+  play(() => {
+    (kofi, master) = practicing()
+    kofi.refit("Water pump", 0)
+    kofi.check("E", [1, 0])
+    kofi.check("G", [1], absent: "Battery")
+    tab = master.open_tab()
+    expect tab.texts(css("#short small")) == ["1 of 3 bolts left over"]
+    tab.visit("/")
+    expect tab.texts(css(".car-card .badge"))
+      == ["1 can go back", "1 bolt left over", "1 piece and 3 bolts missing"]
+    tab.visit("/round")
+    expect tab.texts(css("nav .badge")) == ["2"]
+    expect tab.texts(css(".figures dt"))
+      == ["To inspect", "Bolts left over", "Missing", "To sign off"]
+    expect tab.texts(css(".figures dd")) == ["0", "1", "4", "0"]
+    expect tab.texts(css(".stop strong, .stop .badge"))
+      == ["Water pump", "2 bolts missing", "Battery", "Piece and 1 bolt missing"]
   })
 }

@@ -14,7 +14,7 @@ pub data ShownPiece {
   ref: PieceRef,
   details: PieceDetails,
   bolts_in: Int?,
-  bolts_out: Int,
+  bolts_in_tray: Int,
   missing: Missing,
   missing_ref: MissingRef,
   inspection: Inspection,
@@ -80,7 +80,7 @@ fn shown_pieces(db: State, user: User, car_id: Str, car: Car) -> List<ShownPiece
       ref: PieceRef { car_id, number, revision: piece.revision },
       details: piece.details,
       bolts_in: piece.bolts_in.map(count => Int(count)),
-      bolts_out: piece.bolts_out(),
+      bolts_in_tray: piece.bolts_in_tray(),
       missing: piece.missing,
       missing_ref: MissingRef { car_id, number, missing_revision: piece.missing_revision },
       inspection: piece.inspection,

@@ -184,7 +184,7 @@ fn expect_agreement(sheet: Worksheet, job: PlainJob) {
     plain = job.plain.pieces[at]
     expect piece.status == job.plain.status(at) and job.plain.order()[piece.turn - 1] == at
     expect (piece.bolts_in else -1) == plain.bolts_in
-    expect piece.bolts_out == plain.bolts - max(plain.bolts_in, 0)
+    expect piece.bolts_in_tray == plain.bolts - max(plain.bolts_in, 0)
     expect (piece.inspection is not :not_wanted) == plain.is_marked
     expect (piece.inspection is :passed) == plain.is_passed
     expect piece.may_delete == job.may_take_back(at)

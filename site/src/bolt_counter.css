@@ -15,3 +15,4 @@ output b { font-size: 1.75rem }
 
 .bolt[aria-pressed=true] span { background: var(--primary); color: var(--primary-foreground) }
 .bolt:disabled span { background: var(--muted-foreground); color: var(--background) }
+.bolt.lost span { background: none; color: var(--muted-foreground); text-decoration: line-through }

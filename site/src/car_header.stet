@@ -97,5 +97,10 @@ pub view Figures(car: Worksheet) {
         <dd class.danger={@tally.bolts_left_over > 0}>"{@tally.bolts_left_over}"</dd>
       </div>
     }
+    <MissingFigure count={@tally.pieces_missing + @tally.bolts_missing}/>
   </dl>
+}
+
+pub view MissingFigure(count: Int) {
+  if count > 0 { <div><dt>"Missing"</dt><dd class="danger">"{count}"</dd></div> }
 }

@@ -6,6 +6,8 @@ path { fill: none; stroke: var(--muted-foreground); stroke-width: 1.5 }
 .ready { --edge: var(--primary); --fill: var(--primary); --ink: var(--primary-foreground) }
 .awaits_part { --edge: #7c3aed; --fill: color-mix(in srgb, var(--edge) 14%, var(--card)) }
 .short_of_bolts { --edge: #dc2626; --fill: color-mix(in srgb, var(--edge) 14%, var(--card)) }
+.missing { --edge: #991b1b; --fill: color-mix(in srgb, var(--edge) 40%, var(--card)) }
+.bolts_missing { --edge: #991b1b }
 .awaits_inspection { --edge: #d97706; --fill: color-mix(in srgb, var(--edge) 20%, var(--card)) }
 .done { --edge: #16a34a; --fill: color-mix(in srgb, var(--edge) 14%, var(--card)) }
 

@@ -75,7 +75,9 @@ fn shortened(name: Str) -> Text {
 }
 
 fn detail(piece: ShownPiece) -> Text {
-  if piece.status is :short_of_bolts { return "{words.bolts(piece.bolts_out)} left over" }
+  if piece.status is :short_of_bolts { return "{words.bolts(piece.bolts_in_tray)} left over" }
+  if piece.missing.piece { return "Missing" }
+  if words.missing(piece.missing) is some(text) { return text }
   if piece.inspection is :awaited { return "Master to see" }
   if piece.status is :done { "Back on" } else { "Tray {piece.details.tray}" }
 }

@@ -7,7 +7,7 @@ import ./inspection_form { InspectionForm }
 import ./layout { PlaceTag, TrayTag }
 import ./piece_actions { PieceActions }
 import ./piece_editor { PieceEditor }
-import ./piece_parts { InspectionBadge, StatusBadge }
+import ./piece_parts { InspectionBadge, MissingBadge, StatusBadge }
 import ./piece_photo { PiecePhoto }
 import ./refit_form { RefitForm }
 
@@ -46,6 +46,7 @@ view Overview(car: Worksheet, piece: ShownPiece, on.done) {
     <PlaceTag place={car.trays.first_where(it => it.name == piece.details.tray)?.place else ""}/>
     <StatusBadge car={car} piece={piece}/>
     <InspectionBadge piece={piece}/>
+    <MissingBadge missing={piece.missing}/>
     <small class="muted end">"Piece {piece.number}"</small>
   </div>
   if piece.remark is some(remark) {

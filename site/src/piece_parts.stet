@@ -2,6 +2,7 @@
 import icons { Icon }
 import router
 import ../../src/access { PieceRef }
+import ../../src/piece { Missing }
 import ../../src/progress { Status }
 import ../../src/worksheet { ShownPiece, Worksheet }
 import ./layout { TrayTag }
@@ -20,6 +21,10 @@ pub fn under(car: Worksheet, piece: ShownPiece) -> List<ShownPiece> {
 // In the order for putting back.
 pub fn with_status(car: Worksheet, status: Status) -> List<ShownPiece> {
   car.pieces.filter(piece => piece.status == status).sorted_by(piece => piece.turn)
+}
+
+pub fn with_anything_missing(car: Worksheet) -> List<ShownPiece> {
+  car.pieces.filter(piece => piece.missing != (Missing {})).sorted_by(piece => piece.turn)
 }
 
 // The open piece is in the address, so that Back closes it. On his round, the master stays there.
@@ -53,10 +58,11 @@ pub view PieceRow(car: Worksheet, piece: ShownPiece, children: view()) {
         </button>
         if piece.photo_id is not none { <Icon name={icons.camera} class="muted"/> }
         <InspectionBadge piece={piece}/>
+        <MissingBadge missing={piece.missing}/>
       </div>
       <small>children()</small>
     </div>
-    if piece.bolts_in is none or piece.bolts_out > 0 { <TrayTag name={piece.details.tray}/> }
+    if piece.bolts_in != piece.details.bolts { <TrayTag name={piece.details.tray}/> }
     if next_step(car, piece) is some(label) {
       <span class="button verb wide-only" aria-hidden="true">{label}</span>
       <Icon name={icons.chevron_right} class="narrow-only"/>
@@ -67,6 +73,7 @@ pub view PieceRow(car: Worksheet, piece: ShownPiece, children: view()) {
 view StatusIcon(status: Status) {
   match status {
     :awaits_part => <Icon name={icons.truck}/>
+    :missing | :bolts_missing => <Icon name={icons.search_x}/>
     :blocked => <Icon name={icons.inbox}/>
     :ready => <Icon name={icons.wrench}/>
     :short_of_bolts => <Icon name={icons.bolt}/>
@@ -90,6 +97,10 @@ pub view InspectionBadge(piece: ShownPiece) {
   }
 }
 
+pub view MissingBadge(missing: Missing) {
+  if words.missing(missing) is some(text) { <span class="badge danger">{text}</span> }
+}
+
 pub view HoldingUp(car: Worksheet, piece: ShownPiece) {
   live held_up = over(car, piece)
 
@@ -97,5 +108,8 @@ pub view HoldingUp(car: Worksheet, piece: ShownPiece) {
 }
 
 pub view ShortOfBolts(piece: ShownPiece) {
-  <span class="danger">"{piece.bolts_out} of {words.bolts(piece.details.bolts)} not in"</span>
+  <span class="danger">
+    "{piece.bolts_in_tray} of {words.bolts(piece.details.bolts)} "
+    if piece.missing.bolts == 0 { "not in" } else { "left over" }
+  </span>
 }

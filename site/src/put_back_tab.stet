@@ -22,12 +22,13 @@ pub view PutBackTab(car: Worksheet) {
 view WorkNow(car: Worksheet) {
   if car.stage is :reassembly { <TraysToFetch car={car}/> }
   <Group name="ready" title={words.status(:ready, car.stage)} car={car} status={:ready}>
-    view detail(piece) { {words.bolts(piece.details.bolts)} }
+    view detail(piece) { {words.bolts(piece.bolts_in_tray)} }
   </Group>
   <Group name="short" title="Bolts left over" car={car} status={:short_of_bolts}>
     view detail(piece) { <ShortOfBolts piece={piece}/> }
   </Group>
   <LooseBoltsGroup car={car}/>
+  <MissingGroup car={car}/>
   <Group name="inspect" title="Waiting for the master" car={car} status={:awaits_inspection}>
     view detail(piece) { <HoldingUp car={car} piece={piece}/> }
   </Group>
@@ -41,6 +42,22 @@ view WorkNow(car: Worksheet) {
         <p>"Every piece that came off is on again, with all its bolts."</p>
       }
     </div>
+  }
+}
+
+// A piece with missing bolts may be in another group too.
+view MissingGroup(car: Worksheet) {
+  live pieces = piece_parts.with_anything_missing(car)
+
+  if not @pieces.is_empty() {
+    <section class="group" id="missing">
+      <h2>"Missing" <span class="badge">"{@pieces.size}"</span></h2>
+      <ul class="list">
+        for piece in @pieces {
+          <PieceRow car={car} piece={piece}><HoldingUp car={car} piece={piece}/></PieceRow>
+        }
+      </ul>
+    </section>
   }
 }
 

@@ -1,9 +1,9 @@
-// The master's round: inspections, leftover bolts and finished cars, across the yard.
+// The master's round: inspections, leftover bolts, what's missing and finished cars.
 import icons { Icon }
 import router
 import ../../src/round
 import ../../src/worksheet { Worksheet }
-import ./car_header { SignOffButton }
+import ./car_header { MissingFigure, SignOffButton }
 import ./layout { Plate, Shell }
 import ./loose_bolts_list { LooseBoltsRow }
 import ./piece_dialog { PieceDialog }
@@ -19,6 +19,7 @@ view RoundScreen(car: Text = "", piece: Int? = none) at "/round" in Shell {
   <dl class="stats figures">
     <div><dt>"To inspect"</dt><dd>"{@stops.sum(stop => stop.tally.to_inspect)}"</dd></div>
     <div><dt>"Bolts left over"</dt><dd class.danger={@left_over > 0}>"{@left_over}"</dd></div>
+    <MissingFigure count={@stops.sum(stop => stop.tally.pieces_missing + stop.tally.bolts_missing)}/>
     <div><dt>"To sign off"</dt><dd>"{@stops.count(stop => stop.is_ready_to_sign_off)}"</dd></div>
   </dl>
   if @stops.is_empty() {
@@ -48,6 +49,10 @@ view Stop(car: Worksheet) {
       }
       for piece in piece_parts.with_status(car, :short_of_bolts) {
         <PieceRow car={car} piece={piece}><ShortOfBolts piece={piece}/></PieceRow>
+      }
+      // One that has bolts left over too is above.
+      for piece in piece_parts.with_anything_missing(car) if piece.status is not :short_of_bolts {
+        <PieceRow car={car} piece={piece}><HoldingUp car={car} piece={piece}/></PieceRow>
       }
       for found in car.loose_bolts {
         <LooseBoltsRow car_id={car.id} found={found} may_clear={true}/>

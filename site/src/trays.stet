@@ -16,12 +16,15 @@ fn to_fetch(car: Worksheet) -> List<ShownTray> {
     .filter(tray => not tray.pieces.is_empty())
 }
 
-// Gives "2 pieces, 19 bolts". A piece that's back on may have left bolts behind.
+fn is_in_tray(piece: TrayPiece) -> Bool { not piece.is_on and not piece.missing.piece }
+
+// Gives "2 pieces, 19 bolts". A piece that's back on, or missing, may have left bolts behind.
 fn contents(pieces: [TrayPiece]) -> Text {
-  if pieces.is_empty() { return "Empty" }
-  piece_count = pieces.count(piece => not piece.is_on)
-  bolts = words.bolts(pieces.sum(piece => piece.bolts_in_tray)).lower_ascii()
-  if piece_count == 0 { bolts } else { "{piece_count.with_noun("piece", "pieces")}, {bolts}" }
+  piece_count = pieces.count(piece => is_in_tray(piece))
+  bolt_count = pieces.sum(piece => piece.bolts_in_tray)
+  bolts = words.bolts(bolt_count).lower_ascii()
+  if piece_count > 0 { return "{piece_count.with_noun("piece", "pieces")}, {bolts}" }
+  if bolt_count > 0 { bolts } else { "Empty" }
 }
 
 pub view TraysToFetch(car: Worksheet) {
@@ -72,21 +75,31 @@ view TrayCard(car: Worksheet, tray: ShownTray) {
       <PlaceTag place={tray.place}/>
     </div>
     <ul>
-      for piece in tray.pieces {
+      for piece in tray.pieces if is_in_tray(piece) or piece.bolts_in_tray > 0 {
         <li>
           <button class="plain stretched" on.click={piece_parts.open(piece.ref)}>
             {piece.name}
           </button>
           if piece.is_on {
             <span class="danger">"{words.bolts(piece.bolts_in_tray)} left over"</span>
+          } else if piece.missing.piece {
+            <span class="muted">"{words.bolts(piece.bolts_in_tray)} only"</span>
           } else {
             <span class="muted">{words.bolts(piece.bolts_in_tray)}</span>
           }
         </li>
       }
     </ul>
+    <MissingFromTray tray={tray}/>
     if car.closed_at is none {
       <div class="row tray-actions screen-only"><PlaceButton car_id={car.id} tray={tray}/></div>
     }
   </li>
+}
+
+view MissingFromTray(tray: ShownTray) {
+  for piece in tray.pieces {
+    text = words.missing(piece.missing) else continue
+    <p class="danger missing-line">"{piece.name}: {text.lower_ascii()}"</p>
+  }
 }

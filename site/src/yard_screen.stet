@@ -89,6 +89,7 @@ view Needs(car: ListedCar) {
   if @tally.bolts_left_over > 0 {
     <span class="badge danger">"{words.bolts(@tally.bolts_left_over)} left over"</span>
   }
+  if words.all_missing(@tally) is some(text) { <span class="badge danger">{text}</span> }
 }
 
 view BookingDialog(on.close) {
