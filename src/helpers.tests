@@ -155,6 +155,13 @@ pub fn try_tray_calls(outsider: TestClient, worker: Worker) {
   _ = outsider.post_call(Server.trays.set_place(worker.car_id, tray.name, Edit.of(tray.place, "Van")))
 }
 
+// Fills in a check's answers about one piece.
+pub fn answer(tab: BrowserTab, piece: Str, bolts: Str, is_there: Bool? = true) {
+  group = `[role=group][aria-label="` + piece + `"]`
+  tab.type(css("{group} [inputmode=numeric]"), bolts)
+  if is_there is some(choice) { tab.click(css("{group} [type=radio][value={choice}]")) }
+}
+
 // What a form says at the field with this label, if it has marked that field as wrong.
 pub fn refusal_at(tab: BrowserTab, label: Str) -> Text? {
   if tab.attribute(label, "aria-invalid") != "true" { return none }

@@ -3,7 +3,7 @@ import test_tabs { css, role }
 import server/scenarios
 import ./account { joined, signed_in }
 import ./cars { corolla }
-import ./helpers { Worker, practicing }
+import ./helpers { Worker, practicing, refusal_at }
 import ./main { play }
 import ./people { invited }
 import ./inspections
@@ -225,5 +225,55 @@ test "the car's card and the round show what's missing, and the badge counts a p
     expect tab.texts(css(".figures dd")) == ["0", "1", "4", "0"]
     expect tab.texts(css(".stop strong, .stop .badge"))
       == ["Water pump", "2 bolts missing", "Battery", "Piece and 1 bolt missing"]
+  })
+}
+
+// ## Settling through the page
+
+test "the master settles from his round, and has to say why" with scenarios, test_tabs {
+  play(() => {
+    (kofi, master) = practicing()
+    kofi.check("F", [8], absent: "Cylinder head")
+    bench = kofi.client.open_tab("/cars/{kofi.car_id}?piece=14")
+    expect bench.is_visible("Piece 14") and not bench.is_visible("Settle what's missing")
+
+    tab = master.client.open_tab("/round")
+    tab.click("Cylinder head")
+    tab.click("Settle what's missing")
+    tab.type("Bolts to settle", "3")
+    tab.type("Why?", each("", " "))
+    tab.click("Settle")
+    expect refusal_at(tab, "Why?") is not none
+    tab.type("Why?", "Bought them")
+    tab.click("Settle")
+    expect refusal_at(tab, "Bolts to settle") == "Cylinder head has 2 bolts missing."
+    tab.type("Bolts to settle", "2")
+    tab.click("Settle")
+    expect tab.texts(css(".stop .badge")) == ["Piece missing"]
+
+    tab.click("Cylinder head")
+    tab.click("Settle what's missing")
+    tab.type("Why?", "It was at the skimmer's")
+    tab.click("Settle")
+    expect kofi.piece("Cylinder head").missing == Missing {}
+    expect tab.address() == "/round" and tab.count(css("nav .badge, dialog")) == 0
+  })
+}
+
+test "his press is stopped if more has gone missing while his form was open"
+    with scenarios, test_tabs {
+  play(() => {
+    (kofi, master) = practicing()
+    kofi.check("F", [9])
+    tab = master.client.open_tab("/cars/{kofi.car_id}?piece=14")
+    tab.click("Settle what's missing")
+    tab.type("Bolts to settle", "1")
+    tab.type("Why?", "Bought one")
+    kofi.check("F", [8])
+    test_tabs.wait(15s)
+    tab.click("Settle")
+    expect kofi.piece("Cylinder head").missing.bolts == 2
+    tab.click("Settle")
+    expect kofi.piece("Cylinder head").missing.bolts == 1
   })
 }

@@ -2,7 +2,7 @@ import tasks
 import test_tabs { BrowserTab, css, role }
 import server/scenarios { kill, start }
 import ./account { joined }
-import ./helpers { Worker, findings, head_job, practicing, refusal_at }
+import ./helpers { Worker, answer, findings, head_job, practicing, refusal_at }
 import ./main { play }
 import ./piece { Missing }
 import ./pieces
@@ -309,5 +309,99 @@ test "a check is saved whole and once, even if the server crashes or its disk fa
     kill()
     start([])
     expect traces(kofi) == [1, 1, 1, 1]
+  })
+}
+
+// ## Checking through the page
+
+fn open_check(worker: Worker, tray: Str) -> BrowserTab {
+  tab = worker.open_tab()
+  tab.click(role(:tab, "Trays"))
+  tab.click("Check tray {tray}")
+  tab
+}
+
+test "a check's answers start blank, and all are needed" with scenarios, test_tabs {
+  play(() => {
+    (kofi, _) = practicing()
+    tab = open_check(kofi, "F")
+    count = css("[inputmode=numeric]")
+    expect tab.value(count) == "" and not tab.is_checked("Yes") and not tab.is_checked("No")
+    (bolts, is_there) = each(("", some(true)), ("100", some(true)), ("-1", some(true)), ("9", none))
+    answer(tab, "Cylinder head", bolts, is_there: is_there)
+    tab.click("Save the check")
+    expect tab.count(css(".field-error")) == 1 and kofi.history().size == 1
+
+    answer(tab, "Cylinder head", "9")
+    tab.click("Save the check")
+    expect tab.count(css("dialog")) == 0
+    expect tab.texts(css(".figures dd")) == ["0 of 15", "0 of 69", "0", "1"]
+    tab.click("Check tray F")
+    answer(tab, "Cylinder head", "8")
+    tab.reload()
+    tab.click("Check tray F")
+    expect tab.value(count) == "" and not tab.is_checked("Yes")
+  })
+}
+
+test "whoever finds extra bolts is told to take them to the master" with scenarios, test_tabs {
+  play(() => {
+    (kofi, _) = practicing()
+    tab = open_check(kofi, "A")
+    answer(tab, "Air filter box", "5")
+    answer(tab, "Fuel rail", "1")
+    answer(tab, "Intake manifold", "8")
+    tab.click("Save the check")
+    expect tab.is_visible("The check is saved. Take the 3 extra bolts to the master.")
+    tab.click("Done")
+    expect tab.texts(css(".missing-line")) == ["Fuel rail: 1 bolt missing"]
+    expect tab.texts(css(".contents"))[0] == "3 pieces, 11 bolts"
+    tab.click(role(:tab, "Put back"))
+    expect tab.texts(css("#loose strong, #loose small"))
+      == ["3 loose bolts", "In tray A · found by kofi"]
+  })
+}
+
+test "a check doesn't ask whether a piece is there if it's on or needs a new part"
+    with scenarios, test_tabs {
+  play(() => {
+    (kofi, _) = practicing()
+    kofi.client.send(Server.pieces.set_awaits_part(kofi.seen("Head gasket"), true))
+    is_pump_on = each(false, true)
+    if is_pump_on { kofi.refit("Water pump", 1) }
+    tab = open_check(kofi, "E")
+    expect tab.texts(css(".questions:has(fieldset) h3"))
+      == if is_pump_on { [] } else { ["Water pump"] }
+    answer(tab, "Water pump", "2", is_there: if is_pump_on { none } else { some(false) })
+    answer(tab, "Head gasket", "0", is_there: none)
+    tab.click("Save the check")
+    expect kofi.piece("Water pump").missing
+      == if is_pump_on { Missing {} } else { Missing { piece: true, bolts: 1 } }
+    expect kofi.tray("E").last_check?.checker == "kofi"
+  })
+}
+
+test "a form that's out of date is refused, though the page has caught up, until it's opened again"
+    with scenarios, test_tabs {
+  play(() => {
+    (kofi, _) = practicing()
+    (tab, ama) = (open_check(kofi, "E"), kofi.beside(joined("ama")))
+    ama.refit("Water pump", 3)
+    test_tabs.wait(15s)
+    for piece in ["Water pump", "Head gasket"] { answer(tab, piece, "0") }
+    for _ in 0..2 {
+      tab.click("Save the check")
+      expect tab.screen().contains("What should be in this tray has changed")
+      expect kofi.sheet().tally.bolts_missing == 0 and kofi.tray("E").last_check is none
+    }
+
+    tab.click("Cancel")
+    tab.click("Check tray E")
+    expect tab.texts(css(".questions h3")) == ["Head gasket"]
+    answer(tab, "Head gasket", "0")
+    ama.check("F", [10])
+    test_tabs.wait(15s)
+    tab.click("Save the check")
+    expect kofi.history()[0] == "kofi checked tray E: Head gasket (there, 0 of 0 bolts)"
   })
 }

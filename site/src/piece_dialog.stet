@@ -1,6 +1,7 @@
 // One piece: what's known about it, and what can be done to it now.
 import icons { Icon }
 import widgets/dialog
+import ../../src/piece { Missing }
 import ../../src/worksheet { ShownPiece, Worksheet }
 import ./history_lists { PieceHistory }
 import ./inspection_form { InspectionForm }
@@ -10,6 +11,7 @@ import ./piece_editor { PieceEditor }
 import ./piece_parts { InspectionBadge, MissingBadge, StatusBadge }
 import ./piece_photo { PiecePhoto }
 import ./refit_form { RefitForm }
+import ./settle_form { SettleForm }
 
 pub view PieceDialog(car: Worksheet, piece: ShownPiece, on.close) {
   var is_correcting = false
@@ -53,6 +55,13 @@ view Overview(car: Worksheet, piece: ShownPiece, on.done) {
     <p class="alert warning">"The master sent it back: “{remark}”"</p>
   }
   if not piece.details.note.is_blank() { <p class="note">{piece.details.note}</p> }
+  if car.closed_at is none and piece.missing != (Missing {}) {
+    if car.viewer_is_master {
+      <SettleForm piece={piece} on.done={on.done()}/>
+    } else {
+      <p class="muted">"Only the master can settle what's missing, even if it has turned up."</p>
+    }
+  }
   if car.stage is :reassembly and piece.status is :ready | :short_of_bolts {
     <RefitForm piece={piece} on.done={on.done()}/>
   }

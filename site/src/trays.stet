@@ -2,6 +2,7 @@
 import icons { Icon }
 import ../../src/tray_list { ShownTray, TrayPiece }
 import ../../src/worksheet { Worksheet }
+import ./check_dialog { CheckButton, CheckDialog }
 import ./layout { PlaceTag, Plate }
 import ./piece_parts
 import ./place_editor { PlaceButton }
@@ -48,6 +49,8 @@ pub view TraysToFetch(car: Worksheet) {
 
 // What should be in each tray now. On paper, each card is a label to put in its tray.
 pub view TraysTab(car: Worksheet) {
+  var checking: ShownTray? = none
+
   if car.trays.is_empty() {
     <div class="empty">
       <h3>"No trays yet"</h3>
@@ -61,12 +64,15 @@ pub view TraysTab(car: Worksheet) {
       </button>
     </div>
     <ul class="cards">
-      for tray in car.trays { <TrayCard car={car} tray={tray}/> }
+      for tray in car.trays { <TrayCard car={car} tray={tray} on.check={@checking = tray}/> }
     </ul>
+  }
+  if @checking is some(tray) {
+    <CheckDialog plate={car.details.plate} tray={tray} on.close={@checking = none}/>
   }
 }
 
-view TrayCard(car: Worksheet, tray: ShownTray) {
+view TrayCard(car: Worksheet, tray: ShownTray, on.check) {
   <li class="card tray-card">
     <div class="tray-label">
       <h2>"Tray {tray.name}"</h2>
@@ -92,7 +98,12 @@ view TrayCard(car: Worksheet, tray: ShownTray) {
     </ul>
     <MissingFromTray tray={tray}/>
     if car.closed_at is none {
-      <div class="row tray-actions screen-only"><PlaceButton car_id={car.id} tray={tray}/></div>
+      <div class="row tray-actions screen-only">
+        <PlaceButton car_id={car.id} tray={tray}/>
+        if not tray.pieces.is_empty() {
+          <CheckButton label="Check tray {tray.name}" on.click={on.check()}/>
+        }
+      </div>
     }
   </li>
 }

@@ -1,0 +1,72 @@
+// The form for checking a tray.
+import calls { Seen }
+import icons { Icon }
+import widgets/toasts
+import ../../src/tray_list { ShownTray, TrayPiece }
+import ../../src/trays
+import ./layout { Field, FormButtons, FormDialog }
+
+pub view CheckButton(label: Str, on.click) {
+  <button aria-label={label} on.click={on.click()}><Icon name={icons.list_checks}/>"Check"</button>
+}
+
+// `tray` is the tray as it was when the form was opened, and mustn't follow later changes. The
+// server can then tell if the counts are out of date.
+pub view CheckDialog(plate: Str, tray: ShownTray, on.close) {
+  var extra_bolts = 0
+
+  <FormDialog title="Check tray {tray.name} of {plate}" on.close={on.close()}>
+    if @extra_bolts > 0 {
+      <p class="alert warning" role="status">
+        "The check is saved. Take the {@extra_bolts.with_noun("extra bolt", "extra bolts")} to the master."
+      </p>
+      <footer><button class="primary" autofocus on.click={on.close()}>"Done"</button></footer>
+    } else {
+      // An earlier count mustn't come back, or nobody would count.
+      <form
+        data-never-store=""
+        on.submit={
+          @extra_bolts = await Server.trays.check(Seen.of(tray.ref), form)
+          if @extra_bolts == 0 {
+            toasts.show("Tray {tray.name} is checked.", kind: :success)
+            await on.close()
+          }
+        }
+      >
+        for piece in tray.pieces { <Questions piece={piece}/> }
+        <FormButtons submit="Save the check" on.cancel={on.close()}/>
+      </form>
+    }
+  </FormDialog>
+}
+
+view Questions(piece: TrayPiece) {
+  <div class="work questions" role="group" aria-label={piece.name}>
+    <h3>{piece.name}</h3>
+    <input type="hidden" name="findings[{piece.number}].number" value={piece.number}/>
+    if piece.is_looked_for {
+      <fieldset name="findings[{piece.number}].is_there">
+        <legend>"Is it there?"</legend>
+        <div class="row">
+          for (answer, label) in [("true", "Yes"), ("false", "No")] key answer {
+            <label>
+              <input type="radio" name="findings[{piece.number}].is_there" value={answer} required/>
+              {label}
+            </label>
+          }
+        </div>
+      </fieldset>
+    } else if piece.is_on {
+      <p class="muted">"It's on the car, so count only the bolts in the tray."</p>
+    } else {
+      <p class="muted">"It needs a new part, so count only its bolts."</p>
+    }
+    <Field
+      label="Bolts found"
+      name="findings[{piece.number}].bolts"
+      inputmode="numeric"
+      required
+      autocomplete="off"
+    />
+  </div>
+}
