@@ -29,6 +29,7 @@ test "each route keeps users apart" with scenarios {
     :shared("/_calls/loose_bolts/report"),
     :shared("/_calls/pieces/*"),
     :shared("/_calls/reassembly/*"),
+    :shared("/_calls/storeroom/*"),
     :shared("/_calls/trays/*"),
     :shared("/_calls/worksheet/*"),
   ])

@@ -1,7 +1,7 @@
 // Proves that nothing an apprentice reads depends on who owns a car. Nothing calls this code, and
 // main.stet imports it to have it proved.
 import calls { Edit }
-import server/backend { Tx, User }
+import server/backend { Now, Tx, User }
 import ./account
 import ./car { Owner }
 import ./cars
@@ -11,6 +11,7 @@ import ./owners
 import ./roles { Role }
 import ./round
 import ./state { State }
+import ./storeroom
 import ./worksheet
 
 type Outcome<T, E> = replied(T) | refused(E)
@@ -38,6 +39,7 @@ pub type Query =
   | piece_history(car_id: Text, number: Int)
   | round
   | round_size
+  | shelves(now: Now)
 
 // An apprentice gets the same answer, whatever other owners the cars might have had, or none.
 pub fn no_query_depends_on_owners(
@@ -60,6 +62,7 @@ pub fn no_query_depends_on_owners(
       reads_alike(db, changed, it => history.of_piece(user, it, id, number))
     :round => reads_alike(db, changed, it => round.cars(user, it))
     :round_size => reads_alike(db, changed, it => round.size(user, it))
+    :shelves(now) => reads_alike(db, changed, it => storeroom.shelves(user, it, now))
   }
 }
 

@@ -19,6 +19,7 @@ import ./reset
 import ./round
 import ./settling
 import ./state { database }
+import ./storeroom
 import ./trays
 import ./worksheet
 
@@ -46,6 +47,7 @@ pub fn add(edit router: backend.Router) {
   reset.add_routes(edit router)
   round.add_routes(edit router)
   settling.add_routes(edit router)
+  storeroom.add_routes(edit router)
   trays.add_routes(edit router)
   worksheet.add_routes(edit router)
   router.stream("GET /photos/:car_id/:number", photos.send)

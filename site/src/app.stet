@@ -10,6 +10,7 @@ import ./people_screen
 import ./reset_screens
 import ./round_screen
 import ./sign_in { SignInForm }
+import ./store_screen
 import ./yard_screen
 
 // The page's settings, which an ordinary app leaves as they are.

@@ -36,6 +36,9 @@ pub view Shell(children: view()) in Layout {
         <a href="/" aria-current={if @section == "cars" { "page" }}>
           <Icon name={icons.car_front}/>"Yard"
         </a>
+        <a href="/store" aria-current={if @section == "store" { "page" }}>
+          <Icon name={icons.warehouse}/>"Store"
+        </a>
         if @me.is_master {
           <a href="/round" aria-current={if @section == "round" { "page" }}>
             <Icon name={icons.clipboard_check}/>"Round"

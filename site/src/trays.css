@@ -48,4 +48,5 @@
 
 .tray-label h2 { margin: 0; color: inherit }
 .tray-actions { margin-top: auto; padding: 0 1rem 0.75rem }
-.missing-line { margin: 0; padding: 0 1rem 0.5rem; overflow-wrap: anywhere }
+.missing-line { margin: 0; overflow-wrap: anywhere }
+.tray-card .missing-line { padding: 0 1rem 0.5rem }

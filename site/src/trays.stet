@@ -20,7 +20,7 @@ fn to_fetch(car: Worksheet) -> List<ShownTray> {
 fn is_in_tray(piece: TrayPiece) -> Bool { not piece.is_on and not piece.missing.piece }
 
 // Gives "2 pieces, 19 bolts". A piece that's back on, or missing, may have left bolts behind.
-fn contents(pieces: [TrayPiece]) -> Text {
+pub fn contents(pieces: [TrayPiece]) -> Text {
   piece_count = pieces.count(piece => is_in_tray(piece))
   bolt_count = pieces.sum(piece => piece.bolts_in_tray)
   bolts = words.bolts(bolt_count).lower_ascii()
@@ -108,7 +108,7 @@ view TrayCard(car: Worksheet, tray: ShownTray, on.check) {
   </li>
 }
 
-view MissingFromTray(tray: ShownTray) {
+pub view MissingFromTray(tray: ShownTray) {
   for piece in tray.pieces {
     text = words.missing(piece.missing) else continue
     <p class="danger missing-line">"{piece.name}: {text.lower_ascii()}"</p>

@@ -1,0 +1,69 @@
+// The store: where every open job's trays are, and which of them are due a check.
+import icons { Icon }
+import locale
+import ../../src/storeroom { Shelf, StoredTray }
+import ./check_dialog { CheckButton, CheckDialog }
+import ./layout { Plate, Shell, TrayTag }
+import ./trays { MissingFromTray }
+
+view StoreScreen(edit only_due: Bool = false) at "/store" in Shell {
+  live shelves = await Server.storeroom.shelves()
+  live shown = if @only_due { due_on(@shelves) } else { copy @shelves }
+  var checking: StoredTray? = none
+
+  <title>"The store"</title>
+  <header>
+    <h1>"The store"</h1>
+    <label><input type="checkbox" role="switch" checked={edit @only_due}/>"Only trays that are due"</label>
+  </header>
+  if @shown.is_empty() {
+    <div class="empty">
+      <Icon name={icons.warehouse}/>
+      <h2>if @only_due { "No tray is due" } else { "No trays to check" }</h2>
+      <p>"A tray is due seven days after its last check, or after its car came in."</p>
+    </div>
+  }
+  for shelf in @shown {
+    <section class="group shelf">
+      <h2>if shelf.place.is_empty() { "No place" } else { {shelf.place} }</h2>
+      <ul class="list">
+        for stored in shelf.trays key (stored.tray.ref.car_id, stored.tray.name) {
+          <TrayRow stored={stored} on.check={@checking = stored}/>
+        }
+      </ul>
+    </section>
+  }
+  if @checking is some(stored) {
+    <CheckDialog plate={stored.plate} tray={stored.tray} on.close={@checking = none}/>
+  }
+}
+
+fn due_on(shelves: [Shelf]) -> List<Shelf> {
+  shelves
+    .map(shelf => Shelf { ..shelf, trays: shelf.trays.filter(stored => stored.is_due) })
+    .filter(shelf => not shelf.trays.is_empty())
+}
+
+view TrayRow(stored: StoredTray, on.check) {
+  live tray = stored.tray
+
+  <li class="piece-row">
+    <div>
+      <div class="piece-title">
+        <a href="/cars/{@tray.ref.car_id}?tab=trays"><Plate text={stored.plate}/></a>
+        <TrayTag name={@tray.name}/>
+        if stored.is_due { <span class="badge warning">"Due"</span> }
+      </div>
+      <p class="contents">{trays.contents(@tray.pieces)}</p>
+      <MissingFromTray tray={@tray}/>
+      <small>
+        if @tray.last_check is some(check) {
+          "Checked by {check.checker}, {locale.date_time(check.at)}"
+        } else {
+          "Never checked"
+        }
+      </small>
+    </div>
+    <CheckButton label="Check tray {@tray.name} of {stored.plate}" on.click={on.check()}/>
+  </li>
+}
