@@ -117,6 +117,10 @@ nav .badge {
 .figures { grid-template-columns: none; grid-auto-flow: column; grid-auto-columns: 1fr }
 .figures dd { font-size: 1.625rem }
 
+@media (width < 30rem) {
+  .figures:has(> :nth-child(4)) { grid-template-columns: 1fr 1fr; grid-auto-flow: row }
+}
+
 .figures .of {
   color: var(--muted-foreground);
   font-size: 1rem;

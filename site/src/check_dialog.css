@@ -1,5 +1,7 @@
-.questions { display: grid; grid-template-columns: 3fr 2fr; gap: 0.5rem 1rem; align-items: start }
+.questions { display: grid; gap: 0.5rem }
 .questions > * { margin: 0 }
-h3 { grid-column: 1 / -1; overflow-wrap: anywhere }
+h3 { overflow-wrap: anywhere }
 fieldset { padding: 0; border: 0 }
-fieldset label { min-height: 2.75rem; align-items: center }
+
+/* Each answer is large enough for a thumb. */
+fieldset label { flex: 1; padding: 0.625rem 0.75rem; border-radius: var(--radius); background: var(--card) }

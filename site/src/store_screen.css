@@ -1,5 +1,16 @@
 .shelf { margin-top: 1.5rem }
 .shelf h2 { overflow-wrap: anywhere }
-.piece-title { row-gap: 0.25rem }
-.piece-title a { max-width: 100%; text-decoration: none }
-.contents { margin: 0.25rem 0 0 }
+
+.stored-tray {
+  display: grid;
+  grid-template-columns: minmax(0, 1fr) auto;
+  align-items: center;
+  gap: 0.5rem 0.75rem;
+  margin: 0;
+  padding: 0.75rem 0.875rem;
+}
+
+.stored-tray > .row { display: flex; grid-column: 1 / -1; gap: 0.25rem 0.5rem }
+.stored-tray a { text-decoration: none }
+.stored-tray small { white-space: normal; overflow-wrap: anywhere }
+.contents { margin: 0 }

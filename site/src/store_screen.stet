@@ -47,13 +47,13 @@ fn due_on(shelves: [Shelf]) -> List<Shelf> {
 view TrayRow(stored: StoredTray, on.check) {
   live tray = stored.tray
 
-  <li class="piece-row">
+  <li class="stored-tray">
+    <div class="row">
+      <a href="/cars/{@tray.ref.car_id}?tab=trays"><Plate text={stored.plate}/></a>
+      <TrayTag name={@tray.name}/>
+      if stored.is_due { <span class="badge warning">"Due"</span> }
+    </div>
     <div>
-      <div class="piece-title">
-        <a href="/cars/{@tray.ref.car_id}?tab=trays"><Plate text={stored.plate}/></a>
-        <TrayTag name={@tray.name}/>
-        if stored.is_due { <span class="badge warning">"Due"</span> }
-      </div>
       <p class="contents">{trays.contents(@tray.pieces)}</p>
       <MissingFromTray tray={@tray}/>
       <small>
