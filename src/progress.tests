@@ -1,21 +1,35 @@
 // Random work on a random engine, compared with a plain model of it.
 import ./car { LooseBolts }
 import ./cars
-import ./model { Drawn, Model, Plain, Slot, Small, Work }
+import ./model { Drawn, Model, Plain, Sighting, Slot, Small, TrayNumber, Work }
 import ./order
-import ./piece { PieceDetails }
+import ./piece { Missing, PieceDetails }
+import ./tray { Finding, LastCheck }
 
 // `carry_on` does the model's next pieces of work.
-pub type Step = work(Slot, Work) | carry_on(Small) | record(Drawn)
+pub type Step =
+  | work(Slot, Work)
+  | carry_on(Small)
+  | record(Drawn)
+  | check(TrayNumber, [Sighting; 3])
 
 pub fn details_of(piece: Plain) -> PieceDetails {
   covered_by = piece.over.map(i => i + 1)
-  PieceDetails { name: "Piece {piece.name}", tray: "A", bolts: piece.bolts, covered_by }
+  PieceDetails { name: "Piece {piece.name}", tray: "{piece.tray}", bolts: piece.bolts, covered_by }
+}
+
+pub fn findings_of(plain: Model, tray: Int, seen: [Sighting; 3]) -> List<Finding> {
+  plain.to_count(tray).map(at => Finding {
+    number: at + 1,
+    bolts: seen[at % 3].bolts,
+    is_there: if plain.pieces[at].is_asked_after() { some(seen[at % 3].is_there) } else { none },
+  })
 }
 
 pub fn corrected(was: PieceDetails, work: Work) -> PieceDetails {
   match work {
     :recount(bolts) => PieceDetails { ..was, bolts }
+    :move_to(tray) => PieceDetails { ..was, tray: "{tray}" }
     :put_under(cover) if not was.covered_by.has(cover + 1) => PieceDetails {
       ..was,
       covered_by: was.covered_by + [cover + 1],
@@ -39,7 +53,8 @@ fn do_work(edit engine: Teardown, number: Int, work: Work) {
     :send_back => engine.send_back(number, "Again")
     :await_part(awaits_part) => engine.set_awaits_part(number, awaits_part)
     :delete => engine.delete(number)
-    :recount(_) | :put_under(_) | :take_from_under(_) => {
+    :settle(piece, bolts) => engine.settle(number, Missing { piece, bolts })
+    :recount(_) | :put_under(_) | :take_from_under(_) | :move_to(_) => {
       // A correction that's refused relies on the store to undo it.
       var changed = copy engine
       changed.correct(number, corrected(engine.piece(number).details, work))
@@ -56,6 +71,12 @@ fn take_step(edit engine: Teardown, edit plain: Model, step: Step) {
     :carry_on(count) => for _ in 0..=count {
       (at, work) = plain.next_work()
       expect plain.work_on(at, work) != (do_work(edit engine, at + 1, work) fails _)
+    }
+    :check(tray, seen) => {
+      (findings, check) =
+        (findings_of(plain, tray, seen), LastCheck { checker_id: "", at: Moment.epoch() })
+      extra = some(engine.check("{tray}", findings, check)) catch _ { none }
+      expect extra == plain.check(tray, seen)
     }
     :record(_) if plain.is_full() => {}
     :record(drawn) => {
@@ -112,6 +133,8 @@ test "whatever has been done, following the order finishes the car" (
   var (engine, plain) = strip(drawn)
   for step in steps { take_step(edit engine, edit plain, step) }
   for number in order.for_putting_back(engine) {
+    missing = engine.piece(number).missing
+    if not missing.is_nothing() { engine.settle(number, missing) }
     if status(engine, number) is :awaits_part { engine.set_awaits_part(number, false) }
     if status(engine, number) is :ready | :short_of_bolts {
       engine.refit(number, engine.piece(number).details.bolts)

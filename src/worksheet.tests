@@ -4,15 +4,19 @@
 import calls { Edit, Seen }
 import server/backend { Tx }
 import server/saved_state
+import ./access { TrayRef }
 import ./cars { corolla }
 import ./closing
 import ./inspections
 import ./loose_bolts
-import ./model { Drawn, Model, Plain, Slot, Small, Work }
+import ./model { Drawn, Model, Plain, Sighting, Slot, Small, TrayNumber, Work }
 import ./pieces
-import ./progress { corrected, details_of }
+import ./progress { corrected, details_of, findings_of }
 import ./reassembly
 import ./roles { Role }
+import ./settling
+import ./tray { TrayPlace }
+import ./trays
 
 type Action =
   | work(Slot, Work)
@@ -22,17 +26,23 @@ type Action =
   | finish_teardown
   | report(Small)
   | account_for_oldest
+  | check(TrayNumber, [Sighting; 3])
+  | set_place(TrayNumber, Small)
   | sign_off
   | abandon
   | reopen
 
 // ## The model
 
+// Place 0 is no place.
+data PlainTray { place: Int = 0, is_checked: Bool = false }
+
 data PlainJob {
   stage: Stage = :teardown,
   is_stripped: Bool = false,  // whether anyone has finished the teardown
   plain: Model = Model {},
   loose: List<Int> = [],
+  trays: List<PlainTray> = [PlainTray {}, PlainTray {}],
 }
 
 fn PlainJob.may_take_back(self, at: Int) -> Bool {
@@ -43,9 +53,10 @@ fn PlainJob.is_for_master(self, action: Action) -> Bool {
   match action {
     :account_for_oldest | :sign_off | :abandon | :reopen => true
     :record(_) | :record_as(_) | :finish_teardown | :report(_) => false
+    :check(_, _) | :set_place(_, _) => false
     :work(at, _) | :rename(at, _) if not @plain.slots().has(at) => false
     :rename(at, _) => @plain.pieces[at].is_marked or not @plain.under(at).is_empty()
-    :work(_, :mark | :call_off | :pass | :send_back) => true
+    :work(_, :mark | :call_off | :pass | :send_back | :settle(_, _)) => true
     :work(at, :recount(bolts)) if bolts < @plain.pieces[at].bolts => not @may_take_back(at)
     :work(at, :recount(bolts)) => bolts != @plain.pieces[at].bolts and @stage is not :teardown
     :work(at, :take_from_under(cover)) =>
@@ -77,6 +88,18 @@ fn PlainJob.after(self, role: Role, action: Action) -> PlainJob? {
     :sign_off if not @is_ready_to_sign_off() => return none
     :sign_off => job.stage = :signed_off
     :abandon => job.stage = :abandoned
+    :check(tray, seen) => {
+      extra = try job.plain.check(tray, seen)
+      if extra > 0 { job.loose.push(extra) }
+      if job.loose.size > 50 { return none }
+      job.trays[tray].is_checked = true
+    }
+    :set_place(tray, _) if not @plain.has_tray(tray) => return none
+    :set_place(tray, place) => job.trays[tray].place = place
+  }
+
+  for tray in 0..2 {
+    if not job.plain.has_tray(tray) { job.trays[tray] = PlainTray {} }
   }
 
   job
@@ -105,7 +128,7 @@ fn Yard.call(self, edit db: State, edit tx: Tx, action: Action) {
     :record(drawn) =>
       _ = pieces.record(edit db, edit tx, @car_id, details_of(@job.plain.new_piece(drawn)))
     :record_as(name) => {
-      details = PieceDetails { name: " pIECE\u{a0}{name}\u{200e}", tray: "A", bolts: 1 }
+      details = PieceDetails { name: " pIECE\u{a0}{name}\u{200e}", tray: "0", bolts: 1 }
       _ = pieces.record(edit db, edit tx, @car_id, details)
     }
     :rename(at, name) => {
@@ -123,7 +146,20 @@ fn Yard.call(self, edit db: State, edit tx: Tx, action: Action) {
     :sign_off => closing.sign_off(edit db, edit tx, Seen.of(sheet.ref))
     :abandon => closing.abandon(edit db, edit tx, Seen.of(sheet.ref))
     :reopen => closing.reopen(edit db, edit tx, Seen.of(sheet.ref))
+    :check(tray, seen) => {
+      revision = sheet.trays.first_where(it => it.name == "{tray}")?.ref.revision else 0
+      opened = Seen.of(TrayRef { car_id: @car_id, name: "{tray}", revision })
+      _ = trays.check(edit db, edit tx, opened, findings_of(@job.plain, tray, seen))
+    }
+    :set_place(tray, place) => {
+      change = Edit.of(place_name(@job.trays[tray].place), place_name(place))
+      _ = trays.set_place(edit db, edit tx, @car_id, "{tray}", change)
+    }
   }
+}
+
+fn place_name(place: Int) -> TrayPlace {
+  if place == 0 { "" } else { "Shelf {place}" }
 }
 
 fn shown(sheet: Worksheet, at: Int) -> ShownPiece {
@@ -142,7 +178,11 @@ fn call_on_piece(edit db: State, edit tx: Tx, piece: ShownPiece, work: Work) {
     :send_back => inspections.send_back(edit db, edit tx, seen, "Again")
     :await_part(awaits_part) => pieces.set_awaits_part(edit db, edit tx, seen, awaits_part)
     :delete => pieces.delete(edit db, edit tx, seen)
-    :recount(_) | :put_under(_) | :take_from_under(_) =>
+    :settle(is_found, bolts) => {
+      settled = Missing { piece: is_found, bolts }
+      settling.settle(edit db, edit tx, Seen.of(piece.missing_ref), settled, "Found")
+    }
+    :recount(_) | :put_under(_) | :take_from_under(_) | :move_to(_) =>
       correct(edit db, edit tx, piece, corrected(piece.details, work))
   }
 }
@@ -184,10 +224,20 @@ fn expect_agreement(sheet: Worksheet, job: PlainJob) {
     plain = job.plain.pieces[at]
     expect piece.status == job.plain.status(at) and job.plain.order()[piece.turn - 1] == at
     expect (piece.bolts_in else -1) == plain.bolts_in
-    expect piece.bolts_in_tray == plain.bolts - max(plain.bolts_in, 0)
+    expect piece.bolts_in_tray == plain.bolts_not_in() - plain.bolts_lost
+    expect piece.missing.piece == plain.is_lost and piece.missing.bolts == plain.bolts_lost
     expect (piece.inspection is not :not_wanted) == plain.is_marked
     expect (piece.inspection is :passed) == plain.is_passed
-    expect piece.may_delete == job.may_take_back(at)
+    expect piece.may_delete == (job.may_take_back(at) and not plain.has_loss())
+  }
+
+  numbers = [0, 1].filter(tray => job.plain.has_tray(tray))
+  expect sheet.trays.map(tray => tray.name) == numbers.map(tray => "{tray}")
+  for i, tray in sheet.trays {
+    plain = job.trays[numbers[i]]
+    expect tray.place == place_name(plain.place)
+      and (tray.last_check is not none) == plain.is_checked
+    expect tray.pieces.map(piece => piece.number - 1) == job.plain.to_count(numbers[i])
   }
 }
 
@@ -218,12 +268,17 @@ test "a job accepts just what the model does, and its worksheet agrees" (
 test "the model and the job both refuse the 51st open report" {
   var yard = Yard()
   for _ in 0..51 { yard.act(:apprentice, :report(0)) }
-  expect yard.job.loose.size == 50
+  yard.act(:apprentice, :record(Drawn { bolts: 1, over: 0 }))
+  yard.act(:apprentice, :check(0, all_seen(2, false)))
+  expect yard.job.loose.size == 50 and not yard.job.trays[0].is_checked
 }
+
+fn all_seen(bolts: Small, is_there: Bool) -> [Sighting; 3] { [Sighting { bolts, is_there }; 3] }
 
 fn every_action() -> List<Action> {
   var works: List<Work> = [:refit_fully, :take_off, :mark, :call_off, :pass, :send_back, :delete]
-  works.extend([:await_part(true), :await_part(false)])
+  works.extend([:await_part(true), :await_part(false), :move_to(0), :move_to(1)])
+  works.extend([:settle(true, 0), :settle(true, 1), :settle(false, 1), :settle(false, 2)])
   for n in 0..=3 {
     works.extend([:refit(n), :recount(n), :put_under(n), :take_from_under(n)])
   }
@@ -231,6 +286,11 @@ fn every_action() -> List<Action> {
   var actions: List<Action> = [:finish_teardown, :report(0), :account_for_oldest]
   actions.extend([:sign_off, :abandon, :reopen, :record(Drawn { bolts: 1, over: 0b10 })])
   actions.extend([:record_as(0), :record_as(3), :record_as(5)])
+  for tray in 0..=1 {
+    actions.extend([:check(tray, all_seen(0, false)), :check(tray, all_seen(1, true))])
+    actions.extend([:set_place(tray, 0), :set_place(tray, 2)])
+  }
+
   for at in 0..=3 {
     actions.extend([:rename(at, 0), :rename(at, 3), :rename(at, 5)])
     for work in works { actions.push(:work(at, work)) }
@@ -279,6 +339,28 @@ test "so it is at each point of a job whose only piece is deleted" {
   ]
 
   try_each_action_after(emptied_job[..each(0..=emptied_job.size)])
+}
+
+test "so it is at each point of a job that loses a piece and its bolts" {
+  unlucky_job: List<Action> = [
+    :record(Drawn { bolts: 1, over: 0 }),
+    :record(Drawn { bolts: 3, over: 0b1 }),
+    :work(1, :move_to(1)),
+    :set_place(1, 1),
+    :check(1, all_seen(1, false)),
+    :finish_teardown,
+    :work(1, :await_part(true)),
+    :work(1, :await_part(false)),
+    :work(1, :settle(true, 1)),
+    :work(1, :refit(1)),
+    :work(1, :refit(2)),
+    :abandon,
+    :reopen,
+    :work(1, :settle(false, 1)),
+    :work(1, :refit_fully),
+  ]
+
+  try_each_action_after(unlucky_job[..each(3..=unlucky_job.size)])
 }
 
 fn try_each_action_after(done: [Action]) {
