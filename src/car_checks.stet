@@ -95,8 +95,45 @@ pub fn repeats_no_name(before: Pieces, after: Pieces) -> Bool {
   })
 }
 
+// Nothing that was missing, or is now, is on the car.
+pub fn refits_nothing_missing(before: Pieces, after: Pieces) -> Bool {
+  after.all((number, now) => {
+    count = now.bolts_in else return true
+    if before.get(number) is some(was) and not has_at_hand(was, count) { return false }
+    has_at_hand(now, count)
+  })
+}
+
+// Whatever was missing still is.
+pub fn keeps_what_is_missing(before: Pieces, after: Pieces) -> Bool {
+  before.all((number, was) => {
+    now = after.get(number) else return has_nothing_missing(was)
+    (now.missing.piece or not was.missing.piece) and now.missing.bolts >= was.missing.bolts
+  })
+}
+
+// Every piece that had something missing is still there, with the same bolt count.
+pub fn keeps_counts_while_missing(before: Pieces, after: Pieces) -> Bool {
+  before.all(
+    (number, was) => has_nothing_missing(was) or has_count(after, number, was.details.bolts)
+  )
+}
+
+// Every piece is still there, with the same bolt count.
+pub fn keeps_counts(before: Pieces, after: Pieces) -> Bool {
+  before.all((number, was) => has_count(after, number, was.details.bolts))
+}
+
+// No tray has a last check that it didn't have.
+pub fn records_no_check(before: Car, after: Car) -> Bool {
+  after.teardown.trays.all((name, now) => {
+    now.last_check is none or now.last_check == before.teardown.trays.get(name)?.last_check
+  })
+}
+
 pub fn has_nothing_left(car: Car) -> Bool {
-  car.loose_bolts.size == 0 and car.teardown.pieces.all((_, piece) => is_finished(piece))
+  car.loose_bolts.size == 0
+    and car.teardown.pieces.all((_, piece) => is_finished(piece) and has_nothing_missing(piece))
 }
 
 pub fn is_open(car: Car) -> Bool { car.stage == :teardown or car.stage == :reassembly }
@@ -142,6 +179,20 @@ fn has_same_name(a: Piece, b: Piece) -> Bool {
 
 fn is_on(pieces: Pieces, number: Int) -> Bool {
   pieces.get(number) is some(piece) and piece.bolts_in is not none
+}
+
+fn has_count(pieces: Pieces, number: Int, bolts: Int) -> Bool {
+  pieces.get(number) is some(piece) and piece.details.bolts == bolts
+}
+
+fn has_nothing_missing(piece: Piece) -> Bool {
+  not piece.missing.piece and piece.missing.bolts == 0
+}
+
+// Whether the piece could be on with this many bolts, using nothing that's missing.
+fn has_at_hand(piece: Piece, bolts: Int) -> Bool {
+  not piece.missing.piece
+    and (piece.missing.bolts == 0 or bolts + piece.missing.bolts <= piece.details.bolts)
 }
 
 fn has_all_bolts(piece: Piece) -> Bool { piece.bolts_in == piece.details.bolts }

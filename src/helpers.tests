@@ -108,7 +108,8 @@ pub fn Worker.set_place(self, tray: Str, place: Str) {
   _ = @client.send(Server.trays.set_place(@car_id, tray, Edit.of(@tray(tray).place, place)))
 }
 
-// The counts are in the order of the form. Each piece that's asked about is there, but for `absent`.
+// The counts are in the order of the form. Each piece that's asked about is there, but for
+// `absent`.
 pub fn findings(tray: ShownTray, counts: [Int], absent: Str = "") -> List<Finding> {
   expect counts.size == tray.pieces.size
   List.filled_by(counts.size, i => {
@@ -152,7 +153,9 @@ pub fn try_tray_calls(outsider: TestClient, worker: Worker) {
   tray = copy worker.sheet().trays[0]
   counts = tray.pieces.map(piece => piece.bolts_in_tray)
   _ = outsider.post_call(Server.trays.check(Seen.of(tray.ref), findings(tray, counts)))
-  _ = outsider.post_call(Server.trays.set_place(worker.car_id, tray.name, Edit.of(tray.place, "Van")))
+  _ = outsider.post_call(
+    Server.trays.set_place(worker.car_id, tray.name, Edit.of(tray.place, "Van"))
+  )
 }
 
 // Fills in a check's answers about one piece.

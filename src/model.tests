@@ -119,8 +119,10 @@ pub fn Model.work_on(edit self, at: Int, work: Work) -> Bool {
   (is_allowed, after) = match work {
     :refit(count) =>
       (may_go_on and piece.bolts_in < count <= at_hand, Plain { ..piece, bolts_in: count })
-    :refit_fully =>
-      (may_go_on and piece.bolts_in < piece.bolts and not piece.has_loss(), Plain { ..piece, bolts_in: piece.bolts })
+    :refit_fully => (
+      may_go_on and piece.bolts_in < piece.bolts and not piece.has_loss(),
+      Plain { ..piece, bolts_in: piece.bolts },
+    )
     :take_off => (is_in_sight and is_on, Plain { ..piece, bolts_in: -1, is_passed: false })
     :mark => (is_in_sight and not piece.is_marked, Plain { ..piece, is_marked: true })
     :call_off => (is_waiting, Plain { ..piece, is_marked: false })
@@ -141,7 +143,11 @@ pub fn Model.work_on(edit self, at: Int, work: Work) -> Bool {
     :settle(true, _) if not piece.is_lost => (false, copy piece)
     :settle(is_found, bolts) => (
       (is_found or bolts > 0) and bolts <= piece.bolts_lost,
-      Plain { ..piece, is_lost: piece.is_lost and not is_found, bolts_lost: piece.bolts_lost - bolts },
+      Plain {
+        ..piece,
+        is_lost: piece.is_lost and not is_found,
+        bolts_lost: piece.bolts_lost - bolts,
+      },
     )
   }
 

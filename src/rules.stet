@@ -114,6 +114,34 @@ pub fn keeps_loose_bolts(before: State, after: State) -> Bool {
   })
 }
 
+// ## What's missing
+
+pub fn refits_nothing_missing(before: State, after: State) -> Bool {
+  after.cars.all_changes(before.cars, (_, was, now) => {
+    car_checks.refits_nothing_missing(pieces_of(was), pieces_of(now))
+  })
+}
+
+pub fn keeps_what_is_missing(before: State, after: State) -> Bool {
+  after.cars.all_changes(before.cars, (_, was, now) => {
+    car_checks.keeps_what_is_missing(pieces_of(was), pieces_of(now))
+  })
+}
+
+pub fn keeps_counts_while_missing(before: State, after: State) -> Bool {
+  after.cars.all_changes(before.cars, (_, was, now) => {
+    car_checks.keeps_counts_while_missing(pieces_of(was), pieces_of(now))
+  })
+}
+
+pub fn checks_leave_counts(before: State, after: State) -> Bool {
+  after.cars.all_changes(before.cars, (_, was, now) => {
+    (some(earlier), some(car)) = (was, now) else return true
+    car_checks.records_no_check(earlier, car)
+      or car_checks.keeps_counts(earlier.teardown.pieces, car.teardown.pieces)
+  })
+}
+
 // ## Closing a job
 
 pub fn signs_off_only_whole_cars(before: State, after: State) -> Bool {

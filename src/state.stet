@@ -186,6 +186,30 @@ pub State is saved_state.Stored {
     )
     proved require reports_stay
 
+    is_at_hand = tx.keeps_rule(
+      "nothing that's missing is recorded as put back",
+      rules.refits_nothing_missing(before, after),
+    )
+    proved require is_at_hand
+
+    stays_missing = tx.keeps_rule(
+      "only the master lessens what's missing",
+      is_master or rules.keeps_what_is_missing(before, after),
+    )
+    proved require stays_missing
+
+    settles_first = tx.keeps_rule(
+      "nobody deletes or recounts a piece while anything of it is missing",
+      rules.keeps_counts_while_missing(before, after),
+    )
+    proved require settles_first
+
+    only_counts = tx.keeps_rule(
+      "a check changes no piece's bolt count",
+      rules.checks_leave_counts(before, after),
+    )
+    proved require only_counts
+
     is_recorded =
       tx.keeps_rule("every change to a car is in its history", rules.is_in_history(before, after))
     proved require is_recorded
@@ -218,7 +242,7 @@ pub State is saved_state.Stored {
     proved require stays_done
 
     is_whole = checks.keeps_rule(
-      "a signed-off car has every piece done, and no bolt left over",
+      "a signed-off car has every piece done, and nothing missing or left over",
       rules.signs_off_only_whole_cars(before, after),
     )
     proved require is_whole

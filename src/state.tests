@@ -4,8 +4,9 @@
 import server/attachments
 import ./car { LooseBolts, Stage }
 import ./cars { corolla }
-import ./piece { BoltCount, Inspection, Piece }
+import ./piece { BoltCount, Inspection, Missing, Piece }
 import ./teardown { details }
+import ./tray { LastCheck, TrayRecord }
 
 // A cover, which is piece 1, and the head that was under it. Both are in their trays.
 fn stripped_car() -> Car {
@@ -292,6 +293,51 @@ test "only the master can clear a report of loose bolts" {
   expect rule_against(:apprentice, clear, reported) == ""
   expect rule_against(:apprentice, reported, clear).contains("loose bolts")
   expect rule_against(:master, reported, clear) == ""
+}
+
+fn Car.with_missing(self, piece: Bool, bolts: BoltCount) -> Car {
+  @with_piece(2, head => { head.missing = Missing { piece, bolts } })
+}
+
+test "nothing that's missing is recorded as put back, even as it's settled" {
+  (piece, bolts, bolts_in) = (each(false, true), each(0, 1), each(9, 10))
+  was = stripped_car().with_missing(piece, bolts)
+  broken = rule_against(:master, was, stripped_car().with_bolts_in(2, bolts_in))
+  is_fair = not piece and bolts + bolts_in <= 10
+  expect if is_fair { broken == "" } else { broken.contains("nothing that's missing") }
+}
+
+test "only the master lessens what's missing" {
+  (was, piece, bolts) = (stripped_car().with_missing(true, 2), each(false, true), each(1, 2, 3))
+  now = was.with_missing(piece, bolts)
+  expect rule_against(:master, was, now) == ""
+  broken = rule_against(:apprentice, was, now)
+  expect if piece and bolts >= 2 {
+    broken == ""
+  } else {
+    broken.contains("only the master lessens")
+  }
+}
+
+test "nobody deletes or recounts a piece while anything of it is missing" {
+  (piece, bolts) = (each(false, true), each(0, 1))
+  was = stripped_car().with_missing(piece, bolts)
+  var without_head = copy was
+  without_head.teardown.pieces.swap_remove(2)
+  for now in [without_head, was.with_piece(2, head => { head.details.bolts = each(9, 11) })] {
+    broken = rule_against(:master, was, now)
+    expect if piece or bolts > 0 { broken.contains("while anything of it") } else { broken == "" }
+  }
+}
+
+test "a check changes no piece's bolt count" {
+  var checked = stripped_car()
+  last_check = LastCheck { checker_id: "kofi", at: Moment.epoch() }
+  checked.teardown.trays["A"] = TrayRecord { last_check }
+  recounted = checked.with_piece(2, head => { head.details.bolts = 9 })
+  expect rule_against(:apprentice, stripped_car(), checked) == ""
+  expect rule_against(:master, checked, recounted) == ""
+  expect rule_against(:master, stripped_car(), recounted).contains("a check changes no")
 }
 
 test "only the master closes or reopens a job" {

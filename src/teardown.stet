@@ -13,7 +13,7 @@ pub data Teardown {
   pieces: Map<Int, Piece> = Map(),
   last_number: Int = 0,
   trays: Map<Text, TrayRecord> = Map(),  // By name. One that isn't here has a blank record.
-  last_tray_revision: Int = 0,  // This outlasts a tray, so no revision is used again.
+  last_tray_revision: Int = 0,           // This outlasts a tray, so no revision is used again.
 }
 
 pub fn Teardown.piece(self, number: Int) -> Piece {
@@ -23,7 +23,10 @@ pub fn Teardown.piece(self, number: Int) -> Piece {
 pub fn Teardown.name_of(self, number: Int) -> Text { @piece(number).details.name }
 
 pub fn Teardown.tray(self, name: Str) -> TrayRecord {
-  if not @has_tray(name) { fail calls.not_found("No piece is recorded in tray {name} now.") }
+  if not @has_tray(name) {
+    fail calls.not_found("No piece is recorded in tray {name} now.")
+  }
+
   @trays.get(name) else TrayRecord {}
 }
 
@@ -245,6 +248,14 @@ fn Teardown.marked_piece(self, number: Int) -> Piece {
 
 // Records what was found in a tray, and returns how many extra bolts it had.
 pub fn Teardown.check(edit self, tray: Str, findings: [Finding], check: LastCheck) -> Int {
+  claim every number: Int { @pieces.has(number) == (old @pieces).has(number) }
+  claim every number, was in old @pieces { at_most_loses_more(was, @pieces[number]) }
+
+  // The harm: a piece or a bolt wasn't found, and the record still has it in the tray.
+  claim if succeeds {
+    every found in findings { allows_for(@pieces[found.number], found) }
+  }
+
   to_count = @pieces.filter_map((number, piece) => {
     if piece.details.tray == tray and not piece.is_bolted() { some(number) } else { none }
   })
@@ -254,9 +265,34 @@ pub fn Teardown.check(edit self, tray: Str, findings: [Finding], check: LastChec
   }
 
   var extra = 0
-  for found in findings { extra += @note_finding(found) }
+  for at, found in findings {
+    invariant every number: Int { @pieces.has(number) == (old @pieces).has(number) }
+    invariant every number, was in old @pieces { at_most_loses_more(was, @pieces[number]) }
+    invariant every done in findings[..at] {
+      @pieces.has(done.number) and allows_for(@pieces[done.number], done)
+    }
+
+    extra += @note_finding(found)
+  }
+
   @trays[tray] = TrayRecord { ..@tray(tray), last_check: check }
   extra
+}
+
+// The piece stands as it did, and no less of it is missing.
+spec fn at_most_loses_more(was: Piece, now: Piece) -> Bool {
+  identical(now.details, was.details)
+    and now.bolts_in == was.bolts_in
+    and now.inspection == was.inspection
+    and now.awaits_part == was.awaits_part
+    and (now.missing.piece or not was.missing.piece)
+    and now.missing.bolts >= was.missing.bolts
+}
+
+// Whatever of the piece wasn't found is on the car or missing.
+spec fn allows_for(piece: Piece, found: Finding) -> Bool {
+  (piece.bolts_in else 0) + piece.missing.bolts + found.bolts >= piece.details.bolts
+    and (piece.missing.piece or found.is_there != false)
 }
 
 // Adds to what's missing of one piece, and returns how many extra bolts were found with it.

@@ -33,7 +33,10 @@ pub fn of_car(db: State, car_id: Str, car: Car) -> List<ShownTray> {
   for number in car.teardown.pieces.keys().sorted() {
     piece = car.teardown.pieces[number]
     name = piece.details.tray
-    if not trays.has(name) { trays[name] = empty_tray(db, car_id, name, car.teardown.tray(name)) }
+    if not trays.has(name) {
+      trays[name] = empty_tray(db, car_id, name, car.teardown.tray(name))
+    }
+
     if not piece.is_bolted() { trays[name].pieces.push(tray_piece(car_id, number, piece)) }
   }
 

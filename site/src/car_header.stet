@@ -102,5 +102,7 @@ pub view Figures(car: Worksheet) {
 }
 
 pub view MissingFigure(count: Int) {
-  if count > 0 { <div><dt>"Missing"</dt><dd class="danger">"{count}"</dd></div> }
+  if count > 0 {
+    <div><dt>"Missing"</dt><dd class="danger">"{count}"</dd></div>
+  }
 }

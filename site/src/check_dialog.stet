@@ -26,6 +26,7 @@ pub view CheckDialog(plate: Str, tray: ShownTray, on.close) {
       <form
         data-never-store=""
         on.submit={
+          // allow(unchecked-edit): No refresh changes `tray`, which is a copy.
           @extra_bolts = await Server.trays.check(Seen.of(tray.ref), form)
           if @extra_bolts == 0 {
             toasts.show("Tray {tray.name} is checked.", kind: :success)

@@ -91,5 +91,7 @@ pub view Plate(text: Str) { <span class="plate">{text}</span> }
 pub view TrayTag(name: Str) { <span class="tray">"Tray {name}"</span> }
 
 pub view PlaceTag(place: Str) {
-  if not place.is_empty() { <span class="place"><Icon name={icons.map_pin}/>{place}</span> }
+  if not place.is_empty() {
+    <span class="place"><Icon name={icons.map_pin}/>{place}</span>
+  }
 }

@@ -11,7 +11,9 @@ pub view PlaceButton(car_id: Text, tray: ShownTray) {
   <button aria-label="Place of tray {tray.name}" on.click={@is_open = true}>
     <Icon name={icons.map_pin}/>"Place"
   </button>
-  if @is_open { <PlaceEditor car_id={car_id} tray={tray} on.close={@is_open = false}/> }
+  if @is_open {
+    <PlaceEditor car_id={car_id} tray={tray} on.close={@is_open = false}/>
+  }
 }
 
 view PlaceEditor(car_id: Text, tray: ShownTray, on.close) {
@@ -26,7 +28,12 @@ view PlaceEditor(car_id: Text, tray: ShownTray, on.close) {
         on.close()
       }
     >
-      <Field label="Where is it kept?" value={edit @draft} placeholder="Store, top shelf" autofocus/>
+      <Field
+        label="Where is it kept?"
+        value={edit @draft}
+        placeholder="Store, top shelf"
+        autofocus
+      />
       <p class="muted">"Leave this blank if it has no place."</p>
       <FormButtons submit="Save" on.cancel={on.close()}/>
     </form>

@@ -19,7 +19,9 @@ view RoundScreen(car: Text = "", piece: Int? = none) at "/round" in Shell {
   <dl class="stats figures">
     <div><dt>"To inspect"</dt><dd>"{@stops.sum(stop => stop.tally.to_inspect)}"</dd></div>
     <div><dt>"Bolts left over"</dt><dd class.danger={@left_over > 0}>"{@left_over}"</dd></div>
-    <MissingFigure count={@stops.sum(stop => stop.tally.pieces_missing + stop.tally.bolts_missing)}/>
+    <MissingFigure
+      count={@stops.sum(stop => stop.tally.pieces_missing + stop.tally.bolts_missing)}
+    />
     <div><dt>"To sign off"</dt><dd>"{@stops.count(stop => stop.is_ready_to_sign_off)}"</dd></div>
   </dl>
   if @stops.is_empty() {

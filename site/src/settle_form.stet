@@ -20,15 +20,26 @@ pub view SettleForm(piece: ShownPiece, on.done) {
       }
     >
       if piece.missing.piece {
-        <label><input type="checkbox" name="piece" checked={piece.missing.bolts == 0}/>"Settle the piece itself"</label>
+        <label>
+          <input type="checkbox" name="piece" checked={piece.missing.bolts == 0}/>
+          "Settle the piece itself"
+        </label>
       }
       if piece.missing.bolts > 0 {
-        <Field label="Bolts to settle" name="bolts" inputmode="numeric" required autocomplete="off"/>
+        <Field
+          label="Bolts to settle"
+          name="bolts"
+          inputmode="numeric"
+          required
+          autocomplete="off"
+        />
       }
       <Field label="Why?" name="remark" placeholder="Bought one" required autocomplete="off"/>
       <FormButtons submit="Settle" on.cancel={@is_open = false}/>
     </form>
   } else {
-    <button on.click={@is_open = true}><Icon name={icons.search_check}/>"Settle what's missing"</button>
+    <button on.click={@is_open = true}>
+      <Icon name={icons.search_check}/>"Settle what's missing"
+    </button>
   }
 }

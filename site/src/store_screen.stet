@@ -14,18 +14,24 @@ view StoreScreen(edit only_due: Bool = false) at "/store" in Shell {
   <title>"The store"</title>
   <header>
     <h1>"The store"</h1>
-    <label><input type="checkbox" role="switch" checked={edit @only_due}/>"Only trays that are due"</label>
+    <label>
+      <input type="checkbox" role="switch" checked={edit @only_due}/>"Only trays that are due"
+    </label>
   </header>
   if @shown.is_empty() {
     <div class="empty">
       <Icon name={icons.warehouse}/>
-      <h2>if @only_due { "No tray is due" } else { "No trays to check" }</h2>
+      <h2>
+        if @only_due { "No tray is due" } else { "No trays to check" }
+      </h2>
       <p>"A tray is due seven days after its last check, or after its car came in."</p>
     </div>
   }
   for shelf in @shown {
     <section class="group shelf">
-      <h2>if shelf.place.is_empty() { "No place" } else { {shelf.place} }</h2>
+      <h2>
+        if shelf.place.is_empty() { "No place" } else { {shelf.place} }
+      </h2>
       <ul class="list">
         for stored in shelf.trays key (stored.tray.ref.car_id, stored.tray.name) {
           <TrayRow stored={stored} on.check={@checking = stored}/>

@@ -64,7 +64,9 @@ pub view TraysTab(car: Worksheet) {
       </button>
     </div>
     <ul class="cards">
-      for tray in car.trays { <TrayCard car={car} tray={tray} on.check={@checking = tray}/> }
+      for tray in car.trays {
+        <TrayCard car={car} tray={tray} on.check={@checking = tray}/>
+      }
     </ul>
   }
   if @checking is some(tray) {

@@ -11,14 +11,20 @@ pub fn bolts(count: Int) -> Text {
 
 // Gives "Piece and 2 bolts missing", or none if nothing is.
 pub fn missing(of: Missing) -> Text? {
-  if of.bolts == 0 { return if of.piece { some("Piece missing") } else { none } }
+  if of.bolts == 0 {
+    return if of.piece { some("Piece missing") } else { none }
+  }
+
   if of.piece { "Piece and {bolts(of.bolts)} missing" } else { "{bolts(of.bolts)} missing" }
 }
 
 // The same for a whole car, as in "1 piece and 2 bolts missing".
 pub fn all_missing(tally: Tally) -> Text? {
   var parts = List<Text>()
-  if tally.pieces_missing > 0 { parts.push(tally.pieces_missing.with_noun("piece", "pieces")) }
+  if tally.pieces_missing > 0 {
+    parts.push(tally.pieces_missing.with_noun("piece", "pieces"))
+  }
+
   if tally.bolts_missing > 0 { parts.push(bolts(tally.bolts_missing)) }
   if parts.is_empty() { none } else { some("{parts.join(" and ")} missing") }
 }
