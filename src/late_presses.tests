@@ -8,7 +8,7 @@ import ./main { play }
 import ./photos { photograph, tiny_png }
 
 // Each press that ends a stage of the job, or throws away something that's recorded.
-type Press = finish_teardown | close_unfinished | sign_off | delete | take_off | send_photo
+type Press = finish_teardown | close_unfinished | sign_off | delete | take_off | send_photo | settle
 
 fn press(tab: BrowserTab, which: Press) {
   labels: List<Text> = match which {
@@ -17,6 +17,12 @@ fn press(tab: BrowserTab, which: Press) {
     :sign_off => ["Sign off"]
     :delete => ["Delete", "Delete it"]
     :take_off => ["Take off again", "Take it off"]
+    :settle => {
+      tab.click("Settle what's missing")
+      tab.type("Bolts to settle", "1")
+      tab.type("Why?", "Found")
+      ["Settle"]
+    }
     :send_photo => {
       tab.add_file("a.png", "image/png", tiny_png())
       tab.drop_files(css(".drop-zone"), ["a.png"])
@@ -39,13 +45,15 @@ test "a late press is saved just if nobody has changed what it's about" with sce
       master.refit("Battery", 2)
     }
 
+    if which is :settle { master.check("SHELF", [1]) }
     tab = master.open_tab()
-    if which is :delete | :take_off | :send_photo { tab.click("Battery") }
+    if which is :delete | :take_off | :send_photo | :settle { tab.click("Battery") }
     tab.set_network(:late_request(5s))
     press(tab, which)
     if is_overtaken {
       master.correct("Battery", it => { it.note = "Cracked" })
       photograph(master, "Battery")
+      if which is :settle { master.check("SHELF", [0]) }
     }
 
     lines = seen_car(master).value.history_size

@@ -34,6 +34,14 @@ def work_on_twins(car_id):
     assert shown == [("Injector", "B", "done"), ("Injector", "C", "done")], shown
 
 
+def check_tray(car_id):
+    car = sheet(car_id)
+    assert [(it["name"], it["place"], it.get("last_check")) for it in car["trays"]] == [("A", "", None)]
+    assert car["tally"]["pieces_missing"] == car["tally"]["bolts_missing"] == 0
+    findings = [{"number": piece["number"], "bolts": 2, "is_there": True} for piece in car["pieces"]]
+    assert kofi("trays/check", seen=car["trays"][0]["ref"], findings=findings) == 0
+
+
 def reopen(car_id):
     master("closing/reopen", seen=sheet(car_id)["ref"])
     assert sheet(car_id)["stage"] == "reassembly"
@@ -52,7 +60,9 @@ server = start()
 try:
     master, kofi = signed_in("master"), signed_in("kofi")
     closed = {job["plate"]: job["id"] for job in kofi("closing/list")}
-    work_on_twins(kofi("cars/in_yard")[0]["id"])
+    twins_id = kofi("cars/in_yard")[0]["id"]
+    check_tray(twins_id)
+    work_on_twins(twins_id)
     reopen(closed["GT 2-20"])
     assert sheet(closed["GT 3-20"])["stage"] == "signed_off"
     keep_plate(closed["./"])
