@@ -25,7 +25,8 @@ all its bolts, and doesn't await inspection.
 - Only the master can pass an inspection, ask for one or call one off.
 - A piece is inspected once it's on with all its bolts, and its pass stands only while it stays so.
 - No piece has more bolts put in than came out.
-- Nothing that's missing is recorded as put back, so no car is signed off while anything is missing.
+- Nothing that's missing is recorded as put back, so no car is signed off while anything is
+  missing.
 - No piece covers itself, even through others, so there's always an order that works.
 
 **Keeping the record honest**
