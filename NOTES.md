@@ -1,9 +1,10 @@
 # Notes
 
 ## Open questions
-- Does another person's check of the same tray spoil a check whose form is open? Here it does if it
-  added to what's missing, since less should then be found. Otherwise both are accepted, so two
-  people who count the same extra bolts make two reports.
+- Should an apprentice be able to find a tray by its owner's name or number? The store's search
+  looks at those, but only the master may see them, and a match would give them away a letter or a
+  digit at a time. So here only the master's search looks at them, and an apprentice who takes a
+  customer's call has to ask for the vehicle or the plate, or fetch the master.
 
 ## Rules that must always hold
 One piece *covers* another if it had to come off first. A piece is *done* when it's back on with
@@ -45,6 +46,10 @@ all its bolts, and doesn't await inspection.
 - Every change to a car is in its history, under the name of whoever made it, and the history is
   never rewritten.
 - A car has one open job at a time.
+
+**Searching the store**
+- A search changes no record.
+- A search lists no tray that the whole store leaves out, and none twice.
 
 ## Other rules
 - Nothing is refitted until someone finishes the teardown, which needs at least one piece and can't
@@ -96,6 +101,17 @@ all its bolts, and doesn't await inspection.
   Under each, the oldest job comes first, and the heading is spelled as its first tray has it.
 - A tray is due from seven days after its last check, or after its car was booked in if it has had
   none. A day is 24 hours, by the server's clock.
+- The store's search looks at a car's plate and vehicle, a tray's place, and the name of each of its
+  pieces that isn't on with all its bolts, even a missing one. The master's also looks at the owner's
+  name and phone number. It looks at nothing else, such as a tray's name or the job.
+- What's typed is looked for whole, anywhere within one of those. For a plate or a phone number only
+  letters and digits count, in either case, and a search with neither matches none. The rest are
+  compared as trays' names are. A search that looks blank lists every tray.
+- Found trays keep their headings, order and rows, and a heading with none is left out. With "Only
+  trays that are due" on, a tray has to be both due and found. If a search lists none, the screen
+  says "No tray matches" and offers to clear it, which leaves that switch as it is.
+- A search stays through a check, and its list follows other people's changes. It may be an owner's
+  name, so it's kept out of the address and off the device, and needn't survive a reload.
 
 **Checks**
 - Anyone checks a tray of an open job, at either stage. He counts from 0 to 99 bolts for each piece
@@ -112,6 +128,8 @@ all its bolts, and doesn't await inspection.
   its pieces has had a change to its bolt count, its bolts in, its being on, its need of a new part
   or what's missing of it. That holds even if the change was undone. A new name, note, cover, photo,
   inspection or place doesn't matter.
+- Another person's check of the same tray spoils an open form only if it added to what's missing.
+  So if two people count the same extra bolts, there are two reports for the master to clear.
 - A check is one line of the car's history, with each piece's figures. A piece's own history has its
   settlements, and not its tray's checks.
 
