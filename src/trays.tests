@@ -286,6 +286,18 @@ test "if one checks a tray just as another refits from it, only one of them succ
   })
 }
 
+test "two people who count the same extra bolts at once make two reports" with scenarios {
+  play(() => {
+    (kofi, _) = practicing()
+    (checkers, tray) = ([copy kofi, kofi.beside(joined("ama"))], kofi.tray("F"))
+    simulate(only: [], () => {
+      expect tasks.map_index(2, i => checkers[i].send_check(tray, [12])) == [2, 2]
+      expect kofi.sheet().loose_bolts.map(it => "{it.finder} {it.count}").sorted()
+        == ["ama 2", "kofi 2"]
+    })
+  })
+}
+
 // What a check of tray A leaves: missing bolts, reports, last checks and lines of history.
 fn traces(worker: Worker) -> List<Int> {
   sheet = worker.sheet()
