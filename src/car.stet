@@ -1,5 +1,4 @@
 // A car that's in the yard for one job. If it comes back for another, it gets a new record.
-import unicode
 import ./teardown { Teardown }
 
 // A form shows the message that follows each `where`.
@@ -54,20 +53,3 @@ pub fn Car.reopened(self) -> Car {
   stage: Stage = if @was_closed_in_teardown { :teardown } else { :reassembly }
   Car { ..self, stage, closed_at: none, was_closed_in_teardown: false }
 }
-
-// Only a plate's letters and digits count, in either case, so "GR 4521-09" and "gr.4521/09" are the
-// same. Unicode calls a few characters that can't be seen letters, and those don't count.
-pub fn plate_key(plate: Str) -> Text {
-  var key = ""
-  for char in unicode.nfc(unicode.upper(plate)).chars {
-    if unicode.is_default_ignorable(char) { continue }
-    if unicode.is_letter(char) or unicode.is_digit(char) { key.push_char(char) }
-  }
-
-  key
-}
-
-expect plate_key(" gr 4521-09") == plate_key("GR452109")
-expect plate_key("GR 4521-09") != plate_key("GR 4521-19")
-expect plate_key("\u{200e}GR\u{a0}4521\u{2011}09\t") == "GR452109"
-expect plate_key("GR 4521\u{2013}09") == "GR452109"

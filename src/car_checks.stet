@@ -1,7 +1,8 @@
 // What rules.stet asks of each change to a car. These are worked out from the saved fields, and
 // not by the helpers that the mutations use, so that one slip can't fool both.
+import ../share/spelling { name_key }
 import ./car { Car }
-import ./piece { Inspection, Piece, name_key }
+import ./piece { Inspection, Piece }
 
 pub type Pieces = Map<Int, Piece>
 

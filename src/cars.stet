@@ -1,8 +1,9 @@
 // The cars in the yard, and booking one in.
 import calls { Edit, Seen }
 import server/backend { Tx, User }
+import ../share/spelling { plate_key }
 import ./access { CarRef }
-import ./car { Car, CarDetails, Stage, plate_key }
+import ./car { Car, CarDetails, Stage }
 import ./progress { Tally }
 import ./state { State }
 

@@ -1,5 +1,4 @@
 // One piece that came off a car.
-import unicode
 
 pub type PieceName = Text
   where not it.is_blank() and it.char_count() <= 60, "Name the piece, in up to 60 characters."
@@ -62,15 +61,4 @@ pub fn Piece.is_done(self) -> Bool { @is_bolted() and @inspection != :awaited }
 // A pass is for the work that the master saw, so it doesn't outlast that.
 pub fn Piece.lose_pass(edit self) {
   if @inspection is :passed { @inspection = :awaited }
-}
-
-// Names of pieces or trays that differ only in case, spacing or marks that can't be seen have the
-// same key.
-pub fn name_key(typed: Str) -> Text {
-  var visible = ""
-  for char in typed.chars {
-    if not unicode.is_default_ignorable(char) { visible.push_char(char) }
-  }
-
-  unicode.nfc(unicode.upper(unicode.words(visible).join(" ")))
 }

@@ -1,8 +1,9 @@
 // Recording pieces as they come off, and correcting the record.
 import calls { Edit, Seen }
 import server/backend { Tx }
+import ../share/spelling { name_key }
 import ./access { PieceRef }
-import ./piece { PieceDetails, Tray, name_key }
+import ./piece { PieceDetails, Tray }
 import ./state { State }
 import ./teardown { Teardown }
 

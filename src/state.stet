@@ -5,7 +5,8 @@ import server/members
 import server/private_rows { Private }
 import server/saved_state
 import server/store
-import ./car { Car, Owner, plate_key }
+import ../share/spelling { plate_key }
+import ./car { Car, Owner }
 import ./roles { Role }
 import ./rules
 

@@ -1,8 +1,8 @@
 // The store: every open job's trays that have something to check, by where they're kept.
 import unicode
 import server/backend { Now, User }
+import ../share/spelling { name_key }
 import ./access
-import ./piece { name_key }
 import ./state { State }
 import ./tray_list { ShownTray }
 

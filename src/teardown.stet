@@ -1,8 +1,9 @@
 // All the pieces that came off one car, and what can be done to them. Nothing here knows who is
 // asking, which is up to access.stet.
 import calls
+import ../share/spelling { name_key }
 import ./order
-import ./piece { BoltCount, Missing, Piece, PieceDetails, Remark, name_key }
+import ./piece { BoltCount, Missing, Piece, PieceDetails, Remark }
 import ./tray { Finding, LastCheck, TrayRecord }
 
 // A whole engine has about a third as many. The limit keeps a car's row small.

@@ -1,10 +1,11 @@
 // Keeping track of a car's trays while it waits.
 import calls { Edit, Seen }
 import server/backend { Tx }
+import ../share/spelling { name_key }
 import ./access { TrayRef }
 import ./car { FoundCount, LooseBolts }
 import ./loose_bolts
-import ./piece { Piece, name_key }
+import ./piece { Piece }
 import ./state { State }
 import ./teardown { Teardown }
 import ./tray { Finding, LastCheck, TrayPlace, TrayRecord }
