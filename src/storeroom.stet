@@ -3,12 +3,13 @@ import unicode
 import server/backend { Now, User }
 import ../share/spelling { name_key }
 import ./access
+import ./car { CarDetails }
 import ./state { State }
 import ./tray_list { ShownTray }
 
 const time_between_checks = 24h * 7
 
-pub data StoredTray { plate: Text, tray: ShownTray, is_due: Bool }
+pub data StoredTray { plate: Text, vehicle: Text, tray: ShownTray, is_due: Bool }
 
 // `place` is spelled as the first of its trays has it, and is empty for those with no place.
 pub data Shelf { key place: Text, trays: List<StoredTray> = [] }
@@ -16,11 +17,12 @@ pub data Shelf { key place: Text, trays: List<StoredTray> = [] }
 export query shelves(user: User, db: State, now: Now) -> List<Shelf> {
   var by_place = Map<Text, Shelf>()
   for (id, car) in access.open_cars(db, user) {
+    CarDetails { plate, vehicle, .. } = car.details
     for tray in tray_list.of_car(db, id, car) {
       if tray.pieces.is_empty() { continue }
       is_due = now >= (tray.last_check?.at else car.booked_at) + time_between_checks
       edit shelf = by_place.get_or_insert(name_key(tray.place), Shelf { place: tray.place })
-      shelf.trays.push(StoredTray { plate: car.details.plate, tray, is_due })
+      shelf.trays.push(StoredTray { plate, vehicle, tray, is_due })
     }
   }
 

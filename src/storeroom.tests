@@ -1,8 +1,9 @@
 import calls { Seen }
-import test_tabs { css, role }
+import test_tabs { BrowserTab, css, role }
 import server/saved_state
 import server/scenarios { kill, start }
 import ./account { joined, signed_in }
+import ./car { CarDetails }
 import ./closing { seen_car }
 import ./helpers { Worker, answer, head_job, practicing }
 import ./main { play }
@@ -10,6 +11,7 @@ import ./practice
 import ./roles { Role }
 import ./tray { Finding }
 import ./trays
+import ./cars
 
 // Each heading, with the names of its trays.
 fn listing(worker: Worker) -> List<Text> {
@@ -137,6 +139,144 @@ test "the list can be narrowed to due trays, and a check starts from it" with sc
 
 test "an empty store says so" with scenarios, test_tabs {
   play(() => {
-    expect joined("kofi").open_tab("/store").is_visible("No trays to check")
+    tab = joined("kofi").open_tab("/store")
+    expect tab.is_visible("No trays to check")
+    tab.type(box, " \u{200b}")
+    expect tab.texts(css(".empty h2")) == ["No trays to check"]
+  })
+}
+
+// ## Searching
+
+const box = "Search the store"
+const all_nine = "C 1 E A B D F G 2"
+
+// Returns Kofi at the practice engine, and the master at an Almera that came in after it.
+fn two_cars() -> (Worker, Worker) {
+  (kofi, office) = practicing()
+  kofi.set_place("C", "Bench 2")
+  kofi.set_place("E", "Store, top shelf")
+  details = CarDetails { plate: "GR 4521-09", vehicle: "Nissan Almera", job: "Oil leak" }
+  almera = Worker {
+    client: office.client,
+    car_id: office.client.send(Server.cars.book_in(details)),
+  }
+
+  almera.record("Water pump", "1", 4, [])
+  almera.record("Sump", "2", 14, [])
+  almera.set_place("1", "Bench 2")
+  (kofi, almera)
+}
+
+fn trays_shown(tab: BrowserTab) -> Text {
+  tab.texts(css(".shelf .tray")).map(tag => tag.replace("Tray ", "")).join(" ")
+}
+
+fn search(tab: BrowserTab, typed: Str) -> Text {
+  tab.type(box, typed)
+  trays_shown(tab)
+}
+
+test "a search finds a piece's trays under their headings, and changes no record"
+    with scenarios, test_tabs {
+  play(() => {
+    (kofi, master) = two_cars()
+    before = [kofi.sheet(), master.sheet()]
+    tab = kofi.client.open_tab("/store")
+    rows = tab.texts(css(".stored-tray"))
+    tab.type(box, "water  PUMP")
+    expect tab.texts(css(".shelf h2, .shelf .tray"))
+      == ["Bench 2", "Tray 1", "Store, top shelf", "Tray E"]
+    expect tab.texts(css(".stored-tray")) == rows[1..3]
+    expect search(tab, "timing") == "C"
+    expect search(tab, "") == all_nine
+
+    // A worksheet has the size of its car's history.
+    expect [kofi.sheet(), master.sheet()] == before
+  })
+}
+
+test "a search looks for its whole text in a plate, a vehicle or a place"
+    with scenarios, test_tabs {
+  play(() => {
+    (kofi, _) = two_cars()
+    tab = kofi.client.open_tab("/store")
+    for typed in ["gr4521", "21 09", "almera"] { expect search(tab, typed) == "1 2" }
+    expect search(tab, "corolla") == "C E A B D F G"
+    expect search(tab, "top shelf") == "E" and not tab.is_visible("No tray matches")
+    expect search(tab, "corolla pump") == "" and tab.is_visible("No tray matches")
+    tab.click("Clear the search")
+    expect trays_shown(tab) == all_nine and tab.value(box) == "" and tab.is_focused(box)
+  })
+}
+
+test "punctuation alone matches no plate, and a blank search lists every tray"
+    with scenarios, test_tabs {
+  play(() => {
+    (kofi, _) = two_cars()
+    tab = kofi.client.open_tab("/store")
+    expect search(tab, "-") == ""
+    expect search(tab, ",") == "E"
+    for typed in ["   ", "\u{a0}\u{200b}"] { expect search(tab, typed) == all_nine }
+  })
+}
+
+test "a search leaves out the job, notes, trays' names, checkers and \"No place\""
+    with scenarios, test_tabs {
+  play(() => {
+    (kofi, _) = two_cars()
+    kofi.correct("Battery", it => { it.tray = "Crate" })
+    kofi.check("F", [9])
+    tab = kofi.client.open_tab("/store")
+    for typed in ["oil leak", "spacers", "crate", "kofi", "missing", "no place"] {
+      expect search(tab, typed) == ""
+    }
+  })
+}
+
+test "a piece is found until it's on with all its bolts" with scenarios, test_tabs {
+  play(() => {
+    (kofi, _) = two_cars()
+    kofi.refit("Water pump", 2)
+    expect search(kofi.client.open_tab("/store"), "pump") == "1 E"
+    kofi.refit("Water pump", 3)
+    expect search(kofi.client.open_tab("/store"), "pump") == "1"
+  })
+}
+
+test "a search stays through a check, and follows other people's changes"
+    with scenarios, test_tabs {
+  play(() => {
+    (kofi, _) = two_cars()
+    tab = kofi.client.open_tab("/store")
+    expect search(tab, "head") == "E F"
+    tab.click("Check tray F of PRACTICE")
+    tab.click("Cancel")
+    expect tab.value(box) == "head" and trays_shown(tab) == "E F"
+
+    tab.click("Check tray F of PRACTICE")
+    answer(tab, "Cylinder head", "10", is_there: false)
+    tab.click("Save the check")
+    expect tab.value(box) == "head" and trays_shown(tab) == "E F"
+    expect tab.texts(css(".shelf .missing-line")) == ["Cylinder head: piece missing"]
+
+    expect search(tab, "pump") == "1 E"
+    kofi.beside(joined("ama")).refit("Water pump", 3)
+    expect test_tabs.becomes_true(5s, () => trays_shown(tab) == "1")
+  })
+}
+
+test "with only due trays shown, a tray has to be both due and found" with scenarios, test_tabs {
+  play(() => {
+    (kofi, _) = two_cars()
+    scenarios.wait(24h * 8)
+    kofi.check("E", [3, 0])
+    tab = kofi.client.open_tab("/store")
+    expect search(tab, "pump") == "1 E"
+    tab.click("Only trays that are due")
+    expect trays_shown(tab) == "1"
+    expect search(tab, "gasket") == "" and tab.texts(css(".empty h2")) == ["No tray matches"]
+    tab.click("Clear the search")
+    expect trays_shown(tab) == "C 1 A B D F G 2"
   })
 }

@@ -1,14 +1,17 @@
 // The store: where every open job's trays are, and which of them are due a check.
 import icons { Icon }
 import locale
-import ../../src/storeroom { Shelf, StoredTray }
+import ../../src/storeroom { StoredTray }
 import ./check_dialog { CheckButton, CheckDialog }
 import ./layout { Plate, Shell, TrayTag }
+import ./store_search { Search }
 import ./trays { MissingFromTray }
 
 view StoreScreen(edit only_due: Bool = false) at "/store" in Shell {
   live shelves = await Server.storeroom.shelves()
-  live shown = if @only_due { due_on(@shelves) } else { copy @shelves }
+  var typed = ""
+  live search = Search(@typed)
+  live shown = store_search.narrow(@shelves, @search, @only_due)
   var checking: StoredTray? = none
 
   <title>"The store"</title>
@@ -18,7 +21,28 @@ view StoreScreen(edit only_due: Bool = false) at "/store" in Shell {
       <input type="checkbox" role="switch" checked={edit @only_due}/>"Only trays that are due"
     </label>
   </header>
-  if @shown.is_empty() {
+  <input
+    id="store-search"
+    type="search"
+    aria-label="Search the store"
+    placeholder="Piece, plate, vehicle or place"
+    autocomplete="off"
+    spellcheck="false"
+    value={edit @typed}
+  />
+  if @shown.is_empty() and not @search.is_blank() {
+    <div class="empty" role="status">
+      <h2>"No tray matches"</h2>
+      <button
+        on.click={
+          @typed = ""
+          Window.focus("store-search")
+        }
+      >
+        "Clear the search"
+      </button>
+    </div>
+  } else if @shown.is_empty() {
     <div class="empty">
       <Icon name={icons.warehouse}/>
       <h2>
@@ -42,12 +66,6 @@ view StoreScreen(edit only_due: Bool = false) at "/store" in Shell {
   if @checking is some(stored) {
     <CheckDialog plate={stored.plate} tray={stored.tray} on.close={@checking = none}/>
   }
-}
-
-fn due_on(shelves: [Shelf]) -> List<Shelf> {
-  shelves
-    .map(shelf => Shelf { ..shelf, trays: shelf.trays.filter(stored => stored.is_due) })
-    .filter(shelf => not shelf.trays.is_empty())
 }
 
 view TrayRow(stored: StoredTray, on.check) {
