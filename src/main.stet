@@ -18,13 +18,14 @@ import ./people
 import ./privacy
 import ./routes
 import ./state { database }
+import ./storeroom
 import ./worksheet
 
 // Only access.owner can look inside what's saved about a car's owner.
 claim never uses private_rows.read_as except [access.owner]
 
-// Only these two ask it, and privacy.stet covers both.
-claim never uses access.owner except [worksheet.Worksheet.new, owners.update]
+// Only these three ask it, and privacy.stet covers them all.
+claim never uses access.owner except [worksheet.Worksheet.new, storeroom.shelves, owners.update]
 
 fn main() {
   system.private_file_modes()  // so that this machine's other users can't read what it saves

@@ -3,13 +3,19 @@ import unicode
 import server/backend { Now, User }
 import ../share/spelling { name_key }
 import ./access
-import ./car { CarDetails }
+import ./car { CarDetails, Owner }
 import ./state { State }
 import ./tray_list { ShownTray }
 
 const time_between_checks = 24h * 7
 
-pub data StoredTray { plate: Text, vehicle: Text, tray: ShownTray, is_due: Bool }
+pub data StoredTray {
+  plate: Text,
+  vehicle: Text,
+  owner: Owner?,  // Only the master gets this, so only his search can match it.
+  tray: ShownTray,
+  is_due: Bool,
+}
 
 // `place` is spelled as the first of its trays has it, and is empty for those with no place.
 pub data Shelf { key place: Text, trays: List<StoredTray> = [] }
@@ -18,11 +24,12 @@ export query shelves(user: User, db: State, now: Now) -> List<Shelf> {
   var by_place = Map<Text, Shelf>()
   for (id, car) in access.open_cars(db, user) {
     CarDetails { plate, vehicle, .. } = car.details
+    owner = access.owner(db, user, id)
     for tray in tray_list.of_car(db, id, car) {
       if tray.pieces.is_empty() { continue }
       is_due = now >= (tray.last_check?.at else car.booked_at) + time_between_checks
       edit shelf = by_place.get_or_insert(name_key(tray.place), Shelf { place: tray.place })
-      shelf.trays.push(StoredTray { plate, vehicle, tray, is_due })
+      shelf.trays.push(StoredTray { plate, vehicle, owner, tray, is_due })
     }
   }
 

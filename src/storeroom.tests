@@ -1,12 +1,13 @@
-import calls { Seen }
+import calls { Edit, Seen }
 import test_tabs { BrowserTab, css, role }
 import server/saved_state
 import server/scenarios { kill, start }
-import ./account { joined, signed_in }
-import ./car { CarDetails }
+import ./account { joined, sign_in_by_form, signed_in }
+import ./car { CarDetails, Owner }
 import ./closing { seen_car }
 import ./helpers { Worker, answer, head_job, practicing }
 import ./main { play }
+import ./owners
 import ./practice
 import ./roles { Role }
 import ./tray { Finding }
@@ -150,6 +151,7 @@ test "an empty store says so" with scenarios, test_tabs {
 
 const box = "Search the store"
 const all_nine = "C 1 E A B D F G 2"
+const efua = Owner { name: "Efua Mensah", phone: "024 412 3456" }
 
 // Returns Kofi at the practice engine, and the master at an Almera that came in after it.
 fn two_cars() -> (Worker, Worker) {
@@ -165,6 +167,7 @@ fn two_cars() -> (Worker, Worker) {
   almera.record("Water pump", "1", 4, [])
   almera.record("Sump", "2", 14, [])
   almera.set_place("1", "Bench 2")
+  _ = almera.client.send(Server.owners.update(almera.car_id, Edit.of(Owner {}, efua)))
   (kofi, almera)
 }
 
@@ -278,5 +281,75 @@ test "with only due trays shown, a tray has to be both due and found" with scena
     expect search(tab, "gasket") == "" and tab.texts(css(".empty h2")) == ["No tray matches"]
     tab.click("Clear the search")
     expect trays_shown(tab) == "C 1 A B D F G 2"
+  })
+}
+
+test "the master finds an open job's trays by its owner's name or number"
+    with scenarios, test_tabs {
+  play(() => {
+    (_, master) = two_cars()
+    tab = master.client.open_tab("/store")
+    for typed in ["mensah", "0244123456", "412-34"] { expect search(tab, typed) == "1 2" }
+    for typed in ["-", "efuamensah", "mensah 024"] { expect search(tab, typed) == "" }
+
+    expect search(tab, "mensah") == "1 2"
+    renamed = Edit.of(efua, Owner { ..efua, name: "Efua Owusu" })
+    _ = master.client.send(Server.owners.update(master.car_id, renamed))
+    expect test_tabs.becomes_true(5s, () => trays_shown(tab) == "")
+    expect search(tab, "owusu") == "1 2"
+
+    master.client.send(Server.closing.abandon(seen_car(master)))
+    expect test_tabs.becomes_true(5s, () => trays_shown(tab) == "")
+    expect search(tab, "almera") == ""
+  })
+}
+
+test "an apprentice's search finds no owner, and his page is sent none" with scenarios, test_tabs {
+  play(() => {
+    (kofi, _) = two_cars()
+    tab = kofi.client.open_tab("/store")
+    for typed in ["mensah", "0244123456", "412-34"] { expect search(tab, typed) == "" }
+    received = tab.received_text()
+    expect received.contains("Almera")
+    expect not received.contains(efua.name) and not received.contains(efua.phone)
+  })
+}
+
+test "what the master searches for isn't left in the address or on the device"
+    with scenarios, test_tabs {
+  play(() => {
+    (_, master) = two_cars()
+    tab = master.client.open_tab("/store")
+    expect search(tab, "mensah") == "1 2"
+    test_tabs.wait(1m)
+    tab.hide()
+    expect tab.address() == "/store"
+    for area in test_tabs.TabStorageArea.all {
+      expect tab.stored_keys(area).all(key => tab.stored(area, key)?.contains("mensah") != true)
+    }
+
+    tab.show()
+    tab.reload()
+    expect tab.value(box) == "" and trays_shown(tab) == all_nine
+  })
+}
+
+test "Back returns to a search, but not for the next person to sign in" with scenarios, test_tabs {
+  play(() => {
+    (_, master) = two_cars()
+    tab = master.client.open_tab("/store")
+    expect search(tab, "mensah") == "1 2"
+    tab.click("Your account")
+    tab.back()
+    expect tab.value(box) == "mensah" and trays_shown(tab) == "1 2"
+
+    tab.click("Your account")
+    tab.click("Sign out")
+    sign_in_by_form(tab, "kofi", "a-password")
+    for _ in 0..3 {
+      if tab.address() != "/store" { tab.back() }
+    }
+
+    expect tab.value(box) == "" and trays_shown(tab) == all_nine
   })
 }

@@ -1,4 +1,4 @@
-#store-search { width: 100%; min-height: 2.75rem }
+#store-search { display: block; width: 100%; min-height: 2.75rem }
 .shelf { margin-top: 1.5rem }
 .shelf h2 { overflow-wrap: anywhere }
 

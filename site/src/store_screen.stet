@@ -1,6 +1,7 @@
 // The store: where every open job's trays are, and which of them are due a check.
 import icons { Icon }
 import locale
+import ../../src/account
 import ../../src/storeroom { StoredTray }
 import ./check_dialog { CheckButton, CheckDialog }
 import ./layout { Plate, Shell, TrayTag }
@@ -9,6 +10,7 @@ import ./trays { MissingFromTray }
 
 view StoreScreen(edit only_due: Bool = false) at "/store" in Shell {
   live shelves = await Server.storeroom.shelves()
+  live me = await Server.account.me()
   var typed = ""
   live search = Search(@typed)
   live shown = store_search.narrow(@shelves, @search, @only_due)
@@ -21,11 +23,14 @@ view StoreScreen(edit only_due: Bool = false) at "/store" in Shell {
       <input type="checkbox" role="switch" checked={edit @only_due}/>"Only trays that are due"
     </label>
   </header>
+  // The master may type an owner's name on a shared phone, so this is never stored, and isn't in
+  // the address.
   <input
     id="store-search"
     type="search"
     aria-label="Search the store"
-    placeholder="Piece, plate, vehicle or place"
+    placeholder={if @me.is_master { "Piece, car, place or owner" } else { "Piece, car or place" }}
+    data-never-store=""
     autocomplete="off"
     spellcheck="false"
     value={edit @typed}

@@ -25,6 +25,7 @@ fn Search.finds(self, stored: StoredTray) -> Bool {
   @is_blank()
     or @is_in_number(stored.plate)
     or @is_in_name(stored.vehicle)
+    or (stored.owner is some(owner) and (@is_in_name(owner.name) or @is_in_number(owner.phone)))
     or @is_in_name(stored.tray.place)
     or stored.tray.pieces.any(piece => @is_in_name(piece.name))
 }
