@@ -353,3 +353,21 @@ test "Back returns to a search, but not for the next person to sign in" with sce
     expect tab.value(box) == "" and trays_shown(tab) == all_nine
   })
 }
+
+test "names are searched as trays' names are compared, and a heading keeps its spelling"
+    with scenarios, test_tabs {
+  play(() => {
+    (kofi, master) = two_cars()
+    kofi.set_place("G", "Étagère  3")
+    master.set_place("2", "ÉTAGÈRE 3")
+    master.record("Kɔkɔɔ\u{200b} hose", "2", 0, [])
+    tab = kofi.client.open_tab("/store")
+    expect search(tab, " e\u{301}tagère\u{a0}3 ") == "G 2"
+    for typed in ["etagere", "étagère3", "pump water", "sump kɔkɔɔ"] {
+      expect search(tab, typed) == ""
+    }
+
+    expect search(tab, "KƆKƆƆ H") == "2"
+    expect tab.texts(css(".shelf h2")) == ["Étagère 3"]
+  })
+}
