@@ -3,7 +3,7 @@ import unicode
 import server/backend { Now, User }
 import ../share/spelling { name_key }
 import ./access
-import ./car { CarDetails, Owner }
+import ./car { Car, CarDetails, Owner }
 import ./state { State }
 import ./tray_list { ShownTray }
 
@@ -21,15 +21,21 @@ pub data StoredTray {
 pub data Shelf { key place: Text, trays: List<StoredTray> = [] }
 
 export query shelves(user: User, db: State, now: Now) -> List<Shelf> {
+  cars = access.open_cars(db, user)
+  shelve(db, cars, cars.map(((id, _)) => access.owner(db, user, id)), now)
+}
+
+// `owners` has an entry for each car. They're passed in since privacy.stet's proof can't follow a
+// loop that reads them from the store.
+fn shelve(db: State, cars: [(Text, Car)], owners: [Owner?], now: Now) -> List<Shelf> {
   var by_place = Map<Text, Shelf>()
-  for (id, car) in access.open_cars(db, user) {
+  for index, (id, car) in cars {
     CarDetails { plate, vehicle, .. } = car.details
-    owner = access.owner(db, user, id)
     for tray in tray_list.of_car(db, id, car) {
       if tray.pieces.is_empty() { continue }
       is_due = now >= (tray.last_check?.at else car.booked_at) + time_between_checks
       edit shelf = by_place.get_or_insert(name_key(tray.place), Shelf { place: tray.place })
-      shelf.trays.push(StoredTray { plate, vehicle, owner, tray, is_due })
+      shelf.trays.push(StoredTray { plate, vehicle, owner: owners[index], tray, is_due })
     }
   }
 

@@ -23,6 +23,7 @@ view StoreScreen(edit only_due: Bool = false) at "/store" in Shell {
       <input type="checkbox" role="switch" checked={edit @only_due}/>"Only trays that are due"
     </label>
   </header>
+
   // The master may type an owner's name on a shared phone, so this is never stored, and isn't in
   // the address.
   <input
