@@ -12,6 +12,22 @@ pub fn Search.new(typed: Str) -> Search {
 pub fn Search.is_blank(self) -> Bool { @as_name.is_empty() }
 
 pub fn narrow(shelves: [Shelf], search: Search, only_due: Bool) -> List<Shelf> {
+  claim trays_on(result)
+    == trays_on(shelves).filter(stored => (stored.is_due or not only_due) and search.finds(stored))
+  claim if search.is_blank() and not only_due { trays_on(result) == trays_on(shelves) }
+
+  // No tray is listed that the whole store leaves out, or more often than it is there.
+  claim every stored: StoredTray {
+    trays_on(result).count(it => it == stored) <= trays_on(shelves).count(it => it == stored)
+  }
+
+  // Each tray keeps its heading, and no heading is left with none.
+  claim every shown in result {
+    not shown.trays.is_empty() and any shelf in shelves {
+      shelf.place == shown.place and every stored in shown.trays { shelf.trays.has(stored) }
+    }
+  }
+
   var narrowed = List<Shelf>()
   for shelf in shelves {
     trays = shelf.trays.filter(stored => (stored.is_due or not only_due) and search.finds(stored))
@@ -20,6 +36,8 @@ pub fn narrow(shelves: [Shelf], search: Search, only_due: Bool) -> List<Shelf> {
 
   narrowed
 }
+
+spec fn trays_on(shelves: [Shelf]) -> [StoredTray] { shelves.flat_map(shelf => shelf.trays) }
 
 fn Search.finds(self, stored: StoredTray) -> Bool {
   @is_blank()
