@@ -59,3 +59,67 @@ README.md or NOTES.md allows each of these. I tried them, and each could hurt so
 - **A tap beside a check's form discards its answers,** without asking, and they're never stored.
 - **An apprentice can't find a tray by its owner,** though the ticket's search includes owners. This
   is the open question in NOTES.md.
+
+## 2027-01-09, a second look, of commit f181c79
+
+I drove the built program in Chromium, where the first review hadn't been. I tried long names on
+small phones and on printed labels, the map of a large car, Back and reload in half-filled forms,
+double taps, odd ways to type a count, and saves on a slow or lost signal, including a check that's
+sent again. I also tried invitations, a changed password, restarts with another ADMIN_EMAIL, files
+that pose as photos, a second person signing in over an unsent save, and a store that's left open
+as trays fall due. I couldn't try out/backup, which this copy of Stet can't make. I found no way to
+break a proved rule, and nothing that's saved wrong. The three bugs are all in the page.
+
+### Bugs, worst first
+
+**1. A long piece name hides its bolt count, on the Trays tab and on the printed label.**
+- Input: record "Power steering pump with its bracket and hoses" (14 bolts) and "Rocker cover with
+  breather pipe and filler cap" (12) in tray B. In tray A, record "Exhaust manifold heat shield
+  bracket, left" (2) and the same with "right" (3). Open Trays on a phone 390 pixels wide, and look
+  at the labels as they print, at the width of A4.
+- Right answer: each name with its count, since that's what should be in the tray. A name may have
+  60 characters, and these have at most 46.
+- What it did: the names stayed on one line, and pushed the counts off the card, with no way to
+  scroll to them. On the phone the pump had no count, and the cover's "12" was cut to part of its
+  "1". On the labels only the left bracket had a count. The trays' totals were right.
+- Put back, Take off and the master's round cut names off too. At 360 pixels, both brackets read
+  "Exhaust manifold heat shield brack" under "Can go back now". The tray's tag is drawn over a name
+  as short as "Power steering pump bracket". With a tray called "Blue bucket", it also covers part
+  of "2 bolts missing" and "Master to see". A piece's own dialog does show its name and count.
+
+**2. On a phone, the map of an ordinary car is a strip that can't be read.**
+- Input: record 30 pieces with nothing covering them, or 120 in 30 stacks of four. Open Map at 390
+  pixels wide, and press Zoom in until it stops.
+- Right answer: a map in which a piece can be found and read. A car may have 400 pieces, and the
+  code puts a whole engine at about a third of that.
+- What it did: the map was 12 pixels tall for the 30, and 29 for the 120, and zooming made it no
+  taller. Fully zoomed, the 30 showed only as a thin blue line. With 130 pieces under up to two
+  covers each, it was 43 pixels tall, and the names were under 5 pixels high at the most.
+- At any size, "Connecting rod cap 1" and "Connecting rod cap 2" are both drawn as "Connecting rod
+  cap…", though numbering like pieces is what the app advises.
+
+**3. A piece opens by itself on the master's round.**
+- Input: a refitted, marked "Pump" is all that a car has on the round. The master opens it there,
+  and presses "Call off the inspection". The car and the dialog both go, and he stays on the round.
+  Kofi then reports a loose bolt on that car.
+- Right answer: the car comes back with its loose bolt, and nothing opens.
+- What it did: Pump's dialog opened over the round, with no press, and offered "Mark for
+  inspection" and "Take off again". Pump had nothing to do with the bolt.
+
+### More gaps for the owner to decide
+README.md and NOTES.md allow these, or don't say. I tried each.
+- **"Needs a new part" keeps a lost piece from the master.** Kofi pressed it for a thermostat, so
+  his check of its tray didn't ask whether it was there. The tray still listed it, and the car
+  wasn't on the round. After "The part is here" and a refit, the car was ready to sign off.
+- **A disabled master's invitations still work.** Yaw invited a new master, and was then disabled.
+  The link still made that account a master. Whoever removes a master has to look in People for
+  his invitations, and withdraw them.
+- **A car's first plate, model and job can be lost.** Kofi changed all three. The history has the
+  new ones, but "booked the car in" names none, so nothing says which car the record was for.
+- **A tray's check vouches for pieces that came later.** After the master checked tray 1, Kofi moved
+  a sump there from a tray that had never been checked. The store showed both pieces as "Checked by
+  Master".
+- **A retaken photo loses to the first.** Kofi chose a second photo while his first was still being
+  sent. The first was kept, and he was told to send the second again.
+- **Two phone numbers make one link.** An owner's "024 412 3456 / 020 811 2233" is a single link to
+  call, with all twenty digits in it.
