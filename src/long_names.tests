@@ -1,11 +1,15 @@
 // Wherever pieces are listed, each name, count, badge and tray tag shows whole. These need
 // Chromium.
+import calls { Edit }
 import test_tabs { BoundingBox, BrowserTab, css, role }
 import server/scenarios
 import ./account { signed_in }
+import ./car { CarDetails }
 import ./cars { corolla }
 import ./helpers { Worker }
 import ./main { play }
+import ./pieces
+import ./people
 
 // In pixels, less a printer's usual margins.
 const a4_width = 718
@@ -81,6 +85,104 @@ test "a phone shows which bracket is which, with its badges and its tray"
 
       expect tab.has_text(css(".piece-row"), "Tray BLUE BUCKET")
       expect_whole_rows(tab)
+    }
+  })
+}
+
+// As long as is allowed, in the widest letter, with no space to break at.
+fn longest(size: Int, number: Int = 0) -> Text { "{"W".repeat(size - 1)}{number}" }
+
+// A car whose every name is as long as it can be, with a piece in each group of Put back.
+fn crowded_car() -> Worker {
+  office = signed_in("master")
+  master_id = copy office.send(Server.people.list())[0].id
+  _ = office.send(Server.people.rename(master_id, Edit.of("Master", longest(100))))
+  details = CarDetails { plate: longest(20), vehicle: longest(60), job: longest(120) }
+  master = Worker { client: office, car_id: office.send(Server.cars.book_in(details)) }
+  (tray, name) = (longest(12), List.filled_by(9, number => longest(60, number)))
+  master.record(name[1], tray, 99, [])
+  for number in 2..=8 { master.record(name[number], tray, 99, [1]) }
+  master.set_place(tray, longest(40))
+  for number in [1, 2, 3, 4, 5] { master.mark(name[number]) }
+  master.check(tray, [0, 99, 99, 99, 88, 99, 88, 99], absent: name[1])
+  master.finish_teardown()
+  for number in [2, 3] { master.refit(name[number], 99) }
+  master.pass(name[2])
+  master.refit(name[4], 11)
+  master.refit(name[5], 88)
+  office.send(Server.pieces.set_awaits_part(master.seen(name[6]), true))
+  master
+}
+
+// Each place where pieces are listed.
+type Listing =
+  | take_off
+  | put_back
+  | round
+  | trays
+  | labels
+  | store
+  | check
+  | piece
+  | covers
+  | history
+
+fn expect_whole_listing(tab: BrowserTab, car_id: Str, listing: Listing) {
+  match listing {
+    :take_off | :put_back => {
+      tab.visit("/cars/{car_id}?tab={listing.name}")
+      expect_whole_rows(tab)
+      if listing is :put_back { expect_whole(tab, ".fetch-list li", "b, .place, small") }
+    }
+    :round => {
+      tab.visit("/round")
+      expect_whole_rows(tab)
+      expect_whole(tab, ".stop", "h2 > *, .coming")
+    }
+    :trays | :labels => {
+      tab.visit("/cars/{car_id}?tab=trays")
+      tab.set_printing(listing is :labels)
+      expect_whole_cards(tab)
+      tab.set_printing(false)
+    }
+    :store => {
+      tab.visit("/store")
+      expect_whole(tab, ".stored-tray", ".plate, .tray, .contents, .missing-line, small, button")
+    }
+    :check => {
+      tab.visit("/cars/{car_id}?tab=trays")
+      tab.click("Check tray {longest(12)}")
+      expect not tab.overflows_horizontally(css("dialog"))
+      expect_whole(tab, ".questions", "h3, input")
+    }
+    :piece => {
+      tab.visit("/cars/{car_id}?piece=1")
+      expect_whole(tab, "dialog .stack", "h2, .tray, .place, .badge, .facts p > span, .history p")
+    }
+    :covers => {
+      tab.visit("/cars/{car_id}?piece=8")
+      tab.click("Edit")
+      expect_whole(tab, "dialog .cover-picker", ".chip > *")
+      tab.type("Covered by", "W")
+      expect_whole(tab, "dialog [role=option]", "*")
+      expect not tab.overflows_horizontally(css("dialog, dialog [role=listbox]"))
+    }
+    :history => {
+      tab.visit("/cars/{car_id}?tab=history")
+      expect_whole(tab, ".history", "p, small")
+    }
+  }
+}
+
+test "every list shows the longest names whole, at any width" with scenarios, test_tabs {
+  set_time_limit(5m)
+  play(() => {
+    master = crowded_car()
+    tab = master.open_tab()
+    listing = each(Listing.all)
+    for width in [360, 480, 640, a4_width, 800, 1280] {
+      tab.resize(width, 800)
+      expect_whole_listing(tab, master.car_id, listing)
     }
   })
 }
