@@ -51,6 +51,10 @@ all its bolts, and doesn't await inspection.
 - A search changes no record.
 - A search lists no tray that the whole store leaves out, and none twice.
 
+**On the screen and on paper**
+- No list or label hides a piece's name or bolt count. From 360 pixels wide, and on A4, each name,
+  count, badge and tray tag shows whole, with none over another and no sideways scrolling.
+
 ## Other rules
 - Nothing is refitted until someone finishes the teardown, which needs at least one piece and can't
   be undone. More pieces can still be recorded afterward. If someone else has just changed the car,

@@ -6,7 +6,12 @@
 /* The app is read on a phone, in daylight, and pressed with oily thumbs. */
 :root { --font-size: 16px; --radius: 0.5rem; --tape: #fde9a9; --tape-ink: #422006 }
 
-.me { flex-wrap: nowrap; gap: 0.5rem; color: inherit; text-decoration: none }
+/* Any name may be long, with no space to break at. The look's buttons don't shrink or wrap. */
+main, dialog, .toast { overflow-wrap: anywhere }
+button.stretched, [role=option], .work > button { flex: initial; white-space: normal }
+
+.me { flex-wrap: nowrap; gap: 0.5rem; min-width: 0; color: inherit; text-decoration: none }
+.me > :last-child { overflow: hidden; text-overflow: ellipsis }
 
 nav .badge {
   min-width: 1.4em;
@@ -68,11 +73,10 @@ nav .badge {
   color: var(--tape-ink);
   font-size: 0.875em;
   font-weight: 700;
-  white-space: nowrap;
 }
 
 /* Where a tray is kept. */
-.place { display: inline-flex; align-items: center; gap: 0.25rem; overflow-wrap: anywhere }
+.place { display: inline-flex; align-items: center; gap: 0.25rem }
 .place > svg { flex: none }
 .tray-label .place { width: 100% }
 
@@ -83,7 +87,6 @@ nav .badge {
   align-items: center;
   margin: 0;
   padding: 0.625rem 0.875rem;
-  overflow-wrap: anywhere;
 }
 
 .piece-row > div { flex: 1; min-width: 0 }
@@ -94,7 +97,11 @@ nav .badge {
 .on-order { color: light-dark(#6d28d9, #c4b5fd) }
 .badge.on-order { background: color-mix(in srgb, currentColor 12%, transparent) }
 .piece-title { display: flex; flex-wrap: wrap; align-items: center; gap: 0 0.5rem }
-.piece-title button { text-align: start; white-space: normal }
+.piece-title .badge { max-width: 100%; white-space: normal }
+
+/* The tray's tag is beside the name where there's room, and otherwise under it. */
+.piece-body { display: flex; flex-wrap: wrap; align-items: center; gap: 0.25rem 0.75rem }
+.piece-body > div { flex: 1 1 9rem }
 
 /* The icon at the start of a row, in its status's color. */
 .mark {
@@ -160,14 +167,12 @@ h1 .plate { align-self: center; font-size: 0.7em }
   align-items: start;
   justify-content: space-between;
   gap: 0.5rem;
-  overflow-wrap: anywhere;
 }
 
 .note {
   padding-inline-start: 0.75rem;
   border-inline-start: 3px solid var(--border);
   white-space: pre-line;
-  overflow-wrap: anywhere;
 }
 
 .work { padding: 1rem; border-radius: var(--radius); background: var(--muted) }
@@ -181,7 +186,7 @@ h1 .plate { align-self: center; font-size: 0.7em }
 .facts { display: grid; grid-template-columns: auto 1fr; gap: 0.5rem 1.25rem; margin: 0 }
 .facts dt { color: var(--muted-foreground) }
 .facts dd { display: grid; gap: 0.25rem; margin: 0 }
-.facts p { flex-wrap: nowrap; justify-content: space-between; margin: 0; overflow-wrap: anywhere }
+.facts p { flex-wrap: nowrap; justify-content: space-between; margin: 0 }
 .facts .badge { flex: none }
 
 @media (width < 30rem) {

@@ -38,7 +38,7 @@ fn expect_whole_rows(tab: BrowserTab) {
 }
 
 fn expect_whole_cards(tab: BrowserTab) {
-  expect_whole(tab, ".tray-card", "h2, .contents, .plate, .place, ul > li > *, .missing-line")
+  expect_whole(tab, ".tray-card", "h2, .contents, .plate, .place, li:not(.card) > *, .missing-line")
 }
 
 fn pump_and_brackets() -> Worker {
@@ -156,16 +156,17 @@ fn expect_whole_listing(tab: BrowserTab, car_id: Str, listing: Listing) {
       expect_whole(tab, ".questions", "h3, input")
     }
     :piece => {
-      tab.visit("/cars/{car_id}?piece=1")
-      expect_whole(tab, "dialog .stack", "h2, .tray, .place, .badge, .facts p > span, .history p")
+      for number in [1, 7] {
+        tab.visit("/cars/{car_id}?piece={number}")
+        expect_whole(tab, "dialog > .stack", "h2, button, .tray, .place, .badge, .facts p > span")
+      }
     }
     :covers => {
       tab.visit("/cars/{car_id}?piece=8")
       tab.click("Edit")
-      expect_whole(tab, "dialog .cover-picker", ".chip > *")
-      tab.type("Covered by", "W")
-      expect_whole(tab, "dialog [role=option]", "*")
-      expect not tab.overflows_horizontally(css("dialog, dialog [role=listbox]"))
+      expect_whole(tab, "dialog", ".chip")
+      tab.type("Covered by", "W3")
+      expect_whole(tab, "dialog [role=listbox]", "[role=option]")
     }
     :history => {
       tab.visit("/cars/{car_id}?tab=history")

@@ -1,6 +1,5 @@
 .questions { display: grid; gap: 0.5rem }
 .questions > * { margin: 0 }
-h3 { overflow-wrap: anywhere }
 fieldset { padding: 0; border: 0 }
 
 /* Each answer is large enough for a thumb. */

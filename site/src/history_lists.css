@@ -1,5 +1,5 @@
 .history { margin: 0; padding: 0; list-style: none }
-.history p { margin: 0; overflow-wrap: anywhere }
+.history p { margin: 0 }
 
 .history li {
   position: relative;

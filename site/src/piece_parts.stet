@@ -51,18 +51,20 @@ fn next_step(car: Worksheet, piece: ShownPiece) -> Text? {
 pub view PieceRow(car: Worksheet, piece: ShownPiece, children: view()) {
   <li class="piece-row">
     <span class="mark {words.tone(piece.status)}"><StatusIcon status={piece.status}/></span>
-    <div>
-      <div class="piece-title">
-        <button class="plain stretched" on.click={open(piece.ref)}>
-          <strong>{piece.details.name}</strong>
-        </button>
-        if piece.photo_id is not none { <Icon name={icons.camera} class="muted"/> }
-        <InspectionBadge piece={piece}/>
-        <MissingBadge missing={piece.missing}/>
+    <div class="piece-body">
+      <div>
+        <div class="piece-title">
+          <button class="plain stretched" on.click={open(piece.ref)}>
+            <strong>{piece.details.name}</strong>
+          </button>
+          if piece.photo_id is not none { <Icon name={icons.camera} class="muted"/> }
+          <InspectionBadge piece={piece}/>
+          <MissingBadge missing={piece.missing}/>
+        </div>
+        <small>children()</small>
       </div>
-      <small>children()</small>
+      if piece.bolts_in != piece.details.bolts { <TrayTag name={piece.details.tray}/> }
     </div>
-    if piece.bolts_in != piece.details.bolts { <TrayTag name={piece.details.tray}/> }
     if next_step(car, piece) is some(label) {
       <span class="button verb wide-only" aria-hidden="true">{label}</span>
       <Icon name={icons.chevron_right} class="narrow-only"/>

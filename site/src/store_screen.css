@@ -1,6 +1,5 @@
 #store-search { display: block; width: 100%; min-height: 2.75rem }
 .shelf { margin-top: 1.5rem }
-.shelf h2 { overflow-wrap: anywhere }
 
 .stored-tray {
   display: grid;
@@ -13,5 +12,5 @@
 
 .stored-tray > .row { display: flex; grid-column: 1 / -1; gap: 0.25rem 0.5rem }
 .stored-tray a { text-decoration: none }
-.stored-tray small { white-space: normal; overflow-wrap: anywhere }
+.stored-tray small { white-space: normal }
 .contents { margin: 0 }

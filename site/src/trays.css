@@ -33,7 +33,6 @@
 }
 
 .tray-card li > span { white-space: nowrap }
-.tray-card button { text-align: start; white-space: normal; overflow-wrap: anywhere }
 
 .tray-label {
   display: flex;
@@ -48,5 +47,5 @@
 
 .tray-label h2 { margin: 0; color: inherit }
 .tray-actions { margin-top: auto; padding: 0 1rem 0.75rem }
-.missing-line { margin: 0; overflow-wrap: anywhere }
+.missing-line { margin: 0 }
 .tray-card .missing-line { padding: 0 1rem 0.5rem }
