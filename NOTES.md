@@ -52,6 +52,7 @@ all its bolts, and doesn't await inspection.
 - A search lists no tray that the whole store leaves out, and none twice.
 
 **On the screen and on paper**
+- A late save never closes or clears anything that was opened after it was pressed.
 - No list or label hides a piece's name or bolt count. From 360 pixels wide, and on A4, each name,
   count, badge and tray tag shows whole, with none over another and no sideways scrolling.
 
@@ -94,6 +95,18 @@ all its bolts, and doesn't await inspection.
   what.
 - Only the master changes people's names, and the history shows the current name.
 - A car has at most 400 pieces and 50 open reports of loose bolts. A piece has at most 99 bolts.
+
+**Saves that finish late**
+- A late save goes through and gives its usual notice. It closes only the dialog that it was pressed
+  in, if that has stayed open and no other form is open in it. If a check's form has been closed,
+  the word about extra bolts comes as a notice that stays until it's dismissed.
+- An open form stays, with what's typed, even if a change leaves it nothing to do, as when its piece
+  has passed or its job is closed. Sending it is then refused. On the round, an open piece stays
+  open even if its car leaves the round.
+- A dialog does go if what it's about is no longer recorded, such as a deleted piece. So does the
+  bolt counter of a piece that can't take bolts any more.
+- A count on the screen starts again if its piece's bolts change, unless that's by a save which was
+  pressed on the same page before the counter was opened.
 
 **Trays and the store**
 - Anyone sets, changes or clears an open job's tray's place, in up to 40 characters. A blank clears

@@ -5,6 +5,7 @@ import ./account { joined, signed_in }
 import ./cars { corolla }
 import ./helpers { Worker, answer }
 import ./main { play }
+import ./loose_bolts
 
 // Both can go back.
 fn pump_and_sump(client: scenarios.TestClient) -> Worker {
@@ -58,6 +59,21 @@ test "a slow pass leaves the next piece on the round open, with what's typed"
     expect master.piece("Pump").inspection == :passed
     expect tab.texts(css("dialog h2")) == ["Sump"]
     expect tab.value("What has to be put right?") == "Crooked"
+  })
+}
+
+test "a piece stays open when its car leaves the round, and doesn't come back with it"
+    with scenarios, test_tabs {
+  play(() => {
+    master = pump_and_sump(signed_in("master"))
+    await_inspection(master, "Pump")
+    tab = master.client.open_tab("/round")
+    click_each(tab, ["Pump", "Call off the inspection"])
+    expect tab.count(css(".stop")) == 0 and tab.is_visible("Mark for inspection")
+    tab.click("Close")
+    master.client.send(Server.loose_bolts.report(master.car_id, 1, "Floor"))
+    expect becomes_true(20s, () => tab.is_visible("1 loose bolt"))
+    expect not tab.is_visible(role(:dialog))
   })
 }
 

@@ -23,12 +23,11 @@ pub view CarHeader(car: Worksheet) {
       if car.owner is some(owner) and owner != (Owner {}) { <OwnerLine owner={owner}/> }
     </hgroup>
     <div class="row">
-      if car.closed_at is none {
-        <ReportLooseBolts car_id={car.id}/>
-        if car.stage is :teardown and not car.pieces.is_empty() { <FinishTeardown car={car}/> }
-        if car.viewer_is_master and car.is_ready_to_sign_off { <SignOffButton car={car}/> }
-        <CarMenu car={car}/>
-      } else if car.viewer_is_master {
+      <ReportLooseBolts car={car}/>
+      if car.stage is :teardown and not car.pieces.is_empty() { <FinishTeardown car={car}/> }
+      if car.viewer_is_master and car.is_ready_to_sign_off { <SignOffButton car={car}/> }
+      <CarMenu car={car}/>
+      if car.viewer_is_master and car.closed_at is not none {
         <button on.click={await Server.closing.reopen(@decision.seen)}>"Reopen the job"</button>
       }
     </div>

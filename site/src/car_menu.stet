@@ -21,14 +21,16 @@ pub view CarMenu(car: Worksheet) {
     }
   }
 
-  <Menu class="icon" aria-label="More">
-    view label() { <Icon name={icons.ellipsis}/> }
-    <MenuItem on.click={@editor = :car}>"Change the plate, model or job"</MenuItem>
-    if car.viewer_is_master {
-      <MenuItem on.click={@editor = :owner}>"Owner's name and phone"</MenuItem>
-      <MenuItem on.click={await abandon()}>"Close unfinished"</MenuItem>
-    }
-  </Menu>
+  if car.closed_at is none {
+    <Menu class="icon" aria-label="More">
+      view label() { <Icon name={icons.ellipsis}/> }
+      <MenuItem on.click={@editor = :car}>"Change the plate, model or job"</MenuItem>
+      if car.viewer_is_master {
+        <MenuItem on.click={@editor = :owner}>"Owner's name and phone"</MenuItem>
+        <MenuItem on.click={await abandon()}>"Close unfinished"</MenuItem>
+      }
+    </Menu>
+  }
   if @editor == :car { <CarEditor car={car} on.close={@editor = none}/> }
   if @editor == :owner and car.owner is some(owner) {
     <OwnerEditor car_id={car.id} owner={owner} on.close={@editor = none}/>

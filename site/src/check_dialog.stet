@@ -5,6 +5,7 @@ import widgets/toasts
 import ../../src/tray_list { ShownTray, TrayPiece }
 import ../../src/trays
 import ./layout { Field, FormButtons, FormDialog }
+import ./presence { presence }
 
 pub view CheckButton(label: Str, on.click) {
   <button aria-label={label} on.click={on.click()}><Icon name={icons.list_checks}/>"Check"</button>
@@ -13,13 +14,12 @@ pub view CheckButton(label: Str, on.click) {
 // `tray` is the tray as it was when the form was opened, and mustn't follow later changes. The
 // server can then tell if the counts are out of date.
 pub view CheckDialog(plate: Str, tray: ShownTray, on.close) {
+  live this_dialog = presence()
   var extra_bolts = 0
 
   <FormDialog title="Check tray {tray.name} of {plate}" on.close={on.close()}>
     if @extra_bolts > 0 {
-      <p class="alert warning" role="status">
-        "The check is saved. Take the {@extra_bolts.with_noun("extra bolt", "extra bolts")} to the master."
-      </p>
+      <p class="alert warning" role="status">{extra_bolts_notice(@extra_bolts)}</p>
       <footer><button class="primary" autofocus on.click={on.close()}>"Done"</button></footer>
     } else {
       // An earlier count mustn't come back, or nobody would count.
@@ -30,7 +30,9 @@ pub view CheckDialog(plate: Str, tray: ShownTray, on.close) {
           @extra_bolts = await Server.trays.check(Seen.of(tray.ref), form)
           if @extra_bolts == 0 {
             toasts.show("Tray {tray.name} is checked.", kind: :success)
-            await on.close()
+            on.close()
+          } else if not @this_dialog.is_drawn {
+            toasts.show(extra_bolts_notice(@extra_bolts), kind: :warning, duration: 0s)
           }
         }
       >
@@ -39,6 +41,10 @@ pub view CheckDialog(plate: Str, tray: ShownTray, on.close) {
       </form>
     }
   </FormDialog>
+}
+
+fn extra_bolts_notice(count: Int) -> Text {
+  "The check is saved. Take the {count.with_noun("extra bolt", "extra bolts")} to the master."
 }
 
 view Questions(piece: TrayPiece) {

@@ -1,30 +1,24 @@
 // The master's verdict on a piece that awaits inspection.
-import calls
+import calls { Seen }
 import icons { Icon }
 import widgets/toasts
+import ../../src/access { PieceRef }
 import ../../src/inspections
 import ../../src/worksheet { ShownPiece }
 import ./layout { Field }
 
-pub view InspectionForm(piece: ShownPiece, on.done) {
+pub view InspectionForm(piece: ShownPiece, edit is_refusing: Bool, on.done) {
   live decision = calls.deciding_on(piece.ref)
-  var is_refusing = false
 
   if @is_refusing {
-    <form
-      class="work"
-      on.submit={
-        await Server.inspections.send_back(@decision.seen, form)
-        await on.done()
+    <SendBack
+      seen={@decision.seen}
+      on.cancel={@is_refusing = false}
+      on.done={
+        @is_refusing = false
+        on.done()
       }
-    >
-      <Field label="What has to be put right?" name="remark" required autofocus autocomplete="off"/>
-      <p class="muted">"It goes back to its tray, to be refitted and shown to you again."</p>
-      <footer>
-        <button type="button" on.click={@is_refusing = false}>"Cancel"</button>
-        <button class="danger">"Send back"</button>
-      </footer>
-    </form>
+    />
   } else {
     <div class="work stack">
       <p>"It's on with all its bolts, and nothing can cover it until you pass it."</p>
@@ -43,4 +37,21 @@ pub view InspectionForm(piece: ShownPiece, on.done) {
       </div>
     </div>
   }
+}
+
+view SendBack(seen: Seen<PieceRef>, on.cancel, on.done) {
+  <form
+    class="work"
+    on.submit={
+      await Server.inspections.send_back(seen, form)
+      on.done()
+    }
+  >
+    <Field label="What has to be put right?" name="remark" required autofocus autocomplete="off"/>
+    <p class="muted">"It goes back to its tray, to be refitted and shown to you again."</p>
+    <footer>
+      <button type="button" on.click={on.cancel()}>"Cancel"</button>
+      <button class="danger">"Send back"</button>
+    </footer>
+  </form>
 }

@@ -45,28 +45,32 @@ pub view LooseBoltsRow(car_id: Text, found: ShownLooseBolts, may_clear: Bool) {
   </li>
 }
 
-pub view ReportLooseBolts(car_id: Text) {
+pub view ReportLooseBolts(car: Worksheet) {
   var is_open = false
 
-  <button on.click={@is_open = true}><Icon name={icons.bolt}/>"I found a loose bolt"</button>
-  if @is_open {
-    <FormDialog title="Bolts with no home" on.close={@is_open = false}>
-      <form
-        on.submit={
-          await Server.loose_bolts.report(car_id, form)
-          @is_open = false
-        }
-      >
-        <Field label="How many?" name="count" inputmode="numeric" value="1" required/>
-        <Field
-          label="Where?"
-          name="place"
-          placeholder="At the bottom of tray 4"
-          required
-          autocomplete="off"
-        />
-        <FormButtons submit="Tell the master" on.cancel={@is_open = false}/>
-      </form>
-    </FormDialog>
+  if car.closed_at is none {
+    <button on.click={@is_open = true}><Icon name={icons.bolt}/>"I found a loose bolt"</button>
   }
+  if @is_open { <ReportDialog car_id={car.id} on.close={@is_open = false}/> }
+}
+
+view ReportDialog(car_id: Text, on.close) {
+  <FormDialog title="Bolts with no home" on.close={on.close()}>
+    <form
+      on.submit={
+        await Server.loose_bolts.report(car_id, form)
+        on.close()
+      }
+    >
+      <Field label="How many?" name="count" inputmode="numeric" value="1" required/>
+      <Field
+        label="Where?"
+        name="place"
+        placeholder="At the bottom of tray 4"
+        required
+        autocomplete="off"
+      />
+      <FormButtons submit="Tell the master" on.cancel={on.close()}/>
+    </form>
+  </FormDialog>
 }

@@ -1,6 +1,7 @@
 // The buttons at the foot of a piece's dialog.
 import calls
 import icons { Icon }
+import router
 import widgets/dialog
 import ../../src/inspections
 import ../../src/pieces
@@ -24,8 +25,11 @@ pub view PieceActions(car: Worksheet, piece: ShownPiece, on.correct, on.delete) 
     question = "Delete {piece.details.name}?"
     detail = "Do this only if it was recorded by mistake."
     if await dialog.confirm(question, detail: detail, accept: "Delete it", is_destructive: true) {
+      address = router.url
       await Server.pieces.delete(@decision.seen)
-      await on.delete()
+
+      // The dialog has gone with its piece, so only the address says whether it had stayed open.
+      if router.url == address { await on.delete() }
     }
   }
 

@@ -10,6 +10,7 @@ import ./piece_actions { PieceActions }
 import ./piece_editor { PieceEditor }
 import ./piece_parts { InspectionBadge, MissingBadge, StatusBadge }
 import ./piece_photo { PiecePhoto }
+import ./presence { presence }
 import ./refit_form { RefitForm }
 import ./settle_form { SettleForm }
 
@@ -43,6 +44,16 @@ pub view PieceDialog(car: Worksheet, piece: ShownPiece, on.close) {
 }
 
 view Overview(car: Worksheet, piece: ShownPiece, on.done) {
+  live overview = presence()
+  var is_settling = false
+  var is_refusing = false
+
+  // A save takes its own form away, so that awaits its `on.done`, which then comes even if the
+  // person has moved on.
+  fn close_after_save() {
+    if @overview.is_drawn and not @is_settling and not @is_refusing { on.done() }
+  }
+
   <div class="row">
     <TrayTag name={piece.details.tray}/>
     <PlaceTag place={car.trays.first_where(it => it.name == piece.details.tray)?.place else ""}/>
@@ -55,18 +66,19 @@ view Overview(car: Worksheet, piece: ShownPiece, on.done) {
     <p class="alert warning">"The master sent it back: “{remark}”"</p>
   }
   if not piece.details.note.is_blank() { <p class="note">{piece.details.note}</p> }
-  if car.closed_at is none and piece.missing != (Missing {}) {
+  if @is_settling or (car.closed_at is none and piece.missing != (Missing {})) {
     if car.viewer_is_master {
-      <SettleForm piece={piece} on.done={on.done()}/>
+      <SettleForm piece={piece} is_open={edit @is_settling} on.done={close_after_save()}/>
     } else {
       <p class="muted">"Only the master can settle what's missing, even if it has turned up."</p>
     }
   }
   if car.stage is :reassembly and piece.status is :ready | :short_of_bolts {
-    <RefitForm piece={piece} on.done={on.done()}/>
+    <RefitForm piece={piece} on.done={close_after_save()}/>
   }
-  if car.stage is :reassembly and car.viewer_is_master and piece.status is :awaits_inspection {
-    <InspectionForm piece={piece} on.done={on.done()}/>
+  if car.viewer_is_master
+      and (@is_refusing or (car.stage is :reassembly and piece.status is :awaits_inspection)) {
+    <InspectionForm piece={piece} is_refusing={edit @is_refusing} on.done={close_after_save()}/>
   }
   <PiecePhoto piece={piece} may_change={car.closed_at is none}/>
   <Facts car={car} piece={piece}/>

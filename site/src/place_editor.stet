@@ -5,18 +5,13 @@ import ../../src/tray_list { ShownTray }
 import ../../src/trays
 import ./layout { Field, FormButtons, FormDialog }
 
-pub view PlaceButton(car_id: Text, tray: ShownTray) {
-  var is_open = false
-
-  <button aria-label="Place of tray {tray.name}" on.click={@is_open = true}>
+pub view PlaceButton(tray: ShownTray, on.click) {
+  <button aria-label="Place of tray {tray.name}" on.click={on.click()}>
     <Icon name={icons.map_pin}/>"Place"
   </button>
-  if @is_open {
-    <PlaceEditor car_id={car_id} tray={tray} on.close={@is_open = false}/>
-  }
 }
 
-view PlaceEditor(car_id: Text, tray: ShownTray, on.close) {
+pub view PlaceEditor(car_id: Text, tray: ShownTray, on.close) {
   var draft = Draft.of(tray.place)
 
   <FormDialog title="Tray {tray.name}" on.close={on.close()}>

@@ -1,7 +1,11 @@
 // The form that puts a piece back on, or puts more of its bolts in.
 import calls
 import widgets/toasts
+import ../../src/access { PieceRef }
+import ../../src/pieces
 import ../../src/reassembly
+import ../../src/settling
+import ../../src/trays
 import ../../src/worksheet { ShownPiece }
 import ./bolt_counter { BoltCounter }
 import ./words
@@ -16,11 +20,17 @@ pub view RefitForm(piece: ShownPiece, on.done) {
   live lacking = describe_lacking(@most - @bolts_in, piece.missing.bolts)
 
   // A count is of the piece as it stood, so it doesn't outlast taking it off, a recount or a change
-  // in what's missing.
-  task count_afresh {
-    restart on (piece.bolts_in, piece.details.bolts, piece.missing.bolts)
+  // in what's missing. But it does allow for whatever was pressed before this form was opened.
+  live bolts = (piece.bolts_in, piece.details.bolts, piece.missing.bolts)
+  live is_being_saved = has_bolts_on_their_way(piece)
 
-    @counted = 0
+  task count_afresh {
+    await until not @is_being_saved
+    loop {
+      counted_from = @bolts
+      await until @bolts != counted_from
+      @counted = 0
+    }
   }
 
   <form
@@ -51,6 +61,18 @@ pub view RefitForm(piece: ShownPiece, on.done) {
       }
     </button>
   </form>
+}
+
+// Whether this page has sent a save that may change a piece's bolts, and has had no answer yet.
+fn has_bolts_on_their_way(piece: ShownPiece) -> Bool {
+  PieceRef { car_id, number, .. } = piece.ref
+  Server.reassembly.refit.pending.any(it => it.args.seen.value == piece.ref)
+    or Server.reassembly.take_off.pending.any(it => it.args.seen.value == piece.ref)
+    or Server.settling.settle.pending.any(it => it.args.seen.value == piece.missing_ref)
+    or Server.pieces.correct.pending.any(it => it.args.car_id == car_id and it.args.number == number)
+    or Server.trays.check.pending.any(it => {
+      it.args.seen.value.car_id == car_id and it.args.seen.value.name == piece.details.tray
+    })
 }
 
 fn describe_lacking(left_over: Int, missing: Int) -> Text? {

@@ -1,4 +1,5 @@
 // The master's round: inspections, leftover bolts, what's missing and finished cars.
+import calls
 import icons { Icon }
 import router
 import ../../src/round
@@ -31,11 +32,20 @@ view RoundScreen(car: Text = "", piece: Int? = none) at "/round" in Shell {
       <p>"To inspect a piece before it's covered, open it on its car and mark it."</p>
     </div>
   }
-  for stop in @stops key stop.id {
-    <Stop car={stop}/>
-    if stop.id == car and stop.pieces.first_where(it => it.number == piece) is some(open) {
-      <PieceDialog key={open.number} car={stop} piece={open} on.close={router.return_to("/round")}/>
-    }
+  for stop in @stops key stop.id { <Stop car={stop}/> }
+  if piece is some(number) {
+    <OpenPiece key={(car, number)} stops={@stops} car_id={car} number={number}/>
+  }
+}
+
+// This stays open even if a late save takes its car off the round. It opens from the round's own
+// copy of the car, since no query is answered while a save is on its way.
+view OpenPiece(stops: List<Worksheet>, car_id: Text, number: Int) {
+  live fetched = Server.worksheet.of_car(car_id)
+  live latest = calls.keep_previous(stops.first_where(stop => stop.id == car_id) else @fetched)
+
+  if @latest.value is some(car) and car.pieces.first_where(it => it.number == number) is some(open) {
+    <PieceDialog car={car} piece={open} on.close={router.return_to("/round")}/>
   }
 }
 

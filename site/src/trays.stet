@@ -5,7 +5,7 @@ import ../../src/worksheet { Worksheet }
 import ./check_dialog { CheckButton, CheckDialog }
 import ./layout { PlaceTag, Plate }
 import ./piece_parts
-import ./place_editor { PlaceButton }
+import ./place_editor { PlaceButton, PlaceEditor }
 import ./words
 
 // Each tray that's needed now, with just the pieces that it's needed for.
@@ -75,6 +75,8 @@ pub view TraysTab(car: Worksheet) {
 }
 
 view TrayCard(car: Worksheet, tray: ShownTray, on.check) {
+  var is_placing = false
+
   <li class="card tray-card">
     <div class="tray-label">
       <h2>"Tray {tray.name}"</h2>
@@ -101,12 +103,13 @@ view TrayCard(car: Worksheet, tray: ShownTray, on.check) {
     <MissingFromTray tray={tray}/>
     if car.closed_at is none {
       <div class="row tray-actions screen-only">
-        <PlaceButton car_id={car.id} tray={tray}/>
+        <PlaceButton tray={tray} on.click={@is_placing = true}/>
         if not tray.pieces.is_empty() {
           <CheckButton label="Check tray {tray.name}" on.click={on.check()}/>
         }
       </div>
     }
+    if @is_placing { <PlaceEditor car_id={car.id} tray={tray} on.close={@is_placing = false}/> }
   </li>
 }
 

@@ -13,14 +13,17 @@ view YardScreen() at "/" in Shell {
   live me = await Server.account.me()
   var is_booking = false
 
+  fn add_practice_engine() {
+    id = await Server.practice.add_engine()
+    if not @is_booking { router.push("/cars/{id}") }
+  }
+
   <title>"The yard"</title>
   <header>
     <h1>"The yard"</h1>
     <div class="row">
       if @me.is_master and not @in_yard.any(car => car.details.plate == "PRACTICE") {
-        <button class="ghost" on.click={router.push("/cars/{await Server.practice.add_engine()}")}>
-          "Add a practice engine"
-        </button>
+        <button class="ghost" on.click={await add_practice_engine()}>"Add a practice engine"</button>
       }
       <button class="primary" on.click={@is_booking = true}>
         <Icon name={icons.plus}/>"Book in a car"
@@ -37,7 +40,9 @@ view YardScreen() at "/" in Shell {
   <ul class="cards">
     for car in @in_yard { <CarCard car={car}/> }
   </ul>
-  if @is_booking { <BookingDialog on.close={@is_booking = false}/> }
+  if @is_booking {
+    <BookingDialog on.close={@is_booking = false} on.book={router.push("/cars/{value}")}/>
+  }
 }
 
 view CarCard(car: ListedCar) {
@@ -92,12 +97,12 @@ view Needs(car: ListedCar) {
   if words.all_missing(@tally) is some(text) { <span class="badge danger">{text}</span> }
 }
 
-view BookingDialog(on.close) {
+view BookingDialog(on.close, on.book: Text) {
   <FormDialog title="New car" on.close={on.close()}>
     <form
       on.submit={
         id = await Server.cars.book_in(form)
-        router.push("/cars/{id}")
+        on.book(id)
       }
     >
       <Field
