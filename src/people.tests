@@ -1,5 +1,5 @@
 import test_tabs { open_tab }
-import server/scenarios { TestClient, anonymous, checkpoint }
+import server/scenarios { TestClient, anonymous, checkpoint, kill, start }
 import ./account { mailed_code, signed_in }
 import ./main { play }
 import ./people
@@ -69,5 +69,54 @@ test "the first master gives himself his real name" with scenarios, test_tabs {
     tab.type("Name", "Master Owusu")
     tab.click("Save")
     expect tab.has_text("Your account", "Master Owusu")
+  })
+}
+
+// ## A removed master's invitations
+
+// Returns the code in their link.
+fn invite_as(sender: TestClient, name: Str, role: Role = :apprentice) -> Text {
+  since = checkpoint()
+  sender.send(Server.people.invite(name, "{name}@example.com", role))
+  mailed_code(name, since)
+}
+
+fn joins_by(code: Str) -> Bool {
+  not (anonymous().send(Server.reset.set_password(code, "a-password")) fails _)
+}
+
+fn names_listed(staff: TestClient) -> List<Text> {
+  staff.send(Server.people.list()).map(person => Text(person.name)).sorted()
+}
+
+type Removal = disable | demote
+
+fn set_removed(office: TestClient, id: Str, how: Removal, is_removed: Bool) {
+  role: Role = if is_removed { :apprentice } else { :master }
+  match how {
+    :disable => office.send(Server.people.set_disabled(id, is_removed))
+    :demote => office.send(Server.people.set_role(id, role))
+  }
+}
+
+test "removing a master withdraws the invitations that he sent last, for good" with scenarios {
+  play(() => {
+    ((yaw, yaw_id), office, how) = (invited("yaw", :master), signed_in("master"), each(Removal.all))
+    (to_esi, to_ama) = (invite_as(yaw, "esi", :master), invite_as(yaw, "ama"))
+    _ = invite_as(yaw, "kojo")
+    expect joins_by(invite_as(yaw, "abena"))
+    to_kojo = invite_as(office, "kojo")
+    kill()
+    start([])
+
+    set_removed(office, yaw_id, how, true)
+    expect names_listed(office) == ["Master", "abena", "kojo", "yaw"]
+    expect not joins_by(to_esi) and not joins_by(to_ama)
+    expect signed_in("abena").send(Server.account.me()).name == "abena" and joins_by(to_kojo)
+
+    set_removed(office, yaw_id, how, false)
+    expect not joins_by(to_esi)
+    expect joins_by(invite_as(office, "esi")) and joins_by(invite_as(office, "ama"))
+    expect not signed_in("esi").send(Server.account.me()).is_master
   })
 }
