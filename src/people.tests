@@ -1,3 +1,4 @@
+import tasks
 import test_tabs { open_tab }
 import server/scenarios { TestClient, anonymous, checkpoint, kill, start }
 import ./account { mailed_code, signed_in }
@@ -118,5 +119,97 @@ test "removing a master withdraws the invitations that he sent last, for good" w
     expect not joins_by(to_esi)
     expect joins_by(invite_as(office, "esi")) and joins_by(invite_as(office, "ama"))
     expect not signed_in("esi").send(Server.account.me()).is_master
+  })
+}
+
+type Sender = yaw | efua
+type Guest = esi | ama
+
+type Step =
+  | invite(Sender, Guest, Role)
+  | invite_from_office(Guest)
+  | accept(Guest)
+  | withdraw(Guest)
+  | remove(Sender, Removal)
+  | restore(Sender, Removal)
+
+// The yard's people, by the ticket's words. `waiting` has each live link and who last sent it.
+data Roll {
+  removed: Set<(Sender, Removal)> = Set(),
+  waiting: Map<Guest, (Text, Sender?)> = Map(),
+  joined: Set<Guest> = Set(),
+  links: List<Text> = [],
+}
+
+fn Roll.take_step(edit self, office: TestClient, step: Step) {
+  match step {
+    :invite(sender, guest, role) => {
+      if @removed.any(it => it.0 == sender) or @joined.has(guest) { return }
+      @note_link(guest, invite_as(signed_in(sender.name), guest.name, role), sender)
+    }
+    :invite_from_office(guest) => {
+      if not @joined.has(guest) { @note_link(guest, invite_as(office, guest.name), none) }
+    }
+    :accept(guest) => {
+      (code, _) = @waiting.swap_remove(guest) else return
+      expect joins_by(code)
+      @joined.add(guest)
+    }
+    :withdraw(guest) => {
+      _ = @waiting.swap_remove(guest) else return
+      office.send(Server.people.withdraw(id_of(office, guest.name)))
+    }
+    :remove(sender, how) => {
+      set_removed(office, id_of(office, sender.name), how, true)
+      @removed.add((sender, how))
+      @waiting.retain((_, link) => link.1 != sender)
+    }
+    :restore(sender, how) => {
+      set_removed(office, id_of(office, sender.name), how, false)
+      @removed.swap_remove((sender, how))
+    }
+  }
+}
+
+fn Roll.note_link(edit self, guest: Guest, code: Str, sender: Sender?) {
+  @waiting[guest] = (Text(code), sender)
+  @links.push(code)
+}
+
+test "a link works just while its last sender has stayed a master" (steps: [Step; 10])
+    with scenarios {
+  set_time_limit(2m)
+  play(() => {
+    for sender in Sender.all { _ = invited(sender.name, :master) }
+    office = signed_in("master")
+    var roll = Roll {}
+    for step in steps {
+      roll.take_step(office, step)
+      guests = Guest.all.filter(it => roll.waiting.has(it) or roll.joined.has(it))
+      expect names_listed(office)
+        == (guests.map(guest => Text(guest.name)) + ["Master", "efua", "yaw"]).sorted()
+    }
+
+    for code in roll.links {
+      expect joins_by(code) == roll.waiting.any((_, it) => it.0 == code)
+    }
+  })
+}
+
+test "an invitation that's sent or accepted as its sender is removed doesn't outlast him"
+    with scenarios {
+  play(() => {
+    ((yaw, yaw_id), office, how) = (invited("yaw", :master), signed_in("master"), each(Removal.all))
+    to_ama = invite_as(yaw, "ama")
+    simulate(only: [], () => {
+      was_saved = tasks.map_index(3, i => match i {
+        0 => not (set_removed(office, yaw_id, how, true) fails _)
+        1 => joins_by(to_ama)
+        else => not (yaw.send(Server.people.invite("esi", "esi@example.com", :master)) fails _)
+      })
+
+      expect was_saved[0] and not office.send(Server.people.list()).any(it => it.is_invited)
+      expect names_listed(office).has("ama") == was_saved[1]
+    })
   })
 }
