@@ -1,8 +1,10 @@
 // What each rule in `State.rules` asks of the tables before and after a change. state.stet names
 // them, and says which don't bind the master.
+import server/members { Members }
 import ./car { Car }
 import ./car_checks { Pieces }
 import ./order
+import ./roles { Role }
 import ./state { State }
 
 // A car has no pieces before it's booked in.
@@ -240,6 +242,17 @@ pub fn only_adds_own_history(before: State, after: State, user_id: Str) -> Bool 
 // that wasn't invited, such as the first master's, names itself once, as it's added.
 pub fn leaves_names(before: State, after: State, user_id: Str) -> Bool {
   after.names.all_changes(before.names, (id, was, _) => { was is none and id == user_id })
+}
+
+// The accounts aren't in the tables, so this can't tell which have changed, and looks at everyone.
+pub fn has_only_masters_invitations(after: State, accounts: Members) -> Bool {
+  for row in after.inviters.all() {
+    if accounts.get(row.key())?.invited == false { continue }
+    sender = accounts.get(row.value()) else return false
+    if sender.disabled or sender.role < Role.master.rank() { return false }
+  }
+
+  true
 }
 
 pub fn leaves_owners(before: State, after: State) -> Bool {

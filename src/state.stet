@@ -41,6 +41,10 @@ pub type State {
   // The lines about owners, which only the master sees. In `history`, its size and its ids would
   // give them away. The key is the car, the id of the line that this follows, and a serial number.
   pub owner_history: store.Table<(Text, Text, Int), Entry> = store.Table(),
+
+  // The id of whoever last sent each person's invitation, by that person's id. An earlier release
+  // didn't record it.
+  pub inviters: store.Table<Text, Text> = store.Table(),
 }
 
 pub State is store.Tables
@@ -66,7 +70,8 @@ pub State is saved_state.Stored {
   // nothing is saved. One that has a `proved require` is also proved for every mutation.
   fn rules(before: State, after: State, edit tx: saved_state.Tx) {
     // A new table won't compile until it's listed here. Give it a rule.
-    State { names: _, owners: _, cars: _, history: _, owner_history: _, photos: _ } = after
+    State { names: _, owners: _, cars: _, history: _, owner_history: _, photos: _, inviters: _ } =
+      after
     is_master = tx.role >= Role.master.rank()
 
     // A job or a public export has the id "". Any change to a job's record adds a line, by the
@@ -232,6 +237,11 @@ pub State is saved_state.Stored {
       is_master or rules.leaves_owners(before, after),
     )
     proved require owners_stay
+
+    tx.guard_rule(
+      "no invitation outlasts its sender's being a master",
+      rules.has_only_masters_invitations(after, tx.members),
+    )
   }
 
   // This runs after every change too, and a new release tests it on all the rows that it finds.

@@ -69,6 +69,11 @@ test "only the master changes people's names, even their own" {
   expect is_allowed(:master, current => current.names.put(id, "Master"))
 }
 
+test "no invitation waits from someone who isn't a master here" {
+  expect broken_rule(:master, stripped_car(), current => current.inviters.put("esi", "yaw"))
+    .contains("no invitation outlasts")
+}
+
 fn entry_by(author_id: Str) -> Entry { Entry { author_id, at: Moment.epoch(), text: "did it" } }
 
 test "every change to a car is in its history" {
