@@ -12,6 +12,7 @@ all its bolts, and doesn't await inspection.
 
 **Who may see and do what**
 - A stranger sees nothing and changes nothing. People join only when a master invites them.
+- Nobody joins by an invitation whose known sender has since been disabled or demoted.
 - Apprentices see every car. They book cars in, record pieces, refit them, take them off again,
   report loose bolts, say where trays are kept and check them.
 - The master can do all that too. Only he marks and passes inspections, accounts for loose bolts,
@@ -94,6 +95,10 @@ all its bolts, and doesn't await inspection.
 - Only the master sees the history's lines about a car's owner. They say what was changed, and not to
   what.
 - Only the master changes people's names, and the history shows the current name.
+- An invitation belongs to whoever last sent it. A link that someone asks for again by "Forgot your
+  password?", or a change to their role, doesn't change that.
+- Disabling a master, or making him an apprentice, withdraws his invitations that haven't been
+  accepted, in the same change. People who have joined stay, and restoring him brings none back.
 - A car has at most 400 pieces and 50 open reports of loose bolts. A piece has at most 99 bolts.
 
 **Saves that finish late**

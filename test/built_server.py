@@ -11,7 +11,7 @@ def new_browser():
 
 
 def start():
-    settings = {"DATA": "data", "ADMIN_EMAIL": "master@example.com", "ADMIN_PASSWORD": PASSWORD}
+    settings = {"DATA": "data", "SMTP": "log", "ADMIN_EMAIL": "master@example.com", "ADMIN_PASSWORD": PASSWORD}
     server = subprocess.Popen([os.environ["PROGRAM"]], env=os.environ | settings, stderr=subprocess.DEVNULL)
     for _ in range(300):
         try:
