@@ -14,7 +14,7 @@ import ./people
 // In pixels, less a printer's usual margins.
 const a4_width = 718
 
-fn is_inside(part: BoundingBox, whole: BoundingBox) -> Bool {
+pub fn is_inside(part: BoundingBox, whole: BoundingBox) -> Bool {
   part.x >= whole.x - 1.0
     and part.y >= whole.y - 1.0
     and part.x + part.width <= whole.x + whole.width + 1.0

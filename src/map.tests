@@ -1,0 +1,84 @@
+// Any piece can be read and pressed on the map, even on a phone. These need Chromium.
+import test_tabs { BoundingBox, BrowserTab, css, role }
+import server/scenarios
+import ./account { signed_in }
+import ./cars { corolla }
+import ./helpers { Worker }
+import ./long_names { is_inside }
+import ./main { play }
+
+const map_window = ".map [role=group]"
+
+fn box_of(name: Str) -> Text { `.box[aria-label^="` + name + `:"]` }
+
+fn number_in(tab: BrowserTab, selector: Str, attribute: Str) -> F64 {
+  tab.attribute(css(selector), attribute)?.to_float() else panic("it has no {attribute}")
+}
+
+// In the screen's pixels.
+fn type_size(tab: BrowserTab, name: Str) -> F64 {
+  rect: Text = "{box_of(name)} rect"
+  scale = tab.bounding_box(css(rect)).width / number_in(tab, rect, "width")
+  scale * number_in(tab, "{box_of(name)} .name", "font-size")
+}
+
+fn middle(box: BoundingBox) -> (F64, F64) { (box.x + box.width / 2.0, box.y + box.height / 2.0) }
+
+fn drag_into_view(tab: BrowserTab, name: Str) {
+  tab.point_at(css(map_window), 4.0, 4.0)
+  (from_x, from_y) = middle(tab.bounding_box(css(box_of(name))))
+  (to_x, to_y) = middle(tab.bounding_box(css(map_window)))
+  tab.pointer_down()
+  tab.point_at(css(map_window), 4.0 + to_x - from_x, 4.0 + to_y - from_y)
+  tab.pointer_up()
+}
+
+fn expect_to_read_and_press(tab: BrowserTab, name: Str) {
+  expect tab.bounding_box(css(map_window)).height >= 300.0
+  expect tab.texts(css("{box_of(name)} .name")) == [Text(name)]
+  while type_size(tab, name) < 12.0 {
+    expect tab.attribute("Zoom in", "aria-disabled") == "false"
+    tab.click("Zoom in")
+  }
+
+  drag_into_view(tab, name)
+  rect = tab.bounding_box(css("{box_of(name)} rect"))
+  expect is_inside(rect, tab.bounding_box(css(map_window)))
+  expect not rect.overlaps(tab.bounding_box(css(".zoomable-buttons")))
+  [title, detail] = tab.bounding_boxes(css("{box_of(name)} text"))[..] else panic("it has two")
+  expect is_inside(title, rect) and is_inside(detail, rect) and not title.overlaps(detail)
+  expect not tab.overflows_horizontally(css("html"))
+
+  tab.click(css(box_of(name)))
+  expect tab.is_visible(role(:dialog, name))
+  tab.click("Close")
+}
+
+fn empty_car() -> Worker {
+  office = signed_in("master")
+  Worker { client: office, car_id: office.send(Server.cars.book_in(corolla())) }
+}
+
+fn open_map(master: Worker, width: Int) -> BrowserTab {
+  tab = master.open_tab()
+  tab.resize(width, 800)
+  tab.click(role(:tab, "Map"))
+  tab
+}
+
+fn cap(number: Int) -> Text { "Connecting rod cap {number}" }
+
+test "a phone's map shows the first and last pieces of a wide, a deep and the largest car"
+    with scenarios, test_tabs {
+  set_time_limit(5m)
+  play(() => {
+    (count, depth) = each([(30, 1), (120, 4), (400, 1), (400, 400)])
+    master = empty_car()
+    for number in 1..=count {
+      master.record(cap(number), "A", 2, if (number - 1) % depth == 0 { [] } else { [number - 1] })
+    }
+
+    tab = open_map(master, 390)
+    for number in [1, 2, count] { expect_to_read_and_press(tab, cap(number)) }
+  })
+}
