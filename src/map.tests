@@ -82,3 +82,24 @@ test "a phone's map shows the first and last pieces of a wide, a deep and the la
     for number in [1, 2, count] { expect_to_read_and_press(tab, cap(number)) }
   })
 }
+
+// The widest of each kind of character, in names that are as long as is allowed.
+fn awkward_names() -> List<Text> {
+  ["W", "m", "@", "O", "b", "i", "8", "Œ", "ɛ", "車", "🔩"].map(char => char.repeat(60))
+    + ["Exhaust manifold heat shield bracket, left, with its hoses", "W".repeat(12), "A"]
+}
+
+test "every piece can be read and pressed, whatever its name, the car's shape and the screen"
+    with scenarios, test_tabs {
+  set_time_limit(5m)
+  play(() => {
+    (master, names, per_row) = (empty_car(), awkward_names(), each(1, 3, 14))
+    for i, name in names {
+      covers = [i + 1 - per_row, i - 2 * per_row].filter(number => number >= 1)
+      master.record(name, "W".repeat(12), 99, covers)
+    }
+
+    tab = open_map(master, each(360, 1280))
+    for name in names { expect_to_read_and_press(tab, name) }
+  })
+}
