@@ -101,6 +101,13 @@ all its bolts, and doesn't await inspection.
   accepted, in the same change. People who have joined stay, and restoring him brings none back.
 - A car has at most 400 pieces and 50 open reports of loose bolts. A piece has at most 99 bolts.
 
+**The map**
+- From 360 pixels wide, any piece can be brought into view, read whole in type of at least 12
+  pixels, and pressed. The map's window is at least 300 pixels tall, and at most 80% of a screen
+  that has room for more.
+- It opens at a size that can be read, at the first piece in the order that isn't done. It scrolls
+  both ways, and its buttons zoom. On paper it's whole, at up to the page's width.
+
 **Saves that finish late**
 - A late save goes through and gives its usual notice. It closes only the dialog that it was pressed
   in, if that has stayed open and no other form is open in it. If a check's form has been closed,

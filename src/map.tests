@@ -22,15 +22,16 @@ fn type_size(tab: BrowserTab, name: Str) -> F64 {
   scale * number_in(tab, "{box_of(name)} .name", "font-size")
 }
 
+fn is_in_window(tab: BrowserTab, name: Str) -> Bool {
+  is_inside(tab.bounding_box(css(box_of(name))), tab.bounding_box(css(map_window)))
+}
+
 fn middle(box: BoundingBox) -> (F64, F64) { (box.x + box.width / 2.0, box.y + box.height / 2.0) }
 
-fn drag_into_view(tab: BrowserTab, name: Str) {
-  tab.point_at(css(map_window), 4.0, 4.0)
+fn scroll_into_view(tab: BrowserTab, name: Str) {
   (from_x, from_y) = middle(tab.bounding_box(css(box_of(name))))
   (to_x, to_y) = middle(tab.bounding_box(css(map_window)))
-  tab.pointer_down()
-  tab.point_at(css(map_window), 4.0 + to_x - from_x, 4.0 + to_y - from_y)
-  tab.pointer_up()
+  tab.scroll_by(css(map_window), from_x - to_x, from_y - to_y)
 }
 
 fn expect_to_read_and_press(tab: BrowserTab, name: Str) {
@@ -41,10 +42,9 @@ fn expect_to_read_and_press(tab: BrowserTab, name: Str) {
     tab.click("Zoom in")
   }
 
-  drag_into_view(tab, name)
+  scroll_into_view(tab, name)
   rect = tab.bounding_box(css("{box_of(name)} rect"))
-  expect is_inside(rect, tab.bounding_box(css(map_window)))
-  expect not rect.overlaps(tab.bounding_box(css(".zoomable-buttons")))
+  expect is_in_window(tab, name) and not rect.overlaps(tab.bounding_box(css(".zoomable-buttons")))
   [title, detail] = tab.bounding_boxes(css("{box_of(name)} text"))[..] else panic("it has two")
   expect is_inside(title, rect) and is_inside(detail, rect) and not title.overlaps(detail)
   expect not tab.overflows_horizontally(css("html"))
@@ -79,7 +79,12 @@ test "a phone's map shows the first and last pieces of a wide, a deep and the la
     }
 
     tab = open_map(master, 390)
+    expect is_in_window(tab, cap(count)) and type_size(tab, cap(count)) >= 12.0
     for number in [1, 2, count] { expect_to_read_and_press(tab, cap(number)) }
+
+    tab.click("Show all")
+    expect is_in_window(tab, cap(1)) and is_in_window(tab, cap(count))
+    expect_to_read_and_press(tab, cap(count / 2))
   })
 }
 
@@ -101,5 +106,21 @@ test "every piece can be read and pressed, whatever its name, the car's shape an
 
     tab = open_map(master, each(360, 1280))
     for name in names { expect_to_read_and_press(tab, name) }
+  })
+}
+
+test "a finger moves the map, and it lasts until its last piece is deleted"
+    with scenarios, test_tabs {
+  play(() => {
+    master = empty_car()
+    for number in 1..=3 { master.record(cap(number), "A", 2, []) }
+    tab = open_map(master, 360)
+    expect not is_in_window(tab, cap(1))
+    tab.finger_down(css(map_window), 20.0, 20.0)
+    tab.finger_move(css(map_window), 300.0, 20.0)
+    tab.finger_up()
+    expect is_in_window(tab, cap(1))
+    for number in 1..=3 { master.delete(cap(number)) }
+    expect test_tabs.becomes_true(20s, () => tab.is_visible("Nothing to draw yet"))
   })
 }

@@ -1,18 +1,17 @@
 // Lays pieces out in rows, each above all that it covers, with lines that go round the boxes.
 
 pub const box_width = 148
-pub const box_height = 46
-const row_pitch = 78
 const gap = 14
+const row_gap = 32
 
-// Give these in the order for putting back.
-pub data Node { number: Int, covered_by: List<Int> }
+// Give these in the order for putting back. `height` is what a piece's text needs.
+pub data Node { number: Int, covered_by: List<Int>, height: Int }
 
-// `x` is the box's middle, and `y` is its top.
-pub data Placed { key number: Int, x: Int, y: Int }
+// `x` is the box's middle, and `y` is its top. A row's boxes are all as tall as its tallest.
+pub data Placed { key number: Int, x: Int, y: Int, height: Int }
 
-// A line from one row to the next. If it doesn't end at a box, it runs on through the next row.
-pub data Link { from_x: Int, to_x: Int, top: Int, bottom: Int, runs_on: Bool }
+// A line from one row to the next. If it doesn't end at a box, it has a `run` through that row.
+pub data Link { from_x: Int, to_x: Int, top: Int, bottom: Int, run: Int }
 
 pub data Drawing {
   boxes: List<Placed> = [],
@@ -30,12 +29,14 @@ data Slot { target: Int, is_box: Bool, from: List<Int>, x: Int = 0 }
 
 pub fn draw(nodes: [Node]) -> Drawing {
   var drawing = Drawing {}, strands = List<Strand>()
+  heights = Map.of(nodes, node => (node.number, node.height))
   for row, numbers in rows(nodes) {
-    y = row * row_pitch
+    y = if row == 0 { 0 } else { drawing.height + row_gap }
+    height = numbers.map(number => heights[number]).max() else 0
     slots = spread(slots_for(numbers, strands))
     strands.clear()
     for slot in slots {
-      drawing.add(slot, y)
+      drawing.add(slot, y, height)
       targets: List<Int> = if slot.is_box { covered(nodes, slot.target) } else { [slot.target] }
       for target in targets { strands.push(Strand { x: slot.x, target }) }
     }
@@ -101,14 +102,17 @@ fn spread(take slots: List<Slot>) -> List<Slot> {
   slots.map(slot => Slot { ..slot, x: slot.x - shift })
 }
 
-fn Drawing.add(edit self, slot: Slot, y: Int) {
-  if slot.is_box { @boxes.push(Placed { number: slot.target, x: slot.x, y }) }
+fn Drawing.add(edit self, slot: Slot, y: Int, height: Int) {
+  if slot.is_box {
+    @boxes.push(Placed { number: slot.target, x: slot.x, y, height })
+  }
+
+  run = if slot.is_box { 0 } else { height }
   for from_x in slot.from {
-    top = y - row_pitch + box_height
-    @links.push(Link { from_x, to_x: slot.x, top, bottom: y, runs_on: not slot.is_box })
+    @links.push(Link { from_x, to_x: slot.x, top: y - row_gap, bottom: y, run })
   }
 
   @left = min(@left, slot.x - slot.half_width())
   @right = max(@right, slot.x + slot.half_width())
-  @height = y + box_height
+  @height = y + height
 }

@@ -1,5 +1,4 @@
-.map { width: 100%; margin-inline: auto }
-svg { display: block; width: 100%; background: var(--card) }
+svg { display: block; width: 100% }
 path { fill: none; stroke: var(--muted-foreground); stroke-width: 1.5 }
 
 .box, .key { --edge: var(--muted-foreground); --fill: var(--card); --ink: var(--foreground) }
@@ -15,8 +14,7 @@ path { fill: none; stroke: var(--muted-foreground); stroke-width: 1.5 }
 .box rect { fill: var(--fill); stroke: var(--edge); stroke-width: 1.5 }
 .box:hover rect { stroke-width: 3 }
 .box text { fill: var(--ink); text-anchor: middle }
-.name { font-size: 13px; font-weight: 700 }
-.detail { font-size: 11.5px }
+.name { font-weight: 700 }
 
 .key {
   display: inline-flex;

@@ -1,9 +1,10 @@
 // A drawing of what covers what. The car goes back together from the bottom up.
-import extra/zoomable { Zoomable }
 import ../../src/car { Stage }
 import ../../src/progress { Status }
 import ../../src/worksheet { ShownPiece, Worksheet }
-import ./map_layout { Link, Node, Placed, box_height, box_width }
+import ./map_label
+import ./map_layout { Link, Node, Placed, box_width }
+import ./map_window { MapWindow }
 import ./piece_parts
 import ./words
 
@@ -12,17 +13,12 @@ const margin = 24
 // The buttons that zoom lie over the bottom of the drawing.
 const bottom_margin = 88
 
-// A small drawing would otherwise be enlarged to fill the page.
-const least_width = 360
+const name_size = 13
+const detail_size = 12
+const line_height = 17
+const padding = 6
 
 pub view MapTab(car: Worksheet) {
-  live nodes = car.pieces
-    .sorted_by(piece => piece.turn)
-    .map(piece => Node { number: piece.number, covered_by: piece.details.covered_by })
-  live drawing = map_layout.draw(@nodes)
-  live width = max(least_width, @drawing.right - @drawing.left + 2 * margin)
-  live left = (@drawing.left + @drawing.right - @width) / 2
-
   if car.pieces.is_empty() {
     <div class="empty">
       <h3>"Nothing to draw yet"</h3>
@@ -36,26 +32,59 @@ pub view MapTab(car: Worksheet) {
         <span class="key {status.name}">{words.status(status, car.stage)}</span>
       }
     </div>
-    <Zoomable label="What covers what" class="map" style.max-width="{@width}px">
-      <svg viewBox="{@left} {-margin} {@width} {margin + @drawing.height + bottom_margin}">
-        for i, link in @drawing.links key i { <path d={path_of(link)}/> }
-        for box in @drawing.boxes {
-          piece = car.pieces.first_where(it => it.number == box.number) else continue
-          <PieceBox piece={piece} stage={car.stage} at={box}/>
-        }
-      </svg>
-    </Zoomable>
+    <Diagram car={car}/>
   }
 }
 
+view Diagram(car: Worksheet) {
+  live in_order = car.pieces.sorted_by(piece => piece.turn)
+  live labels = Map.of(car.pieces, piece => (piece.number, Label(piece)))
+  live drawing = map_layout.draw(@in_order.map(piece => Node {
+    number: piece.number,
+    covered_by: piece.details.covered_by,
+    height: @labels[piece.number].height() + 2 * padding,
+  }))
+  live next_piece = @in_order.first_where(piece => piece.status is not :done) else @in_order[0]
+  live next = @drawing.boxes.first_where(box => box.number == @next_piece.number)
+    else panic("each piece has a box")
+  live left = @drawing.left - margin
+  live width = @drawing.right + margin - @left
+  live height = margin + @drawing.height + bottom_margin
+
+  <MapWindow width={@width} height={@height} start={(@next.x - @left, margin + @next.y)}>
+    <svg viewBox="{@left} {-margin} {@width} {@height}">
+      for i, link in @drawing.links key i { <path d={path_of(link)}/> }
+      for box in @drawing.boxes {
+        piece = car.pieces.first_where(it => it.number == box.number) else continue
+        <PieceBox piece={piece} stage={car.stage} label={@labels[box.number]} at={box}/>
+      }
+    </svg>
+  </MapWindow>
+}
+
 fn path_of(link: Link) -> Text {
-  Link { from_x, to_x, top, bottom, runs_on } = link
+  Link { from_x, to_x, top, bottom, run } = link
   middle = (top + bottom) / 2
-  run = if runs_on { box_height } else { 0 }
   "M {from_x} {top} C {from_x} {middle} {to_x} {middle} {to_x} {bottom} v {run}"
 }
 
-view PieceBox(piece: ShownPiece, stage: Stage, at: Placed) {
+// The lines of text in a piece's box.
+data Label { name: List<Text>, detail: List<Text> }
+
+fn Label.new(piece: ShownPiece) -> Label {
+  room = box_width - 2 * padding
+  Label {
+    name: map_label.lines(piece.details.name, room, name_size),
+    detail: map_label.lines(detail(piece), room, detail_size),
+  }
+}
+
+fn Label.height(self) -> Int { (@name.size + @detail.size) * line_height }
+
+view PieceBox(piece: ShownPiece, stage: Stage, label: Label, at: Placed) {
+  live top = at.y + (at.height - label.height()) / 2
+  live detail_top = @top + label.name.size * line_height
+
   <g
     class="box {piece.status.name}"
     role="button"
@@ -64,14 +93,16 @@ view PieceBox(piece: ShownPiece, stage: Stage, at: Placed) {
     on.click={piece_parts.open(piece.ref)}
     on.keydown.enter={piece_parts.open(piece.ref)}
   >
-    <rect x={at.x - box_width / 2} y={at.y} width={box_width} height={box_height} rx="6"/>
-    <text x={at.x} y={at.y + 20} class="name">{shortened(piece.details.name)}</text>
-    <text x={at.x} y={at.y + 36} class="detail">{detail(piece)}</text>
+    <rect x={at.x - box_width / 2} y={at.y} width={box_width} height={at.height} rx="6"/>
+    <text class="name" font-size={name_size}><Lines lines={label.name} x={at.x} top={@top}/></text>
+    <text class="detail" font-size={detail_size}>
+      <Lines lines={label.detail} x={at.x} top={@detail_top}/>
+    </text>
   </g>
 }
 
-fn shortened(name: Str) -> Text {
-  if name.char_count() <= 19 { name } else { "{name.first_bytes(18)}…" }
+view Lines(lines: List<Text>, x: Int, top: Int) {
+  for i, line in lines key i { <tspan x={x} y={top + i * line_height + name_size}>{line}</tspan> }
 }
 
 fn detail(piece: ShownPiece) -> Text {
