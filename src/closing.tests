@@ -1,7 +1,8 @@
 import tasks
-import test_tabs { css, role }
+import test_tabs { BrowserTab, css, role }
 import server/scenarios { kill, start }
 import ./account { joined, signed_in }
+import ./car { CarDetails }
 import ./cars { corolla }
 import ./helpers { Worker, head_job, rebuilding, stripping }
 import ./main { play }
@@ -185,5 +186,40 @@ test "each view says that a piece can go back now just if its refit is accepted"
 
     is_accepted = not (master.refit("Battery", 2) fails _)
     expect [on_map, in_list, has_trays, in_dialog] == [is_accepted; 4]
+  })
+}
+
+// Closes a job for each plate, and opens the list. The first is a Corolla, and the rest Almeras.
+fn closed_jobs_tab(plates: [Str]) -> BrowserTab {
+  office = signed_in("master")
+  for i, plate in plates {
+    vehicle = if i == 0 { "Toyota Corolla" } else { "Nissan Almera" }
+    car_id = office.send(Server.cars.book_in(CarDetails { plate, vehicle, job: "Clutch" }))
+    office.send(Server.closing.abandon(seen_car(Worker { client: office, car_id })))
+  }
+
+  joined("kofi").open_tab("/closed")
+}
+
+fn plates_found(tab: BrowserTab, typed: Str) -> List<Text> {
+  tab.type("Search", typed)
+  test_tabs.wait(1s)
+  tab.texts(css("tbody .plate")).sorted()
+}
+
+test "a closed job is found by its plate, however that's spaced" with scenarios, test_tabs {
+  play(() => {
+    tab = closed_jobs_tab(["GR 4521-09", "AS 77-21"])
+    for typed in [
+      "GR452109", "gr4521", "gr-4521-09", "GR 4521-09", "4521 09", "09 GR", "corolla 4521",
+    ] {
+      expect plates_found(tab, typed) == ["GR 4521-09"]
+    }
+
+    for typed in ["as7721", "almera"] { expect plates_found(tab, typed) == ["AS 77-21"] }
+    for typed in ["GR452108", "?!", "corolla gr4521"] { expect plates_found(tab, typed) == [] }
+    for typed in ["", "clutch", "-"] {
+      expect plates_found(tab, typed) == ["AS 77-21", "GR 4521-09"]
+    }
   })
 }
