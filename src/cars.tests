@@ -117,7 +117,7 @@ test "a teardown isn't finished with counts that its finisher never saw" with sc
 
 // ## Spelling a plate
 
-table Keystroke   | typed: Str | counts_as: Str {
+pub table Keystroke   | typed: Str | counts_as: Str {
   capital         | "G"        | "G"
   small           | "g"        | "G"
   digit           | "4"        | "4"
@@ -134,7 +134,7 @@ table Keystroke   | typed: Str | counts_as: Str {
   unseen_letter   | "\u{3164}" | ""
 }
 
-type Keystrokes = List<Keystroke> where it.size <= 4
+pub type Keystrokes = List<Keystroke> where it.size <= 4
 
 // Whether a plate is accepted, for a new job or an old one, while the other plate has an open job.
 fn is_accepted(plate: Str, beside: Str, is_new: Bool) -> Bool {

@@ -1,9 +1,11 @@
 import tasks
 import test_tabs { BrowserTab, css, role }
+import text_search
+import unicode
 import server/scenarios { kill, start }
 import ./account { joined, signed_in }
 import ./car { CarDetails }
-import ./cars { corolla }
+import ./cars { Keystrokes, corolla }
 import ./helpers { Worker, head_job, rebuilding, stripping }
 import ./main { play }
 import ./photos { as_picture, photograph, tiny_png }
@@ -220,6 +222,24 @@ test "a closed job is found by its plate, however that's spaced" with scenarios,
     for typed in ["GR452108", "?!", "corolla gr4521"] { expect plates_found(tab, typed) == [] }
     for typed in ["", "clutch", "-"] {
       expect plates_found(tab, typed) == ["AS 77-21", "GR 4521-09"]
+    }
+  })
+}
+
+test "a job is listed just if its plate has what's typed, or its row has each word" (
+  plate: Keystrokes,
+  searches: [Keystrokes; 6],
+) with scenarios, test_tabs {
+  set_time_limit(2m)
+  play(() => {
+    tab = closed_jobs_tab(["7{plate.map(key => key.typed).join("/")}"])
+    cells = tab.texts(css("tbody td:not(:has(.badge))"))
+    for keys in searches[..] + [copy plate] {
+      (typed, counted) =
+        (keys.map(key => key.typed).join(""), keys.map(key => key.counts_as).join(""))
+      has_plate = counted != "" and plate.map(key => key.counts_as).join("").contains(counted)
+      has_words = unicode.words(typed).all(word => cells.any(it => text_search.contains(it, word)))
+      expect plates_found(tab, typed).size == if has_plate or has_words { 1 } else { 0 }
     }
   })
 }
