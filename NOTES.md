@@ -1,10 +1,7 @@
 # Notes
 
 ## Open questions
-- Should an apprentice be able to find a tray by its owner's name or number? The store's search
-  looks at those, but only the master may see them, and a match would give them away a letter or a
-  digit at a time. So here only the master's search looks at them, and an apprentice who takes a
-  customer's call has to ask for the vehicle or the plate, or fetch the master.
+None.
 
 ## Rules that must always hold
 One piece *covers* another if it had to come off first. A piece is *done* when it's back on with
@@ -87,6 +84,10 @@ all its bolts, and doesn't await inspection.
   off stays so.
 - The master can close a job unfinished. A job reopens at the stage at which it was last closed. One
   that was closed before the app recorded that stage reopens at reassembly.
+- Closed jobs lists a job if each word that's typed is in its plate, vehicle, job or closing date. It
+  also lists one if the letters and digits of all that's typed, in either case, are together within
+  those of its plate. Text with neither matches no plate in that way.
+- An apprentice's search never looks at an owner.
 - A bolt that's found after a job is closed is reported once the master reopens it. The closed job's
   screen tells an apprentice to take the bolt to the master, and tells the master to reopen the job.
 - A piece has one photo, which anyone can replace while the job is open. An upload is refused if
