@@ -51,7 +51,9 @@ pub view ReportLooseBolts(car: Worksheet) {
   if car.closed_at is none {
     <button on.click={@is_open = true}><Icon name={icons.bolt}/>"I found a loose bolt"</button>
   }
-  if @is_open { <ReportDialog car_id={car.id} on.close={@is_open = false}/> }
+  if @is_open {
+    <ReportDialog car_id={car.id} on.close={@is_open = false}/>
+  }
 }
 
 view ReportDialog(car_id: Text, on.close) {

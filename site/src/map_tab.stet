@@ -44,6 +44,7 @@ view Diagram(car: Worksheet) {
     covered_by: piece.details.covered_by,
     height: @labels[piece.number].height() + 2 * padding,
   }))
+
   live next_piece = @in_order.first_where(piece => piece.status is not :done) else @in_order[0]
   live next = @drawing.boxes.first_where(box => box.number == @next_piece.number)
     else panic("each piece has a box")
@@ -102,7 +103,9 @@ view PieceBox(piece: ShownPiece, stage: Stage, label: Label, at: Placed) {
 }
 
 view Lines(lines: List<Text>, x: Int, top: Int) {
-  for i, line in lines key i { <tspan x={x} y={top + i * line_height + name_size}>{line}</tspan> }
+  for i, line in lines key i {
+    <tspan x={x} y={top + i * line_height + name_size}>{line}</tspan>
+  }
 }
 
 fn detail(piece: ShownPiece) -> Text {

@@ -48,8 +48,8 @@ view Overview(car: Worksheet, piece: ShownPiece, on.done) {
   var is_settling = false
   var is_refusing = false
 
-  // A save takes its own form away, so that awaits its `on.done`, which then comes even if the
-  // person has moved on.
+  // A refit or a pass removes its own form, which therefore has to await `on.done`. So this is
+  // called even if the person has closed the dialog, or opened something else in it.
   fn close_after_save() {
     if @overview.is_drawn and not @is_settling and not @is_refusing { on.done() }
   }

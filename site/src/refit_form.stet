@@ -69,7 +69,9 @@ fn has_bolts_on_their_way(piece: ShownPiece) -> Bool {
   Server.reassembly.refit.pending.any(it => it.args.seen.value == piece.ref)
     or Server.reassembly.take_off.pending.any(it => it.args.seen.value == piece.ref)
     or Server.settling.settle.pending.any(it => it.args.seen.value == piece.missing_ref)
-    or Server.pieces.correct.pending.any(it => it.args.car_id == car_id and it.args.number == number)
+    or Server.pieces.correct.pending.any(
+      it => it.args.car_id == car_id and it.args.number == number
+    )
     or Server.trays.check.pending.any(it => {
       it.args.seen.value.car_id == car_id and it.args.seen.value.name == piece.details.tray
     })

@@ -44,7 +44,8 @@ view OpenPiece(stops: List<Worksheet>, car_id: Text, number: Int) {
   live fetched = Server.worksheet.of_car(car_id)
   live latest = calls.keep_previous(stops.first_where(stop => stop.id == car_id) else @fetched)
 
-  if @latest.value is some(car) and car.pieces.first_where(it => it.number == number) is some(open) {
+  if @latest.value is some(car)
+      and car.pieces.first_where(it => it.number == number) is some(open) {
     <PieceDialog car={car} piece={open} on.close={router.return_to("/round")}/>
   }
 }

@@ -43,13 +43,7 @@ view Settlement(piece: ShownPiece, seen: Seen<MissingRef>, on.cancel, on.done) {
       </label>
     }
     if piece.missing.bolts > 0 {
-      <Field
-        label="Bolts to settle"
-        name="bolts"
-        inputmode="numeric"
-        required
-        autocomplete="off"
-      />
+      <Field label="Bolts to settle" name="bolts" inputmode="numeric" required autocomplete="off"/>
     }
     <Field label="Why?" name="remark" placeholder="Bought one" required autocomplete="off"/>
     <FormButtons submit="Settle" on.cancel={on.cancel()}/>

@@ -109,7 +109,9 @@ view TrayCard(car: Worksheet, tray: ShownTray, on.check) {
         }
       </div>
     }
-    if @is_placing { <PlaceEditor car_id={car.id} tray={tray} on.close={@is_placing = false}/> }
+    if @is_placing {
+      <PlaceEditor car_id={car.id} tray={tray} on.close={@is_placing = false}/>
+    }
   </li>
 }
 

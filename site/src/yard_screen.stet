@@ -23,7 +23,9 @@ view YardScreen() at "/" in Shell {
     <h1>"The yard"</h1>
     <div class="row">
       if @me.is_master and not @in_yard.any(car => car.details.plate == "PRACTICE") {
-        <button class="ghost" on.click={await add_practice_engine()}>"Add a practice engine"</button>
+        <button class="ghost" on.click={await add_practice_engine()}>
+          "Add a practice engine"
+        </button>
       }
       <button class="primary" on.click={@is_booking = true}>
         <Icon name={icons.plus}/>"Book in a car"
