@@ -4,13 +4,13 @@ import server/scenarios { anonymous }
 import server/two_worlds
 import ./account { joined, signed_in }
 import ./car { Owner }
-import ./closing { seen_car }
-import ./helpers { Worker, stripping, try_tray_calls }
+import ./helpers { Worker, as_picture, stripping, tiny_png, try_tray_calls }
 import ./main { play }
 import ./people { invited }
-import ./photos { as_picture, photograph, tiny_png }
 import ./owners
 import ./inspections
+import ./photos
+import ./closing
 
 // This fails if a user can see or change what's another's, or use what's only for staff. It finds
 // each export by itself, so keep it when you replace the example. If the app is meant to share
@@ -53,8 +53,8 @@ test "only the master can tell what someone's email address is" with scenarios {
     worker = stripping(copy bo)
     for outsider in [copy bo, anonymous()] {
       _ = outsider.post_call(Server.photos.set(worker.car_id, 1, none, as_picture(tiny_png())))
-      _ = outsider.post_call(Server.closing.sign_off(seen_car(worker)))
-      _ = outsider.post_call(Server.closing.reopen(seen_car(worker)))
+      _ = outsider.post_call(Server.closing.sign_off(worker.seen_car()))
+      _ = outsider.post_call(Server.closing.reopen(worker.seen_car()))
       try_tray_calls(outsider, worker)
     }
   })
@@ -97,7 +97,7 @@ fn set_up_car(master: Worker, name: Str) {
   owner = Owner { name: "Mrs {name}" }
   _ = master.client.send(Server.owners.update(master.car_id, Edit.of(Owner {}, owner)))
   _ = master.client.send(Server.owners.update(master.car_id, Edit.of(owner, owner)))
-  for _ in 0..2 { photograph(master, "Battery") }
+  for _ in 0..2 { master.photograph("Battery") }
   master.mark("Battery")
   master.client.send(Server.inspections.call_off(master.seen("Battery")))
   master.mark("Head gasket")

@@ -2,13 +2,9 @@ import test_tabs { BrowserTab, css }
 import server/saved_state
 import server/scenarios { TestClient, anonymous, kill, start }
 import ./account { joined }
-import ./closing { seen_car }
-import ./helpers { Worker, refusal_at, stripping }
+import ./helpers { Worker, corolla, refusal_at, stripping }
+import ./keystrokes { Keystrokes }
 import ./main { play }
-
-pub fn corolla(plate: Str = "GR 4521-09") -> CarDetails {
-  CarDetails { plate, vehicle: "Toyota Corolla", job: "Head gasket" }
-}
 
 test "a car is booked in once, even if the call is sent again after a restart" with scenarios {
   play(() => {
@@ -94,7 +90,7 @@ test "a teardown can't be finished before anything has come off" with scenarios,
     kofi = joined("kofi")
     id = kofi.send(Server.cars.book_in(corolla()))
     expect not kofi.open_tab("/cars/{id}").is_visible("Finish the teardown")
-    seen = seen_car(Worker { client: kofi, car_id: id })
+    seen = (Worker { client: kofi, car_id: id }).seen_car()
     expect kofi.send(Server.cars.finish_teardown(seen)) fails e and e.message.contains("Record the")
   })
 }
@@ -116,25 +112,6 @@ test "a teardown isn't finished with counts that its finisher never saw" with sc
 }
 
 // ## Spelling a plate
-
-pub table Keystroke | typed: Str | counts_as: Str {
-  capital           | "G"        | "G"
-  small             | "g"        | "G"
-  digit             | "4"        | "4"
-  accented          | "Ö"        | "Ö"
-  accented_in_two   | "o\u{308}" | "Ö"
-  plain             | "O"        | "O"
-  open_e            | "ɛ"        | "Ɛ"
-  hyphen            | "-"        | ""
-  dot               | "."        | ""
-  underscore        | "_"        | ""
-  space             | "\u{a0}"   | ""
-  symbol            | "🚗"       | ""
-  unseen_mark       | "\u{200e}" | ""
-  unseen_letter     | "\u{3164}" | ""
-}
-
-pub type Keystrokes = List<Keystroke> where it.size <= 4
 
 // Whether a plate is accepted, for a new job or an old one, while the other plate has an open job.
 fn is_accepted(plate: Str, beside: Str, is_new: Bool) -> Bool {

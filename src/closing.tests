@@ -5,19 +5,15 @@ import unicode
 import server/scenarios { kill, start }
 import ./account { joined, signed_in }
 import ./car { CarDetails }
-import ./cars { Keystrokes, corolla }
-import ./helpers { Worker, head_job, rebuilding, stripping }
+import ./helpers { Worker, as_picture, corolla, head_job, rebuilding, stripping, tiny_png }
+import ./keystrokes { Keystrokes }
 import ./main { play }
-import ./photos { as_picture, photograph, tiny_png }
 import ./worksheet
 import ./loose_bolts
-
-pub fn seen_car(worker: Worker) -> Seen<CarRef> {
-  Seen.of(worker.client.send(Server.worksheet.of_car(worker.car_id)).ref)
-}
+import ./photos
 
 fn sign_off_as(worker: Worker) {
-  worker.client.send(Server.closing.sign_off(seen_car(worker)))
+  worker.client.send(Server.closing.sign_off(worker.seen_car()))
 }
 
 test "only the master signs off, and only once all is on, bolted, passed and accounted for"
@@ -57,7 +53,7 @@ test "a job with no pieces isn't ready to sign off, and is closed unfinished"
     expect tab.is_visible("Nothing needs you") and tab.count(css("nav .badge")) == 0
     expect tab.texts(css(".figures dd")) == ["0", "0", "0"]
 
-    master.client.send(Server.closing.abandon(seen_car(master)))
+    master.client.send(Server.closing.abandon(master.seen_car()))
     expect master.sheet().stage == :abandoned
   })
 }
@@ -66,14 +62,15 @@ test "a closed job can't be changed, and frees its plate" with scenarios {
   play(() => {
     kofi = rebuilding(joined("kofi"))
     master = kofi.beside(signed_in("master"))
-    expect kofi.client.send(Server.closing.abandon(seen_car(kofi))) fails e and e.kind is :forbidden
-    master.client.send(Server.closing.abandon(seen_car(master)))
+    expect kofi.client.send(Server.closing.abandon(kofi.seen_car())) fails e
+      and e.kind is :forbidden
+    master.client.send(Server.closing.abandon(master.seen_car()))
     expect kofi.refit("Battery", 2) fails e and e.message.contains("This job is closed")
     expect master.record("Clip", "A", 0, []) fails e and e.message.contains("This job is closed")
 
-    expect photograph(kofi, "Battery") fails e and e.message.contains("This job is closed")
+    expect kofi.photograph("Battery") fails e and e.message.contains("This job is closed")
 
-    reopening = Server.closing.reopen(seen_car(master))
+    reopening = Server.closing.reopen(master.seen_car())
     expect kofi.client.send(reopening) fails e and e.kind is :forbidden
     _ = kofi.client.send(Server.cars.book_in(corolla()))
     expect master.client.send(reopening) fails e and e.message.contains("already has an open job")
@@ -84,7 +81,7 @@ test "if a photo arrives just as the job is closed, only one of them is saved" w
   play(() => {
     kofi = rebuilding(joined("kofi"))
     master = signed_in("master")
-    closing = Server.closing.abandon(seen_car(kofi))
+    closing = Server.closing.abandon(kofi.seen_car())
     uploading = Server.photos.set(kofi.car_id, 1, none, as_picture(tiny_png()))
     simulate(only: [], () => {
       statuses = tasks.map_index(2, i => if i == 0 {
@@ -104,18 +101,18 @@ test "if a photo arrives just as the job is closed, only one of them is saved" w
 test "a late close doesn't end a job that has been reopened" with scenarios {
   play(() => {
     master = rebuilding(signed_in("master"))
-    late = Server.closing.abandon(seen_car(master))
+    late = Server.closing.abandon(master.seen_car())
     master.client.send(late)
-    master.client.send(Server.closing.reopen(seen_car(master)))
+    master.client.send(Server.closing.reopen(master.seen_car()))
     expect master.client.send(late) fails e and e.code == "changed_elsewhere"
   })
 }
 
 fn close_restart_and_reopen(master: Worker) {
-  master.client.send(Server.closing.abandon(seen_car(master)))
+  master.client.send(Server.closing.abandon(master.seen_car()))
   kill()
   start([])
-  master.client.send(Server.closing.reopen(seen_car(master)))
+  master.client.send(Server.closing.reopen(master.seen_car()))
 }
 
 test "a job reopens at the stage at which it was last closed" with scenarios {
@@ -164,7 +161,7 @@ test "the master signs a car off, finds it among the closed jobs, and reopens it
 test "a closed job doesn't send anyone for its trays" with scenarios, test_tabs {
   play(() => {
     master = rebuilding(signed_in("master"))
-    master.client.send(Server.closing.abandon(seen_car(master)))
+    master.client.send(Server.closing.abandon(master.seen_car()))
     tab = master.open_tab()
     expect not tab.is_visible("Trays to fetch") and not tab.screen().contains("Can go back now")
   })
@@ -175,7 +172,7 @@ test "each view says that a piece can go back now just if its refit is accepted"
   play(() => {
     office = signed_in("master")
     master = if each(true, false) { rebuilding(office) } else { stripping(office) }
-    if each(false, true) { office.send(Server.closing.abandon(seen_car(master))) }
+    if each(false, true) { office.send(Server.closing.abandon(master.seen_car())) }
 
     tab = master.open_tab()
     tab.click(role(:tab, "Map"))
@@ -197,7 +194,7 @@ fn closed_jobs_tab(plates: [Str]) -> BrowserTab {
   for i, plate in plates {
     vehicle = if i == 0 { "Toyota Corolla" } else { "Nissan Almera" }
     car_id = office.send(Server.cars.book_in(CarDetails { plate, vehicle, job: "Clutch" }))
-    office.send(Server.closing.abandon(seen_car(Worker { client: office, car_id })))
+    office.send(Server.closing.abandon((Worker { client: office, car_id }).seen_car()))
   }
 
   joined("kofi").open_tab("/closed")

@@ -1,22 +1,45 @@
-// What the scenes share: a small engine, and short ways to work on it as the page would.
+// What the tests share: a few small jobs, and short ways to work on one as the page would.
 import calls { Edit, Seen }
-import test_tabs { BrowserTab, css }
+import codec
+import test_tabs { BoundingBox, BrowserTab, css }
 import server/scenarios { TestClient }
-import ./access { PieceRef }
+import ./access { CarRef, PieceRef }
 import ./account { joined, signed_in }
-import ./cars { corolla }
-import ./closing { seen_car }
-import ./piece { Missing, PieceDetails }
-import ./worksheet { ShownPiece, Worksheet }
-import ./pieces
-import ./reassembly
+import ./car { CarDetails }
+import ./cars
+import ./history
 import ./inspections
+import ./photos
+import ./piece { Missing, PieceDetails }
+import ./pieces
 import ./practice
+import ./reassembly
+import ./settling
 import ./tray { Finding }
 import ./tray_list { ShownTray }
 import ./trays
-import ./settling
-import ./history
+import ./worksheet { ShownPiece, Worksheet }
+
+// ## Values
+
+pub fn corolla(plate: Str = "GR 4521-09") -> CarDetails {
+  CarDetails { plate, vehicle: "Toyota Corolla", job: "Head gasket" }
+}
+
+pub fn details(name: Str, bolts: Int, covered_by: List<Int> = []) -> PieceDetails {
+  PieceDetails { name, tray: "A", bolts, covered_by }
+}
+
+pub fn tiny_png() -> List<u8> {
+  encoded = "iVBORw0KGgoAAAANSUhEUgAAAAEAAAABCAYAAAAfFcSJAAAADUlEQVR42mNk+M9QDwADhgGAWjR9awAAAABJRU5ErkJggg=="
+  codec.from_base64(encoded) else panic("that's base64")
+}
+
+pub fn as_picture(bytes: List<u8>) -> calls.Upload<12_000_000> {
+  calls.Upload { client_file_name: "a.png", client_content_type: "image/png", bytes }
+}
+
+// ## Jobs
 
 // Someone at work on one car.
 pub data Worker { client: TestClient, car_id: Text }
@@ -60,6 +83,8 @@ pub fn practicing() -> (Worker, Worker) {
   (master.beside(kofi), master)
 }
 
+// ## Working on a job
+
 // Someone else, at the same car.
 pub fn Worker.beside(self, client: TestClient) -> Worker { Worker { client, car_id: @car_id } }
 
@@ -69,9 +94,11 @@ pub fn Worker.record(self, name: Str, tray: Str, bolts: Int, covered_by: List<In
   _ = @client.send(Server.pieces.record(@car_id, PieceDetails { name, tray, bolts, covered_by }))
 }
 
-pub fn Worker.finish_teardown(self) { @client.send(Server.cars.finish_teardown(seen_car(self))) }
+pub fn Worker.finish_teardown(self) { @client.send(Server.cars.finish_teardown(@seen_car())) }
 
 pub fn Worker.sheet(self) -> Worksheet { @client.send(Server.worksheet.of_car(@car_id)) }
+
+pub fn Worker.seen_car(self) -> Seen<CarRef> { Seen.of(@sheet().ref) }
 
 pub fn Worker.piece(self, name: Str) -> ShownPiece {
   pieces = @sheet().pieces
@@ -98,6 +125,11 @@ pub fn Worker.correct(self, name: Str, change: fn(edit PieceDetails)) {
 }
 
 pub fn Worker.delete(self, name: Str) { @client.send(Server.pieces.delete(@seen(name))) }
+
+pub fn Worker.photograph(self, name: Str, bytes: List<u8> = tiny_png()) {
+  (piece, picture) = (@piece(name), as_picture(bytes))
+  @client.send(Server.photos.set(@car_id, piece.number, piece.photo_id, picture))
+}
 
 pub fn Worker.tray(self, name: Str) -> ShownTray {
   shown = @sheet().trays
@@ -158,6 +190,8 @@ pub fn try_tray_calls(outsider: TestClient, worker: Worker) {
   )
 }
 
+// ## On the page
+
 // Fills in a check's answers about one piece.
 pub fn answer(tab: BrowserTab, piece: Str, bolts: Str, is_there: Bool? = true) {
   group = `[role=group][aria-label="` + piece + `"]`
@@ -169,4 +203,11 @@ pub fn answer(tab: BrowserTab, piece: Str, bolts: Str, is_there: Bool? = true) {
 pub fn refusal_at(tab: BrowserTab, label: Str) -> Text? {
   if tab.attribute(label, "aria-invalid") != "true" { return none }
   tab.texts(css(".field-error")).join(" ")
+}
+
+pub fn is_inside(part: BoundingBox, whole: BoundingBox) -> Bool {
+  part.x >= whole.x - 1.0
+    and part.y >= whole.y - 1.0
+    and part.x + part.width <= whole.x + whole.width + 1.0
+    and part.y + part.height <= whole.y + whole.height + 1.0
 }

@@ -2,16 +2,15 @@ import calls { Edit }
 import test_tabs { css }
 import server/scenarios
 import ./account { joined, signed_in }
-import ./cars { corolla }
-import ./closing { seen_car }
-import ./helpers { rebuilding, stripping }
+import ./helpers { corolla, rebuilding, stripping }
 import ./inspections
 import ./loose_bolts
 import ./main { play }
-import ./photos { photograph }
 import ./piece { PieceDetails }
 import ./pieces
 import ./worksheet
+import ./cars
+import ./closing
 
 test "the history says who did what, for the car and for each piece" with scenarios, test_tabs {
   play(() => {
@@ -57,14 +56,14 @@ test "the history says just what the master did, and each correction" with scena
       it = PieceDetails { name: "Head", tray: "10", bolts: 8, covered_by: [1, 2], note: "Warped" }
     })
 
-    photograph(master, "Manifold")
+    master.photograph("Manifold")
     master.delete("Manifold")
     office.send(Server.loose_bolts.report(id, 2, "Floor"))
     found = office.send(Server.worksheet.of_car(id)).loose_bolts
     office.send(Server.loose_bolts.account_for(id, found[0].id, "Spares"))
     _ = office.send(Server.cars.update(id, Edit.of(corolla(), corolla("AS 77-21"))))
-    office.send(Server.closing.abandon(seen_car(master)))
-    office.send(Server.closing.reopen(seen_car(master)))
+    office.send(Server.closing.abandon(master.seen_car()))
+    office.send(Server.closing.reopen(master.seen_car()))
 
     lines = office.send(Server.history.of_car(id, none)).lines.reversed()
     expect lines[7..].map(line => line.text) == [

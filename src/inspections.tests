@@ -7,7 +7,7 @@ import ./main { play }
 import ./reassembly
 
 // Kofi and the master, at a car whose head gasket the master wants to see.
-pub fn with_marked_gasket() -> (Worker, Worker) {
+fn with_marked_gasket() -> (Worker, Worker) {
   kofi = rebuilding(joined("kofi"))
   master = kofi.beside(signed_in("master"))
   master.mark("Head gasket")

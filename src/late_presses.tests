@@ -2,10 +2,8 @@
 import test_tabs { BrowserTab, css }
 import server/scenarios
 import ./account { signed_in }
-import ./closing { seen_car }
-import ./helpers { rebuilding, stripping }
+import ./helpers { rebuilding, stripping, tiny_png }
 import ./main { play }
-import ./photos { photograph, tiny_png }
 
 // Each press that ends a stage of the job, or throws away something that's recorded.
 type Press = finish_teardown | close_unfinished | sign_off | delete | take_off | send_photo | settle
@@ -52,12 +50,12 @@ test "a late press is saved just if nobody has changed what it's about" with sce
     press(tab, which)
     if is_overtaken {
       master.correct("Battery", it => { it.note = "Cracked" })
-      photograph(master, "Battery")
+      master.photograph("Battery")
       if which is :settle { master.check("SHELF", [0]) }
     }
 
-    lines = seen_car(master).value.history_size
+    lines = master.seen_car().value.history_size
     test_tabs.wait(20s)
-    expect seen_car(master).value.history_size == if is_overtaken { lines } else { lines + 1 }
+    expect master.seen_car().value.history_size == if is_overtaken { lines } else { lines + 1 }
   })
 }

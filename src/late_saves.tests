@@ -2,10 +2,10 @@
 import test_tabs { BrowserTab, becomes_true, css, role, wait }
 import server/scenarios
 import ./account { joined, signed_in }
-import ./cars { corolla }
-import ./helpers { Worker, answer }
+import ./helpers { Worker, answer, corolla }
 import ./main { play }
 import ./loose_bolts
+import ./cars
 
 // Both can go back.
 fn pump_and_sump(client: scenarios.TestClient) -> Worker {

@@ -5,21 +5,14 @@ import test_tabs { BoundingBox, BrowserTab, css, role }
 import server/scenarios
 import ./account { signed_in }
 import ./car { CarDetails }
-import ./cars { corolla }
-import ./helpers { Worker }
+import ./helpers { Worker, corolla, is_inside }
 import ./main { play }
 import ./pieces
 import ./people
+import ./cars
 
 // In pixels, less a printer's usual margins.
 const a4_width = 718
-
-pub fn is_inside(part: BoundingBox, whole: BoundingBox) -> Bool {
-  part.x >= whole.x - 1.0
-    and part.y >= whole.y - 1.0
-    and part.x + part.width <= whole.x + whole.width + 1.0
-    and part.y + part.height <= whole.y + whole.height + 1.0
-}
 
 // Each of `parts` holds all of its text, lies within one of `frames`, and has nothing drawn over
 // it.

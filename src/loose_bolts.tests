@@ -1,10 +1,10 @@
 import test_tabs { css }
 import server/scenarios
 import ./account { joined, signed_in }
-import ./closing { seen_car }
 import ./helpers { head_job, rebuilding }
 import ./main { play }
 import ./worksheet
+import ./closing
 
 test "loose bolts count as left over until the master accounts for them" with scenarios, test_tabs {
   play(() => {
@@ -42,9 +42,9 @@ test "a closed job says what to do with a bolt, which is reported once it's reop
     kofi.refit("Head gasket", 0)
     kofi.refit("Cylinder head", 10)
     if each(true, false) {
-      master.client.send(Server.closing.sign_off(seen_car(master)))
+      master.client.send(Server.closing.sign_off(master.seen_car()))
     } else {
-      master.client.send(Server.closing.abandon(seen_car(master)))
+      master.client.send(Server.closing.abandon(master.seen_car()))
     }
 
     (bench, office) = (kofi.open_tab(), master.open_tab())

@@ -2,10 +2,9 @@
 import test_tabs { BoundingBox, BrowserTab, css, role }
 import server/scenarios
 import ./account { signed_in }
-import ./cars { corolla }
-import ./helpers { Worker }
-import ./long_names { is_inside }
+import ./helpers { Worker, corolla, is_inside }
 import ./main { play }
+import ./cars
 
 const map_window = ".map [role=group]"
 

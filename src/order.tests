@@ -1,5 +1,5 @@
+import ./helpers { details }
 import ./piece { Piece }
-import ./teardown { details }
 
 // Each list has the numbers of the pieces that cover one piece.
 fn with_covers(covers: List<List<Int>>) -> Teardown {

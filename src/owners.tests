@@ -2,14 +2,14 @@ import test_tabs { css }
 import server/scenarios { anonymous }
 import server/two_worlds
 import ./account { joined, signed_in }
-import ./cars { corolla }
-import ./closing { seen_car }
-import ./helpers { Worker, stripping, try_tray_calls }
+import ./helpers { Worker, as_picture, corolla, stripping, tiny_png, try_tray_calls }
 import ./main { play }
-import ./photos { as_picture, tiny_png }
 import ./worksheet
 import ./history
 import ./loose_bolts
+import ./closing
+import ./photos
+import ./cars
 
 const efua = Owner { name: "Auntie Efua", phone: "024 555 0142" }
 
@@ -83,12 +83,12 @@ test "a closed job keeps its owner until the master reopens it" with scenarios {
   play(() => {
     master = stripping(signed_in("master"))
     note_owner(master, efua)
-    master.client.send(Server.closing.abandon(seen_car(master)))
+    master.client.send(Server.closing.abandon(master.seen_car()))
     expect note_owner(master, Owner { name: "Yaw" }) fails e
       and e.message.contains("This job is closed")
     expect owner_of(master) == efua
 
-    master.client.send(Server.closing.reopen(seen_car(master)))
+    master.client.send(Server.closing.reopen(master.seen_car()))
     note_owner(master, Owner { name: "Yaw" })
     expect owner_of(master) == Owner { name: "Yaw" }
   })
@@ -96,7 +96,7 @@ test "a closed job keeps its owner until the master reopens it" with scenarios {
 
 // `two_worlds` makes up most calls by itself. It can't be sure to find arguments for these.
 fn try_hard_calls(kofi: Worker) {
-  seen = seen_car(kofi)
+  seen = kofi.seen_car()
   for outsider in [copy kofi.client, anonymous()] {
     _ = outsider.post_call(Server.account.join(efua.name, "efua@example.com", "a-password", none))
     _ = outsider.post_call(Server.closing.sign_off(seen))
@@ -133,11 +133,11 @@ test "nor does it when the car is ready to sign off, or after that" with scenari
     master = Worker { client: office, car_id: office.send(Server.cars.book_in(corolla())) }
     kofi = master.beside(joined("kofi"))
     master.record("Battery", "A", 2, [])
-    office.send(Server.cars.finish_teardown(seen_car(master)))
+    office.send(Server.cars.finish_teardown(master.seen_car()))
     master.refit("Battery", 2)
     note_owner_secretly(edit worlds, master, kofi)
     try_hard_calls(kofi)
-    office.send(Server.closing.sign_off(seen_car(master)))
+    office.send(Server.closing.sign_off(master.seen_car()))
     try_hard_calls(kofi)
   })
 }

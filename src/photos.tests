@@ -1,23 +1,8 @@
-import codec
 import test_tabs { css }
 import server/scenarios { anonymous }
 import ./account { joined }
-import ./helpers { Worker, stripping }
+import ./helpers { Worker, stripping, tiny_png }
 import ./main { play }
-
-pub fn tiny_png() -> List<u8> {
-  encoded = "iVBORw0KGgoAAAANSUhEUgAAAAEAAAABCAYAAAAfFcSJAAAADUlEQVR42mNk+M9QDwADhgGAWjR9awAAAABJRU5ErkJggg=="
-  codec.from_base64(encoded) else panic("that's base64")
-}
-
-pub fn as_picture(bytes: List<u8>) -> calls.Upload<12_000_000> {
-  calls.Upload { client_file_name: "a.png", client_content_type: "image/png", bytes }
-}
-
-pub fn photograph(worker: Worker, name: Str, bytes: List<u8> = tiny_png()) {
-  (piece, picture) = (worker.piece(name), as_picture(bytes))
-  worker.client.send(Server.photos.set(worker.car_id, piece.number, piece.photo_id, picture))
-}
 
 test "an apprentice adds a photo, which only people in the yard can fetch"
     with scenarios, test_tabs {
@@ -38,9 +23,9 @@ test "a file that isn't a photo is refused, and a deleted piece's photo goes wit
     with scenarios {
   play(() => {
     kofi = stripping(joined("kofi"))
-    expect photograph(kofi, "Battery", concat(["<script>"])) fails e
+    expect kofi.photograph("Battery", concat(["<script>"])) fails e
       and e.message == "That file isn't a photo."
-    photograph(kofi, "Battery")
+    kofi.photograph("Battery")
     kofi.delete("Battery")
     expect kofi.client.get("/photos/{kofi.car_id}/1").status() == 404
   })
@@ -55,7 +40,7 @@ test "a slow upload doesn't erase a photo that was added meanwhile" with scenari
     tab.add_file("a.png", "image/png", tiny_png())
     tab.set_network(:late_request(5s))
     tab.drop_files(css(".drop-zone"), ["a.png"])
-    photograph(ama, "Manifold")
+    ama.photograph("Manifold")
     hers = ama.piece("Manifold").photo_id
     test_tabs.wait(20s)
     expect ama.piece("Manifold").photo_id == hers

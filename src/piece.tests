@@ -1,7 +1,7 @@
 // No mutation makes such a piece, so nothing else would notice if Piece's `where` were loosened.
 import sim
 import tasks
-import ./teardown { details }
+import ./helpers { details }
 
 // The piece came off with ten bolts.
 fn can_exist(bolts_in: BoltCount?, inspection: Inspection, missing: Missing = Missing {}) -> Bool {

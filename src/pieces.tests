@@ -2,11 +2,10 @@ import tasks
 import test_tabs { BrowserTab, css }
 import server/scenarios
 import ./account { joined, signed_in }
-import ./cars { corolla }
-import ./closing { seen_car }
-import ./helpers { Worker, head_job, rebuilding, refusal_at, stripping }
+import ./helpers { Worker, corolla, head_job, rebuilding, refusal_at, stripping }
 import ./main { play }
 import ./worksheet
+import ./cars
 
 fn record_by_form(tab: BrowserTab, name: Str, bolts: Str) {
   tab.type("Piece", name)
@@ -316,7 +315,7 @@ fn open_piston_form(kofi: Worker, which: PieceForm) -> BrowserTab {
   tab
 }
 
-fn history_size(worker: Worker) -> Int { seen_car(worker).value.history_size }
+fn history_size(worker: Worker) -> Int { worker.seen_car().value.history_size }
 
 test "a form saves every cover that it shows, or saves nothing" with scenarios, test_tabs {
   set_time_limit(5m)

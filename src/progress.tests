@@ -1,10 +1,11 @@
 // Random work on a random engine, compared with a plain model of it.
 import ./car { LooseBolts }
-import ./cars
-import ./model { Drawn, Model, Plain, Sighting, Slot, Small, TrayNumber, Work }
+import ./helpers { corolla }
+import ./model { Drawn, Model, Sighting, Slot, Small, TrayNumber, Work }
+import ./model_arguments { corrected, details_of, findings_of }
 import ./order
-import ./piece { Missing, PieceDetails }
-import ./tray { Finding, LastCheck }
+import ./piece { Missing }
+import ./tray { LastCheck }
 
 // `carry_on` does the model's next pieces of work.
 pub type Step =
@@ -12,35 +13,6 @@ pub type Step =
   | carry_on(Small)
   | record(Drawn)
   | check(TrayNumber, [Sighting; 3])
-
-pub fn details_of(piece: Plain) -> PieceDetails {
-  covered_by = piece.over.map(i => i + 1)
-  PieceDetails { name: "Piece {piece.name}", tray: "{piece.tray}", bolts: piece.bolts, covered_by }
-}
-
-pub fn findings_of(plain: Model, tray: Int, seen: [Sighting; 3]) -> List<Finding> {
-  plain.to_count(tray).map(at => Finding {
-    number: at + 1,
-    bolts: seen[at % 3].bolts,
-    is_there: if plain.pieces[at].is_asked_after() { some(seen[at % 3].is_there) } else { none },
-  })
-}
-
-pub fn corrected(was: PieceDetails, work: Work) -> PieceDetails {
-  match work {
-    :recount(bolts) => PieceDetails { ..was, bolts }
-    :move_to(tray) => PieceDetails { ..was, tray: "{tray}" }
-    :put_under(cover) if not was.covered_by.has(cover + 1) => PieceDetails {
-      ..was,
-      covered_by: was.covered_by + [cover + 1],
-    }
-    :take_from_under(cover) => PieceDetails {
-      ..was,
-      covered_by: was.covered_by.filter(it => it != cover + 1),
-    }
-    else => was
-  }
-}
 
 fn do_work(edit engine: Teardown, number: Int, work: Work) {
   match work {
@@ -94,13 +66,7 @@ fn strip(drawn: [Drawn]) -> (Teardown, Model) {
 
 fn as_car(teardown: Teardown, loose: [Small] = []) -> Car {
   loose_bolts = loose.map(n => LooseBolts { id: "", count: n + 1, place: "Floor", finder_id: "" })
-  Car {
-    details: cars.corolla(),
-    booked_at: Moment.epoch(),
-    stage: :reassembly,
-    teardown,
-    loose_bolts,
-  }
+  Car { details: corolla(), booked_at: Moment.epoch(), stage: :reassembly, teardown, loose_bolts }
 }
 
 test "each step, status and total, and the order, agree with the model" (

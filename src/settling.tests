@@ -2,13 +2,13 @@ import tasks
 import test_tabs { css, role }
 import server/scenarios
 import ./account { joined, signed_in }
-import ./cars { corolla }
-import ./helpers { Worker, practicing, refusal_at }
+import ./helpers { Worker, corolla, practicing, refusal_at }
 import ./main { play }
 import ./people { invited }
 import ./inspections
 import ./pieces
 import ./round
+import ./cars
 
 test "only the master settles, and no more than is missing" with scenarios {
   play(() => {

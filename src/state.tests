@@ -3,9 +3,8 @@
 
 import server/attachments
 import ./car { LooseBolts, Stage }
-import ./cars { corolla }
+import ./helpers { corolla, details }
 import ./piece { BoltCount, Inspection, Missing, Piece }
-import ./teardown { details }
 import ./tray { LastCheck, TrayRecord }
 
 // A cover, which is piece 1, and the head that was under it. Both are in their trays.

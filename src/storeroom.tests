@@ -4,7 +4,6 @@ import server/saved_state
 import server/scenarios { kill, start }
 import ./account { joined, sign_in_by_form, signed_in }
 import ./car { CarDetails, Owner }
-import ./closing { seen_car }
 import ./helpers { Worker, answer, head_job, practicing }
 import ./main { play }
 import ./owners
@@ -13,6 +12,7 @@ import ./roles { Role }
 import ./tray { Finding }
 import ./trays
 import ./cars
+import ./closing
 
 // Each heading, with the names of its trays.
 fn listing(worker: Worker) -> List<Text> {
@@ -97,7 +97,7 @@ test "trays fall due, and leave the store while their job is closed" with scenar
     expect due(kofi) == "A B C D E F G"
 
     last_check = kofi.tray("F").last_check
-    master.client.send(Server.closing.abandon(seen_car(master)))
+    master.client.send(Server.closing.abandon(master.seen_car()))
     expect listing(kofi).is_empty()
     expect kofi.check("F", [9]) fails e and e.message.contains("This job is closed")
     expect kofi.set_place("F", "Office") fails e and e.message.contains("This job is closed")
@@ -105,7 +105,7 @@ test "trays fall due, and leave the store while their job is closed" with scenar
 
     kill()
     start([])
-    master.client.send(Server.closing.reopen(seen_car(master)))
+    master.client.send(Server.closing.reopen(master.seen_car()))
     expect kofi.piece("Cylinder head").missing.bolts == 1
     expect kofi.tray("F").last_check == last_check and last_check?.checker == "kofi"
   })
@@ -298,7 +298,7 @@ test "the master finds an open job's trays by its owner's name or number"
     expect test_tabs.becomes_true(5s, () => trays_shown(tab) == "")
     expect search(tab, "owusu") == "1 2"
 
-    master.client.send(Server.closing.abandon(seen_car(master)))
+    master.client.send(Server.closing.abandon(master.seen_car()))
     expect test_tabs.becomes_true(5s, () => trays_shown(tab) == "")
     expect search(tab, "almera") == ""
   })

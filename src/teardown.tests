@@ -1,6 +1,4 @@
-pub fn details(name: Str, bolts: Int, covered_by: List<Int> = []) -> PieceDetails {
-  PieceDetails { name, tray: "A", bolts, covered_by }
-}
+import ./helpers { details }
 
 test "a piece can only be under pieces that have been recorded" {
   var engine = Teardown {}

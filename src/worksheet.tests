@@ -5,18 +5,19 @@ import calls { Edit, Seen }
 import server/backend { Tx }
 import server/saved_state
 import ./access { TrayRef }
-import ./cars { corolla }
 import ./closing
+import ./helpers { corolla }
 import ./inspections
 import ./loose_bolts
 import ./model { Drawn, Model, Plain, Sighting, Slot, Small, TrayNumber, Work }
+import ./model_arguments { corrected, details_of, findings_of }
 import ./pieces
-import ./progress { corrected, details_of, findings_of }
 import ./reassembly
 import ./roles { Role }
 import ./settling
 import ./tray { TrayPlace }
 import ./trays
+import ./cars
 
 type Action =
   | work(Slot, Work)
