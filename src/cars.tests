@@ -2,7 +2,7 @@ import test_tabs { BrowserTab, css }
 import server/saved_state
 import server/scenarios { TestClient, anonymous, kill, start }
 import ./account { joined }
-import ./helpers { Worker, corolla, refusal_at, stripping }
+import ./helpers { booked_in, corolla, refusal_at, stripping }
 import ./keystrokes { Keystrokes }
 import ./main { play }
 
@@ -41,8 +41,8 @@ test "an apprentice books a car in, but not twice" with scenarios, test_tabs {
 test "a mistyped plate is corrected, but not to another car's" with scenarios, test_tabs {
   play(() => {
     kofi = joined("kofi")
-    _ = kofi.send(Server.cars.book_in(corolla("AS 77-21")))
-    tab = kofi.open_tab("/cars/{kofi.send(Server.cars.book_in(corolla()))}")
+    _ = booked_in(kofi, corolla("AS 77-21"))
+    tab = booked_in(kofi).open_tab()
     tab.click("More")
     tab.click("Change the plate, model or job")
     tab.type("Number plate", "as 77 21")
@@ -57,7 +57,7 @@ test "a mistyped plate is corrected, but not to another car's" with scenarios, t
 test "only a plate's letters and digits count, and it needs one" with scenarios, test_tabs {
   play(() => {
     kofi = joined("kofi")
-    _ = kofi.send(Server.cars.book_in(corolla("GR 4521-09")))
+    _ = booked_in(kofi, corolla("GR 4521-09"))
     tab = kofi.open_tab("/")
     tab.click("Book in a car")
     tab.type("Make and model", "Toyota Corolla")
@@ -87,11 +87,9 @@ fn expect_plates_refused(tab: BrowserTab, taken: Str, button: Str) {
 
 test "a teardown can't be finished before anything has come off" with scenarios, test_tabs {
   play(() => {
-    kofi = joined("kofi")
-    id = kofi.send(Server.cars.book_in(corolla()))
-    expect not kofi.open_tab("/cars/{id}").is_visible("Finish the teardown")
-    seen = (Worker { client: kofi, car_id: id }).seen_car()
-    expect kofi.send(Server.cars.finish_teardown(seen)) fails e and e.message.contains("Record the")
+    kofi = booked_in(joined("kofi"))
+    expect not kofi.open_tab().is_visible("Finish the teardown")
+    expect kofi.finish_teardown() fails e and e.message.contains("Record the")
   })
 }
 

@@ -5,16 +5,14 @@ import unicode
 import server/scenarios { kill, start }
 import ./account { joined, signed_in }
 import ./car { CarDetails }
-import ./helpers { Worker, as_picture, corolla, head_job, rebuilding, stripping, tiny_png }
+import ./helpers {
+  Worker, as_picture, booked_in, corolla, head_job, rebuilding, stripping, tiny_png,
+}
 import ./keystrokes { Keystrokes }
 import ./main { play }
 import ./worksheet
 import ./loose_bolts
 import ./photos
-
-fn sign_off_as(worker: Worker) {
-  worker.client.send(Server.closing.sign_off(worker.seen_car()))
-}
 
 test "only the master signs off, and only once all is on, bolted, passed and accounted for"
     with scenarios {
@@ -22,16 +20,16 @@ test "only the master signs off, and only once all is on, bolted, passed and acc
     kofi = rebuilding(joined("kofi"))
     master = kofi.beside(signed_in("master"))
     kofi.refit_all_but_battery()
-    expect sign_off_as(master) fails e and e.message.contains("no bolt left over")
+    expect master.sign_off() fails e and e.message.contains("no bolt left over")
     kofi.refit("Battery", 1)
-    expect sign_off_as(master) fails e and e.kind is :invalid
+    expect master.sign_off() fails e and e.kind is :invalid
     kofi.refit("Battery", 2)
     master.mark("Battery")
-    expect sign_off_as(master) fails e and e.kind is :invalid
+    expect master.sign_off() fails e and e.kind is :invalid
     master.pass("Battery")
-    expect sign_off_as(kofi) fails e and e.kind is :forbidden
+    expect kofi.sign_off() fails e and e.kind is :forbidden
     kofi.client.send(Server.loose_bolts.report(kofi.car_id, 1, "Floor"))
-    expect sign_off_as(master) fails e and e.kind is :invalid
+    expect master.sign_off() fails e and e.kind is :invalid
   })
 }
 
@@ -43,7 +41,7 @@ test "a job with no pieces isn't ready to sign off, and is closed unfinished"
     kofi.finish_teardown()
     master.delete("Head gasket")
     master.delete("Cylinder head")
-    expect sign_off_as(master) fails e and e.message.contains("Close the job unfinished")
+    expect master.sign_off() fails e and e.message.contains("Close the job unfinished")
 
     tab = master.open_tab()
     expect tab.is_visible("Nothing to put back") and not tab.is_visible("Sign off")
@@ -53,7 +51,7 @@ test "a job with no pieces isn't ready to sign off, and is closed unfinished"
     expect tab.is_visible("Nothing needs you") and tab.count(css("nav .badge")) == 0
     expect tab.texts(css(".figures dd")) == ["0", "0", "0"]
 
-    master.client.send(Server.closing.abandon(master.seen_car()))
+    master.abandon()
     expect master.sheet().stage == :abandoned
   })
 }
@@ -62,9 +60,8 @@ test "a closed job can't be changed, and frees its plate" with scenarios {
   play(() => {
     kofi = rebuilding(joined("kofi"))
     master = kofi.beside(signed_in("master"))
-    expect kofi.client.send(Server.closing.abandon(kofi.seen_car())) fails e
-      and e.kind is :forbidden
-    master.client.send(Server.closing.abandon(master.seen_car()))
+    expect kofi.abandon() fails e and e.kind is :forbidden
+    master.abandon()
     expect kofi.refit("Battery", 2) fails e and e.message.contains("This job is closed")
     expect master.record("Clip", "A", 0, []) fails e and e.message.contains("This job is closed")
 
@@ -72,7 +69,7 @@ test "a closed job can't be changed, and frees its plate" with scenarios {
 
     reopening = Server.closing.reopen(master.seen_car())
     expect kofi.client.send(reopening) fails e and e.kind is :forbidden
-    _ = kofi.client.send(Server.cars.book_in(corolla()))
+    _ = booked_in(kofi.client)
     expect master.client.send(reopening) fails e and e.message.contains("already has an open job")
   })
 }
@@ -103,16 +100,16 @@ test "a late close doesn't end a job that has been reopened" with scenarios {
     master = rebuilding(signed_in("master"))
     late = Server.closing.abandon(master.seen_car())
     master.client.send(late)
-    master.client.send(Server.closing.reopen(master.seen_car()))
+    master.reopen()
     expect master.client.send(late) fails e and e.code == "changed_elsewhere"
   })
 }
 
 fn close_restart_and_reopen(master: Worker) {
-  master.client.send(Server.closing.abandon(master.seen_car()))
+  master.abandon()
   kill()
   start([])
-  master.client.send(Server.closing.reopen(master.seen_car()))
+  master.reopen()
 }
 
 test "a job reopens at the stage at which it was last closed" with scenarios {
@@ -161,7 +158,7 @@ test "the master signs a car off, finds it among the closed jobs, and reopens it
 test "a closed job doesn't send anyone for its trays" with scenarios, test_tabs {
   play(() => {
     master = rebuilding(signed_in("master"))
-    master.client.send(Server.closing.abandon(master.seen_car()))
+    master.abandon()
     tab = master.open_tab()
     expect not tab.is_visible("Trays to fetch") and not tab.screen().contains("Can go back now")
   })
@@ -172,7 +169,7 @@ test "each view says that a piece can go back now just if its refit is accepted"
   play(() => {
     office = signed_in("master")
     master = if each(true, false) { rebuilding(office) } else { stripping(office) }
-    if each(false, true) { office.send(Server.closing.abandon(master.seen_car())) }
+    if each(false, true) { master.abandon() }
 
     tab = master.open_tab()
     tab.click(role(:tab, "Map"))
@@ -193,8 +190,7 @@ fn closed_jobs_tab(plates: [Str]) -> BrowserTab {
   office = signed_in("master")
   for i, plate in plates {
     vehicle = if i == 0 { "Toyota Corolla" } else { "Nissan Almera" }
-    car_id = office.send(Server.cars.book_in(CarDetails { plate, vehicle, job: "Clutch" }))
-    office.send(Server.closing.abandon((Worker { client: office, car_id }).seen_car()))
+    booked_in(office, CarDetails { plate, vehicle, job: "Clutch" }).abandon()
   }
 
   joined("kofi").open_tab("/closed")

@@ -7,6 +7,7 @@ import ./access { CarRef, PieceRef }
 import ./account { joined, signed_in }
 import ./car { CarDetails }
 import ./cars
+import ./closing
 import ./history
 import ./inspections
 import ./photos
@@ -44,6 +45,11 @@ pub fn as_picture(bytes: List<u8>) -> calls.Upload<12_000_000> {
 // Someone at work on one car.
 pub data Worker { client: TestClient, car_id: Text }
 
+// A job with no pieces yet.
+pub fn booked_in(client: TestClient, details: CarDetails = corolla()) -> Worker {
+  Worker { client, car_id: client.send(Server.cars.book_in(details)) }
+}
+
 // Books a car in and records these pieces, which have 31 bolts in all.
 //
 //     1 Battery   2 Rocker cover   3 Manifold
@@ -52,7 +58,7 @@ pub data Worker { client: TestClient, car_id: Text }
 //                              |
 //                        5 Head gasket
 pub fn stripping(client: TestClient, plate: Str = "GR 4521-09") -> Worker {
-  worker = Worker { client, car_id: client.send(Server.cars.book_in(corolla(plate))) }
+  worker = booked_in(client, corolla(plate))
   worker.record("Battery", "Shelf", 2, [])
   worker.record("Rocker cover", "2", 6, [])
   worker.record("Manifold", "2", 13, [])
@@ -70,7 +76,7 @@ pub fn rebuilding(client: TestClient, plate: Str = "GR 4521-09") -> Worker {
 
 // A smaller job, still in its teardown, with just a cylinder head and the gasket under it.
 pub fn head_job(client: TestClient, plate: Str = "GR 4521-09") -> Worker {
-  worker = Worker { client, car_id: client.send(Server.cars.book_in(corolla(plate))) }
+  worker = booked_in(client, corolla(plate))
   worker.record("Cylinder head", "F", 10, [])
   worker.record("Head gasket", "E", 0, [1])
   worker
@@ -95,6 +101,12 @@ pub fn Worker.record(self, name: Str, tray: Str, bolts: Int, covered_by: List<In
 }
 
 pub fn Worker.finish_teardown(self) { @client.send(Server.cars.finish_teardown(@seen_car())) }
+
+pub fn Worker.sign_off(self) { @client.send(Server.closing.sign_off(@seen_car())) }
+
+pub fn Worker.abandon(self) { @client.send(Server.closing.abandon(@seen_car())) }
+
+pub fn Worker.reopen(self) { @client.send(Server.closing.reopen(@seen_car())) }
 
 pub fn Worker.sheet(self) -> Worksheet { @client.send(Server.worksheet.of_car(@car_id)) }
 

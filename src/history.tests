@@ -10,7 +10,6 @@ import ./piece { PieceDetails }
 import ./pieces
 import ./worksheet
 import ./cars
-import ./closing
 
 test "the history says who did what, for the car and for each piece" with scenarios, test_tabs {
   play(() => {
@@ -62,8 +61,8 @@ test "the history says just what the master did, and each correction" with scena
     found = office.send(Server.worksheet.of_car(id)).loose_bolts
     office.send(Server.loose_bolts.account_for(id, found[0].id, "Spares"))
     _ = office.send(Server.cars.update(id, Edit.of(corolla(), corolla("AS 77-21"))))
-    office.send(Server.closing.abandon(master.seen_car()))
-    office.send(Server.closing.reopen(master.seen_car()))
+    master.abandon()
+    master.reopen()
 
     lines = office.send(Server.history.of_car(id, none)).lines.reversed()
     expect lines[7..].map(line => line.text) == [

@@ -2,14 +2,13 @@
 import test_tabs { BrowserTab, becomes_true, css, role, wait }
 import server/scenarios
 import ./account { joined, signed_in }
-import ./helpers { Worker, answer, corolla }
+import ./helpers { Worker, answer, booked_in }
 import ./main { play }
 import ./loose_bolts
-import ./cars
 
 // Both can go back.
 fn pump_and_sump(client: scenarios.TestClient) -> Worker {
-  worker = Worker { client, car_id: client.send(Server.cars.book_in(corolla())) }
+  worker = booked_in(client)
   worker.record("Pump", "A", 6, [])
   worker.record("Sump", "B", 14, [])
   worker.finish_teardown()

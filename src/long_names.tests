@@ -5,11 +5,10 @@ import test_tabs { BoundingBox, BrowserTab, css, role }
 import server/scenarios
 import ./account { signed_in }
 import ./car { CarDetails }
-import ./helpers { Worker, corolla, is_inside }
+import ./helpers { Worker, booked_in, is_inside }
 import ./main { play }
 import ./pieces
 import ./people
-import ./cars
 
 // In pixels, less a printer's usual margins.
 const a4_width = 718
@@ -35,8 +34,7 @@ fn expect_whole_cards(tab: BrowserTab) {
 }
 
 fn pump_and_brackets() -> Worker {
-  office = signed_in("master")
-  master = Worker { client: office, car_id: office.send(Server.cars.book_in(corolla())) }
+  master = booked_in(signed_in("master"))
   master.record("Power steering pump with its bracket and hoses", "B", 14, [])
   master.record("Rocker cover with breather pipe and filler cap", "B", 12, [])
   master.record("Exhaust manifold heat shield bracket, left", "A", 2, [])
@@ -91,7 +89,7 @@ fn crowded_car() -> Worker {
   master_id = copy office.send(Server.people.list())[0].id
   _ = office.send(Server.people.rename(master_id, Edit.of("Master", longest(100))))
   details = CarDetails { plate: longest(20), vehicle: longest(60), job: longest(120) }
-  master = Worker { client: office, car_id: office.send(Server.cars.book_in(details)) }
+  master = booked_in(office, details)
   (tray, name) = (longest(12), List.filled_by(9, number => longest(60, number)))
   master.record(name[1], tray, 99, [])
   for number in 2..=8 { master.record(name[number], tray, 99, [1]) }

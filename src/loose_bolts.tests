@@ -4,7 +4,6 @@ import ./account { joined, signed_in }
 import ./helpers { head_job, rebuilding }
 import ./main { play }
 import ./worksheet
-import ./closing
 
 test "loose bolts count as left over until the master accounts for them" with scenarios, test_tabs {
   play(() => {
@@ -41,11 +40,7 @@ test "a closed job says what to do with a bolt, which is reported once it's reop
     kofi.finish_teardown()
     kofi.refit("Head gasket", 0)
     kofi.refit("Cylinder head", 10)
-    if each(true, false) {
-      master.client.send(Server.closing.sign_off(master.seen_car()))
-    } else {
-      master.client.send(Server.closing.abandon(master.seen_car()))
-    }
+    if each(true, false) { master.sign_off() } else { master.abandon() }
 
     (bench, office) = (kofi.open_tab(), master.open_tab())
     to_apprentice = "If you find a bolt from this car, take it to the master."

@@ -2,9 +2,8 @@
 import test_tabs { BoundingBox, BrowserTab, css, role }
 import server/scenarios
 import ./account { signed_in }
-import ./helpers { Worker, corolla, is_inside }
+import ./helpers { Worker, booked_in, is_inside }
 import ./main { play }
-import ./cars
 
 const map_window = ".map [role=group]"
 
@@ -53,11 +52,6 @@ fn expect_to_read_and_press(tab: BrowserTab, name: Str) {
   tab.click("Close")
 }
 
-fn empty_car() -> Worker {
-  office = signed_in("master")
-  Worker { client: office, car_id: office.send(Server.cars.book_in(corolla())) }
-}
-
 fn open_map(master: Worker, width: Int) -> BrowserTab {
   tab = master.open_tab()
   tab.resize(width, 800)
@@ -72,7 +66,7 @@ test "a phone's map shows the first and last pieces of a wide, a deep and the la
   set_time_limit(5m)
   play(() => {
     (count, depth) = each([(30, 1), (120, 4), (400, 1), (400, 400)])
-    master = empty_car()
+    master = booked_in(signed_in("master"))
     for number in 1..=count {
       master.record(cap(number), "A", 2, if (number - 1) % depth == 0 { [] } else { [number - 1] })
     }
@@ -97,7 +91,7 @@ test "every piece can be read and pressed, whatever its name, the car's shape an
     with scenarios, test_tabs {
   set_time_limit(5m)
   play(() => {
-    (master, names, per_row) = (empty_car(), awkward_names(), each(1, 3, 14))
+    (master, names, per_row) = (booked_in(signed_in("master")), awkward_names(), each(1, 3, 14))
     for i, name in names {
       covers = [i + 1 - per_row, i - 2 * per_row].filter(number => number >= 1)
       master.record(name, "W".repeat(12), 99, covers)
@@ -111,7 +105,7 @@ test "every piece can be read and pressed, whatever its name, the car's shape an
 test "a finger moves the map, and it lasts until its last piece is deleted"
     with scenarios, test_tabs {
   play(() => {
-    master = empty_car()
+    master = booked_in(signed_in("master"))
     for number in 1..=3 { master.record(cap(number), "A", 2, []) }
     tab = open_map(master, 360)
     expect not is_in_window(tab, cap(1))

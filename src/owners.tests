@@ -2,14 +2,13 @@ import test_tabs { css }
 import server/scenarios { anonymous }
 import server/two_worlds
 import ./account { joined, signed_in }
-import ./helpers { Worker, as_picture, corolla, stripping, tiny_png, try_tray_calls }
+import ./helpers { Worker, as_picture, booked_in, stripping, tiny_png, try_tray_calls }
 import ./main { play }
 import ./worksheet
 import ./history
 import ./loose_bolts
 import ./closing
 import ./photos
-import ./cars
 
 const efua = Owner { name: "Auntie Efua", phone: "024 555 0142" }
 
@@ -83,12 +82,12 @@ test "a closed job keeps its owner until the master reopens it" with scenarios {
   play(() => {
     master = stripping(signed_in("master"))
     note_owner(master, efua)
-    master.client.send(Server.closing.abandon(master.seen_car()))
+    master.abandon()
     expect note_owner(master, Owner { name: "Yaw" }) fails e
       and e.message.contains("This job is closed")
     expect owner_of(master) == efua
 
-    master.client.send(Server.closing.reopen(master.seen_car()))
+    master.reopen()
     note_owner(master, Owner { name: "Yaw" })
     expect owner_of(master) == Owner { name: "Yaw" }
   })
@@ -129,15 +128,14 @@ test "nothing that an apprentice reads or does tells him who owns a car" with sc
 test "nor does it when the car is ready to sign off, or after that" with scenarios {
   set_time_limit(5m)
   two_worlds.run(play, worlds => {
-    office = signed_in("master")
-    master = Worker { client: office, car_id: office.send(Server.cars.book_in(corolla())) }
+    master = booked_in(signed_in("master"))
     kofi = master.beside(joined("kofi"))
     master.record("Battery", "A", 2, [])
-    office.send(Server.cars.finish_teardown(master.seen_car()))
+    master.finish_teardown()
     master.refit("Battery", 2)
     note_owner_secretly(edit worlds, master, kofi)
     try_hard_calls(kofi)
-    office.send(Server.closing.sign_off(master.seen_car()))
+    master.sign_off()
     try_hard_calls(kofi)
   })
 }

@@ -1,7 +1,7 @@
 import test_tabs { css }
 import server/scenarios { anonymous }
 import ./account { joined }
-import ./helpers { Worker, stripping, tiny_png }
+import ./helpers { stripping, tiny_png }
 import ./main { play }
 
 test "an apprentice adds a photo, which only people in the yard can fetch"

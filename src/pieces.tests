@@ -2,10 +2,8 @@ import tasks
 import test_tabs { BrowserTab, css }
 import server/scenarios
 import ./account { joined, signed_in }
-import ./helpers { Worker, corolla, head_job, rebuilding, refusal_at, stripping }
+import ./helpers { Worker, booked_in, head_job, rebuilding, refusal_at, stripping }
 import ./main { play }
-import ./worksheet
-import ./cars
 
 fn record_by_form(tab: BrowserTab, name: Str, bolts: Str) {
   tab.type("Piece", name)
@@ -15,8 +13,7 @@ fn record_by_form(tab: BrowserTab, name: Str, bolts: Str) {
 
 test "an apprentice records pieces, and the form stays on the same tray" with scenarios, test_tabs {
   play(() => {
-    kofi = joined("kofi")
-    tab = kofi.open_tab("/cars/{kofi.send(Server.cars.book_in(corolla()))}")
+    tab = booked_in(joined("kofi")).open_tab()
     expect tab.is_visible("Nothing has come off yet")
     tab.type("Tray", " a")
     record_by_form(tab, "Rocker cover", "6")
@@ -58,8 +55,7 @@ test "two apprentices record at once, and each keeps their own tray" with scenar
 
 test "a wrong count is explained, and what was typed stays" with scenarios, test_tabs {
   play(() => {
-    kofi = joined("kofi")
-    tab = kofi.open_tab("/cars/{kofi.send(Server.cars.book_in(corolla()))}")
+    tab = booked_in(joined("kofi")).open_tab()
     tab.type("Tray", "A")
     record_by_form(tab, "Sump", each("100", "-1"))
     expect tab.is_visible("Enter a number of bolts from 0 to 99.") and tab.value("Piece") == "Sump"
@@ -68,14 +64,13 @@ test "a wrong count is explained, and what was typed stays" with scenarios, test
 
 test "a piece is recorded once, whatever the network does" with scenarios, test_tabs {
   play(() => {
-    kofi = joined("kofi")
-    id = kofi.send(Server.cars.book_in(corolla()))
-    tab = kofi.open_tab("/cars/{id}")
+    kofi = booked_in(joined("kofi"))
+    tab = kofi.open_tab()
     tab.type("Tray", "A")
     tab.set_network(each(:lost_request(1), :lost_reply(1), :repeat(5s)))
     record_by_form(tab, "Sump", "14")
     test_tabs.wait(45s)
-    expect kofi.send(Server.worksheet.of_car(id)).pieces.size == 1 and tab.value("Piece") == ""
+    expect kofi.sheet().pieces.size == 1 and tab.value("Piece") == ""
   })
 }
 

@@ -2,7 +2,7 @@ import tasks
 import test_tabs { css, role }
 import server/scenarios { anonymous, becomes_true, kill, start }
 import ./account { joined, signed_in }
-import ./helpers { Worker, rebuilding, stripping }
+import ./helpers { rebuilding, stripping }
 import ./main { play }
 import ./pieces
 

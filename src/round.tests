@@ -5,7 +5,6 @@ import ./helpers { rebuilding, stripping }
 import ./loose_bolts
 import ./main { play }
 import ./pieces
-import ./closing
 
 // Four cars, each at a different point. Returns Kofi and the master.
 fn busy_yard() -> (TestClient, TestClient) {
@@ -82,7 +81,7 @@ test "any one reason puts a car on the round, until its job is closed" with scen
 
     expect master.client.send(Server.round.cars()).map(car => car.id) == [copy master.car_id]
     expect master.client.send(Server.round.size()) == if reason is :mark { 0 } else { 1 }
-    master.client.send(Server.closing.abandon(master.seen_car()))
+    master.abandon()
     expect master.client.send(Server.round.cars()).is_empty()
     expect master.client.send(Server.round.size()) == 0
   })

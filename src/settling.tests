@@ -2,13 +2,12 @@ import tasks
 import test_tabs { css, role }
 import server/scenarios
 import ./account { joined, signed_in }
-import ./helpers { Worker, corolla, practicing, refusal_at }
+import ./helpers { Worker, booked_in, practicing, refusal_at }
 import ./main { play }
 import ./people { invited }
 import ./inspections
 import ./pieces
 import ./round
-import ./cars
 
 test "only the master settles, and no more than is missing" with scenarios {
   play(() => {
@@ -107,11 +106,10 @@ test "what's missing stays with a piece that's taken off or sent back" with scen
 
 // Kofi has taken off just a sump, and finds 13 of its 14 bolts.
 fn short_sump() -> (Worker, Worker) {
-  (kofi, office) = (joined("kofi"), signed_in("master"))
-  worker = Worker { client: kofi, car_id: kofi.send(Server.cars.book_in(corolla())) }
-  worker.record("Sump", "A", 14, [])
-  worker.check("A", [13])
-  (copy worker, worker.beside(office))
+  kofi = booked_in(joined("kofi"))
+  kofi.record("Sump", "A", 14, [])
+  kofi.check("A", [13])
+  (copy kofi, kofi.beside(signed_in("master")))
 }
 
 test "nobody deletes or recounts a piece until what's missing of it is settled"

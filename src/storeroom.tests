@@ -4,15 +4,13 @@ import server/saved_state
 import server/scenarios { kill, start }
 import ./account { joined, sign_in_by_form, signed_in }
 import ./car { CarDetails, Owner }
-import ./helpers { Worker, answer, head_job, practicing }
+import ./helpers { Worker, answer, booked_in, head_job, practicing }
 import ./main { play }
 import ./owners
 import ./practice
 import ./roles { Role }
 import ./tray { Finding }
 import ./trays
-import ./cars
-import ./closing
 
 // Each heading, with the names of its trays.
 fn listing(worker: Worker) -> List<Text> {
@@ -97,7 +95,7 @@ test "trays fall due, and leave the store while their job is closed" with scenar
     expect due(kofi) == "A B C D E F G"
 
     last_check = kofi.tray("F").last_check
-    master.client.send(Server.closing.abandon(master.seen_car()))
+    master.abandon()
     expect listing(kofi).is_empty()
     expect kofi.check("F", [9]) fails e and e.message.contains("This job is closed")
     expect kofi.set_place("F", "Office") fails e and e.message.contains("This job is closed")
@@ -105,7 +103,7 @@ test "trays fall due, and leave the store while their job is closed" with scenar
 
     kill()
     start([])
-    master.client.send(Server.closing.reopen(master.seen_car()))
+    master.reopen()
     expect kofi.piece("Cylinder head").missing.bolts == 1
     expect kofi.tray("F").last_check == last_check and last_check?.checker == "kofi"
   })
@@ -159,11 +157,7 @@ fn two_cars() -> (Worker, Worker) {
   kofi.set_place("C", "Bench 2")
   kofi.set_place("E", "Store, top shelf")
   details = CarDetails { plate: "GR 4521-09", vehicle: "Nissan Almera", job: "Oil leak" }
-  almera = Worker {
-    client: office.client,
-    car_id: office.client.send(Server.cars.book_in(details)),
-  }
-
+  almera = booked_in(office.client, details)
   almera.record("Water pump", "1", 4, [])
   almera.record("Sump", "2", 14, [])
   almera.set_place("1", "Bench 2")
@@ -298,7 +292,7 @@ test "the master finds an open job's trays by its owner's name or number"
     expect test_tabs.becomes_true(5s, () => trays_shown(tab) == "")
     expect search(tab, "owusu") == "1 2"
 
-    master.client.send(Server.closing.abandon(master.seen_car()))
+    master.abandon()
     expect test_tabs.becomes_true(5s, () => trays_shown(tab) == "")
     expect search(tab, "almera") == ""
   })
