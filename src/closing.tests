@@ -1,4 +1,3 @@
-import tasks
 import test_tabs { BrowserTab, css, role }
 import text_search
 import unicode
@@ -6,7 +5,7 @@ import server/scenarios { kill, start }
 import ./account { joined, signed_in }
 import ./car { CarDetails }
 import ./helpers {
-  Worker, as_picture, booked_in, corolla, head_job, rebuilding, stripping, tiny_png,
+  Worker, as_picture, booked_in, corolla, head_job, race, rebuilding, stripping, tiny_png,
 }
 import ./keystrokes { Keystrokes }
 import ./main { play }
@@ -80,13 +79,7 @@ test "if a photo arrives just as the job is closed, only one of them is saved" w
     master = signed_in("master")
     closing = Server.closing.abandon(kofi.seen_car())
     uploading = Server.photos.set(kofi.car_id, 1, none, as_picture(tiny_png()))
-    simulate(only: [], () => {
-      statuses = tasks.map_index(2, i => if i == 0 {
-        master.post_call(closing).status()
-      } else {
-        kofi.client.post_call(uploading).status()
-      })
-
+    race((master, closing), (kofi.client, uploading), statuses => {
       expect statuses.sorted() == [200, 400]
       car = master.send(Server.worksheet.of_car(kofi.car_id))
       expect (car.stage is :abandoned) == (statuses[0] == 200)

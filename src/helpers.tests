@@ -1,6 +1,7 @@
 // What the tests share: a few small jobs, and short ways to work on one as the page would.
-import calls { Edit, Seen }
+import calls { Edit, ExportCall, Seen }
 import codec
+import tasks
 import test_tabs { BoundingBox, BrowserTab, css }
 import server/scenarios { TestClient }
 import ./access { CarRef, PieceRef }
@@ -200,6 +201,26 @@ pub fn try_tray_calls(outsider: TestClient, worker: Worker) {
   _ = outsider.post_call(
     Server.trays.set_place(worker.car_id, tray.name, Edit.of(tray.place, "Van"))
   )
+}
+
+// ## Two people at once
+
+// Sends both calls at once, in one order after another. Each time, `judge` gets the statuses of the
+// first's reply and the second's.
+pub fn race<A: Owned, B: Owned>(
+  first: (TestClient, ExportCall<A>),
+  second: (TestClient, ExportCall<B>),
+  judge: fn(List<Int>),
+) {
+  simulate(only: [], () => {
+    replies = tasks.map_index(2, i => if i == 0 {
+      first.0.post_call(first.1)
+    } else {
+      second.0.post_call(second.1)
+    })
+
+    judge(replies.map(reply => Int(reply.status())))
+  })
 }
 
 // ## On the page

@@ -1,8 +1,7 @@
-import tasks
 import test_tabs { css, role }
 import server/scenarios { becomes_true }
 import ./account { joined, signed_in }
-import ./helpers { Worker, rebuilding }
+import ./helpers { Worker, race, rebuilding }
 import ./main { play }
 import ./reassembly
 
@@ -94,13 +93,7 @@ test "if the master marks a piece just as an apprentice covers it, only one of t
     kofi.refit("Head gasket", 0)
     marking = Server.inspections.mark(kofi.seen("Head gasket"))
     covering = Server.reassembly.refit(kofi.seen("Cylinder head"), 10)
-    simulate(only: [], () => {
-      statuses = tasks.map_index(2, i => if i == 0 {
-        master.post_call(marking).status()
-      } else {
-        kofi.client.post_call(covering).status()
-      })
-
+    race((master, marking), (kofi.client, covering), statuses => {
       expect statuses.sorted() == [200, 400]
       expect (kofi.piece("Head gasket").inspection is :awaited) == (statuses[0] == 200)
       expect (kofi.piece("Cylinder head").bolts_in == 10) == (statuses[1] == 200)

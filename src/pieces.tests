@@ -1,8 +1,7 @@
-import tasks
 import test_tabs { BrowserTab, css }
 import server/scenarios
 import ./account { joined, signed_in }
-import ./helpers { Worker, booked_in, head_job, rebuilding, refusal_at, stripping }
+import ./helpers { Worker, booked_in, head_job, race, rebuilding, refusal_at, stripping }
 import ./main { play }
 
 fn record_by_form(tab: BrowserTab, name: Str, bolts: Str) {
@@ -274,13 +273,7 @@ test "if two apprentices give a name to two pieces at once, only one of them suc
     seal = PieceDetails { ..gasket, name: "Seal" }
     recording = Server.pieces.record(kofi.car_id, seal)
     renaming = Server.pieces.correct(kofi.car_id, 2, Edit.of(gasket, seal))
-    simulate(only: [], () => {
-      statuses = tasks.map_index(2, i => if i == 0 {
-        kofi.client.post_call(recording).status()
-      } else {
-        ama.post_call(renaming).status()
-      })
-
+    race((kofi.client, recording), (ama, renaming), statuses => {
       expect statuses.sorted() == [200, 400]
       seals = kofi.sheet().pieces.filter(piece => piece.details.name == "Seal")
       expect seals.size == 1 and seals[0].number == if statuses[0] == 200 { 3 } else { 2 }

@@ -1,8 +1,7 @@
-import tasks
 import test_tabs { css, role }
 import server/scenarios { anonymous, becomes_true, kill, start }
 import ./account { joined, signed_in }
-import ./helpers { rebuilding, stripping }
+import ./helpers { race, rebuilding, stripping }
 import ./main { play }
 import ./pieces
 
@@ -61,14 +60,8 @@ test "if one covers a piece just as another takes it off, only one of them succe
     work.refit("Head gasket", 0)
     covering = Server.reassembly.refit(work.seen("Cylinder head"), 10)
     lifting = Server.reassembly.take_off(work.seen("Head gasket"))
-    simulate(only: [], () => {
-      replies = tasks.map_index(2, i => if i == 0 {
-        kofi.post_call(covering)
-      } else {
-        ama.post_call(lifting)
-      })
-
-      expect replies.count(reply => reply.status() == 200) == 1
+    race((kofi, covering), (ama, lifting), statuses => {
+      expect statuses.count(it => it == 200) == 1
       expect (work.piece("Cylinder head").bolts_in is none)
         == (work.piece("Head gasket").bolts_in is none)
     })

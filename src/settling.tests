@@ -1,8 +1,7 @@
-import tasks
 import test_tabs { css, role }
 import server/scenarios
 import ./account { joined, signed_in }
-import ./helpers { Worker, booked_in, practicing, refusal_at }
+import ./helpers { Worker, booked_in, practicing, race, refusal_at }
 import ./main { play }
 import ./people { invited }
 import ./inspections
@@ -73,13 +72,12 @@ test "a settlement is refused just if what's missing of its piece has changed" w
 test "if two masters settle one bolt at once, it's settled once" with scenarios {
   play(() => {
     (kofi, master) = practicing()
-    masters = [copy master.client, invited("yaw", :master).0]
+    (yaw, _) = invited("yaw", :master)
     kofi.check("F", [8])
     seen = Seen.of(master.piece("Cylinder head").missing_ref)
     settling_one = Server.settling.settle(seen, Missing { bolts: 1 }, "Bought one")
-    simulate(only: [], () => {
-      replies = tasks.map_index(2, i => masters[i].post_call(settling_one))
-      expect replies.count(reply => reply.status() == 200) == 1
+    race((master.client, settling_one), (yaw, settling_one), statuses => {
+      expect statuses.count(it => it == 200) == 1
       expect kofi.piece("Cylinder head").missing.bolts == 1
     })
   })

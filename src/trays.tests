@@ -2,7 +2,7 @@ import tasks
 import test_tabs { BrowserTab, css, role }
 import server/scenarios { kill, start }
 import ./account { joined }
-import ./helpers { Worker, answer, findings, head_job, practicing, refusal_at }
+import ./helpers { Worker, answer, findings, head_job, practicing, race, refusal_at }
 import ./main { play }
 import ./piece { Missing }
 import ./pieces
@@ -272,14 +272,8 @@ test "if one checks a tray just as another refits from it, only one of them succ
     (ama, tray) = (joined("ama"), kofi.tray("E"))
     checking = Server.trays.check(Seen.of(tray.ref), findings(tray, [0, 0]))
     refitting = Server.reassembly.refit(kofi.seen("Water pump"), 3)
-    simulate(only: [], () => {
-      replies = tasks.map_index(2, i => if i == 0 {
-        kofi.client.post_call(checking)
-      } else {
-        ama.post_call(refitting)
-      })
-
-      expect replies.count(reply => reply.status() == 200) == 1
+    race((kofi.client, checking), (ama, refitting), statuses => {
+      expect statuses.count(it => it == 200) == 1
       pump = kofi.piece("Water pump")
       expect (pump.bolts_in else 0) + pump.missing.bolts == 3
     })
