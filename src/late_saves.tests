@@ -1,4 +1,4 @@
-// A save can finish after its author has gone on to something else.
+// A save can finish after its author has gone on to something else. These test what it then closes.
 import test_tabs { BrowserTab, becomes_true, css, role, wait }
 import server/scenarios
 import ./account { joined, signed_in }

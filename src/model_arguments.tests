@@ -1,6 +1,6 @@
 // Turns the model's pieces and work into the arguments that the real code takes.
-import ./model { Model, Plain, Sighting, Work }
 import ./piece { PieceDetails }
+import ./piece_model { Model, Plain, Sighting, Work }
 import ./tray { Finding }
 
 pub fn details_of(piece: Plain) -> PieceDetails {

@@ -1,10 +1,10 @@
 // Random work on a random engine, compared with a plain model of it.
 import ./car { LooseBolts }
 import ./helpers { corolla }
-import ./model { Drawn, Model, Sighting, Slot, Small, TrayNumber, Work }
 import ./model_arguments { corrected, details_of, findings_of }
 import ./order
 import ./piece { Missing }
+import ./piece_model { Drawn, Model, Sighting, Slot, Small, TrayNumber, Work }
 import ./tray { LastCheck }
 
 // `carry_on` does the model's next pieces of work.

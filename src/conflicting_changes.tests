@@ -1,4 +1,5 @@
-// A press can reach the server after someone else's change, which its author never saw.
+// A press can reach the server after someone else's change, which its author never saw. These test
+// what the server then saves. For what a slow save does to the screen, see late_saves.tests.
 import test_tabs { BrowserTab, css }
 import server/scenarios
 import ./account { signed_in }

@@ -1,5 +1,5 @@
-// A plain model of a car's pieces, written from NOTES.md. It calls none of the real code, so that
-// one slip can't be in both.
+// A plain model of a car's pieces, written from the yard's rules. It calls none of the real code,
+// so that one slip can't be in both.
 import ./progress { Status, Tally }
 
 pub type Small = Int where 0 <= it <= 3

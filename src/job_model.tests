@@ -1,23 +1,27 @@
-// The master and an apprentice do random things to one job, through the mutations and the rules on
-// saved data. A server that refused everything would keep those rules, so this also shows that
-// whatever NOTES.md allows is accepted.
+// A plain model of a whole job, built on piece_model.tests. The master and an apprentice do random
+// things to it and to a real job, through the mutations and the rules on saved data. A server that
+// refused everything would keep those rules, so this also shows that what they allow is accepted.
 import calls { Edit, Seen }
 import server/backend { Tx }
 import server/saved_state
 import ./access { TrayRef }
+import ./car { Stage }
+import ./cars
 import ./closing
 import ./helpers { corolla }
 import ./inspections
 import ./loose_bolts
-import ./model { Drawn, Model, Plain, Sighting, Slot, Small, TrayNumber, Work }
 import ./model_arguments { corrected, details_of, findings_of }
+import ./piece { Missing, PieceDetails }
+import ./piece_model { Drawn, Model, Plain, Sighting, Slot, Small, TrayNumber, Work }
 import ./pieces
 import ./reassembly
 import ./roles { Role }
 import ./settling
+import ./state { State }
 import ./tray { TrayPlace }
 import ./trays
-import ./cars
+import ./worksheet { ShownPiece, Worksheet }
 
 type Action =
   | work(Slot, Work)
@@ -120,7 +124,9 @@ fn Yard.new() -> Yard {
   Yard { db, car_id, now: Moment.epoch() }
 }
 
-fn Yard.worksheet(self) -> Worksheet { of_car(backend.fake_user("apprentice"), @db, @car_id) }
+fn Yard.worksheet(self) -> Worksheet {
+  worksheet.of_car(backend.fake_user("apprentice"), @db, @car_id)
+}
 
 fn Yard.call(self, edit db: State, edit tx: Tx, action: Action) {
   sheet = @worksheet()
