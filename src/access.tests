@@ -8,7 +8,6 @@ import ./helpers { Worker, as_picture, stripping, tiny_png, try_tray_calls }
 import ./main { play }
 import ./people { invited }
 import ./owners
-import ./inspections
 import ./photos
 import ./closing
 
@@ -99,7 +98,7 @@ fn set_up_car(master: Worker, name: Str) {
   _ = master.client.send(Server.owners.update(master.car_id, Edit.of(owner, owner)))
   for _ in 0..2 { master.photograph("Battery") }
   master.mark("Battery")
-  master.client.send(Server.inspections.call_off(master.seen("Battery")))
+  master.call_off("Battery")
   master.mark("Head gasket")
   master.check("2", [6, 0])
   master.settle("Manifold", 1)

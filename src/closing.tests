@@ -10,7 +10,6 @@ import ./helpers {
 import ./keystrokes { Keystrokes }
 import ./main { play }
 import ./worksheet
-import ./loose_bolts
 import ./photos
 
 test "only the master signs off, and only once all is on, bolted, passed and accounted for"
@@ -27,7 +26,7 @@ test "only the master signs off, and only once all is on, bolted, passed and acc
     expect master.sign_off() fails e and e.kind is :invalid
     master.pass("Battery")
     expect kofi.sign_off() fails e and e.kind is :forbidden
-    kofi.client.send(Server.loose_bolts.report(kofi.car_id, 1, "Floor"))
+    kofi.report_loose(1, "Floor")
     expect master.sign_off() fails e and e.kind is :invalid
   })
 }

@@ -6,11 +6,13 @@ import test_tabs { BoundingBox, BrowserTab, css }
 import server/scenarios { TestClient }
 import ./access { CarRef, PieceRef }
 import ./account { joined, signed_in }
-import ./car { CarDetails }
+import ./car { CarDetails, Owner }
 import ./cars
 import ./closing
 import ./history
 import ./inspections
+import ./loose_bolts
+import ./owners
 import ./photos
 import ./piece { Missing, PieceDetails }
 import ./pieces
@@ -83,6 +85,15 @@ pub fn head_job(client: TestClient, plate: Str = "GR 4521-09") -> Worker {
   worker
 }
 
+// Two pieces that cover nothing, with the teardown finished, so both can go back.
+pub fn pump_and_sump(client: TestClient) -> Worker {
+  worker = booked_in(client)
+  worker.record("Pump", "A", 6, [])
+  worker.record("Sump", "B", 14, [])
+  worker.finish_teardown()
+  worker
+}
+
 // Adds the practice engine, and returns Kofi and the master at work on it.
 pub fn practicing() -> (Worker, Worker) {
   (kofi, office) = (joined("kofi"), signed_in("master"))
@@ -126,7 +137,17 @@ pub fn Worker.refit(self, name: Str, bolts_in: Int) {
 
 pub fn Worker.take_off(self, name: Str) { @client.send(Server.reassembly.take_off(@seen(name))) }
 
+pub fn Worker.set_awaits_part(self, name: Str, awaits_part: Bool) {
+  @client.send(Server.pieces.set_awaits_part(@seen(name), awaits_part))
+}
+
 pub fn Worker.mark(self, name: Str) { @client.send(Server.inspections.mark(@seen(name))) }
+
+pub fn Worker.call_off(self, name: Str) { @client.send(Server.inspections.call_off(@seen(name))) }
+
+pub fn Worker.send_back(self, name: Str, why: Str) {
+  @client.send(Server.inspections.send_back(@seen(name), why))
+}
 
 pub fn Worker.pass(self, name: Str) { @client.send(Server.inspections.pass(@seen(name))) }
 
@@ -142,6 +163,15 @@ pub fn Worker.delete(self, name: Str) { @client.send(Server.pieces.delete(@seen(
 pub fn Worker.photograph(self, name: Str, bytes: List<u8> = tiny_png()) {
   (piece, picture) = (@piece(name), as_picture(bytes))
   @client.send(Server.photos.set(@car_id, piece.number, piece.photo_id, picture))
+}
+
+pub fn Worker.report_loose(self, count: Int, place: Str) {
+  @client.send(Server.loose_bolts.report(@car_id, count, place))
+}
+
+pub fn Worker.note_owner(self, owner: Owner) {
+  was = @sheet().owner else panic("only a master notes an owner")
+  _ = @client.send(Server.owners.update(@car_id, Edit.of(was, owner)))
 }
 
 pub fn Worker.tray(self, name: Str) -> ShownTray {

@@ -3,12 +3,9 @@ import test_tabs { css }
 import server/scenarios
 import ./account { joined, signed_in }
 import ./helpers { corolla, rebuilding, stripping }
-import ./inspections
 import ./loose_bolts
 import ./main { play }
 import ./piece { PieceDetails }
-import ./pieces
-import ./worksheet
 import ./cars
 
 test "the history says who did what, for the car and for each piece" with scenarios, test_tabs {
@@ -42,23 +39,23 @@ test "the history says just what the master did, and each correction" with scena
   play(() => {
     master = rebuilding(signed_in("master"))
     (office, id) = (copy master.client, copy master.car_id)
-    office.send(Server.pieces.set_awaits_part(master.seen("Battery"), true))
-    office.send(Server.pieces.set_awaits_part(master.seen("Battery"), false))
+    master.set_awaits_part("Battery", true)
+    master.set_awaits_part("Battery", false)
     master.mark("Battery")
     master.refit("Battery", 2)
-    office.send(Server.inspections.send_back(master.seen("Battery"), "Loose"))
+    master.send_back("Battery", "Loose")
     master.refit("Battery", 2)
     master.pass("Battery")
     master.take_off("Battery")
-    office.send(Server.inspections.call_off(master.seen("Battery")))
+    master.call_off("Battery")
     master.correct("Cylinder head", it => {
       it = PieceDetails { name: "Head", tray: "10", bolts: 8, covered_by: [1, 2], note: "Warped" }
     })
 
     master.photograph("Manifold")
     master.delete("Manifold")
-    office.send(Server.loose_bolts.report(id, 2, "Floor"))
-    found = office.send(Server.worksheet.of_car(id)).loose_bolts
+    master.report_loose(2, "Floor")
+    found = master.sheet().loose_bolts
     office.send(Server.loose_bolts.account_for(id, found[0].id, "Spares"))
     _ = office.send(Server.cars.update(id, Edit.of(corolla(), corolla("AS 77-21"))))
     master.abandon()

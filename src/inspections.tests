@@ -78,7 +78,7 @@ test "a recount that leaves a passed piece short takes its pass away" with scena
 test "a piece that's covered already can't be marked" with scenarios {
   play(() => {
     (kofi, master) = with_marked_gasket()
-    master.client.send(Server.inspections.call_off(master.seen("Head gasket")))
+    master.call_off("Head gasket")
     kofi.refit("Head gasket", 0)
     kofi.refit("Cylinder head", 10)
     expect master.mark("Head gasket") fails e and e.message.contains("Take that off first")

@@ -2,18 +2,8 @@
 import test_tabs { BrowserTab, becomes_true, css, role, wait }
 import server/scenarios
 import ./account { joined, signed_in }
-import ./helpers { Worker, answer, booked_in }
+import ./helpers { Worker, answer, pump_and_sump }
 import ./main { play }
-import ./loose_bolts
-
-// Both can go back.
-fn pump_and_sump(client: scenarios.TestClient) -> Worker {
-  worker = booked_in(client)
-  worker.record("Pump", "A", 6, [])
-  worker.record("Sump", "B", 14, [])
-  worker.finish_teardown()
-  worker
-}
 
 fn click_each(tab: BrowserTab, labels: [Str]) {
   for label in labels { tab.click(label) }
@@ -70,7 +60,7 @@ test "a piece stays open when its car leaves the round, and doesn't come back wi
     click_each(tab, ["Pump", "Call off the inspection"])
     expect tab.count(css(".stop")) == 0 and tab.is_visible("Mark for inspection")
     tab.click("Close")
-    master.client.send(Server.loose_bolts.report(master.car_id, 1, "Floor"))
+    master.report_loose(1, "Floor")
     expect becomes_true(20s, () => tab.is_visible("1 loose bolt"))
     expect not tab.is_visible(role(:dialog))
   })

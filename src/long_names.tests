@@ -7,7 +7,6 @@ import ./account { signed_in }
 import ./car { CarDetails }
 import ./helpers { Worker, booked_in, is_inside }
 import ./main { play }
-import ./pieces
 import ./people
 
 // In pixels, less a printer's usual margins.
@@ -101,7 +100,7 @@ fn crowded_car() -> Worker {
   master.pass(name[2])
   master.refit(name[4], 11)
   master.refit(name[5], 88)
-  office.send(Server.pieces.set_awaits_part(master.seen(name[6]), true))
+  master.set_awaits_part(name[6], true)
   master
 }
 

@@ -3,7 +3,6 @@ import server/scenarios
 import ./account { joined, signed_in }
 import ./helpers { head_job, rebuilding }
 import ./main { play }
-import ./worksheet
 
 test "loose bolts count as left over until the master accounts for them" with scenarios, test_tabs {
   play(() => {
@@ -18,7 +17,7 @@ test "loose bolts count as left over until the master accounts for them" with sc
     expect bench.texts(css("#loose small")) == ["Under the car · found by kofi"]
     expect not bench.is_visible("Account for")
 
-    id = kofi.client.send(Server.worksheet.of_car(kofi.car_id)).loose_bolts[0].id
+    id = kofi.sheet().loose_bolts[0].id
     clearing = Server.loose_bolts.account_for(kofi.car_id, id, "Nothing")
     expect kofi.client.send(clearing) fails e and e.kind is :forbidden
 
@@ -66,7 +65,7 @@ test "a car has at most 50 open reports of loose bolts" with scenarios {
     for _ in 0..50 { master.client.send(reporting) }
     expect master.client.send(reporting) fails e and e.message.contains("earlier loose bolts first")
 
-    id = master.client.send(Server.worksheet.of_car(master.car_id)).loose_bolts[0].id
+    id = master.sheet().loose_bolts[0].id
     master.client.send(Server.loose_bolts.account_for(master.car_id, id, "Spare"))
     master.client.send(reporting)
   })

@@ -4,21 +4,12 @@ import server/two_worlds
 import ./account { joined, signed_in }
 import ./helpers { Worker, as_picture, booked_in, stripping, tiny_png, try_tray_calls }
 import ./main { play }
-import ./worksheet
 import ./history
 import ./loose_bolts
 import ./closing
 import ./photos
 
 const efua = Owner { name: "Auntie Efua", phone: "024 555 0142" }
-
-fn owner_of(master: Worker) -> Owner {
-  master.client.send(Server.worksheet.of_car(master.car_id)).owner else panic("he's a master")
-}
-
-fn note_owner(master: Worker, owner: Owner) {
-  _ = master.client.send(Server.owners.update(master.car_id, Edit.of(owner_of(master), owner)))
-}
 
 test "the master notes whom to call, and an apprentice isn't shown" with scenarios, test_tabs {
   play(() => {
@@ -42,12 +33,12 @@ test "each change of owner is in the history that the master sees" with scenario
   play(() => {
     master = stripping(signed_in("master"))
     kofi = master.beside(joined("kofi"))
-    note_owner(stripping(master.client, "AS 77-21"), efua)
-    note_owner(master, efua)
-    note_owner(master, efua)
-    note_owner(master, Owner { ..efua, phone: "" })
+    stripping(master.client, "AS 77-21").note_owner(efua)
+    master.note_owner(efua)
+    master.note_owner(efua)
+    master.note_owner(Owner { ..efua, phone: "" })
     kofi.correct("Battery", it => { it.tray = "C" })
-    note_owner(master, Owner { name: "Yaw" })
+    master.note_owner(Owner { name: "Yaw" })
 
     (office, bench) = (master.open_tab(), kofi.open_tab())
     office.click("History")
@@ -69,7 +60,7 @@ test "each change of owner is in the history that the master sees" with scenario
 test "a change of owner between two pages of the history is shown once" with scenarios {
   play(() => {
     master = stripping(signed_in("master"))
-    note_owner(master, efua)
+    master.note_owner(efua)
     for number in 1..=50 { master.record("Clip {number}", "A", 0, []) }
     newer = master.client.send(Server.history.of_car(master.car_id, none))
     older = master.client.send(Server.history.of_car(master.car_id, newer.next))
@@ -81,15 +72,15 @@ test "a change of owner between two pages of the history is shown once" with sce
 test "a closed job keeps its owner until the master reopens it" with scenarios {
   play(() => {
     master = stripping(signed_in("master"))
-    note_owner(master, efua)
+    master.note_owner(efua)
     master.abandon()
-    expect note_owner(master, Owner { name: "Yaw" }) fails e
+    expect master.note_owner(Owner { name: "Yaw" }) fails e
       and e.message.contains("This job is closed")
-    expect owner_of(master) == efua
+    expect master.sheet().owner == efua
 
     master.reopen()
-    note_owner(master, Owner { name: "Yaw" })
-    expect owner_of(master) == Owner { name: "Yaw" }
+    master.note_owner(Owner { name: "Yaw" })
+    expect master.sheet().owner == Owner { name: "Yaw" }
   })
 }
 

@@ -3,7 +3,6 @@ import server/scenarios { anonymous, becomes_true, kill, start }
 import ./account { joined, signed_in }
 import ./helpers { race, rebuilding, stripping }
 import ./main { play }
-import ./pieces
 
 test "a piece goes back only after all that it covered, with all their bolts" with scenarios {
   play(() => {
@@ -236,7 +235,7 @@ test "a piece waits for its new part, even for weeks and through a restart"
     later.click("The part is here")
     later.click(role(:button, "Refit"))
     expect later.texts(css("#ready strong")) == ["Cylinder head", "Battery"]
-    expect back.client.send(Server.pieces.set_awaits_part(back.seen("Head gasket"), true)) fails e
+    expect back.set_awaits_part("Head gasket", true) fails e
       and e.message.contains("Take it off first")
   })
 }

@@ -2,9 +2,7 @@ import test_tabs { css, role }
 import server/scenarios { TestClient }
 import ./account { joined, signed_in }
 import ./helpers { rebuilding, stripping }
-import ./loose_bolts
 import ./main { play }
-import ./pieces
 
 // Four cars, each at a different point. Returns Kofi and the master.
 fn busy_yard() -> (TestClient, TestClient) {
@@ -15,12 +13,12 @@ fn busy_yard() -> (TestClient, TestClient) {
   waiting.beside(master).mark("Head gasket")
   waiting.beside(master).mark("Manifold")
   waiting.refit("Head gasket", 0)
-  kofi.send(Server.pieces.set_awaits_part(waiting.seen("Rocker cover"), true))
+  waiting.set_awaits_part("Rocker cover", true)
 
   short = rebuilding(kofi, "GT 3-20")
   short.refit("Head gasket", 0)
   short.refit("Cylinder head", 7)
-  kofi.send(Server.loose_bolts.report(short.car_id, 2, "Floor"))
+  short.report_loose(2, "Floor")
 
   whole = rebuilding(kofi, "GT 4-20")
   whole.refit_all_but_battery()
@@ -74,7 +72,7 @@ test "any one reason puts a car on the round, until its job is closed" with scen
     expect master.client.send(Server.round.cars()).is_empty()
     reason = each(Reason.all)
     match reason {
-      :loose_bolt => master.client.send(Server.loose_bolts.report(master.car_id, 1, "Floor"))
+      :loose_bolt => master.report_loose(1, "Floor")
       :missing_bolt => master.refit("Battery", 1)
       :mark => master.mark("Battery")
     }

@@ -4,8 +4,6 @@ import ./account { joined, signed_in }
 import ./helpers { Worker, booked_in, practicing, race, refusal_at }
 import ./main { play }
 import ./people { invited }
-import ./inspections
-import ./pieces
 import ./round
 
 test "only the master settles, and no more than is missing" with scenarios {
@@ -92,7 +90,7 @@ test "what's missing stays with a piece that's taken off or sent back" with scen
     if each(true, false) {
       kofi.take_off("Water pump")
     } else {
-      master.client.send(Server.inspections.send_back(master.seen("Water pump"), "Leaks"))
+      master.send_back("Water pump", "Leaks")
     }
 
     expect kofi.piece("Water pump").missing == Missing { bolts: 1 }
@@ -178,7 +176,7 @@ test "a missing piece can't go back, even with a new part, until it's settled"
     with scenarios, test_tabs {
   play(() => {
     (kofi, master) = practicing()
-    kofi.client.send(Server.pieces.set_awaits_part(kofi.seen("Head gasket"), true))
+    kofi.set_awaits_part("Head gasket", true)
     kofi.check("E", [3, 0], absent: "Water pump")
     tab = kofi.open_tab()
     expect tab.count(css("#fetch, #ready")) == 0

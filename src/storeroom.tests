@@ -1,4 +1,4 @@
-import calls { Edit, Seen }
+import calls { Seen }
 import test_tabs { BrowserTab, css, role }
 import server/saved_state
 import server/scenarios { kill, start }
@@ -6,7 +6,6 @@ import ./account { joined, sign_in_by_form, signed_in }
 import ./car { CarDetails, Owner }
 import ./helpers { Worker, answer, booked_in, head_job, practicing }
 import ./main { play }
-import ./owners
 import ./practice
 import ./roles { Role }
 import ./tray { Finding }
@@ -161,7 +160,7 @@ fn two_cars() -> (Worker, Worker) {
   almera.record("Water pump", "1", 4, [])
   almera.record("Sump", "2", 14, [])
   almera.set_place("1", "Bench 2")
-  _ = almera.client.send(Server.owners.update(almera.car_id, Edit.of(Owner {}, efua)))
+  almera.note_owner(efua)
   (kofi, almera)
 }
 
@@ -287,8 +286,7 @@ test "the master finds an open job's trays by its owner's name or number"
     for typed in ["-", "efuamensah", "mensah 024"] { expect search(tab, typed) == "" }
 
     expect search(tab, "mensah") == "1 2"
-    renamed = Edit.of(efua, Owner { ..efua, name: "Efua Owusu" })
-    _ = master.client.send(Server.owners.update(master.car_id, renamed))
+    master.note_owner(Owner { ..efua, name: "Efua Owusu" })
     expect test_tabs.becomes_true(5s, () => trays_shown(tab) == "")
     expect search(tab, "owusu") == "1 2"
 

@@ -5,7 +5,6 @@ import ./account { joined }
 import ./helpers { Worker, answer, findings, head_job, practicing, race, refusal_at }
 import ./main { play }
 import ./piece { Missing }
-import ./pieces
 import ./reassembly
 
 // ## Places
@@ -148,9 +147,7 @@ test "a tray's extra bolts are one report, and make up for no shortfall" with sc
 test "a check whose report would break a limit is refused whole" with scenarios {
   play(() => {
     (kofi, _) = practicing()
-    for _ in 0..49 {
-      kofi.client.send(Server.loose_bolts.report(kofi.car_id, 1, "Floor"))
-    }
+    for _ in 0..49 { kofi.report_loose(1, "Floor") }
 
     before = kofi.sheet()
     expect kofi.check("A", [99, 1, 11]) fails e and e.message.contains("100 extra bolts")
@@ -168,7 +165,7 @@ test "a check whose report would break a limit is refused whole" with scenarios 
 test "a check answers just what's asked, once" with scenarios {
   play(() => {
     (kofi, _) = practicing()
-    kofi.client.send(Server.pieces.set_awaits_part(kofi.seen("Head gasket"), true))
+    kofi.set_awaits_part("Head gasket", true)
     (pump, gasket) =
       (Finding { number: 12, bolts: 0, is_there: true }, Finding { number: 15, bolts: 0 })
     wrong: List<List<Finding>> = [
@@ -227,8 +224,7 @@ fn make_change(master: Worker, change: Meanwhile) {
     :pump_moved => move_to(master, "A", ["Water pump"])
     :pump_recounted => master.correct("Water pump", it => { it.bolts = 4 })
     :pump_deleted => master.delete("Water pump")
-    :part_needed =>
-      master.client.send(Server.pieces.set_awaits_part(master.seen("Head gasket"), true))
+    :part_needed => master.set_awaits_part("Head gasket", true)
     :piece_recorded => master.record("Thermostat", "E", 2, [])
     :piece_in_and_out => for tray in ["E", "G"] { move_to(master, tray, ["Battery"]) }
     :tray_emptied_and_back => for tray in ["A", "E"] {
@@ -372,7 +368,7 @@ test "a check doesn't ask whether a piece is there if it's on or needs a new par
     with scenarios, test_tabs {
   play(() => {
     (kofi, _) = practicing()
-    kofi.client.send(Server.pieces.set_awaits_part(kofi.seen("Head gasket"), true))
+    kofi.set_awaits_part("Head gasket", true)
     is_pump_on = each(false, true)
     if is_pump_on { kofi.refit("Water pump", 1) }
     tab = open_check(kofi, "E")
