@@ -255,6 +255,10 @@ pub fn race<A: Owned, B: Owned>(
 
 // ## On the page
 
+pub fn click_each(tab: BrowserTab, labels: [Str]) {
+  for label in labels { tab.click(label) }
+}
+
 // Fills in a check's answers about one piece.
 pub fn answer(tab: BrowserTab, piece: Str, bolts: Str, is_there: Bool? = true) {
   group = `[role=group][aria-label="` + piece + `"]`

@@ -2,9 +2,10 @@ import calls { Edit }
 import test_tabs { css }
 import server/scenarios
 import ./account { joined, signed_in }
-import ./helpers { corolla, rebuilding, stripping }
+import ./helpers { booked_in, corolla, pump_and_sump, rebuilding, stripping }
 import ./loose_bolts
 import ./main { play }
+import ./people { invited }
 import ./piece { PieceDetails }
 import ./cars
 
@@ -95,5 +96,45 @@ test "older lines start where the newer ones end" with scenarios, test_tabs {
     tab.click("Older")
     expect tab.texts(css(".history p"))
       == ["kofi took off Battery, into tray SHELF with 2 bolts", "kofi booked the car in"]
+  })
+}
+
+test "a disabled apprentice's work stays, under his latest name" with scenarios, test_tabs {
+  play(() => {
+    ((client, kofi_id), office) = (invited("kofi"), signed_in("master"))
+    kofi = pump_and_sump(client)
+    kofi.refit("Pump", 6)
+    kofi.report_loose(1, "Floor")
+    kofi.check("B", [14])
+    _ = office.send(Server.people.rename(kofi_id, Edit.of("kofi", "Kofi Boateng")))
+    office.send(Server.people.set_disabled(kofi_id, true))
+
+    tab = kofi.beside(office).open_tab()
+    expect tab.texts(css("#loose small")) == ["Floor · found by Kofi Boateng"]
+    tab.click("Pump")
+    expect tab.texts(css("dialog .history p")) == [
+      "Kofi Boateng took off Pump, into tray A with 6 bolts",
+      "Kofi Boateng refitted Pump: 6 of 6 bolts in",
+    ]
+
+    tab.visit("/store")
+    expect tab.texts(css(".shelf .tray")) == ["Tray B"]
+    expect tab.texts(css(".shelf small"))[0].starts_with("Checked by Kofi Boateng, ")
+  })
+}
+
+test "a piece that's deleted and recorded again has a new number, and a new history"
+    with scenarios, test_tabs {
+  play(() => {
+    master = booked_in(signed_in("master"))
+    master.record("Pump", "A", 6, [])
+    master.record("Sump", "B", 14, [])
+    master.delete("Sump")
+    master.record("Sump", "B", 12, [])
+    tab = master.open_tab()
+    tab.click("Sump")
+    expect tab.is_visible("Piece 3")
+    expect tab.texts(css("dialog .history p"))
+      == ["Master took off Sump, into tray B with 12 bolts"]
   })
 }

@@ -1,7 +1,7 @@
 import test_tabs { css, role }
 import server/scenarios { becomes_true }
 import ./account { joined, signed_in }
-import ./helpers { Worker, race, rebuilding }
+import ./helpers { Worker, click_each, pump_and_sump, race, rebuilding }
 import ./main { play }
 import ./reassembly
 
@@ -133,5 +133,29 @@ test "the master sends a piece back and then passes it, as an apprentice watches
       () => bench.texts(css("#ready strong")) == ["Cylinder head", "Battery"],
     )
     expect bench.texts(css("#done li .badge")) == ["Passed"]
+  })
+}
+
+test "the reason for sending a piece back goes when its inspection is called off"
+    with scenarios, test_tabs {
+  play(() => {
+    master = pump_and_sump(signed_in("master"))
+    master.mark("Pump")
+    master.refit("Pump", 6)
+    master.send_back("Pump", "Crooked")
+    (tab, badges) = (master.open_tab(), css(".piece-row .badge"))
+    expect tab.texts(badges) == ["Sent back"]
+    tab.click("Pump")
+    expect tab.texts(css("dialog .alert")) == ["The master sent it back: “Crooked”"]
+
+    tab.click("Call off the inspection")
+    expect tab.count(css("dialog .alert")) == 0
+    tab.click("Close")
+    expect tab.count(badges) == 0
+
+    click_each(tab, ["Pump", "Mark for inspection"])
+    expect tab.count(css("dialog .alert")) == 0
+    tab.click("Close")
+    expect tab.texts(badges) == ["Master to see"]
   })
 }

@@ -2,12 +2,8 @@
 import test_tabs { BrowserTab, becomes_true, css, role, wait }
 import server/scenarios
 import ./account { joined, signed_in }
-import ./helpers { Worker, answer, pump_and_sump }
+import ./helpers { Worker, answer, click_each, pump_and_sump }
 import ./main { play }
-
-fn click_each(tab: BrowserTab, labels: [Str]) {
-  for label in labels { tab.click(label) }
-}
 
 test "a slow refit closes its own piece if that's open, and not the next"
     with scenarios, test_tabs {

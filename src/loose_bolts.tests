@@ -1,7 +1,7 @@
-import test_tabs { css }
+import test_tabs { css, role }
 import server/scenarios
 import ./account { joined, signed_in }
-import ./helpers { head_job, rebuilding }
+import ./helpers { head_job, pump_and_sump, rebuilding }
 import ./main { play }
 
 test "loose bolts count as left over until the master accounts for them" with scenarios, test_tabs {
@@ -68,5 +68,19 @@ test "a car has at most 50 open reports of loose bolts" with scenarios {
     id = master.sheet().loose_bolts[0].id
     master.client.send(Server.loose_bolts.account_for(master.car_id, id, "Spare"))
     master.client.send(reporting)
+  })
+}
+
+test "a report is refused if its job has closed, and stays in its form" with scenarios, test_tabs {
+  play(() => {
+    kofi = pump_and_sump(joined("kofi"))
+    tab = kofi.open_tab()
+    tab.click("I found a loose bolt")
+    tab.type("Where?", "Floor")
+    kofi.beside(signed_in("master")).abandon()
+    expect test_tabs.becomes_true(20s, () => tab.has_text(css("main"), "Closed unfinished on"))
+    tab.click("Tell the master")
+    expect tab.has_text(role(:dialog), "This job is closed. The master has to reopen it first.")
+    expect tab.value("Where?") == "Floor" and kofi.sheet().loose_bolts.is_empty()
   })
 }

@@ -1,8 +1,10 @@
-import test_tabs { css }
+import test_tabs { css, role }
 import server/scenarios { anonymous }
 import server/two_worlds
 import ./account { joined, signed_in }
-import ./helpers { Worker, as_picture, booked_in, stripping, tiny_png, try_tray_calls }
+import ./helpers {
+  Worker, as_picture, booked_in, pump_and_sump, stripping, tiny_png, try_tray_calls,
+}
 import ./main { play }
 import ./history
 import ./loose_bolts
@@ -26,6 +28,25 @@ test "the master notes whom to call, and an apprentice isn't shown" with scenari
     expect not kofi.open_tab().received_text().contains("Efua")
     clearing = Server.owners.update(kofi.car_id, Edit.of(Owner {}, Owner {}))
     expect kofi.client.send(clearing) fails e and e.kind is :forbidden
+  })
+}
+
+test "the owner's number is a link to call, and printed labels leave the owner out"
+    with scenarios, test_tabs {
+  play(() => {
+    master = pump_and_sump(signed_in("master"))
+    master.note_owner(Owner { name: "Efua Mensah", phone: "024 412 3456" })
+    master.set_place("A", "Bench 2")
+    tab = master.open_tab()
+    tab.click(role(:tab, "Trays"))
+    expect tab.attribute("024 412 3456", "href") == "tel:0244123456"
+    off_paper = ["Efua Mensah", "024 412 3456", "Place of tray", "Check tray"]
+    expect off_paper.all(text => tab.screen().contains(text))
+
+    tab.set_printing(true)
+    expect tab.texts(css(".tray-card :is(h2, .plate, .place)"))
+      == ["Tray A", "GR 4521-09", "Bench 2", "Tray B", "GR 4521-09"]
+    expect not off_paper.any(text => tab.screen().contains(text))
   })
 }
 

@@ -1,7 +1,8 @@
 import tasks
-import test_tabs { open_tab }
+import test_tabs { css, open_tab }
 import server/scenarios { TestClient, anonymous, checkpoint, kill, start }
 import ./account { mailed_code, signed_in }
+import ./helpers { click_each }
 import ./main { play }
 import ./people
 import ./reset
@@ -73,7 +74,7 @@ test "the first master gives himself his real name" with scenarios, test_tabs {
   })
 }
 
-// ## A removed master's invitations
+// ## Withdrawing invitations
 
 // Returns the code in their link.
 fn invite_as(sender: TestClient, name: Str, role: Role = :apprentice) -> Text {
@@ -88,6 +89,22 @@ fn joins_by(code: Str) -> Bool {
 
 fn names_listed(staff: TestClient) -> List<Text> {
   staff.send(Server.people.list()).map(person => Text(person.name)).sorted()
+}
+
+test "the master withdraws an invitation, but only one that's waiting" with scenarios, test_tabs {
+  play(() => {
+    (_, office) = (invited("kofi"), signed_in("master"))
+    to_esi = invite_as(office, "esi")
+    tab = office.open_tab("/people")
+    expect tab.texts(css(".piece-row:has(.badge) :is(strong, .badge)")) == ["esi", "Invited"]
+    tab.click("Change kofi@example.com")
+    expect tab.is_visible("Disable") and not tab.is_visible("Withdraw the invitation")
+    tab.press("escape")
+
+    click_each(tab, ["Change esi@example.com", "Withdraw the invitation"])
+    expect tab.texts(css(".piece-row strong")).sorted() == ["Master", "kofi"]
+    expect not joins_by(to_esi)
+  })
 }
 
 type Removal = disable | demote

@@ -1,7 +1,7 @@
 import test_tabs { css, role }
 import server/scenarios { anonymous, becomes_true, kill, start }
 import ./account { joined, signed_in }
-import ./helpers { race, rebuilding, stripping }
+import ./helpers { pump_and_sump, race, rebuilding, stripping }
 import ./main { play }
 
 test "a piece goes back only after all that it covered, with all their bolts" with scenarios {
@@ -114,6 +114,19 @@ test "the page says what can go back, from which trays, and in what order"
     expect tab.texts(css("#fetch b")) == ["Tray 2", "Tray SHELF"]
     expect tab.texts(css("#fetch small")) == ["for 2 pieces, 19 bolts", "for 1 piece, 2 bolts"]
     expect tab.texts(css("#done strong")) == ["Head gasket", "Cylinder head"]
+  })
+}
+
+test "tapping the last bolt that's counted takes it out again" with scenarios, test_tabs {
+  play(() => {
+    tab = pump_and_sump(joined("kofi")).open_tab()
+    tab.click("Pump")
+    for (bolt, count) in [(4, 4), (4, 3), (1, 1), (1, 0)] {
+      tab.click("Bolt {bolt}")
+      expect tab.texts(css("output")) == ["{count} of 6 in"]
+    }
+
+    expect tab.is_visible("Refit with 6 bolts left over")
   })
 }
 
