@@ -1,9 +1,7 @@
-// Joining, signing in, and a user's own account.
+// Signing in, and a user's own account. Accounts are added in people.stet.
 import calls
 import server/backend { Password, Session, User }
-import ../share/joining { anyone_may_join }
 import ./access
-import ./account_mail
 import ./state { database, State }
 
 pub type UserName = state.UserName
@@ -16,24 +14,13 @@ export query me(user: User, db: State) -> Me {
   Me { name: name_of(db, user.id), is_master: access.is_master(user) }
 }
 
-// The page calls this twice: the first call mails a code, and the second brings it. Without that, a
-// stranger could take someone's address, and be given their records by staff who go by it. The
-// function that's passed last runs in the transaction that adds the user. It can refuse them or
-// save rows.
-export mutation join(
-  edit session: Session,
-  name: UserName,
-  email: Text,
-  password: Password,
-  code: Text?,
-) by anyone {
+// The page never calls this. It's here to tell a direct caller why he can't sign himself up.
+// Without these parameters, he'd only be told that his fields are unknown.
+export mutation join(name: UserName, email: Text, password: Password, code: Text?) by anyone {
   safe to repeat
 
-  if not anyone_may_join { fail calls.forbidden("You need an invitation to join.") }
-  account_mail.check_can_send()
-  backend.sign_up_with_code(edit session, email, password, code, database, (draft, _) => {
-    draft.state.names.insert(draft.tx.user_id, name)
-  })
+  _ = (name, email, password, code)
+  fail calls.forbidden("You need an invitation to join.")
 }
 
 export mutation sign_in(edit session: Session, email: Text, password: Password) by anyone {

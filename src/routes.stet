@@ -52,7 +52,6 @@ pub fn add(edit router: backend.Router) {
   worksheet.add_routes(edit router)
   router.stream("GET /photos/:car_id/:number", photos.send)
   backend.add_sign_out(edit router, database)
-  router.background(() => account_mail.send_codes(database))
   router.background(() => account_mail.send_links(database))
 }
 
