@@ -62,6 +62,52 @@ test "a piece stays open when its car leaves the round, and doesn't come back wi
   })
 }
 
+// ## Two forms in one piece's dialog
+
+// Opens Pump's dialog, with a settlement typed in it that someone else has since made.
+fn with_settlement_open(master: Worker) -> BrowserTab {
+  master.check("A", [6], absent: "Pump")
+  tab = master.client.open_tab("/cars/{master.car_id}?piece=1")
+  begin(tab, :settle, typed: "Found")
+  master.settle("Pump", 0, piece: true)
+  tab
+}
+
+test "a save leaves a piece's dialog open just while another form is open in it"
+    with scenarios, test_tabs {
+  play(() => {
+    master = pump_and_sump(signed_in("master"))
+    (save, is_canceled) = (each(Save.refit, :pass, :send_back), each(false, true))
+    tab = with_settlement_open(master)
+    if save is not :refit { await_inspection(master, "Pump") }
+    wait(15s)
+    if is_canceled { tab.click("Cancel") }
+    lines = master.history().size
+    tab.click(lead_up_to(tab, save))
+    expect master.history().size == lines + 1
+    if is_canceled {
+      expect not tab.is_visible(role(:dialog))
+    } else {
+      expect tab.value("Why?") == "Found"
+    }
+  })
+}
+
+test "a settlement leaves a reason for sending back as it was typed" with scenarios, test_tabs {
+  play(() => {
+    master = pump_and_sump(signed_in("master"))
+    await_inspection(master, "Pump")
+    tab = master.open_tab()
+    begin(tab, :send_back, typed: "Crooked")
+    master.take_off("Pump")
+    master.check("A", [5])
+    wait(15s)
+    tab.click(lead_up_to(tab, :settle))
+    expect master.piece("Pump").missing.is_nothing() and not tab.is_visible("Why?")
+    expect tab.value("What has to be put right?") == "Crooked"
+  })
+}
+
 // ## Every save, and everything that can be opened after it
 
 // Each press that saves something and can be left while it waits, with its notice.
@@ -315,5 +361,18 @@ test "a late save closes its own dialog, if that has stayed open" with scenarios
     finish(tab, save)
     expect not tab.is_visible(role(:dialog)) and not tab.address().contains("piece=")
     expect tab.address().starts_with("/cars/") == (save is not :pass_on_round)
+  })
+}
+
+test "a late delete takes its piece out of the address, even if that was opened again"
+    with scenarios, test_tabs {
+  play(() => {
+    master = pump_and_sump(signed_in("master"))
+    tab = master.open_tab()
+    press_in_outage(tab, :delete)
+    leave_dialog(tab)
+    open_piece(tab, "Pump")
+    finish(tab, :delete)
+    expect not tab.is_visible(role(:dialog)) and not tab.address().contains("piece=")
   })
 }
