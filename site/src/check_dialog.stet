@@ -4,8 +4,8 @@ import icons { Icon }
 import widgets/toasts
 import ../../src/tray_list { ShownTray, TrayPiece }
 import ../../src/trays
+import ./late_saves { presence }
 import ./layout { Field, FormButtons, FormDialog }
-import ./presence { presence }
 
 pub view CheckButton(label: Str, on.click) {
   <button aria-label={label} on.click={on.click()}><Icon name={icons.list_checks}/>"Check"</button>
@@ -14,6 +14,8 @@ pub view CheckButton(label: Str, on.click) {
 // `tray` is the tray as it was when the form was opened, and mustn't follow later changes. The
 // server can then tell if the counts are out of date.
 pub view CheckDialog(plate: Str, tray: ShownTray, on.close) {
+  // After a late save (late_saves.stet), doing nothing isn't enough here. The word about extra
+  // bolts is shown in this dialog, so if that has gone, it has to come as a notice.
   live this_dialog = presence()
   var extra_bolts = 0
 

@@ -4,32 +4,52 @@ import icons { Icon }
 import widgets/toasts
 import ../../src/access { PieceRef }
 import ../../src/inspections
-import ../../src/worksheet { ShownPiece }
+import ../../src/worksheet { ShownPiece, Worksheet }
+import ./late_saves { inner_form, inner_forms }
 import ./layout { Field }
 
-pub view InspectionForm(piece: ShownPiece, edit is_refusing: Bool, on.done) {
+// A pass takes its own button away, so it's saved here.
+pub view Inspecting(car: Worksheet, piece: ShownPiece, forms: inner_forms, on.saved) {
+  live sending_back = inner_form(forms)
+  live is_due = car.stage is :reassembly and piece.status is :awaits_inspection
+
+  fn pass(seen: Seen<PieceRef>) {
+    await Server.inspections.pass(seen)
+    on.saved()
+  }
+
+  if car.viewer_is_master and (@is_due or @sending_back.is_open) {
+    <Verdict
+      piece={piece}
+      sending_back={@sending_back}
+      on.pass={await pass(value)}
+      on.sent_back={on.saved()}
+    />
+  }
+}
+
+view Verdict(piece: ShownPiece, sending_back: inner_form, on.pass: Seen<PieceRef>, on.sent_back) {
   live decision = calls.deciding_on(piece.ref)
 
-  if @is_refusing {
-    <SendBack
+  if sending_back.is_open {
+    <SendBackForm
       seen={@decision.seen}
-      on.cancel={@is_refusing = false}
-      on.done={
-        @is_refusing = false
-        on.done()
+      on.cancel={sending_back.close()}
+      on.saved={
+        sending_back.close()
+        on.sent_back()
       }
     />
   } else {
     <div class="work stack">
       <p>"It's on with all its bolts, and nothing can cover it until you pass it."</p>
       <div class="pair">
-        <button on.click={@is_refusing = true}>"Send it back"</button>
+        <button on.click={sending_back.open()}>"Send it back"</button>
         <button
           class="primary"
           on.click={
-            await Server.inspections.pass(@decision.seen)
+            await on.pass(@decision.seen)
             toasts.show("{piece.details.name} has passed.", kind: :success)
-            await on.done()
           }
         >
           <Icon name={icons.check}/>"Pass it"
@@ -39,12 +59,12 @@ pub view InspectionForm(piece: ShownPiece, edit is_refusing: Bool, on.done) {
   }
 }
 
-view SendBack(seen: Seen<PieceRef>, on.cancel, on.done) {
+view SendBackForm(seen: Seen<PieceRef>, on.cancel, on.saved) {
   <form
     class="work"
     on.submit={
       await Server.inspections.send_back(seen, form)
-      on.done()
+      on.saved()
     }
   >
     <Field label="What has to be put right?" name="remark" required autofocus autocomplete="off"/>

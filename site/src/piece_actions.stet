@@ -28,7 +28,8 @@ pub view PieceActions(car: Worksheet, piece: ShownPiece, on.correct, on.delete) 
       address = router.url
       await Server.pieces.delete(@decision.seen)
 
-      // The dialog has gone with its piece, so only the address says whether it had stayed open.
+      // The dialog goes with its piece, so the plain call of late_saves.stet would do nothing, and
+      // leave the piece in the address. Only the address says if something else is open by now.
       if router.url == address { await on.delete() }
     }
   }

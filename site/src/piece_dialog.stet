@@ -1,18 +1,17 @@
 // One piece: what's known about it, and what can be done to it now.
 import icons { Icon }
 import widgets/dialog
-import ../../src/piece { Missing }
 import ../../src/worksheet { ShownPiece, Worksheet }
 import ./history_lists { PieceHistory }
-import ./inspection_form { InspectionForm }
+import ./inspection_form { Inspecting }
+import ./late_saves { inner_forms }
 import ./layout { PlaceTag, TrayTag }
 import ./piece_actions { PieceActions }
 import ./piece_editor { PieceEditor }
 import ./piece_parts { InspectionBadge, MissingBadge, StatusBadge }
 import ./piece_photo { PiecePhoto }
-import ./presence { presence }
-import ./refit_form { RefitForm }
-import ./settle_form { SettleForm }
+import ./refit_form { Refitting }
+import ./settle_form { Settling }
 
 pub view PieceDialog(car: Worksheet, piece: ShownPiece, on.close) {
   var is_correcting = false
@@ -28,7 +27,7 @@ pub view PieceDialog(car: Worksheet, piece: ShownPiece, on.close) {
       if @is_correcting {
         <PieceEditor car={car} piece={piece} on.close={@is_correcting = false}/>
       } else {
-        <Overview car={car} piece={piece} on.done={on.close()}/>
+        <Overview car={car} piece={piece} on.close={on.close()}/>
         if car.closed_at is none {
           <PieceActions
             car={car}
@@ -43,15 +42,11 @@ pub view PieceDialog(car: Worksheet, piece: ShownPiece, on.close) {
   </dialog.Dialog>
 }
 
-view Overview(car: Worksheet, piece: ShownPiece, on.done) {
-  live overview = presence()
-  var is_settling = false
-  var is_refusing = false
+view Overview(car: Worksheet, piece: ShownPiece, on.close) {
+  live forms = inner_forms()
 
-  // A refit or a pass removes its own form, which therefore has to await `on.done`. So this is
-  // called even if the person has closed the dialog, or opened something else in it.
   fn close_after_save() {
-    if @overview.is_drawn and not @is_settling and not @is_refusing { on.done() }
+    if @forms.are_closed { on.close() }
   }
 
   <div class="row">
@@ -66,20 +61,9 @@ view Overview(car: Worksheet, piece: ShownPiece, on.done) {
     <p class="alert warning">"The master sent it back: “{remark}”"</p>
   }
   if not piece.details.note.is_blank() { <p class="note">{piece.details.note}</p> }
-  if @is_settling or (car.closed_at is none and piece.missing != (Missing {})) {
-    if car.viewer_is_master {
-      <SettleForm piece={piece} is_open={edit @is_settling} on.done={close_after_save()}/>
-    } else {
-      <p class="muted">"Only the master can settle what's missing, even if it has turned up."</p>
-    }
-  }
-  if car.stage is :reassembly and piece.status is :ready | :short_of_bolts {
-    <RefitForm piece={piece} on.done={close_after_save()}/>
-  }
-  if car.viewer_is_master
-      and (@is_refusing or (car.stage is :reassembly and piece.status is :awaits_inspection)) {
-    <InspectionForm piece={piece} is_refusing={edit @is_refusing} on.done={close_after_save()}/>
-  }
+  <Settling car={car} piece={piece} forms={@forms} on.saved={close_after_save()}/>
+  <Refitting car={car} piece={piece} on.saved={close_after_save()}/>
+  <Inspecting car={car} piece={piece} forms={@forms} on.saved={close_after_save()}/>
   <PiecePhoto piece={piece} may_change={car.closed_at is none}/>
   <Facts car={car} piece={piece}/>
 }

@@ -1,17 +1,31 @@
 // The form that puts a piece back on, or puts more of its bolts in.
-import calls
+import calls { Seen }
 import widgets/toasts
 import ../../src/access { PieceRef }
 import ../../src/pieces
 import ../../src/reassembly
 import ../../src/settling
 import ../../src/trays
-import ../../src/worksheet { ShownPiece }
+import ../../src/worksheet { ShownPiece, Worksheet }
 import ./bolt_counter { BoltCounter }
 import ./words
 
+data Refit { seen: Seen<PieceRef>, bolts_in: Int }
+
+// A refit can take its own form away, so it's saved here.
+pub view Refitting(car: Worksheet, piece: ShownPiece, on.saved) {
+  fn save(refit: Refit) {
+    await Server.reassembly.refit(refit.seen, refit.bolts_in)
+    on.saved()
+  }
+
+  if car.stage is :reassembly and piece.status is :ready | :short_of_bolts {
+    <RefitForm piece={piece} on.refit={await save(value)}/>
+  }
+}
+
 // The count starts from the bolts that are in, and not from all of them, so that someone counts.
-pub view RefitForm(piece: ShownPiece, on.done) {
+view RefitForm(piece: ShownPiece, on.refit: Refit) {
   live decision = calls.deciding_on(piece.ref)
   live already_in = piece.bolts_in else 0
   var counted = 0
@@ -38,9 +52,8 @@ pub view RefitForm(piece: ShownPiece, on.done) {
     on.submit={
       news = if @lacking is some(lacking) { "has {lacking}" } else { "is back on" }
       kind: toasts.Kind = if @lacking is none { :success } else { :info }
-      await Server.reassembly.refit(@decision.seen, @bolts_in)
+      await on.refit(Refit { seen: @decision.seen, bolts_in: @bolts_in })
       toasts.show("{piece.details.name} {news}.", kind: kind)
-      await on.done()
     }
   >
     if piece.details.bolts > 0 {
@@ -64,6 +77,8 @@ pub view RefitForm(piece: ShownPiece, on.done) {
 }
 
 // Whether this page has sent a save that may change a piece's bolts, and has had no answer yet.
+// Such a late save would clear a newer count through the piece itself, with no handler called, so
+// the rule in late_saves.stet can't stop it. List any new save that changes a piece's bolts here.
 fn has_bolts_on_their_way(piece: ShownPiece) -> Bool {
   PieceRef { car_id, number, .. } = piece.ref
   Server.reassembly.refit.pending.any(it => it.args.seen.value == piece.ref)

@@ -3,37 +3,52 @@ import calls { Seen }
 import icons { Icon }
 import widgets/toasts
 import ../../src/access { MissingRef }
+import ../../src/piece { Missing }
 import ../../src/settling
-import ../../src/worksheet { ShownPiece }
+import ../../src/worksheet { ShownPiece, Worksheet }
+import ./late_saves { inner_form, inner_forms }
 import ./layout { Field, FormButtons }
 
-pub view SettleForm(piece: ShownPiece, edit is_open: Bool, on.done) {
+pub view Settling(car: Worksheet, piece: ShownPiece, forms: inner_forms, on.saved) {
+  live settle_form = inner_form(forms)
+  live is_due = car.closed_at is none and piece.missing != (Missing {})
+
+  if @is_due or @settle_form.is_open {
+    if car.viewer_is_master {
+      <Settlement piece={piece} settle_form={@settle_form} on.saved={on.saved()}/>
+    } else {
+      <p class="muted">"Only the master can settle what's missing, even if it has turned up."</p>
+    }
+  }
+}
+
+view Settlement(piece: ShownPiece, settle_form: inner_form, on.saved) {
   live decision = calls.deciding_on(piece.missing_ref)
 
-  if @is_open {
-    <Settlement
+  if settle_form.is_open {
+    <SettleForm
       piece={piece}
       seen={@decision.seen}
-      on.cancel={@is_open = false}
-      on.done={
-        @is_open = false
-        on.done()
+      on.cancel={settle_form.close()}
+      on.saved={
+        settle_form.close()
+        on.saved()
       }
     />
   } else {
-    <button on.click={@is_open = true}>
+    <button on.click={settle_form.open()}>
       <Icon name={icons.search_check}/>"Settle what's missing"
     </button>
   }
 }
 
-view Settlement(piece: ShownPiece, seen: Seen<MissingRef>, on.cancel, on.done) {
+view SettleForm(piece: ShownPiece, seen: Seen<MissingRef>, on.cancel, on.saved) {
   <form
     class="work"
     on.submit={
       await Server.settling.settle(seen, form)
       toasts.show("What you settled is in tray {piece.details.tray} again.", kind: :success)
-      on.done()
+      on.saved()
     }
   >
     if piece.missing.piece {

@@ -15,6 +15,9 @@ view YardScreen() at "/" in Shell {
 
   fn add_practice_engine() {
     id = await Server.practice.add_engine()
+
+    // This save has no dialog, so the rule in late_saves.stet can't tell if it's late. Leaving the
+    // yard would close a booking form that has been opened since.
     if not @is_booking { router.push("/cars/{id}") }
   }
 
