@@ -47,7 +47,7 @@ fn take_step(edit engine: Teardown, edit plain: Model, step: Step) {
     :check(tray, seen) => {
       (findings, check) =
         (findings_of(plain, tray, seen), LastCheck { checker_id: "", at: Moment.epoch() })
-      extra = some(engine.check("{tray}", findings, check)) catch _ { none }
+      extra = some(engine.record_check("{tray}", findings, check)) catch _ { none }
       expect extra == plain.check(tray, seen)
     }
     :record(_) if plain.is_full() => {}

@@ -10,12 +10,14 @@ import calls
 import ../share/spelling { name_key }
 import ./order
 import ./piece { BoltCount, Missing, Piece, PieceDetails, Remark }
-import ./tray { Finding, LastCheck, TrayRecord }
+import ./tray { Finding, LastCheck, TrayPlace, TrayRecord }
 
 // Pieces are numbered from 1 as they come off, and a number is never used again.
 pub data Teardown {
   pieces: Map<Int, Piece> = Map(),
   last_number: Int = 0,
+
+  // Only storing.stet changes these two.
   trays: Map<Text, TrayRecord> = Map(),  // By name. One that isn't here has a blank record.
   last_tray_revision: Int = 0,           // This outlasts a tray, so no revision is used again.
 }
@@ -42,7 +44,8 @@ pub fn Teardown.covers_something(self, number: Int) -> Bool {
   @pieces.any((_, under) => under.details.covered_by.has(number))
 }
 
-// Every change to a piece ends here, so none can leave unfinished work out of sight.
+// Every change to a piece but deleting it ends here. This refuses one that would leave unfinished
+// work out of sight, raises the piece's revision, and has its trays' records brought up to date.
 fn Teardown.put(edit self, number: Int, take piece: Piece) {
   if not piece.is_done() and piece.details.covered_by.first_where(it => @is_on(it)) is some(cover) {
     fail calls.invalid("{@name_of(cover)} is back on, and covers this piece. Take that off first.")
@@ -51,12 +54,7 @@ fn Teardown.put(edit self, number: Int, take piece: Piece) {
   piece.revision += 1
   earlier = @pieces.get(number).map(it => copy it)
   @pieces[number] = piece
-  if earlier is some(was) {
-    if is_checked_alike(was, piece) { return }
-    if was.details.tray != piece.details.tray { @note_change_in(was.details.tray) }
-  }
-
-  @note_change_in(piece.details.tray)
+  @revise_trays(earlier, piece)
 }
 
 fn bolts_text(count: Int) -> Text { count.with_noun("bolt", "bolts") }

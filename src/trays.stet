@@ -8,7 +8,7 @@ import ./loose_bolts
 import ./piece { Piece }
 import ./state { State }
 import ./teardown { Teardown }
-import ./tray { Finding, LastCheck, TrayPlace, TrayRecord }
+import ./tray { Finding, LastCheck, TrayPlace }
 
 // A place that looks blank clears it.
 export mutation set_place(
@@ -24,7 +24,7 @@ export mutation set_place(
   place: TrayPlace = if name_key(typed).is_empty() { "" } else { typed }
   if place == record.place { return place }
 
-  car.teardown.trays[tray] = TrayRecord { ..record, place }
+  car.teardown.set_tray_place(tray, place)
   db.save(edit tx, car_id, car, describe_move(tray, record.place, place))
   place
 }
@@ -45,7 +45,8 @@ export mutation check(
   TrayRef { car_id, name, .. } = seen.value
   var car = access.car_with_tray(db, seen)
   before = copy car.teardown
-  extra = car.teardown.check(name, findings, LastCheck { checker_id: tx.user_id, at: tx.now })
+  extra =
+    car.teardown.record_check(name, findings, LastCheck { checker_id: tx.user_id, at: tx.now })
   if extra > 0 {
     count = FoundCount.of(extra) else fail calls.invalid(
       "That's {extra} extra bolts, and a report can have 99 at most. Take them to the master first."

@@ -88,10 +88,7 @@ fn shown_pieces(db: State, user: User, car_id: Str, car: Car) -> List<ShownPiece
       status: progress.status(car.teardown, number),
       turn: index + 1,
       photo_id: access.photo(db, user, car_id, number)?.id,
-      may_delete: access.may_delete(user, car, number)
-        and not piece.is_on()
-        and piece.missing.is_nothing()
-        and not car.teardown.covers_something(number),
+      may_delete: access.may_delete(user, car, number) and car.teardown.is_deletable(number, piece),
     })
   }
 

@@ -2,7 +2,7 @@
 part of teardown
 
 // Records what was found in a tray, and returns how many extra bolts it had.
-pub fn Teardown.check(edit self, tray: Str, findings: [Finding], check: LastCheck) -> Int {
+pub fn Teardown.record_check(edit self, tray: Str, findings: [Finding], check: LastCheck) -> Int {
   claim every number: Int { @pieces.has(number) == (old @pieces).has(number) }
   claim every number, was in old @pieces { at_most_loses_more(was, @pieces[number]) }
 
@@ -30,7 +30,7 @@ pub fn Teardown.check(edit self, tray: Str, findings: [Finding], check: LastChec
     extra += @note_finding(found)
   }
 
-  @trays[tray] = TrayRecord { ..@tray(tray), last_check: check }
+  @set_last_check(tray, check)
   extra
 }
 

@@ -42,21 +42,27 @@ pub fn Teardown.correct(edit self, number: Int, details: PieceDetails) {
   }
 }
 
+// The worksheet asks this of every piece, so the test that looks at them all comes last.
+pub fn Teardown.is_deletable(self, number: Int, piece: Piece) -> Bool {
+  not piece.is_on() and piece.missing.is_nothing() and not @covers_something(number)
+}
+
 // For a piece that was recorded by mistake.
 pub fn Teardown.delete(edit self, number: Int) {
   piece = @piece(number)
-  name = piece.details.name
-  if piece.is_on() {
-    fail calls.invalid("{name} is back on the car, so it can't be deleted.")
-  }
-
-  if @covers_something(number) {
-    fail calls.invalid("Other pieces are recorded as under {name}. Correct those first.")
-  }
-
-  if not piece.missing.is_nothing() { fail calls.invalid(why_settle_first(piece)) }
+  if not @is_deletable(number, piece) { fail calls.invalid(@why_not_deleted(number, piece)) }
   @pieces.swap_remove(number)
-  @note_change_in(piece.details.tray)
+  @revise_tray(piece.details.tray)
+}
+
+fn Teardown.why_not_deleted(self, number: Int, piece: Piece) -> Text {
+  name = piece.details.name
+  if piece.is_on() { return "{name} is back on the car, so it can't be deleted." }
+  if @covers_something(number) {
+    return "Other pieces are recorded as under {name}. Correct those first."
+  }
+
+  why_settle_first(piece)
 }
 
 fn why_settle_first(piece: Piece) -> Text {
