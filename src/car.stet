@@ -22,11 +22,11 @@ pub data Owner { name: Contact = "", phone: Contact = "" }
 
 pub type FoundCount = Int where 1 <= it <= 99, "Enter a number of bolts from 1 to 99."
 
-pub type Place = Text
+pub type FoundWhere = Text
   where not it.is_blank() and it.char_count() <= 100, "Say where, in up to 100 characters."
 
 // Bolts that were found, and that belong to no piece that anyone knows of.
-pub data LooseBolts { id: Text, count: FoundCount, place: Place, finder_id: Text }
+pub data LooseBolts { id: Text, count: FoundCount, place: FoundWhere, finder_id: Text }
 
 // Finishing the teardown fixes the bolt counts, and lets pieces go back on.
 pub type Stage = teardown | reassembly | signed_off | abandoned

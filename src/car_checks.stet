@@ -24,7 +24,7 @@ pub fn refits_nothing(before: Pieces, after: Pieces) -> Bool {
 }
 
 // No piece that has just gone on needed a new part, or needs one still.
-pub fn refits_no_missing_part(before: Pieces, after: Pieces) -> Bool {
+pub fn refits_nothing_awaiting_part(before: Pieces, after: Pieces) -> Bool {
   after.all((number, now) => {
     if now.bolts_in is none or is_on(before, number) { return true }
     not now.awaits_part and before.get(number)?.awaits_part != true

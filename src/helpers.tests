@@ -19,8 +19,8 @@ import ./pieces
 import ./practice
 import ./reassembly
 import ./settling
-import ./tray { Finding }
-import ./tray_list { ShownTray }
+import ./shown_trays { ShownTray }
+import ./teardown { Finding }
 import ./trays
 import ./worksheet { ShownPiece, Worksheet }
 

@@ -19,7 +19,7 @@ import ./reassembly
 import ./roles { Role }
 import ./settling
 import ./state { State }
-import ./tray { TrayPlace }
+import ./tray_record { TrayPlace }
 import ./trays
 import ./worksheet { ShownPiece, Worksheet }
 

@@ -3,14 +3,20 @@
 import calls
 import server/backend { Tx }
 import ./access
-import ./car { Car, FoundCount, LooseBolts, Place }
+import ./car { Car, FoundCount, LooseBolts, FoundWhere }
 import ./piece { Remark }
 import ./state { State }
 
 // This keeps a car's row small.
 const max_reports = 50
 
-export mutation report(edit db: State, edit tx: Tx, car_id: Text, count: FoundCount, place: Place) {
+export mutation report(
+  edit db: State,
+  edit tx: Tx,
+  car_id: Text,
+  count: FoundCount,
+  place: FoundWhere,
+) {
   var car = access.car_to_change(db, car_id)
   found = LooseBolts { id: tx.new_id(), count, place, finder_id: tx.user_id }
   add_report(edit car, found)

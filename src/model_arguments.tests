@@ -1,7 +1,7 @@
 // Turns the model's pieces and work into the arguments that the real code takes.
 import ./piece { PieceDetails }
 import ./piece_model { Model, Plain, Sighting, Work }
-import ./tray { Finding }
+import ./teardown { Finding }
 
 pub fn details_of(piece: Plain) -> PieceDetails {
   covered_by = piece.over.map(i => i + 1)

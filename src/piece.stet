@@ -1,10 +1,8 @@
 // One piece that came off a car.
+import ./tray_record { TrayName }
 
 pub type PieceName = Text
   where not it.is_blank() and it.char_count() <= 60, "Name the piece, in up to 60 characters."
-
-pub type Tray = Text
-  where not it.is_blank() and it.char_count() <= 12, "Name the tray, in up to 12 characters."
 
 pub type BoltCount = Int where 0 <= it <= 99, "Enter a number of bolts from 0 to 99."
 pub type Note = Text where it.char_count() <= 300, "Keep it to 300 characters."
@@ -16,7 +14,7 @@ pub type Remark = Text
 // come off first.
 pub data PieceDetails {
   name: PieceName,
-  tray: Tray,
+  tray: TrayName,
   bolts: BoltCount,
   covered_by: List<Int> = [],
   note: Note = "",

@@ -3,9 +3,10 @@ import calls { Edit, Seen }
 import server/backend { Tx }
 import ../share/spelling { name_key }
 import ./access { PieceRef }
-import ./piece { PieceDetails, Tray }
+import ./piece { PieceDetails }
 import ./state { State }
 import ./teardown { Teardown }
+import ./tray_record { TrayName }
 
 // Returns the piece's number.
 export mutation record(edit db: State, edit tx: Tx, car_id: Text, details: PieceDetails) -> Int {
@@ -86,7 +87,7 @@ export mutation delete(edit db: State, edit tx: Tx, seen: Seen<PieceRef>) {
 
 // Tray "a " is tray "A", and a piece that's chosen twice only covers this one once.
 fn tidied(details: PieceDetails) -> PieceDetails {
-  tray = Tray.of(name_key(details.tray))
+  tray = TrayName.of(name_key(details.tray))
     else fail calls.invalid("Name the tray, in up to 12 characters.", field: "tray")
 
   var covered_by = List<Int>()

@@ -80,7 +80,7 @@ test "names that look the same are one tray" {
   expect tray_of("{edge}{each("é", "É", "e\u{301}")}{gap}1{edge}") == "É 1"
 }
 
-fn tray_of(typed: Tray) -> Text {
+fn tray_of(typed: TrayName) -> Text {
   tidied(PieceDetails { name: "Clip", tray: typed, bolts: 0 }).tray
 }
 

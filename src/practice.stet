@@ -4,9 +4,10 @@ import ./access
 import ./car { Car, CarDetails }
 import ./car_checks
 import ./cars
-import ./piece { BoltCount, Inspection, Note, Piece, PieceDetails, PieceName, Tray }
+import ./piece { BoltCount, Inspection, Note, Piece, PieceDetails, PieceName }
 import ./state { State }
 import ./teardown { Teardown }
+import ./tray_record { TrayName }
 
 // Returns the new car's id.
 export mutation add_engine(edit db: State, edit tx: Tx) -> Text {
@@ -65,7 +66,7 @@ fn parts() -> List<PieceDetails> {
 
 fn part(
   name: PieceName,
-  tray: Tray,
+  tray: TrayName,
   bolts: BoltCount,
   covered_by: List<Int>,
   note: Note = "",

@@ -5,7 +5,7 @@ import ./model_arguments { corrected, details_of, findings_of }
 import ./order
 import ./piece { Missing }
 import ./piece_model { Drawn, Model, Sighting, Slot, Small, TrayNumber, Work }
-import ./tray { LastCheck }
+import ./tray_record { LastCheck }
 
 // `carry_on` does the model's next pieces of work.
 pub type Step =

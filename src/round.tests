@@ -64,7 +64,7 @@ test "the master's round has all that needs him, and he works from it" with scen
   })
 }
 
-type Reason = loose_bolt | missing_bolt | mark
+type Reason = loose_bolt | leftover_bolt | mark
 
 test "any one reason puts a car on the round, until its job is closed" with scenarios {
   play(() => {
@@ -73,7 +73,7 @@ test "any one reason puts a car on the round, until its job is closed" with scen
     reason = each(Reason.all)
     match reason {
       :loose_bolt => master.report_loose(1, "Floor")
-      :missing_bolt => master.refit("Battery", 1)
+      :leftover_bolt => master.refit("Battery", 1)
       :mark => master.mark("Battery")
     }
 

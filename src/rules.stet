@@ -44,7 +44,7 @@ pub fn finishes_teardowns_once(before: State, after: State) -> Bool {
 
 pub fn waits_for_parts(before: State, after: State) -> Bool {
   after.cars.all_changes(before.cars, (_, was, now) => {
-    car_checks.refits_no_missing_part(pieces_of(was), pieces_of(now))
+    car_checks.refits_nothing_awaiting_part(pieces_of(was), pieces_of(now))
   })
 }
 

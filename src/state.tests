@@ -5,7 +5,7 @@ import server/attachments
 import ./car { LooseBolts, Stage }
 import ./helpers { corolla, details }
 import ./piece { BoltCount, Inspection, Missing, Piece }
-import ./tray { LastCheck, TrayRecord }
+import ./tray_record { LastCheck, TrayRecord }
 
 // A cover, which is piece 1, and the head that was under it. Both are in their trays.
 fn stripped_car() -> Car {

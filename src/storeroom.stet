@@ -5,7 +5,7 @@ import ../share/spelling { name_key }
 import ./access
 import ./car { Car, CarDetails, Owner }
 import ./state { State }
-import ./tray_list { ShownTray }
+import ./shown_trays { ShownTray }
 
 const time_between_checks = 24h * 7
 
@@ -31,7 +31,7 @@ fn shelve(db: State, cars: [(Text, Car)], owners: [Owner?], now: Now) -> List<Sh
   var by_place = Map<Text, Shelf>()
   for index, (id, car) in cars {
     CarDetails { plate, vehicle, .. } = car.details
-    for tray in tray_list.of_car(db, id, car) {
+    for tray in shown_trays.of_car(db, id, car) {
       if tray.pieces.is_empty() { continue }
       is_due = now >= (tray.last_check?.at else car.booked_at) + time_between_checks
       edit shelf = by_place.get_or_insert(name_key(tray.place), Shelf { place: tray.place })

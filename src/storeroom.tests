@@ -8,7 +8,7 @@ import ./helpers { Worker, answer, booked_in, head_job, practicing }
 import ./main { play }
 import ./practice
 import ./roles { Role }
-import ./tray { Finding }
+import ./teardown { Finding }
 import ./trays
 
 // Each heading, with the names of its trays.
@@ -74,7 +74,7 @@ test "a tray is due from exactly seven days after its last check, or after its c
   car_id = practice.add_engine(edit db, edit tx)
   var later = saved_state.fake_tx("kofi", Moment.epoch() + 24h * 6)
   seen =
-    Seen.of(tray_list.of_car(db, car_id, db.cars.get(car_id) else panic("it was added"))[5].ref)
+    Seen.of(shown_trays.of_car(db, car_id, db.cars.get(car_id) else panic("it was added"))[5].ref)
   _ = trays.check(edit db, edit later, seen, [Finding { number: 14, bolts: 10, is_there: true }])
   for (age, count) in [(24h * 7 - 1ms, 0), (24h * 7, 6), (24h * 13 - 1ms, 6), (24h * 13, 7)] {
     listed = shelves(backend.fake_user("kofi"), db, Moment.epoch() + age)[0].trays

@@ -10,7 +10,7 @@ import calls
 import ../share/spelling { name_key }
 import ./order
 import ./piece { BoltCount, Missing, Piece, PieceDetails, Remark }
-import ./tray { Finding, LastCheck, TrayPlace, TrayRecord }
+import ./tray_record { LastCheck, TrayPlace, TrayRecord }
 
 // Pieces are numbered from 1 as they come off, and a number is never used again.
 pub data Teardown {

@@ -1,4 +1,4 @@
-// Keeping track of a car's trays while it waits.
+// The mutations on a car's trays: saying where one is kept, and checking it.
 import calls { Edit, Seen }
 import server/backend { Tx }
 import ../share/spelling { name_key }
@@ -7,8 +7,8 @@ import ./car { FoundCount, LooseBolts }
 import ./loose_bolts
 import ./piece { Piece }
 import ./state { State }
-import ./teardown { Teardown }
-import ./tray { Finding, LastCheck, TrayPlace }
+import ./teardown { Finding, Teardown }
+import ./tray_record { LastCheck, TrayPlace }
 
 // A place that looks blank clears it.
 export mutation set_place(

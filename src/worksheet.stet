@@ -7,7 +7,7 @@ import ./order
 import ./piece { Inspection, Missing, PieceDetails }
 import ./progress { Status, Tally }
 import ./state { State }
-import ./tray_list { ShownTray }
+import ./shown_trays { ShownTray }
 
 pub data ShownPiece {
   key number: Int,
@@ -59,7 +59,7 @@ pub fn Worksheet.new(db: State, user: User, id: Str, car: Car) -> Worksheet {
     is_ready_to_sign_off: progress.is_ready_to_sign_off(car),
     tally: progress.tally(car),
     pieces: shown_pieces(db, user, id, car),
-    trays: tray_list.of_car(db, id, car),
+    trays: shown_trays.of_car(db, id, car),
     loose_bolts: car.loose_bolts.map(found => ShownLooseBolts {
       id: found.id,
       count: found.count,

@@ -2,7 +2,7 @@
 import calls { Seen }
 import icons { Icon }
 import widgets/toasts
-import ../../src/tray_list { ShownTray, TrayPiece }
+import ../../src/shown_trays { ShownTray, TrayPiece }
 import ../../src/trays
 import ./late_saves { presence }
 import ./layout { Field, FormButtons, FormDialog }

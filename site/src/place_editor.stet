@@ -1,7 +1,7 @@
 // The form that says where a tray is kept.
 import editing { Draft }
 import icons { Icon }
-import ../../src/tray_list { ShownTray }
+import ../../src/shown_trays { ShownTray }
 import ../../src/trays
 import ./layout { Field, FormButtons, FormDialog }
 

@@ -1,6 +1,6 @@
 // The trays that a car's pieces are in.
 import icons { Icon }
-import ../../src/tray_list { ShownTray, TrayPiece }
+import ../../src/shown_trays { ShownTray, TrayPiece }
 import ../../src/worksheet { Worksheet }
 import ./check_dialog { CheckButton, CheckDialog }
 import ./layout { PlaceTag, Plate }

@@ -1,6 +1,9 @@
 // Checking what's in a tray, and settling what a check didn't find.
 part of teardown
 
+// What a check found of one piece. `is_there` is none if that wasn't asked.
+pub data Finding { number: Int, bolts: BoltCount, is_there: Bool? = none }
+
 // Records what was found in a tray, and returns how many extra bolts it had.
 pub fn Teardown.record_check(edit self, tray: Str, findings: [Finding], check: LastCheck) -> Int {
   claim every number: Int { @pieces.has(number) == (old @pieces).has(number) }

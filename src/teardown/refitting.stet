@@ -3,7 +3,7 @@ part of teardown
 
 // Puts a piece on with this many of its bolts, or brings one that's on up to that many.
 pub fn Teardown.refit(edit self, number: Int, bolts_in: BoltCount) {
-  // The harm: nothing is covered while it's loose, missing or yet to be seen by the master.
+  // The harm: nothing is covered while it's off, loose or yet to be seen by the master.
   claim if succeeds {
     every _, under in old @pieces {
       if under.details.covered_by.has(number) {

@@ -4,7 +4,7 @@ import ./account
 import ./car { Car }
 import ./piece { Missing, Piece }
 import ./state { State }
-import ./tray { TrayPlace, TrayRecord }
+import ./tray_record { TrayPlace, TrayRecord }
 
 pub data TrayPiece {
   key number: Int,
