@@ -9,7 +9,7 @@ import ./map_tab { MapTab }
 import ./piece_dialog { PieceDialog }
 import ./put_back_tab { PutBackTab }
 import ./take_off_tab { TakeOffTab }
-import ./trays { TraysTab }
+import ./trays_tab { TraysTab }
 
 table Tab  | label: Str {
   take_off | "Take off"

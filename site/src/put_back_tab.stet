@@ -3,7 +3,7 @@ import ../../src/progress { Status }
 import ../../src/worksheet { ShownPiece, Worksheet }
 import ./loose_bolts_list { LooseBoltsGroup }
 import ./piece_parts { HoldingUp, PieceRow, ShortOfBolts }
-import ./trays { TraysToFetch }
+import ./trays_to_fetch { TraysToFetch }
 import ./words
 
 pub view PutBackTab(car: Worksheet) {

@@ -6,7 +6,7 @@ import ../../src/storeroom { StoredTray }
 import ./check_dialog { CheckButton, CheckDialog }
 import ./layout { Plate, Shell, TrayTag }
 import ./store_search { Search }
-import ./trays { MissingFromTray }
+import ./tray_contents { MissingFromTray, contents }
 
 view StoreScreen(edit only_due: Bool = false) at "/store" in Shell {
   live shelves = await Server.storeroom.shelves()
@@ -84,7 +84,7 @@ view TrayRow(stored: StoredTray, on.check) {
       if stored.is_due { <span class="badge warning">"Due"</span> }
     </div>
     <div>
-      <p class="contents">{trays.contents(@tray.pieces)}</p>
+      <p class="contents">{contents(@tray.pieces)}</p>
       <MissingFromTray tray={@tray}/>
       <small>
         if @tray.last_check is some(check) {

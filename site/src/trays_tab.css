@@ -1,17 +1,3 @@
-.fetch-list { display: flex; flex-wrap: wrap; gap: 0.5rem; margin: 0; padding: 0; list-style: none }
-.fetch-list b { font-size: 1.375rem; line-height: 1.2 }
-.fetch-list small { color: inherit }
-
-.fetch-list li {
-  display: grid;
-  min-width: 6rem;
-  margin: 0;
-  padding: 0.5rem 0.875rem;
-  border-radius: 3px;
-  background: var(--tape);
-  color: var(--tape-ink);
-}
-
 .tray-card {
   display: flex;
   flex-direction: column;
@@ -47,5 +33,4 @@
 
 .tray-label h2 { margin: 0; color: inherit }
 .tray-actions { margin-top: auto; padding: 0 1rem 0.75rem }
-.missing-line { margin: 0 }
-.tray-card .missing-line { padding: 0 1rem 0.5rem }
+.tray-card :global(.missing-line) { padding: 0 1rem 0.5rem }

@@ -1,51 +1,13 @@
-// The trays that a car's pieces are in.
+// A car's Trays tab, which has a card for each tray.
 import icons { Icon }
-import ../../src/shown_trays { ShownTray, TrayPiece }
+import ../../src/shown_trays { ShownTray }
 import ../../src/worksheet { Worksheet }
 import ./check_dialog { CheckButton, CheckDialog }
 import ./layout { PlaceTag, Plate }
 import ./piece_parts
 import ./place_editor { PlaceButton, PlaceEditor }
+import ./tray_contents { MissingFromTray, contents, is_in_tray }
 import ./words
-
-// Each tray that's needed now, with just the pieces that it's needed for.
-fn to_fetch(car: Worksheet) -> List<ShownTray> {
-  workable = car.pieces.filter(piece => piece.status is :ready | :short_of_bolts)
-  numbers = Set.of(workable.map(piece => piece.number))
-  car.trays
-    .map(tray => ShownTray { ..tray, pieces: tray.pieces.filter(it => numbers.has(it.number)) })
-    .filter(tray => not tray.pieces.is_empty())
-}
-
-fn is_in_tray(piece: TrayPiece) -> Bool { not piece.is_on and not piece.missing.piece }
-
-// Gives "2 pieces, 19 bolts". A piece that's back on, or missing, may have left bolts behind.
-pub fn contents(pieces: [TrayPiece]) -> Text {
-  piece_count = pieces.count(piece => is_in_tray(piece))
-  bolt_count = pieces.sum(piece => piece.bolts_in_tray)
-  bolts = words.bolts(bolt_count).lower_ascii()
-  if piece_count > 0 { return "{piece_count.with_noun("piece", "pieces")}, {bolts}" }
-  if bolt_count > 0 { bolts } else { "Empty" }
-}
-
-pub view TraysToFetch(car: Worksheet) {
-  live needed = to_fetch(car)
-
-  if not @needed.is_empty() {
-    <section class="group" id="fetch">
-      <h2>"Trays to fetch"</h2>
-      <ul class="fetch-list">
-        for tray in @needed {
-          <li>
-            <b>"Tray {tray.name}"</b>
-            <PlaceTag place={tray.place}/>
-            <small>"for {contents(tray.pieces)}"</small>
-          </li>
-        }
-      </ul>
-    </section>
-  }
-}
 
 // What should be in each tray now. On paper, each card is a label to put in its tray.
 pub view TraysTab(car: Worksheet) {
@@ -113,11 +75,4 @@ view TrayCard(car: Worksheet, tray: ShownTray, on.check) {
       <PlaceEditor car_id={car.id} tray={tray} on.close={@is_placing = false}/>
     }
   </li>
-}
-
-pub view MissingFromTray(tray: ShownTray) {
-  for piece in tray.pieces {
-    text = words.missing(piece.missing) else continue
-    <p class="danger missing-line">"{piece.name}: {text.lower_ascii()}"</p>
-  }
 }

@@ -1,0 +1,1 @@
+.missing-line { margin: 0 }
