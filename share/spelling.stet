@@ -24,6 +24,12 @@ pub fn plate_key(plate: Str) -> Text {
   key
 }
 
+// Whether a plate has what was searched for, given as its `plate_key`. No plate has an empty key.
+pub fn plate_contains(plate: Str, search_key: Str) -> Bool {
+  not search_key.is_empty() and plate_key(plate).contains(search_key)
+}
+
+expect plate_contains("GR 4521-09", plate_key("21 09")) and not plate_contains("GR 4521-09", "")
 expect plate_key(" gr 4521-09") == plate_key("GR452109")
 expect plate_key("GR 4521-09") != plate_key("GR 4521-19")
 expect plate_key("\u{200e}GR\u{a0}4521\u{2011}09\t") == "GR452109"

@@ -1,5 +1,6 @@
 // A stripped engine that isn't real, for a new apprentice to learn the app on.
 import server/backend { Tx }
+import ../share/practice_plate { practice_plate }
 import ./access
 import ./car { Car, CarDetails }
 import ./car_checks
@@ -13,7 +14,7 @@ import ./tray_record { TrayName }
 export mutation add_engine(edit db: State, edit tx: Tx) -> Text {
   access.permit(tx, :add_practice)
   id = tx.new_id()
-  details = CarDetails { plate: "PRACTICE", vehicle: "Toyota Corolla 1.6", job: "Head gasket" }
+  details = CarDetails { plate: practice_plate, vehicle: "Toyota Corolla 1.6", job: "Head gasket" }
   cars.check_plate_is_free(db, id, details.plate)
   db.cars.insert(id, Car {
     details,

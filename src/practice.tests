@@ -17,6 +17,8 @@ test "the master adds an engine to practice on, and an apprentice can't" with sc
     expect tab.texts(css("#ready strong")) == ["Head gasket", "Water pump"]
     expect master.send(Server.practice.add_engine()) fails e
       and e.message.contains("already has an open job")
+    tab.click("Yard")
+    expect tab.is_visible("Book in a car") and not tab.is_visible("Add a practice engine")
   })
 }
 

@@ -2,7 +2,7 @@
 import fields
 import locale
 import extra/data_table { Query }
-import ../../share/spelling { plate_key }
+import ../../share/spelling { plate_contains, plate_key }
 import ../../src/closing { ClosedJob }
 import ./layout { Plate, Shell }
 import ./words
@@ -15,9 +15,9 @@ Row is fields.Fields
 
 fn rows_for(jobs: [ClosedJob], typed: Str) -> List<Row> {
   key = plate_key(typed)
-  jobs.map(closed => {
-    is_spelled = not key.is_empty() and plate_key(closed.plate).contains(key)
-    Row { closed, plate_as_typed: if is_spelled { typed } else { "" } }
+  jobs.map(closed => Row {
+    closed,
+    plate_as_typed: if plate_contains(closed.plate, key) { typed } else { "" },
   })
 }
 

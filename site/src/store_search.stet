@@ -1,5 +1,5 @@
 // Narrows the store's list. The page has the whole list, so typing asks the server nothing.
-import ../../share/spelling { name_key, plate_key }
+import ../../share/spelling { name_key, plate_contains, plate_key }
 import ../../src/storeroom { Shelf, StoredTray }
 
 // What was typed, in the two ways that it's compared.
@@ -41,15 +41,12 @@ spec fn trays_on(shelves: [Shelf]) -> [StoredTray] { shelves.flat_map(shelf => s
 
 fn Search.finds(self, stored: StoredTray) -> Bool {
   @is_blank()
-    or @is_in_number(stored.plate)
+    or plate_contains(stored.plate, @as_plate)
     or @is_in_name(stored.vehicle)
-    or (stored.owner is some(owner) and (@is_in_name(owner.name) or @is_in_number(owner.phone)))
+    or (stored.owner is some(owner)
+      and (@is_in_name(owner.name) or plate_contains(owner.phone, @as_plate)))
     or @is_in_name(stored.tray.place)
     or stored.tray.pieces.any(piece => @is_in_name(piece.name))
 }
 
 fn Search.is_in_name(self, name: Str) -> Bool { name_key(name).contains(@as_name) }
-
-fn Search.is_in_number(self, number: Str) -> Bool {
-  not @as_plate.is_empty() and plate_key(number).contains(@as_plate)
-}

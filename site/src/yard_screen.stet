@@ -2,6 +2,7 @@
 import icons { Icon }
 import router
 import widgets/relative_time { RelativeTime }
+import ../../share/practice_plate { practice_plate }
 import ../../src/cars { ListedCar }
 import ./layout { Field, FormButtons, FormDialog, Plate, Shell }
 import ./words
@@ -25,7 +26,7 @@ view YardScreen() at "/" in Shell {
   <header>
     <h1>"The yard"</h1>
     <div class="row">
-      if @me.is_master and not @in_yard.any(car => car.details.plate == "PRACTICE") {
+      if @me.is_master and not @in_yard.any(car => car.details.plate == practice_plate) {
         <button class="ghost" on.click={await add_practice_engine()}>
           "Add a practice engine"
         </button>
