@@ -4,6 +4,7 @@ import codec
 import tasks
 import test_tabs { BoundingBox, BrowserTab, css }
 import server/scenarios { TestClient }
+import ../share/missing { Missing }
 import ./access { CarRef, PieceRef }
 import ./account { joined, signed_in }
 import ./car { CarDetails, Owner }
@@ -14,7 +15,7 @@ import ./inspections
 import ./loose_bolts
 import ./owners
 import ./photos
-import ./piece { Missing, PieceDetails }
+import ./piece { PieceDetails }
 import ./pieces
 import ./practice
 import ./reassembly

@@ -4,6 +4,7 @@
 import calls { Edit, Seen }
 import server/backend { Tx }
 import server/saved_state
+import ../share/missing { Missing }
 import ./access { TrayRef }
 import ./car { Stage }
 import ./cars
@@ -12,7 +13,7 @@ import ./helpers { corolla }
 import ./inspections
 import ./loose_bolts
 import ./model_arguments { corrected, details_of, findings_of }
-import ./piece { Missing, PieceDetails }
+import ./piece { PieceDetails }
 import ./piece_model { Drawn, Model, Plain, Sighting, Slot, Small, TrayNumber, Work }
 import ./pieces
 import ./reassembly

@@ -2,6 +2,7 @@
 // for them.
 import calls
 import server/backend { Tx }
+import ../share/bolts { loose_bolts_text }
 import ./access
 import ./car { Car, FoundCount, LooseBolts, FoundWhere }
 import ./piece { Remark }
@@ -41,6 +42,4 @@ export mutation account_for(edit db: State, edit tx: Tx, car_id: Text, id: Text,
   db.save(edit tx, car_id, car, "accounted for {describe(found)}: “{remark}”")
 }
 
-fn describe(found: LooseBolts) -> Text {
-  "{found.count.with_noun("loose bolt", "loose bolts")} ({found.place})"
-}
+fn describe(found: LooseBolts) -> Text { "{loose_bolts_text(found.count)} ({found.place})" }

@@ -1,10 +1,11 @@
 // One piece that came off a car.
+import ../share/bolts { BoltCount }
+import ../share/missing { Missing }
 import ./tray_record { TrayName }
 
 pub type PieceName = Text
   where not it.is_blank() and it.char_count() <= 60, "Name the piece, in up to 60 characters."
 
-pub type BoltCount = Int where 0 <= it <= 99, "Enter a number of bolts from 0 to 99."
 pub type Note = Text where it.char_count() <= 300, "Keep it to 300 characters."
 
 pub type Remark = Text
@@ -21,11 +22,6 @@ pub data PieceDetails {
 }
 
 pub type Inspection = not_wanted | awaited | passed
-
-// What checks of a piece's tray didn't find: the piece itself, some of its bolts, or both.
-pub data Missing { piece: Bool = false, bolts: BoltCount = 0 }
-
-pub fn Missing.is_nothing(self) -> Bool { not @piece and @bolts == 0 }
 
 pub data Piece {
   details: PieceDetails,

@@ -1,6 +1,7 @@
 // Recording pieces as they come off, and correcting the record.
 import calls { Edit, Seen }
 import server/backend { Tx }
+import ../share/bolts { bolts_text }
 import ../share/spelling { name_key }
 import ./access { PieceRef }
 import ./piece { PieceDetails }
@@ -13,7 +14,7 @@ export mutation record(edit db: State, edit tx: Tx, car_id: Text, details: Piece
   var car = access.car_to_change(db, car_id)
   tidy = tidied(details)
   number = car.teardown.record(tidy)
-  bolts = tidy.bolts.with_noun("bolt", "bolts")
+  bolts = bolts_text(tidy.bolts)
   db.save(edit tx, car_id, car, "took off {tidy.name}, into tray {tidy.tray} with {bolts}", number)
   number
 }
@@ -82,7 +83,7 @@ export mutation delete(edit db: State, edit tx: Tx, seen: Seen<PieceRef>) {
   PieceDetails { name, bolts, .. } = car.teardown.piece(number).details
   car.teardown.delete(number)
   db.photos.remove((car_id, number))
-  db.save(edit tx, car_id, car, "deleted {name}, with {bolts.with_noun("bolt", "bolts")}", number)
+  db.save(edit tx, car_id, car, "deleted {name}, with {bolts_text(bolts)}", number)
 }
 
 // Tray "a " is tray "A", and a piece that's chosen twice only covers this one once.

@@ -1,11 +1,12 @@
 // A stripped engine that isn't real, for a new apprentice to learn the app on.
 import server/backend { Tx }
+import ../share/bolts { BoltCount }
 import ../share/practice_plate { practice_plate }
 import ./access
 import ./car { Car, CarDetails }
 import ./car_checks
 import ./cars
-import ./piece { BoltCount, Inspection, Note, Piece, PieceDetails, PieceName }
+import ./piece { Inspection, Note, Piece, PieceDetails, PieceName }
 import ./state { State }
 import ./teardown { Teardown }
 import ./tray_record { TrayName }

@@ -1,9 +1,9 @@
 // Random work on a random engine, compared with a plain model of it.
+import ../share/missing { Missing }
 import ./car { LooseBolts }
 import ./helpers { corolla }
 import ./model_arguments { corrected, details_of, findings_of }
 import ./order
-import ./piece { Missing }
 import ./piece_model { Drawn, Model, Sighting, Slot, Small, TrayNumber, Work }
 import ./tray_record { LastCheck }
 

@@ -1,8 +1,9 @@
 // Putting pieces back on, and taking them off again.
 import calls { Seen }
 import server/backend { Tx }
+import ../share/bolts { BoltCount, bolts_text }
 import ./access { PieceRef }
-import ./piece { BoltCount, Piece, PieceDetails }
+import ./piece { Piece, PieceDetails }
 import ./state { State }
 
 // `bolts_in` is how many of its bolts are now in, including any that went in before.
@@ -22,7 +23,7 @@ fn describe_refit(was: Piece, bolts_in: Int) -> Text {
   PieceDetails { name, bolts, .. } = was.details
   if bolts == 0 { return "refitted {name}" }
   verb = if was.is_on() { "put more bolts in" } else { "refitted" }
-  "{verb} {name}: {bolts_in} of {bolts.with_noun("bolt", "bolts")} in"
+  "{verb} {name}: {bolts_in} of {bolts_text(bolts)} in"
 }
 
 export mutation take_off(edit db: State, edit tx: Tx, seen: Seen<PieceRef>) {

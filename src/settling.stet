@@ -1,8 +1,9 @@
 // What a check finds missing stays so until the master settles it.
 import calls { Seen }
 import server/backend { Tx }
+import ../share/missing { Missing }
 import ./access { MissingRef }
-import ./piece { Missing, Remark }
+import ./piece { Remark }
 import ./state { State }
 
 export mutation settle(

@@ -1,8 +1,9 @@
 // A car's trays as the page shows them, with what should be in each.
+import ../share/missing { Missing }
 import ./access { PieceRef, TrayRef }
 import ./account
 import ./car { Car }
-import ./piece { Missing, Piece }
+import ./piece { Piece }
 import ./state { State }
 import ./tray_record { TrayPlace, TrayRecord }
 

@@ -2,9 +2,11 @@
 // would notice if a rule were weakened or removed.
 
 import server/attachments
+import ../share/bolts { BoltCount }
+import ../share/missing { Missing }
 import ./car { LooseBolts, Stage }
 import ./helpers { corolla, details }
-import ./piece { BoltCount, Inspection, Missing, Piece }
+import ./piece { Inspection, Piece }
 import ./tray_record { LastCheck, TrayRecord }
 
 // A cover, which is piece 1, and the head that was under it. Both are in their trays.

@@ -7,9 +7,11 @@ part teardown/storing
 part teardown/checking
 
 import calls
+import ../share/bolts { BoltCount, bolts_text }
+import ../share/missing { Missing }
 import ../share/spelling { name_key }
 import ./order
-import ./piece { BoltCount, Missing, Piece, PieceDetails, Remark }
+import ./piece { Piece, PieceDetails, Remark }
 import ./tray_record { LastCheck, TrayPlace, TrayRecord }
 
 // Pieces are numbered from 1 as they come off, and a number is never used again.
@@ -56,5 +58,3 @@ fn Teardown.put(edit self, number: Int, take piece: Piece) {
   @pieces[number] = piece
   @revise_trays(earlier, piece)
 }
-
-fn bolts_text(count: Int) -> Text { count.with_noun("bolt", "bolts") }

@@ -1,6 +1,7 @@
 // The mutations on a car's trays: saying where one is kept, and checking it.
 import calls { Edit, Seen }
 import server/backend { Tx }
+import ../share/bolts { bolts_text, loose_bolts_text }
 import ../share/spelling { name_key }
 import ./access { TrayRef }
 import ./car { FoundCount, LooseBolts }
@@ -72,7 +73,7 @@ fn describe_check(
     findings.map(it => describe_finding(before.piece(it.number), after.piece(it.number), it))
   text = "checked tray {tray}: {figures.join(", ")}"
   if extra == 0 { return text }
-  "{text}, and reported {extra.with_noun("loose bolt", "loose bolts")}"
+  "{text}, and reported {loose_bolts_text(extra)}"
 }
 
 // Gives "Fuel rail (there, 1 of 2 bolts, 1 missing)".
@@ -83,7 +84,7 @@ fn describe_finding(was: Piece, now: Piece, found: Finding) -> Text {
   }
 
   if now.missing.piece and found.is_there != false { figures.push("not yet settled") }
-  figures.push("{found.bolts} of {was.bolts_out().with_noun("bolt", "bolts")}")
+  figures.push("{found.bolts} of {bolts_text(was.bolts_out())}")
   if found.bolts > was.bolts_out() { figures.push("{found.bolts - was.bolts_out()} extra") }
   if now.missing.bolts > 0 {
     is_news = now.missing.bolts > was.missing.bolts

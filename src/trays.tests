@@ -1,10 +1,10 @@
 import tasks
 import test_tabs { BrowserTab, css, role }
 import server/scenarios { kill, start }
+import ../share/missing { Missing }
 import ./account { joined }
 import ./helpers { Worker, answer, findings, head_job, practicing, race, refusal_at }
 import ./main { play }
-import ./piece { Missing }
 import ./reassembly
 
 // ## Places

@@ -1,10 +1,11 @@
 // All that the page shows of one car.
 import server/backend { User }
+import ../share/missing { Missing }
 import ./access { CarRef, MissingRef, PieceRef }
 import ./account
 import ./car { Car, CarDetails, Owner, Stage }
 import ./order
-import ./piece { Inspection, Missing, PieceDetails }
+import ./piece { Inspection, PieceDetails }
 import ./progress { Status, Tally }
 import ./state { State }
 import ./shown_trays { ShownTray }

@@ -1,5 +1,6 @@
 // Bolts that were found loose: reporting them, and the master's accounting for them.
 import icons { Icon }
+import ../../share/bolts { loose_bolts_text }
 import ../../src/loose_bolts
 import ../../src/worksheet { ShownLooseBolts, Worksheet }
 import ./layout { Field, FormButtons, FormDialog }
@@ -23,7 +24,7 @@ pub view LooseBoltsGroup(car: Worksheet) {
 
 pub view LooseBoltsRow(car_id: Text, found: ShownLooseBolts, may_clear: Bool) {
   var is_clearing = false
-  live title = found.count.with_noun("loose bolt", "loose bolts")
+  live title = loose_bolts_text(found.count)
 
   <li class="piece-row">
     <span class="mark danger"><Icon name={icons.bolt}/></span>

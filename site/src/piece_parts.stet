@@ -1,8 +1,8 @@
 // What the lists of pieces share.
 import icons { Icon }
 import router
+import ../../share/missing { Missing }
 import ../../src/access { PieceRef }
-import ../../src/piece { Missing }
 import ../../src/progress { Status }
 import ../../src/worksheet { ShownPiece, Worksheet }
 import ./layout { TrayTag }
@@ -24,7 +24,7 @@ pub fn with_status(car: Worksheet, status: Status) -> List<ShownPiece> {
 }
 
 pub fn with_anything_missing(car: Worksheet) -> List<ShownPiece> {
-  car.pieces.filter(piece => piece.missing != (Missing {})).sorted_by(piece => piece.turn)
+  car.pieces.filter(piece => not piece.missing.is_nothing()).sorted_by(piece => piece.turn)
 }
 
 // The open piece is in the address, so that Back closes it. On his round, the master stays there.

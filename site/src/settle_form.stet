@@ -3,7 +3,6 @@ import calls { Seen }
 import icons { Icon }
 import widgets/toasts
 import ../../src/access { MissingRef }
-import ../../src/piece { Missing }
 import ../../src/settling
 import ../../src/worksheet { ShownPiece, Worksheet }
 import ./late_saves { inner_form, inner_forms }
@@ -11,7 +10,7 @@ import ./layout { Field, FormButtons }
 
 pub view Settling(car: Worksheet, piece: ShownPiece, forms: inner_forms, on.saved) {
   live settle_form = inner_form(forms)
-  live is_due = car.closed_at is none and piece.missing != (Missing {})
+  live is_due = car.closed_at is none and not piece.missing.is_nothing()
 
   if @is_due or @settle_form.is_open {
     if car.viewer_is_master {

@@ -1,12 +1,13 @@
 // Phrases that several screens use.
 import locale
+import ../../share/bolts { bolts_text }
+import ../../share/missing { Missing }
 import ../../src/car { Stage }
-import ../../src/piece { Missing }
 import ../../src/progress { Status, Tally }
 import ../../src/worksheet { ShownPiece }
 
 pub fn bolts(count: Int) -> Text {
-  if count == 0 { "No bolts" } else { count.with_noun("bolt", "bolts") }
+  if count == 0 { "No bolts" } else { bolts_text(count) }
 }
 
 // Gives "Piece and 2 bolts missing", or none if nothing is.
