@@ -9,8 +9,8 @@ import ./helpers {
 }
 import ./keystrokes { Keystrokes }
 import ./main { play }
-import ./worksheet
 import ./photos
+import ./worksheet
 
 test "only the master signs off, and only once all is on, bolted, passed and accounted for"
     with scenarios {

@@ -4,8 +4,8 @@ import server/backend { Now, User }
 import ../share/spelling { name_key }
 import ./access
 import ./car { Car, CarDetails, Owner }
-import ./state { State }
 import ./shown_trays { ShownTray }
+import ./state { State }
 
 const time_between_checks = 24h * 7
 

@@ -7,8 +7,8 @@ import ./car { Car, CarDetails, Owner, Stage }
 import ./order
 import ./piece { Inspection, PieceDetails }
 import ./progress { Status, Tally }
-import ./state { State }
 import ./shown_trays { ShownTray }
+import ./state { State }
 
 pub data ShownPiece {
   key number: Int,

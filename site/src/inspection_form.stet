@@ -11,14 +11,14 @@ import ./layout { Field }
 // A pass takes its own button away, so it's saved here.
 pub view Inspecting(car: Worksheet, piece: ShownPiece, forms: inner_forms, on.saved) {
   live sending_back = inner_form(forms)
-  live is_due = car.stage is :reassembly and piece.status is :awaits_inspection
+  live is_offered = car.stage is :reassembly and piece.status is :awaits_inspection
 
   fn pass(seen: Seen<PieceRef>) {
     await Server.inspections.pass(seen)
     on.saved()
   }
 
-  if car.viewer_is_master and (@is_due or @sending_back.is_open) {
+  if car.viewer_is_master and (@is_offered or @sending_back.is_open) {
     <Verdict
       piece={piece}
       sending_back={@sending_back}

@@ -10,9 +10,9 @@ import ./layout { Field, FormButtons }
 
 pub view Settling(car: Worksheet, piece: ShownPiece, forms: inner_forms, on.saved) {
   live settle_form = inner_form(forms)
-  live is_due = car.closed_at is none and not piece.missing.is_nothing()
+  live is_offered = car.closed_at is none and not piece.missing.is_nothing()
 
-  if @is_due or @settle_form.is_open {
+  if @is_offered or @settle_form.is_open {
     if car.viewer_is_master {
       <Settlement piece={piece} settle_form={@settle_form} on.saved={on.saved()}/>
     } else {
